@@ -1,0 +1,173 @@
+// One word of a directive, such as 'self' or https://*.example.com, and how it's read and written.
+import codec
+
+pub table Keyword  | word: Str {
+  nothing          | "'none'"
+  same_origin      | "'self'"
+  nonce            | "'nonce'"  // Stands for the token that each response is given.
+  strict_dynamic   | "'strict-dynamic'"
+  unsafe_inline    | "'unsafe-inline'"
+  unsafe_hashes    | "'unsafe-hashes'"
+  unsafe_eval      | "'unsafe-eval'"
+  wasm_unsafe_eval | "'wasm-unsafe-eval'"
+}
+
+// A wildcard holds what follows its star, which is ".example.com", or "" for every host.
+pub type Host = exactly(Text) | ending_in(Text)
+pub type PortRule = usual | numbered(u16) | any_port
+
+// With no scheme, a browser uses the page's. A path is empty, or a folder if it ends in a slash, or
+// else one file.
+pub data Site { scheme: Text?, host: Host, port_rule: PortRule, path: Text }
+
+// A hash holds its algorithm and digest, as in "sha256-…".
+pub type Source = keyword(Keyword) | hash(Text) | star | scheme(Text) | site(Site)
+
+pub table Mistake | advice: Str {
+  unknown_keyword | "isn't a keyword that this package knows"
+  missing_quotes  | "needs single quotes, or a browser takes it for a host"
+  fixed_nonce     | "would be the same in every response, so write 'nonce'"
+  bad_hash        | "isn't a base64 digest of the right length"
+  bad_scheme      | "has an invalid scheme"
+  bad_host        | "has an invalid host"
+  bad_port        | "has an invalid port"
+  bad_path        | "has a query, a fragment, a dot segment or a character that needs percent-encoding"
+}
+
+table Algorithm | digest_size: Int {
+  sha256        | 32
+  sha384        | 48
+  sha512        | 64
+}
+
+const scheme_chars = ascii_set_where(c => c is 'a'..='z' | '0'..='9' | '+' | '-' | '.')
+const label_chars = ascii_set_where(c => c is 'a'..='z' | '0'..='9' | '-')
+
+// A semicolon would start another directive and a comma another policy, so neither is here.
+const path_marks = ascii_set("/-._~%!$&'()*+=:@")
+
+Source is Shown {
+  fn text(self) -> Text {
+    match self {
+      :keyword(keyword) => keyword.word
+      :hash(hash) => "'{hash}'"
+      :star => "*"
+      :scheme(scheme) => "{scheme}:"
+      :site(site) => site_text(site)
+    }
+  }
+}
+
+fn site_text(site: Site) -> Text {
+  scheme = if site.scheme is some(name) { "{name}://" } else { "" }
+  host = match site.host {
+    :exactly(name) => "{name}"
+    :ending_in(suffix) => "*{suffix}"
+  }
+
+  port_part = match site.port_rule {
+    :usual => ""
+    :numbered(number) => ":{number}"
+    :any_port => ":*"
+  }
+
+  // Without its slash, "*/" would turn into "*", which allows every port.
+  is_bare_star = scheme == "" and host == "*" and port_part == "" and site.path == ""
+  if is_bare_star { "*/" } else { "{scheme}{host}{port_part}{site.path}" }
+}
+
+// Reads one source, and gives it its usual spelling so that equal sources compare as equal. What a
+// browser would drop or never match is refused, since that need would silently go unmet.
+pub fn parse(word: Str) -> Source fails Mistake {
+  if word.strip_prefix("'") is some(rest) {
+    return parse_quoted(rest.strip_suffix("'") else fail :missing_quotes)
+  }
+
+  if lacks_quotes(word) { fail :missing_quotes }
+  if word == "*" { return :star }
+  if word.strip_suffix(":") is some(scheme) { return :scheme(parse_scheme(scheme)) }
+  site = parse_site(word)
+  if lacks_quotes(site_text(site)) { fail :missing_quotes }  // As "self/" does, once it's tidied.
+  :site(site)
+}
+
+fn lacks_quotes(word: Str) -> Bool {
+  find_keyword(word) is not none or find_algorithm(word) is not none
+}
+
+fn find_keyword(name: Str) -> Keyword? {
+  quoted = "'{name.lower_ascii()}'"
+  Keyword.all.first_where(keyword => keyword.word == quoted)
+}
+
+// Finds the algorithm of a word that is shaped like a hash, and not like a host's name.
+fn find_algorithm(word: Str) -> Algorithm? {
+  (name, digest) = word.cut('-')
+  if (try digest).has('.') { none } else { Algorithm.from_name(name.lower_ascii()) }
+}
+
+fn parse_quoted(name: Str) -> Source fails Mistake {
+  if find_keyword(name) is some(keyword) { return :keyword(keyword) }
+  if name.lower_ascii().starts_with("nonce-") { fail :fixed_nonce }
+  algorithm = find_algorithm(name) else fail :unknown_keyword
+
+  // Browsers take the URL-safe alphabet too, and a digest without its padding.
+  encoded = name.cut('-').1 else fail :bad_hash
+  standard = encoded.replace("-", "+").replace("_", "/")
+  options = codec.Base64Options { url: false, padded: standard.ends_with("=") }
+  digest = codec.from_base64_exact(standard, options) else fail :bad_hash
+  if digest.size != algorithm.digest_size { fail :bad_hash }
+  :hash("{algorithm.name}-{codec.base64(digest)}")
+}
+
+fn parse_scheme(text: Str) -> Text fails Mistake {
+  scheme = text.lower_ascii()
+  starts_with_letter = scheme.get(0) is some(first) and first.is_letter()
+  if not starts_with_letter or not scheme.bytes.all(c => scheme_chars.has(c)) { fail :bad_scheme }
+  scheme
+}
+
+fn parse_site(word: Str) -> Site fails Mistake {
+  (start, after_scheme) = word.cut_text("://")
+  has_scheme = after_scheme is not none and not start.has('/')
+  scheme: Text? = if has_scheme { parse_scheme(start) } else { none }
+  rest = if has_scheme and after_scheme is some(after) { after } else { word }
+  (authority, path) = rest.cut('/')
+  (host, port_text) = authority.cut(':')
+  Site {
+    scheme,
+    host: parse_host(host),
+    port_rule: if port_text is some(text) { parse_port(text, scheme) } else { :usual },
+    path: if path is some(text) { parse_path(text) } else { "" },
+  }
+}
+
+fn parse_host(text: Str) -> Host fails Mistake {
+  if text == "*" { return :ending_in("") }
+  name = text.trim_prefix("*.").lower_ascii()
+  for label in name.trim_suffix(".").split('.') {
+    if label.is_empty() or not label.bytes.all(c => label_chars.has(c)) { fail :bad_host }
+  }
+
+  if text.starts_with("*.") { :ending_in(".{name}") } else { :exactly(name) }
+}
+
+fn parse_port(text: Str, scheme: Str?) -> PortRule fails Mistake {
+  if text == "*" { return :any_port }
+  number = u16.of(text.to_u64() else fail :bad_port) else fail :bad_port
+
+  // Port 80 has to stay, because http://host:80 matches https://host:80 too.
+  if number == 443 and (scheme == "https" or scheme == "wss") { :usual } else { :numbered(number) }
+}
+
+// Takes what follows the first slash.
+fn parse_path(text: Str) -> Text fails Mistake {
+  if text.is_empty() { return "" }
+  if not text.bytes.all(c => c.is_letter() or c.is_digit() or path_marks.has(c)) { fail :bad_path }
+  if text.starts_with("/") { fail :bad_path }
+  for segment in text.split('/') {
+    if segment.percent_decode_lenient() is ['.'] | ['.', '.'] { fail :bad_path }
+  }
+
+  "/{text}"
+}

@@ -1,0 +1,81 @@
+const empty_digest = "47DEQpj8HBSa+/TImW+5JCeuQeRkm5NMpJWZG3hSuFU="
+
+fn respelled(word: Str) -> Text { "{parse(word)}" }
+
+test "a source in its usual spelling is written back as it was" {
+  word = each(
+    "'self'",
+    "'none'",
+    "'nonce'",
+    "'wasm-unsafe-eval'",
+    "*",
+    "*/",
+    "*:8080",
+    "data:",
+    "https://*",
+    "localhost:3000",
+    "example.com.",
+    "*.example.com:*",
+    "http://example.com:80",
+    "wss://example.com/Chat/",
+    "example.com/to/https://other.com",
+    "sha256-cdn.example.com",
+  )
+
+  expect respelled(word) == word
+}
+
+test "other spellings are turned into the usual one" {
+  expect respelled("'SELF'") == "'self'"
+  expect respelled("HTTPS://CDN.Example.com:443/") == "https://cdn.example.com"
+  expect respelled("example.com:0080") == "example.com:80"
+  expect respelled("'SHA256-47DEQpj8HBSa-_TImW-5JCeuQeRkm5NMpJWZG3hSuFU'")
+    == "'sha256-{empty_digest}'"
+}
+
+test "what a browser would misread is refused" {
+  expect parse(
+    each("self", "self/", "none", "unsafe-inline", "'self", "sha256-{empty_digest}")
+  ) fails :missing_quotes
+  expect parse(each("'selfish'", "''", "'sha1-abcd'")) fails :unknown_keyword
+  expect parse("'nonce-abc123'") fails :fixed_nonce
+  expect parse(each("'sha256-abcd'", "'sha384-{empty_digest}'")) fails :bad_hash
+  expect parse(each(":", "1x:", "://a.com", "*://a.com")) fails :bad_scheme
+  expect parse(
+    each("", "https://", "a..com", "*a.com", "a.*.com", "*.", "bücher.de", "u@a.com")
+  ) fails :bad_host
+  expect parse(each("a.com:65536", "a.com:+1", "a.com:/", "data:image/png")) fails :bad_port
+  expect parse(
+    each("a.com/x?v=1", "a.com/#x", "a.com/x/../y", "a.com/%2e/", "a.com//x")
+  ) fails :bad_path
+}
+
+test "no separator gets through, wherever it's put" {
+  word = each("https://*.a.com:80/x/y", "data:", "'self'", "'sha256-{empty_digest}'")
+  at = each(0..=word.size)
+  expect parse("{word[..at]}{each(";", ",", " ", "\t", "\r", "\n", "\0")}{word[at..]}") fails _
+}
+
+table Piece | spelling: Str {
+  https     | "https://"
+  star      | "*"
+  dot       | "."
+  colon     | ":"
+  slash     | "/"
+  quote     | "'"
+  name      | "Self"
+  number    | "443"
+  escape    | "%2e"
+}
+
+test "whatever is read is written as one word that reads back the same" (
+  pieces: List<Piece>,
+  tail: Text,
+) {
+  start = pieces.first_items(6).map(piece => piece.spelling).join("")
+  for word in [start, start + tail] {
+    source = parse(word) catch _ { continue }
+    expect "{source}".bytes.all(c => '!' <= c <= '~' and c != ';' and c != ',')
+    expect parse("{source}") == source
+  }
+}
