@@ -1,0 +1,67 @@
+// Says when one source makes another unnecessary.
+//
+// The page's own address isn't known, so a source covers another only if it does on both http and
+// https pages. Where browsers match less than the standard says, the narrower reading is used.
+import ./source { Host, Site, Source }
+
+// Whether `wide` lets through everything that `narrow` does.
+pub fn covers(wide: Source, narrow: Source) -> Bool {
+  wide == narrow or match (wide, narrow) {
+    (:keyword(:unsafe_eval), :keyword(:wasm_unsafe_eval)) => true
+    (:star, :scheme(scheme)) => is_web_scheme(scheme)
+    (:star, :site(site)) => is_web_scheme(site.scheme)
+    (:scheme(scheme), :scheme(other)) => scheme_covers(scheme, other)
+    (:scheme(scheme), :site(site)) => scheme_covers(scheme, site.scheme)
+    (:site(site), :site(other)) => site_covers(site, other)
+    else => false
+  }
+}
+
+fn is_web_scheme(scheme: Str?) -> Bool { scheme_covers("http", scheme) }
+
+// A scheme covers its secure form. None is the page's scheme, which lies between http and https.
+table scheme_covers(wide: Str?, narrow: Str?) -> Bool {
+  "http" | none or "https" => true
+  none   | "https"         => true
+  "ws"   | "wss"           => true
+  _      | _               => wide == narrow
+}
+
+fn site_covers(wide: Site, narrow: Site) -> Bool {
+  host_covers(wide.host, narrow.host)
+    and scheme_covers(wide.scheme, narrow.scheme)
+    and port_covers(wide, narrow)
+    and path_covers(wide.path, narrow.path)
+}
+
+fn host_covers(wide: Host, narrow: Host) -> Bool {
+  match (wide, narrow) {
+    (:ending_in(suffix), :exactly(name) | :ending_in(name)) => name.ends_with(suffix)
+    (:exactly(_), _) => wide == narrow
+  }
+}
+
+// Not every browser lets http://host:8080 match https://host:8080, so a number needs equal schemes.
+fn port_covers(wide: Site, narrow: Site) -> Bool {
+  match wide.port_rule {
+    :any_port => true
+    :usual => narrow.port_rule == :usual
+    :numbered(_) => narrow.port_rule == wide.port_rule and narrow.scheme == wide.scheme
+  }
+}
+
+fn path_covers(wide: Str, narrow: Str) -> Bool {
+  wide == "" or wide == narrow or (wide.ends_with("/") and narrow.starts_with(wide))
+}
+
+// Returns the sources that no other one covers, each once.
+pub fn widest(sources: [Source]) -> List<Source> {
+  var kept = List<Source>()
+  for source in sources {
+    if kept.any(other => covers(other, source)) { continue }
+    kept.retain(other => not covers(source, other))
+    kept.push(source)
+  }
+
+  kept
+}
