@@ -1,0 +1,27 @@
+fn shown(component: Component) -> List<Text> { component.needs.map(need => "{need}") }
+
+test "a declaration gives one need for each source" {
+  expect shown(Component("map", " Script-Src 'self'\n a.com;; img-src data: ; script-src b.com;"))
+    == [
+      "script-src 'self' (map)",
+      "script-src a.com (map)",
+      "img-src data: (map)",
+      "script-src b.com (map)",
+    ]
+}
+
+expect shown(Component("text")) == []
+expect shown(Component("app", "object-src")) == ["object-src 'none' (app)"]
+
+test "a mistake names its word" {
+  expect Component("map", "image-src data:") fails :directive("image-src")
+  expect Component("map", "img-src data: self") fails :source("self", :missing_quotes)
+  expect Component("map", "img-src a.com, b.com") fails :source("a.com,", :bad_host)
+}
+
+test "add takes one source and no more" {
+  var avatars = Component("avatars")
+  avatars.add(:img_src, "https://a.com")
+  expect avatars.add(:img_src, each("a.com *", "a.com; script-src *", "")) fails :source(_, _)
+  expect shown(avatars) == ["img-src https://a.com (avatars)"]
+}
