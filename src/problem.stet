@@ -1,0 +1,46 @@
+// Finds the needs that no header could honor.
+import ./component { Need }
+import ./directive { Resource, cancels }
+import ./scope { Scope }
+
+// `resource` is the first that the need would go unmet for, and `by` is all that cancel it there.
+pub data Cancellation { need: Need, resource: Resource, by: List<Need> }
+
+pub type Problem = no_effect(Need) | canceled(Cancellation)
+
+// Holds every problem that was found, and not only the first.
+pub data Rejected { problems: List<Problem> }
+
+Problem is Shown {
+  fn text(self) -> Text {
+    match self {
+      :no_effect(need) => "{need} can't allow anything there"
+      :canceled(Cancellation { need, resource, by }) => {
+        "{need} is canceled for {resource.description} by {by.map(other => "{other}").join(" and ")}"
+      }
+    }
+  }
+}
+
+Rejected is Shown {
+  fn text(self) -> Text { @problems.map(problem => "{problem}").join("\n") }
+}
+
+pub fn find_conflicts(scopes: [Scope]) -> List<Problem> {
+  // Only keywords and hashes cancel anything, so a long list of hosts needn't be searched.
+  suspects = scopes.filter(scope => scope.need.source is :keyword(_) | :hash(_))
+  scopes.filter_map(scope => conflict_of(scope, suspects))
+}
+
+fn conflict_of(scope: Scope, suspects: [Scope]) -> Problem? {
+  if scope.is_ban() { return none }
+  if scope.resources.is_empty() { return :no_effect(scope.need) }
+  resource = try scope.resources.first_where(it => suspects.any(other => blocks(other, scope, it)))
+  by = suspects.filter(other => blocks(other, scope, resource)).map(other => other.need)
+  :canceled(Cancellation { need: scope.need, resource, by })
+}
+
+fn blocks(canceler: Scope, victim: Scope, resource: Resource) -> Bool {
+  (canceler.is_ban() or cancels(canceler.need.source, victim.need.source, resource))
+    and canceler.resources.has(resource)
+}
