@@ -1,0 +1,40 @@
+// A policy as a list of sources for each directive, and the long form that the needs merge into.
+import ./cover { widest }
+import ./directive { Directive, Resource, falls_back_to }
+import ./scope { Scope }
+import ./source { Source }
+
+// An empty list allows nothing. A missing one falls back, and if nothing is there, all is allowed.
+pub type Lists = Map<Directive, List<Source>>
+
+// The directive that a browser consults for `resource`.
+pub fn governor(lists: Lists, resource: Resource) -> Directive? {
+  Directive.all.last_where(it => falls_back_to(resource.directive, it) and lists.has(it))
+}
+
+// Writes out every directive, so that no resource relies on a fallback. One that the default
+// doesn't stand behind, such as form-action, is left out unless a need names it.
+pub fn spell_out(scopes: [Scope]) -> Lists {
+  var lists = Lists()
+  for directive in Directive.all {
+    is_named = scopes.any(scope => scope.need.directive == directive)
+    if is_named or falls_back_to(directive, :default_src) {
+      lists[directive] = sources_for(directive, scopes)
+    }
+  }
+
+  lists
+}
+
+// They're sorted, so that the header doesn't depend on the order of the components.
+fn sources_for(directive: Directive, scopes: [Scope]) -> List<Source> {
+  asked = scopes.filter(scope => belongs_in(directive, scope)).map(scope => scope.need.source)
+  widest(asked).sorted_by(source => "{source}")
+}
+
+// A directive holds its own needs and those of its fallbacks, if they're for a resource under it.
+fn belongs_in(directive: Directive, scope: Scope) -> Bool {
+  not scope.is_ban()
+    and falls_back_to(directive, scope.need.directive)
+    and scope.resources.any(resource => falls_back_to(resource.directive, directive))
+}
