@@ -1,0 +1,51 @@
+import ./component { Component }
+import ./lists { spell_out }
+import ./scope { find_scopes }
+
+fn short_form(declaration: Str) -> Text {
+  lists = compact(spell_out(find_scopes([Component("part", declaration)])))
+  clauses = Directive.all
+    .filter(it => lists.has(it))
+    .map(it => { "{it.word} {lists[it].map(source => "{source}").join(" ")}" })
+
+  clauses.map(clause => clause.trim()).join("; ")
+}
+
+test "a directive that adds nothing relies on its fallback" {
+  expect short_form("") == "default-src"
+  expect short_form("default-src *.a.com; img-src x.a.com; font-src *.a.com")
+    == "default-src *.a.com"
+  expect short_form("script-src a.com; script-src-elem a.com") == "default-src; script-src a.com"
+  expect short_form("default-src 'self' 'nonce'") == "default-src 'nonce' 'self'"
+}
+
+test "a directive stays if its fallback would allow more" {
+  expect short_form("default-src 'self'; object-src 'none'") == "default-src 'self'; object-src"
+  expect short_form("script-src a.com; worker-src 'none'")
+    // Frames get nothing either, so this does for both.
+    == "default-src; script-src a.com; child-src"
+  expect short_form("default-src 'self'; form-action 'self'")
+    == "default-src 'self'; form-action 'self'"
+}
+
+test "workers rely on script-src once child-src is gone" {
+  expect short_form("script-src a.com; frame-src b.com")
+    == "default-src; script-src a.com; frame-src b.com"
+}
+
+test "what no resource looks at any more is dropped" {
+  expect short_form("style-src a.com; style-src-elem b.com")
+    == "default-src; style-src-elem a.com b.com"
+  expect short_form("default-src 'self' 'unsafe-eval'; script-src a.com")
+    == "default-src 'self'; script-src 'self' 'unsafe-eval' a.com"
+}
+
+test "attributes keep their own directive if the fallback would cancel them" {
+  expect short_form("style-src 'nonce'; style-src-attr 'unsafe-inline'")
+    == "default-src; style-src 'nonce'; style-src-attr 'unsafe-inline'"
+}
+
+test "a directive goes once its fallback has been trimmed to match it" {
+  expect short_form("default-src 'nonce'; script-src a.com; style-src 'none'")
+    == "default-src; script-src 'nonce' a.com"
+}
