@@ -18,7 +18,8 @@ import ./src/header
 import ./src/lists { Lists, spell_out }
 import ./src/nonce as nonces
 import ./src/problem { find_conflicts }
-import ./src/scope { find_scopes }
+import ./src/reason
+import ./src/scope { Scope, find_scopes }
 import ./src/source
 
 pub type Component = component.Component
@@ -38,6 +39,9 @@ pub type Mistake = source.Mistake
 pub type Nonce = nonces.Nonce
 pub type BadNonce = nonces.BadNonce
 
+pub type Entry = reason.Entry
+pub type Reason = reason.Reason
+
 pub type Rejected = problem.Rejected
 pub type Problem = problem.Problem
 pub type Cancellation = problem.Cancellation
@@ -45,7 +49,7 @@ pub type Cancellation = problem.Cancellation
 pub const header_name = "Content-Security-Policy"
 
 // The merged needs of one page. It holds no token, so keep it and use it for every response.
-pub type Policy { lists: Lists }
+pub type Policy { lists: Lists, scopes: List<Scope> }
 
 pub type HeaderError = missing_nonce
 
@@ -63,8 +67,11 @@ pub fn merge(components: [Component]) -> Policy fails Rejected {
   scopes = find_scopes(components)
   problems = find_conflicts(scopes)
   if not problems.is_empty() { fail Rejected { problems } }
-  Policy { lists: compact(spell_out(scopes)) }
+  Policy { lists: compact(spell_out(scopes)), scopes }
 }
+
+// Returns each entry of the header, in order, with the needs that it's there for.
+pub fn Policy.entries(self) -> List<Entry> { reason.explain(@lists, @scopes) }
 
 pub fn Policy.needs_nonce(self) -> Bool { header.uses_nonce(@lists) }
 

@@ -47,3 +47,25 @@ test "a conflict gives every problem and no policy" {
     "script-src 'unsafe-inline'",
   ])) fails Rejected { problems: [:no_effect(_), :canceled(_)] }
 }
+
+test "each entry says why it's there" {
+  policy = merge([
+    Component("site", "default-src 'self'; script-src 'nonce'; object-src 'none'"),
+    Component("map", "img-src *.tiles.example"),
+    Component("preview", "img-src a.tiles.example *.tiles.example; font-src 'self'"),
+  ])
+
+  expect policy.entries().map(entry => "{entry}") == [
+    "default-src 'self': declared by site; stands in for font-src 'self' (preview)",
+    "script-src 'nonce': declared by site",
+    "script-src 'self': kept from default-src 'self' (site)",
+    "img-src 'self': kept from default-src 'self' (site)",
+    "img-src *.tiles.example: declared by map; covers img-src a.tiles.example (preview); declared by preview",
+    "object-src 'none': declared by site",
+  ]
+}
+
+test "a default that nobody declared has a reason too" {
+  expect merge([]).entries().map(entry => "{entry}")
+    == ["default-src 'none': nothing is needed here"]
+}

@@ -2,7 +2,7 @@
 //
 // Each change is tried, and is kept only if every resource is left with the same working sources.
 import ./directive { Directive, Resource, applies, cancels, falls_back_to, needs_unsafe_hashes }
-import ./lists { Lists, governor }
+import ./lists { Lists, governed_by, governor }
 import ./source { Source }
 
 pub fn compact(take long_form: Lists) -> Lists {
@@ -34,7 +34,7 @@ fn drop_directives(edit lists: Lists) {
 // Drops the sources that mean nothing to the resources which still rely on `directive`.
 fn trim(edit lists: Lists, directive: Directive) {
   sources = lists.get(directive) else return
-  governed = Resource.all.filter(resource => governor(lists, resource) == directive)
+  governed = governed_by(lists, directive)
   useful = sources.filter(source => governed.any(resource => is_usable(source, resource, sources)))
   if useful.size < sources.size { try_change(edit lists, directive, useful) }
 }

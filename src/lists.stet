@@ -12,6 +12,10 @@ pub fn governor(lists: Lists, resource: Resource) -> Directive? {
   Directive.all.last_where(it => falls_back_to(resource.directive, it) and lists.has(it))
 }
 
+pub fn governed_by(lists: Lists, directive: Directive) -> List<Resource> {
+  Resource.all.filter(resource => governor(lists, resource) == directive)
+}
+
 // Writes out every directive, so that no resource relies on a fallback. One that the default
 // doesn't stand behind, such as form-action, is left out unless a need names it.
 pub fn spell_out(scopes: [Scope]) -> Lists {
