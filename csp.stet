@@ -15,15 +15,17 @@ import ./src/compact { compact }
 import ./src/component
 import ./src/directive
 import ./src/header
+import ./src/limits as limiting
 import ./src/lists { Lists, spell_out }
 import ./src/nonce as nonces
-import ./src/problem { find_conflicts }
+import ./src/problem { find_conflicts, find_excesses, find_oversize }
 import ./src/reason
 import ./src/scope { Scope, find_scopes }
 import ./src/source
 
 pub type Component = component.Component
 pub type Need = component.Need
+pub type Limits = limiting.Limits
 pub type Invalid = component.Invalid
 
 pub type Directive = directive.Directive
@@ -45,29 +47,41 @@ pub type Reason = reason.Reason
 pub type Rejected = problem.Rejected
 pub type Problem = problem.Problem
 pub type Cancellation = problem.Cancellation
+pub type Excess = problem.Excess
+pub type Oversize = problem.Oversize
 
 pub const header_name = "Content-Security-Policy"
 
 // The merged needs of one page. It holds no token, so keep it and use it for every response.
-pub type Policy { lists: Lists, scopes: List<Scope> }
+pub type Policy { lists: Lists, scopes: List<Scope>, max_bytes: Size? }
 
-pub type HeaderError = missing_nonce
+pub type HeaderError = missing_nonce | too_long(Oversize)
 
 HeaderError is Shown {
   fn text(self) -> Text {
     match self {
       :missing_nonce => "a component needs a nonce, and none was given"
+      :too_long(oversize) => "{oversize}"
     }
   }
 }
 
 // Returns a policy that allows all that the components need, and nothing else. If there's no such
-// policy, it fails with every reason why.
-pub fn merge(components: [Component]) -> Policy fails Rejected {
+// policy within the limits, it fails with every reason why.
+pub fn merge(components: [Component], limits: Limits = limiting.unlimited) -> Policy
+    fails Rejected {
   scopes = find_scopes(components)
-  problems = find_conflicts(scopes)
+  lists = compact(spell_out(scopes, limits.ceiling))
+  var problems = find_conflicts(scopes) + find_excesses(scopes, limits)
+
+  // If even the shortest token won't fit, that's better found now than in each response.
+  shortest = header.write(lists, "x".repeat(nonces.min_size))
+  if find_oversize(shortest, limits.max_bytes) is some(oversize) {
+    problems.push(:too_long(oversize))
+  }
+
   if not problems.is_empty() { fail Rejected { problems } }
-  Policy { lists: compact(spell_out(scopes)), scopes }
+  Policy { lists, scopes, max_bytes: limits.max_bytes }
 }
 
 // Returns each entry of the header, in order, with the needs that it's there for.
@@ -79,5 +93,7 @@ pub fn Policy.needs_nonce(self) -> Bool { header.uses_nonce(@lists) }
 // and may be left out if none did.
 pub fn Policy.header(self, take nonce: Nonce? = none) -> Text fails HeaderError {
   if nonce is none and @needs_nonce() { fail :missing_nonce }
-  header.write(@lists, nonce?.token else "")
+  value = header.write(@lists, nonce?.token else "")
+  if find_oversize(value, @max_bytes) is some(oversize) { fail :too_long(oversize) }
+  value
 }

@@ -69,3 +69,53 @@ test "a default that nobody declared has a reason too" {
   expect merge([]).entries().map(entry => "{entry}")
     == ["default-src 'none': nothing is needed here"]
 }
+
+fn report(declarations: [Str], limits: Limits) -> Text {
+  _ = merge(parts(declarations), limits) catch Rejected(rejected) { return "{rejected}" }
+  "accepted"
+}
+
+test "a need has to be within the ceiling for every resource that it reaches" {
+  limits = Limits("default-src 'self' https:; script-src 'self' https://*.a.com; object-src 'none'")
+  expect report(["script-src https://x.a.com; img-src https://b.com", "object-src 'none'"], limits)
+    == "accepted"
+  expect report(
+    ["script-src https://b.com 'unsafe-eval'", "default-src 'self'; img-src b.com"],
+    limits,
+  ) == """
+    script-src https://b.com (part) is over the limit for scripts
+    script-src 'unsafe-eval' (part) is over the limit for eval
+    default-src 'self' (part) is over the limit for objects
+    img-src b.com (part) is over the limit for images
+    """
+}
+
+test "a ceiling limits only what it names, and grants nothing" {
+  policy = merge(parts(["img-src *"]), Limits("script-src 'self'; form-action 'self'"))
+  expect policy.header() == "default-src 'none'; img-src *; form-action 'none'"
+}
+
+test "a ceiling that permits the nonce permits hashes" {
+  need = "script-src 'sha256-47DEQpj8HBSa+/TImW+5JCeuQeRkm5NMpJWZG3hSuFU='"
+  expect report([need], Limits("script-src 'nonce'")) == "accepted"
+  expect report([need], Limits("script-src *")) == "{need} (part) is over the limit for scripts"
+}
+
+test "the size limit is on the compacted header, and is reported with the other problems" {
+  expect report(["default-src *; img-src a.com"], Limits(max_bytes: 13)) == "accepted"
+  expect report(["default-src *"], Limits("img-src 'self'", max_bytes: 12)) == """
+    default-src * (part) is over the limit for images
+    the header needs 13 bytes, and max_bytes is 12
+    """
+}
+
+test "the nonce counts toward the size" {
+  components = parts(["default-src 'nonce'"])
+  expect merge(components, Limits(max_bytes: 41)) fails Rejected { problems: [:too_long(_)] }
+  policy = merge(components, Limits(max_bytes: 42))
+  expect policy.header(Nonce.from_text(token[..22])).size == 42
+  expect policy.header(Nonce.from_text(token[..23])) fails :too_long(Oversize {
+    bytes: 43,
+    max_bytes: 42,
+  })
+}

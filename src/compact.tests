@@ -3,7 +3,7 @@ import ./lists { spell_out }
 import ./scope { find_scopes }
 
 fn short_form(declaration: Str) -> Text {
-  lists = compact(spell_out(find_scopes([Component("part", declaration)])))
+  lists = compact(spell_out(find_scopes([Component("part", declaration)]), Lists()))
   clauses = Directive.all
     .filter(it => lists.has(it))
     .map(it => { "{it.word} {lists[it].map(source => "{source}").join(" ")}" })

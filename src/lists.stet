@@ -17,11 +17,11 @@ pub fn governed_by(lists: Lists, directive: Directive) -> List<Resource> {
 }
 
 // Writes out every directive, so that no resource relies on a fallback. One that the default
-// doesn't stand behind, such as form-action, is left out unless a need names it.
-pub fn spell_out(scopes: [Scope]) -> Lists {
+// doesn't stand behind, such as form-action, is left out unless a need or the ceiling names it.
+pub fn spell_out(scopes: [Scope], ceiling: Lists) -> Lists {
   var lists = Lists()
   for directive in Directive.all {
-    is_named = scopes.any(scope => scope.need.directive == directive)
+    is_named = ceiling.has(directive) or scopes.any(scope => scope.need.directive == directive)
     if is_named or falls_back_to(directive, :default_src) {
       lists[directive] = sources_for(directive, scopes)
     }

@@ -2,7 +2,7 @@ import ./component { Component }
 import ./scope { find_scopes }
 
 fn long_form(declarations: [Str]) -> Lists {
-  spell_out(find_scopes(declarations.map(text => Component("part", text))))
+  spell_out(find_scopes(declarations.map(text => Component("part", text))), Lists())
 }
 
 fn shown(lists: Lists, directive: Directive) -> Text? {

@@ -1,12 +1,22 @@
-// Finds the needs that no header could honor.
+// Finds the needs that no header could honor, and those that break the application's limits.
 import ./component { Need }
 import ./directive { Resource, cancels }
+import ./limits { Limits }
 import ./scope { Scope }
 
 // `resource` is the first that the need would go unmet for, and `by` is all that cancel it there.
 pub data Cancellation { need: Need, resource: Resource, by: List<Need> }
 
-pub type Problem = no_effect(Need) | canceled(Cancellation)
+// `resource` is the first for which the need asks more than the ceiling allows.
+pub data Excess { need: Need, resource: Resource }
+
+pub data Oversize { bytes: Size, max_bytes: Size }
+
+pub type Problem =
+  | no_effect(Need)
+  | canceled(Cancellation)
+  | over_limit(Excess)
+  | too_long(Oversize)
 
 // Holds every problem that was found, and not only the first.
 pub data Rejected { problems: List<Problem> }
@@ -18,7 +28,16 @@ Problem is Shown {
       :canceled(Cancellation { need, resource, by }) => {
         "{need} is canceled for {resource.description} by {by.map(other => "{other}").join(" and ")}"
       }
+      :over_limit(Excess { need, resource }) =>
+        "{need} is over the limit for {resource.description}"
+      :too_long(oversize) => "{oversize}"
     }
+  }
+}
+
+Oversize is Shown {
+  fn text(self) -> Text {
+    "the header needs {@bytes} bytes, and max_bytes is {@max_bytes}"
   }
 }
 
@@ -43,4 +62,19 @@ fn conflict_of(scope: Scope, suspects: [Scope]) -> Problem? {
 fn blocks(canceler: Scope, victim: Scope, resource: Resource) -> Bool {
   (canceler.is_ban() or cancels(canceler.need.source, victim.need.source, resource))
     and canceler.resources.has(resource)
+}
+
+pub fn find_excesses(scopes: [Scope], limits: Limits) -> List<Problem> {
+  scopes.filter_map(scope => excess_of(scope, limits))
+}
+
+fn excess_of(scope: Scope, limits: Limits) -> Problem? {
+  if scope.is_ban() { return none }
+  resource = try scope.resources.first_where(it => not limits.permits(scope.need.source, it))
+  :over_limit(Excess { need: scope.need, resource })
+}
+
+pub fn find_oversize(header: Str, max_bytes: Size?) -> Oversize? {
+  limit = try max_bytes
+  if header.size > limit { Oversize { bytes: header.size, max_bytes: limit } } else { none }
 }
