@@ -1,0 +1,111 @@
+// A plain model of a browser, written from CSP Level 3. It reads a header's text, and shares no
+// code with the package.
+
+pub const page_host = "app.test"
+pub const token = "MDEyMzQ1Njc4OWFiY2RlZg=="
+
+// `number` is the port, and is none if it's the scheme's default.
+pub data Address { scheme: Text, host: Text, number: Int? = none, path: Text = "/" }
+
+pub data Fetch { address: Address, has_nonce: Bool = false, is_from_script: Bool = false }
+pub data Inline { hash: Text, has_nonce: Bool = false }
+pub type Request = fetch(Fetch) | inline_code(Inline) | eval | wasm
+
+// A page with this scheme makes a request that comes under this directive.
+pub data Check { page_scheme: Text, directive: Text, request: Request }
+
+pub type Parsed = Map<Text, List<Text>>
+
+pub fn parse_header(header: Str) -> Parsed {
+  var parsed = Parsed()
+  for clause in header.split(';') {
+    words = clause.words().map(word => "{word}")
+    if words.size > 0 and not parsed.has(words[0]) { parsed[words[0]] = words[1..] }
+  }
+
+  parsed
+}
+
+pub fn fallback_list(directive: Str) -> List<Text> {
+  match directive {
+    "script-src-elem" | "script-src-attr" => [directive, "script-src", "default-src"]
+    "style-src-elem" | "style-src-attr" => [directive, "style-src", "default-src"]
+    "worker-src" => [directive, "child-src", "script-src", "default-src"]
+    "frame-src" => [directive, "child-src", "default-src"]
+    "base-uri" | "form-action" | "frame-ancestors" | "default-src" => [directive]
+    else => [directive, "default-src"]
+  }
+}
+
+pub fn allows(parsed: Parsed, check: Check) -> Bool {
+  for name in fallback_list(check.directive) {
+    if parsed.get(name) is some(words) { return list_allows(words, check) }
+  }
+
+  true
+}
+
+pub fn list_allows(words: [Text], check: Check) -> Bool {
+  is_element = check.directive.ends_with("-elem")
+  has_nonce = words.has("'nonce-{token}'")
+  is_dynamic = words.has("'strict-dynamic'")
+    and (check.directive.starts_with("script") or check.directive == "worker-src")
+
+  match check.request {
+    :eval => words.has("'unsafe-eval'")
+    :wasm => words.has("'unsafe-eval'") or words.has("'wasm-unsafe-eval'")
+    :inline_code(code) => {
+      is_strict = is_dynamic or words.any(it => it.starts_with("'nonce-") or it.starts_with("'sha"))
+      (words.has("'unsafe-inline'") and not is_strict)
+        or (is_element and code.has_nonce and has_nonce)
+        or (words.has(code.hash) and (is_element or words.has("'unsafe-hashes'")))
+    }
+    :fetch(fetch) => {
+      if is_element and fetch.has_nonce and has_nonce { return true }
+      if is_dynamic { return fetch.is_from_script }
+      words.any(word => url_matches(word, fetch.address, check.page_scheme))
+    }
+  }
+}
+
+pub fn url_matches(word: Str, url: Address, page_scheme: Str) -> Bool {
+  if word == "*" { return url.scheme is "http" | "https" }
+  if word == "'self'" {
+    is_safe =
+      url.scheme is "https" | "wss" or (page_scheme == "http" and url.scheme is "http" | "ws")
+    return url.host == page_host and url.number is none and is_safe
+  }
+
+  if word.starts_with("'") { return false }
+  if word.strip_suffix(":") is some(scheme) { return scheme_matches(scheme, url.scheme) }
+  (start, after_scheme) = word.cut_text("://")
+  (authority, path) = (after_scheme else word).cut('/')
+  (host, port_text) = authority.cut(':')
+  url.host != ""
+    and scheme_matches(if after_scheme is none { page_scheme } else { start }, url.scheme)
+    and (host == url.host or (host.strip_prefix("*") is some(rest) and url.host.ends_with(rest)))
+    and port_matches(port_text, url)
+    and (path is none or path_matches("/{path else ""}", url.path))
+}
+
+fn scheme_matches(pattern: Str, scheme: Str) -> Bool {
+  pattern == scheme
+    or (pattern == "http" and scheme == "https")
+    or (pattern == "ws" and scheme is "wss" | "http" | "https")
+    or (pattern == "wss" and scheme == "https")
+}
+
+fn port_matches(pattern: Str?, url: Address) -> Bool {
+  text = pattern else return url.number is none
+  usual = if url.scheme is "https" | "wss" { 443 } else { 80 }
+  text == "*" or text.to_int() == (url.number else usual)
+}
+
+fn path_matches(pattern: Str, path: Str) -> Bool {
+  var wanted = pattern.split('/').map(piece => piece.percent_decode_lenient())
+  pieces = path.split('/').map(piece => piece.percent_decode_lenient())
+  if wanted.size > pieces.size { return false }
+  if not pattern.ends_with("/") { return wanted == pieces }
+  _ = wanted.pop()
+  wanted == pieces[..wanted.size]
+}

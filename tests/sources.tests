@@ -1,0 +1,56 @@
+// Tries every pair from a small world of sources against the model browser.
+import csp { Component }
+import ./browser { Address, url_matches }
+
+fn all_sources() -> List<Text> {
+  var words: List<Text> = ["*", "'self'", "http:", "https:", "ws:", "wss:", "data:"]
+  for scheme in ["", "http://", "https://", "wss://"] {
+    for host in ["*", "*.a.com", "a.com", "x.a.com"] {
+      for ending in ["", "/", ":*", ":80", ":443", "/js/", "/js", "/%6As/a"] {
+        words.push("{scheme}{host}{ending}")
+      }
+    }
+  }
+
+  words
+}
+
+fn all_addresses() -> List<Address> {
+  var addresses: List<Address> = [Address { scheme: "data", host: "" }]
+  for (scheme, other_port) in [("http", 443), ("https", 80), ("ws", 443), ("wss", 80)] {
+    for host in ["a.com", "x.a.com", "xa.com", browser.page_host] {
+      addresses.push(Address { scheme, host, number: other_port })
+      for path in ["/", "/js", "/js/a", "/json"] { addresses.push(Address { scheme, host, path }) }
+    }
+  }
+
+  addresses
+}
+
+// Whether `word` matches each address, from an http page and then from an https page.
+fn matches_of(word: Str, addresses: [Address]) -> List<Bool> {
+  ["http", "https"].flat_map(page => addresses.map(address => url_matches(word, address, page)))
+}
+
+test "two sources allow the same addresses after merging as before" {
+  sources = all_sources()
+  addresses = all_addresses()
+  var matches = Map<Text, List<Bool>>()
+  for word in sources { matches[word] = matches_of(word, addresses) }
+
+  for at, a in sources {
+    for b in sources[at..] {
+      header = csp.merge([Component("pair", "img-src {a} {b}")]).header()
+      kept = browser.parse_header(header)["img-src"]
+      for word in kept {
+        _ = matches.get_or_insert_by(word, () => matches_of(word, addresses))
+      }
+
+      expect union(kept.map(word => matches[word])) == union([matches[a], matches[b]])
+    }
+  }
+}
+
+fn union(rows: [List<Bool>]) -> List<Bool> {
+  List.filled_by(rows[0].size, at => rows.any(row => row[at]))
+}
