@@ -62,7 +62,11 @@ pub fn list_allows(words: [Text], check: Check) -> Bool {
     }
     :fetch(fetch) => {
       if is_element and fetch.has_nonce and has_nonce { return true }
-      if is_dynamic { return fetch.is_from_script }
+      if is_dynamic and fetch.is_from_script { return true }
+
+      // The parser never starts a worker, so hosts can't be ignored for one. A worker that isn't
+      // marked as from a script stands for a browser that gives workers no 'strict-dynamic'.
+      if is_dynamic and is_element { return false }
       words.any(word => url_matches(word, fetch.address, check.page_scheme))
     }
   }

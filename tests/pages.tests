@@ -1,0 +1,234 @@
+// Builds pages out of generated needs, and asks the model browser what their headers allow.
+import csp { Component, Directive, Nonce, Policy }
+import ./browser { Address, Check, Fetch, Inline, Parsed, Request, allows, list_allows }
+
+const hash = "'sha256-47DEQpj8HBSa+/TImW+5JCeuQeRkm5NMpJWZG3hSuFU='"
+const handler_hash = "'sha256-ypeBEsobvcr6wjGzmiPcTaeG7/gUfE5yuYB3ha/uSLs='"
+
+const words: List<Text> = [
+  "'none'",
+  "'self'",
+  "'nonce'",
+  "'unsafe-inline'",
+  "'strict-dynamic'",
+  "'unsafe-eval'",
+  "'wasm-unsafe-eval'",
+  hash,
+  "'unsafe-hashes'",
+  handler_hash,
+  "*",
+  "https:",
+  "data:",
+  "*.a.com",
+  "https://x.a.com",
+  "https://x.a.com/js/",
+  "b.com",
+]
+
+type WordIndex = Int where 0 <= it < 17
+type Part = site | widget | ads
+
+// Directives that others fall back to are the interesting ones, so they get cases of their own.
+type Place = default | script | style | child | named(Directive)
+data Pick { part: Part, place: Place, word: WordIndex }
+
+fn Pick.directive(self) -> Text {
+  match @place {
+    :default => "default-src"
+    :script => "script-src"
+    :style => "style-src"
+    :child => "child-src"
+    :named(directive) => directive.word
+  }
+}
+
+fn try_merge(picks: [Pick], order: [Part] = Part.all) -> Policy {
+  csp.merge(order.map(part => {
+    own = picks.filter(pick => pick.part == part)
+    Component(part.name, own.map(pick => "{pick.directive()} {words[pick.word]}").join(";"))
+  }))
+}
+
+// Most random needs conflict with something, so those are left out to get a large valid page.
+fn compatible(picks: [Pick]) -> List<Pick> {
+  var kept = List<Pick>()
+  for pick in picks {
+    kept.push(pick)
+    _ = try_merge(kept) catch csp.Rejected(_) {
+      _ = kept.pop()
+      continue
+    }
+  }
+
+  kept
+}
+
+fn header_of(policy: Policy) -> Text { policy.header(Nonce.from_text(browser.token)) }
+
+// Enough requests to tell any two of `words` apart, under each directive that a request can have.
+fn all_checks() -> List<Check> {
+  addresses = [
+    Address { scheme: "https", host: browser.page_host },
+    Address { scheme: "wss", host: browser.page_host },
+    Address { scheme: "https", host: "x.a.com", path: "/js/a" },
+    Address { scheme: "https", host: "x.a.com" },
+    Address { scheme: "http", host: "y.a.com" },
+    Address { scheme: "http", host: "b.com" },
+    Address { scheme: "https", host: "c.com" },
+    Address { scheme: "http", host: "c.com" },
+    Address { scheme: "data", host: "" },
+  ]
+
+  unlisted = Address { scheme: "ftp", host: "c.com" }
+  fetches: List<Request> = addresses.map(address => Request.fetch(Fetch { address })) + [
+    :fetch(Fetch { address: unlisted, has_nonce: true }),
+    :fetch(Fetch { address: unlisted, is_from_script: true }),
+  ]
+  inlines: List<Request> = [hash, handler_hash, "unknown"].map(it => Request.inline_code(Inline {
+    hash: it,
+  })) + [:inline_code(Inline { hash: "unknown", has_nonce: true })]
+
+  Directive.all.flat_map(directive => {
+    requests: List<Request> = match directive {
+      :style_src | :child_src => []
+      :script_src => [:eval, :wasm]
+      :script_src_attr | :style_src_attr => inlines
+      :script_src_elem | :style_src_elem => inlines + fetches
+      else => fetches
+    }
+
+    requests.map(request => Check { page_scheme: "http", directive: directive.word, request })
+  })
+}
+
+const checks = all_checks()
+
+// What `part` asked for under `directive`: all along its fallbacks, as far as its own 'none'.
+fn asked_by(part: Part, directive: Str, picks: [Pick]) -> List<Text> {
+  var asked = List<Text>()
+  for name in browser.fallback_list(directive) {
+    own = picks.filter(pick => pick.part == part and pick.directive() == name)
+    asked.append(own.map(pick => words[pick.word].replace("'nonce'", "'nonce-{browser.token}'")))
+    if asked.has("'none'") { break }
+  }
+
+  asked
+}
+
+// The words that would each let `check` through, if nothing that cancels them were there.
+fn askers(check: Check, picks: [Pick]) -> List<Text> {
+  Part.all.flat_map(part => {
+    asked = asked_by(part, check.directive, picks)
+    enablers = asked.filter(word => word == "'unsafe-hashes'")
+    asked.filter(word => list_allows(enablers + [word], check))
+  })
+}
+
+fn is_unrestricted(check: Check, picks: [Pick]) -> Bool {
+  not browser.fallback_list(check.directive).has("default-src")
+    and not picks.any(pick => pick.directive() == check.directive)
+}
+
+fn verdicts(parsed: Parsed) -> List<Bool> { checks.map(check => allows(parsed, check)) }
+
+test "a header allows exactly what was asked for" (drawn: List<Pick>) {
+  picks = compatible(drawn)
+  parsed = browser.parse_header(header_of(try_merge(picks)))
+  wrong = checks.filter(check => {
+    allows(parsed, check) != (is_unrestricted(check, picks) or askers(check, picks).size > 0)
+  })
+
+  expect wrong == []
+}
+
+test "a new component takes nothing away from what falls back to the default" (drawn: List<Pick>) {
+  picks = compatible(drawn.sorted_by(pick => pick.part == :ads))
+  before = browser.parse_header(header_of(try_merge(picks.filter(pick => pick.part != :ads))))
+  after = browser.parse_header(header_of(try_merge(picks)))
+  lost = checks.filter(check => allows(before, check) and not allows(after, check))
+  expect lost.all(check => check.directive is "base-uri" | "form-action" | "frame-ancestors")
+}
+
+test "the order of needs and components doesn't matter" (drawn: List<Pick>) {
+  picks = compatible(drawn)
+  expect header_of(try_merge(picks.reversed(), Part.all.reversed())) == header_of(try_merge(picks))
+}
+
+// Whether the needs under `directive` can't all be met, by a 'none' or by the browser's own rules.
+fn is_impossible(directive: Str, picks: [Pick]) -> Bool {
+  wanted = checks.filter(check => check.directive == directive and askers(check, picks).size > 0)
+  together = wanted.flat_map(check => askers(check, picks)) + ["'unsafe-hashes'"]
+  is_closed = Part.all.any(part => {
+    nearest = browser.fallback_list(directive).filter_map(name => {
+      own = picks.filter(pick => pick.part == part and pick.directive() == name)
+      if own.is_empty() { none } else { own }
+    })
+
+    nearest.first() is some(own)
+      and own.any(pick => words[pick.word] == "'none'")
+      and (own[0].directive() != "default-src" or directive == "default-src")
+  })
+
+  is_asked = wanted.size > 0 or Part.all.any(part => {
+    asked_by(part, directive, picks).has("'unsafe-hashes'")
+      and directive is "script-src-elem" | "script-src-attr" | "style-src-attr"
+  })
+
+  (is_closed and is_asked) or wanted.any(check => not list_allows(together, check))
+}
+
+test "needs are reported as canceled only if they can't all be met" (
+  drawn: List<Pick>,
+  last: Pick,
+) {
+  picks = compatible(drawn) + [last]
+  var is_reported = false
+  _ = try_merge(picks) catch csp.Rejected(rejected) {
+    is_reported = rejected.problems.any(problem => problem is :canceled(_))
+    try_merge([])
+  }
+
+  expect is_reported == Directive.all.any(directive => is_impossible(directive.word, picks))
+}
+
+test "the entries are the header's, and each has a need behind it" (drawn: List<Pick>) {
+  picks = compatible(drawn)
+  policy = try_merge(picks)
+  var written = List<Text>(), explained = List<Text>()
+  for name, list in browser.parse_header(header_of(policy).replace("-{browser.token}", "")) {
+    for word in list { written.push("{name} {word}") }
+  }
+
+  expect policy.entries().map(entry => "{entry.directive.word} {entry.source}") == written
+  for entry in policy.entries() {
+    expect entry.reasons.any(reason => reason is not :covers(_))
+    for reason in entry.reasons {
+      match reason {
+        :declared(need) | :inherited(need) | :relied_on(need) | :covers(need) =>
+          explained.push("{need}")
+        :unneeded => { expect "{entry.source}" == "'none'" }
+      }
+    }
+  }
+
+  declared = picks.map(pick => "{pick.directive()} {words[pick.word]} ({pick.part.name})")
+  expect explained.all(need => declared.has(need))
+  expect declared.all(need => need.contains("'none'") or explained.has(need))
+}
+
+test "no source or directive could be left out" (drawn: List<Pick>) {
+  // 'unsafe-hashes' also works on javascript: links, which the model doesn't follow.
+  picks = compatible(drawn.filter(pick => words[pick.word] != "'unsafe-hashes'"))
+  parsed = browser.parse_header(header_of(try_merge(picks)))
+  expected = verdicts(parsed)
+  for name, list in parsed {
+    var smaller = copy parsed
+    for word in list.filter(it => it != "'none'") {
+      smaller[name] = list.filter(it => it != word)
+      expect verdicts(smaller) != expected
+    }
+
+    _ = smaller.swap_remove(name)
+    expect verdicts(smaller) != expected
+  }
+}
