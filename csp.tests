@@ -56,18 +56,18 @@ test "each entry says why it's there" {
   ])
 
   expect policy.entries().map(entry => "{entry}") == [
-    "default-src 'self': declared by site; stands in for font-src 'self' (preview)",
-    "script-src 'nonce': declared by site",
-    "script-src 'self': kept from default-src 'self' (site)",
-    "img-src 'self': kept from default-src 'self' (site)",
-    "img-src *.tiles.example: declared by map; covers img-src a.tiles.example (preview); declared by preview",
-    "object-src 'none': declared by site",
+    "default-src 'self' - declared by site; stands in for font-src 'self' (preview)",
+    "script-src 'nonce' - declared by site",
+    "script-src 'self' - kept from default-src 'self' (site)",
+    "img-src 'self' - kept from default-src 'self' (site)",
+    "img-src *.tiles.example - declared by map; covers img-src a.tiles.example (preview); declared by preview",
+    "object-src 'none' - declared by site",
   ]
 }
 
 test "a default that nobody declared has a reason too" {
   expect merge([]).entries().map(entry => "{entry}")
-    == ["default-src 'none': nothing is needed here"]
+    == ["default-src 'none' - nothing is needed here"]
 }
 
 fn report(declarations: [Str], limits: Limits) -> Text {

@@ -31,7 +31,7 @@ Reason is Shown {
 
 Entry is Shown {
   fn text(self) -> Text {
-    "{@directive.word} {@source}: {@reasons.map(reason => "{reason}").join("; ")}"
+    "{@directive.word} {@source} - {@reasons.map(reason => "{reason}").join("; ")}"
   }
 }
 
