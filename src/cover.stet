@@ -2,10 +2,15 @@
 //
 // The page's own address isn't known, so a source covers another only if it does on both http and
 // https pages. Where browsers match less than the standard says, the narrower reading is used.
+import ./meaning { Request, admits }
 import ./source { Host, Site, Source }
 
 // Whether `wide` lets through everything that `narrow` does.
 pub fn covers(wide: Source, narrow: Source) -> Bool {
+  claim every request: Request {
+    if result and admits(narrow, request) { admits(wide, request) }
+  }
+
   wide == narrow or match (wide, narrow) {
     (:keyword(:unsafe_eval), :keyword(:wasm_unsafe_eval)) => true
     (:star, :scheme(scheme)) => is_web_scheme(scheme)
@@ -56,6 +61,15 @@ fn path_covers(wide: Str, narrow: Str) -> Bool {
 
 // Returns the sources that no other one covers, each once.
 pub fn widest(sources: [Source]) -> List<Source> {
+  claim every source in result { sources.has(source) }
+  claim every source in sources {
+    any kept in result { covers(kept, source) }
+  }
+
+  claim every a in result {
+    every b in result { a == b or not covers(a, b) }
+  }
+
   var kept = List<Source>()
   for source in sources {
     if kept.any(other => covers(other, source)) { continue }

@@ -1,0 +1,69 @@
+// What a browser does with a list of sources, by CSP Level 3. The claims are stated in these terms,
+// and none of this is compiled.
+import ./source { Site, Source }
+
+// `number` is the port, and is none if it's the scheme's default. The path is compared as written.
+pub data Address { scheme: Text, host: Text, number: u16?, path: Text }
+pub type Action = fetch(Address) | inline_code | eval | wasm
+
+// Something that a page tries to do. `hash` is that of the code, if the browser knows it.
+pub data Request {
+  action: Action,
+  is_page_secure: Bool,
+  is_same_origin: Bool,
+  is_from_script: Bool,
+  has_nonce: Bool,
+  hash: Text?,
+}
+
+// Whether `source` lets `request` through, if it applies and nothing cancels it.
+pub spec fn admits(source: Source, request: Request) -> Bool {
+  match source {
+    :keyword(:nothing | :unsafe_hashes) => false
+    :keyword(:same_origin) => request.action is :fetch(_) and request.is_same_origin
+    :keyword(:nonce) => request.has_nonce
+    :keyword(:strict_dynamic) => request.action is :fetch(_) and request.is_from_script
+    :keyword(:unsafe_inline) => request.action is :inline_code
+    :keyword(:unsafe_eval) => request.action is :eval | :wasm
+    :keyword(:wasm_unsafe_eval) => request.action is :wasm
+    :hash(hash) => request.hash == hash
+    :star => request.action is :fetch(url) and (url.scheme == "http" or url.scheme == "https")
+    :scheme(scheme) => request.action is :fetch(url) and scheme_matches(scheme, url.scheme)
+    :site(site) => request.action is :fetch(url) and site_matches(site, url, request.is_page_secure)
+  }
+}
+
+spec fn scheme_matches(pattern: Str, scheme: Str) -> Bool {
+  pattern == scheme
+    or (pattern == "http" and scheme == "https")
+    or (pattern == "ws" and (scheme == "wss" or scheme == "http" or scheme == "https"))
+    or (pattern == "wss" and scheme == "https")
+}
+
+spec fn site_matches(site: Site, url: Address, is_page_secure: Bool) -> Bool {
+  is_scheme_right = match site.scheme {
+    some(scheme) => scheme_matches(scheme, url.scheme)
+    none => url.scheme == "https" or (url.scheme == "http" and not is_page_secure)
+  }
+
+  is_host_right = match site.host {
+    :exactly(name) => url.host == name
+    :ending_in(suffix) => url.host.ends_with(suffix)
+  }
+
+  usual = if url.scheme == "https" or url.scheme == "wss" { 443 } else { 80 }
+  is_port_right = match site.port_rule {
+    :usual => url.number is none
+    :numbered(number) => url.number == number or (url.number is none and number == usual)
+    :any_port => true
+  }
+
+  is_path_right = site.path == ""
+    or if site.path.ends_with("/") {
+      url.path.starts_with(site.path)
+    } else {
+      url.path == site.path
+    }
+
+  is_scheme_right and is_host_right and is_port_right and is_path_right
+}
