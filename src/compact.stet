@@ -2,19 +2,28 @@
 //
 // Each change is tried, and is kept only if every resource is left with the same working sources.
 import ./directive { Directive, Resource, applies, cancels, falls_back_to, needs_unsafe_hashes }
-import ./lists { Lists, governed_by, governor }
+import ./lists { Lists, allows, governed_by, governor, is_coherent_for }
+import ./meaning { Request, counts, is_coherent, list_allows }
 import ./source { Source }
 
 pub fn compact(take long_form: Lists) -> Lists {
+  claim is_faithful(result, old long_form)
+
   var lists = long_form
 
   // Directives go first, since trimming a fallback would take what they could have relied on.
   drop_directives(edit lists)
   loop {
+    invariant is_faithful(lists, old long_form)
     decreases lists.size
 
     size = lists.size
-    for directive in Directive.all { trim(edit lists, directive) }
+    for directive in Directive.all {
+      invariant is_faithful(lists, old long_form)
+
+      trim(edit lists, directive)
+    }
+
     drop_directives(edit lists)
     if lists.size >= size { return lists }
   }
@@ -22,17 +31,27 @@ pub fn compact(take long_form: Lists) -> Lists {
 
 // One removal can make room for another: without child-src, workers may rely on script-src.
 fn drop_directives(edit lists: Lists) {
+  claim is_faithful(lists, old lists)
+
   loop {
+    invariant is_faithful(lists, old lists)
     decreases lists.size
 
     size = lists.size
-    for directive in reverse Directive.all { try_change(edit lists, directive, none) }
+    for directive in reverse Directive.all {
+      invariant is_faithful(lists, old lists)
+
+      try_change(edit lists, directive, none)
+    }
+
     if lists.size >= size { return }
   }
 }
 
 // Drops the sources that mean nothing to the resources which still rely on `directive`.
 fn trim(edit lists: Lists, directive: Directive) {
+  claim is_faithful(lists, old lists)
+
   sources = lists.get(directive) else return
   governed = governed_by(lists, directive)
   useful = sources.filter(source => governed.any(resource => is_usable(source, resource, sources)))
@@ -41,14 +60,29 @@ fn trim(edit lists: Lists, directive: Directive) {
 
 // Gives `directive` other sources, or with none removes it, unless a browser could tell.
 fn try_change(edit lists: Lists, directive: Directive, sources: List<Source>?) {
+  claim is_faithful(lists, old lists)
+
   if not lists.has(directive) { return }
   var changed = lists
   if sources is some(list) { changed[directive] = list } else { _ = changed.swap_remove(directive) }
   affected = Resource.all.filter(resource => falls_back_to(resource.directive, directive))
-  if affected.all(resource => can_replace(changed, lists, resource)) { lists = changed }
+  if not affected.all(resource => can_replace(changed, lists, resource)) { return }
+
+  prove every resource: Resource { is_faithful_for(changed, lists, resource) } by {
+    if falls_back_to(resource.directive, directive) {
+      prove affected.has(resource)
+    } else {
+      prove governor(changed, resource) == governor(lists, resource)
+      prove if governor(lists, resource) is some(it) { changed[it] == lists[it] }
+    }
+  }
+
+  lists = changed
 }
 
 fn can_replace(new_lists: Lists, old_lists: Lists, resource: Resource) -> Bool {
+  claim if result { is_faithful_for(new_lists, old_lists, resource) }
+
   before = old_lists[governor(old_lists, resource) else return false]
   after = new_lists[governor(new_lists, resource) else return false]
   working = usable(after, resource)
@@ -56,6 +90,10 @@ fn can_replace(new_lists: Lists, old_lists: Lists, resource: Resource) -> Bool {
 }
 
 fn usable(sources: [Source], resource: Resource) -> List<Source> {
+  claim every source: Source {
+    result.has(source) == (sources.has(source) and counts(source, resource, sources))
+  }
+
   sources.filter(source => is_usable(source, resource, sources))
 }
 
@@ -66,7 +104,25 @@ fn is_usable(source: Source, resource: Resource, sources: [Source]) -> Bool {
 
 // A source can cancel one for a resource that it does nothing for, as a nonce does for attributes.
 fn cancels_any(sources: [Source], victims: [Source], resource: Resource) -> Bool {
+  claim result == any source in sources {
+    any victim in victims { cancels(source, victim, resource) }
+  }
+
   sources.any(
     source => source is :keyword(_) | :hash(_) and victims.any(it => cancels(source, it, resource))
   )
+}
+
+spec fn is_faithful(short: Lists, long: Lists) -> Bool {
+  every resource: Resource { is_faithful_for(short, long, resource) }
+}
+
+// Whether a browser treats `resource` alike under both. Needs that conflict give a long form that
+// isn't coherent, and no header is made from one of those.
+spec fn is_faithful_for(short: Lists, long: Lists, resource: Resource) -> Bool {
+  if is_coherent_for(long, resource) {
+    is_coherent_for(short, resource) and every request: Request {
+      allows(short, resource, request) == allows(long, resource, request)
+    }
+  }
 }

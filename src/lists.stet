@@ -1,6 +1,7 @@
 // A policy as a list of sources for each directive, and the long form that the needs merge into.
 import ./cover { widest }
 import ./directive { Directive, Resource, falls_back_to }
+import ./meaning { Request, is_coherent, list_allows }
 import ./scope { Scope }
 import ./source { Source }
 
@@ -9,6 +10,16 @@ pub type Lists = Map<Directive, List<Source>>
 
 // The directive that a browser consults for `resource`.
 pub fn governor(lists: Lists, resource: Resource) -> Directive? {
+  claim if result is some(found) {
+    falls_back_to(resource.directive, found) and lists.has(found)
+  }
+
+  claim every other: Directive {
+    if falls_back_to(resource.directive, other) and lists.has(other) {
+      result is some(found) and Int(found) >= Int(other)
+    }
+  }
+
   Directive.all.last_where(it => falls_back_to(resource.directive, it) and lists.has(it))
 }
 
@@ -41,4 +52,16 @@ fn belongs_in(directive: Directive, scope: Scope) -> Bool {
   not scope.is_ban()
     and falls_back_to(directive, scope.need.directive)
     and scope.resources.any(resource => falls_back_to(resource.directive, directive))
+}
+
+// Whether a browser that was given `lists` lets `request` through for `resource`.
+pub spec fn allows(lists: Lists, resource: Resource, request: Request) -> Bool {
+  directive = governor(lists, resource) else return true
+  list_allows(lists[directive], resource, request)
+}
+
+// Whether the browser ignores none of the sources that `resource` relies on.
+pub spec fn is_coherent_for(lists: Lists, resource: Resource) -> Bool {
+  directive = governor(lists, resource) else return true
+  is_coherent(lists[directive], resource)
 }

@@ -1,5 +1,6 @@
 // What a browser does with a list of sources, by CSP Level 3. The claims are stated in these terms,
 // and none of this is compiled.
+import ./directive { Resource, applies, cancels, needs_unsafe_hashes }
 import ./source { Site, Source }
 
 // `number` is the port, and is none if it's the scheme's default. The path is compared as written.
@@ -14,6 +15,30 @@ pub data Request {
   is_from_script: Bool,
   has_nonce: Bool,
   hash: Text?,
+}
+
+// Whether a directive with these sources lets `request` through for `resource`.
+pub spec fn list_allows(sources: [Source], resource: Resource, request: Request) -> Bool {
+  any source in sources {
+    counts(source, resource, sources)
+      and admits(source, request)
+      and every other in sources { not cancels(other, source, resource) }
+  }
+}
+
+// Whether a browser looks at `source` for `resource`, leaving aside what might cancel it.
+pub spec fn counts(source: Source, resource: Resource, sources: [Source]) -> Bool {
+  applies(source, resource)
+    and (not needs_unsafe_hashes(source, resource) or sources.has(:keyword(:unsafe_hashes)))
+}
+
+// Whether none of the sources that count for `resource` is canceled.
+pub spec fn is_coherent(sources: [Source], resource: Resource) -> Bool {
+  every source in sources {
+    if counts(source, resource, sources) {
+      every other in sources { not cancels(other, source, resource) }
+    }
+  }
 }
 
 // Whether `source` lets `request` through, if it applies and nothing cancels it.
