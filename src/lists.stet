@@ -1,8 +1,8 @@
 // A policy as a list of sources for each directive, and the long form that the needs merge into.
-import ./cover { widest }
-import ./directive { Directive, Resource, falls_back_to }
-import ./meaning { Request, is_coherent, list_allows }
-import ./scope { Scope }
+import ./cover { covers, widest }
+import ./directive { Directive, Resource, applies, falls_back_to }
+import ./meaning { Request, admits, counts, is_coherent, list_allows }
+import ./scope { Scope, are_compatible, is_sound }
 import ./source { Source }
 
 // An empty list allows nothing. A missing one falls back, and if nothing is there, all is allowed.
@@ -30,11 +30,37 @@ pub fn governed_by(lists: Lists, directive: Directive) -> List<Resource> {
 // Writes out every directive, so that no resource relies on a fallback. One that the default
 // doesn't stand behind, such as form-action, is left out unless a need or the ceiling names it.
 pub fn spell_out(scopes: [Scope], ceiling: Lists) -> Lists {
+  claim if is_sound(scopes) and are_compatible(scopes) {
+    every resource: Resource {
+      is_coherent_for(result, resource) and every request: Request {
+        allows(result, resource, request)
+          == (is_open(resource.directive, scopes, ceiling) or is_granted(scopes, resource, request))
+      }
+    }
+  }
+
   var lists = Lists()
-  for directive in Directive.all {
+  for at, directive in Directive.all {
+    invariant every it: Directive {
+      lists.has(it) == (Int(it) < at and not is_open(it, scopes, ceiling))
+    }
+
+    invariant every it, sources in lists { is_merged(sources, it, scopes) }
+
     is_named = ceiling.has(directive) or scopes.any(scope => scope.need.directive == directive)
     if is_named or falls_back_to(directive, :default_src) {
       lists[directive] = sources_for(directive, scopes)
+    }
+  }
+
+  prove every resource: Resource {
+    if lists.has(resource.directive) and is_sound(scopes) and are_compatible(scopes) {
+      governor(lists, resource) == resource.directive
+        and is_exact(lists[resource.directive], resource, scopes)
+    }
+  } by {
+    if lists.has(resource.directive) and is_sound(scopes) and are_compatible(scopes) {
+      merged_is_exact(lists[resource.directive], resource, scopes)
     }
   }
 
@@ -43,6 +69,8 @@ pub fn spell_out(scopes: [Scope], ceiling: Lists) -> Lists {
 
 // They're sorted, so that the header doesn't depend on the order of the components.
 fn sources_for(directive: Directive, scopes: [Scope]) -> List<Source> {
+  claim is_merged(result, directive, scopes)
+
   asked = scopes.filter(scope => belongs_in(directive, scope)).map(scope => scope.need.source)
   widest(asked).sorted_by(source => "{source}")
 }
@@ -64,4 +92,62 @@ pub spec fn allows(lists: Lists, resource: Resource, request: Request) -> Bool {
 pub spec fn is_coherent_for(lists: Lists, resource: Resource) -> Bool {
   directive = governor(lists, resource) else return true
   is_coherent(lists[directive], resource)
+}
+
+// Whether `directive` has no fallback and nobody named it, so that the header doesn't restrict it.
+pub spec fn is_open(directive: Directive, scopes: [Scope], ceiling: Lists) -> Bool {
+  not falls_back_to(directive, :default_src)
+    and not ceiling.has(directive)
+    and every scope in scopes { scope.need.directive != directive }
+}
+
+pub spec fn is_granted(scopes: [Scope], resource: Resource, request: Request) -> Bool {
+  any scope in scopes {
+    scope.grants(resource) and admits(scope.need.source, request)
+  }
+}
+
+spec fn is_merged(sources: [Source], directive: Directive, scopes: [Scope]) -> Bool {
+  (every source in sources {
+    any scope in scopes { belongs_in(directive, scope) and scope.need.source == source }
+  })
+    and every scope in scopes {
+      if belongs_in(directive, scope) {
+        any source in sources { covers(source, scope.need.source) }
+      }
+    }
+}
+
+spec fn is_exact(sources: [Source], resource: Resource, scopes: [Scope]) -> Bool {
+  is_coherent(sources, resource) and every request: Request {
+    list_allows(sources, resource, request) == is_granted(scopes, resource, request)
+  }
+}
+
+proof fn merged_is_exact(sources: [Source], resource: Resource, scopes: [Scope]) {
+  require is_sound(scopes), are_compatible(scopes), is_merged(sources, resource.directive, scopes)
+  claim is_exact(sources, resource, scopes)
+
+  prove every scope in scopes {
+    if scope.grants(resource) { belongs_in(resource.directive, scope) }
+  }
+
+  // default-src and script-src also hold sources that are only for the resources under them.
+  prove every scope in scopes {
+    if belongs_in(resource.directive, scope) {
+      scope.grants(resource)
+        or (resource is :eval | :other and not applies(scope.need.source, resource))
+    }
+  } by {
+    cases resource
+  }
+
+  prove is_coherent(sources, resource)
+  prove every scope in scopes {
+    if scope.grants(resource) {
+      any source in sources {
+        covers(source, scope.need.source) and counts(source, resource, sources)
+      }
+    }
+  }
 }

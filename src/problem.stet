@@ -2,7 +2,7 @@
 import ./component { Need }
 import ./directive { Resource, cancels }
 import ./limits { Limits }
-import ./scope { Scope }
+import ./scope { Scope, are_compatible }
 
 // `resource` is the first that the need would go unmet for, and `by` is all that cancel it there.
 pub data Cancellation { need: Need, resource: Resource, by: List<Need> }
@@ -46,12 +46,17 @@ Rejected is Shown {
 }
 
 pub fn find_conflicts(scopes: [Scope]) -> List<Problem> {
+  claim result.is_empty() == every scope in scopes { is_met(scope, scopes) }
+  claim if result.is_empty() { are_compatible(scopes) }
+
   // Only keywords and hashes cancel anything, so a long list of hosts needn't be searched.
   suspects = scopes.filter(scope => scope.need.source is :keyword(_) | :hash(_))
   scopes.filter_map(scope => conflict_of(scope, suspects))
 }
 
 fn conflict_of(scope: Scope, suspects: [Scope]) -> Problem? {
+  claim (result is none) == is_met(scope, suspects)
+
   if scope.is_ban() { return none }
   if scope.resources.is_empty() { return :no_effect(scope.need) }
   resource = try scope.resources.first_where(it => suspects.any(other => blocks(other, scope, it)))
@@ -65,10 +70,14 @@ fn blocks(canceler: Scope, victim: Scope, resource: Resource) -> Bool {
 }
 
 pub fn find_excesses(scopes: [Scope], limits: Limits) -> List<Problem> {
+  claim result.is_empty() == every scope in scopes { is_permitted(scope, limits) }
+
   scopes.filter_map(scope => excess_of(scope, limits))
 }
 
 fn excess_of(scope: Scope, limits: Limits) -> Problem? {
+  claim (result is none) == is_permitted(scope, limits)
+
   if scope.is_ban() { return none }
   resource = try scope.resources.first_where(it => not limits.permits(scope.need.source, it))
   :over_limit(Excess { need: scope.need, resource })
@@ -77,4 +86,22 @@ fn excess_of(scope: Scope, limits: Limits) -> Problem? {
 pub fn find_oversize(header: Str, max_bytes: Size?) -> Oversize? {
   limit = try max_bytes
   if header.size > limit { Oversize { bytes: header.size, max_bytes: limit } } else { none }
+}
+
+// Whether a need asks for something, and nothing in `scopes` closes or cancels any of it.
+pub spec fn is_met(scope: Scope, scopes: [Scope]) -> Bool {
+  scope.is_ban()
+    or (scope.resources.size > 0 and every resource in scope.resources {
+      every other in scopes {
+        if other.resources.has(resource) {
+          not other.is_ban() and not cancels(other.need.source, scope.need.source, resource)
+        }
+      }
+    })
+}
+
+pub spec fn is_permitted(scope: Scope, limits: Limits) -> Bool {
+  every resource: Resource {
+    if scope.grants(resource) { limits.permits(scope.need.source, resource) }
+  }
 }

@@ -1,6 +1,6 @@
 // Works out which kinds of resource each need is about.
 import ./component { Component, Need }
-import ./directive { Resource, applies, falls_back_to, needs_unsafe_hashes }
+import ./directive { Resource, applies, cancels, falls_back_to, needs_unsafe_hashes }
 
 // A need with the resources that it asks for, or for a 'none', those that it closes.
 pub data Scope { need: Need, resources: List<Resource> }
@@ -11,12 +11,40 @@ pub fn Scope.grants(self, resource: Resource) -> Bool { not @is_ban() and @resou
 
 // Returns a scope for each need, in the order that they were declared.
 pub fn find_scopes(components: [Component]) -> List<Scope> {
+  claim is_sound(result)
+  claim every component in components {
+    every need in component.needs {
+      any scope in result { is_scope_of(scope, need, component.needs) }
+    }
+  }
+
+  claim every scope in result {
+    any component in components {
+      component.needs.has(scope.need) and is_scope_of(scope, scope.need, component.needs)
+    }
+  }
+
   components.flat_map(component => scopes_of(component.needs))
 }
 
 fn scopes_of(needs: [Need]) -> List<Scope> {
+  claim result.size == needs.size
+  claim every at, scope in result { is_scope_of(scope, needs[at], needs) }
+
   // Only these bear on other needs, and looking through them all would take quadratic time.
   modifiers = needs.filter(need => need.source is :keyword(:nothing | :unsafe_hashes))
+  prove every need: Need {
+    every resource: Resource {
+      extends_to(need, resource, modifiers) == extends_to(need, resource, needs)
+    }
+  }
+
+  prove every need: Need {
+    every resource: Resource {
+      asks_for(need, resource, modifiers) == asks_for(need, resource, needs)
+    }
+  }
+
   needs.map(need => Scope {
     need,
     resources: Resource.all.filter(resource => if need.source == :keyword(:nothing) {
@@ -29,6 +57,8 @@ fn scopes_of(needs: [Need]) -> List<Scope> {
 
 // Whether `need` asks for `resource`, given `own`, which its component also declared.
 fn serves(need: Need, resource: Resource, own: [Need]) -> Bool {
+  claim result == asks_for(need, resource, own)
+
   reaches(need, resource, own)
     and applies(need.source, resource)
     and (not needs_unsafe_hashes(need.source, resource)
@@ -40,6 +70,8 @@ fn serves(need: Need, resource: Resource, own: [Need]) -> Bool {
 // A need reaches all that falls back to its directive, whatever other directives are declared. Only
 // a more specific 'none' of its own component stops it.
 fn reaches(need: Need, resource: Resource, own: [Need]) -> Bool {
+  claim result == extends_to(need, resource, own)
+
   falls_back_to(resource.directive, need.directive)
     and not own.any(
       other => other.source == :keyword(:nothing) and is_nearer(other, need, resource)
@@ -56,4 +88,62 @@ fn closes(ban: Need, resource: Resource, own: [Need]) -> Bool {
 // Whether a browser would try the directive of `near` before that of `far`.
 fn is_nearer(near: Need, far: Need, resource: Resource) -> Bool {
   falls_back_to(resource.directive, near.directive) and Int(near.directive) > Int(far.directive)
+}
+
+// Whether `need` asks for `resource`, where `own` is all that its component declared.
+pub spec fn asks_for(need: Need, resource: Resource, own: [Need]) -> Bool {
+  applies(need.source, resource)
+    and extends_to(need, resource, own)
+    and if needs_unsafe_hashes(need.source, resource) {
+      any other in own {
+        other.source == :keyword(:unsafe_hashes) and extends_to(other, resource, own)
+      }
+    }
+}
+
+spec fn extends_to(need: Need, resource: Resource, own: [Need]) -> Bool {
+  falls_back_to(resource.directive, need.directive) and every ban in own {
+    if ban.source == :keyword(:nothing) and falls_back_to(resource.directive, ban.directive) {
+      falls_back_to(need.directive, ban.directive)
+        or (need.directive == :child_src and ban.directive == :script_src)
+    }
+  }
+}
+
+spec fn is_scope_of(scope: Scope, need: Need, own: [Need]) -> Bool {
+  scope.need == need
+    and every resource: Resource { scope.grants(resource) == asks_for(need, resource, own) }
+}
+
+// What the later stages rely on, without having to know the components.
+pub spec fn is_sound(scopes: [Scope]) -> Bool {
+  every scope in scopes {
+    (if scope.need.directive == :default_src and applies(scope.need.source, :other) {
+      scope.grants(:other)
+    })
+      and every resource: Resource {
+        if scope.grants(resource) {
+          applies(scope.need.source, resource)
+            and falls_back_to(resource.directive, scope.need.directive)
+            and if needs_unsafe_hashes(scope.need.source, resource) {
+              any other in scopes {
+                other.grants(resource) and other.need.source == :keyword(:unsafe_hashes)
+              }
+            }
+        }
+      }
+  }
+}
+
+// Whether no source that is granted for a resource cancels another that is.
+pub spec fn are_compatible(scopes: [Scope]) -> Bool {
+  every a in scopes {
+    every b in scopes {
+      every resource: Resource {
+        if a.grants(resource) and b.grants(resource) {
+          not cancels(a.need.source, b.need.source, resource)
+        }
+      }
+    }
+  }
 }
