@@ -20,6 +20,10 @@ import ./src/lists { Lists, spell_out }
 import ./src/nonce as nonces
 import ./src/problem { find_conflicts, find_excesses, find_oversize }
 import ./src/reason
+import ./src/rules {
+  allows_every_need, allows_only_needs, ceiling_holds, is_acceptable, keeps_the_default,
+  stays_under,
+}
 import ./src/scope { Scope, find_scopes }
 import ./src/source
 
@@ -70,6 +74,16 @@ HeaderError is Shown {
 // policy within the limits, it fails with every reason why.
 pub fn merge(components: [Component], limits: Limits = limiting.unlimited) -> Policy
     fails Rejected {
+  claim if succeeds { allows_every_need(result.lists, components) }
+  claim if succeeds { allows_only_needs(result.lists, components, limits) }
+  claim if succeeds { keeps_the_default(result.lists, components) }
+  claim if succeeds { stays_under(result.lists, limits.ceiling) }
+
+  // It refuses whatever conflicts or is over the ceiling, and otherwise only what's too long.
+  claim if succeeds { is_acceptable(find_scopes(components), limits) }
+  claim if is_acceptable(find_scopes(components), limits) and limits.max_bytes is none { succeeds }
+  claim if succeeds { result.max_bytes == limits.max_bytes }
+
   scopes = find_scopes(components)
   lists = compact(spell_out(scopes, limits.ceiling))
   var problems = find_conflicts(scopes) + find_excesses(scopes, limits)
@@ -81,6 +95,7 @@ pub fn merge(components: [Component], limits: Limits = limiting.unlimited) -> Po
   }
 
   if not problems.is_empty() { fail Rejected { problems } }
+  proof ceiling_holds(lists, scopes, limits)
   Policy { lists, scopes, max_bytes: limits.max_bytes }
 }
 
@@ -92,6 +107,8 @@ pub fn Policy.needs_nonce(self) -> Bool { header.uses_nonce(@lists) }
 // Returns the header's value for one response. The nonce is written only where a need asked for it,
 // and may be left out if none did.
 pub fn Policy.header(self, take nonce: Nonce? = none) -> Text fails HeaderError {
+  claim if succeeds and @max_bytes is some(limit) { result.size <= limit }
+
   if nonce is none and @needs_nonce() { fail :missing_nonce }
   value = header.write(@lists, nonce?.token else "")
   if find_oversize(value, @max_bytes) is some(oversize) { fail :too_long(oversize) }

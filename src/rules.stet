@@ -1,0 +1,101 @@
+// The rules that `merge` is proved to keep, in terms of what a browser would allow.
+import ./component { Component }
+import ./directive { Resource, applies, falls_back_to, needs_unsafe_hashes }
+import ./limits { Limits }
+import ./lists { Lists, allows, governor, is_granted, is_open }
+import ./meaning { Request, admits }
+import ./problem { is_met, is_permitted }
+import ./scope { Scope, asks_for }
+
+pub spec fn allows_every_need(lists: Lists, components: [Component]) -> Bool {
+  every resource: Resource {
+    every request: Request {
+      if is_needed(components, resource, request) { allows(lists, resource, request) }
+    }
+  }
+}
+
+pub spec fn allows_only_needs(lists: Lists, components: [Component], limits: Limits) -> Bool {
+  every resource: Resource {
+    every request: Request {
+      if allows(lists, resource, request) {
+        is_needed(components, resource, request) or is_unnamed(resource, components, limits)
+      }
+    }
+  }
+}
+
+spec fn is_needed(components: [Component], resource: Resource, request: Request) -> Bool {
+  any component in components {
+    any need in component.needs {
+      asks_for(need, resource, component.needs) and admits(need.source, request)
+    }
+  }
+}
+
+// Three directives have no fallback, and the header leaves one unrestricted if nobody names it.
+spec fn is_unnamed(resource: Resource, components: [Component], limits: Limits) -> Bool {
+  resource is :base | :form | :ancestor
+    and not limits.ceiling.has(resource.directive)
+    and every component in components {
+      every need in component.needs { need.directive != resource.directive }
+    }
+}
+
+// Whatever else is declared, a resource keeps what a broader directive gave it, unless the giver
+// itself says 'none'. This doesn't use `asks_for`, so that a mistake there can't hide a loss.
+pub spec fn keeps_the_default(lists: Lists, components: [Component]) -> Bool {
+  every component in components {
+    if component.needs.all(need => need.source != :keyword(:nothing)) {
+      every need in component.needs {
+        every resource: Resource {
+          if falls_back_to(resource.directive, need.directive)
+              and applies(need.source, resource)
+              and not needs_unsafe_hashes(need.source, resource) {
+            every request: Request {
+              if admits(need.source, request) { allows(lists, resource, request) }
+            }
+          }
+        }
+      }
+    }
+  }
+}
+
+// Whatever the policy allows, a source of the ceiling admits, or else it's known by its hash and
+// the ceiling has the nonce.
+pub spec fn stays_under(lists: Lists, ceiling: Lists) -> Bool {
+  every resource: Resource {
+    every request: Request {
+      if allows(lists, resource, request) and governor(ceiling, resource) is some(directive) {
+        any limit in ceiling[directive] {
+          admits(limit, request) or (limit == :keyword(:nonce) and request.hash is not none)
+        }
+      }
+    }
+  }
+}
+
+pub spec fn is_acceptable(scopes: [Scope], limits: Limits) -> Bool {
+  every scope in scopes { is_met(scope, scopes) and is_permitted(scope, limits) }
+}
+
+// Something is allowed only if a need admits it, and each need is within the ceiling.
+pub proof fn ceiling_holds(lists: Lists, scopes: [Scope], limits: Limits) {
+  require every scope in scopes { is_permitted(scope, limits) }
+  require every resource: Resource {
+    every request: Request {
+      if allows(lists, resource, request) {
+        is_open(resource.directive, scopes, limits.ceiling) or is_granted(scopes, resource, request)
+      }
+    }
+  }
+
+  claim stays_under(lists, limits.ceiling)
+
+  prove every resource: Resource {
+    if is_open(resource.directive, scopes, limits.ceiling) {
+      governor(limits.ceiling, resource) is none
+    }
+  }
+}
