@@ -18,11 +18,7 @@ pub fn compact(take long_form: Lists) -> Lists {
     decreases lists.size
 
     size = lists.size
-    for directive in Directive.all {
-      invariant is_faithful(lists, old long_form)
-
-      trim(edit lists, directive)
-    }
+    for directive in Directive.all { trim(edit lists, directive) }
 
     drop_directives(edit lists)
     if lists.size >= size { return lists }
@@ -34,15 +30,10 @@ fn drop_directives(edit lists: Lists) {
   claim is_faithful(lists, old lists)
 
   loop {
-    invariant is_faithful(lists, old lists)
     decreases lists.size
 
     size = lists.size
-    for directive in reverse Directive.all {
-      invariant is_faithful(lists, old lists)
-
-      try_change(edit lists, directive, none)
-    }
+    for directive in reverse Directive.all { try_change(edit lists, directive, none) }
 
     if lists.size >= size { return }
   }
@@ -73,7 +64,6 @@ fn try_change(edit lists: Lists, directive: Directive, sources: List<Source>?) {
       prove affected.has(resource)
     } else {
       prove governor(changed, resource) == governor(lists, resource)
-      prove if governor(lists, resource) is some(it) { changed[it] == lists[it] }
     }
   }
 

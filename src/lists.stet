@@ -45,8 +45,6 @@ pub fn spell_out(scopes: [Scope], ceiling: Lists) -> Lists {
       lists.has(it) == (Int(it) < at and not is_open(it, scopes, ceiling))
     }
 
-    invariant every it, sources in lists { is_merged(sources, it, scopes) }
-
     is_named = ceiling.has(directive) or scopes.any(scope => scope.need.directive == directive)
     if is_named or falls_back_to(directive, :default_src) {
       lists[directive] = sources_for(directive, scopes)
@@ -138,11 +136,8 @@ proof fn merged_is_exact(sources: [Source], resource: Resource, scopes: [Scope])
       scope.grants(resource)
         or (resource is :eval | :other and not applies(scope.need.source, resource))
     }
-  } by {
-    cases resource
   }
 
-  prove is_coherent(sources, resource)
   prove every scope in scopes {
     if scope.grants(resource) {
       any source in sources {
