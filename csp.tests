@@ -119,3 +119,16 @@ test "the nonce counts toward the size" {
     max_bytes: 42,
   })
 }
+
+test "thousands of needs compact to the few that cover them" {
+  var components = List
+    .filled_by(5000, n => "img-src https://host{n % 200}.example/{n}/")
+    .map(it => Component("part", it))
+  for n in 0..200 {
+    components.push(Component("host", "default-src host{n}.example"))
+  }
+
+  entries = merge(components).entries()
+  expect entries.size == 200
+  expect entries.all(entry => entry.directive == :default_src and entry.reasons.size == 26)
+}
