@@ -12,3 +12,17 @@
 4. If needs cancel each other or break my limits, I'm told which, and I get no header.
 5. Nothing that a component declares, and no token, can smuggle another source, directive or header into the result.
 6. Every entry in the header has a reason, and the reason is true.
+
+## Other rules
+- The header doesn't depend on the order of components or needs. Directives come in a fixed order, and sources are sorted.
+- The page's own address isn't known, so `'self'` neither covers a host nor is covered by one, and `https:` doesn't cover a host with no scheme. The same goes for a ceiling.
+- Where browsers differ from the standard, a source is kept: `*` doesn't cover `ws:` or `wss:`, `wss:` doesn't cover `https:`, and `http://host:8080` doesn't cover `https://host:8080`.
+- `'unsafe-eval'` covers `'wasm-unsafe-eval'`.
+- Sources are respelled: schemes and hosts in lower case, no lone `/`, no `:443` after https or wss, and hashes in padded base64.
+- A source that a browser would drop or never match is refused, such as one with a query, a dot segment, an IPv6 address or a host that isn't ASCII. So are a fixed `'nonce-…'` and `'report-sample'`.
+- A directive with no sources means `'none'`, and one that's declared twice gets both lists.
+- `default-src 'none'` conflicts only with another `default-src` that names a place.
+- Adding `'unsafe-inline'` or `https:` beside a nonce or `'strict-dynamic'` for the sake of old browsers is reported as a conflict.
+- A hash works for attributes only if its own component says `'unsafe-hashes'`. For `javascript:` links, a browser applies that keyword to every script hash, whoever declared it.
+- Workers keep both `'strict-dynamic'` and their hosts, since browsers differ on whether that keyword is for workers.
+- Frames and workers that get the same sources may be written as one `child-src`.
