@@ -43,6 +43,10 @@ test "what no resource looks at any more is dropped" {
 test "attributes keep their own directive if the fallback would cancel them" {
   expect short_form("style-src 'nonce'; style-src-attr 'unsafe-inline'")
     == "default-src; style-src 'nonce'; style-src-attr 'unsafe-inline'"
+
+  // 'strict-dynamic' is here for workers alone, but in script-src it would stop event handlers.
+  expect short_form("script-src 'strict-dynamic' 'unsafe-inline'; script-src-elem 'none'")
+    == "default-src; script-src-attr 'unsafe-inline'; worker-src 'strict-dynamic'"
 }
 
 test "a directive goes once its fallback has been trimmed to match it" {

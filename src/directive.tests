@@ -1,3 +1,12 @@
+import ./source { parse }
+import /tests/browser { list_allows }
+import /tests/samples { as_sent, checks, words }
+
+test "the directives are those that a browser knows, and each case has its own name" {
+  expect Directive.all.map(directive => "{directive.word}").sorted() == browser.directives
+  for directive in Directive.all { expect directive.word == directive.name.replace("_", "-") }
+}
+
 // A directive's fallbacks, in the order that a browser tries them.
 fn fallbacks(directive: Directive) -> Text {
   Directive.all
@@ -19,4 +28,42 @@ test "the fallbacks are the standard's" {
 test "'strict-dynamic' cancels hosts for scripts alone" {
   resource = each(Resource.all)
   expect cancels(:keyword(:strict_dynamic), :star, resource) == (resource == :script)
+}
+
+test "every directive falls back as it does in the model browser" {
+  directive = each(Directive.all)
+  expect fallbacks(directive) == browser.fallback_list(directive.word).join(" ")
+}
+
+test "there's one resource for each directive that a request can come under" {
+  expect Resource.all.map(resource => "{resource.directive.word}").sorted()
+    == Set.of(checks.map(check => check.directive)).keys()
+}
+
+// The requests for `resource` that the model browser lets through, given a list of sources.
+fn let_through(list: [Text], resource: Resource) -> List<browser.Check> {
+  sent = list.map(word => as_sent(word))
+  checks.filter(check => check.directive == resource.directive.word and list_allows(sent, check))
+}
+
+test "a source works by itself just where it does in the model browser" {
+  resource = each(Resource.all)
+  for word in words.filter(it => it != "'unsafe-hashes'") {
+    works = applies(parse(word), resource) and not needs_unsafe_hashes(parse(word), resource)
+    expect (word, works) == (word, let_through([word], resource).size > 0)
+  }
+}
+
+test "one source cancels another just where it does in the model browser" {
+  resource = each(Resource.all)
+  for victim in words {
+    alone = let_through([victim], resource)
+    if alone.is_empty() { continue }
+    for other in words {
+      together = let_through([victim, other], resource)
+      is_lost = alone.any(check => not together.has(check))
+      is_canceled = cancels(parse(other), parse(victim), resource)
+      expect (other, victim, is_canceled) == (other, victim, is_lost)
+    }
+  }
 }

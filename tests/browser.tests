@@ -4,6 +4,29 @@
 pub const page_host = "app.test"
 pub const token = "MDEyMzQ1Njc4OWFiY2RlZg=="
 
+// Each directive that lists sources. A browser ignores a name that it doesn't know.
+pub const directives: List<Text> = [
+  "base-uri",
+  "child-src",
+  "connect-src",
+  "default-src",
+  "font-src",
+  "form-action",
+  "frame-ancestors",
+  "frame-src",
+  "img-src",
+  "manifest-src",
+  "media-src",
+  "object-src",
+  "script-src",
+  "script-src-attr",
+  "script-src-elem",
+  "style-src",
+  "style-src-attr",
+  "style-src-elem",
+  "worker-src",
+]
+
 // `number` is the port, and is none if it's the scheme's default.
 pub data Address { scheme: Text, host: Text, number: Int? = none, path: Text = "/" }
 
@@ -67,7 +90,10 @@ pub fn list_allows(words: [Text], check: Check) -> Bool {
       // The parser never starts a worker, so hosts can't be ignored for one. A worker that isn't
       // marked as from a script stands for a browser that gives workers no 'strict-dynamic'.
       if is_dynamic and is_element { return false }
-      words.any(word => url_matches(word, fetch.address, check.page_scheme))
+
+      // Only the origin of an embedding page is matched.
+      path = if check.directive == "frame-ancestors" { "/" } else { fetch.address.path }
+      words.any(word => url_matches(word, Address { ..fetch.address, path }, check.page_scheme))
     }
   }
 }

@@ -1,35 +1,12 @@
 // Builds pages out of generated needs, and asks the model browser what their headers allow.
-import csp { Component, Directive, Nonce, Policy }
-import ./browser { Address, Check, Fetch, Inline, Parsed, Request, allows, list_allows }
+import csp { Component, Nonce, Policy }
+import ./browser { Check, Parsed, allows, list_allows }
+import ./samples { DirectiveIndex, WordIndex, as_sent, checks, words }
 
-const hash = "'sha256-47DEQpj8HBSa+/TImW+5JCeuQeRkm5NMpJWZG3hSuFU='"
-const handler_hash = "'sha256-ypeBEsobvcr6wjGzmiPcTaeG7/gUfE5yuYB3ha/uSLs='"
-
-const words: List<Text> = [
-  "'none'",
-  "'self'",
-  "'nonce'",
-  "'unsafe-inline'",
-  "'strict-dynamic'",
-  "'unsafe-eval'",
-  "'wasm-unsafe-eval'",
-  hash,
-  "'unsafe-hashes'",
-  handler_hash,
-  "*",
-  "https:",
-  "data:",
-  "*.a.com",
-  "https://x.a.com",
-  "https://x.a.com/js/",
-  "b.com",
-]
-
-type WordIndex = Int where 0 <= it < 17
 type Part = site | widget | ads
 
 // Directives that others fall back to are the interesting ones, so they get cases of their own.
-type Place = default | script | style | child | named(Directive)
+type Place = default | script | style | child | named(DirectiveIndex)
 data Pick { part: Part, place: Place, word: WordIndex }
 
 fn Pick.directive(self) -> Text {
@@ -38,7 +15,7 @@ fn Pick.directive(self) -> Text {
     :script => "script-src"
     :style => "style-src"
     :child => "child-src"
-    :named(directive) => directive.word
+    :named(index) => browser.directives[index]
   }
 }
 
@@ -65,50 +42,12 @@ fn compatible(picks: [Pick]) -> List<Pick> {
 
 fn header_of(policy: Policy) -> Text { policy.header(Nonce.from_text(browser.token)) }
 
-// Enough requests to tell any two of `words` apart, under each directive that a request can have.
-fn all_checks() -> List<Check> {
-  addresses = [
-    Address { scheme: "https", host: browser.page_host },
-    Address { scheme: "wss", host: browser.page_host },
-    Address { scheme: "https", host: "x.a.com", path: "/js/a" },
-    Address { scheme: "https", host: "x.a.com" },
-    Address { scheme: "http", host: "y.a.com" },
-    Address { scheme: "http", host: "b.com" },
-    Address { scheme: "https", host: "c.com" },
-    Address { scheme: "http", host: "c.com" },
-    Address { scheme: "data", host: "" },
-  ]
-
-  unlisted = Address { scheme: "ftp", host: "c.com" }
-  fetches: List<Request> = addresses.map(address => Request.fetch(Fetch { address })) + [
-    :fetch(Fetch { address: unlisted, has_nonce: true }),
-    :fetch(Fetch { address: unlisted, is_from_script: true }),
-  ]
-  inlines: List<Request> = [hash, handler_hash, "unknown"].map(it => Request.inline_code(Inline {
-    hash: it,
-  })) + [:inline_code(Inline { hash: "unknown", has_nonce: true })]
-
-  Directive.all.flat_map(directive => {
-    requests: List<Request> = match directive {
-      :style_src | :child_src => []
-      :script_src => [:eval, :wasm]
-      :script_src_attr | :style_src_attr => inlines
-      :script_src_elem | :style_src_elem => inlines + fetches
-      else => fetches
-    }
-
-    requests.map(request => Check { page_scheme: "http", directive: directive.word, request })
-  })
-}
-
-const checks = all_checks()
-
 // What `part` asked for under `directive`: all along its fallbacks, as far as its own 'none'.
 fn asked_by(part: Part, directive: Str, picks: [Pick]) -> List<Text> {
   var asked = List<Text>()
   for name in browser.fallback_list(directive) {
     own = picks.filter(pick => pick.part == part and pick.directive() == name)
-    asked.append(own.map(pick => words[pick.word].replace("'nonce'", "'nonce-{browser.token}'")))
+    asked.append(own.map(pick => as_sent(words[pick.word])))
     if asked.has("'none'") { break }
   }
 
@@ -188,7 +127,7 @@ test "needs are reported as canceled only if they can't all be met" (
     try_merge([])
   }
 
-  expect is_reported == Directive.all.any(directive => is_impossible(directive.word, picks))
+  expect is_reported == browser.directives.any(directive => is_impossible(directive, picks))
 }
 
 test "the entries are the header's, and each has a need behind it" (drawn: List<Pick>) {

@@ -1,0 +1,71 @@
+// A few sources of each kind, and the requests that tell them apart.
+import ./browser { Address, Check, Fetch, Inline, Request }
+
+const hash = "'sha256-47DEQpj8HBSa+/TImW+5JCeuQeRkm5NMpJWZG3hSuFU='"
+const handler_hash = "'sha256-ypeBEsobvcr6wjGzmiPcTaeG7/gUfE5yuYB3ha/uSLs='"
+
+pub const words: List<Text> = [
+  "'none'",
+  "'self'",
+  "'nonce'",
+  "'unsafe-inline'",
+  "'strict-dynamic'",
+  "'unsafe-eval'",
+  "'wasm-unsafe-eval'",
+  hash,
+  "'unsafe-hashes'",
+  handler_hash,
+  "*",
+  "https:",
+  "data:",
+  "*.a.com",
+  "https://x.a.com",
+  "https://x.a.com/js/",
+  "b.com",
+]
+
+pub type WordIndex = Int where 0 <= it < 17
+pub type DirectiveIndex = Int where 0 <= it < 19
+
+expect words.size == 17 and browser.directives.size == 19
+
+// What a browser is sent for a declared word.
+pub fn as_sent(word: Str) -> Text { word.replace("'nonce'", "'nonce-{browser.token}'") }
+
+// Enough requests to tell any two of `words` apart, under each directive that a request can have.
+fn all_checks() -> List<Check> {
+  addresses = [
+    Address { scheme: "https", host: browser.page_host },
+    Address { scheme: "wss", host: browser.page_host },
+    Address { scheme: "https", host: "x.a.com", path: "/js/a" },
+    Address { scheme: "https", host: "x.a.com" },
+    Address { scheme: "http", host: "y.a.com" },
+    Address { scheme: "http", host: "b.com" },
+    Address { scheme: "https", host: "c.com" },
+    Address { scheme: "http", host: "c.com" },
+    Address { scheme: "data", host: "" },
+  ]
+
+  unlisted = Address { scheme: "ftp", host: "c.com" }
+  fetches: List<Request> = addresses.map(address => Request.fetch(Fetch { address })) + [
+    :fetch(Fetch { address: unlisted, has_nonce: true }),
+    :fetch(Fetch { address: unlisted, is_from_script: true }),
+  ]
+  inlines: List<Request> = [hash, handler_hash, "unknown"].map(it => Request.inline_code(Inline {
+    hash: it,
+  })) + [:inline_code(Inline { hash: "unknown", has_nonce: true })]
+
+  browser.directives.flat_map(directive => {
+    requests: List<Request> = match directive {
+      "style-src" | "child-src" => []
+      "script-src" => [:eval, :wasm]
+      "script-src-attr" | "style-src-attr" => inlines
+      "script-src-elem" | "style-src-elem" => inlines + fetches
+      else => fetches
+    }
+
+    requests.map(request => Check { page_scheme: "http", directive, request })
+  })
+}
+
+pub const checks = all_checks()
