@@ -50,6 +50,19 @@ test "what a browser would misread is refused" {
   ) fails :bad_path
 }
 
+test "a hash has to be as long as its algorithm's digest" {
+  (algorithm, bits) = each(("sha256", 256), ("sha384", 384), ("sha512", 512))
+  for size in 0..=70 {
+    word = "'{algorithm}-{codec.base64(List.filled(size, u8(0xfb)))}'"
+    if size * 8 == bits {
+      expect respelled(word) == word
+      expect respelled(word.replace("+", "-").replace("/", "_").replace("=", "")) == word
+    } else {
+      expect parse(word) fails :bad_hash
+    }
+  }
+}
+
 test "no separator gets through, wherever it's put" {
   word = each("https://*.a.com:80/x/y", "data:", "'self'", "'sha256-{empty_digest}'")
   at = each(0..=word.size)
