@@ -20,6 +20,7 @@
 - `'unsafe-eval'` covers `'wasm-unsafe-eval'`.
 - Sources are respelled: schemes and hosts in lower case, no lone `/`, no `:443` after https or wss, and hashes in padded base64.
 - A source that a browser would drop or never match is refused, such as one with a query, a dot segment, an IPv6 address or a host that isn't ASCII. So are a fixed `'nonce-…'` and `'report-sample'`.
+- A word that was surely meant as something else is refused, though it's a valid host: a directive's name, a common scheme with no colon such as `data`, and a keyword, hash or `nonce-…` with no quotes. A host that really has such a name can be written with its scheme.
 - A directive with no sources means `'none'`, and one that's declared twice gets both lists.
 - `default-src 'none'` conflicts only with another `default-src` that names a place.
 - Adding `'unsafe-inline'` or `https:` beside a nonce or `'strict-dynamic'` for the sake of old browsers is reported as a conflict.

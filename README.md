@@ -39,7 +39,7 @@ demo/main.stet is a longer example, with a component that is refused.
 ## Calls
 | Call | What it does |
 |-|-|
-| `Component(name, declaration)` | Declares needs in the header's syntax, with `'nonce'` for the token. A typo, such as `self` without quotes, fails with `Invalid`. |
+| `Component(name, declaration)` | Declares needs in the header's syntax, with `'nonce'` for the token. An unknown directive or keyword fails with `Invalid`, and so does `self` without quotes, `data` without its colon or a directive without a semicolon before it. A misspelled host can't be caught. |
 | `component.add(:img_src, source)` | Adds exactly one source. Use it for text from a setting, which could otherwise hold a `;`. |
 | `Limits(ceiling, max_bytes)` | Sets the widest sources that a need may ask for, and the size of the header's value. Both are optional. |
 | `merge(components, limits)` | Returns a `Policy`, or fails with `Rejected`, which lists every problem. |

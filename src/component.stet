@@ -19,6 +19,22 @@ Invalid is Shown {
   }
 }
 
+// Directives of this or an earlier standard that the package doesn't take.
+const other_directives: List<Text> = [
+  "block-all-mixed-content",
+  "fenced-frame-src",
+  "navigate-to",
+  "plugin-types",
+  "prefetch-src",
+  "report-to",
+  "report-uri",
+  "require-trusted-types-for",
+  "sandbox",
+  "trusted-types",
+  "upgrade-insecure-requests",
+  "webrtc",
+]
+
 pub type Component { pub readonly name: Text, pub readonly needs: List<Need> }
 
 // Declares needs in the header's own syntax, as in "script-src 'self' 'nonce'; img-src data:". The
@@ -28,7 +44,7 @@ pub fn Component.new(name: Str, declaration: Str = "") -> Component fails Invali
   for clause in declaration.split(';') {
     words = clause.words().list()
     first = words.first() else continue
-    directive = parse_directive(first)
+    directive = find_directive(first) else fail :directive(first)
 
     // A browser reads a directive with no sources as 'none'.
     if words.size == 1 {
@@ -48,11 +64,17 @@ pub fn Component.add(edit self, directive: Directive, word: Str) fails Invalid {
   @needs.push(Need { component: @name, directive, source: parse_source(word) })
 }
 
-fn parse_directive(word: Str) -> Directive fails Invalid {
+fn find_directive(word: Str) -> Directive? {
   lower = word.lower_ascii()
-  Directive.all.first_where(directive => directive.word == lower) else fail :directive(word)
+  Directive.all.first_where(directive => directive.word == lower)
 }
 
 fn parse_source(word: Str) -> Source fails Invalid {
+  // Taken for a host, a directive would hand its own sources to the one before it.
+  name = word.trim_suffix(":").lower_ascii()
+  if find_directive(name) is not none or other_directives.has(name) {
+    fail Invalid.source(word, :missing_semicolon)
+  }
+
   source.parse(word) catch mistake { fail Invalid.source(word, mistake) }
 }

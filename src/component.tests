@@ -19,6 +19,24 @@ test "a mistake names its word" {
   expect Component("map", "img-src a.com, b.com") fails :source("a.com,", :bad_host)
 }
 
+test "a directive that lacks its semicolon isn't taken for a host" {
+  others: List<Text> = ["Script-Src", "script-src:", "upgrade-insecure-requests", "report-uri"]
+  for name in Directive.all.map(directive => "{directive.word}") + others {
+    expect Component("map", "img-src a.com {name} b.com") fails :source(name, :missing_semicolon)
+  }
+}
+
+test "a host may still have a directive's name in it" {
+  host = each("script-src.example", "a.com/script-src", "http://sandbox", "sandbox:8080")
+  expect shown(Component("map", "img-src {host}")) == ["img-src {host} (map)"]
+}
+
+test "a mistake says how to mend it" {
+  expect "{Invalid.directive("sandbox")}" == `"sandbox" isn't a directive that lists sources`
+  expect "{Invalid.source("img-src", :missing_semicolon)}"
+    == `"img-src" is a directive, so it needs a semicolon before it`
+}
+
 test "add takes one source and no more" {
   var avatars = Component("avatars")
   avatars.add(:img_src, "https://a.com")

@@ -23,15 +23,17 @@ pub data Site { scheme: Text?, host: Host, port_rule: PortRule, path: Text }
 // A hash holds its algorithm and digest, as in "sha256-…".
 pub type Source = keyword(Keyword) | hash(Text) | star | scheme(Text) | site(Site)
 
-pub table Mistake | advice: Str {
-  unknown_keyword | "isn't a keyword that this package knows"
-  missing_quotes  | "needs single quotes, or a browser takes it for a host"
-  fixed_nonce     | "would be the same in every response, so write 'nonce'"
-  bad_hash        | "isn't a base64 digest of the right length"
-  bad_scheme      | "has an invalid scheme"
-  bad_host        | "has an invalid host"
-  bad_port        | "has an invalid port"
-  bad_path        | "has a query, a fragment, a dot segment or a character that needs percent-encoding"
+pub table Mistake   | advice: Str {
+  unknown_keyword   | "isn't a keyword that this package knows"
+  missing_quotes    | "needs single quotes, or a browser takes it for a host"
+  missing_colon     | "needs a colon after it, or a browser takes it for a host"
+  missing_semicolon | "is a directive, so it needs a semicolon before it"
+  fixed_nonce       | "would be the same in every response, so write 'nonce'"
+  bad_hash          | "isn't a base64 digest of the right length"
+  bad_scheme        | "has an invalid scheme"
+  bad_host          | "has an invalid host"
+  bad_port          | "has an invalid port"
+  bad_path          | "has a query, a fragment, a dot segment or a character that needs percent-encoding"
 }
 
 table Algorithm | digest_size: Int {
@@ -39,6 +41,10 @@ table Algorithm | digest_size: Int {
   sha384        | 48
   sha512        | 64
 }
+
+const known_schemes: List<Text> = [
+  "http", "https", "ws", "wss", "data", "blob", "filesystem", "mediastream",
+]
 
 const scheme_chars = ascii_set_where(c => c is 'a'..='z' | '0'..='9' | '+' | '-' | '.')
 const label_chars = ascii_set_where(c => c is 'a'..='z' | '0'..='9' | '-')
@@ -83,16 +89,21 @@ pub fn parse(word: Str) -> Source fails Mistake {
     return parse_quoted(rest.strip_suffix("'") else fail :missing_quotes)
   }
 
-  if lacks_quotes(word) { fail :missing_quotes }
+  refuse_lookalike(word)
   if word == "*" { return :star }
   if word.strip_suffix(":") is some(scheme) { return :scheme(parse_scheme(scheme)) }
   site = parse_site(word)
-  if lacks_quotes(site_text(site)) { fail :missing_quotes }  // As "self/" does, once it's tidied.
+  refuse_lookalike(site_text(site))  // "self/" becomes one, once it's tidied.
   :site(site)
 }
 
-fn lacks_quotes(word: Str) -> Bool {
-  find_keyword(word) is not none or find_algorithm(word) is not none
+// Refuses what was surely meant as another kind of source, but a browser would take for a host.
+fn refuse_lookalike(word: Str) fails Mistake {
+  lower = word.lower_ascii()
+  is_keyword = find_keyword(word) is not none or lower == "report-sample"
+  if is_keyword or find_algorithm(word) is not none { fail :missing_quotes }
+  if lower.starts_with("nonce-") and not word.has('.') and not word.has(':') { fail :fixed_nonce }
+  if known_schemes.has(lower) { fail :missing_colon }
 }
 
 fn find_keyword(name: Str) -> Keyword? {

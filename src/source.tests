@@ -20,6 +20,10 @@ test "a source in its usual spelling is written back as it was" {
     "wss://example.com/Chat/",
     "example.com/to/https://other.com",
     "sha256-cdn.example.com",
+    "nonce-cdn.example.com",
+    "nonce-server:8080",
+    "localhost",
+    "http://data",
   )
 
   expect respelled(word) == word
@@ -33,22 +37,26 @@ test "other spellings are turned into the usual one" {
     == "'sha256-{empty_digest}'"
 }
 
-test "what a browser would misread is refused" {
-  expect parse(
-    each("self", "self/", "none", "unsafe-inline", "'self", "sha256-{empty_digest}")
-  ) fails :missing_quotes
-  expect parse(each("'selfish'", "''", "'sha1-abcd'")) fails :unknown_keyword
-  expect parse("'nonce-abc123'") fails :fixed_nonce
-  expect parse(each("'sha256-abcd'", "'sha384-{empty_digest}'")) fails :bad_hash
-  expect parse(each(":", "1x:", "://a.com", "*://a.com")) fails :bad_scheme
-  expect parse(
-    each("", "https://", "a..com", "*a.com", "a.*.com", "*.", "bücher.de", "u@a.com")
-  ) fails :bad_host
-  expect parse(each("a.com:65536", "a.com:+1", "a.com:/", "data:image/png")) fails :bad_port
-  expect parse(
-    each("a.com/x?v=1", "a.com/#x", "a.com/x/../y", "a.com/%2e/", "a.com//x")
-  ) fails :bad_path
-}
+// What a browser would misread is refused. In one test, every combination of these would be run.
+expect parse(
+  each("self", "self/", "none", "unsafe-inline", "report-sample", "'self", "sha256-{empty_digest}")
+) fails :missing_quotes
+
+expect parse(each("'selfish'", "''", "'sha1-abcd'")) fails :unknown_keyword
+expect parse(each("'nonce-abc123'", "nonce-abc123", "NONCE-ab/c+1==")) fails :fixed_nonce
+expect parse(each("data", "blob", "HTTPS", "https/", "wss")) fails :missing_colon
+expect parse(each("'sha256-abcd'", "'sha384-{empty_digest}'")) fails :bad_hash
+expect parse(each(":", "1x:", "://a.com", "*://a.com")) fails :bad_scheme
+
+expect parse(
+  each("", "https://", "a..com", "*a.com", "a.*.com", "*.", "bücher.de", "u@a.com")
+) fails :bad_host
+
+expect parse(each("a.com:65536", "a.com:+1", "a.com:/", "data:image/png")) fails :bad_port
+
+expect parse(
+  each("a.com/x?v=1", "a.com/#x", "a.com/x/../y", "a.com/%2e/", "a.com//x")
+) fails :bad_path
 
 test "a hash has to be as long as its algorithm's digest" {
   (algorithm, bits) = each(("sha256", 256), ("sha384", 384), ("sha512", 512))
