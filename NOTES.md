@@ -24,6 +24,6 @@
 - A directive with no sources means `'none'`, and one that's declared twice gets both lists.
 - `default-src 'none'` conflicts only with another `default-src` that names a place.
 - Adding `'unsafe-inline'` or `https:` beside a nonce or `'strict-dynamic'` for the sake of old browsers is reported as a conflict.
-- A hash works for attributes only if its own component says `'unsafe-hashes'`. For `javascript:` links, a browser applies that keyword to every script hash, whoever declared it.
+- A hash works for attributes only if its own component says `'unsafe-hashes'`, and that keyword is reported as having no effect unless its own component has a hash for it to work on. For `javascript:` links, a browser applies that keyword to every script hash, whoever declared it.
 - Workers keep both `'strict-dynamic'` and their hosts, since browsers differ on whether that keyword is for workers.
 - Frames and workers that get the same sources may be written as one `child-src`.

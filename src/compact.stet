@@ -1,7 +1,9 @@
 // Shortens a policy without changing what it allows.
 //
 // Each change is tried, and is kept only if every resource is left with the same working sources.
-import ./directive { Directive, Resource, applies, cancels, falls_back_to, needs_unsafe_hashes }
+import ./directive {
+  Directive, Resource, applies, are_partners, cancels, falls_back_to, needs_partner,
+}
 import ./lists { Lists, allows, governed_by, governor, is_coherent_for }
 import ./meaning { Request, counts, is_coherent, list_allows }
 import ./source { Source }
@@ -89,7 +91,7 @@ fn usable(sources: [Source], resource: Resource) -> List<Source> {
 
 fn is_usable(source: Source, resource: Resource, sources: [Source]) -> Bool {
   applies(source, resource)
-    and (not needs_unsafe_hashes(source, resource) or sources.has(:keyword(:unsafe_hashes)))
+    and (not needs_partner(source, resource) or sources.any(other => are_partners(source, other)))
 }
 
 // A source can cancel one for a resource that it does nothing for, as a nonce does for attributes.

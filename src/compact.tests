@@ -53,3 +53,9 @@ test "a directive goes once its fallback has been trimmed to match it" {
   expect short_form("default-src 'nonce'; script-src a.com; style-src 'none'")
     == "default-src; script-src 'nonce' a.com"
 }
+
+test "'unsafe-hashes' is written only beside a hash" {
+  hash = "'sha256-47DEQpj8HBSa+/TImW+5JCeuQeRkm5NMpJWZG3hSuFU='"
+  expect short_form("default-src 'unsafe-hashes'; style-src {hash}")
+    == "default-src; style-src {hash} 'unsafe-hashes'"
+}

@@ -75,9 +75,14 @@ pub fn applies(source: Source, resource: Resource) -> Bool {
   }
 }
 
-// Whether `source` only works for `resource` if 'unsafe-hashes' is beside it.
-pub fn needs_unsafe_hashes(source: Source, resource: Resource) -> Bool {
-  source is :hash(_) and resource is :script_attribute | :style_attribute
+// Whether `source` only works for `resource` if a partner is beside it.
+pub fn needs_partner(source: Source, resource: Resource) -> Bool {
+  source == :keyword(:unsafe_hashes)
+    or (source is :hash(_) and resource is :script_attribute | :style_attribute)
+}
+
+pub fn are_partners(a: Source, b: Source) -> Bool {
+  (a, b) is (:hash(_), :keyword(:unsafe_hashes)) | (:keyword(:unsafe_hashes), :hash(_))
 }
 
 // Whether a browser ignores `victim` for `resource` when `canceler` is in the same directive.

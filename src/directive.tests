@@ -48,9 +48,18 @@ fn let_through(list: [Text], resource: Resource) -> List<browser.Check> {
 
 test "a source works by itself just where it does in the model browser" {
   resource = each(Resource.all)
-  for word in words.filter(it => it != "'unsafe-hashes'") {
-    works = applies(parse(word), resource) and not needs_unsafe_hashes(parse(word), resource)
+  for word in words {
+    works = applies(parse(word), resource) and not needs_partner(parse(word), resource)
     expect (word, works) == (word, let_through([word], resource).size > 0)
+  }
+}
+
+test "'unsafe-hashes' adds to another source just where it does in the model browser" {
+  resource = each(Resource.all)
+  keyword = Source.keyword(:unsafe_hashes)
+  for word in words {
+    adds = let_through([word, "'unsafe-hashes'"], resource) != let_through([word], resource)
+    expect (word, adds) == (word, applies(keyword, resource) and are_partners(keyword, parse(word)))
   }
 }
 

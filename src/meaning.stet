@@ -1,6 +1,6 @@
 // What a browser does with a list of sources, by CSP Level 3. The claims are stated in these terms,
 // and none of this is compiled.
-import ./directive { Resource, applies, cancels, needs_unsafe_hashes }
+import ./directive { Resource, applies, are_partners, cancels, needs_partner }
 import ./source { Site, Source }
 
 // `number` is the port, and is none if it's the scheme's default. The path is compared as written.
@@ -29,7 +29,7 @@ pub spec fn list_allows(sources: [Source], resource: Resource, request: Request)
 // Whether a browser looks at `source` for `resource`, leaving aside what might cancel it.
 pub spec fn counts(source: Source, resource: Resource, sources: [Source]) -> Bool {
   applies(source, resource)
-    and (not needs_unsafe_hashes(source, resource) or sources.has(:keyword(:unsafe_hashes)))
+    and (not needs_partner(source, resource) or sources.any(other => are_partners(source, other)))
 }
 
 // Whether none of the sources that count for `resource` is canceled.

@@ -36,6 +36,7 @@ test "a need that a browser would ignore is reported" {
     "img-src 'nonce'",
     "script-src-elem 'unsafe-eval'",
     "style-src-attr {hash}",
+    "script-src 'unsafe-hashes'",
     "frame-ancestors a.com/app",
   )
   expect report(need, "") == "{need} (a) can't allow anything there"

@@ -1,6 +1,6 @@
 // The rules that `merge` is proved to keep, in terms of what a browser would allow.
 import ./component { Component }
-import ./directive { Resource, applies, falls_back_to, needs_unsafe_hashes }
+import ./directive { Resource, applies, falls_back_to, needs_partner }
 import ./limits { Limits }
 import ./lists { Lists, allows, governor, is_granted, is_open }
 import ./meaning { Request, admits }
@@ -51,7 +51,7 @@ pub spec fn keeps_the_default(lists: Lists, components: [Component]) -> Bool {
         every resource: Resource {
           if falls_back_to(resource.directive, need.directive)
               and applies(need.source, resource)
-              and not needs_unsafe_hashes(need.source, resource) {
+              and not needs_partner(need.source, resource) {
             every request: Request {
               if admits(need.source, request) { allows(lists, resource, request) }
             }

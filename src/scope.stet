@@ -1,6 +1,6 @@
 // Works out which kinds of resource each need is about.
 import ./component { Component, Need }
-import ./directive { Resource, applies, cancels, falls_back_to, needs_unsafe_hashes }
+import ./directive { Resource, applies, are_partners, cancels, falls_back_to, needs_partner }
 
 // A need with the resources that it asks for, or for a 'none', those that it closes.
 pub data Scope { need: Need, resources: List<Resource> }
@@ -24,6 +24,10 @@ pub fn find_scopes(components: [Component]) -> List<Scope> {
     }
   }
 
+  prove every component in components { partners_are_asked_for(component.needs) } by {
+    partnership_is_mutual(component.needs)
+  }
+
   components.flat_map(component => scopes_of(component.needs))
 }
 
@@ -31,7 +35,7 @@ fn scopes_of(needs: [Need]) -> List<Scope> {
   claim result.size == needs.size
   claim every at, scope in result { is_scope_of(scope, needs[at], needs) }
 
-  // Only these bear on other needs, and looking through them all would take quadratic time.
+  // Only these bear on most needs, and looking through them all would take quadratic time.
   modifiers = needs.filter(need => need.source is :keyword(:nothing | :unsafe_hashes))
   prove every need: Need {
     every resource: Resource {
@@ -41,16 +45,17 @@ fn scopes_of(needs: [Need]) -> List<Scope> {
 
   prove every need: Need {
     every resource: Resource {
-      asks_for(need, resource, modifiers) == asks_for(need, resource, needs)
+      need.source == :keyword(:unsafe_hashes)
+        or asks_for(need, resource, modifiers) == asks_for(need, resource, needs)
     }
   }
 
   needs.map(need => Scope {
     need,
-    resources: Resource.all.filter(resource => if need.source == :keyword(:nothing) {
-      closes(need, resource, needs)
-    } else {
-      serves(need, resource, modifiers)
+    resources: Resource.all.filter(resource => match need.source {
+      :keyword(:nothing) => closes(need, resource, needs)
+      :keyword(:unsafe_hashes) => serves(need, resource, needs)
+      else => serves(need, resource, modifiers)
     }),
   })
 }
@@ -61,9 +66,9 @@ fn serves(need: Need, resource: Resource, own: [Need]) -> Bool {
 
   reaches(need, resource, own)
     and applies(need.source, resource)
-    and (not needs_unsafe_hashes(need.source, resource)
+    and (not needs_partner(need.source, resource)
       or own.any(
-        other => other.source == :keyword(:unsafe_hashes) and reaches(other, resource, own)
+        other => are_partners(need.source, other.source) and reaches(other, resource, own)
       ))
 }
 
@@ -94,9 +99,9 @@ fn is_nearer(near: Need, far: Need, resource: Resource) -> Bool {
 pub spec fn asks_for(need: Need, resource: Resource, own: [Need]) -> Bool {
   applies(need.source, resource)
     and extends_to(need, resource, own)
-    and if needs_unsafe_hashes(need.source, resource) {
+    and if needs_partner(need.source, resource) {
       any other in own {
-        other.source == :keyword(:unsafe_hashes) and extends_to(other, resource, own)
+        are_partners(need.source, other.source) and extends_to(other, resource, own)
       }
     }
 }
@@ -115,6 +120,20 @@ spec fn is_scope_of(scope: Scope, need: Need, own: [Need]) -> Bool {
     and every resource: Resource { scope.grants(resource) == asks_for(need, resource, own) }
 }
 
+spec fn partners_are_asked_for(own: [Need]) -> Bool {
+  every need in own {
+    every resource: Resource {
+      if asks_for(need, resource, own) and needs_partner(need.source, resource) {
+        any other in own {
+          asks_for(other, resource, own) and are_partners(need.source, other.source)
+        }
+      }
+    }
+  }
+}
+
+proof fn partnership_is_mutual(own: [Need]) { claim partners_are_asked_for(own) }
+
 // What the later stages rely on, without having to know the components.
 pub spec fn is_sound(scopes: [Scope]) -> Bool {
   every scope in scopes {
@@ -125,9 +144,9 @@ pub spec fn is_sound(scopes: [Scope]) -> Bool {
         if scope.grants(resource) {
           applies(scope.need.source, resource)
             and falls_back_to(resource.directive, scope.need.directive)
-            and if needs_unsafe_hashes(scope.need.source, resource) {
+            and if needs_partner(scope.need.source, resource) {
               any other in scopes {
-                other.grants(resource) and other.need.source == :keyword(:unsafe_hashes)
+                other.grants(resource) and are_partners(scope.need.source, other.need.source)
               }
             }
         }

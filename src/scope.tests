@@ -29,3 +29,9 @@ test "a hash is for attributes only if its own component says 'unsafe-hashes'" {
   expect first_scope(["style-src {hash} 'unsafe-hashes'"]) == [:style, :style_attribute]
   expect first_scope(["style-src {hash}", "style-src 'unsafe-hashes'"]) == [:style]
 }
+
+test "'unsafe-hashes' is only for resources that its own component has a hash for" {
+  expect first_scope(["default-src 'unsafe-hashes'; style-src {hash}"]) == [:style_attribute]
+  expect first_scope(["script-src 'unsafe-hashes' {hash}"]) == [:script, :script_attribute]
+  expect first_scope(["script-src 'unsafe-hashes'", "script-src {hash}"]) == []
+}

@@ -32,7 +32,9 @@ pub data Address { scheme: Text, host: Text, number: Int? = none, path: Text = "
 
 pub data Fetch { address: Address, has_nonce: Bool = false, is_from_script: Bool = false }
 pub data Inline { hash: Text, has_nonce: Bool = false }
-pub type Request = fetch(Fetch) | inline_code(Inline) | eval | wasm
+
+// A `link` is a javascript: link, and holds the hash of its code.
+pub type Request = fetch(Fetch) | inline_code(Inline) | link(Text) | eval | wasm
 
 // A page with this scheme makes a request that comes under this directive.
 pub data Check { page_scheme: Text, directive: Text, request: Request }
@@ -77,9 +79,10 @@ pub fn list_allows(words: [Text], check: Check) -> Bool {
   match check.request {
     :eval => words.has("'unsafe-eval'")
     :wasm => words.has("'unsafe-eval'") or words.has("'wasm-unsafe-eval'")
+    :link(hash) =>
+      allows_all_inline(words, is_dynamic) or (words.has(hash) and words.has("'unsafe-hashes'"))
     :inline_code(code) => {
-      is_strict = is_dynamic or words.any(it => it.starts_with("'nonce-") or it.starts_with("'sha"))
-      (words.has("'unsafe-inline'") and not is_strict)
+      allows_all_inline(words, is_dynamic)
         or (is_element and code.has_nonce and has_nonce)
         or (words.has(code.hash) and (is_element or words.has("'unsafe-hashes'")))
     }
@@ -97,6 +100,14 @@ pub fn list_allows(words: [Text], check: Check) -> Bool {
     }
   }
 }
+
+fn allows_all_inline(words: [Text], is_dynamic: Bool) -> Bool {
+  words.has("'unsafe-inline'")
+    and not is_dynamic
+    and not words.any(word => word.starts_with("'nonce-") or is_hash(word))
+}
+
+pub fn is_hash(word: Str) -> Bool { word.starts_with("'sha") }
 
 pub fn url_matches(word: Str, url: Address, page_scheme: Str) -> Bool {
   if word == "*" { return url.scheme is "http" | "https" }

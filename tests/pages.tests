@@ -1,6 +1,6 @@
 // Builds pages out of generated needs, and asks the model browser what their headers allow.
 import csp { Component, Nonce, Policy }
-import ./browser { Check, Parsed, allows, list_allows }
+import ./browser { Check, Parsed, allows, is_hash, list_allows }
 import ./samples { DirectiveIndex, WordIndex, as_sent, checks, words }
 
 type Part = site | widget | ads
@@ -56,9 +56,20 @@ fn asked_by(part: Part, directive: Str, picks: [Pick]) -> List<Text> {
 
 // The words that would each let `check` through, if nothing that cancels them were there.
 fn askers(check: Check, picks: [Pick]) -> List<Text> {
+  // Links share a directive with script elements, so one part's 'unsafe-hashes' is every part's.
+  is_shared = check.request is :link(_) and Part.all.any(part => {
+    asked = asked_by(part, check.directive, picks)
+    asked.has("'unsafe-hashes'") and asked.any(word => is_hash(word))
+  })
+
   Part.all.flat_map(part => {
     asked = asked_by(part, check.directive, picks)
-    enablers = asked.filter(word => word == "'unsafe-hashes'")
+    enablers: List<Text> = if is_shared or asked.has("'unsafe-hashes'") {
+      ["'unsafe-hashes'"]
+    } else {
+      []
+    }
+
     asked.filter(word => list_allows(enablers + [word], check))
   })
 }
@@ -108,12 +119,7 @@ fn is_impossible(directive: Str, picks: [Pick]) -> Bool {
       and (own[0].directive() != "default-src" or directive == "default-src")
   })
 
-  is_asked = wanted.size > 0 or Part.all.any(part => {
-    asked_by(part, directive, picks).has("'unsafe-hashes'")
-      and directive is "script-src-elem" | "script-src-attr" | "style-src-attr"
-  })
-
-  (is_closed and is_asked) or wanted.any(check => not list_allows(together, check))
+  (is_closed and wanted.size > 0) or wanted.any(check => not list_allows(together, check))
 }
 
 test "needs are reported as canceled only if they can't all be met" (
@@ -156,8 +162,7 @@ test "the entries are the header's, and each has a need behind it" (drawn: List<
 }
 
 test "no source or directive could be left out" (drawn: List<Pick>) {
-  // 'unsafe-hashes' also works on javascript: links, which the model doesn't follow.
-  picks = compatible(drawn.filter(pick => words[pick.word] != "'unsafe-hashes'"))
+  picks = compatible(drawn)
   parsed = browser.parse_header(header_of(try_merge(picks)))
   expected = verdicts(parsed)
   for name, list in parsed {

@@ -60,7 +60,8 @@ fn all_checks() -> List<Check> {
       "style-src" | "child-src" => []
       "script-src" => [:eval, :wasm]
       "script-src-attr" | "style-src-attr" => inlines
-      "script-src-elem" | "style-src-elem" => inlines + fetches
+      "script-src-elem" => inlines + fetches + [:link(hash), :link(handler_hash)]
+      "style-src-elem" => inlines + fetches
       else => fetches
     }
 
