@@ -23,6 +23,11 @@ test "a page's needs become one header" {
     ].join("; ")
 }
 
+test "a page may name who embeds it" {
+  expect header_of(["frame-ancestors https://partner.example"])
+    == "default-src 'none'; frame-ancestors https://partner.example"
+}
+
 test "each response gets its own token" {
   policy = merge(parts(["script-src 'nonce'"]))
   for bytes in ["0123456789abcdef", "fedcba9876543210"] {

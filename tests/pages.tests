@@ -1,58 +1,8 @@
 // Builds pages out of generated needs, and asks the model browser what their headers allow.
-import csp { Component, Nonce, Policy }
+import csp
 import ./browser { Check, Parsed, allows, is_hash, list_allows }
-import ./samples { DirectiveIndex, WordIndex, as_sent, checks, words }
-
-type Part = site | widget | ads
-
-// Directives that others fall back to are the interesting ones, so they get cases of their own.
-type Place = default | script | style | child | named(DirectiveIndex)
-data Pick { part: Part, place: Place, word: WordIndex }
-
-fn Pick.directive(self) -> Text {
-  match @place {
-    :default => "default-src"
-    :script => "script-src"
-    :style => "style-src"
-    :child => "child-src"
-    :named(index) => browser.directives[index]
-  }
-}
-
-fn try_merge(picks: [Pick], order: [Part] = Part.all) -> Policy {
-  csp.merge(order.map(part => {
-    own = picks.filter(pick => pick.part == part)
-    Component(part.name, own.map(pick => "{pick.directive()} {words[pick.word]}").join(";"))
-  }))
-}
-
-// Most random needs conflict with something, so those are left out to get a large valid page.
-fn compatible(picks: [Pick]) -> List<Pick> {
-  var kept = List<Pick>()
-  for pick in picks {
-    kept.push(pick)
-    _ = try_merge(kept) catch csp.Rejected(_) {
-      _ = kept.pop()
-      continue
-    }
-  }
-
-  kept
-}
-
-fn header_of(policy: Policy) -> Text { policy.header(Nonce.from_text(browser.token)) }
-
-// What `part` asked for under `directive`: all along its fallbacks, as far as its own 'none'.
-fn asked_by(part: Part, directive: Str, picks: [Pick]) -> List<Text> {
-  var asked = List<Text>()
-  for name in browser.fallback_list(directive) {
-    own = picks.filter(pick => pick.part == part and pick.directive() == name)
-    asked.append(own.map(pick => as_sent(words[pick.word])))
-    if asked.has("'none'") { break }
-  }
-
-  asked
-}
+import ./picks as picking { Part, Pick, asked_by, compatible, header_of, try_merge }
+import ./samples { checks, words }
 
 // The words that would each let `check` through, if nothing that cancels them were there.
 fn askers(check: Check, picks: [Pick]) -> List<Text> {

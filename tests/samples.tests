@@ -29,6 +29,15 @@ pub type DirectiveIndex = Int where 0 <= it < 19
 
 expect words.size == 17 and browser.directives.size == 19
 
+// Whether `wide` is `narrow`, or another of `words` that may take its place.
+pub table is_as_wide(wide: Str, narrow: Str) -> Bool {
+  "'unsafe-eval'"              | "'wasm-unsafe-eval'"             => true
+  "*"                          | "https:" or "*.a.com" or "b.com" => true
+  "*" or "https:" or "*.a.com" | "https://x.a.com" or "https://x.a.com/js/" => true
+  "https://x.a.com"            | "https://x.a.com/js/"            => true
+  _                            | _                                => wide == narrow
+}
+
 // What a browser is sent for a declared word.
 pub fn as_sent(word: Str) -> Text { word.replace("'nonce'", "'nonce-{browser.token}'") }
 

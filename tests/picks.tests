@@ -1,0 +1,101 @@
+// Generated needs, and what each of them asks for by the model browser.
+import csp { Component, Limits, Nonce, Policy }
+import ./browser { Check, list_allows }
+import ./samples { DirectiveIndex, WordIndex, as_sent, checks, words }
+
+const no_limits = Limits()
+
+pub type Part = site | widget | ads
+
+// Directives that others fall back to are the interesting ones, so they get cases of their own.
+pub type Place = default | script | style | child | named(DirectiveIndex)
+pub data Pick { part: Part, place: Place, word: WordIndex }
+
+pub fn Pick.directive(self) -> Text {
+  match @place {
+    :default => "default-src"
+    :script => "script-src"
+    :style => "style-src"
+    :child => "child-src"
+    :named(index) => browser.directives[index]
+  }
+}
+
+pub fn Pick.clause(self) -> Text { "{@directive()} {words[@word]}" }
+
+pub fn Pick.need(self) -> csp.Need { Component(@part.name, @clause()).needs[0] }
+
+pub fn try_merge(picks: [Pick], order: [Part] = Part.all, limits: Limits = no_limits) -> Policy {
+  components = order.map(part => {
+    own = picks.filter(pick => pick.part == part)
+    Component(part.name, own.map(pick => pick.clause()).join(";"))
+  })
+
+  csp.merge(components, limits)
+}
+
+// Most random needs conflict with something, so those are left out to get a large valid page.
+// reports.tests checks that each is refused for a good reason.
+pub fn compatible(picks: [Pick]) -> List<Pick> {
+  var kept = List<Pick>()
+  for pick in picks {
+    kept.push(pick)
+    _ = try_merge(kept) catch csp.Rejected(_) {
+      _ = kept.pop()
+      continue
+    }
+  }
+
+  kept
+}
+
+pub fn header_of(policy: Policy) -> Text { policy.header(Nonce.from_text(browser.token)) }
+
+fn declared_by(part: Part, directive: Str, picks: [Pick]) -> List<Text> {
+  own = picks.filter(pick => pick.part == part and pick.directive() == directive)
+  own.map(pick => as_sent(words[pick.word]))
+}
+
+// What `part` asked for under `directive`: all along its fallbacks, as far as its own 'none'.
+pub fn asked_by(part: Part, directive: Str, picks: [Pick]) -> List<Text> {
+  var asked = List<Text>()
+  for name in browser.fallback_list(directive) {
+    asked.append(declared_by(part, name, picks))
+    if asked.has("'none'") { break }
+  }
+
+  asked
+}
+
+// Whether `pick` is along the fallbacks of `directive`, with no 'none' of its own part before it.
+fn reaches(pick: Pick, directive: Str, picks: [Pick]) -> Bool {
+  for name in browser.fallback_list(directive) {
+    if name == pick.directive() { return true }
+    if declared_by(pick.part, name, picks).has("'none'") { return false }
+  }
+
+  false
+}
+
+// Whether `pick` is a 'none' in the nearest of its part's directives that `directive` falls back
+// to.
+pub fn closes(pick: Pick, directive: Str, picks: [Pick]) -> Bool {
+  if words[pick.word] != "'none'" { return false }
+  if pick.directive() == "default-src" { return directive == "default-src" }
+  names = browser.fallback_list(directive)
+  names.first_where(name => declared_by(pick.part, name, picks).size > 0) == pick.directive()
+}
+
+// The requests that `pick` lets through, or for an 'unsafe-hashes', helps a hash to let through.
+pub fn wanted_by(pick: Pick, picks: [Pick]) -> List<Check> {
+  word = as_sent(words[pick.word])
+  browser.directives.filter(directive => reaches(pick, directive, picks)).flat_map(directive => {
+    own = asked_by(pick.part, directive, picks)
+    enablers = own.filter(it => it == "'unsafe-hashes'")
+    checks.filter(check => {
+      if check.directive != directive { return false }
+      if word != "'unsafe-hashes'" { return list_allows(enablers + [word], check) }
+      own.any(other => list_allows([other, word], check) and not list_allows([other], check))
+    })
+  })
+}

@@ -1,0 +1,100 @@
+// Works out from the model browser which problems a page has, and expects a report of just those.
+import csp { Cancellation, Excess, Limits, Oversize, Problem, Resource }
+import ./browser { Check, is_hash, list_allows }
+import ./picks as picking { Pick, closes, compatible, header_of, try_merge, wanted_by }
+import ./samples { as_sent, is_as_wide, words }
+
+fn reported(picks: [Pick], limits: Limits) -> List<Problem> {
+  _ = try_merge(picks, limits: limits) catch csp.Rejected(rejected) { return rejected.problems }
+  []
+}
+
+// A need, with the requests that it's there for.
+data Want { pick: Pick, checks: List<Check> }
+
+fn Want.under(self, resource: Resource) -> List<Check> {
+  @checks.filter(check => check.directive == resource.directive.word)
+}
+
+fn expected(picks: [Pick], ceiling: Str) -> List<Problem> {
+  wants = picks
+    .sorted_by(pick => Int(pick.part))
+    .map(pick => Want { pick, checks: wanted_by(pick, picks) })
+  var conflicts = List<Problem>(), excesses = List<Problem>()
+  for want in wants {
+    (word, need) = (words[want.pick.word], want.pick.need())
+    resources = Resource.all.filter(resource => want.under(resource).size > 0)
+    if resources.is_empty() and word != "'none'" { conflicts.push(:no_effect(need)) }
+    for resource in resources {
+      by = wants.filter(other => defeats(other, want, resource, picks)).map(it => it.pick.need())
+      if by.size > 0 {
+        conflicts.push(:canceled(Cancellation { need, resource, by }))
+        break
+      }
+    }
+
+    if resources.first_where(it => is_over(word, it, ceiling)) is some(resource) {
+      excesses.push(:over_limit(Excess { need, resource }))
+    }
+  }
+
+  conflicts + excesses
+}
+
+fn defeats(other: Want, victim: Want, resource: Resource, picks: [Pick]) -> Bool {
+  if closes(other.pick, resource.directive.word, picks) { return true }
+  if other.under(resource).is_empty() { return false }
+  alone: List<Text> = [as_sent(words[victim.pick.word]), "'unsafe-hashes'"]
+  together = alone + [as_sent(words[other.pick.word])]
+  victim.under(resource)
+    .any(check => list_allows(alone, check) and not list_allows(together, check))
+}
+
+fn is_over(word: Str, resource: Resource, ceiling: Str) -> Bool {
+  parsed = browser.parse_header(ceiling)
+  names = browser.fallback_list(resource.directive.word)
+  nearest = names.first_where(name => parsed.has(name)) else return false
+  not parsed[nearest].any(
+    limit => is_as_wide(limit, word) or (is_hash(word) and limit == "'nonce'")
+  )
+}
+
+// A browser reads only the first of two directives with one name, so each is written once.
+fn as_ceiling(picks: [Pick]) -> Text {
+  lists = picks.group_by(pick => pick.directive())
+  lists.map((name, own) => "{name} {own.map(pick => words[pick.word]).join(" ")}").join("; ")
+}
+
+test "a need by itself is refused only if it lets nothing through" {
+  directive = each(0..19)
+  for word in 0..17 {
+    picks = [Pick { part: :site, place: :named(directive), word }]
+    expect reported(picks, Limits()) == expected(picks, "")
+  }
+}
+
+test "a page is told all of its problems, and no others" (picks: List<Pick>, limits: List<Pick>) {
+  ceiling = as_ceiling(limits)
+  expect reported(picks, Limits(ceiling)) == expected(picks, ceiling)
+}
+
+test "so is a valid page that gets one more need" (drawn: List<Pick>, last: Pick) {
+  picks = compatible(drawn) + [last]
+  expect reported(picks, Limits()) == expected(picks, "")
+}
+
+test "a ceiling that a page is within leaves its header as it was" (drawn: List<Pick>) {
+  picks = compatible(drawn)
+  ceiling = "default-src {picks.map(pick => words[pick.word]).join(" ")}"
+  expect header_of(try_merge(picks, limits: Limits(ceiling))) == header_of(try_merge(picks))
+}
+
+test "a header may be exactly as long as max_bytes" (drawn: List<Pick>) {
+  picks = compatible(drawn)
+  token = browser.token[..22]
+  header = try_merge(picks).header(csp.Nonce.from_text(token))
+  fitted = try_merge(picks, limits: Limits(max_bytes: header.size))
+  expect fitted.header(csp.Nonce.from_text(token)) == header
+  expect reported(picks, Limits(max_bytes: header.size - 1))
+    == [:too_long(Oversize { bytes: header.size, max_bytes: header.size - 1 })]
+}
