@@ -21,8 +21,8 @@ import ./src/nonce as nonces
 import ./src/problem { find_conflicts, find_excesses, find_oversize }
 import ./src/reason
 import ./src/rules {
-  allows_every_need, allows_only_needs, ceiling_holds, is_acceptable, keeps_the_default,
-  stays_under,
+  allows_as_much, allows_every_need, allows_only_needs, ceiling_holds, extends, is_acceptable,
+  keeps_the_default, needs_only_grow, stays_under,
 }
 import ./src/scope { Scope, find_scopes }
 import ./src/source
@@ -97,6 +97,19 @@ pub fn merge(components: [Component], limits: Limits = limiting.unlimited) -> Po
   if not problems.is_empty() { fail Rejected { problems } }
   proof ceiling_holds(lists, scopes, limits)
   Policy { lists, scopes, max_bytes: limits.max_bytes }
+}
+
+// Adding components or needs takes nothing away from a resource that has the default behind it.
+pub proof fn adding_takes_nothing_away(fewer: [Component], more: [Component], limits: Limits) {
+  require every part in fewer {
+    any grown in more { extends(grown, part) }
+  }
+
+  claim if merge(fewer, limits) returns before and merge(more, limits) returns after {
+    allows_as_much(after.lists, before.lists)
+  }
+
+  needs_only_grow(fewer, more)
 }
 
 // Returns each entry of the header, in order, with the needs that it's there for.

@@ -1,7 +1,7 @@
 // A policy as a list of sources for each directive, and the long form that the needs merge into.
 import ./cover { covers, widest }
 import ./directive { Directive, Resource, applies, falls_back_to }
-import ./meaning { Request, admits, counts, is_coherent, list_allows }
+import ./meaning { Request, admits, counts, is_coherent, is_tried_before, list_allows, turn_of }
 import ./scope { Scope, are_compatible, is_sound }
 import ./source { Source }
 
@@ -17,6 +17,14 @@ pub fn governor(lists: Lists, resource: Resource) -> Directive? {
   claim every other: Directive {
     if falls_back_to(resource.directive, other) and lists.has(other) {
       result is some(found) and Int(found) >= Int(other)
+    }
+  }
+
+  // It's the first that a browser finds.
+  claim if result is some(found) { turn_of(found, resource) is not none }
+  claim every other: Directive {
+    if lists.has(other) and turn_of(other, resource) is not none {
+      result is some(found) and not is_tried_before(other, found, resource)
     }
   }
 

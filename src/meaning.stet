@@ -1,6 +1,6 @@
 // What a browser does with a list of sources, by CSP Level 3. The claims are stated in these terms,
 // and none of this is compiled.
-import ./directive { Resource, applies, are_partners, cancels, needs_partner }
+import ./directive { Directive, Resource, applies, are_partners, cancels, needs_partner }
 import ./source { Site, Source }
 
 // `number` is the port, and is none if it's the scheme's default. The path is compared as written.
@@ -15,6 +15,30 @@ pub data Request {
   is_from_script: Bool,
   has_nonce: Bool,
   hash: Text?,
+}
+
+// How many directives a browser tries for `resource` before this one, or none if it never does.
+// This repeats `falls_back_to` and the order of the directives, so that a slip in either is
+// refused.
+pub spec fn turn_of(directive: Directive, resource: Resource) -> Int? {
+  if directive == resource.directive { return 0 }
+  match (resource, directive) {
+    (:base | :form | :ancestor, _) => none
+    (:script | :script_attribute, :script_src) => 1
+    (:style | :style_attribute, :style_src) => 1
+    (:frame | :worker, :child_src) => 1
+    (:worker, :script_src) => 2
+    (:worker, :default_src) => 3
+    (:script | :script_attribute | :style | :style_attribute | :frame, :default_src) => 2
+    (_, :default_src) => 1
+    else => none
+  }
+}
+
+pub spec fn is_tried_before(near: Directive, far: Directive, resource: Resource) -> Bool {
+  turn_of(near, resource) is some(first)
+    and turn_of(far, resource) is some(second)
+    and first < second
 }
 
 // Whether a directive with these sources lets `request` through for `resource`.

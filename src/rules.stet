@@ -1,9 +1,9 @@
 // The rules that `merge` is proved to keep, in terms of what a browser would allow.
-import ./component { Component }
-import ./directive { Resource, applies, falls_back_to, needs_partner }
+import ./component { Component, Need }
+import ./directive { Resource, applies, are_partners, needs_partner }
 import ./limits { Limits }
 import ./lists { Lists, allows, governor, is_granted, is_open }
-import ./meaning { Request, admits }
+import ./meaning { Request, admits, is_tried_before, turn_of }
 import ./problem { is_met, is_permitted }
 import ./scope { Scope, asks_for }
 
@@ -43,20 +43,50 @@ spec fn is_unnamed(resource: Resource, components: [Component], limits: Limits) 
 }
 
 // Whatever else is declared, a resource keeps what a broader directive gave it, unless the giver
-// itself says 'none'. This doesn't use `asks_for`, so that a mistake there can't hide a loss.
+// says 'none' for that resource. This doesn't use `asks_for`, so a mistake there can't hide a loss.
 pub spec fn keeps_the_default(lists: Lists, components: [Component]) -> Bool {
   every component in components {
-    if component.needs.all(need => need.source != :keyword(:nothing)) {
-      every need in component.needs {
-        every resource: Resource {
-          if falls_back_to(resource.directive, need.directive)
-              and applies(need.source, resource)
-              and not needs_partner(need.source, resource) {
-            every request: Request {
-              if admits(need.source, request) { allows(lists, resource, request) }
-            }
+    every need in component.needs {
+      every resource: Resource {
+        if is_given(need, resource, component.needs) {
+          every request: Request {
+            if admits(need.source, request) { allows(lists, resource, request) }
           }
         }
+      }
+    }
+  }
+}
+
+spec fn is_given(need: Need, resource: Resource, own: [Need]) -> Bool {
+  claim result == asks_for(need, resource, own)
+
+  applies(need.source, resource)
+    and is_handed_down(need, resource, own)
+    and if needs_partner(need.source, resource) {
+      any other in own {
+        are_partners(need.source, other.source) and is_handed_down(other, resource, own)
+      }
+    }
+}
+
+spec fn is_handed_down(need: Need, resource: Resource, own: [Need]) -> Bool {
+  turn_of(need.directive, resource) is not none and not any ban in own {
+    ban.source == :keyword(:nothing) and is_tried_before(ban.directive, need.directive, resource)
+  }
+}
+
+// Whether `grown` has all of `part`'s needs, and no 'none' besides.
+pub spec fn extends(grown: Component, part: Component) -> Bool {
+  (every need in part.needs { grown.needs.has(need) })
+    and every need in grown.needs { need.source != :keyword(:nothing) or part.needs.has(need) }
+}
+
+pub spec fn allows_as_much(after: Lists, before: Lists) -> Bool {
+  every resource: Resource {
+    every request: Request {
+      if resource is not :base | :form | :ancestor and allows(before, resource, request) {
+        allows(after, resource, request)
       }
     }
   }
@@ -96,6 +126,18 @@ pub proof fn ceiling_holds(lists: Lists, scopes: [Scope], limits: Limits) {
   prove every resource: Resource {
     if is_open(resource.directive, scopes, limits.ceiling) {
       governor(limits.ceiling, resource) is none
+    }
+  }
+}
+
+pub proof fn needs_only_grow(fewer: [Component], more: [Component]) {
+  require every part in fewer {
+    any grown in more { extends(grown, part) }
+  }
+
+  claim every resource: Resource {
+    every request: Request {
+      if is_needed(fewer, resource, request) { is_needed(more, resource, request) }
     }
   }
 }
