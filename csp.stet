@@ -21,8 +21,8 @@ import ./src/nonce as nonces
 import ./src/problem { find_conflicts, find_excesses, find_oversize }
 import ./src/reason
 import ./src/rules {
-  allows_as_much, allows_every_need, allows_only_needs, ceiling_holds, extends, is_acceptable,
-  keeps_the_default, needs_only_grow, stays_under,
+  allows_as_much, allows_every_need, allows_only_needs, bans_hold, ceiling_holds, extends,
+  honors_every_ban, is_acceptable, keeps_the_default, needs_only_grow, stays_under,
 }
 import ./src/scope { Scope, find_scopes }
 import ./src/source
@@ -77,6 +77,7 @@ pub fn merge(components: [Component], limits: Limits = limiting.unlimited) -> Po
   claim if succeeds { allows_every_need(result.lists, components) }
   claim if succeeds { allows_only_needs(result.lists, components, limits) }
   claim if succeeds { keeps_the_default(result.lists, components) }
+  claim if succeeds { honors_every_ban(result.lists, components) }
   claim if succeeds { stays_under(result.lists, limits.ceiling) }
 
   // It refuses whatever conflicts or is over the ceiling, and otherwise only what's too long.
@@ -95,6 +96,7 @@ pub fn merge(components: [Component], limits: Limits = limiting.unlimited) -> Po
   }
 
   if not problems.is_empty() { fail Rejected { problems } }
+  proof bans_hold(lists, scopes, components, limits.ceiling)
   proof ceiling_holds(lists, scopes, limits)
   Policy { lists, scopes, max_bytes: limits.max_bytes }
 }

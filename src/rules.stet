@@ -5,7 +5,7 @@ import ./limits { Limits }
 import ./lists { Lists, allows, governor, is_granted, is_open }
 import ./meaning { Request, admits, is_tried_before, turn_of }
 import ./problem { is_met, is_permitted }
-import ./scope { Scope, asks_for }
+import ./scope { Scope, are_scopes_of, asks_for, bans }
 
 pub spec fn allows_every_need(lists: Lists, components: [Component]) -> Bool {
   every resource: Resource {
@@ -92,6 +92,19 @@ pub spec fn allows_as_much(after: Lists, before: Lists) -> Bool {
   }
 }
 
+// No other need opens what a component has closed with 'none'.
+pub spec fn honors_every_ban(lists: Lists, components: [Component]) -> Bool {
+  every component in components {
+    every need in component.needs {
+      every resource: Resource {
+        if bans(need, resource, component.needs) {
+          every request: Request { not allows(lists, resource, request) }
+        }
+      }
+    }
+  }
+}
+
 // Whatever the policy allows, a source of the ceiling admits, or else it's known by its hash and
 // the ceiling has the nonce.
 pub spec fn stays_under(lists: Lists, ceiling: Lists) -> Bool {
@@ -110,16 +123,20 @@ pub spec fn is_acceptable(scopes: [Scope], limits: Limits) -> Bool {
   every scope in scopes { is_met(scope, scopes) and is_permitted(scope, limits) }
 }
 
-// Something is allowed only if a need admits it, and each need is within the ceiling.
-pub proof fn ceiling_holds(lists: Lists, scopes: [Scope], limits: Limits) {
-  require every scope in scopes { is_permitted(scope, limits) }
-  require every resource: Resource {
+spec fn allows_only_grants(lists: Lists, scopes: [Scope], ceiling: Lists) -> Bool {
+  every resource: Resource {
     every request: Request {
       if allows(lists, resource, request) {
-        is_open(resource.directive, scopes, limits.ceiling) or is_granted(scopes, resource, request)
+        is_open(resource.directive, scopes, ceiling) or is_granted(scopes, resource, request)
       }
     }
   }
+}
+
+// Something is allowed only if a need admits it, and each need is within the ceiling.
+pub proof fn ceiling_holds(lists: Lists, scopes: [Scope], limits: Limits) {
+  require every scope in scopes { is_permitted(scope, limits) }
+  require allows_only_grants(lists, scopes, limits.ceiling)
 
   claim stays_under(lists, limits.ceiling)
 
@@ -138,6 +155,23 @@ pub proof fn needs_only_grow(fewer: [Component], more: [Component]) {
   claim every resource: Resource {
     every request: Request {
       if is_needed(fewer, resource, request) { is_needed(more, resource, request) }
+    }
+  }
+}
+
+// A need for a resource that's closed would be a conflict.
+pub proof fn bans_hold(lists: Lists, scopes: [Scope], components: [Component], ceiling: Lists) {
+  require are_scopes_of(scopes, components), allows_only_grants(lists, scopes, ceiling)
+  require every scope in scopes { is_met(scope, scopes) }
+
+  claim honors_every_ban(lists, components)
+
+  prove every ban in scopes {
+    every resource: Resource {
+      if ban.is_ban() and ban.resources.has(resource) {
+        not is_open(resource.directive, scopes, ceiling)
+          and every scope in scopes { not scope.grants(resource) }
+      }
     }
   }
 }

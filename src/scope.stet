@@ -1,6 +1,7 @@
 // Works out which kinds of resource each need is about.
 import ./component { Component, Need }
 import ./directive { Resource, applies, are_partners, cancels, falls_back_to, needs_partner }
+import ./meaning { is_tried_before, turn_of }
 
 // A need with the resources that it asks for, or for a 'none', those that it closes.
 pub data Scope { need: Need, resources: List<Resource> }
@@ -12,23 +13,11 @@ pub fn Scope.grants(self, resource: Resource) -> Bool { not @is_ban() and @resou
 // Returns a scope for each need, in the order that they were declared.
 pub fn find_scopes(components: [Component]) -> List<Scope> {
   claim is_sound(result)
-  claim every component in components {
-    every need in component.needs {
-      any scope in result { is_scope_of(scope, need, component.needs) }
-    }
-  }
+  claim are_scopes_of(result, components)
 
-  claim every scope in result {
-    any component in components {
-      component.needs.has(scope.need) and is_scope_of(scope, scope.need, component.needs)
-    }
-  }
-
-  prove every component in components { partners_are_asked_for(component.needs) } by {
-    partnership_is_mutual(component.needs)
-  }
-
-  components.flat_map(component => scopes_of(component.needs))
+  scopes = components.flat_map(component => scopes_of(component.needs))
+  proof scopes_are_sound(scopes, components)
+  scopes
 }
 
 fn scopes_of(needs: [Need]) -> List<Scope> {
@@ -85,6 +74,8 @@ fn reaches(need: Need, resource: Resource, own: [Need]) -> Bool {
 
 // default-src 'none' is where every policy starts, so it stands in no other directive's way.
 fn closes(ban: Need, resource: Resource, own: [Need]) -> Bool {
+  claim if ban.source == :keyword(:nothing) { result == bans(ban, resource, own) }
+
   falls_back_to(resource.directive, ban.directive)
     and (ban.directive != :default_src or resource == :other)
     and not own.any(other => is_nearer(other, ban, resource))
@@ -115,24 +106,35 @@ spec fn extends_to(need: Need, resource: Resource, own: [Need]) -> Bool {
   }
 }
 
-spec fn is_scope_of(scope: Scope, need: Need, own: [Need]) -> Bool {
-  scope.need == need
-    and every resource: Resource { scope.grants(resource) == asks_for(need, resource, own) }
+// Whether `need` is a 'none' for `resource`, which its component has no nearer directive for.
+pub spec fn bans(need: Need, resource: Resource, own: [Need]) -> Bool {
+  need.source == :keyword(:nothing)
+    and turn_of(need.directive, resource) is not none
+    and (need.directive != :default_src or resource == :other)
+    and every other in own {
+      not is_tried_before(other.directive, need.directive, resource)
+    }
 }
 
-spec fn partners_are_asked_for(own: [Need]) -> Bool {
-  every need in own {
-    every resource: Resource {
-      if asks_for(need, resource, own) and needs_partner(need.source, resource) {
-        any other in own {
-          asks_for(other, resource, own) and are_partners(need.source, other.source)
-        }
-      }
-    }
+spec fn is_scope_of(scope: Scope, need: Need, own: [Need]) -> Bool {
+  scope.need == need and every resource: Resource {
+    scope.grants(resource) == asks_for(need, resource, own)
+      and (scope.is_ban() and scope.resources.has(resource)) == bans(need, resource, own)
   }
 }
 
-proof fn partnership_is_mutual(own: [Need]) { claim partners_are_asked_for(own) }
+pub spec fn are_scopes_of(scopes: [Scope], components: [Component]) -> Bool {
+  (every component in components {
+    every need in component.needs {
+      any scope in scopes { is_scope_of(scope, need, component.needs) }
+    }
+  })
+    and every scope in scopes {
+      any component in components {
+        component.needs.has(scope.need) and is_scope_of(scope, scope.need, component.needs)
+      }
+    }
+}
 
 // What the later stages rely on, without having to know the components.
 pub spec fn is_sound(scopes: [Scope]) -> Bool {
@@ -163,6 +165,28 @@ pub spec fn are_compatible(scopes: [Scope]) -> Bool {
           not cancels(a.need.source, b.need.source, resource)
         }
       }
+    }
+  }
+}
+
+proof fn scopes_are_sound(scopes: [Scope], components: [Component]) {
+  require are_scopes_of(scopes, components)
+  claim is_sound(scopes)
+
+  // Partners need each other, so if one asks for a resource then so does the other.
+  prove every component in components {
+    every need in component.needs {
+      every resource: Resource {
+        if asks_for(need, resource, component.needs) and needs_partner(need.source, resource) {
+          any other in scopes {
+            other.grants(resource) and are_partners(need.source, other.need.source)
+          }
+        }
+      }
+    }
+  } by {
+    prove any other in component.needs {
+      asks_for(other, resource, component.needs) and are_partners(need.source, other.source)
     }
   }
 }
