@@ -1,6 +1,7 @@
 // What one part of a page says that it needs.
 import ./directive { Directive }
-import ./source { Mistake, Source }
+import ./source { Mistake, Source, spelling }
+import ./syntax { is_word }
 
 pub data Need { component: Text, directive: Directive, source: Source }
 
@@ -36,6 +37,7 @@ const other_directives: List<Text> = [
 ]
 
 pub type Component { pub readonly name: Text, pub readonly needs: List<Need> }
+  claim every need in @needs { need.component == @name and is_word(spelling(need.source)) }
 
 // Declares needs in the header's own syntax, as in "script-src 'self' 'nonce'; img-src data:". The
 // name is for reasons and reports. Pass a source that comes from outside to `add` instead.
@@ -61,6 +63,11 @@ pub fn Component.new(name: Str, declaration: Str = "") -> Component fails Invali
 
 // Adds exactly one source, so text from a setting or a user can't bring others with it.
 pub fn Component.add(edit self, directive: Directive, word: Str) fails Invalid {
+  claim if fails { @needs == old @needs }
+  claim if succeeds {
+    @needs == old @needs + [Need { component: @name, directive, source: source.parse(word) }]
+  }
+
   @needs.push(Need { component: @name, directive, source: parse_source(word) })
 }
 

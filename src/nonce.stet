@@ -12,6 +12,7 @@ const base64_chars =
 
 // A Nonce can't be copied and a header uses it up, so one can't be used twice by accident.
 pub unique type Nonce { pub readonly token: Text }
+  claim is_token(@token)
 
 pub type BadNonce = too_short | not_base64
 
@@ -26,6 +27,9 @@ BadNonce is Shown {
 
 // Makes a token from fresh random bytes, such as `Random.bytes(16)`.
 pub fn Nonce.from_bytes(random: [u8]) -> Nonce fails BadNonce {
+  claim fails == (random.size < 16)
+  claim if succeeds { result.token == codec.base64(random) }
+
   if random.size < min_bytes { fail :too_short }
   Nonce { token: codec.base64(random) }
 }
@@ -36,4 +40,11 @@ pub fn Nonce.from_text(token: Str) -> Nonce fails BadNonce {
   if not digits.bytes.all(c => base64_chars.has(c)) { fail :not_base64 }
   if digits.size < min_size { fail :too_short }
   Nonce { token }
+}
+
+// Whether `text` can hold 128 bits, and can't get out of its quotes in a header or in HTML.
+pub spec fn is_token(text: [u8]) -> Bool {
+  text.size >= 22 and every c in text {
+    c.is_letter() or c.is_digit() or c is '+' | '/' | '-' | '_' | '='
+  }
 }

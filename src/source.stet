@@ -1,5 +1,6 @@
 // One word of a directive, such as 'self' or https://*.example.com, and how it's read and written.
 import codec
+import ./syntax { is_unbroken, is_word }
 
 pub table Keyword  | word: Str {
   nothing          | "'none'"
@@ -54,6 +55,8 @@ const path_marks = ascii_set("/-._~%!$&'()*+=:@")
 
 Source is Shown {
   fn text(self) -> Text {
+    claim result == spelling(self)
+
     match self {
       :keyword(keyword) => keyword.word
       :hash(hash) => "'{hash}'"
@@ -65,6 +68,8 @@ Source is Shown {
 }
 
 fn site_text(site: Site) -> Text {
+  claim result == site_spelling(site)
+
   scheme = if site.scheme is some(name) { "{name}://" } else { "" }
   host = match site.host {
     :exactly(name) => "{name}"
@@ -85,6 +90,8 @@ fn site_text(site: Site) -> Text {
 // Reads one source, and gives it its usual spelling so that equal sources compare as equal. What a
 // browser would drop or never match is refused, since that need would silently go unmet.
 pub fn parse(word: Str) -> Source fails Mistake {
+  claim if succeeds { is_word(spelling(result)) }
+
   if word.strip_prefix("'") is some(rest) {
     return parse_quoted(rest.strip_suffix("'") else fail :missing_quotes)
   }
@@ -118,6 +125,8 @@ fn find_algorithm(word: Str) -> Algorithm? {
 }
 
 fn parse_quoted(name: Str) -> Source fails Mistake {
+  claim if succeeds { is_word(spelling(result)) }
+
   if find_keyword(name) is some(keyword) { return :keyword(keyword) }
   if name.lower_ascii().starts_with("nonce-") { fail :fixed_nonce }
   algorithm = find_algorithm(name) else fail :unknown_keyword
@@ -132,6 +141,8 @@ fn parse_quoted(name: Str) -> Source fails Mistake {
 }
 
 fn parse_scheme(text: Str) -> Text fails Mistake {
+  claim if succeeds { is_unbroken(result) }
+
   scheme = text.lower_ascii()
   starts_with_letter = scheme.get(0) is some(first) and first.is_letter()
   if not starts_with_letter or not scheme.bytes.all(c => scheme_chars.has(c)) { fail :bad_scheme }
@@ -139,6 +150,8 @@ fn parse_scheme(text: Str) -> Text fails Mistake {
 }
 
 fn parse_site(word: Str) -> Site fails Mistake {
+  claim if succeeds { is_word(site_spelling(result)) }
+
   (start, after_scheme) = word.cut_text("://")
   has_scheme = after_scheme is not none and not start.has('/')
   scheme: Text? = if has_scheme { parse_scheme(start) } else { none }
@@ -154,12 +167,15 @@ fn parse_site(word: Str) -> Site fails Mistake {
 }
 
 fn parse_host(text: Str) -> Host fails Mistake {
+  claim if succeeds { is_word(host_spelling(result)) }
+
   if text == "*" { return :ending_in("") }
   name = text.trim_prefix("*.").lower_ascii()
   for label in name.trim_suffix(".").split('.') {
     if label.is_empty() or not label.bytes.all(c => label_chars.has(c)) { fail :bad_host }
   }
 
+  proof unbroken_by_parts(name.trim_suffix("."))
   if text.starts_with("*.") { :ending_in(".{name}") } else { :exactly(name) }
 }
 
@@ -173,6 +189,8 @@ fn parse_port(text: Str, scheme: Str?) -> PortRule fails Mistake {
 
 // Takes what follows the first slash.
 fn parse_path(text: Str) -> Text fails Mistake {
+  claim if succeeds { is_unbroken(result) }
+
   if text.is_empty() { return "" }
   if not text.bytes.all(c => c.is_letter() or c.is_digit() or path_marks.has(c)) { fail :bad_path }
   if text.starts_with("/") { fail :bad_path }
@@ -181,4 +199,53 @@ fn parse_path(text: Str) -> Text fails Mistake {
   }
 
   "/{text}"
+}
+
+// How the standard's grammar writes `source`.
+pub spec fn spelling(source: Source) -> [u8] {
+  match source {
+    :keyword(keyword) => keyword.word
+    :hash(hash) => "'" + hash + "'"
+    :star => "*"
+    :scheme(scheme) => scheme + ":"
+    :site(site) => site_spelling(site)
+  }
+}
+
+spec fn site_spelling(site: Site) -> [u8] {
+  start: [u8] = if site.scheme is some(scheme) { scheme + "://" } else { "" }
+  host = host_spelling(site.host)
+  if start == "" and host == "*" and site.port_rule == :usual and site.path == "" { return "*/" }
+  start + host + port_spelling(site.port_rule) + site.path
+}
+
+spec fn host_spelling(host: Host) -> [u8] {
+  match host {
+    :exactly(name) => name
+    :ending_in(suffix) => "*" + suffix
+  }
+}
+
+spec fn port_spelling(rule: PortRule) -> [u8] {
+  claim is_unbroken(result)
+
+  match rule {
+    :usual => ""
+    :numbered(number) => ":" + decimal(number)
+    :any_port => ":*"
+  }
+}
+
+proof fn unbroken_by_parts(name: [u8]) {
+  require every label in name.parts('.') { is_unbroken(label) }
+  claim is_unbroken(name)
+  decreases name.size
+
+  end = name.find_or_end('.')
+  prove name.parts('.')[0] == name[..end]
+  if end < name.size {
+    prove name.parts('.')[1..] == name[end + 1..].parts('.')
+    unbroken_by_parts(name[end + 1..])
+    prove name == name[..end] + "." + name[end + 1..]
+  }
 }
