@@ -22,10 +22,12 @@ import ./src/problem { find_conflicts, find_excesses, find_oversize }
 import ./src/reason
 import ./src/rules {
   allows_as_much, allows_every_need, allows_only_needs, bans_hold, ceiling_holds, extends,
-  honors_every_ban, is_acceptable, keeps_the_default, needs_only_grow, stays_under,
+  holds_only_declared, honors_every_ban, is_acceptable, keeps_the_default, needs_only_grow,
+  sources_are_declared, stays_under,
 }
 import ./src/scope { Scope, find_scopes }
 import ./src/source
+import ./src/syntax { joined }
 
 pub type Component = component.Component
 pub type Need = component.Need
@@ -58,6 +60,7 @@ pub const header_name = "Content-Security-Policy"
 
 // The merged needs of one page. It holds no token, so keep it and use it for every response.
 pub type Policy { lists: Lists, scopes: List<Scope>, max_bytes: Size? }
+  claim header.is_writable(@lists)
 
 pub type HeaderError = missing_nonce | too_long(Oversize)
 
@@ -76,6 +79,7 @@ pub fn merge(components: [Component], limits: Limits = limiting.unlimited) -> Po
     fails Rejected {
   claim if succeeds { allows_every_need(result.lists, components) }
   claim if succeeds { allows_only_needs(result.lists, components, limits) }
+  claim if succeeds { holds_only_declared(result.lists, components) }
   claim if succeeds { keeps_the_default(result.lists, components) }
   claim if succeeds { honors_every_ban(result.lists, components) }
   claim if succeeds { stays_under(result.lists, limits.ceiling) }
@@ -97,6 +101,7 @@ pub fn merge(components: [Component], limits: Limits = limiting.unlimited) -> Po
 
   if not problems.is_empty() { fail Rejected { problems } }
   proof bans_hold(lists, scopes, components, limits.ceiling)
+  proof sources_are_declared(lists, spell_out(scopes, limits.ceiling), scopes, components)
   proof ceiling_holds(lists, scopes, limits)
   Policy { lists, scopes, max_bytes: limits.max_bytes }
 }
@@ -117,15 +122,26 @@ pub proof fn adding_takes_nothing_away(fewer: [Component], more: [Component], li
 // Returns each entry of the header, in order, with the needs that it's there for.
 pub fn Policy.entries(self) -> List<Entry> { reason.explain(@lists, @scopes) }
 
-pub fn Policy.needs_nonce(self) -> Bool { header.uses_nonce(@lists) }
+pub fn Policy.needs_nonce(self) -> Bool {
+  claim result == any _, sources in @lists { sources.has(:keyword(:nonce)) }
+
+  header.uses_nonce(@lists)
+}
 
 // Returns the header's value for one response. The nonce is written only where a need asked for it,
 // and may be left out if none did.
 pub fn Policy.header(self, take nonce: Nonce? = none) -> Text fails HeaderError {
+  spec token = (old nonce)?.token else ""
+  spec size = joined(header.clauses_of(@lists, token)).size
+
+  claim if succeeds { header.reads_as(result, @lists, token) }
   claim if succeeds and @max_bytes is some(limit) { result.size <= limit }
+  claim fails
+    == ((old nonce is none and @needs_nonce()) or (@max_bytes is some(limit) and size > limit))
 
   if nonce is none and @needs_nonce() { fail :missing_nonce }
   value = header.write(@lists, nonce?.token else "")
   if find_oversize(value, @max_bytes) is some(oversize) { fail :too_long(oversize) }
+  proof header.header_reads_back(@lists, token)
   value
 }

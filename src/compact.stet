@@ -10,13 +10,14 @@ import ./source { Source }
 
 pub fn compact(take long_form: Lists) -> Lists {
   claim is_faithful(result, old long_form)
+  claim is_part_of(result, old long_form)
 
   var lists = long_form
 
   // Directives go first, since trimming a fallback would take what they could have relied on.
   drop_directives(edit lists)
   loop {
-    invariant is_faithful(lists, old long_form)
+    invariant is_faithful(lists, old long_form) and is_part_of(lists, old long_form)
     decreases lists.size
 
     size = lists.size
@@ -30,6 +31,7 @@ pub fn compact(take long_form: Lists) -> Lists {
 // One removal can make room for another: without child-src, workers may rely on script-src.
 fn drop_directives(edit lists: Lists) {
   claim is_faithful(lists, old lists)
+  claim is_part_of(lists, old lists)
 
   loop {
     decreases lists.size
@@ -44,6 +46,7 @@ fn drop_directives(edit lists: Lists) {
 // Drops the sources that mean nothing to the resources which still rely on `directive`.
 fn trim(edit lists: Lists, directive: Directive) {
   claim is_faithful(lists, old lists)
+  claim is_part_of(lists, old lists)
 
   sources = lists.get(directive) else return
   governed = governed_by(lists, directive)
@@ -53,7 +56,12 @@ fn trim(edit lists: Lists, directive: Directive) {
 
 // Gives `directive` other sources, or with none removes it, unless a browser could tell.
 fn try_change(edit lists: Lists, directive: Directive, sources: List<Source>?) {
+  proved require if sources is some(list) and lists.get(directive) is some(own) {
+    every source in list { own.has(source) }
+  }
+
   claim is_faithful(lists, old lists)
+  claim is_part_of(lists, old lists)
 
   if not lists.has(directive) { return }
   var changed = lists
@@ -69,11 +77,16 @@ fn try_change(edit lists: Lists, directive: Directive, sources: List<Source>?) {
     }
   }
 
+  prove if directive == :default_src {
+    affected.has(:other) and governor(changed, :other) == :default_src
+  }
+
   lists = changed
 }
 
 fn can_replace(new_lists: Lists, old_lists: Lists, resource: Resource) -> Bool {
   claim if result { is_faithful_for(new_lists, old_lists, resource) }
+  claim if result { governor(new_lists, resource) is not none }
 
   before = old_lists[governor(old_lists, resource) else return false]
   after = new_lists[governor(new_lists, resource) else return false]
@@ -103,6 +116,13 @@ fn cancels_any(sources: [Source], victims: [Source], resource: Resource) -> Bool
   sources.any(
     source => source is :keyword(_) | :hash(_) and victims.any(it => cancels(source, it, resource))
   )
+}
+
+// Whether `short` has nothing that `long` lacks, and still has its default.
+pub spec fn is_part_of(short: Lists, long: Lists) -> Bool {
+  short.has(:default_src) == long.has(:default_src) and every directive, sources in short {
+    long.has(directive) and every source in sources { long[directive].has(source) }
+  }
 }
 
 spec fn is_faithful(short: Lists, long: Lists) -> Bool {

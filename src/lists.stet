@@ -47,6 +47,9 @@ pub fn spell_out(scopes: [Scope], ceiling: Lists) -> Lists {
     }
   }
 
+  claim result.has(:default_src)
+  claim every directive, sources in result { is_merged(sources, directive, scopes) }
+
   var lists = Lists()
   for at, directive in Directive.all {
     invariant every it: Directive {
@@ -113,7 +116,7 @@ pub spec fn is_granted(scopes: [Scope], resource: Resource, request: Request) ->
   }
 }
 
-spec fn is_merged(sources: [Source], directive: Directive, scopes: [Scope]) -> Bool {
+pub spec fn is_merged(sources: [Source], directive: Directive, scopes: [Scope]) -> Bool {
   (every source in sources {
     any scope in scopes { belongs_in(directive, scope) and scope.need.source == source }
   })

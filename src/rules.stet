@@ -1,8 +1,10 @@
 // The rules that `merge` is proved to keep, in terms of what a browser would allow.
+import ./compact { is_part_of }
 import ./component { Component, Need }
-import ./directive { Resource, applies, are_partners, needs_partner }
+import ./directive { Resource, applies, are_partners, falls_back_to, needs_partner }
+import ./header { is_writable }
 import ./limits { Limits }
-import ./lists { Lists, allows, governor, is_granted, is_open }
+import ./lists { Lists, allows, governor, is_granted, is_merged, is_open }
 import ./meaning { Request, admits, is_tried_before, turn_of }
 import ./problem { is_met, is_permitted }
 import ./scope { Scope, are_scopes_of, asks_for, bans }
@@ -105,6 +107,19 @@ pub spec fn honors_every_ban(lists: Lists, components: [Component]) -> Bool {
   }
 }
 
+// This also covers a source that the model gives no meaning to by itself, as with 'unsafe-hashes'.
+pub spec fn holds_only_declared(lists: Lists, components: [Component]) -> Bool {
+  every directive, sources in lists {
+    every source in sources {
+      any component in components {
+        any need in component.needs {
+          need.source == source and falls_back_to(directive, need.directive)
+        }
+      }
+    }
+  }
+}
+
 // Whatever the policy allows, a source of the ceiling admits, or else it's known by its hash and
 // the ceiling has the nonce.
 pub spec fn stays_under(lists: Lists, ceiling: Lists) -> Bool {
@@ -174,4 +189,19 @@ pub proof fn bans_hold(lists: Lists, scopes: [Scope], components: [Component], c
       }
     }
   }
+}
+
+pub proof fn sources_are_declared(
+  lists: Lists,
+  long_form: Lists,
+  scopes: [Scope],
+  components: [Component],
+) {
+  require are_scopes_of(scopes, components),
+    is_part_of(lists, long_form),
+    long_form.has(:default_src)
+  require every directive, sources in long_form { is_merged(sources, directive, scopes) }
+
+  claim holds_only_declared(lists, components)
+  claim is_writable(lists)
 }
