@@ -22,8 +22,8 @@ import ./src/problem { find_conflicts, find_excesses, find_oversize }
 import ./src/reason
 import ./src/rules {
   allows_as_much, allows_every_need, allows_only_needs, bans_hold, ceiling_holds, extends,
-  holds_only_declared, honors_every_ban, is_acceptable, keeps_the_default, needs_only_grow,
-  sources_are_declared, stays_under,
+  grants_are_needs, holds_only_declared, honors_every_ban, is_acceptable, is_compact,
+  keeps_the_default, needs_only_grow, sources_are_declared, stays_uncovered, stays_under,
 }
 import ./src/scope { Scope, find_scopes }
 import ./src/source
@@ -80,6 +80,7 @@ pub fn merge(components: [Component], limits: Limits = limiting.unlimited) -> Po
   claim if succeeds { allows_every_need(result.lists, components) }
   claim if succeeds { allows_only_needs(result.lists, components, limits) }
   claim if succeeds { holds_only_declared(result.lists, components) }
+  claim if succeeds { is_compact(result.lists) }
   claim if succeeds { keeps_the_default(result.lists, components) }
   claim if succeeds { honors_every_ban(result.lists, components) }
   claim if succeeds { stays_under(result.lists, limits.ceiling) }
@@ -100,8 +101,12 @@ pub fn merge(components: [Component], limits: Limits = limiting.unlimited) -> Po
   }
 
   if not problems.is_empty() { fail Rejected { problems } }
+
+  spec long_form = spell_out(scopes, limits.ceiling)
+  proof sources_are_declared(lists, long_form, scopes, components)
+  proof stays_uncovered(lists, long_form)
+  proof grants_are_needs(lists, scopes, components, limits)
   proof bans_hold(lists, scopes, components, limits.ceiling)
-  proof sources_are_declared(lists, spell_out(scopes, limits.ceiling), scopes, components)
   proof ceiling_holds(lists, scopes, limits)
   Policy { lists, scopes, max_bytes: limits.max_bytes }
 }

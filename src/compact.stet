@@ -1,16 +1,17 @@
 // Shortens a policy without changing what it allows.
 //
-// Each change is tried, and is kept only if every resource is left with the same working sources.
+// A source or a directive goes only if every resource is left with the same working sources.
 import ./directive {
   Directive, Resource, applies, are_partners, cancels, falls_back_to, needs_partner,
 }
-import ./lists { Lists, allows, governed_by, governor, is_coherent_for }
+import ./lists { Lists, allows, governed_by, governor, is_coherent_for, works }
 import ./meaning { Request, counts, is_coherent, list_allows }
 import ./source { Source }
 
 pub fn compact(take long_form: Lists) -> Lists {
   claim is_faithful(result, old long_form)
   claim is_part_of(result, old long_form)
+  claim every directive: Directive { is_trimmed(result, directive) }
 
   var lists = long_form
 
@@ -20,9 +21,8 @@ pub fn compact(take long_form: Lists) -> Lists {
     invariant is_faithful(lists, old long_form) and is_part_of(lists, old long_form)
     decreases lists.size
 
+    trim_all(edit lists)
     size = lists.size
-    for directive in Directive.all { trim(edit lists, directive) }
-
     drop_directives(edit lists)
     if lists.size >= size { return lists }
   }
@@ -32,14 +32,28 @@ pub fn compact(take long_form: Lists) -> Lists {
 fn drop_directives(edit lists: Lists) {
   claim is_faithful(lists, old lists)
   claim is_part_of(lists, old lists)
+  claim lists.size < (old lists).size or identical(lists, old lists)
 
   loop {
     decreases lists.size
 
     size = lists.size
-    for directive in reverse Directive.all { try_change(edit lists, directive, none) }
+    for directive in reverse Directive.all { try_drop(edit lists, directive) }
 
     if lists.size >= size { return }
+  }
+}
+
+fn trim_all(edit lists: Lists) {
+  claim is_faithful(lists, old lists)
+  claim is_part_of(lists, old lists)
+  claim every directive: Directive { is_trimmed(lists, directive) }
+  claim lists.size == (old lists).size
+
+  for at, directive in Directive.all {
+    invariant every done: Directive { Int(done) >= at or is_trimmed(lists, done) }
+
+    trim(edit lists, directive)
   }
 }
 
@@ -47,25 +61,32 @@ fn drop_directives(edit lists: Lists) {
 fn trim(edit lists: Lists, directive: Directive) {
   claim is_faithful(lists, old lists)
   claim is_part_of(lists, old lists)
-
-  sources = lists.get(directive) else return
-  governed = governed_by(lists, directive)
-  useful = sources.filter(source => governed.any(resource => is_usable(source, resource, sources)))
-  if useful.size < sources.size { try_change(edit lists, directive, useful) }
-}
-
-// Gives `directive` other sources, or with none removes it, unless a browser could tell.
-fn try_change(edit lists: Lists, directive: Directive, sources: List<Source>?) {
-  proved require if sources is some(list) and lists.get(directive) is some(own) {
-    every source in list { own.has(source) }
+  claim is_trimmed(lists, directive)
+  claim every other: Directive {
+    if is_trimmed(old lists, other) { is_trimmed(lists, other) }
   }
 
+  sources = lists.get(directive) else return
+  lists[directive] = useful(sources, governed_by(lists, directive))
+  prove every resource: Resource { governor(lists, resource) == governor(old lists, resource) }
+  proof trimming_is_faithful(lists, old lists, directive)
+}
+
+fn useful(sources: [Source], resources: [Resource]) -> List<Source> {
+  claim is_useful_part(result, sources, resources)
+
+  sources.filter(source => resources.any(resource => is_usable(source, resource, sources)))
+}
+
+// Removes `directive`, unless a browser could tell.
+fn try_drop(edit lists: Lists, directive: Directive) {
   claim is_faithful(lists, old lists)
   claim is_part_of(lists, old lists)
+  claim lists.size < (old lists).size or identical(lists, old lists)
 
   if not lists.has(directive) { return }
   var changed = lists
-  if sources is some(list) { changed[directive] = list } else { _ = changed.swap_remove(directive) }
+  _ = changed.swap_remove(directive)
   affected = Resource.all.filter(resource => falls_back_to(resource.directive, directive))
   if not affected.all(resource => can_replace(changed, lists, resource)) { return }
 
@@ -125,16 +146,62 @@ pub spec fn is_part_of(short: Lists, long: Lists) -> Bool {
   }
 }
 
-spec fn is_faithful(short: Lists, long: Lists) -> Bool {
+// Whether each source of `directive` does something for a resource that relies on it.
+pub spec fn is_trimmed(lists: Lists, directive: Directive) -> Bool {
+  sources = lists.get(directive) else return true
+  every source in sources {
+    any resource: Resource {
+      governor(lists, resource) == directive and counts(source, resource, sources)
+    }
+  }
+}
+
+pub spec fn is_faithful(short: Lists, long: Lists) -> Bool {
   every resource: Resource { is_faithful_for(short, long, resource) }
 }
 
 // Whether a browser treats `resource` alike under both. Needs that conflict give a long form that
 // isn't coherent, and no header is made from one of those.
 spec fn is_faithful_for(short: Lists, long: Lists, resource: Resource) -> Bool {
-  if is_coherent_for(long, resource) {
-    is_coherent_for(short, resource) and every request: Request {
-      allows(short, resource, request) == allows(long, resource, request)
+  (every source: Source {
+    works(source, short, resource) == works(source, long, resource)
+  })
+    and if is_coherent_for(long, resource) {
+      is_coherent_for(short, resource) and every request: Request {
+        allows(short, resource, request) == allows(long, resource, request)
+      }
+    }
+}
+
+spec fn is_useful_part(short: [Source], long: [Source], resources: [Resource]) -> Bool {
+  (every source in short {
+    long.has(source) and any resource in resources { counts(source, resource, short) }
+  })
+    and every resource in resources {
+      every source in long {
+        counts(source, resource, long) == (short.has(source) and counts(source, resource, short))
+      }
+    }
+}
+
+proof fn trimming_is_faithful(short: Lists, long: Lists, directive: Directive) {
+  require short.has(directive), long.has(directive)
+  require every other: Directive { other == directive or short.get(other) == long.get(other) }
+  require every resource: Resource { governor(short, resource) == governor(long, resource) }
+  require is_useful_part(short[directive], long[directive], governed_by(long, directive))
+
+  claim is_faithful(short, long)
+
+  prove every resource: Resource { is_faithful_for(short, long, resource) } by {
+    if governor(long, resource) == directive {
+      prove governed_by(long, directive).has(resource)
+      prove every source: Source {
+        works(source, short, resource) == works(source, long, resource)
+      }
+
+      prove if is_coherent(long[directive], resource) { is_coherent(short[directive], resource) }
+    } else if governor(long, resource) is some(other) {
+      prove short[other] == long[other]
     }
   }
 }

@@ -11,6 +11,8 @@ pub fn covers(wide: Source, narrow: Source) -> Bool {
     if result and admits(narrow, request) { admits(wide, request) }
   }
 
+  claim if (wide, narrow) is (:site(a), :site(b)) and is_wildcard_for(a, b) { result }
+
   wide == narrow or match (wide, narrow) {
     (:keyword(:unsafe_eval), :keyword(:wasm_unsafe_eval)) => true
     (:star, :scheme(scheme)) => is_web_scheme(scheme)
@@ -66,9 +68,7 @@ pub fn widest(sources: [Source]) -> List<Source> {
     any kept in result { covers(kept, source) }
   }
 
-  claim every a in result {
-    every b in result { a == b or not covers(a, b) }
-  }
+  claim has_none_covered(result)
 
   var kept = List<Source>()
   for source in sources {
@@ -78,4 +78,21 @@ pub fn widest(sources: [Source]) -> List<Source> {
   }
 
   kept
+}
+
+pub spec fn has_none_covered(sources: [Source]) -> Bool {
+  every a in sources {
+    every b in sources { a == b or not covers(a, b) }
+  }
+}
+
+// Whether the two differ only in that `wide` has a wildcard for the start of `narrow`'s host.
+spec fn is_wildcard_for(wide: Site, narrow: Site) -> Bool {
+  name = match narrow.host {
+    :exactly(text) | :ending_in(text) => text
+  }
+
+  wide.host is :ending_in(suffix)
+    and name.ends_with(suffix)
+    and (wide.scheme, wide.port_rule, wide.path) == (narrow.scheme, narrow.port_rule, narrow.path)
 }

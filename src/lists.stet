@@ -1,5 +1,5 @@
 // A policy as a list of sources for each directive, and the long form that the needs merge into.
-import ./cover { covers, widest }
+import ./cover { covers, has_none_covered, widest }
 import ./directive { Directive, Resource, applies, falls_back_to }
 import ./meaning { Request, admits, counts, is_coherent, is_tried_before, list_allows, turn_of }
 import ./scope { Scope, are_compatible, is_sound }
@@ -32,6 +32,10 @@ pub fn governor(lists: Lists, resource: Resource) -> Directive? {
 }
 
 pub fn governed_by(lists: Lists, directive: Directive) -> List<Resource> {
+  claim every resource: Resource {
+    result.has(resource) == (governor(lists, resource) == directive)
+  }
+
   Resource.all.filter(resource => governor(lists, resource) == directive)
 }
 
@@ -49,6 +53,7 @@ pub fn spell_out(scopes: [Scope], ceiling: Lists) -> Lists {
 
   claim result.has(:default_src)
   claim every directive, sources in result { is_merged(sources, directive, scopes) }
+  claim every _, sources in result { has_none_covered(sources) }
 
   var lists = Lists()
   for at, directive in Directive.all {
@@ -79,6 +84,7 @@ pub fn spell_out(scopes: [Scope], ceiling: Lists) -> Lists {
 // They're sorted, so that the header doesn't depend on the order of the components.
 fn sources_for(directive: Directive, scopes: [Scope]) -> List<Source> {
   claim is_merged(result, directive, scopes)
+  claim has_none_covered(result)
 
   asked = scopes.filter(scope => belongs_in(directive, scope)).map(scope => scope.need.source)
   widest(asked).sorted_by(source => "{source}")
@@ -95,6 +101,12 @@ fn belongs_in(directive: Directive, scope: Scope) -> Bool {
 pub spec fn allows(lists: Lists, resource: Resource, request: Request) -> Bool {
   directive = governor(lists, resource) else return true
   list_allows(lists[directive], resource, request)
+}
+
+// Whether a browser looks at `source` for `resource`.
+pub spec fn works(source: Source, lists: Lists, resource: Resource) -> Bool {
+  directive = governor(lists, resource) else return false
+  lists[directive].has(source) and counts(source, resource, lists[directive])
 }
 
 // Whether the browser ignores none of the sources that `resource` relies on.

@@ -1,6 +1,7 @@
 // The rules that `merge` is proved to keep, in terms of what a browser would allow.
-import ./compact { is_part_of }
+import ./compact { is_part_of, is_trimmed }
 import ./component { Component, Need }
+import ./cover { has_none_covered }
 import ./directive { Resource, applies, are_partners, falls_back_to, needs_partner }
 import ./header { is_writable }
 import ./limits { Limits }
@@ -120,6 +121,11 @@ pub spec fn holds_only_declared(lists: Lists, components: [Component]) -> Bool {
   }
 }
 
+// No directive has a source that does nothing there, or one that another of its sources covers.
+pub spec fn is_compact(lists: Lists) -> Bool {
+  every directive, sources in lists { is_trimmed(lists, directive) and has_none_covered(sources) }
+}
+
 // Whatever the policy allows, a source of the ceiling admits, or else it's known by its hash and
 // the ceiling has the nonce.
 pub spec fn stays_under(lists: Lists, ceiling: Lists) -> Bool {
@@ -204,4 +210,19 @@ pub proof fn sources_are_declared(
 
   claim holds_only_declared(lists, components)
   claim is_writable(lists)
+}
+
+pub proof fn grants_are_needs(
+  lists: Lists,
+  scopes: [Scope],
+  components: [Component],
+  limits: Limits,
+) {
+  require are_scopes_of(scopes, components), allows_only_grants(lists, scopes, limits.ceiling)
+  claim allows_only_needs(lists, components, limits)
+}
+
+pub proof fn stays_uncovered(lists: Lists, long_form: Lists) {
+  require is_part_of(lists, long_form), every _, sources in long_form { has_none_covered(sources) }
+  claim every _, sources in lists { has_none_covered(sources) }
 }
