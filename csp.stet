@@ -23,9 +23,10 @@ import ./src/reason
 import ./src/rules {
   allows_as_much, allows_every_need, allows_only_needs, bans_hold, ceiling_holds, extends,
   grants_are_needs, holds_only_declared, honors_every_ban, is_acceptable, is_compact,
-  keeps_the_default, needs_only_grow, sources_are_declared, stays_uncovered, stays_under,
+  keeps_the_default, needs_only_grow, sources_are_declared, sources_match_needs, stays_uncovered,
+  stays_under,
 }
-import ./src/scope { Scope, find_scopes }
+import ./src/scope { Scope, are_scopes_of, find_scopes }
 import ./src/source
 import ./src/syntax { joined }
 
@@ -61,6 +62,7 @@ pub const header_name = "Content-Security-Policy"
 // The merged needs of one page. It holds no token, so keep it and use it for every response.
 pub type Policy { lists: Lists, scopes: List<Scope>, max_bytes: Size? }
   claim header.is_writable(@lists)
+  claim reason.is_made_from(@lists, @scopes)
 
 pub type HeaderError = missing_nonce | too_long(Oversize)
 
@@ -89,6 +91,7 @@ pub fn merge(components: [Component], limits: Limits = limiting.unlimited) -> Po
   claim if succeeds { is_acceptable(find_scopes(components), limits) }
   claim if is_acceptable(find_scopes(components), limits) and limits.max_bytes is none { succeeds }
   claim if succeeds { result.max_bytes == limits.max_bytes }
+  claim if succeeds { are_scopes_of(result.scopes, components) }
 
   scopes = find_scopes(components)
   lists = compact(spell_out(scopes, limits.ceiling))
@@ -104,6 +107,7 @@ pub fn merge(components: [Component], limits: Limits = limiting.unlimited) -> Po
 
   spec long_form = spell_out(scopes, limits.ceiling)
   proof sources_are_declared(lists, long_form, scopes, components)
+  proof sources_match_needs(lists, long_form, scopes, components)
   proof stays_uncovered(lists, long_form)
   proof grants_are_needs(lists, scopes, components, limits)
   proof bans_hold(lists, scopes, components, limits.ceiling)
@@ -125,7 +129,12 @@ pub proof fn adding_takes_nothing_away(fewer: [Component], more: [Component], li
 }
 
 // Returns each entry of the header, in order, with the needs that it's there for.
-pub fn Policy.entries(self) -> List<Entry> { reason.explain(@lists, @scopes) }
+pub fn Policy.entries(self) -> List<Entry> {
+  claim every entry in result { reason.is_justified(entry, @lists, @scopes) }
+  claim every name: Directive { reason.has_entries_for(result, name, @lists) }
+
+  reason.explain(@lists, @scopes)
+}
 
 pub fn Policy.needs_nonce(self) -> Bool {
   claim result == any _, sources in @lists { sources.has(:keyword(:nonce)) }

@@ -51,6 +51,10 @@ pub fn spell_out(scopes: [Scope], ceiling: Lists) -> Lists {
     }
   }
 
+  claim if is_sound(scopes) and are_compatible(scopes) {
+    every resource: Resource { matches_grants(list_for(result, resource), resource, scopes) }
+  }
+
   claim result.has(:default_src)
   claim every directive, sources in result { is_merged(sources, directive, scopes) }
   claim every _, sources in result { has_none_covered(sources) }
@@ -103,10 +107,32 @@ pub spec fn allows(lists: Lists, resource: Resource, request: Request) -> Bool {
   list_allows(lists[directive], resource, request)
 }
 
+// The sources of the directive that a browser consults for `resource`.
+pub spec fn list_for(lists: Lists, resource: Resource) -> [Source] {
+  directive = governor(lists, resource) else return []
+  lists[directive]
+}
+
 // Whether a browser looks at `source` for `resource`.
 pub spec fn works(source: Source, lists: Lists, resource: Resource) -> Bool {
-  directive = governor(lists, resource) else return false
-  lists[directive].has(source) and counts(source, resource, lists[directive])
+  sources = list_for(lists, resource)
+  sources.has(source) and counts(source, resource, sources)
+}
+
+// Whether the sources that count for `resource` were all granted, and cover all that were.
+pub spec fn matches_grants(sources: [Source], resource: Resource, scopes: [Scope]) -> Bool {
+  (every source in sources {
+    if counts(source, resource, sources) {
+      any scope in scopes { scope.grants(resource) and scope.need.source == source }
+    }
+  })
+    and every scope in scopes {
+      if scope.grants(resource) {
+        any source in sources {
+          covers(source, scope.need.source) and counts(source, resource, sources)
+        }
+      }
+    }
 }
 
 // Whether the browser ignores none of the sources that `resource` relies on.
@@ -140,9 +166,11 @@ pub spec fn is_merged(sources: [Source], directive: Directive, scopes: [Scope]) 
 }
 
 spec fn is_exact(sources: [Source], resource: Resource, scopes: [Scope]) -> Bool {
-  is_coherent(sources, resource) and every request: Request {
-    list_allows(sources, resource, request) == is_granted(scopes, resource, request)
-  }
+  matches_grants(sources, resource, scopes)
+    and is_coherent(sources, resource)
+    and every request: Request {
+      list_allows(sources, resource, request) == is_granted(scopes, resource, request)
+    }
 }
 
 proof fn merged_is_exact(sources: [Source], resource: Resource, scopes: [Scope]) {

@@ -1,8 +1,9 @@
 // Says why each entry of a policy is there.
 import ./component { Need }
 import ./cover { covers }
-import ./directive { Directive, Resource }
-import ./lists { Lists, governed_by }
+import ./directive { Directive, Resource, falls_back_to }
+import ./lists { Lists, governed_by, governor, list_for }
+import ./meaning { Request, admits, is_tried_before }
 import ./scope { Scope }
 import ./source { Source }
 
@@ -37,25 +38,43 @@ Entry is Shown {
 
 // Returns the entries in the header's order. `scopes` are those that `lists` was made from.
 pub fn explain(lists: Lists, scopes: [Scope]) -> List<Entry> {
-  var entries = List<Entry>()
-  for directive in Directive.all {
-    sources = lists.get(directive) else continue
-    needs = needs_for(governed_by(lists, directive), scopes)
-    if sources.is_empty() {
-      entries.push(entry_for(directive, :keyword(:nothing), needs))
-    }
+  proved require is_made_from(lists, scopes)
+  claim every entry in result { is_justified(entry, lists, scopes) }
+  claim every directive: Directive { has_entries_for(result, directive, lists) }
 
-    for source in sources { entries.push(entry_for(directive, source, needs)) }
+  Directive.all.flat_map(directive => entries_of(directive, lists, scopes))
+}
+
+fn entries_of(directive: Directive, lists: Lists, scopes: [Scope]) -> List<Entry> {
+  proved require is_made_from(lists, scopes)
+  claim every entry in result { is_justified(entry, lists, scopes) }
+  claim has_entries_for(result, directive, lists)
+
+  sources = lists.get(directive) else return []
+  needs = needs_for(directive, lists, scopes)
+  var entries = sources.map(source => entry_for(directive, source, needs))
+  if sources.is_empty() {
+    entries.push(entry_for(directive, :keyword(:nothing), needs))
+  }
+
+  prove every entry in entries { is_justified(entry, lists, scopes) } by {
+    reasons_are_true(entry, needs, lists, scopes)
   }
 
   entries
 }
 
-fn needs_for(resources: [Resource], scopes: [Scope]) -> List<Need> {
+fn needs_for(directive: Directive, lists: Lists, scopes: [Scope]) -> List<Need> {
+  claim are_needs_for(result, directive, lists, scopes)
+
+  resources = governed_by(lists, directive)
   scopes.filter(scope => scope.resources.any(it => resources.has(it))).map(scope => scope.need)
 }
 
 fn entry_for(directive: Directive, source: Source, needs: [Need]) -> Entry {
+  claim result.directive == directive and result.source == source
+  claim accounts_for(result, needs)
+
   served = needs.filter(need => covers(source, need.source))
   var reasons = served.map(need => reason_for(directive, source, need))
   if reasons.is_empty() and source == :keyword(:nothing) { reasons.push(:unneeded) }
@@ -66,4 +85,133 @@ fn reason_for(directive: Directive, source: Source, need: Need) -> Reason {
   if need.source != source { return :covers(need) }
   if need.directive == directive { return :declared(need) }
   if Int(need.directive) < Int(directive) { :inherited(need) } else { :relied_on(need) }
+}
+
+// Whether `entry` is in the header and has a reason, and all of its reasons are true.
+pub spec fn is_justified(entry: Entry, lists: Lists, scopes: [Scope]) -> Bool {
+  is_written(entry.directive, entry.source, lists)
+    and entry.reasons.size > 0
+    and every reason in entry.reasons { is_true_of(reason, entry, lists, scopes) }
+}
+
+pub spec fn has_entries_for(entries: [Entry], directive: Directive, lists: Lists) -> Bool {
+  every source: Source {
+    if is_written(directive, source, lists) {
+      any entry in entries { entry.directive == directive and entry.source == source }
+    }
+  }
+}
+
+spec fn is_written(directive: Directive, source: Source, lists: Lists) -> Bool {
+  sources = lists.get(directive) else return false
+  if sources.size == 0 { source == :keyword(:nothing) } else { sources.has(source) }
+}
+
+spec fn is_true_of(reason: Reason, entry: Entry, lists: Lists, scopes: [Scope]) -> Bool {
+  if reason == :unneeded {
+    return entry.source == :keyword(:nothing)
+      and every scope in scopes { not relies_on(scope, entry.directive, lists) }
+  }
+
+  any scope in scopes {
+    any resource in scope.resources {
+      governor(lists, resource) == entry.directive
+        and describes(reason, entry, scope.need, resource, lists)
+    }
+  }
+}
+
+// Whether `reason` says what `entry` does for `need`, when a browser asks about `resource`.
+spec fn describes(
+  reason: Reason,
+  entry: Entry,
+  need: Need,
+  resource: Resource,
+  lists: Lists,
+) -> Bool {
+  if need.source != entry.source {
+    return reason == :covers(need) and every request: Request {
+      if admits(need.source, request) { admits(entry.source, request) }
+    }
+  }
+
+  if need.directive == entry.directive { return reason == :declared(need) }
+  if is_tried_before(entry.directive, need.directive, resource) {
+    return reason == :inherited(need)
+  }
+
+  reason == :relied_on(need) and not lists.has(need.directive)
+}
+
+spec fn relies_on(scope: Scope, directive: Directive, lists: Lists) -> Bool {
+  any resource in scope.resources { governor(lists, resource) == directive }
+}
+
+// Whether each source of `lists` was declared by a need that relies on its directive, and each
+// need has a source for each of its resources.
+pub spec fn is_made_from(lists: Lists, scopes: [Scope]) -> Bool {
+  (every directive, sources in lists {
+    every source in sources {
+      any scope in scopes {
+        scope.need.source == source and relies_on(scope, directive, lists)
+      }
+    }
+  })
+    and every scope in scopes {
+      every resource in scope.resources {
+        falls_back_to(resource.directive, scope.need.directive)
+          and (scope.is_ban()
+            or any source in list_for(lists, resource) { covers(source, scope.need.source) })
+      }
+    }
+}
+
+spec fn are_needs_for(needs: [Need], directive: Directive, lists: Lists, scopes: [Scope]) -> Bool {
+  (every need in needs {
+    any scope in scopes { scope.need == need and relies_on(scope, directive, lists) }
+  })
+    and every scope in scopes {
+      if relies_on(scope, directive, lists) { needs.has(scope.need) }
+    }
+}
+
+// Whether `entry` has a reason for each of `needs` that it serves, and for no other.
+spec fn accounts_for(entry: Entry, needs: [Need]) -> Bool {
+  (every need in needs {
+    if covers(entry.source, need.source) {
+      entry.reasons.has(reason_for(entry.directive, entry.source, need))
+    }
+  })
+    and (entry.source != :keyword(:nothing) or entry.reasons.size > 0)
+    and every reason in entry.reasons {
+      if reason == :unneeded {
+        entry.source == :keyword(:nothing)
+          and every need in needs { need.source != :keyword(:nothing) }
+      } else {
+        any need in needs {
+          covers(entry.source, need.source)
+            and reason == reason_for(entry.directive, entry.source, need)
+        }
+      }
+    }
+}
+
+proof fn reasons_are_true(entry: Entry, needs: [Need], lists: Lists, scopes: [Scope]) {
+  require is_made_from(lists, scopes), are_needs_for(needs, entry.directive, lists, scopes)
+  require accounts_for(entry, needs), is_written(entry.directive, entry.source, lists)
+  claim is_justified(entry, lists, scopes)
+
+  prove every scope in scopes {
+    every resource in scope.resources {
+      if governor(lists, resource) == entry.directive and covers(entry.source, scope.need.source) {
+        describes(
+          reason_for(entry.directive, entry.source, scope.need),
+          entry,
+          scope.need,
+          resource,
+          lists,
+        )
+      }
+    }
+  }
 }

@@ -1,13 +1,16 @@
 // The rules that `merge` is proved to keep, in terms of what a browser would allow.
-import ./compact { is_part_of, is_trimmed }
+import ./compact { is_faithful, is_part_of, is_trimmed }
 import ./component { Component, Need }
 import ./cover { has_none_covered }
-import ./directive { Resource, applies, are_partners, falls_back_to, needs_partner }
+import ./directive { Directive, Resource, applies, are_partners, falls_back_to, needs_partner }
 import ./header { is_writable }
 import ./limits { Limits }
-import ./lists { Lists, allows, governor, is_granted, is_merged, is_open }
+import ./lists {
+  Lists, allows, governor, is_granted, is_merged, is_open, list_for, matches_grants, works,
+}
 import ./meaning { Request, admits, is_tried_before, turn_of }
 import ./problem { is_met, is_permitted }
+import ./reason { is_made_from }
 import ./scope { Scope, are_scopes_of, asks_for, bans }
 
 pub spec fn allows_every_need(lists: Lists, components: [Component]) -> Bool {
@@ -225,4 +228,49 @@ pub proof fn grants_are_needs(
 pub proof fn stays_uncovered(lists: Lists, long_form: Lists) {
   require is_part_of(lists, long_form), every _, sources in long_form { has_none_covered(sources) }
   claim every _, sources in lists { has_none_covered(sources) }
+}
+
+pub proof fn sources_match_needs(
+  lists: Lists,
+  long_form: Lists,
+  scopes: [Scope],
+  components: [Component],
+) {
+  require are_scopes_of(scopes, components), is_faithful(lists, long_form)
+  require every directive: Directive { is_trimmed(lists, directive) }
+  require every resource: Resource {
+    matches_grants(list_for(long_form, resource), resource, scopes)
+  }
+
+  claim is_made_from(lists, scopes)
+
+  prove every scope in scopes {
+    every resource in scope.resources { falls_back_to(resource.directive, scope.need.directive) }
+  }
+
+  prove every resource: Resource {
+    matches_grants(list_for(lists, resource), resource, scopes)
+  } by {
+    prove every source in list_for(lists, resource) {
+      works(source, lists, resource) == works(source, long_form, resource)
+    }
+
+    prove every source in list_for(long_form, resource) {
+      works(source, lists, resource) == works(source, long_form, resource)
+    }
+  }
+
+  prove every directive, sources in lists {
+    every source in sources {
+      any resource: Resource {
+        governor(lists, resource) == directive
+          and any scope in scopes { scope.grants(resource) and scope.need.source == source }
+      }
+    }
+  } by {
+    prove is_trimmed(lists, directive)
+    prove every resource: Resource {
+      if governor(lists, resource) == directive { matches_grants(sources, resource, scopes) }
+    }
+  }
 }
