@@ -28,6 +28,11 @@ test "a page may name who embeds it" {
     == "default-src 'none'; frame-ancestors https://partner.example"
 }
 
+test "paths that differ only in case are both kept, in a fixed order" {
+  expect header_of([each("img-src a.com/x a.com/X", "img-src a.com/X a.com/x")])
+    == "default-src 'none'; img-src a.com/X a.com/x"
+}
+
 test "each response gets its own token" {
   policy = merge(parts(["script-src 'nonce'"]))
   for bytes in ["0123456789abcdef", "fedcba9876543210"] {

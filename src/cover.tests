@@ -10,6 +10,8 @@ test "these sources cover those, and not the other way around" {
     ("http://example.com", "example.com"),
     ("ws://example.com", "wss://example.com"),
     ("example.com:*", "https://example.com:8443"),
+    ("example.com:*", "example.com"),
+    ("wss:", "wss://example.com"),
     ("example.com", "example.com/js/"),
     ("example.com/js/", "example.com/js/lib/a.js"),
     ("https:", "https://*.example.com:*"),

@@ -40,6 +40,29 @@ test "there's one resource for each directive that a request can come under" {
     == Set.of(checks.map(check => check.directive)).keys()
 }
 
+test "a report names the resource that its directive is for" {
+  expect Resource.all.map(it => "{it.directive.word}: {it.name}, {it.description}").join("\n")
+    == """
+      script-src-elem: script, scripts
+      script-src-attr: script_attribute, event handler attributes
+      script-src: eval, eval
+      style-src-elem: style, style sheets
+      style-src-attr: style_attribute, style attributes
+      img-src: image, images
+      font-src: font, fonts
+      media-src: media, audio and video
+      connect-src: connection, connections
+      manifest-src: manifest, manifests
+      object-src: object, objects
+      frame-src: frame, frames
+      worker-src: worker, workers
+      base-uri: base, base URLs
+      form-action: form, form targets
+      frame-ancestors: ancestor, embedding pages
+      default-src: other, other resources
+      """
+}
+
 // The requests for `resource` that the model browser lets through, given a list of sources.
 fn let_through(list: [Text], resource: Resource) -> List<browser.Check> {
   sent = list.map(word => as_sent(word))

@@ -20,3 +20,8 @@ test "a token can't close its quotes or end the header" {
   tail = each("' 'unsafe-eval", "; script-src *", ",", "\r\nSet-Cookie: a", "\"", "=a", "===", "é")
   expect Nonce.from_text("MDEyMzQ1Njc4OWFiY2RlZg{tail}") fails :not_base64
 }
+
+test "a token may use all of either base64 alphabet" (random: [u8; 18]) {
+  token = codec.base64(random)
+  for text in [token, "+/{token}", "-_{token}"] { expect Nonce.from_text(text).token == text }
+}

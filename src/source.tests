@@ -37,6 +37,37 @@ test "other spellings are turned into the usual one" {
     == "'sha256-{empty_digest}'"
 }
 
+test "each part of an address is kept, apart from a secure scheme's own port" {
+  scheme = each("", "http://", "https://", "ws://", "wss://")
+  number = each("", ":*", ":0", ":80", ":442", ":443", ":8443", ":65535")
+  kept = if number == ":443" and scheme is "https://" | "wss://" { "" } else { number }
+  for host in ["a.com", "*.a.com"] {
+    for path in ["", "/Js", "/js/"] {
+      expect respelled("{scheme}{host}{number}{path}") == "{scheme}{host}{kept}{path}"
+    }
+  }
+}
+
+// The characters that a source may have between `start` and `end`.
+fn accepted_between(start: Str, end: Str) -> Text {
+  var accepted = ""
+  for code in 0..=255 {
+    _ = parse("{start}{Char(u8(code))}{end}") catch _ { continue }
+    accepted.push_char(Char(u8(code)))
+  }
+
+  accepted
+}
+
+test "each part of an address takes just the characters that the standard gives it" {
+  (upper, lower) = ("ABCDEFGHIJKLMNOPQRSTUVWXYZ", "abcdefghijklmnopqrstuvwxyz")
+  expect accepted_between("a", "b:") == "+-.0123456789{upper}{lower}"
+
+  // A slash starts a path.
+  expect accepted_between("https://a", "b") == "-./0123456789{upper}{lower}"
+  expect accepted_between("a.com/a", "20") == "!$%&'()*+-./0123456789:=@{upper}_{lower}~"
+}
+
 // What a browser would misread is refused. In one test, every combination of these would be run.
 expect parse(
   each("self", "self/", "none", "unsafe-inline", "report-sample", "'self", "sha256-{empty_digest}")
@@ -44,7 +75,11 @@ expect parse(
 
 expect parse(each("'selfish'", "''", "'sha1-abcd'")) fails :unknown_keyword
 expect parse(each("'nonce-abc123'", "nonce-abc123", "NONCE-ab/c+1==")) fails :fixed_nonce
-expect parse(each("data", "blob", "HTTPS", "https/", "wss")) fails :missing_colon
+
+expect parse(
+  each("data", "blob", "filesystem", "mediastream", "http", "HTTPS", "https/", "ws", "wss")
+) fails :missing_colon
+
 expect parse(each("'sha256-abcd'", "'sha384-{empty_digest}'")) fails :bad_hash
 expect parse(each(":", "1x:", "://a.com", "*://a.com")) fails :bad_scheme
 
