@@ -68,7 +68,6 @@ fn trim(edit lists: Lists, directive: Directive) {
 
   sources = lists.get(directive) else return
   lists[directive] = useful(sources, governed_by(lists, directive))
-  prove every resource: Resource { governor(lists, resource) == governor(old lists, resource) }
   proof trimming_is_faithful(lists, old lists, directive)
 }
 
@@ -96,10 +95,6 @@ fn try_drop(edit lists: Lists, directive: Directive) {
     } else {
       prove governor(changed, resource) == governor(lists, resource)
     }
-  }
-
-  prove if directive == :default_src {
-    affected.has(:other) and governor(changed, :other) == :default_src
   }
 
   lists = changed

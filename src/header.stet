@@ -22,8 +22,6 @@ fn write_clause(directive: Directive, sources: [Source], token: Str) -> Text {
 
   if sources.is_empty() { return "{directive.word} 'none'" }
   words = sources.map(source => write_source(source, token))
-  prove words == sources.map(source => word_of(source, token))
-  proof join_from_front(directive.word, words)
   "{directive.word} {words.join(" ")}"
 }
 
@@ -62,17 +60,7 @@ pub proof fn header_reads_back(lists: Lists, token: [u8]) {
   require is_writable(lists), is_unbroken(token)
   claim reads_as(joined(clauses_of(lists, token)), lists, token)
 
-  prove every directive: Directive { is_word(directive.word) }
-  prove every directive, sources in lists { are_words(words_of(directive, sources, token)) } by {
-    prove every source in sources { is_word(word_of(source, token)) }
-  }
-
-  prove Directive.all.filter(directive => lists.has(directive)).has(:default_src)
+  prove every directive, sources in lists { are_words(words_of(directive, sources, token)) }
 
   clauses_read_back(clauses_of(lists, token))
-}
-
-proof fn join_from_front(first: [u8], rest: [[u8]]) {
-  require rest.size > 0
-  claim ([first] + rest).join(" ") == first + " " + rest.join(" ")
 }

@@ -26,11 +26,6 @@ fn scopes_of(needs: [Need]) -> List<Scope> {
 
   // Only these bear on most needs, and looking through them all would take quadratic time.
   modifiers = needs.filter(need => need.source is :keyword(:nothing | :unsafe_hashes))
-  prove every need: Need {
-    every resource: Resource {
-      extends_to(need, resource, modifiers) == extends_to(need, resource, needs)
-    }
-  }
 
   prove every need: Need {
     every resource: Resource {
@@ -183,10 +178,6 @@ proof fn scopes_are_sound(scopes: [Scope], components: [Component]) {
           }
         }
       }
-    }
-  } by {
-    prove any other in component.needs {
-      asks_for(other, resource, component.needs) and are_partners(need.source, other.source)
     }
   }
 }

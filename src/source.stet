@@ -242,10 +242,5 @@ proof fn unbroken_by_parts(name: [u8]) {
   decreases name.size
 
   end = name.find_or_end('.')
-  prove name.parts('.')[0] == name[..end]
-  if end < name.size {
-    prove name.parts('.')[1..] == name[end + 1..].parts('.')
-    unbroken_by_parts(name[end + 1..])
-    prove name == name[..end] + "." + name[end + 1..]
-  }
+  if end < name.size { unbroken_by_parts(name[end + 1..]) }
 }

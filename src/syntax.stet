@@ -34,7 +34,6 @@ pub proof fn clauses_read_back(clauses: [[[u8]]]) {
   text = last.join(" ")
   words_read_back(last)
   if clauses.size == 1 {
-    prove joined(clauses) == text
     parts_one(text, ';')
   } else {
     clauses_read_back(start)
@@ -42,7 +41,6 @@ pub proof fn clauses_read_back(clauses: [[[u8]]]) {
       == start.map(words => words.join(" "))
     prove joined(clauses) == joined(start) + ";" + (" " + text)
     parts_join(joined(start), ';', " " + text)
-    space_divides("", text)
     prove joined(clauses).parts(';') == joined(start).parts(';') + [" " + text]
     prove read_clauses(joined(clauses)) == read_clauses(joined(start)) + [last]
   }
@@ -58,10 +56,5 @@ proof fn words_read_back(words: [[u8]]) {
     (start, last) = (words[..words.size - 1], words[words.size - 1])
     prove last.word_list() == [last]
     words_read_back(start)
-    space_divides(start.join(" "), last)
   }
-}
-
-proof fn space_divides(left: [u8], right: [u8]) {
-  claim (left + " " + right).word_list() == left.word_list() + right.word_list()
 }
