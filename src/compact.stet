@@ -8,6 +8,8 @@ import ./lists { Lists, allows, governed_by, governor, is_coherent_for, works }
 import ./meaning { Request, counts, is_coherent, list_allows }
 import ./source { Source }
 
+part proofs/compact
+
 pub fn compact(take long_form: Lists) -> Lists {
   claim is_faithful(result, old long_form)
   claim is_part_of(result, old long_form)
@@ -177,26 +179,4 @@ spec fn is_useful_part(short: [Source], long: [Source], resources: [Resource]) -
         counts(source, resource, long) == (short.has(source) and counts(source, resource, short))
       }
     }
-}
-
-proof fn trimming_is_faithful(short: Lists, long: Lists, directive: Directive) {
-  require short.has(directive), long.has(directive)
-  require every other: Directive { other == directive or short.get(other) == long.get(other) }
-  require every resource: Resource { governor(short, resource) == governor(long, resource) }
-  require is_useful_part(short[directive], long[directive], governed_by(long, directive))
-
-  claim is_faithful(short, long)
-
-  prove every resource: Resource { is_faithful_for(short, long, resource) } by {
-    if governor(long, resource) == directive {
-      prove governed_by(long, directive).has(resource)
-      prove every source: Source {
-        works(source, short, resource) == works(source, long, resource)
-      }
-
-      prove if is_coherent(long[directive], resource) { is_coherent(short[directive], resource) }
-    } else if governor(long, resource) is some(other) {
-      prove short[other] == long[other]
-    }
-  }
 }

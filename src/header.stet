@@ -36,6 +36,7 @@ pub spec fn reads_as(header: [u8], lists: Lists, token: [u8]) -> Bool {
   is_one_policy(header) and read_clauses(header) == clauses_of(lists, token)
 }
 
+// The words that the header should have for each directive, starting with its name.
 pub spec fn clauses_of(lists: Lists, token: [u8]) -> [[[u8]]] {
   present = Directive.all.filter(directive => lists.has(directive))
   present.map(directive => words_of(directive, lists.get(directive) else [], token))

@@ -7,6 +7,8 @@ import ./meaning { Request, admits, is_tried_before }
 import ./scope { Scope }
 import ./source { Source }
 
+part proofs/reason
+
 // - `declared`: the need names this directive and this source.
 // - `inherited`: it names a broader directive, and would have been lost if this one lacked it.
 // - `relied_on`: it names a more specific directive, which could be left out in favor of this one.
@@ -164,54 +166,4 @@ pub spec fn is_made_from(lists: Lists, scopes: [Scope]) -> Bool {
             or any source in list_for(lists, resource) { covers(source, scope.need.source) })
       }
     }
-}
-
-spec fn are_needs_for(needs: [Need], directive: Directive, lists: Lists, scopes: [Scope]) -> Bool {
-  (every need in needs {
-    any scope in scopes { scope.need == need and relies_on(scope, directive, lists) }
-  })
-    and every scope in scopes {
-      if relies_on(scope, directive, lists) { needs.has(scope.need) }
-    }
-}
-
-// Whether `entry` has a reason for each of `needs` that it serves, and for no other.
-spec fn accounts_for(entry: Entry, needs: [Need]) -> Bool {
-  (every need in needs {
-    if covers(entry.source, need.source) {
-      entry.reasons.has(reason_for(entry.directive, entry.source, need))
-    }
-  })
-    and (entry.source != :keyword(:nothing) or entry.reasons.size > 0)
-    and every reason in entry.reasons {
-      if reason == :unneeded {
-        entry.source == :keyword(:nothing)
-          and every need in needs { need.source != :keyword(:nothing) }
-      } else {
-        any need in needs {
-          covers(entry.source, need.source)
-            and reason == reason_for(entry.directive, entry.source, need)
-        }
-      }
-    }
-}
-
-proof fn reasons_are_true(entry: Entry, needs: [Need], lists: Lists, scopes: [Scope]) {
-  require is_made_from(lists, scopes), are_needs_for(needs, entry.directive, lists, scopes)
-  require accounts_for(entry, needs), is_written(entry.directive, entry.source, lists)
-  claim is_justified(entry, lists, scopes)
-
-  prove every scope in scopes {
-    every resource in scope.resources {
-      if governor(lists, resource) == entry.directive and covers(entry.source, scope.need.source) {
-        describes(
-          reason_for(entry.directive, entry.source, scope.need),
-          entry,
-          scope.need,
-          resource,
-          lists,
-        )
-      }
-    }
-  }
 }

@@ -13,6 +13,8 @@ import ./problem { is_met, is_permitted }
 import ./reason { is_made_from }
 import ./scope { Scope, are_scopes_of, asks_for, bans }
 
+part proofs/rules
+
 pub spec fn allows_every_need(lists: Lists, components: [Component]) -> Bool {
   every resource: Resource {
     every request: Request {
@@ -111,7 +113,8 @@ pub spec fn honors_every_ban(lists: Lists, components: [Component]) -> Bool {
   }
 }
 
-// This also covers a source that the model gives no meaning to by itself, as with 'unsafe-hashes'.
+// Each source was declared, for its own directive or a broader one. Unlike `allows_only_needs`,
+// this covers a source that the model gives no meaning to by itself, as with 'unsafe-hashes'.
 pub spec fn holds_only_declared(lists: Lists, components: [Component]) -> Bool {
   every directive, sources in lists {
     every source in sources {
@@ -145,132 +148,4 @@ pub spec fn stays_under(lists: Lists, ceiling: Lists) -> Bool {
 
 pub spec fn is_acceptable(scopes: [Scope], limits: Limits) -> Bool {
   every scope in scopes { is_met(scope, scopes) and is_permitted(scope, limits) }
-}
-
-spec fn allows_only_grants(lists: Lists, scopes: [Scope], ceiling: Lists) -> Bool {
-  every resource: Resource {
-    every request: Request {
-      if allows(lists, resource, request) {
-        is_open(resource.directive, scopes, ceiling) or is_granted(scopes, resource, request)
-      }
-    }
-  }
-}
-
-// Something is allowed only if a need admits it, and each need is within the ceiling.
-pub proof fn ceiling_holds(lists: Lists, scopes: [Scope], limits: Limits) {
-  require every scope in scopes { is_permitted(scope, limits) }
-  require allows_only_grants(lists, scopes, limits.ceiling)
-
-  claim stays_under(lists, limits.ceiling)
-
-  prove every resource: Resource {
-    if is_open(resource.directive, scopes, limits.ceiling) {
-      governor(limits.ceiling, resource) is none
-    }
-  }
-}
-
-pub proof fn needs_only_grow(fewer: [Component], more: [Component]) {
-  require every part in fewer {
-    any grown in more { extends(grown, part) }
-  }
-
-  claim every resource: Resource {
-    every request: Request {
-      if is_needed(fewer, resource, request) { is_needed(more, resource, request) }
-    }
-  }
-}
-
-// A need for a resource that's closed would be a conflict.
-pub proof fn bans_hold(lists: Lists, scopes: [Scope], components: [Component], ceiling: Lists) {
-  require are_scopes_of(scopes, components), allows_only_grants(lists, scopes, ceiling)
-  require every scope in scopes { is_met(scope, scopes) }
-
-  claim honors_every_ban(lists, components)
-
-  prove every ban in scopes {
-    every resource: Resource {
-      if ban.is_ban() and ban.resources.has(resource) {
-        not is_open(resource.directive, scopes, ceiling)
-          and every scope in scopes { not scope.grants(resource) }
-      }
-    }
-  }
-}
-
-pub proof fn sources_are_declared(
-  lists: Lists,
-  long_form: Lists,
-  scopes: [Scope],
-  components: [Component],
-) {
-  require are_scopes_of(scopes, components),
-    is_part_of(lists, long_form),
-    long_form.has(:default_src)
-  require every directive, sources in long_form { is_merged(sources, directive, scopes) }
-
-  claim holds_only_declared(lists, components)
-  claim is_writable(lists)
-}
-
-pub proof fn grants_are_needs(
-  lists: Lists,
-  scopes: [Scope],
-  components: [Component],
-  limits: Limits,
-) {
-  require are_scopes_of(scopes, components), allows_only_grants(lists, scopes, limits.ceiling)
-  claim allows_only_needs(lists, components, limits)
-}
-
-pub proof fn stays_uncovered(lists: Lists, long_form: Lists) {
-  require is_part_of(lists, long_form), every _, sources in long_form { has_none_covered(sources) }
-  claim every _, sources in lists { has_none_covered(sources) }
-}
-
-pub proof fn sources_match_needs(
-  lists: Lists,
-  long_form: Lists,
-  scopes: [Scope],
-  components: [Component],
-) {
-  require are_scopes_of(scopes, components), is_faithful(lists, long_form)
-  require every directive: Directive { is_trimmed(lists, directive) }
-  require every resource: Resource {
-    matches_grants(list_for(long_form, resource), resource, scopes)
-  }
-
-  claim is_made_from(lists, scopes)
-
-  prove every scope in scopes {
-    every resource in scope.resources { falls_back_to(resource.directive, scope.need.directive) }
-  }
-
-  prove every resource: Resource {
-    matches_grants(list_for(lists, resource), resource, scopes)
-  } by {
-    prove every source in list_for(lists, resource) {
-      works(source, lists, resource) == works(source, long_form, resource)
-    }
-
-    prove every source in list_for(long_form, resource) {
-      works(source, lists, resource) == works(source, long_form, resource)
-    }
-  }
-
-  prove every directive, sources in lists {
-    every source in sources {
-      any resource: Resource {
-        governor(lists, resource) == directive
-          and any scope in scopes { scope.grants(resource) and scope.need.source == source }
-      }
-    }
-  } by {
-    prove is_trimmed(lists, directive)
-    prove every resource: Resource {
-      if governor(lists, resource) == directive { matches_grants(sources, resource, scopes) }
-    }
-  }
 }

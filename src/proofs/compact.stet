@@ -1,0 +1,24 @@
+// Why a browser can't tell that a directive was trimmed.
+part of compact
+
+proof fn trimming_is_faithful(short: Lists, long: Lists, directive: Directive) {
+  require short.has(directive), long.has(directive)
+  require every other: Directive { other == directive or short.get(other) == long.get(other) }
+  require every resource: Resource { governor(short, resource) == governor(long, resource) }
+  require is_useful_part(short[directive], long[directive], governed_by(long, directive))
+
+  claim is_faithful(short, long)
+
+  prove every resource: Resource { is_faithful_for(short, long, resource) } by {
+    if governor(long, resource) == directive {
+      prove governed_by(long, directive).has(resource)
+      prove every source: Source {
+        works(source, short, resource) == works(source, long, resource)
+      }
+
+      prove if is_coherent(long[directive], resource) { is_coherent(short[directive], resource) }
+    } else if governor(long, resource) is some(other) {
+      prove short[other] == long[other]
+    }
+  }
+}
