@@ -3,6 +3,7 @@
 ## Open questions
 - **May `'none'` take away what the default gave?** The spec says that a specific directive keeps what came from the default, yet `default-src 'self'; object-src 'none'` is the commonest policy there is. For now a component's `'none'` narrows that component's own broader needs. If it would take anything from another component, that is reported.
 - **What are "the application's limits"?** The spec doesn't list them. They are taken to be the most that each directive may allow, and the header's size in bytes. Neither is set unless the application sets it.
+- **May `'unsafe-hashes'` rely on another component's hash?** For now it may not, and is reported as having no effect. A browser would apply it to that hash, but the hash's own component never asked for that.
 - **May compacting move sources into `default-src`?** It doesn't, even where that would be shorter, since the default also governs kinds of resource that have no directive yet.
 
 ## What must always hold

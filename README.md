@@ -56,7 +56,7 @@ demo/main.stet is a longer example, with a component that is refused.
 | Problem | When |
 |-|-|
 | `:canceled` | A nonce or a hash meets `'unsafe-inline'`, `'strict-dynamic'` meets that or a place that scripts come from (such as `'self'` in `default-src`), or `'none'` meets a need. |
-| `:no_effect` | A browser would ignore the need, as with `img-src 'nonce'`. |
+| `:no_effect` | The need can't allow anything, as with `img-src 'nonce'`, or `'unsafe-hashes'` from a component that has no hash for it. |
 | `:over_limit` | No source of the ceiling covers the need. |
 | `:too_long` | The header is over `max_bytes` even with the shortest nonce. `header` checks again with the real one. |
 
@@ -65,15 +65,32 @@ The header is for browsers that follow CSP Level 3, on http and https pages. Dir
 Merging takes about 0.2 ms for 20 needs, 4 ms for 300, and 2 s for 10,000 different hosts. Writing a header of 1 KB takes 2 µs.
 
 ## What's proved
-These hold for any components and limits, of the policy's directives and sources before they're written as text (src/rules.stet):
+For any components and limits, of the policy's directives and sources (src/rules.stet):
 - Every declared need is allowed, and nothing else is, apart from the three directives above when nobody names them.
-- Whatever other directives and components there are, a resource keeps what a broader directive gave it, unless the component that gave it says `'none'`. (A hash is given to attributes only along with `'unsafe-hashes'`.)
+- Whatever other directives and components there are, a resource keeps what a broader directive gave it, unless the component that gave it says `'none'` in a nearer directive for that resource. (A hash is given to attributes only along with `'unsafe-hashes'`.)
+- If a page still merges after you add a component, or a need other than `'none'`, it allows all that it did, apart from those three directives.
+- What a component closes with `'none'` stays closed. That leaves out resources that it has a nearer directive for, and `default-src 'none'` closes only the kinds of resource that can't have a directive of their own.
 - Where there's a ceiling, all that the policy allows matches one of the ceiling's sources, apart from hashes as above.
-- `merge` refuses if a need is canceled, has no effect or is over the ceiling. Otherwise, with no size limit, it doesn't refuse. Which resources a `'none'` closes to others is only tested.
+- `merge` refuses if a need is canceled, has no effect or is over the ceiling. Otherwise, with no size limit, it doesn't refuse.
+- Every source was declared, and applies to a resource that relies on its directive. No host is left beside a wildcard for it that has the same scheme, port and path.
 
-The header's size is checked against `max_bytes` on every call, and a `Nonce` that's used twice doesn't compile.
+Of the header's text (src/header.stet, src/syntax.stet):
+- No source or token can inject anything. The value is printable ASCII with no comma, and splitting it at semicolons and spaces gives exactly the policy's directives, with one word for each source. The token is written only in place of `'nonce'`.
+- `add` adds one source, or fails and adds none. A token has at least 22 characters, all from base64's alphabets.
+- The size is checked against `max_bytes` on every call, and `header` fails only if it's over that or lacks a nonce that's needed.
 
-"Allowed" means by the model of a browser in src/meaning.stet. That model compares paths as they're written, and shares with the code the tables in src/directive.stet, which say what falls back to what, applies where and cancels what.
+Of the reasons (src/reason.stet):
+- The entries are just the header's sources and its `'none'`s, and each has a reason.
+- Each reason names a declared need for a resource that relies on the entry's directive, and rightly says whether the entry was declared by it, was kept from it, stands in for it or covers it. "Nothing is needed here" is only said where that's so.
+
+"Allowed" means by the model of a browser in src/meaning.stet. That model compares paths as they're written. It has no `javascript:` links, for which one component's `'unsafe-hashes'` also works on another's hashes. It shares with the code the tables in src/directive.stet that say what applies where and what cancels what.
 
 ## What's only tested
-Those tables, reading declarations, writing the header, that no source or token can inject anything, the reasons, the contents of reports, and that no single source or directive could be left out. Generated pages are checked by a second model of a browser, which reads the header's text and shares no code with the package (tests/). No real browser has been run against it.
+- Those tables, and the names of directives and keywords.
+- That a declaration or a ceiling is read as the sources that it names, which typos are refused, and that a browser gives each written word the meaning that the model does.
+- That one source is seen to cover another in any way but a wildcard, whether for compacting or for a ceiling.
+- Which problems a report lists, when `merge` finds a header too long, and that an entry lists all of its reasons.
+- That the order of needs doesn't change the header, and that no single source or directive could be left out, apart from those that NOTES.md says are kept.
+- That a `Nonce` that's used twice doesn't compile (test/misuse.sh). Nothing stops you from making two from the same text.
+
+The tables and generated pages, with their reports and reasons, are checked by a second model of a browser (tests/). It reads the header's text, follows `javascript:` links and shares no code or names with the package. No real browser has been run against it.
