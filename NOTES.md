@@ -18,6 +18,7 @@
 - The header doesn't depend on the order of components or needs. Directives come in a fixed order, and sources are sorted.
 - The page's own address isn't known, so `'self'` neither covers a host nor is covered by one, and `https:` doesn't cover a host with no scheme. The same goes for a ceiling.
 - Where browsers differ from the standard, a source is kept: `*` doesn't cover `ws:` or `wss:`, `wss:` doesn't cover `https:`, and `http://host:8080` doesn't cover `https://host:8080`.
+- Paths are compared as they're written, so `/js/` doesn't cover `/%6As/a`, and both are kept.
 - `'unsafe-eval'` covers `'wasm-unsafe-eval'`.
 - Sources are respelled: schemes and hosts in lower case, no lone `/`, no `:443` after https or wss, and hashes in padded base64.
 - A source that a browser would drop or never match is refused, such as one with a query, a dot segment, an IPv6 address or a host that isn't ASCII. So are a fixed `'nonce-…'` and `'report-sample'`.

@@ -75,7 +75,7 @@ For any components and limits, of the policy's directives and sources (src/rules
 - Every source was declared, and applies to a resource that relies on its directive. No host is left beside a wildcard for it that has the same scheme, port and path.
 
 Of the header's text (src/header.stet, src/syntax.stet):
-- No source or token can inject anything. The value is printable ASCII with no comma, and splitting it at semicolons and spaces gives exactly the policy's directives, with one word for each source. The token is written only in place of `'nonce'`.
+- No source or token can bring another source, directive or header with it. The value is printable ASCII with no comma, and splitting it at semicolons and spaces gives exactly the policy's directives, with one word for each source. The token is written only in place of `'nonce'`.
 - `add` adds one source, or fails and adds none. A token has at least 22 characters, all from base64's alphabets.
 - The size is checked against `max_bytes` on every call, and `header` fails only if it's over that or lacks a nonce that's needed.
 
