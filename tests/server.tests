@@ -1,0 +1,44 @@
+// Sends headers through Stet's own HTTP server, which adds a second policy of the directives that
+// it misses in the first.
+import csp { Component }
+import markup
+import server/auth
+import server/http
+import server/page
+import server/scenarios { anonymous }
+import server/verbs { Verbs }
+import ./browser { Address, Check, Fetch, allows }
+
+// Serves a page with whichever policy the request holds.
+fn main() {
+  http.serve("127.0.0.1", 8090, http.Config {}, auth.no_sign_in, http.json_errors, router => {
+    router.read("GET /", (_: http.Anyone, request: http.Request) => {
+      value = request.header("x-policy") else panic("each request has a policy")
+      page.html(200, "<p>Hello</p>").script_policy(http.any_script_policy(value))
+    })
+  })
+}
+
+// Those of `checks` that a browser lets through, on a page that was served with `header`.
+fn allowed_once_served(header: Str, checks: [Check]) -> List<Check> {
+  reply = anonymous().with_header("x-policy", header).get("/")
+  served = reply.header("content-security-policy")
+  policies = served.split(',').map(policy => browser.parse_header(policy))
+  checks.filter(check => policies.all(policy => allows(policy, check)))
+}
+
+test "a viewer gets its objects, though the default gives them too" with scenarios {
+  policy =
+    csp.merge([Component("layout", "default-src 'self'"), Component("viewer", "object-src 'self'")])
+
+  address = Address { scheme: "https", host: browser.page_host, path: "/invoice.pdf" }
+  invoice = Check {
+    page_scheme: "https",
+    directive: "object-src",
+    request: :fetch(Fetch { address }),
+  }
+
+  scenarios.run(main, () => {
+    expect allowed_once_served(policy.header(), [invoice]) == [invoice]
+  })
+}
