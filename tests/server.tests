@@ -8,6 +8,8 @@ import server/page
 import server/scenarios { anonymous }
 import server/verbs { Verbs }
 import ./browser { Address, Check, Fetch, allows }
+import ./picks as picking { Pick, compatible, header_of, try_merge }
+import ./samples
 
 // Serves a page with whichever policy the request holds.
 fn main() {
@@ -41,4 +43,38 @@ test "a viewer gets its objects, though the default gives them too" with scenari
   scenarios.run(main, () => {
     expect allowed_once_served(policy.header(), [invoice]) == [invoice]
   })
+}
+
+// What the header for `picks` allows and the served page doesn't. The server may restrict objects,
+// base URLs and embedding only where no component names their directive.
+fn lost_in_serving(picks: [Pick]) -> List<Check> {
+  header = header_of(try_merge(picks))
+  parsed = browser.parse_header(header)
+  wanted = samples.checks.filter(check => {
+    is_named = picks.any(pick => pick.directive() == check.directive)
+    allows(parsed, check)
+      and (is_named or check.directive is not "object-src" | "base-uri" | "frame-ancestors")
+  })
+
+  served = allowed_once_served(header, wanted)
+  wanted.filter(check => not served.has(check))
+}
+
+test "serving takes nothing from a need that repeats the default" with scenarios {
+  scenarios.run(main, () => {
+    for directive in 0..19 {
+      for word in 0..17 {
+        picks = [
+          Pick { part: :site, place: :default, word },
+          Pick { part: :widget, place: :named(directive), word },
+        ]
+
+        expect lost_in_serving(compatible(picks)) == []
+      }
+    }
+  })
+}
+
+test "serving takes nothing from any page's needs" (drawn: List<Pick>) with scenarios {
+  scenarios.run(main, () => { expect lost_in_serving(compatible(drawn)) == [] })
 }
