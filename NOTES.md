@@ -5,6 +5,7 @@
 - **What are "the application's limits"?** The spec doesn't list them. They are taken to be the most that each directive may allow, and the header's size in bytes. Neither is set unless the application sets it.
 - **May `'unsafe-hashes'` rely on another component's hash?** For now it may not, and is reported as having no effect. A browser would apply it to that hash, but the hash's own component never asked for that.
 - **May compacting move sources into `default-src`?** It doesn't, even where that would be shorter, since the default also governs kinds of resource that have no directive yet.
+- **Should `default-src` alone let objects load on Stet's HTTP server?** That server blocks them unless the header has an `object-src`. For now one isn't added just for that, which is the safer way. Always writing it would open plugins on every page that says `default-src 'self'`.
 
 ## What must always hold
 1. Whatever a component said that it needs, the browser lets it have.
@@ -28,4 +29,5 @@
 - Adding `'unsafe-inline'` or `https:` beside a nonce or `'strict-dynamic'` for the sake of old browsers is reported as a conflict.
 - A hash works for attributes only if its own component says `'unsafe-hashes'`, and that keyword is reported as having no effect unless its own component has a hash for it to work on. For `javascript:` links, a browser applies that keyword to every script hash, whoever declared it.
 - Workers keep both `'strict-dynamic'` and their hosts, since browsers differ on whether that keyword is for workers.
+- An `object-src` that a component gave a source is always written, even if `default-src` says the same.
 - Frames and workers that get the same sources may be written as one `child-src`.

@@ -60,9 +60,14 @@ demo/main.stet is a longer example, with a component that is refused.
 | `:over_limit` | No source of the ceiling covers the need. |
 | `:too_long` | The header is over `max_bytes` even with the shortest nonce. `header` checks again with the real one. |
 
-The header is for browsers that follow CSP Level 3, on http and https pages. Directives that list no sources, such as `report-to` and `upgrade-insecure-requests`, aren't taken, so append them to the value. Stet's HTTP server adds its own `script-src`, `object-src`, `base-uri` and `frame-ancestors` to a policy that lacks them, even where this one left them to `default-src`, and nothing below covers those.
+The header is for browsers that follow CSP Level 3, on http and https pages. Directives that list no sources, such as `report-to` and `upgrade-insecure-requests`, aren't taken, so append them to the value.
 
 Merging takes about 0.2 ms for 20 needs, 4 ms for 300, and 2 s for 10,000 different hosts. Writing a header of 1 KB takes 2 µs.
+
+## Sending it from Stet's HTTP server
+Write `page.html(200, body).script_policy(http.any_script_policy(value))`. If you set it as a plain header, the server blocks all scripts and workers but the site's own files, even those with the nonce.
+
+The server adds `object-src 'none'`, `base-uri 'none'` and `frame-ancestors 'self'` where the header lacks that directive, and `max_bytes` doesn't count those. So a component that needs objects has to say `object-src`, and not just `default-src`.
 
 ## What's proved
 For any components and limits, of the policy's directives and sources (src/rules.stet):
@@ -91,6 +96,7 @@ Of the reasons (src/reason.stet):
 - That one source is seen to cover another in any way but a wildcard, whether for compacting or for a ceiling.
 - Which problems a report lists, when `merge` finds a header too long, and that an entry lists all of its reasons.
 - That the order of needs doesn't change the header, and that no single source or directive could be left out, apart from those that NOTES.md says are kept.
+- That Stet's HTTP server takes nothing else from what the header allows.
 - That a `Nonce` that's used twice doesn't compile (test/misuse.sh). Nothing stops you from making two from the same text.
 
 The tables and generated pages, with their reports and reasons, are checked by a second model of a browser (tests/). It reads the header's text, follows `javascript:` links and shares no code or names with the package. No real browser has been run against it.

@@ -94,7 +94,7 @@ pub fn merge(components: [Component], limits: Limits = limiting.unlimited) -> Po
   claim if succeeds { are_scopes_of(result.scopes, components) }
 
   scopes = find_scopes(components)
-  lists = compact(spell_out(scopes, limits.ceiling))
+  lists = compact(spell_out(scopes, limits.ceiling), pinned_directives(scopes))
   var problems = find_conflicts(scopes) + find_excesses(scopes, limits)
 
   // If even the shortest token won't fit, that's better found now than in each response.
@@ -113,6 +113,13 @@ pub fn merge(components: [Component], limits: Limits = limiting.unlimited) -> Po
   proof bans_hold(lists, scopes, components, limits.ceiling)
   proof ceiling_holds(lists, scopes, limits)
   Policy { lists, scopes, max_bytes: limits.max_bytes }
+}
+
+// Stet's HTTP server blocks all objects unless the header has an object-src, so a need that names
+// that directive can't rely on the default.
+fn pinned_directives(scopes: [Scope]) -> List<Directive> {
+  needs_objects = scopes.any(scope => scope.need.directive == :object_src and not scope.is_ban())
+  if needs_objects { [:object_src] } else { [] }
 }
 
 // Adding components or needs takes nothing away from a resource that has the default behind it.

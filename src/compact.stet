@@ -10,7 +10,8 @@ import ./source { Source }
 
 part proofs/compact
 
-pub fn compact(take long_form: Lists) -> Lists {
+// The directives in `pinned` stay, even where their fallbacks would do.
+pub fn compact(take long_form: Lists, pinned: [Directive] = []) -> Lists {
   claim is_faithful(result, old long_form)
   claim is_part_of(result, old long_form)
   claim every directive: Directive { is_trimmed(result, directive) }
@@ -18,20 +19,20 @@ pub fn compact(take long_form: Lists) -> Lists {
   var lists = long_form
 
   // Directives go first, since trimming a fallback would take what they could have relied on.
-  drop_directives(edit lists)
+  drop_directives(edit lists, pinned)
   loop {
     invariant is_faithful(lists, old long_form) and is_part_of(lists, old long_form)
     decreases lists.size
 
     trim_all(edit lists)
     size = lists.size
-    drop_directives(edit lists)
+    drop_directives(edit lists, pinned)
     if lists.size >= size { return lists }
   }
 }
 
 // One removal can make room for another: without child-src, workers may rely on script-src.
-fn drop_directives(edit lists: Lists) {
+fn drop_directives(edit lists: Lists, pinned: [Directive]) {
   claim is_faithful(lists, old lists)
   claim is_part_of(lists, old lists)
   claim lists.size < (old lists).size or identical(lists, old lists)
@@ -40,7 +41,9 @@ fn drop_directives(edit lists: Lists) {
     decreases lists.size
 
     size = lists.size
-    for directive in reverse Directive.all { try_drop(edit lists, directive) }
+    for directive in reverse Directive.all {
+      if not pinned.has(directive) { try_drop(edit lists, directive) }
+    }
 
     if lists.size >= size { return }
   }
