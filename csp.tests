@@ -111,6 +111,15 @@ test "a ceiling that permits the nonce permits hashes" {
   expect report([need], Limits("script-src *")) == "{need} (part) is over the limit for scripts"
 }
 
+test "a ceiling of every host permits the page's own" {
+  expect report(["img-src 'self'"], Limits(each("img-src *", "default-src http:"))) == "accepted"
+}
+
+test "a ceiling of every inline style permits one that's known by its hash" {
+  need = "style-src 'sha256-47DEQpj8HBSa+/TImW+5JCeuQeRkm5NMpJWZG3hSuFU=' 'unsafe-hashes'"
+  expect report([need], Limits("style-src 'unsafe-inline'")) == "accepted"
+}
+
 test "the size limit is on the compacted header, and is reported with the other problems" {
   expect report(["default-src *; img-src a.com"], Limits(max_bytes: 13)) == "accepted"
   expect report(["default-src *"], Limits("img-src 'self'", max_bytes: 12)) == """
