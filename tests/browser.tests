@@ -30,7 +30,14 @@ pub const directives: List<Text> = [
 // `number` is the port, and is none if it's the scheme's default.
 pub data Address { scheme: Text, host: Text, number: Int? = none, path: Text = "/" }
 
-pub data Fetch { address: Address, has_nonce: Bool = false, is_from_script: Bool = false }
+// `integrity` is the hash in an element's attribute of that name.
+pub data Fetch {
+  address: Address,
+  has_nonce: Bool = false,
+  is_from_script: Bool = false,
+  integrity: Text? = none,
+}
+
 pub data Inline { hash: Text, has_nonce: Bool = false }
 
 // A `link` is a javascript: link, and holds the hash of its code.
@@ -89,6 +96,8 @@ pub fn list_allows(words: [Text], check: Check) -> Bool {
     :fetch(fetch) => {
       if is_element and fetch.has_nonce and has_nonce { return true }
       if is_dynamic and fetch.is_from_script { return true }
+      is_known = fetch.integrity is some(hash) and words.has(hash)
+      if is_known and check.directive == "script-src-elem" { return true }
 
       // The parser never starts a worker, so hosts can't be ignored for one. A worker that isn't
       // marked as from a script stands for a browser that gives workers no 'strict-dynamic'.

@@ -1,8 +1,8 @@
 // Works out from the model browser which problems a page has, and expects a report of just those.
 import csp { Cancellation, Excess, Limits, Oversize, Problem, Resource }
 import ./browser { Check, is_hash, list_allows }
-import ./picks as picking { Pick, closes, compatible, header_of, try_merge, wanted_by }
-import ./samples { as_sent, is_as_wide, words }
+import ./picks as picking { Pick, Place, closes, compatible, header_of, try_merge, wanted_by }
+import ./samples { as_sent, words }
 
 fn reported(picks: [Pick], limits: Limits) -> List<Problem> {
   _ = try_merge(picks, limits: limits) catch csp.Rejected(rejected) { return rejected.problems }
@@ -33,7 +33,7 @@ fn expected(picks: [Pick], ceiling: Str) -> List<Problem> {
       }
     }
 
-    if resources.first_where(it => is_over(word, it, ceiling)) is some(resource) {
+    if resources.first_where(it => is_over(want, it, ceiling)) is some(resource) {
       excesses.push(:over_limit(Excess { need, resource }))
     }
   }
@@ -50,13 +50,28 @@ fn defeats(other: Want, victim: Want, resource: Resource, picks: [Pick]) -> Bool
     .any(check => list_allows(alone, check) and not list_allows(together, check))
 }
 
-fn is_over(word: Str, resource: Resource, ceiling: Str) -> Bool {
+// Whether the need is for a request that no source of the ceiling would let through.
+fn is_over(want: Want, resource: Resource, ceiling: Str) -> Bool {
   parsed = browser.parse_header(ceiling)
   names = browser.fallback_list(resource.directive.word)
-  nearest = names.first_where(name => parsed.has(name)) else return false
-  not parsed[nearest].any(
-    limit => is_as_wide(limit, word) or (is_hash(word) and limit == "'nonce'")
-  )
+  limits = parsed[names.first_where(name => parsed.has(name)) else return false]
+  word = words[want.pick.word]
+  if is_hash(word) and limits.has("'nonce'") { return false }
+
+  // A hash and its 'unsafe-hashes' are two needs, so each is judged as if the other were permitted.
+  partners: List<Text> = if word == "'unsafe-hashes'" {
+    words.filter(it => is_hash(it))
+  } else {
+    ["'unsafe-hashes'"]
+  }
+
+  lists = limits.flat_map(limit => [[as_sent(limit)], partners + [as_sent(limit)]])
+  possible = want.under(resource).filter(check => resource == :connection or not is_socket(check))
+  possible.any(check => not lists.any(list => list_allows(list, check)))
+}
+
+fn is_socket(check: Check) -> Bool {
+  check.request is :fetch(fetch) and fetch.address.scheme == "wss"
 }
 
 // A browser reads only the first of two directives with one name, so each is written once.
@@ -70,6 +85,21 @@ test "a need by itself is refused only if it lets nothing through" {
   for word in 0..17 {
     picks = [Pick { part: :site, place: :named(directive), word }]
     expect reported(picks, Limits()) == expected(picks, "")
+  }
+}
+
+test "a need is over a ceiling only if it lets through what the ceiling doesn't" {
+  place = Place.named(each(0..19))
+  ceiling = as_ceiling([Pick { part: :site, place, word: each(0..17) }])
+  enabler = Pick {
+    part: :site,
+    place,
+    word: words.find("'unsafe-hashes'") else panic("it's a word"),
+  }
+
+  for word in 0..17 {
+    picks = [Pick { part: :site, place, word }, enabler]
+    expect reported(picks, Limits(ceiling)) == expected(picks, ceiling)
   }
 }
 

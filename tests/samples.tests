@@ -45,6 +45,7 @@ pub fn as_sent(word: Str) -> Text { word.replace("'nonce'", "'nonce-{browser.tok
 fn all_checks() -> List<Check> {
   addresses = [
     Address { scheme: "https", host: browser.page_host },
+    Address { scheme: "http", host: browser.page_host },
     Address { scheme: "wss", host: browser.page_host },
     Address { scheme: "https", host: "x.a.com", path: "/js/a" },
     Address { scheme: "https", host: "x.a.com" },
@@ -60,6 +61,7 @@ fn all_checks() -> List<Check> {
     :fetch(Fetch { address: unlisted, has_nonce: true }),
     :fetch(Fetch { address: unlisted, is_from_script: true }),
   ]
+  known = [hash, handler_hash].map(it => Request.fetch(Fetch { address: unlisted, integrity: it }))
   inlines: List<Request> = [hash, handler_hash, "unknown"].map(it => Request.inline_code(Inline {
     hash: it,
   })) + [:inline_code(Inline { hash: "unknown", has_nonce: true })]
@@ -69,8 +71,8 @@ fn all_checks() -> List<Check> {
       "style-src" | "child-src" => []
       "script-src" => [:eval, :wasm]
       "script-src-attr" | "style-src-attr" => inlines
-      "script-src-elem" => inlines + fetches + [:link(hash), :link(handler_hash)]
-      "style-src-elem" => inlines + fetches
+      "script-src-elem" => inlines + fetches + known + [:link(hash), :link(handler_hash)]
+      "style-src-elem" => inlines + fetches + known
       else => fetches
     }
 
