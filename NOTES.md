@@ -6,6 +6,7 @@
 - **May `'unsafe-hashes'` rely on another component's hash?** For now it may not, and is reported as having no effect. A browser would apply it to that hash, but the hash's own component never asked for that.
 - **May compacting move sources into `default-src`?** It doesn't, even where that would be shorter, since the default also governs kinds of resource that have no directive yet.
 - **Should `default-src` alone let objects load on Stet's HTTP server?** That server blocks them unless the header has an `object-src`. For now one isn't added just for that, which is the safer way. Always writing it would open plugins on every page that says `default-src 'self'`.
+- **May `*` be trusted to cover WebSockets?** For now it isn't, since no real browser has been tried. `'self'` includes the page's own WebSockets, so it's kept beside `*` in every directive, and a ceiling of `default-src *` refuses `default-src 'self'` unless it has `ws:` too. If it may, `*` would simply cover `'self'`.
 
 ## What must always hold
 1. Whatever a component said that it needs, the browser lets it have.

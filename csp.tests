@@ -115,6 +115,12 @@ test "a ceiling of every host permits the page's own" {
   expect report(["img-src 'self'"], Limits(each("img-src *", "default-src http:"))) == "accepted"
 }
 
+test "a page's own connections need a ceiling that has its WebSockets too" {
+  expect report(["default-src 'self'"], Limits("default-src * ws:")) == "accepted"
+  expect report(["default-src 'self'"], Limits(each("default-src *", "default-src * wss:")))
+    == "default-src 'self' (part) is over the limit for connections"
+}
+
 test "a ceiling of every inline style permits one that's known by its hash" {
   need = "style-src 'sha256-47DEQpj8HBSa+/TImW+5JCeuQeRkm5NMpJWZG3hSuFU=' 'unsafe-hashes'"
   expect report([need], Limits("style-src 'unsafe-inline'")) == "accepted"

@@ -3,6 +3,7 @@ import ./component { Component, Invalid }
 import ./cover { covers }
 import ./directive { Resource }
 import ./lists { Lists, governor }
+import ./meaning { Request, admits, is_possible }
 import ./source { Source }
 
 pub type Limits { pub readonly ceiling: Lists = Lists(), pub readonly max_bytes: Size? = none }
@@ -23,10 +24,33 @@ pub fn Limits.new(ceiling: Str = "", max_bytes: Size? = none) -> Limits fails In
 
 pub fn Limits.permits(self, source: Source, resource: Resource) -> Bool {
   directive = governor(@ceiling, resource) else return true
-  @ceiling[directive].any(limit => is_within(source, limit))
+  is_within(source, @ceiling[directive], resource)
 }
 
-// A component that has the nonce can run any code that it likes, so a hash gives it nothing more.
-fn is_within(source: Source, limit: Source) -> Bool {
-  covers(limit, source) or (source is :hash(_) and limit == :keyword(:nonce))
+// For one kind of resource, a source can be within limits that don't cover it for every kind.
+fn is_within(source: Source, limits: [Source], resource: Resource) -> Bool {
+  claim every request: Request {
+    if result and is_possible(request, resource) and admits(source, request) {
+      any limit in limits {
+        admits(limit, request) or (limit == :keyword(:nonce) and request.hash is not none)
+      }
+    }
+  }
+
+  is_covered(source, limits) or match source {
+    // The page is on http or https, and its connections may be WebSockets.
+    :keyword(:same_origin) => is_covered(:scheme("http"), limits)
+      and (resource != :connection or is_covered(:scheme("ws"), limits))
+    :keyword(:unsafe_hashes) => limits.has(:keyword(:unsafe_inline))
+
+    // A component that has the nonce can run any code that it likes, so a hash gives it nothing
+    // more. Only a script's hash can be for a file as well as for inline code.
+    :hash(_) =>
+      limits.has(:keyword(:nonce)) or (resource != :script and limits.has(:keyword(:unsafe_inline)))
+    else => false
+  }
+}
+
+fn is_covered(source: Source, limits: [Source]) -> Bool {
+  limits.any(limit => covers(limit, source))
 }

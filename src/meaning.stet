@@ -17,6 +17,16 @@ pub data Request {
   hash: Text?,
 }
 
+// Whether a browser could make `request` for `resource`. The page is on http or https, only a
+// connection can be a WebSocket, and the only file whose hash is compared is a script.
+pub spec fn is_possible(request: Request, resource: Resource) -> Bool {
+  :fetch(url) = request.action else return request.action is :inline_code or request.hash is none
+  is_web = url.scheme == "http" or url.scheme == "https"
+  is_socket = resource == :connection and (url.scheme == "ws" or url.scheme == "wss")
+  (is_web or is_socket or not request.is_same_origin)
+    and (request.hash is none or resource == :script)
+}
+
 // How many directives a browser tries for `resource` before this one, or none if it never does.
 // This repeats `falls_back_to` and the order of the directives, so that a slip in either is
 // refused.

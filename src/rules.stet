@@ -8,7 +8,7 @@ import ./limits { Limits }
 import ./lists {
   Lists, allows, governor, is_granted, is_merged, is_open, list_for, matches_grants, works,
 }
-import ./meaning { Request, admits, is_tried_before, turn_of }
+import ./meaning { Request, admits, is_possible, is_tried_before, turn_of }
 import ./problem { is_met, is_permitted }
 import ./reason { is_made_from }
 import ./scope { Scope, are_scopes_of, asks_for, bans }
@@ -137,7 +137,9 @@ pub spec fn is_compact(lists: Lists) -> Bool {
 pub spec fn stays_under(lists: Lists, ceiling: Lists) -> Bool {
   every resource: Resource {
     every request: Request {
-      if allows(lists, resource, request) and governor(ceiling, resource) is some(directive) {
+      if is_possible(request, resource)
+          and allows(lists, resource, request)
+          and governor(ceiling, resource) is some(directive) {
         any limit in ceiling[directive] {
           admits(limit, request) or (limit == :keyword(:nonce) and request.hash is not none)
         }
