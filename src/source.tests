@@ -93,6 +93,9 @@ expect parse(
   each("a.com/x?v=1", "a.com/#x", "a.com/x/../y", "a.com/%2e/", "a.com//x")
 ) fails :bad_path
 
+expect parse(each("http://127.1", "192.168.001.010", "*.0.0.1", "3000", "blob://*")) fails :bad_host
+expect parse(each("a.com/50%/", "a.com/%VERSION%/app.js")) fails :bad_path
+
 test "a hash has to be as long as its algorithm's digest" {
   (algorithm, bits) = each(("sha256", 256), ("sha384", 384), ("sha512", 512))
   for size in 0..=70 {
