@@ -30,6 +30,18 @@ pub const directives: List<Text> = [
 // `number` is the port, and is none if it's the scheme's default.
 pub data Address { scheme: Text, host: Text, number: Int? = none, path: Text = "/" }
 
+// Whether a browser could ask for this address as it's spelled, by the URL Standard. A web host
+// that ends in a number is read as IPv4, and then written as four plain decimals.
+pub fn Address.is_real(self) -> Bool {
+  if @scheme is "data" | "blob" | "filesystem" | "mediastream" { return @host == "" }
+  if @scheme is not "http" | "https" | "ws" | "wss" { return true }
+  last = @host.trim_suffix(".").split('.').last() else ""
+  is_hex = last.strip_prefix("0x") is some(rest) and "0{rest}".parse_digits(16) is not none
+  if not is_hex and last.to_u64() is none { return true }
+  labels = @host.split('.').list()
+  labels.size == 4 and labels.all(label => label.to_u64() is some(n) and n < 256 and "{n}" == label)
+}
+
 // `integrity` is the hash in an element's attribute of that name.
 pub data Fetch {
   address: Address,
@@ -152,6 +164,10 @@ fn port_matches(pattern: Str?, url: Address) -> Bool {
 }
 
 fn path_matches(pattern: Str, path: Str) -> Bool {
+  // A percent sign that starts no escape is outside the grammar, so its source is dropped.
+  escapes = pattern.split('%').list()[1..]
+  if escapes.any(rest => rest.size < 2 or rest[..2].parse_digits(16) is none) { return false }
+
   var wanted = pattern.split('/').map(piece => piece.percent_decode_lenient())
   pieces = path.split('/').map(piece => piece.percent_decode_lenient())
   if wanted.size > pieces.size { return false }

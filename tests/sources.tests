@@ -54,3 +54,42 @@ test "two sources allow the same addresses after merging as before" {
 fn union(rows: [List<Bool>]) -> List<Bool> {
   List.filled_by(rows[0].size, at => rows.any(row => row[at]))
 }
+
+// Expects the source to be accepted just if it matches the address that it was meant for.
+fn check_source(scheme: Str, host: Str, path: Str) {
+  word = if scheme == "" { "{host}{path}" } else { "{scheme}://{host}{path}" }
+  meant = Address {
+    scheme: if scheme == "" { "https" } else { scheme },
+    host: host.replace("*", "x"),
+    path,
+  }
+
+  if meant.is_real() and url_matches(word, meant, "https") {
+    expect url_matches("{Component("part", "img-src {word}").needs[0].source}", meant, "https")
+  } else {
+    expect Component("part", "img-src {word}") fails :source(_, _)
+  }
+}
+
+test "a host is accepted just if a request can match it" {
+  scheme =
+    each("", "http", "https", "ws", "wss", "data", "blob", "filesystem", "mediastream", "app")
+  for start in [
+    "", "a.", "10.", "10.0.", "10.0.0.", "010.0.0.", "1.2.3.4.", "*.", "*.0.0.", "*.10.0.0.",
+  ] {
+    for end in ["com", "1a", "0xg", "0", "1", "01", "255", "256", "0x", "0x7f", "1.", "com."] {
+      check_source(scheme, start + end, "/")
+    }
+  }
+
+  check_source(scheme, "*", "/")
+}
+
+test "a path is accepted just if a request can match it" {
+  pieces = ["", "%", "4", "f", "F", "g", "x/"]
+  for a in pieces {
+    for b in pieces {
+      for c in pieces { check_source("https", "a.com", "/{a}{b}{c}") }
+    }
+  }
+}
