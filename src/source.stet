@@ -1,4 +1,5 @@
 // One word of a directive, such as 'self' or https://*.example.com, and how it's read and written.
+import addr
 import codec
 import ./syntax { is_unbroken, is_word }
 
@@ -43,9 +44,8 @@ table Algorithm | digest_size: Int {
   sha512        | 64
 }
 
-const known_schemes: List<Text> = [
-  "http", "https", "ws", "wss", "data", "blob", "filesystem", "mediastream",
-]
+const network_schemes: List<Text> = ["http", "https", "ws", "wss"]
+const hostless_schemes: List<Text> = ["data", "blob", "filesystem", "mediastream"]
 
 const scheme_chars = ascii_set_where(c => c is 'a'..='z' | '0'..='9' | '+' | '-' | '.')
 const label_chars = ascii_set_where(c => c is 'a'..='z' | '0'..='9' | '-')
@@ -101,7 +101,28 @@ pub fn parse(word: Str) -> Source fails Mistake {
   if word.strip_suffix(":") is some(scheme) { return :scheme(parse_scheme(scheme)) }
   site = parse_site(word)
   refuse_lookalike(site_text(site))  // "self/" becomes one, once it's tidied.
+  if not has_possible_host(site) { fail :bad_host }
   :site(site)
+}
+
+// A browser takes a host that ends in a number for an IPv4 address, and respells it before it's
+// compared, so 127.1 would match nothing.
+fn has_possible_host(site: Site) -> Bool {
+  if site.scheme is some(scheme) and not network_schemes.has(scheme) {
+    return not hostless_schemes.has(scheme)
+  }
+
+  match site.host {
+    :exactly(name) => not ends_in_number(name) or addr.parse(name) is not none
+    :ending_in(suffix) => not ends_in_number(suffix)
+  }
+}
+
+fn ends_in_number(host: Str) -> Bool {
+  name = host.trim_suffix(".")
+  label = name.cut_last('.').1 else name
+  if label.strip_prefix("0x") is some(hex) { return hex.bytes.all(c => c.to_digit(16) is not none) }
+  not label.is_empty() and label.bytes.all(c => c.is_digit())
 }
 
 // Refuses what was surely meant as another kind of source, but a browser would take for a host.
@@ -110,7 +131,7 @@ fn refuse_lookalike(word: Str) fails Mistake {
   is_keyword = find_keyword(word) is not none or lower == "report-sample"
   if is_keyword or find_algorithm(word) is not none { fail :missing_quotes }
   if lower.starts_with("nonce-") and not word.has('.') and not word.has(':') { fail :fixed_nonce }
-  if known_schemes.has(lower) { fail :missing_colon }
+  if network_schemes.has(lower) or hostless_schemes.has(lower) { fail :missing_colon }
 }
 
 fn find_keyword(name: Str) -> Keyword? {
@@ -195,7 +216,8 @@ fn parse_path(text: Str) -> Text fails Mistake {
   if not text.bytes.all(c => c.is_letter() or c.is_digit() or path_marks.has(c)) { fail :bad_path }
   if text.starts_with("/") { fail :bad_path }
   for segment in text.split('/') {
-    if segment.percent_decode_lenient() is ['.'] | ['.', '.'] { fail :bad_path }
+    decoded = segment.bytes.percent_decode() else fail :bad_path
+    if decoded is ['.'] | ['.', '.'] { fail :bad_path }
   }
 
   "/{text}"
