@@ -126,6 +126,12 @@ test "a ceiling of every inline style permits one that's known by its hash" {
   expect report([need], Limits("style-src 'unsafe-inline'")) == "accepted"
 }
 
+test "a folder covers its files, however either is escaped" {
+  (folder, file) = ("script-src cdn.example/@shop/", "script-src cdn.example/%40shop/cart.js")
+  expect report([file], Limits(folder)) == "accepted"
+  expect header_of([folder, file]) == "default-src 'none'; {folder}"
+}
+
 test "the size limit is on the compacted header, and is reported with the other problems" {
   expect report(["default-src *; img-src a.com"], Limits(max_bytes: 13)) == "accepted"
   expect report(["default-src *"], Limits("img-src 'self'", max_bytes: 12)) == """
