@@ -93,3 +93,26 @@ test "a path is accepted just if a request can match it" {
     }
   }
 }
+
+// Each way to write a byte in a path. The grammar lets only some stand for themselves.
+fn spellings_of(byte: u8) -> List<Text> {
+  hex = Int(byte).hex(2)
+  escapes = ["%{hex.lower_ascii()}", "%{hex.upper_ascii()}"]
+  is_plain = byte.is_letter() or byte.is_digit() or "/-._~!$&'()*+=:@".bytes.has(byte)
+  if is_plain { escapes + ["{Char(byte)}"] } else { escapes }
+}
+
+test "two spellings of a path become one source just if a browser takes them for the same" {
+  ending = each("", "41", "/")
+  for code in 0..=255 {
+    paths = spellings_of(u8(code)).map(spelling => "/x{spelling}{ending}")
+    addresses = paths.map(path => Address { scheme: "https", host: "a.com", path })
+    for path in paths {
+      header = csp.merge([Component("pair", "img-src a.com{paths[0]} a.com{path}")]).header()
+      kept = browser.parse_header(header)["img-src"].map(word => matches_of(word, addresses))
+      declared = [paths[0], path].map(it => matches_of("a.com{it}", addresses))
+      expect (path, kept.size) == (path, if declared[0] == declared[1] { 1 } else { 2 })
+      expect union(kept) == union(declared)
+    }
+  }
+}
