@@ -20,9 +20,8 @@
 - The header doesn't depend on the order of components or needs. Directives come in a fixed order, and sources are sorted.
 - The page's own address isn't known, so `'self'` neither covers a host nor is covered by one, and `https:` doesn't cover a host with no scheme. The same goes for a ceiling.
 - Where browsers differ from the standard, a source is kept: `*` doesn't cover `ws:` or `wss:`, `wss:` doesn't cover `https:`, and `http://host:8080` doesn't cover `https://host:8080`.
-- Paths are compared as they're written, so `/js/` doesn't cover `/%6As/a`, and both are kept.
 - `'unsafe-eval'` covers `'wasm-unsafe-eval'`.
-- Sources are respelled: schemes and hosts in lower case, no lone `/`, no `:443` after https or wss, and hashes in padded base64.
+- Sources are respelled: schemes and hosts in lower case, no lone `/`, no `:443` after https or wss, hashes in padded base64, and paths with only the escapes that they need, in upper case.
 - A source that a browser would drop or never match is refused, such as one with a query, a dot segment, a `%` that starts no escape, an IPv6 address, a host that isn't ASCII, a host that ends in a number and isn't a plain IPv4 address, or a host after `data:` or `blob:`. So are a fixed `'nonce-…'` and `'report-sample'`.
 - A word that was surely meant as something else is refused, though it's a valid host: a directive's name, a common scheme with no colon such as `data`, and a keyword, hash or `nonce-…` with no quotes. A host that really has such a name can be written with its scheme.
 - A directive with no sources means `'none'`, and one that's declared twice gets both lists.

@@ -51,7 +51,8 @@ const scheme_chars = ascii_set_where(c => c is 'a'..='z' | '0'..='9' | '+' | '-'
 const label_chars = ascii_set_where(c => c is 'a'..='z' | '0'..='9' | '-')
 
 // A semicolon would start another directive and a comma another policy, so neither is here.
-const path_marks = ascii_set("/-._~%!$&'()*+=:@")
+const segment_chars =
+  ascii_set_where(c => c.is_letter() or c.is_digit() or "-._~!$&'()*+=:@".bytes.has(c))
 
 Source is Shown {
   fn text(self) -> Text {
@@ -98,7 +99,10 @@ pub fn parse(word: Str) -> Source fails Mistake {
 
   refuse_lookalike(word)
   if word == "*" { return :star }
-  if word.strip_suffix(":") is some(scheme) { return :scheme(parse_scheme(scheme)) }
+  if word.strip_suffix(":") is some(scheme) and not word.has('/') {
+    return :scheme(parse_scheme(scheme))
+  }
+
   site = parse_site(word)
   refuse_lookalike(site_text(site))  // "self/" becomes one, once it's tidied.
   if not has_possible_host(site) { fail :bad_host }
@@ -213,14 +217,21 @@ fn parse_path(text: Str) -> Text fails Mistake {
   claim if succeeds { is_unbroken(result) }
 
   if text.is_empty() { return "" }
-  if not text.bytes.all(c => c.is_letter() or c.is_digit() or path_marks.has(c)) { fail :bad_path }
   if text.starts_with("/") { fail :bad_path }
-  for segment in text.split('/') {
-    decoded = segment.bytes.percent_decode() else fail :bad_path
-    if decoded is ['.'] | ['.', '.'] { fail :bad_path }
-  }
+  var path = ""
+  for segment in text.split('/') { path.add("/{parse_segment(segment)}") }
 
-  "/{text}"
+  path
+}
+
+// A browser decodes a segment before it compares it, so only what has to be escaped stays escaped.
+fn parse_segment(text: Str) -> Text fails Mistake {
+  claim if succeeds { is_unbroken(result) }
+
+  if not text.bytes.all(c => c == '%' or segment_chars.has(c)) { fail :bad_path }
+  decoded = text.bytes.percent_decode() else fail :bad_path
+  if decoded is ['.'] | ['.', '.'] { fail :bad_path }
+  decoded.percent_encode(segment_chars)
 }
 
 // How the standard's grammar writes `source`.

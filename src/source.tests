@@ -61,9 +61,10 @@ fn accepted_between(start: Str, end: Str) -> Text {
 
 test "each part of an address takes just the characters that the standard gives it" {
   (upper, lower) = ("ABCDEFGHIJKLMNOPQRSTUVWXYZ", "abcdefghijklmnopqrstuvwxyz")
-  expect accepted_between("a", "b:") == "+-.0123456789{upper}{lower}"
 
   // A slash starts a path.
+  expect accepted_between("a", "b:") == "+-./0123456789{upper}{lower}"
+  expect parse("a/b:") is :site(_)
   expect accepted_between("https://a", "b") == "-./0123456789{upper}{lower}"
   expect accepted_between("a.com/a", "20") == "!$%&'()*+-./0123456789:=@{upper}_{lower}~"
 }

@@ -139,7 +139,10 @@ pub fn url_matches(word: Str, url: Address, page_scheme: Str) -> Bool {
   }
 
   if word.starts_with("'") { return false }
-  if word.strip_suffix(":") is some(scheme) and not word.has('/') { return scheme_matches(scheme, url.scheme) }
+  if word.strip_suffix(":") is some(scheme) and not word.has('/') {
+    return scheme_matches(scheme, url.scheme)
+  }
+
   (start, after_scheme) = word.cut_text("://")
   (authority, path) = (after_scheme else word).cut('/')
   (host, port_text) = authority.cut(':')
