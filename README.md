@@ -62,7 +62,7 @@ demo/main.stet is a longer example, with a component that is refused.
 
 The header is for browsers that follow CSP Level 3, on http and https pages. Directives that list no sources, such as `report-to` and `upgrade-insecure-requests`, aren't taken, so append them to the value.
 
-Merging takes about 0.2 ms for 20 needs, 4 ms for 300, and 2 s for 10,000 different hosts. Writing a header of 1 KB takes 2 µs.
+Merging takes about 0.2 ms for 20 needs, and 40 ms for 30,000 that repeat a few sources. The time grows with the square of the sources that nothing covers: 300 different hosts in `default-src` take 30 ms, and 10,000 take 25 s, even with `max_bytes` set. Writing a header of 1 KB takes 2 µs.
 
 ## Sending it from Stet's HTTP server
 Write `page.html(200, body).script_policy(http.any_script_policy(value))`. If you set it as a plain header, the server blocks all scripts and workers but the site's own files, even those with the nonce.

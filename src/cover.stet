@@ -80,6 +80,13 @@ pub fn widest(sources: [Source]) -> List<Source> {
   kept
 }
 
+// This is less for a source with a wider host, port or path.
+pub fn narrowness(source: Source) -> Int {
+  :site(site) = source else return 0
+  :exactly(name) | :ending_in(name) = site.host
+  name.size + site.path.size + if site.port_rule == :any_port { 1 } else { 2 }
+}
+
 pub spec fn has_none_covered(sources: [Source]) -> Bool {
   every a in sources {
     every b in sources { a == b or not covers(a, b) }

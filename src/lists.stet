@@ -1,5 +1,5 @@
 // A policy as a list of sources for each directive, and the long form that the needs merge into.
-import ./cover { covers, has_none_covered, widest }
+import ./cover { covers, has_none_covered, narrowness, widest }
 import ./directive { Directive, Resource, applies, falls_back_to }
 import ./meaning { Request, admits, counts, is_coherent, is_tried_before, list_allows, turn_of }
 import ./scope { Scope, are_compatible, is_sound }
@@ -91,7 +91,9 @@ fn sources_for(directive: Directive, scopes: [Scope]) -> List<Source> {
   claim has_none_covered(result)
 
   asked = scopes.filter(scope => belongs_in(directive, scope)).map(scope => scope.need.source)
-  widest(asked).sorted_by(source => "{source}")
+
+  // With the wide ones first, no source is compared with those that will be dropped anyway.
+  widest(asked.sorted_by(source => narrowness(source))).sorted_by(source => "{source}")
 }
 
 // A directive holds its own needs and those of its fallbacks, if they're for a resource under it.

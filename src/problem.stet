@@ -3,6 +3,7 @@ import ./component { Need }
 import ./directive { Resource, cancels }
 import ./limits { Limits }
 import ./scope { Scope, are_compatible }
+import ./source { kind_of }
 
 // `resource` is the first that the need would go unmet for, and `by` is all that cancel it there.
 pub data Cancellation { need: Need, resource: Resource, by: List<Need> }
@@ -51,15 +52,36 @@ pub fn find_conflicts(scopes: [Scope]) -> List<Problem> {
 
   // Only keywords and hashes cancel anything, so a long list of hosts needn't be searched.
   suspects = scopes.filter(scope => scope.need.source is :keyword(_) | :hash(_))
-  scopes.filter_map(scope => conflict_of(scope, suspects))
+  distinct = distinct_scopes(suspects)
+  scopes.filter_map(scope => conflict_of(scope, suspects, distinct))
 }
 
-fn conflict_of(scope: Scope, suspects: [Scope]) -> Problem? {
-  claim (result is none) == is_met(scope, suspects)
+// Returns one scope for each kind of source and list of resources.
+fn distinct_scopes(scopes: [Scope]) -> List<Scope> {
+  claim every kept in result { scopes.has(kept) }
+  claim every scope in scopes {
+    any kept in result { are_alike(kept, scope) }
+  }
+
+  var distinct = List<Scope>()
+  for scope in scopes {
+    if not distinct.any(kept => are_alike(kept, scope)) { distinct.push(scope) }
+  }
+
+  distinct
+}
+
+fn are_alike(a: Scope, b: Scope) -> Bool {
+  kind_of(a.need.source) == kind_of(b.need.source) and a.resources == b.resources
+}
+
+// The few `distinct` suspects show whether there's a conflict. The rest are only for the report.
+fn conflict_of(scope: Scope, suspects: [Scope], distinct: [Scope]) -> Problem? {
+  claim (result is none) == is_met(scope, distinct)
 
   if scope.is_ban() { return none }
   if scope.resources.is_empty() { return :no_effect(scope.need) }
-  resource = try scope.resources.first_where(it => suspects.any(other => blocks(other, scope, it)))
+  resource = try scope.resources.first_where(it => distinct.any(other => blocks(other, scope, it)))
   by = suspects.filter(other => blocks(other, scope, resource)).map(other => other.need)
   :canceled(Cancellation { need: scope.need, resource, by })
 }

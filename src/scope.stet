@@ -2,6 +2,7 @@
 import ./component { Component, Need }
 import ./directive { Resource, applies, are_partners, cancels, falls_back_to, needs_partner }
 import ./meaning { is_tried_before, turn_of }
+import ./source { kind_of }
 
 // A need with the resources that it asks for, or for a 'none', those that it closes.
 pub data Scope { need: Need, resources: List<Resource> }
@@ -24,24 +25,42 @@ fn scopes_of(needs: [Need]) -> List<Scope> {
   claim result.size == needs.size
   claim every at, scope in result { is_scope_of(scope, needs[at], needs) }
 
-  // Only these bear on most needs, and looking through them all would take quadratic time.
-  modifiers = needs.filter(need => need.source is :keyword(:nothing | :unsafe_hashes))
+  // Looking through all the needs for each of them would take quadratic time.
+  own = distinct_needs(needs)
 
   prove every need: Need {
     every resource: Resource {
-      need.source == :keyword(:unsafe_hashes)
-        or asks_for(need, resource, modifiers) == asks_for(need, resource, needs)
+      asks_for(need, resource, own) == asks_for(need, resource, needs)
+        and bans(need, resource, own) == bans(need, resource, needs)
     }
   }
 
   needs.map(need => Scope {
     need,
     resources: Resource.all.filter(resource => match need.source {
-      :keyword(:nothing) => closes(need, resource, needs)
-      :keyword(:unsafe_hashes) => serves(need, resource, needs)
-      else => serves(need, resource, modifiers)
+      :keyword(:nothing) => closes(need, resource, own)
+      else => serves(need, resource, own)
     }),
   })
+}
+
+// Returns one need for each directive and kind of source.
+fn distinct_needs(needs: [Need]) -> List<Need> {
+  claim every kept in result { needs.has(kept) }
+  claim every need in needs {
+    any kept in result { are_alike(kept, need) }
+  }
+
+  var distinct = List<Need>()
+  for need in needs {
+    if not distinct.any(kept => are_alike(kept, need)) { distinct.push(need) }
+  }
+
+  distinct
+}
+
+fn are_alike(a: Need, b: Need) -> Bool {
+  a.directive == b.directive and kind_of(a.source) == kind_of(b.source)
 }
 
 // Whether `need` asks for `resource`, given `own`, which its component also declared.

@@ -25,6 +25,17 @@ pub data Site { scheme: Text?, host: Host, port_rule: PortRule, path: Text }
 // A hash holds its algorithm and digest, as in "sha256-…".
 pub type Source = keyword(Keyword) | hash(Text) | star | scheme(Text) | site(Site)
 
+// What cancels a source, or is its partner, depends only on its kind.
+pub type Kind = keyword(Keyword) | hash | place
+
+pub fn kind_of(source: Source) -> Kind {
+  match source {
+    :keyword(keyword) => :keyword(keyword)
+    :hash(_) => :hash
+    :star | :scheme(_) | :site(_) => :place
+  }
+}
+
 pub table Mistake   | advice: Str {
   unknown_keyword   | "isn't a keyword that this package knows"
   missing_quotes    | "needs single quotes, or a browser takes it for a host"
