@@ -75,24 +75,24 @@ For any components and limits, of the policy's directives and sources (src/rules
 - Whatever other directives and components there are, a resource keeps what a broader directive gave it, unless the component that gave it says `'none'` in a nearer directive for that resource. (A hash is given to attributes only along with `'unsafe-hashes'`.)
 - If a page still merges after you add a component, or a need other than `'none'`, it allows all that it did, apart from those three directives.
 - What a component closes with `'none'` stays closed. That leaves out resources that it has a nearer directive for, and `default-src 'none'` closes only the kinds of resource that can't have a directive of their own.
-- Where there's a ceiling, all that the policy allows matches one of the ceiling's sources, apart from hashes as above.
+- Where there's a ceiling, all that the policy allows matches one of the ceiling's sources, apart from hashes under `'nonce'`. A need for `'unsafe-hashes'` is refused unless the ceiling has that or `'unsafe-inline'`. A host isn't over a ceiling that has a wildcard for it with the same scheme, port and path.
 - `merge` refuses if a need is canceled, has no effect or is over the ceiling. Otherwise, with no size limit, it doesn't refuse.
 - Every source was declared, and applies to a resource that relies on its directive. No host is left beside a wildcard for it that has the same scheme, port and path.
 
 Of the header's text (src/header.stet, src/syntax.stet):
 - No source or token can bring another source, directive or header with it. The value is printable ASCII with no comma, and splitting it at semicolons and spaces gives exactly the policy's directives, with one word for each source. The token is written only in place of `'nonce'`.
-- `add` adds one source, or fails and adds none. A token has at least 22 characters, all from base64's alphabets.
+- `add` adds one source, or fails and adds none. A token is the text that you gave, or your bytes in base64. It has at least 22 characters, all from base64's alphabets.
 - The size is checked against `max_bytes` on every call, and `header` fails only if it's over that or lacks a nonce that's needed.
 
 Of the reasons (src/reason.stet):
 - The entries are just the header's sources and its `'none'`s, and each has a reason.
 - Each reason names a declared need for a resource that relies on the entry's directive, and rightly says whether the entry was declared by it, was kept from it, stands in for it or covers it. "Nothing is needed here" is only said where that's so.
 
-"Allowed" means by the model of a browser in src/meaning.stet. That model compares paths as they're written. It has no `javascript:` links, for which one component's `'unsafe-hashes'` also works on another's hashes. It shares with the code the tables in src/directive.stet that say what applies where and what cancels what.
+"Allowed" means by the model of a browser in src/meaning.stet. That model compares paths as the package respells them. It has no `javascript:` links, for which one component's `'unsafe-hashes'` also works on another's hashes. It shares with the code the tables in src/directive.stet that say what applies where and what cancels what.
 
 ## What's only tested
 - Those tables, and the names of directives and keywords.
-- That a declaration or a ceiling is read as the sources that it names, which typos are refused, and that a browser gives each written word the meaning that the model does.
+- That a declaration or a ceiling is read as the sources that it names, which typos and unmatchable sources are refused, and that a browser gives each written word the meaning that the model does.
 - That one source is seen to cover another in any way but a wildcard, whether for compacting or for a ceiling.
 - Which problems a report lists, when `merge` finds a header too long, and that an entry lists all of its reasons.
 - That the order of needs doesn't change the header, and that no single source or directive could be left out, apart from those that NOTES.md says are kept.

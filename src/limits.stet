@@ -2,7 +2,7 @@
 import ./component { Component, Invalid }
 import ./cover { covers }
 import ./directive { Resource }
-import ./lists { Lists, governor }
+import ./lists { Lists, governor, list_for }
 import ./meaning { Request, admits, is_possible }
 import ./source { Source }
 
@@ -23,6 +23,16 @@ pub fn Limits.new(ceiling: Str = "", max_bytes: Size? = none) -> Limits fails In
 }
 
 pub fn Limits.permits(self, source: Source, resource: Resource) -> Bool {
+  spec has_limit = governor(@ceiling, resource) is not none
+  spec limits = list_for(@ceiling, resource)
+
+  claim if not has_limit or any limit in limits { covers(limit, source) } { result }
+
+  // This keyword admits no request by itself, so the claims about requests would let it past.
+  claim if has_limit and result and source == :keyword(:unsafe_hashes) {
+    limits.has(source) or limits.has(:keyword(:unsafe_inline))
+  }
+
   directive = governor(@ceiling, resource) else return true
   is_within(source, @ceiling[directive], resource)
 }

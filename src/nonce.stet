@@ -36,6 +36,8 @@ pub fn Nonce.from_bytes(random: [u8]) -> Nonce fails BadNonce {
 
 // Takes a token that was made elsewhere. Hex and UUIDs use base64's characters, so they will do.
 pub fn Nonce.from_text(token: Str) -> Nonce fails BadNonce {
+  claim if succeeds { result.token == token }
+
   digits = token.trim_suffix("=").trim_suffix("=")
   if not digits.bytes.all(c => base64_chars.has(c)) { fail :not_base64 }
   if digits.size < min_size { fail :too_short }
