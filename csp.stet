@@ -75,8 +75,8 @@ HeaderError is Shown {
   }
 }
 
-// Returns a policy that allows all that the components need, and nothing else. If there's no such
-// policy within the limits, it fails with every reason why.
+// Returns a policy that allows all that the components need, and nothing else. If the needs
+// conflict or that policy breaks the limits, it fails with every reason why.
 pub fn merge(components: [Component], limits: Limits = limiting.unlimited) -> Policy
     fails Rejected {
   claim if succeeds { allows_every_need(result.lists, components) }
