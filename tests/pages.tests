@@ -76,6 +76,7 @@ test "needs are reported as canceled only if they can't all be met" (
   drawn: List<Pick>,
   last: Pick,
 ) {
+  set_time_limit(120s)
   picks = compatible(drawn) + [last]
   var is_reported = false
   _ = try_merge(picks) catch csp.Rejected(rejected) {

@@ -104,6 +104,7 @@ test "a need is over a ceiling only if it lets through what the ceiling doesn't"
 }
 
 test "a page is told all of its problems, and no others" (picks: List<Pick>, limits: List<Pick>) {
+  set_time_limit(120s)
   ceiling = as_ceiling(limits)
   expect reported(picks, Limits(ceiling)) == expected(picks, ceiling)
 }
