@@ -60,6 +60,12 @@ demo/main.stet is a longer example, with a component that is refused.
 | `:over_limit` | The need asks for more than the ceiling permits. |
 | `:too_long` | The header is over `max_bytes` even with the shortest nonce. `header` checks again with the real one. |
 
+`default-src 'self'; script-src 'nonce' 'strict-dynamic'` is reported as `:canceled`, since scripts would lose `'self'`. To declare such a page, keep the default from scripts with `'none'`, and then say what scripts and workers need:
+```text
+Declared: default-src 'self'; script-src 'none'; script-src-elem 'nonce' 'strict-dynamic'; worker-src 'self'
+Header:   default-src 'self'; script-src-elem 'nonce-…' 'strict-dynamic'
+```
+
 The header is for browsers that follow CSP Level 3, on http and https pages. Directives that list no sources, such as `report-to` and `upgrade-insecure-requests`, aren't taken, so append them to the value.
 
 Merging takes about 0.2 ms for 20 needs, and 40 ms for 30,000 that repeat a few sources. The time grows with the square of the sources that nothing covers: 300 different hosts in `default-src` take 30 ms, and 10,000 take 25 s, even with `max_bytes` set. Writing a header of 1 KB takes 2 µs.

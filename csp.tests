@@ -51,6 +51,14 @@ test "a token that nobody needs is left out, so it can't cancel 'unsafe-inline'"
   expect policy.header(Nonce.from_text(token)) == policy.header()
 }
 
+test "a page with 'strict-dynamic' has to keep its default from scripts" {
+  expect report(["default-src 'self'; script-src 'nonce' 'strict-dynamic'"], Limits())
+    == "default-src 'self' (part) is canceled for scripts by script-src 'strict-dynamic' (part)"
+  expect header_of([
+    "default-src 'self'; script-src 'none'; script-src-elem 'nonce' 'strict-dynamic'; worker-src 'self'",
+  ]) == "default-src 'self'; script-src-elem 'nonce-{token}' 'strict-dynamic'"
+}
+
 test "a conflict gives every problem and no policy" {
   expect merge(parts([
     "script-src 'nonce'; img-src 'nonce'",
