@@ -33,6 +33,32 @@ test "paths that differ only in case are both kept, in a fixed order" {
     == "default-src 'none'; img-src a.com/X a.com/x"
 }
 
+test "a false wildcard is refused in a declaration, in a ceiling and by add" {
+  (name, word) = each(
+    (Directive.script_src, "https://cdn.example/*"),
+    (Directive.script_src, "https://cdn.example/js/*.js"),
+    (Directive.img_src, "data:*"),
+    (Directive.img_src, "HTTPS:*"),
+    (Directive.connect_src, "wss:*"),
+  )
+
+  expect Component("part", "{name.word} {word}") fails :source(word, _)
+  expect Limits("{name.word} {word}") fails :source(word, _)
+  var part = Component("part", "font-src 'self'")
+  expect part.add(name, word) fails :source(word, _)
+  expect part.needs == Component("part", "font-src 'self'").needs
+}
+
+test "a wildcard for a port or a host is accepted" {
+  expect header_of(["connect-src localhost:* http://data:* https://*.a.example:*"])
+    == "default-src 'none'; connect-src http://data:* https://*.a.example:* localhost:*"
+}
+
+test "a real * in a path stays escaped" {
+  expect header_of(["img-src https://a.example/%2a.png"])
+    == "default-src 'none'; img-src https://a.example/%2A.png"
+}
+
 test "each response gets its own token" {
   policy = merge(parts(["script-src 'nonce'"]))
   for bytes in ["0123456789abcdef", "fedcba9876543210"] {
