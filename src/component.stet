@@ -1,6 +1,6 @@
 // What one part of a page says that it needs.
 import ./directive { Directive }
-import ./source { Mistake, Source, spelling }
+import ./source { Mistake, Source, is_false_wildcard, spelling }
 import ./syntax { is_word }
 
 pub data Need { component: Text, directive: Directive, source: Source }
@@ -38,6 +38,7 @@ const other_directives: List<Text> = [
 
 pub type Component { pub readonly name: Text, pub readonly needs: List<Need> }
   claim every need in @needs { need.component == @name and is_word(spelling(need.source)) }
+  claim every need in @needs { not is_false_wildcard(need.source) }
 
 // Declares needs in the header's own syntax, as in "script-src 'self' 'nonce'; img-src data:". The
 // name is for reasons and reports. Pass a source that comes from outside to `add` instead.

@@ -12,6 +12,7 @@ import ./meaning { Request, admits, is_possible, is_tried_before, turn_of }
 import ./problem { is_met, is_permitted }
 import ./reason { is_made_from }
 import ./scope { Scope, are_scopes_of, asks_for, bans }
+import ./source { is_false_wildcard }
 
 part proofs/rules
 
@@ -124,6 +125,12 @@ pub spec fn holds_only_declared(lists: Lists, components: [Component]) -> Bool {
         }
       }
     }
+  }
+}
+
+pub spec fn has_no_false_wildcard(lists: Lists) -> Bool {
+  every _, sources in lists {
+    every source in sources { not is_false_wildcard(source) }
   }
 }
 

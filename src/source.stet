@@ -103,6 +103,7 @@ fn site_text(site: Site) -> Text {
 // browser would drop or never match is refused, since that need would silently go unmet.
 pub fn parse(word: Str) -> Source fails Mistake {
   claim if succeeds { is_word(spelling(result)) }
+  claim if succeeds { not is_false_wildcard(result) }
 
   if word.strip_prefix("'") is some(rest) {
     return parse_quoted(rest.strip_suffix("'") else fail :missing_quotes)
@@ -243,6 +244,16 @@ fn parse_segment(text: Str) -> Text fails Mistake {
   decoded = text.bytes.percent_decode() else fail :bad_path
   if decoded is ['.'] | ['.', '.'] { fail :bad_path }
   decoded.percent_encode(segment_chars)
+}
+
+// Whether `source` has a * that seems to stand for any file, or for all of a scheme. To a browser
+// it's part of a file's name, or the port of a host that's named like that scheme.
+pub spec fn is_false_wildcard(source: Source) -> Bool {
+  :site(site) = source else return false
+  is_like_scheme = site.scheme is none
+    and site.host is :exactly(name)
+    and name is "http" | "https" | "ws" | "wss" | "data" | "blob" | "filesystem" | "mediastream"
+  site.path.has('*') or (is_like_scheme and site.port_rule == :any_port)
 }
 
 // How the standard's grammar writes `source`.

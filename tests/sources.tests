@@ -61,7 +61,7 @@ fn check_source(scheme: Str, host: Str, path: Str) {
   meant = Address {
     scheme: if scheme == "" { "https" } else { scheme },
     host: host.replace("*", "x"),
-    path,
+    path: path.replace("*", "x"),
   }
 
   if meant.is_real() and url_matches(word, meant, "https") {
@@ -92,6 +92,26 @@ test "a path is accepted just if a request can match it" {
       for c in pieces { check_source("https", "a.com", "/{a}{b}{c}") }
     }
   }
+}
+
+// Whoever writes a * in a path means any name there.
+test "a path with a * is accepted just if it matches other names" {
+  (scheme, host) = (each("", "https", "app"), each("a.com", "*.a.com", "*"))
+  pieces = ["", "*", "%2a", "js/", ".js"]
+  for a in pieces {
+    for b in pieces {
+      for c in pieces { check_source(scheme, host, "/{a}{b}{c}") }
+    }
+  }
+}
+
+fn is_accepted(word: Str) -> Bool { Component("part", "img-src {word}") succeeds }
+
+test "a name may have :* after it just if it's taken for a host without that" {
+  schemes = ["http", "https", "ws", "wss", "data", "blob", "filesystem", "mediastream", "Data"]
+  hosts = ["localhost", "ftp", "database", "data.", "data.example", "*.data", "http://data", "*"]
+  name = each(each(schemes), each(hosts))
+  expect is_accepted("{name}:*{each("", "/", "/js/")}") == is_accepted(name)
 }
 
 // Each way to write a byte in a path. The grammar lets only some stand for themselves.

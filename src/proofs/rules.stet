@@ -67,6 +67,7 @@ pub proof fn sources_are_declared(
 
   claim holds_only_declared(lists, components)
   claim is_writable(lists)
+  claim has_no_false_wildcard(lists)
 }
 
 pub proof fn grants_are_needs(
