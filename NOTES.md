@@ -2,7 +2,6 @@
 
 ## Open questions
 - **May `'strict-dynamic'` move to `worker-src` or `child-src`?** For now it does when workers get a directive of their own, and is taken to mean the same there. A browser that only honors it in `script-src` would block those workers. The alternative is to keep it from workers, and have components name their places.
-- **Should `https://a.com/*` and `data:*` be refused?** They look like wildcards, but name a file called `*` and a host called `data`. Both can exist, so they're accepted.
 
 ## What must always hold
 1. Whatever a component said that it needs, the browser lets it have.
@@ -11,6 +10,7 @@
 4. If needs cancel each other or break my limits, I'm told which, and I get no header.
 5. Nothing that a component declares, and no token, can smuggle another source, directive or header into the result.
 6. Every entry in the header has a reason, and the reason is true.
+7. A source that only looks like a wildcard, by a `*` in its path or `:*` after a common scheme's name, never reaches a header.
 
 ## Other rules
 - A component's `'none'` narrows only its own broader needs. If it would take anything from another component, that is reported.
@@ -21,10 +21,11 @@
 - Where browsers differ from the standard, a source is kept: `wss:` doesn't cover `https:`, and `http://host:8080` doesn't cover `https://host:8080`.
 - `*` doesn't cover WebSockets, and `'self'` includes the page's own. So `'self'` is kept beside `*`, and a ceiling of `default-src *` refuses `default-src 'self'` unless it has `ws:` too.
 - `'unsafe-eval'` covers `'wasm-unsafe-eval'`.
-- Sources are respelled: schemes and hosts in lower case, no lone `/`, no `:443` after https or wss, hashes in padded base64, and paths with only the escapes that they need, in upper case.
+- Sources are respelled: schemes and hosts in lower case, no lone `/`, no `:443` after https or wss, hashes in padded base64, and paths with only the escapes that they need, in upper case. A real `*` in a path is written `%2A`.
 - A source that a browser would drop or never match is refused, such as one with a query, a dot segment, a `%` that starts no escape, an IPv6 address, a host that isn't ASCII, a host that ends in a number and isn't a plain IPv4 address, or a host after `data:` or `blob:`. So are a fixed `'nonce-…'` and `'report-sample'`.
 - A word that was surely meant as something else is refused, though it's a valid host: a directive's name, a common scheme with no colon such as `data`, and a keyword, hash or `nonce-…` with no quotes. A host that really has such a name can be written with its scheme.
-- A directive with no sources means `'none'`, and one that's declared twice gets both lists.
+- The common schemes are http, https, ws, wss, data, blob, filesystem and mediastream. `:*` after one is refused even if a path follows, but `http://data:*` is accepted.
+ means `'none'`, and one that's declared twice gets both lists.
 - `default-src 'none'` conflicts only with another `default-src` that names a place.
 - Adding `'unsafe-inline'` or `https:` beside a nonce or `'strict-dynamic'` for the sake of old browsers is reported as a conflict.
 - `default-src 'self'; script-src 'nonce' 'strict-dynamic'` is reported as a conflict, since scripts would lose `'self'`.

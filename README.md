@@ -47,6 +47,8 @@ demo/main.stet is a longer example, with a component that is refused.
 | `policy.header(nonce)` | Returns the header's value. Leave the nonce out unless `policy.needs_nonce()`. |
 | `policy.entries()` | Returns each source of the header with its reasons. They hold no token. |
 
+A false wildcard fails with `Invalid` in a declaration, in `add` and in a ceiling. In place of `https://cdn.example/js/*`, write the folder `https://cdn.example/js/`, and in place of `data:*`, write `data:`. Declare a real `*` in a path as `%2A`, which is how the header has it too.
+
 ## How needs combine
 - What nobody needs is blocked, starting from `default-src 'none'`. But `base-uri`, `form-action` and `frame-ancestors` have no fallback, so each is **unrestricted until a need or the ceiling names it**.
 - A need reaches all that falls back to its directive, even once a more specific one is added. `script-src` also reaches workers, so write `script-src-elem` for scripts alone.
@@ -84,6 +86,7 @@ For any components and limits, of the policy's directives and sources (src/rules
 - Where there's a ceiling, all that the policy allows matches one of the ceiling's sources, apart from hashes under `'nonce'`. A need for `'unsafe-hashes'` is refused unless the ceiling has that or `'unsafe-inline'`. A host isn't over a ceiling that has a wildcard for it with the same scheme, port and path.
 - `merge` refuses if a need is canceled, has no effect or is over the ceiling. Otherwise, with no size limit, it doesn't refuse.
 - Every source was declared, and applies to a resource that relies on its directive. No host is left beside a wildcard for it that has the same scheme, port and path.
+- No source has a `*` in its path, or starts with a common scheme's name and `:*`.
 
 Of the header's text (src/header.stet, src/syntax.stet):
 - No source or token can bring another source, directive or header with it. The value is printable ASCII with no comma, and splitting it at semicolons and spaces gives exactly the policy's directives, with one word for each source. The token is written only in place of `'nonce'`.

@@ -35,6 +35,10 @@ test "a mistake says how to mend it" {
   expect "{Invalid.directive("sandbox")}" == `"sandbox" isn't a directive that lists sources`
   expect "{Invalid.source("img-src", :missing_semicolon)}"
     == `"img-src" is a directive, so it needs a semicolon before it`
+  expect "{Invalid.source("a.com/*", :star_in_path)}"
+    == `"a.com/*" has a * in its path, which isn't a wildcard, so write the folder ending in /, or %2A for a real *`
+  expect "{Invalid.source("data:*", :star_after_scheme)}"
+    == `"data:*" is a host on any port to a browser, so write the scheme with just its colon`
 }
 
 test "add takes one source and no more" {

@@ -47,6 +47,8 @@ pub table Mistake   | advice: Str {
   bad_host          | "has an invalid host"
   bad_port          | "has an invalid port"
   bad_path          | "has a query, a fragment, a dot segment or a character that needs percent-encoding"
+  star_in_path      | "has a * in its path, which isn't a wildcard, so write the folder ending in /, or %2A for a real *"
+  star_after_scheme | "is a host on any port to a browser, so write the scheme with just its colon"
 }
 
 table Algorithm | digest_size: Int {
@@ -61,9 +63,10 @@ const hostless_schemes: List<Text> = ["data", "blob", "filesystem", "mediastream
 const scheme_chars = ascii_set_where(c => c is 'a'..='z' | '0'..='9' | '+' | '-' | '.')
 const label_chars = ascii_set_where(c => c is 'a'..='z' | '0'..='9' | '-')
 
-// A semicolon would start another directive and a comma another policy, so neither is here.
+// A semicolon would start another directive, a comma would start another policy, and a * would look
+// like a wildcard, so none of them is here.
 const segment_chars =
-  ascii_set_where(c => c.is_letter() or c.is_digit() or "-._~!$&'()*+=:@".bytes.has(c))
+  ascii_set_where(c => c.is_letter() or c.is_digit() or "-._~!$&'()+=:@".bytes.has(c))
 
 Source is Shown {
   fn text(self) -> Text {
@@ -147,8 +150,10 @@ fn refuse_lookalike(word: Str) fails Mistake {
   is_keyword = find_keyword(word) is not none or lower == "report-sample"
   if is_keyword or find_algorithm(word) is not none { fail :missing_quotes }
   if lower.starts_with("nonce-") and not word.has('.') and not word.has(':') { fail :fixed_nonce }
-  if network_schemes.has(lower) or hostless_schemes.has(lower) { fail :missing_colon }
+  if is_common_scheme(lower) { fail :missing_colon }
 }
+
+fn is_common_scheme(name: Str) -> Bool { network_schemes.has(name) or hostless_schemes.has(name) }
 
 fn find_keyword(name: Str) -> Keyword? {
   quoted = "'{name.lower_ascii()}'"
@@ -188,6 +193,7 @@ fn parse_scheme(text: Str) -> Text fails Mistake {
 
 fn parse_site(word: Str) -> Site fails Mistake {
   claim if succeeds { is_word(site_spelling(result)) }
+  claim if succeeds { not is_false_wildcard(:site(result)) }
 
   (start, after_scheme) = word.cut_text("://")
   has_scheme = after_scheme is not none and not start.has('/')
@@ -195,6 +201,10 @@ fn parse_site(word: Str) -> Site fails Mistake {
   rest = if has_scheme and after_scheme is some(after) { after } else { word }
   (authority, path) = rest.cut('/')
   (host, port_text) = authority.cut(':')
+  if not has_scheme and port_text == "*" and is_common_scheme(host.lower_ascii()) {
+    fail :star_after_scheme
+  }
+
   Site {
     scheme,
     host: parse_host(host),
@@ -205,6 +215,7 @@ fn parse_site(word: Str) -> Site fails Mistake {
 
 fn parse_host(text: Str) -> Host fails Mistake {
   claim if succeeds { is_word(host_spelling(result)) }
+  claim if succeeds and result is :exactly(host) { host == text.lower_ascii() }
 
   if text == "*" { return :ending_in("") }
   name = text.trim_prefix("*.").lower_ascii()
@@ -226,9 +237,10 @@ fn parse_port(text: Str, scheme: Str?) -> PortRule fails Mistake {
 
 // Takes what follows the first slash.
 fn parse_path(text: Str) -> Text fails Mistake {
-  claim if succeeds { is_unbroken(result) }
+  claim if succeeds { is_unbroken(result) and not result.has('*') }
 
   if text.is_empty() { return "" }
+  if text.has('*') { fail :star_in_path }
   if text.starts_with("/") { fail :bad_path }
   var path = ""
   for segment in text.split('/') { path.add("/{parse_segment(segment)}") }
@@ -238,7 +250,7 @@ fn parse_path(text: Str) -> Text fails Mistake {
 
 // A browser decodes a segment before it compares it, so only what has to be escaped stays escaped.
 fn parse_segment(text: Str) -> Text fails Mistake {
-  claim if succeeds { is_unbroken(result) }
+  claim if succeeds { is_unbroken(result) and not result.has('*') }
 
   if not text.bytes.all(c => c == '%' or segment_chars.has(c)) { fail :bad_path }
   decoded = text.bytes.percent_decode() else fail :bad_path

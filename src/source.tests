@@ -66,7 +66,7 @@ test "each part of an address takes just the characters that the standard gives 
   expect accepted_between("a", "b:") == "+-./0123456789{upper}{lower}"
   expect parse("a/b:") is :site(_)
   expect accepted_between("https://a", "b") == "-./0123456789{upper}{lower}"
-  expect accepted_between("a.com/a", "20") == "!$%&'()*+-./0123456789:=@{upper}_{lower}~"
+  expect accepted_between("a.com/a", "20") == "!$%&'()+-./0123456789:=@{upper}_{lower}~"
 }
 
 // What a browser would misread is refused. In one test, every combination of these would be run.
@@ -97,6 +97,9 @@ expect parse(
 expect parse(each("http://127.1", "192.168.001.010", "*.0.0.1", "3000", "blob://*")) fails :bad_host
 expect parse(each("a.com/50%/", "a.com/%VERSION%/app.js")) fails :bad_path
 
+expect parse(each("a.com/*", "*/*", "https://*.a.com:*/v*/app.js")) fails :star_in_path
+expect parse(each("data:*", "HTTPS:*", "blob:*/", "data:*/*")) fails :star_after_scheme
+
 test "a hash has to be as long as its algorithm's digest" {
   (algorithm, bits) = each(("sha256", 256), ("sha384", 384), ("sha512", 512))
   for size in 0..=70 {
@@ -126,6 +129,7 @@ table Piece | spelling: Str {
   name      | "Self"
   number    | "443"
   escape    | "%2e"
+  real_star | "%2a"
 }
 
 test "whatever is read is written as one word that reads back the same" (

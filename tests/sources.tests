@@ -114,11 +114,12 @@ test "a name may have :* after it just if it's taken for a host without that" {
   expect is_accepted("{name}:*{each("", "/", "/js/")}") == is_accepted(name)
 }
 
-// Each way to write a byte in a path. The grammar lets only some stand for themselves.
+// Each way to write a byte in a path. The grammar lets only some stand for themselves, and a
+// plain * is refused.
 fn spellings_of(byte: u8) -> List<Text> {
   hex = Int(byte).hex(2)
   escapes = ["%{hex.lower_ascii()}", "%{hex.upper_ascii()}"]
-  is_plain = byte.is_letter() or byte.is_digit() or "/-._~!$&'()*+=:@".bytes.has(byte)
+  is_plain = byte.is_letter() or byte.is_digit() or "/-._~!$&'()+=:@".bytes.has(byte)
   if is_plain { escapes + ["{Char(byte)}"] } else { escapes }
 }
 
