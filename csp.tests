@@ -85,6 +85,30 @@ test "a page with 'strict-dynamic' has to keep its default from scripts" {
   ]) == "default-src 'self'; script-src-elem 'nonce-{token}' 'strict-dynamic'"
 }
 
+const dynamic_app = "script-src 'nonce' 'strict-dynamic'"
+
+test "a map's workers get its places, and not the app's 'strict-dynamic'" {
+  components = [Component("app", dynamic_app), Component("map", "worker-src blob:")]
+  expect merge(components, Limits(each("", "worker-src blob:"))).header(Nonce.from_text(token))
+    == "default-src 'none'; script-src 'nonce-{token}' 'strict-dynamic'; worker-src blob:"
+}
+
+test "workers can't fall back to 'strict-dynamic', so closing them is no conflict" {
+  expected = "default-src 'none'; script-src 'nonce-{token}' 'strict-dynamic'; child-src 'none'"
+  expect header_of([dynamic_app]) == expected
+  expect header_of([dynamic_app, each("worker-src 'none'", "child-src 'none'")]) == expected
+}
+
+test "'strict-dynamic' has no effect if it's only for workers" {
+  declaration = each(
+    "worker-src 'strict-dynamic'",
+    "child-src 'strict-dynamic'",
+    "script-src 'strict-dynamic'; script-src-elem 'none'",
+  )
+
+  expect merge(parts([declaration])) fails Rejected { problems: [:no_effect(_)] }
+}
+
 test "a conflict gives every problem and no policy" {
   expect merge(parts([
     "script-src 'nonce'; img-src 'nonce'",
