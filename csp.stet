@@ -22,9 +22,9 @@ import ./src/problem { find_conflicts, find_excesses, find_oversize }
 import ./src/reason
 import ./src/rules {
   allows_as_much, allows_every_need, allows_only_needs, bans_hold, ceiling_holds, extends,
-  grants_are_needs, has_no_false_wildcard, holds_only_declared, honors_every_ban, is_acceptable,
-  is_compact, keeps_the_default, needs_only_grow, sources_are_declared, sources_match_needs,
-  stays_uncovered, stays_under,
+  gives_workers_their_places, grants_are_needs, has_no_false_wildcard, holds_only_declared,
+  honors_every_ban, is_acceptable, is_compact, keeps_the_default, needs_only_grow,
+  sources_are_declared, sources_match_needs, stays_uncovered, stays_under,
 }
 import ./src/scope { Scope, are_scopes_of, find_scopes }
 import ./src/source
@@ -85,6 +85,7 @@ pub fn merge(components: [Component], limits: Limits = limiting.unlimited) -> Po
   claim if succeeds { has_no_false_wildcard(result.lists) }
   claim if succeeds { is_compact(result.lists) }
   claim if succeeds { keeps_the_default(result.lists, components) }
+  claim if succeeds { gives_workers_their_places(result.lists, components) }
   claim if succeeds { honors_every_ban(result.lists, components) }
   claim if succeeds { stays_under(result.lists, limits.ceiling) }
 

@@ -85,6 +85,20 @@ spec fn is_handed_down(need: Need, resource: Resource, own: [Need]) -> Bool {
   }
 }
 
+// A worker loads just if it's from a place that was declared for workers. Browsers differ on what
+// 'strict-dynamic' does for them, so it mustn't be in the directive that they rely on.
+pub spec fn gives_workers_their_places(lists: Lists, components: [Component]) -> Bool {
+  not list_for(lists, :worker).has(:keyword(:strict_dynamic)) and every request: Request {
+    allows(lists, :worker, request) == any component in components {
+      any need in component.needs {
+        need.source is :keyword(:same_origin) | :star | :scheme(_) | :site(_)
+          and is_handed_down(need, :worker, component.needs)
+          and admits(need.source, request)
+      }
+    }
+  }
+}
+
 // Whether `grown` has all of `part`'s needs, and no 'none' besides.
 pub spec fn extends(grown: Component, part: Component) -> Bool {
   (every need in part.needs { grown.needs.has(need) })

@@ -1,7 +1,7 @@
 // Builds pages out of generated needs, and asks the model browser what their headers allow.
 import csp
 import ./browser { Check, Parsed, allows, is_hash, list_allows }
-import ./picks as picking { Part, Pick, asked_by, compatible, header_of, try_merge }
+import ./picks as picking { Part, Pick, Place, asked_by, compatible, header_of, try_merge }
 import ./samples { checks, words }
 
 // The words that would each let `check` through, if nothing that cancels them were there.
@@ -47,6 +47,26 @@ test "a new component takes nothing away from what falls back to the default" (d
   after = browser.parse_header(header_of(try_merge(picks)))
   lost = checks.filter(check => allows(before, check) and not allows(after, check))
   expect lost.all(check => check.directive is "base-uri" | "form-action" | "frame-ancestors")
+}
+
+test "workers load from just their places, whatever a browser makes of 'strict-dynamic'" (
+  drawn: List<Pick>,
+  place: Place,
+) {
+  word = words.find("'strict-dynamic'") else panic("it's a word")
+  picks = compatible([Pick { part: :site, place, word }] + drawn)
+  header = header_of(try_merge(picks))
+  places = Part.all
+    .flat_map(part => asked_by(part, "worker-src", picks))
+    .filter(it => it == "'self'" or not it.starts_with("'"))
+
+  // The second is what's left for a browser that ignores the keyword for workers.
+  for seen in [header, header.replace("'strict-dynamic'", "")] {
+    parsed = browser.parse_header(seen)
+    for check in checks.filter(it => it.directive == "worker-src") {
+      expect (check, allows(parsed, check)) == (check, list_allows(places, check))
+    }
+  }
 }
 
 test "the order of needs and components doesn't matter" (drawn: List<Pick>) {
