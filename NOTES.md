@@ -1,7 +1,7 @@
 # Notes
 
 ## Open questions
-- **May `'strict-dynamic'` move to `worker-src` or `child-src`?** For now it does when workers get a directive of their own, and is taken to mean the same there. A browser that only honors it in `script-src` would block those workers. The alternative is to keep it from workers, and have components name their places.
+None.
 
 ## What must always hold
 1. Whatever a component said that it needs, the browser lets it have.
@@ -11,6 +11,7 @@
 5. Nothing that a component declares, and no token, can smuggle another source, directive or header into the result.
 6. Every entry in the header has a reason, and the reason is true.
 7. A source that only looks like a wildcard, by a `*` in its path or `:*` after a common scheme's name, never reaches a header.
+8. Workers load from just the places declared for them, whether or not a browser honors `'strict-dynamic'` for workers.
 
 ## Other rules
 - A component's `'none'` narrows only its own broader needs. If it would take anything from another component, that is reported.
@@ -30,7 +31,7 @@
 - Adding `'unsafe-inline'` or `https:` beside a nonce or `'strict-dynamic'` for the sake of old browsers is reported as a conflict.
 - `default-src 'self'; script-src 'nonce' 'strict-dynamic'` is reported as a conflict, since scripts would lose `'self'`.
 - A hash works for attributes only if its own component says `'unsafe-hashes'`, and that keyword is reported as having no effect unless its own component has a hash for it to work on. It doesn't conflict with another component's hash, though a `javascript:` link with that hash is then allowed.
-- Workers keep both `'strict-dynamic'` and their hosts, since browsers differ on whether that keyword is for workers.
+- `'strict-dynamic'` is a need for scripts alone. It's never over a ceiling for workers, and never conflicts with a `'none'` that closes only workers or frames.
 - Compacting never moves sources into `default-src`, or any broader directive than they were declared in, so a header that's too long may have a shorter form.
 - `default-src` alone doesn't open objects on Stet's HTTP server. An `object-src` that a component gave a source is always written, even if `default-src` says the same.
 - Frames and workers may rely on one `child-src`, even a `child-src 'none'` that nobody declared.

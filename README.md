@@ -52,13 +52,14 @@ A false wildcard fails with `Invalid` in a declaration, in `add` and in a ceilin
 ## How needs combine
 - What nobody needs is blocked, starting from `default-src 'none'`. But `base-uri`, `form-action` and `frame-ancestors` have no fallback, so each is **unrestricted until a need or the ceiling names it**.
 - A need reaches all that falls back to its directive, even once a more specific one is added. `script-src` also reaches workers, so write `script-src-elem` for scripts alone.
+- `'strict-dynamic'` is a need for scripts alone, since a browser may ignore it for workers. **A component that starts workers has to name their places**, in `worker-src` or a directive that it falls back to, as in `worker-src blob:`. Workers never fall back to that keyword, so with no places for them the header may get `child-src 'none'`.
 - `'none'` narrows its own component's broader needs, as in `default-src 'self'; object-src 'none'`. If another component needs objects, even through `default-src`, that's a conflict.
 - In a ceiling, a specific directive replaces its fallback, and a resource with neither has no limit. A ceiling that has `'nonce'` permits any hash too, and one with `'unsafe-inline'` permits hashes for styles and attributes. `*` permits `'self'`, but for connections only along with `ws:`. A ceiling never grants anything.
 
 | Problem | When |
 |-|-|
 | `:canceled` | A nonce or a hash meets `'unsafe-inline'`, `'strict-dynamic'` meets that or a place that scripts come from (such as `'self'` in `default-src`), or `'none'` meets a need. |
-| `:no_effect` | The need can't allow anything, as with `img-src 'nonce'`, or `'unsafe-hashes'` from a component that has no hash for it. |
+| `:no_effect` | The need can't allow anything, as with `img-src 'nonce'`, `'strict-dynamic'` in `worker-src` or `child-src`, or `'unsafe-hashes'` from a component that has no hash for it. |
 | `:over_limit` | The need asks for more than the ceiling permits. |
 | `:too_long` | The header is over `max_bytes` even with the shortest nonce. `header` checks again with the real one. |
 
@@ -80,7 +81,8 @@ The server adds `object-src 'none'`, `base-uri 'none'` and `frame-ancestors 'sel
 ## What's proved
 For any components and limits, of the policy's directives and sources (src/rules.stet):
 - Every declared need is allowed, and nothing else is, apart from the three directives above when nobody names them.
-- Whatever other directives and components there are, a resource keeps what a broader directive gave it, unless the component that gave it says `'none'` in a nearer directive for that resource. (A hash is given to attributes only along with `'unsafe-hashes'`.)
+- Whatever other directives and components there are, a resource keeps what a broader directive gave it, unless the component that gave it says `'none'` in a nearer directive for that resource. (A hash is given to attributes only along with `'unsafe-hashes'`, and `'strict-dynamic'` only to scripts.)
+- Workers load from just the places declared for them, and the directive that they rely on never has `'strict-dynamic'`.
 - If a page still merges after you add a component, or a need other than `'none'`, it allows all that it did, apart from those three directives.
 - What a component closes with `'none'` stays closed. That leaves out resources that it has a nearer directive for, and `default-src 'none'` closes only the kinds of resource that can't have a directive of their own.
 - Where there's a ceiling, all that the policy allows matches one of the ceiling's sources, apart from hashes under `'nonce'`. A need for `'unsafe-hashes'` is refused unless the ceiling has that or `'unsafe-inline'`. A host isn't over a ceiling that has a wildcard for it with the same scheme, port and path.

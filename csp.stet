@@ -24,7 +24,7 @@ import ./src/rules {
   allows_as_much, allows_every_need, allows_only_needs, bans_hold, ceiling_holds, extends,
   gives_workers_their_places, grants_are_needs, has_no_false_wildcard, holds_only_declared,
   honors_every_ban, is_acceptable, is_compact, keeps_the_default, needs_only_grow,
-  sources_are_declared, sources_match_needs, stays_uncovered, stays_under,
+  sources_are_declared, sources_match_needs, stays_uncovered, stays_under, workers_get_places,
 }
 import ./src/scope { Scope, are_scopes_of, find_scopes }
 import ./src/source
@@ -112,6 +112,7 @@ pub fn merge(components: [Component], limits: Limits = limiting.unlimited) -> Po
   proof sources_match_needs(lists, long_form, scopes, components)
   proof stays_uncovered(lists, long_form)
   proof grants_are_needs(lists, scopes, components, limits)
+  proof workers_get_places(lists, long_form, scopes, components, limits)
   proof bans_hold(lists, scopes, components, limits.ceiling)
   proof ceiling_holds(lists, scopes, limits)
   Policy { lists, scopes, max_bytes: limits.max_bytes }

@@ -2,8 +2,9 @@ import ./component { Component }
 import ./lists { spell_out }
 import ./scope { find_scopes }
 
-fn short_form(declaration: Str) -> Text {
-  lists = compact(spell_out(find_scopes([Component("part", declaration)]), Lists()))
+fn short_form(declaration: Str, other: Str = "") -> Text {
+  scopes = find_scopes([Component("part", declaration), Component("other", other)])
+  lists = compact(spell_out(scopes, Lists()))
   clauses = Directive.all
     .filter(it => lists.has(it))
     .map(it => { "{it.word} {lists[it].map(source => "{source}").join(" ")}" })
@@ -44,9 +45,21 @@ test "attributes keep their own directive if the fallback would cancel them" {
   expect short_form("style-src 'nonce'; style-src-attr 'unsafe-inline'")
     == "default-src; style-src 'nonce'; style-src-attr 'unsafe-inline'"
 
-  // 'strict-dynamic' is here for workers alone, but in script-src it would stop event handlers.
-  expect short_form("script-src 'strict-dynamic' 'unsafe-inline'; script-src-elem 'none'")
-    == "default-src; script-src-attr 'unsafe-inline'; worker-src 'strict-dynamic'"
+  // 'strict-dynamic' is here for scripts alone, but in script-src it would stop event handlers.
+  expect short_form(
+    "script-src 'strict-dynamic'",
+    "script-src 'unsafe-inline'; script-src-elem 'none'",
+  ) == "default-src; script-src-elem 'strict-dynamic'; script-src-attr 'unsafe-inline'"
+}
+
+test "workers keep a directive just if their fallback has 'strict-dynamic'" {
+  expect short_form("default-src 'strict-dynamic'") == "default-src 'strict-dynamic'; child-src"
+  expect short_form("script-src 'strict-dynamic'; frame-src a.com")
+    == "default-src; script-src 'strict-dynamic'; child-src; frame-src a.com"
+  expect short_form("script-src 'strict-dynamic'", "script-src a.com; script-src-elem 'none'")
+    == "default-src; script-src-elem 'strict-dynamic'; worker-src a.com"
+  expect short_form("script-src-elem 'strict-dynamic'")
+    == "default-src; script-src-elem 'strict-dynamic'"
 }
 
 test "a directive goes once its fallback has been trimmed to match it" {

@@ -56,7 +56,7 @@ pub table falls_back_to(specific: Directive, broad: Directive) -> Bool {
   _                                  | _                            => specific == broad
 }
 
-// Whether `source` can let anything through for `resource`.
+// Whether `source` can let anything through for `resource`, in some browser.
 pub fn applies(source: Source, resource: Resource) -> Bool {
   is_attribute = resource is :script_attribute | :style_attribute
   is_element = resource is :script | :style
@@ -73,6 +73,13 @@ pub fn applies(source: Source, resource: Resource) -> Bool {
     // An embedding page is matched by its origin, which has no path.
     :site(site) => is_fetched and (resource != :ancestor or site.path == "")
   }
+}
+
+// Whether a need for `source` can be about `resource`. A browser may ignore 'strict-dynamic' for
+// workers, so they're never given it. Another may honor it, so it still `applies` to them, which
+// stops compacting from leaving them to a fallback that has it.
+pub fn is_meant_for(source: Source, resource: Resource) -> Bool {
+  applies(source, resource) and (source != :keyword(:strict_dynamic) or resource == :script)
 }
 
 // Whether `source` only works for `resource` if a partner is beside it.

@@ -2,7 +2,7 @@
 import ./compact { is_faithful, is_part_of, is_trimmed }
 import ./component { Component, Need }
 import ./cover { has_none_covered }
-import ./directive { Directive, Resource, applies, are_partners, falls_back_to, needs_partner }
+import ./directive { Directive, Resource, are_partners, falls_back_to, is_meant_for, needs_partner }
 import ./header { is_writable }
 import ./limits { Limits }
 import ./lists {
@@ -70,7 +70,7 @@ pub spec fn keeps_the_default(lists: Lists, components: [Component]) -> Bool {
 spec fn is_given(need: Need, resource: Resource, own: [Need]) -> Bool {
   claim result == asks_for(need, resource, own)
 
-  applies(need.source, resource)
+  is_meant_for(need.source, resource)
     and is_handed_down(need, resource, own)
     and if needs_partner(need.source, resource) {
       any other in own {
@@ -91,12 +91,17 @@ pub spec fn gives_workers_their_places(lists: Lists, components: [Component]) ->
   not list_for(lists, :worker).has(:keyword(:strict_dynamic)) and every request: Request {
     allows(lists, :worker, request) == any component in components {
       any need in component.needs {
-        need.source is :keyword(:same_origin) | :star | :scheme(_) | :site(_)
-          and is_handed_down(need, :worker, component.needs)
-          and admits(need.source, request)
+        is_place_for_workers(need, component.needs) and admits(need.source, request)
       }
     }
   }
+}
+
+spec fn is_place_for_workers(need: Need, own: [Need]) -> Bool {
+  claim result == asks_for(need, :worker, own)
+
+  need.source is :keyword(:same_origin) | :star | :scheme(_) | :site(_)
+    and is_handed_down(need, :worker, own)
 }
 
 // Whether `grown` has all of `part`'s needs, and no 'none' besides.

@@ -1,6 +1,8 @@
 // Works out which kinds of resource each need is about.
 import ./component { Component, Need }
-import ./directive { Resource, applies, are_partners, cancels, falls_back_to, needs_partner }
+import ./directive {
+  Resource, applies, are_partners, cancels, falls_back_to, is_meant_for, needs_partner,
+}
 import ./meaning { is_tried_before, turn_of }
 import ./source { kind_of }
 
@@ -68,7 +70,7 @@ fn serves(need: Need, resource: Resource, own: [Need]) -> Bool {
   claim result == asks_for(need, resource, own)
 
   reaches(need, resource, own)
-    and applies(need.source, resource)
+    and is_meant_for(need.source, resource)
     and (not needs_partner(need.source, resource)
       or own.any(
         other => are_partners(need.source, other.source) and reaches(other, resource, own)
@@ -102,7 +104,7 @@ fn is_nearer(near: Need, far: Need, resource: Resource) -> Bool {
 
 // Whether `need` asks for `resource`, where `own` is all that its component declared.
 pub spec fn asks_for(need: Need, resource: Resource, own: [Need]) -> Bool {
-  applies(need.source, resource)
+  is_meant_for(need.source, resource)
     and extends_to(need, resource, own)
     and if needs_partner(need.source, resource) {
       any other in own {

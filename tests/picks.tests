@@ -64,7 +64,12 @@ pub fn asked_by(part: Part, directive: Str, picks: [Pick]) -> List<Text> {
     if asked.has("'none'") { break }
   }
 
-  asked
+  asked.filter(word => is_need_under(word, directive))
+}
+
+// 'strict-dynamic' is a need for scripts alone, though the browser may honor it for workers.
+fn is_need_under(word: Str, directive: Str) -> Bool {
+  word != "'strict-dynamic'" or directive == "script-src-elem"
 }
 
 // Whether `pick` is along the fallbacks of `directive`, with no 'none' of its own part before it.
@@ -93,7 +98,7 @@ pub fn wanted_by(pick: Pick, picks: [Pick]) -> List<Check> {
     own = asked_by(pick.part, directive, picks)
     enablers = own.filter(it => it == "'unsafe-hashes'")
     checks.filter(check => {
-      if check.directive != directive { return false }
+      if check.directive != directive or not is_need_under(word, directive) { return false }
       if word != "'unsafe-hashes'" { return list_allows(enablers + [word], check) }
       own.any(other => list_allows([other, word], check) and not list_allows([other], check))
     })

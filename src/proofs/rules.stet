@@ -80,6 +80,27 @@ pub proof fn grants_are_needs(
   claim allows_only_needs(lists, components, limits)
 }
 
+// A source that a browser may look at for workers was granted to them, and only places are.
+pub proof fn workers_get_places(
+  lists: Lists,
+  long_form: Lists,
+  scopes: [Scope],
+  components: [Component],
+  limits: Limits,
+) {
+  require are_scopes_of(scopes, components), is_faithful(lists, long_form)
+  require matches_grants(list_for(long_form, :worker), :worker, scopes)
+  require allows_every_need(lists, components), allows_only_needs(lists, components, limits)
+
+  claim gives_workers_their_places(lists, components)
+
+  prove not works(:keyword(:strict_dynamic), long_form, :worker)
+  prove not works(:keyword(:strict_dynamic), lists, :worker)
+  prove every request: Request {
+    allows(lists, :worker, request) == is_needed(components, :worker, request)
+  }
+}
+
 pub proof fn stays_uncovered(lists: Lists, long_form: Lists) {
   require is_part_of(lists, long_form), every _, sources in long_form { has_none_covered(sources) }
   claim every _, sources in lists { has_none_covered(sources) }
