@@ -133,6 +133,20 @@ test "each entry says why it's there" {
   ]
 }
 
+test "a need that's repeated, in any spelling, gives one reason" {
+  card = Component("card", "img-src https://A.example https://a.example:443")
+  policy = merge([card, Component("logo", "img-src https://a.example"), card])
+  expect "{policy.entries()[1]}" == "img-src https://a.example - declared by card; declared by logo"
+}
+
+test "a conflict between many copies of two components is reported once" {
+  cards = List.filled(1500, Component("card", "style-src 'unsafe-inline'"))
+  charts = List.filled(1500, Component("chart", "style-src 'nonce'"))
+  expect merge(cards + charts) fails Rejected(rejected)
+    and "{rejected}"
+      == "style-src 'unsafe-inline' (card) is canceled for style sheets by style-src 'nonce' (chart)"
+}
+
 test "a default that nobody declared has a reason too" {
   expect merge([]).entries().map(entry => "{entry}")
     == ["default-src 'none' - nothing is needed here"]
