@@ -92,6 +92,7 @@ pub fn merge(components: [Component], limits: Limits = limiting.unlimited) -> Po
   // It refuses whatever conflicts or is over the ceiling, and otherwise only what's too long.
   claim if succeeds { is_acceptable(find_scopes(components), limits) }
   claim if is_acceptable(find_scopes(components), limits) and limits.max_bytes is none { succeeds }
+  claim if fails Rejected(rejected) { problem.says_nothing_twice(rejected.problems) }
   claim if succeeds { result.max_bytes == limits.max_bytes }
   claim if succeeds { are_scopes_of(result.scopes, components) }
 
@@ -141,6 +142,7 @@ pub proof fn adding_takes_nothing_away(fewer: [Component], more: [Component], li
 // Returns each entry of the header, in order, with the needs that it's there for.
 pub fn Policy.entries(self) -> List<Entry> {
   claim every entry in result { reason.is_justified(entry, @lists, @scopes) }
+  claim every entry in result { entry.reasons.all_distinct(it => it) }
   claim every name: Directive { reason.has_entries_for(result, name, @lists) }
 
   reason.explain(@lists, @scopes)

@@ -157,6 +157,30 @@ fn report(declarations: [Str], limits: Limits) -> Text {
   "accepted"
 }
 
+test "components that share a name keep their own 'none' and 'unsafe-hashes'" {
+  expect report(["default-src 'self'; object-src 'none'", "default-src 'self'"], Limits())
+    == "default-src 'self' (part) is canceled for objects by object-src 'none' (part)"
+
+  hash = "'sha256-47DEQpj8HBSa+/TImW+5JCeuQeRkm5NMpJWZG3hSuFU='"
+  expect report(["style-src {hash} 'unsafe-hashes'", "style-src 'unsafe-hashes'"], Limits())
+    == "style-src 'unsafe-hashes' (part) can't allow anything there"
+}
+
+test "a need is listed once, even if its namesakes narrow it differently" {
+  own_styles = "style-src 'none'; style-src-elem data:; style-src-attr 'unsafe-inline'"
+  declarations: List<Str> = [
+    "default-src 'unsafe-inline'",
+    "default-src 'unsafe-inline'; {own_styles}",
+    "default-src 'nonce'",
+    "default-src 'nonce'; {own_styles}",
+  ]
+
+  expect report(declarations, Limits("script-src 'unsafe-inline'")) == """
+    default-src 'unsafe-inline' (part) is canceled for scripts by default-src 'nonce' (part)
+    default-src 'nonce' (part) is over the limit for scripts
+    """
+}
+
 test "a need has to be within the ceiling for every resource that it reaches" {
   limits = Limits("default-src 'self' https:; script-src 'self' https://*.a.com; object-src 'none'")
   expect report(["script-src https://x.a.com; img-src https://b.com", "object-src 'none'"], limits)

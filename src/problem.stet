@@ -127,3 +127,9 @@ pub spec fn is_permitted(scope: Scope, limits: Limits) -> Bool {
     if scope.grants(resource) { limits.permits(scope.need.source, resource) }
   }
 }
+
+pub spec fn says_nothing_twice(problems: [Problem]) -> Bool {
+  problems.all_distinct(it => it) and every problem in problems {
+    if problem is :canceled(cancellation) { cancellation.by.all_distinct(it => it) }
+  }
+}

@@ -6,6 +6,22 @@ test "a page of ten thousand cards gets the header of one" {
   expect csp.merge(List.filled(10_000, card)).entries().size == 4
 }
 
+test "a conflict between any number of copies is one problem with one canceler" {
+  inline_styles = List.filled(30_000, Component("card", "style-src 'unsafe-inline'"))
+  charts = List.filled(30_000, Component("chart", "style-src 'nonce'"))
+  expect csp.merge(inline_styles + charts) fails csp.Rejected {
+    problems: [:canceled(csp.Cancellation { by: [_], .. })],
+  }
+}
+
+test "any number of names each get their reason or their problem" {
+  named =
+    List.filled_by(30_000, number => "card {number}").map(name => Component(name, "img-src data:"))
+  expect csp.merge(named + named).entries()[1].reasons.size == 30_000
+  expect csp.merge(named + named, csp.Limits("img-src 'self'")) fails csp.Rejected(rejected)
+    and rejected.problems.size == 30_000
+}
+
 // Every kind of source is here, and `layout` covers each that has a # for the card's number.
 const layout = "img-src *.hosts.example paths.example ports.example:*; connect-src wss:"
 const hash = "'sha256-47DEQpj8HBSa+/TImW+5JCeuQeRkm5NMpJWZG3hSuFU='"

@@ -25,13 +25,12 @@ pub fn Pick.clause(self) -> Text { "{@directive()} {words[@word]}" }
 
 pub fn Pick.need(self) -> csp.Need { Component(@part.name, @clause()).needs[0] }
 
-pub fn try_merge(picks: [Pick], order: [Part] = Part.all, limits: Limits = no_limits) -> Policy {
-  components = order.map(part => {
-    own = picks.filter(pick => pick.part == part)
-    Component(part.name, own.map(pick => pick.clause()).join(";"))
-  })
+pub fn component_of(part: Part, name: Str, picks: [Pick]) -> Component {
+  Component(name, picks.filter(pick => pick.part == part).map(pick => pick.clause()).join(";"))
+}
 
-  csp.merge(components, limits)
+pub fn try_merge(picks: [Pick], order: [Part] = Part.all, limits: Limits = no_limits) -> Policy {
+  csp.merge(order.map(part => component_of(part, part.name, picks)), limits)
 }
 
 // Most random needs conflict with something, so those are left out to get a large valid page.

@@ -32,9 +32,11 @@ test "an entry has every reason that's true of it, and no other" (drawn: List<Pi
   parsed = browser.parse_header(header_of(policy))
   for entry in policy.entries() {
     word = "{entry.source}"
-    reasons = concerns.filter_map(
-      ((pick, own)) => reason_from(pick, own, entry.directive.word, word, parsed)
-    )
+    var reasons = List<Reason>()
+    for (pick, own) in concerns {
+      reasons.push_unique(reason_from(pick, own, entry.directive.word, word, parsed) else continue)
+    }
+
     if reasons.is_empty() {
       expect word == "'none'" and entry.reasons == [Reason.unneeded]
     } else {

@@ -24,17 +24,21 @@ fn expected(picks: [Pick], ceiling: Str) -> List<Problem> {
   for want in wants {
     (word, need) = (words[want.pick.word], want.pick.need())
     resources = Resource.all.filter(resource => want.under(resource).size > 0)
-    if resources.is_empty() and word != "'none'" { conflicts.push(:no_effect(need)) }
+    if resources.is_empty() and word != "'none'" { conflicts.push_unique(:no_effect(need)) }
     for resource in resources {
-      by = wants.filter(other => defeats(other, want, resource, picks)).map(it => it.pick.need())
+      var by = List<csp.Need>()
+      for other in wants {
+        if defeats(other, want, resource, picks) { by.push_unique(other.pick.need()) }
+      }
+
       if by.size > 0 {
-        conflicts.push(:canceled(Cancellation { need, resource, by }))
+        conflicts.push_unique(:canceled(Cancellation { need, resource, by }))
         break
       }
     }
 
     if resources.first_where(it => is_over(want, it, ceiling)) is some(resource) {
-      excesses.push(:over_limit(Excess { need, resource }))
+      excesses.push_unique(:over_limit(Excess { need, resource }))
     }
   }
 
