@@ -12,12 +12,14 @@ None.
 6. Every entry in the header has a reason, and the reason is true.
 7. A source that only looks like a wildcard, by a `*` in its path or `:*` after a common scheme's name, never reaches a header.
 8. Workers load from just the places declared for them, whether or not a browser honors `'strict-dynamic'` for workers.
+9. Repeating a component changes neither the header, the reasons nor the report.
 
 ## Other rules
 - A component's `'none'` narrows only its own broader needs. If it would take anything from another component, that is reported.
 - The application's limits are the ceiling and the header's size. Neither is set unless the application sets it.
 - Needs come from the application, so their number has no limit.
 - The header doesn't depend on the order of components or needs. Directives come in a fixed order, and sources are sorted.
+- If components that share a name narrow one need differently, a report may name it for two resources, which are two problems.
 - The page's own address isn't known, so `'self'` neither covers a named host nor is covered by one, and `https:` doesn't cover a host with no scheme. The same goes for a ceiling.
 - Where browsers differ from the standard, a source is kept: `wss:` doesn't cover `https:`, and `http://host:8080` doesn't cover `https://host:8080`.
 - `*` doesn't cover WebSockets, and `'self'` includes the page's own. So `'self'` is kept beside `*`, and a ceiling of `default-src *` refuses `default-src 'self'` unless it has `ws:` too.

@@ -54,6 +54,7 @@ A false wildcard fails with `Invalid` in a declaration, in `add` and in a ceilin
 - A need reaches all that falls back to its directive, even once a more specific one is added. `script-src` also reaches workers, so write `script-src-elem` for scripts alone.
 - `'strict-dynamic'` is a need for scripts alone, since a browser may ignore it for workers. **A component that starts workers has to name their places**, in `worker-src` or a directive that it falls back to, as in `worker-src blob:`. Workers never fall back to that keyword, so with no places for them the header may get `child-src 'none'`.
 - `'none'` narrows its own component's broader needs, as in `default-src 'self'; object-src 'none'`. If another component needs objects, even through `default-src`, that's a conflict.
+- Needs with the same component name, directive and respelled source are one need to the reader. An entry lists each distinct reason once, a report each problem and a cancellation each canceler, in order of first appearance. Components that share a name still keep their own `'none'` and `'unsafe-hashes'` to themselves.
 - In a ceiling, a specific directive replaces its fallback, and a resource with neither has no limit. A ceiling that has `'nonce'` permits any hash too, and one with `'unsafe-inline'` permits hashes for styles and attributes. `*` permits `'self'`, but for connections only along with `ws:`. A ceiling never grants anything.
 
 | Problem | When |
@@ -71,7 +72,7 @@ Header:   default-src 'self'; script-src-elem 'nonce-…' 'strict-dynamic'
 
 The header is for browsers that follow CSP Level 3, on http and https pages. Directives that list no sources, such as `report-to` and `upgrade-insecure-requests`, aren't taken, so append them to the value.
 
-Merging takes about 0.2 ms for 20 needs, and 40 ms for 30,000 that repeat a few sources. The time grows with the square of the sources that nothing covers: 300 different hosts in `default-src` take 30 ms, and 10,000 take 25 s, even with `max_bytes` set. Writing a header of 1 KB takes 2 µs.
+Merging takes about 0.2 ms for 20 needs, and 55 ms for 30,000 that repeat a few sources, or 15 ms if they're copies of one component. The time grows with the square of the sources that nothing covers: 300 different hosts in `default-src` take 30 ms, and 10,000 take 25 s, even with `max_bytes` set. A report grows with the square of the different names in a conflict: 1,500 against 1,500 make 75 MB. Writing a header of 1 KB takes 2 µs.
 
 ## Sending it from Stet's HTTP server
 Write `page.html(200, body).script_policy(http.any_script_policy(value))`. If you set it as a plain header, the server blocks all scripts and workers but the site's own files, even those with the nonce.
@@ -87,6 +88,7 @@ For any components and limits, of the policy's directives and sources (src/rules
 - What a component closes with `'none'` stays closed. That leaves out resources that it has a nearer directive for, and `default-src 'none'` closes only the kinds of resource that can't have a directive of their own.
 - Where there's a ceiling, all that the policy allows matches one of the ceiling's sources, apart from hashes under `'nonce'`. A need for `'unsafe-hashes'` is refused unless the ceiling has that or `'unsafe-inline'`. A host isn't over a ceiling that has a wildcard for it with the same scheme, port and path.
 - `merge` refuses if a need is canceled, has no effect or is over the ceiling. Otherwise, with no size limit, it doesn't refuse.
+- A report lists no problem twice, and a cancellation lists no canceler twice.
 - Every source was declared, and applies to a resource that relies on its directive. No host is left beside a wildcard for it that has the same scheme, port and path.
 - No source has a `*` in its path, or starts with a common scheme's name and `:*`.
 
@@ -96,7 +98,7 @@ Of the header's text (src/header.stet, src/syntax.stet):
 - The size is checked against `max_bytes` on every call, and `header` fails only if it's over that or lacks a nonce that's needed.
 
 Of the reasons (src/reason.stet):
-- The entries are just the header's sources and its `'none'`s, and each has a reason.
+- The entries are just the header's sources and its `'none'`s, and each has a reason. None lists a reason twice.
 - Each reason names a declared need for a resource that relies on the entry's directive, and rightly says whether the entry was declared by it, was kept from it, stands in for it or covers it. "Nothing is needed here" is only said where that's so.
 
 "Allowed" means by the model of a browser in src/meaning.stet. That model compares paths as the package respells them. It has no `javascript:` links, for which one component's `'unsafe-hashes'` also works on another's hashes. It shares with the code the tables in src/directive.stet that say what applies where and what cancels what.
@@ -106,6 +108,7 @@ Of the reasons (src/reason.stet):
 - That a declaration or a ceiling is read as the sources that it names, which typos and unmatchable sources are refused, and that a browser gives each written word the meaning that the model does.
 - That one source is seen to cover another in any way but a wildcard, whether for compacting or for a ceiling.
 - Which problems a report lists, when `merge` finds a header too long, and that an entry lists all of its reasons.
+- That reasons, problems and cancelers come in order of first appearance, and that repeating a component changes neither them nor the header's text.
 - That the order of needs doesn't change the header, and that no single source or directive could be left out, apart from those that NOTES.md says are kept.
 - That Stet's HTTP server takes nothing else from what the header allows.
 - That a `Nonce` that's used twice doesn't compile (test/misuse.sh). Nothing stops you from making two from the same text.

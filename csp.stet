@@ -20,6 +20,7 @@ import ./src/lists { Lists, spell_out }
 import ./src/nonce as nonces
 import ./src/problem { find_conflicts, find_excesses, find_oversize }
 import ./src/reason
+import ./src/repeats { without_repeats }
 import ./src/rules {
   allows_as_much, allows_every_need, allows_only_needs, bans_hold, ceiling_holds, extends,
   gives_workers_their_places, grants_are_needs, has_no_false_wildcard, holds_only_declared,
@@ -106,7 +107,7 @@ pub fn merge(components: [Component], limits: Limits = limiting.unlimited) -> Po
     problems.push(:too_long(oversize))
   }
 
-  if not problems.is_empty() { fail Rejected { problems } }
+  if not problems.is_empty() { fail Rejected { problems: without_repeats(problems) } }
 
   spec long_form = spell_out(scopes, limits.ceiling)
   proof sources_are_declared(lists, long_form, scopes, components)

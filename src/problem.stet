@@ -2,6 +2,7 @@
 import ./component { Need }
 import ./directive { Resource, cancels }
 import ./limits { Limits }
+import ./repeats { without_repeats }
 import ./scope { Scope, are_compatible }
 import ./source { kind_of }
 
@@ -19,7 +20,7 @@ pub type Problem =
   | over_limit(Excess)
   | too_long(Oversize)
 
-// Holds every problem that was found, and not only the first.
+// Holds each distinct problem that was found, and not only the first.
 pub data Rejected { problems: List<Problem> }
 
 Problem is Shown {
@@ -49,6 +50,7 @@ Rejected is Shown {
 pub fn find_conflicts(scopes: [Scope]) -> List<Problem> {
   claim result.is_empty() == every scope in scopes { is_met(scope, scopes) }
   claim if result.is_empty() { are_compatible(scopes) }
+  claim every problem in result { names_cancelers_once(problem) }
 
   // Only keywords and hashes cancel anything, so a long list of hosts needn't be searched.
   suspects = scopes.filter(scope => scope.need.source is :keyword(_) | :hash(_))
@@ -83,7 +85,7 @@ fn conflict_of(scope: Scope, suspects: [Scope], distinct: [Scope]) -> Problem? {
   if scope.resources.is_empty() { return :no_effect(scope.need) }
   resource = try scope.resources.first_where(it => distinct.any(other => blocks(other, scope, it)))
   by = suspects.filter(other => blocks(other, scope, resource)).map(other => other.need)
-  :canceled(Cancellation { need: scope.need, resource, by })
+  :canceled(Cancellation { need: scope.need, resource, by: without_repeats(by) })
 }
 
 fn blocks(canceler: Scope, victim: Scope, resource: Resource) -> Bool {
@@ -93,6 +95,7 @@ fn blocks(canceler: Scope, victim: Scope, resource: Resource) -> Bool {
 
 pub fn find_excesses(scopes: [Scope], limits: Limits) -> List<Problem> {
   claim result.is_empty() == every scope in scopes { is_permitted(scope, limits) }
+  claim every problem in result { names_cancelers_once(problem) }
 
   scopes.filter_map(scope => excess_of(scope, limits))
 }
@@ -129,7 +132,10 @@ pub spec fn is_permitted(scope: Scope, limits: Limits) -> Bool {
 }
 
 pub spec fn says_nothing_twice(problems: [Problem]) -> Bool {
-  problems.all_distinct(it => it) and every problem in problems {
-    if problem is :canceled(cancellation) { cancellation.by.all_distinct(it => it) }
-  }
+  problems.all_distinct(it => it) and every problem in problems { names_cancelers_once(problem) }
+}
+
+spec fn names_cancelers_once(problem: Problem) -> Bool {
+  :canceled(cancellation) = problem else return true
+  cancellation.by.all_distinct(it => it)
 }

@@ -4,6 +4,7 @@ import ./cover { covers }
 import ./directive { Directive, Resource, falls_back_to }
 import ./lists { Lists, governed_by, governor, list_for }
 import ./meaning { Request, admits, is_tried_before }
+import ./repeats { without_repeats }
 import ./scope { Scope }
 import ./source { Source }
 
@@ -42,6 +43,7 @@ Entry is Shown {
 pub fn explain(lists: Lists, scopes: [Scope]) -> List<Entry> {
   proved require is_made_from(lists, scopes)
   claim every entry in result { is_justified(entry, lists, scopes) }
+  claim every entry in result { entry.reasons.all_distinct(it => it) }
   claim every directive: Directive { has_entries_for(result, directive, lists) }
 
   Directive.all.flat_map(directive => entries_of(directive, lists, scopes))
@@ -50,6 +52,7 @@ pub fn explain(lists: Lists, scopes: [Scope]) -> List<Entry> {
 fn entries_of(directive: Directive, lists: Lists, scopes: [Scope]) -> List<Entry> {
   proved require is_made_from(lists, scopes)
   claim every entry in result { is_justified(entry, lists, scopes) }
+  claim every entry in result { entry.reasons.all_distinct(it => it) }
   claim has_entries_for(result, directive, lists)
 
   sources = lists.get(directive) else return []
@@ -76,9 +79,10 @@ fn needs_for(directive: Directive, lists: Lists, scopes: [Scope]) -> List<Need> 
 fn entry_for(directive: Directive, source: Source, needs: [Need]) -> Entry {
   claim result.directive == directive and result.source == source
   claim accounts_for(result, needs)
+  claim result.reasons.all_distinct(it => it)
 
   served = needs.filter(need => covers(source, need.source))
-  var reasons = served.map(need => reason_for(directive, source, need))
+  var reasons = without_repeats(served.map(need => reason_for(directive, source, need)))
   if reasons.is_empty() and source == :keyword(:nothing) { reasons.push(:unneeded) }
   Entry { directive, source, reasons }
 }

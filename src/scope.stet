@@ -4,6 +4,7 @@ import ./directive {
   Resource, applies, are_partners, cancels, falls_back_to, is_meant_for, needs_partner,
 }
 import ./meaning { is_tried_before, turn_of }
+import ./repeats { without_repeats }
 import ./source { kind_of }
 
 // A need with the resources that it asks for, or for a 'none', those that it closes.
@@ -13,12 +14,13 @@ pub fn Scope.is_ban(self) -> Bool { @need.source == :keyword(:nothing) }
 
 pub fn Scope.grants(self, resource: Resource) -> Bool { not @is_ban() and @resources.has(resource) }
 
-// Returns a scope for each need, in the order that they were declared.
+// Returns each distinct scope, in the order that the needs were declared. One need can still have
+// several, if components that share a name narrow it differently.
 pub fn find_scopes(components: [Component]) -> List<Scope> {
   claim is_sound(result)
   claim are_scopes_of(result, components)
 
-  scopes = components.flat_map(component => scopes_of(component.needs))
+  scopes = without_repeats(components.flat_map(component => scopes_of(component.needs)))
   proof scopes_are_sound(scopes, components)
   scopes
 }

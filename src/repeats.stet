@@ -1,0 +1,15 @@
+// Leaves out what a list has already said.
+
+// Returns each distinct item once, in order of first appearance.
+pub fn without_repeats<T: Key + Copy>(take items: List<T>) -> List<T> {
+  claim every item in result { (old items).has(item) }
+  claim every item in old items { result.has(item) }
+  claim result.all_distinct(it => it)
+
+  // `Set.of` would copy each item, and a report's can be large.
+  var seen = Set<T>()
+  seen.reserve(items.size)
+  for item in take items { seen.put(item) }
+
+  seen.into_list()
+}
