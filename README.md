@@ -101,7 +101,7 @@ Of the reasons (src/reason.stet):
 - The entries are just the header's sources and its `'none'`s, and each has a reason. None lists a reason twice.
 - Each reason names a declared need for a resource that relies on the entry's directive, and rightly says whether the entry was declared by it, was kept from it, stands in for it or covers it. "Nothing is needed here" is only said where that's so.
 
-"Allowed" means by the model of a browser in src/meaning.stet. That model compares paths as the package respells them. It has no `javascript:` links, for which one component's `'unsafe-hashes'` also works on another's hashes. It shares with the code the tables in src/directive.stet that say what applies where and what cancels what.
+"Allowed" means by the model of a browser in src/meaning.stet. That model compares paths as the package respells them, and honors `'strict-dynamic'` for workers. It has no `javascript:` links, for which one component's `'unsafe-hashes'` also works on another's hashes. It shares with the code the tables in src/directive.stet that say what applies where, what a need can be for and what cancels what.
 
 ## What's only tested
 - Those tables, and the names of directives and keywords.
