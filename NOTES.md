@@ -28,7 +28,7 @@ None.
 - A source that a browser would drop or never match is refused, such as one with a query, a dot segment, a `%` that starts no escape, an IPv6 address, a host that isn't ASCII, a host that ends in a number and isn't a plain IPv4 address, or a host after `data:` or `blob:`. So are a fixed `'nonce-…'` and `'report-sample'`.
 - A word that was surely meant as something else is refused, though it's a valid host: a directive's name, a common scheme with no colon such as `data`, and a keyword, hash or `nonce-…` with no quotes. A host that really has such a name can be written with its scheme.
 - The common schemes are http, https, ws, wss, data, blob, filesystem and mediastream. `:*` after one is refused even if a path follows, but `http://data:*` is accepted.
- means `'none'`, and one that's declared twice gets both lists.
+- A directive with no sources means `'none'`, and one that's declared twice gets both lists.
 - `default-src 'none'` conflicts only with another `default-src` that names a place.
 - Adding `'unsafe-inline'` or `https:` beside a nonce or `'strict-dynamic'` for the sake of old browsers is reported as a conflict.
 - `default-src 'self'; script-src 'nonce' 'strict-dynamic'` is reported as a conflict, since scripts would lose `'self'`.
