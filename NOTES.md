@@ -13,13 +13,16 @@ None.
 7. A source that only looks like a wildcard, by a `*` in its path or `:*` after a common scheme's name, never reaches a header.
 8. Workers load from just the places declared for them, whether or not a browser honors `'strict-dynamic'` for workers.
 9. Repeating a component changes neither the header, the reasons nor the report.
+10. Reporting never changes what a header allows, and no address or group can smuggle in a source, directive or header.
+11. A trial never changes the enforced value, and both get the same token.
+12. If the comparison lists nothing, the trial allows all that the enforced policy does.
 
 ## Other rules
 - A component's `'none'` narrows only its own broader needs. If it would take anything from another component, that is reported.
 - The application's limits are the ceiling and the header's size. Neither is set unless the application sets it.
 - Needs come from the application, so their number has no limit.
 - The header doesn't depend on the order of components or needs. Directives come in a fixed order, and sources are sorted.
-- If components that share a name narrow one need differently, a report may name it for two resources, which are two problems.
+- If components that share a name narrow one need differently, a report or a comparison may name it for two resources, which are two problems or two losses.
 - The page's own address isn't known, so `'self'` neither covers a named host nor is covered by one, and `https:` doesn't cover a host with no scheme. The same goes for a ceiling.
 - Where browsers differ from the standard, a source is kept: `wss:` doesn't cover `https:`, and `http://host:8080` doesn't cover `https://host:8080`.
 - `*` doesn't cover WebSockets, and `'self'` includes the page's own. So `'self'` is kept beside `*`, and a ceiling of `default-src *` refuses `default-src 'self'` unless it has `ws:` too.
@@ -37,3 +40,10 @@ None.
 - Compacting never moves sources into `default-src`, or any broader directive than they were declared in, so a header that's too long may have a shorter form.
 - `default-src` alone doesn't open objects on Stet's HTTP server. An `object-src` that a component gave a source is always written, even if `default-src` says the same.
 - Frames and workers may rely on one `child-src`, even a `child-src 'none'` that nobody declared.
+- Only the application can set `report-uri`, `report-to` and `'report-sample'`, when it merges. They count toward the size limit, and the ceiling doesn't apply to them.
+- A report address's `https://` is in lower case. Its host is a name of letters, digits, `-`, `_` and dots, a plain IPv4 address or an IPv6 address in brackets, and its port is a number up to 65535. A name can't end in a number.
+- Report addresses are compared as they're written, so `/a,b` and `/a%2Cb` are one address, and `/a` and `/%61` are two.
+- `Reporting-Endpoints` counts toward neither policy's size limit.
+- If a response's headers can't be made, the failure names the first of these: a trial with no address, a group with two addresses, a missing nonce, a value that's too long. The enforced policy is named before the trial.
+- With neither an enforced policy nor a trial, a response gets no headers.
+- A comparison lists a hash as lost for attributes if the trial has it there without `'unsafe-hashes'`.
