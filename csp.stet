@@ -21,6 +21,7 @@ import ./src/nonce as nonces
 import ./src/problem { find_conflicts, find_excesses, find_oversize }
 import ./src/reason
 import ./src/repeats { without_repeats }
+import ./src/reporting as reports
 import ./src/rules {
   allows_as_much, allows_every_need, allows_only_needs, bans_hold, ceiling_holds, extends,
   gives_workers_their_places, grants_are_needs, has_no_false_wildcard, holds_only_declared,
@@ -34,6 +35,7 @@ import ./src/syntax { joined }
 pub type Component = component.Component
 pub type Need = component.Need
 pub type Limits = limiting.Limits
+pub type Reporting = reports.Reporting
 pub type Invalid = component.Invalid
 
 pub type Directive = directive.Directive

@@ -9,13 +9,17 @@ Need is Shown {
   fn text(self) -> Text { "{@directive.word} {@source} ({@component})" }
 }
 
-pub type Invalid = directive(Text) | source(Text, Mistake)
+pub type Invalid = directive(Text) | source(Text, Mistake) | address(Text) | group(Text)
 
 Invalid is Shown {
   fn text(self) -> Text {
     match self {
       :directive(word) => "\"{word}\" isn't a directive that lists sources"
       :source(word, mistake) => "\"{word}\" {mistake.advice}"
+      :address(address) =>
+        "\"{address}\" isn't a report address, such as /csp or https://logs.example/csp"
+      :group(group) =>
+        "\"{group}\" isn't a group's name, which has a-z, 0-9, - and _, and starts with a letter"
     }
   }
 }

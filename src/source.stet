@@ -137,7 +137,7 @@ fn has_possible_host(site: Site) -> Bool {
   }
 }
 
-fn ends_in_number(host: Str) -> Bool {
+pub fn ends_in_number(host: Str) -> Bool {
   name = host.trim_suffix(".")
   label = name.cut_last('.').1 else name
   if label.strip_prefix("0x") is some(hex) { return hex.bytes.all(c => c.to_digit(16) is not none) }
