@@ -21,7 +21,7 @@ import ./src/nonce as nonces
 import ./src/problem { find_conflicts, find_excesses, find_oversize }
 import ./src/reason
 import ./src/repeats { without_repeats }
-import ./src/reporting as reports
+import ./src/reporting as reports { allow_the_same, is_extended, with_reporting }
 import ./src/rules {
   allows_as_much, allows_every_need, allows_only_needs, bans_hold, ceiling_holds, extends,
   gives_workers_their_places, grants_are_needs, has_no_false_wildcard, holds_only_declared,
@@ -63,8 +63,15 @@ pub type Oversize = problem.Oversize
 pub const header_name = "Content-Security-Policy"
 
 // The merged needs of one page. It holds no token, so keep it and use it for every response.
-pub type Policy { lists: Lists, scopes: List<Scope>, max_bytes: Size? }
-  claim header.is_writable(@lists)
+pub type Policy {
+  lists: Lists,    // What the needs merged into.
+  written: Lists,  // The same, with what `reporting` adds.
+  scopes: List<Scope>,
+  max_bytes: Size?,
+  reporting: Reporting?,
+}
+  claim header.is_writable(@written)
+  claim is_extended(@written, @lists, @reporting) and allow_the_same(@written, @lists)
   claim reason.is_made_from(@lists, @scopes)
 
 pub type HeaderError = missing_nonce | too_long(Oversize)
@@ -80,8 +87,11 @@ HeaderError is Shown {
 
 // Returns a policy that allows all that the components need, and nothing else. If the needs
 // conflict or that policy breaks the limits, it fails with every reason why.
-pub fn merge(components: [Component], limits: Limits = limiting.unlimited) -> Policy
-    fails Rejected {
+pub fn merge(
+  components: [Component],
+  limits: Limits = limiting.unlimited,
+  reporting: Reporting? = none,
+) -> Policy fails Rejected {
   claim if succeeds { allows_every_need(result.lists, components) }
   claim if succeeds { allows_only_needs(result.lists, components, limits) }
   claim if succeeds { holds_only_declared(result.lists, components) }
@@ -96,15 +106,19 @@ pub fn merge(components: [Component], limits: Limits = limiting.unlimited) -> Po
   claim if succeeds { is_acceptable(find_scopes(components), limits) }
   claim if is_acceptable(find_scopes(components), limits) and limits.max_bytes is none { succeeds }
   claim if fails Rejected(rejected) { problem.says_nothing_twice(rejected.problems) }
-  claim if succeeds { result.max_bytes == limits.max_bytes }
+  claim if succeeds {
+    result.max_bytes == limits.max_bytes and result.reporting == reporting
+  }
+
   claim if succeeds { are_scopes_of(result.scopes, components) }
 
   scopes = find_scopes(components)
   lists = compact(spell_out(scopes, limits.ceiling), pinned_directives(scopes))
+  written = with_reporting(lists, reporting)
   var problems = find_conflicts(scopes) + find_excesses(scopes, limits)
 
   // If even the shortest token won't fit, that's better found now than in each response.
-  shortest = header.write(lists, "x".repeat(nonces.min_size))
+  shortest = header.write(written, "x".repeat(nonces.min_size))
   if find_oversize(shortest, limits.max_bytes) is some(oversize) {
     problems.push(:too_long(oversize))
   }
@@ -119,7 +133,7 @@ pub fn merge(components: [Component], limits: Limits = limiting.unlimited) -> Po
   proof workers_get_places(lists, long_form, scopes, components, limits)
   proof bans_hold(lists, scopes, components, limits.ceiling)
   proof ceiling_holds(lists, scopes, limits)
-  Policy { lists, scopes, max_bytes: limits.max_bytes }
+  Policy { lists, written, scopes, max_bytes: limits.max_bytes, reporting }
 }
 
 // Stet's HTTP server blocks all objects unless the header has an object-src, so a need that names
@@ -144,11 +158,14 @@ pub proof fn adding_takes_nothing_away(fewer: [Component], more: [Component], li
 
 // Returns each entry of the header, in order, with the needs that it's there for.
 pub fn Policy.entries(self) -> List<Entry> {
-  claim every entry in result { reason.is_justified(entry, @lists, @scopes) }
-  claim every entry in result { entry.reasons.all_distinct(it => it) }
-  claim every name: Directive { reason.has_entries_for(result, name, @lists) }
+  claim every entry in result {
+    reason.is_justified(entry, @lists, @scopes) or reason.is_addition(entry, @reporting)
+  }
 
-  reason.explain(@lists, @scopes)
+  claim every entry in result { entry.reasons.all_distinct(it => it) }
+  claim every name: Directive { reason.has_entries_for(result, name, @written) }
+
+  reason.explain(@lists, @scopes, @reporting)
 }
 
 pub fn Policy.needs_nonce(self) -> Bool {
@@ -161,16 +178,16 @@ pub fn Policy.needs_nonce(self) -> Bool {
 // and may be left out if none did.
 pub fn Policy.header(self, take nonce: Nonce? = none) -> Text fails HeaderError {
   spec token = (old nonce)?.token else ""
-  spec size = joined(header.clauses_of(@lists, token)).size
+  spec size = joined(header.clauses_of(@written, token)).size
 
-  claim if succeeds { header.reads_as(result, @lists, token) }
+  claim if succeeds { header.reads_as(result, @written, token) }
   claim if succeeds and @max_bytes is some(limit) { result.size <= limit }
   claim fails
     == ((old nonce is none and @needs_nonce()) or (@max_bytes is some(limit) and size > limit))
 
   if nonce is none and @needs_nonce() { fail :missing_nonce }
-  value = header.write(@lists, nonce?.token else "")
+  value = header.write(@written, nonce?.token else "")
   if find_oversize(value, @max_bytes) is some(oversize) { fail :too_long(oversize) }
-  proof header.header_reads_back(@lists, token)
+  proof header.header_reads_back(@written, token)
   value
 }

@@ -24,7 +24,7 @@ Invalid is Shown {
   }
 }
 
-// Directives of this or an earlier standard that the package doesn't take.
+// Directives of this or an earlier standard that a component can't declare.
 const other_directives: List<Text> = [
   "block-all-mixed-content",
   "fenced-frame-src",
@@ -43,6 +43,9 @@ const other_directives: List<Text> = [
 pub type Component { pub readonly name: Text, pub readonly needs: List<Need> }
   claim every need in @needs { need.component == @name and is_word(spelling(need.source)) }
   claim every need in @needs { not is_false_wildcard(need.source) }
+  claim every need in @needs {
+    not need.directive.is_for_reports() and not need.source.is_for_reports()
+  }
 
 // Declares needs in the header's own syntax, as in "script-src 'self' 'nonce'; img-src data:". The
 // name is for reasons and reports. Pass a source that comes from outside to `add` instead.
@@ -73,12 +76,13 @@ pub fn Component.add(edit self, directive: Directive, word: Str) fails Invalid {
     @needs == old @needs + [Need { component: @name, directive, source: source.parse(word) }]
   }
 
+  if directive.is_for_reports() { fail :directive(directive.word) }
   @needs.push(Need { component: @name, directive, source: parse_source(word) })
 }
 
 fn find_directive(word: Str) -> Directive? {
   lower = word.lower_ascii()
-  Directive.all.first_where(directive => directive.word == lower)
+  Directive.all.first_where(directive => directive.word == lower and not directive.is_for_reports())
 }
 
 fn parse_source(word: Str) -> Source fails Invalid {

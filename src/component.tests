@@ -47,3 +47,15 @@ test "add takes one source and no more" {
   expect avatars.add(:img_src, each("a.com *", "a.com; script-src *", "")) fails :source(_, _)
   expect shown(avatars) == ["img-src https://a.com (avatars)"]
 }
+
+test "a component can't declare what's for reports" {
+  expect Component("map", "report-uri /csp") fails :directive("report-uri")
+  expect Component("map", "report-to csp") fails :directive("report-to")
+  expect Component("map", "script-src 'report-sample'") fails :source("'report-sample'", _)
+
+  var map = Component("map")
+  directive = each(Directive.report_uri, Directive.report_to)
+  expect map.add(directive, "https://logs.example/r") fails :directive(directive.word)
+  expect map.add(:script_src, "'report-sample'") fails :source("'report-sample'", _)
+  expect map.needs == []
+}

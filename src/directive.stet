@@ -22,7 +22,12 @@ pub table Directive | word: Str {
   base_uri          | "base-uri"
   form_action       | "form-action"
   frame_ancestors   | "frame-ancestors"
+  report_uri        | "report-uri"
+  report_to         | "report-to"
 }
+
+// Only the application can set these, and no resource relies on them.
+pub fn Directive.is_for_reports(self) -> Bool { self is :report_uri | :report_to }
 
 // What a browser asks the policy about, and the directive that it looks for first. `other` is
 // whatever has no directive of its own, now or in a later standard.
@@ -49,6 +54,7 @@ pub table Resource | directive: Directive | description: Str {
 // Whether `broad` is `specific` itself, or one that a browser tries when `specific` is missing.
 pub table falls_back_to(specific: Directive, broad: Directive) -> Bool {
   :base_uri or :form_action or :frame_ancestors | _                 => specific == broad
+  :report_uri or :report_to          | _                            => specific == broad
   _                                  | :default_src                 => true
   :script_src_elem or :script_src_attr or :worker_src | :script_src => true
   :style_src_elem or :style_src_attr | :style_src                   => true
@@ -62,7 +68,7 @@ pub fn applies(source: Source, resource: Resource) -> Bool {
   is_element = resource is :script | :style
   is_fetched = not is_attribute and resource != :eval
   match source {
-    :keyword(:nothing) => false
+    :keyword(:nothing) | :destination(_) => false
     :keyword(:nonce) => is_element
     :keyword(:strict_dynamic) => resource is :script | :worker
     :keyword(:unsafe_inline) | :hash(_) => is_element or is_attribute

@@ -3,7 +3,8 @@ import /tests/browser { list_allows }
 import /tests/samples { as_sent, checks, words }
 
 test "the directives are those that a browser knows, and each case has its own name" {
-  expect Directive.all.map(directive => "{directive.word}").sorted() == browser.directives
+  expect Directive.all.map(directive => "{directive.word}").sorted()
+    == (browser.directives + browser.report_directives).sorted()
   for directive in Directive.all { expect directive.word == directive.name.replace("_", "-") }
 }
 

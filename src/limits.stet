@@ -7,6 +7,7 @@ import ./meaning { Request, admits, is_possible }
 import ./source { Source }
 
 pub type Limits { pub readonly ceiling: Lists = Lists(), pub readonly max_bytes: Size? = none }
+  claim not @ceiling.has(:report_uri) and not @ceiling.has(:report_to)
 
 pub const unlimited = Limits {}
 

@@ -5,6 +5,7 @@ import ./directive { Directive, Resource, falls_back_to }
 import ./lists { Lists, governed_by, governor, list_for }
 import ./meaning { Request, admits, is_tried_before }
 import ./repeats { without_repeats }
+import ./reporting { Reporting, addition_to }
 import ./scope { Scope }
 import ./source { Source }
 
@@ -15,7 +16,14 @@ part proofs/reason
 // - `relied_on`: it names a more specific directive, which could be left out in favor of this one.
 // - `covers`: it names a narrower source, which this one takes the place of.
 // - `unneeded`: the entry is 'none', because no component asked for anything here.
-pub type Reason = declared(Need) | inherited(Need) | relied_on(Need) | covers(Need) | unneeded
+// - `reporting`: the application asked for reports, and the entry allows nothing.
+pub type Reason =
+  | declared(Need)
+  | inherited(Need)
+  | relied_on(Need)
+  | covers(Need)
+  | unneeded
+  | reporting
 
 // One source of one directive, with at least one reason. It never holds a nonce's token, so it's
 // safe to log.
@@ -29,6 +37,7 @@ Reason is Shown {
       :relied_on(need) => "stands in for {need}"
       :covers(need) => "covers {need}"
       :unneeded => "nothing is needed here"
+      :reporting => "set by the application"
     }
   }
 }
@@ -40,13 +49,28 @@ Entry is Shown {
 }
 
 // Returns the entries in the header's order. `scopes` are those that `lists` was made from.
-pub fn explain(lists: Lists, scopes: [Scope]) -> List<Entry> {
+pub fn explain(lists: Lists, scopes: [Scope], reporting: Reporting?) -> List<Entry> {
   proved require is_made_from(lists, scopes)
-  claim every entry in result { is_justified(entry, lists, scopes) }
+  claim every entry in result {
+    is_justified(entry, lists, scopes) or is_addition(entry, reporting)
+  }
+
   claim every entry in result { entry.reasons.all_distinct(it => it) }
   claim every directive: Directive { has_entries_for(result, directive, lists) }
+  claim every directive: Directive {
+    if addition_to(directive, reporting) is some(source) {
+      any entry in result { entry.directive == directive and entry.source == source }
+    }
+  }
 
-  Directive.all.flat_map(directive => entries_of(directive, lists, scopes))
+  Directive.all.flat_map(
+    directive => entries_of(directive, lists, scopes) + added_entries(directive, reporting)
+  )
+}
+
+fn added_entries(directive: Directive, reporting: Reporting?) -> List<Entry> {
+  source = addition_to(directive, reporting) else return []
+  [Entry { directive, source, reasons: [:reporting] }]
 }
 
 fn entries_of(directive: Directive, lists: Lists, scopes: [Scope]) -> List<Entry> {
@@ -98,6 +122,11 @@ pub spec fn is_justified(entry: Entry, lists: Lists, scopes: [Scope]) -> Bool {
   is_written(entry.directive, entry.source, lists)
     and entry.reasons.size > 0
     and every reason in entry.reasons { is_true_of(reason, entry, lists, scopes) }
+}
+
+// Whether `entry` is what `reporting` adds to its directive, and says just that.
+pub spec fn is_addition(entry: Entry, reporting: Reporting?) -> Bool {
+  addition_to(entry.directive, reporting) == entry.source and entry.reasons is [:reporting]
 }
 
 pub spec fn has_entries_for(entries: [Entry], directive: Directive, lists: Lists) -> Bool {

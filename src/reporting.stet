@@ -1,7 +1,10 @@
 // Where an application has browsers report what its policy blocks.
 import addr
 import ./component { Invalid }
-import ./source { ends_in_number }
+import ./directive { Directive, Resource }
+import ./lists { Lists, allows }
+import ./meaning { Request }
+import ./source { Source, ends_in_number }
 import ./syntax { is_word }
 
 // A space would end the address, and " or \ would get it out of its quotes in Reporting-Endpoints.
@@ -54,6 +57,47 @@ fn is_port(digits: Str) -> Bool { digits.to_u64() is some(number) and number <= 
 
 fn is_name(text: Str) -> Bool {
   not text.is_empty() and text.bytes.all(c => name_chars.has(c))
+}
+
+// Returns the word that goes last in `directive` for the sake of reports, if there is one.
+pub fn addition_to(directive: Directive, reporting: Reporting?) -> Source? {
+  settings = try reporting
+  match directive {
+    :report_uri => :destination(settings.address)
+    :report_to => :destination(settings.group)
+    else => none
+  }
+}
+
+// Returns the policy as the header has it.
+pub fn with_reporting(lists: Lists, reporting: Reporting?) -> Lists {
+  claim is_extended(result, lists, reporting)
+  claim allow_the_same(result, lists)
+
+  var written = lists
+  for directive in Directive.all {
+    addition = addition_to(directive, reporting) else continue
+    written.get_or_insert(directive, []).push(addition)
+  }
+
+  written
+}
+
+// Whether `written` is `lists` with just the additions that `reporting` asks for.
+pub spec fn is_extended(written: Lists, lists: Lists, reporting: Reporting?) -> Bool {
+  every directive: Directive {
+    if addition_to(directive, reporting) is some(addition) {
+      written.has(directive) and written[directive] == (lists.get(directive) else []) + [addition]
+    } else {
+      written.get(directive) == lists.get(directive)
+    }
+  }
+}
+
+pub spec fn allow_the_same(a: Lists, b: Lists) -> Bool {
+  every resource: Resource {
+    every request: Request { allows(a, resource, request) == allows(b, resource, request) }
+  }
 }
 
 // Whether `text` is one word of a policy, and can't get out of double quotes.

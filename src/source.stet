@@ -22,17 +22,28 @@ pub type PortRule = usual | numbered(u16) | any_port
 // else one file.
 pub data Site { scheme: Text?, host: Host, port_rule: PortRule, path: Text }
 
-// A hash holds its algorithm and digest, as in "sha256-…".
-pub type Source = keyword(Keyword) | hash(Text) | star | scheme(Text) | site(Site)
+// A hash holds its algorithm and digest, as in "sha256-…". A destination is the address in
+// report-uri or the group in report-to.
+pub type Source =
+  | keyword(Keyword)
+  | hash(Text)
+  | star
+  | scheme(Text)
+  | site(Site)
+  | destination(Text)
+
+// Only the application can set these, and they allow nothing.
+pub fn Source.is_for_reports(self) -> Bool { self is :destination(_) }
 
 // What cancels a source, or is its partner, depends only on its kind.
-pub type Kind = keyword(Keyword) | hash | place
+pub type Kind = keyword(Keyword) | hash | place | reporting
 
 pub fn kind_of(source: Source) -> Kind {
   match source {
     :keyword(keyword) => :keyword(keyword)
     :hash(_) => :hash
     :star | :scheme(_) | :site(_) => :place
+    :destination(_) => :reporting
   }
 }
 
@@ -78,6 +89,7 @@ Source is Shown {
       :star => "*"
       :scheme(scheme) => "{scheme}:"
       :site(site) => site_text(site)
+      :destination(word) => word
     }
   }
 }
@@ -107,6 +119,7 @@ fn site_text(site: Site) -> Text {
 pub fn parse(word: Str) -> Source fails Mistake {
   claim if succeeds { is_word(spelling(result)) }
   claim if succeeds { not is_false_wildcard(result) }
+  claim if succeeds { not result.is_for_reports() }
 
   if word.strip_prefix("'") is some(rest) {
     return parse_quoted(rest.strip_suffix("'") else fail :missing_quotes)
@@ -276,6 +289,7 @@ pub spec fn spelling(source: Source) -> [u8] {
     :star => "*"
     :scheme(scheme) => scheme + ":"
     :site(site) => site_spelling(site)
+    :destination(word) => word
   }
 }
 

@@ -27,6 +27,9 @@ pub const directives: List<Text> = [
   "worker-src",
 ]
 
+// These say where reports go, and no request comes under them.
+pub const report_directives: List<Text> = ["report-to", "report-uri"]
+
 // `number` is the port, and is none if it's the scheme's default.
 pub data Address { scheme: Text, host: Text, number: Int? = none, path: Text = "/" }
 
@@ -77,6 +80,7 @@ pub fn fallback_list(directive: Str) -> List<Text> {
     "worker-src" => [directive, "child-src", "script-src", "default-src"]
     "frame-src" => [directive, "child-src", "default-src"]
     "base-uri" | "form-action" | "frame-ancestors" | "default-src" => [directive]
+    "report-to" | "report-uri" => [directive]
     else => [directive, "default-src"]
   }
 }

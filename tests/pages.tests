@@ -123,6 +123,7 @@ test "the entries are the header's, and each has a need behind it" (drawn: List<
         :declared(need) | :inherited(need) | :relied_on(need) | :covers(need) =>
           explained.push("{need}")
         :unneeded => { expect "{entry.source}" == "'none'" }
+        :reporting => panic("the page has no report address")
       }
     }
   }

@@ -1,5 +1,5 @@
 // Generated needs, and what each of them asks for by the model browser.
-import csp { Component, Limits, Nonce, Policy }
+import csp { Component, Limits, Nonce, Policy, Reporting }
 import ./browser { Check, list_allows }
 import ./samples { DirectiveIndex, WordIndex, as_sent, checks, words }
 
@@ -29,8 +29,13 @@ pub fn component_of(part: Part, name: Str, picks: [Pick]) -> Component {
   Component(name, picks.filter(pick => pick.part == part).map(pick => pick.clause()).join(";"))
 }
 
-pub fn try_merge(picks: [Pick], order: [Part] = Part.all, limits: Limits = no_limits) -> Policy {
-  csp.merge(order.map(part => component_of(part, part.name, picks)), limits)
+pub fn try_merge(
+  picks: [Pick],
+  order: [Part] = Part.all,
+  limits: Limits = no_limits,
+  reporting: Reporting? = none,
+) -> Policy {
+  csp.merge(order.map(part => component_of(part, part.name, picks)), limits, reporting)
 }
 
 // Most random needs conflict with something, so those are left out to get a large valid page.
