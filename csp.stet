@@ -159,7 +159,7 @@ pub proof fn adding_takes_nothing_away(fewer: [Component], more: [Component], li
 // Returns each entry of the header, in order, with the needs that it's there for.
 pub fn Policy.entries(self) -> List<Entry> {
   claim every entry in result {
-    reason.is_justified(entry, @lists, @scopes) or reason.is_addition(entry, @reporting)
+    reason.is_justified(entry, @lists, @scopes) or reason.is_addition(entry, @lists, @reporting)
   }
 
   claim every entry in result { entry.reasons.all_distinct(it => it) }

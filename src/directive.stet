@@ -68,7 +68,7 @@ pub fn applies(source: Source, resource: Resource) -> Bool {
   is_element = resource is :script | :style
   is_fetched = not is_attribute and resource != :eval
   match source {
-    :keyword(:nothing) | :destination(_) => false
+    :keyword(:nothing) | :destination(_) | :report_sample => false
     :keyword(:nonce) => is_element
     :keyword(:strict_dynamic) => resource is :script | :worker
     :keyword(:unsafe_inline) | :hash(_) => is_element or is_attribute

@@ -78,7 +78,7 @@ pub spec fn is_coherent(sources: [Source], resource: Resource) -> Bool {
 // Whether `source` lets `request` through, if it applies and nothing cancels it.
 pub spec fn admits(source: Source, request: Request) -> Bool {
   match source {
-    :keyword(:nothing | :unsafe_hashes) | :destination(_) => false
+    :keyword(:nothing | :unsafe_hashes) | :destination(_) | :report_sample => false
     :keyword(:same_origin) => request.action is :fetch(_) and request.is_same_origin
     :keyword(:nonce) => request.has_nonce
     :keyword(:strict_dynamic) => request.action is :fetch(_) and request.is_from_script

@@ -52,24 +52,24 @@ Entry is Shown {
 pub fn explain(lists: Lists, scopes: [Scope], reporting: Reporting?) -> List<Entry> {
   proved require is_made_from(lists, scopes)
   claim every entry in result {
-    is_justified(entry, lists, scopes) or is_addition(entry, reporting)
+    is_justified(entry, lists, scopes) or is_addition(entry, lists, reporting)
   }
 
   claim every entry in result { entry.reasons.all_distinct(it => it) }
   claim every directive: Directive { has_entries_for(result, directive, lists) }
   claim every directive: Directive {
-    if addition_to(directive, reporting) is some(source) {
+    if addition_to(directive, lists, reporting) is some(source) {
       any entry in result { entry.directive == directive and entry.source == source }
     }
   }
 
   Directive.all.flat_map(
-    directive => entries_of(directive, lists, scopes) + added_entries(directive, reporting)
+    directive => entries_of(directive, lists, scopes) + added_entries(directive, lists, reporting)
   )
 }
 
-fn added_entries(directive: Directive, reporting: Reporting?) -> List<Entry> {
-  source = addition_to(directive, reporting) else return []
+fn added_entries(directive: Directive, lists: Lists, reporting: Reporting?) -> List<Entry> {
+  source = addition_to(directive, lists, reporting) else return []
   [Entry { directive, source, reasons: [:reporting] }]
 }
 
@@ -125,8 +125,8 @@ pub spec fn is_justified(entry: Entry, lists: Lists, scopes: [Scope]) -> Bool {
 }
 
 // Whether `entry` is what `reporting` adds to its directive, and says just that.
-pub spec fn is_addition(entry: Entry, reporting: Reporting?) -> Bool {
-  addition_to(entry.directive, reporting) == entry.source and entry.reasons is [:reporting]
+pub spec fn is_addition(entry: Entry, lists: Lists, reporting: Reporting?) -> Bool {
+  addition_to(entry.directive, lists, reporting) == entry.source and entry.reasons is [:reporting]
 }
 
 pub spec fn has_entries_for(entries: [Entry], directive: Directive, lists: Lists) -> Bool {

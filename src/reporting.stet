@@ -2,7 +2,7 @@
 import addr
 import ./component { Invalid }
 import ./directive { Directive, Resource }
-import ./lists { Lists, allows }
+import ./lists { Lists, allows, governor }
 import ./meaning { Request }
 import ./source { Source, ends_in_number }
 import ./syntax { is_word }
@@ -15,18 +15,26 @@ const unescaped_chars = ascii_set_where(c => c is '!'..='~' and c is not ';' | '
 
 const name_chars = ascii_set_where(c => c is 'a'..='z' | '0'..='9' | '-' | '_')
 
+// What a browser can take a sample of, when it blocks it.
+const code_resources: List<Resource> = [:script, :script_attribute, :eval, :style, :style_attribute]
+
 // `address` is as the headers have it.
-pub type Reporting { pub readonly address: Text, pub readonly group: Text }
+pub type Reporting {
+  pub readonly address: Text,
+  pub readonly group: Text,
+  pub readonly samples: Bool,
+}
   claim is_quotable(@address) and is_group(@group)
 
 // `address` is an https URL or a path on the page's own site, and `group` is its name in report-to
-// and Reporting-Endpoints.
-pub fn Reporting.new(address: Str, group: Str = "csp") -> Reporting fails Invalid {
-  claim if succeeds { result.group == group }
+// and Reporting-Endpoints. With `samples`, a report quotes the start of the code that was blocked.
+pub fn Reporting.new(address: Str, group: Str = "csp", samples: Bool = false) -> Reporting
+    fails Invalid {
+  claim if succeeds { result.group == group and result.samples == samples }
 
   if not is_address(address) { fail :address(address) }
   if group.get(0) is not some('a'..='z') or not is_name(group) { fail :group(group) }
-  Reporting { address: address.bytes.percent_encode(unescaped_chars), group }
+  Reporting { address: address.bytes.percent_encode(unescaped_chars), group, samples }
 }
 
 fn is_address(text: Str) -> Bool {
@@ -60,11 +68,13 @@ fn is_name(text: Str) -> Bool {
 }
 
 // Returns the word that goes last in `directive` for the sake of reports, if there is one.
-pub fn addition_to(directive: Directive, reporting: Reporting?) -> Source? {
+pub fn addition_to(directive: Directive, lists: Lists, reporting: Reporting?) -> Source? {
   settings = try reporting
   match directive {
     :report_uri => :destination(settings.address)
     :report_to => :destination(settings.group)
+    _ if settings.samples and code_resources.any(it => governor(lists, it) == directive) =>
+      :report_sample
     else => none
   }
 }
@@ -76,8 +86,16 @@ pub fn with_reporting(lists: Lists, reporting: Reporting?) -> Lists {
 
   var written = lists
   for directive in Directive.all {
-    addition = addition_to(directive, reporting) else continue
-    written.get_or_insert(directive, []).push(addition)
+    addition = addition_to(directive, lists, reporting) else continue
+
+    // An empty list stands for 'none', which stays in front of the addition.
+    sources = lists.get(directive) else []
+    is_closed = lists.has(directive) and sources.is_empty()
+    written[directive] = if is_closed {
+      [:keyword(:nothing), addition]
+    } else {
+      sources + [addition]
+    }
   }
 
   written
@@ -86,12 +104,17 @@ pub fn with_reporting(lists: Lists, reporting: Reporting?) -> Lists {
 // Whether `written` is `lists` with just the additions that `reporting` asks for.
 pub spec fn is_extended(written: Lists, lists: Lists, reporting: Reporting?) -> Bool {
   every directive: Directive {
-    if addition_to(directive, reporting) is some(addition) {
-      written.has(directive) and written[directive] == (lists.get(directive) else []) + [addition]
+    if addition_to(directive, lists, reporting) is some(addition) {
+      written.has(directive) and written[directive] == words_in(lists, directive) + [addition]
     } else {
       written.get(directive) == lists.get(directive)
     }
   }
+}
+
+spec fn words_in(lists: Lists, directive: Directive) -> [Source] {
+  sources = lists.get(directive) else return []
+  if sources.size == 0 { [:keyword(:nothing)] } else { sources }
 }
 
 pub spec fn allow_the_same(a: Lists, b: Lists) -> Bool {

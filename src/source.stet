@@ -31,9 +31,10 @@ pub type Source =
   | scheme(Text)
   | site(Site)
   | destination(Text)
+  | report_sample
 
 // Only the application can set these, and they allow nothing.
-pub fn Source.is_for_reports(self) -> Bool { self is :destination(_) }
+pub fn Source.is_for_reports(self) -> Bool { self is :destination(_) | :report_sample }
 
 // What cancels a source, or is its partner, depends only on its kind.
 pub type Kind = keyword(Keyword) | hash | place | reporting
@@ -43,7 +44,7 @@ pub fn kind_of(source: Source) -> Kind {
     :keyword(keyword) => :keyword(keyword)
     :hash(_) => :hash
     :star | :scheme(_) | :site(_) => :place
-    :destination(_) => :reporting
+    :destination(_) | :report_sample => :reporting
   }
 }
 
@@ -90,6 +91,7 @@ Source is Shown {
       :scheme(scheme) => "{scheme}:"
       :site(site) => site_text(site)
       :destination(word) => word
+      :report_sample => "'report-sample'"
     }
   }
 }
@@ -290,6 +292,7 @@ pub spec fn spelling(source: Source) -> [u8] {
     :scheme(scheme) => scheme + ":"
     :site(site) => site_spelling(site)
     :destination(word) => word
+    :report_sample => "'report-sample'"
   }
 }
 

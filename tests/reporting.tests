@@ -1,6 +1,6 @@
 // What a report address adds to a header, and that a browser allows the same with it.
 import csp { Component, Limits, Nonce, Oversize, Policy, Rejected, Reporting }
-import ./browser { allows, parse_header }
+import ./browser { allows, fallback_list, parse_header }
 import ./picks as picking { Pick, compatible, header_of, try_merge }
 import ./samples { checks }
 
@@ -60,5 +60,66 @@ test "an address adds its two directives to any page, and allows nothing" (drawn
     == lines_of(plain) + additions.map(it => "{it} - set by the application")
 
   (before, after) = (parse_header(header_of(plain)), parse_header(header_of(reported)))
+  expect checks.filter(check => allows(before, check) != allows(after, check)) == []
+}
+
+const sampled = Reporting("/csp", samples: true)
+
+test "samples are asked for in the directives that code relies on, even after 'none'" {
+  nonce = "'nonce-{browser.token}'"
+  (declaration, start) = each(
+    (
+      "default-src 'self'; script-src 'nonce'",
+      "default-src 'self' 'report-sample'; script-src {nonce} 'self' 'report-sample'",
+    ),
+    (
+      "script-src 'nonce'; style-src 'self'; img-src data:",
+      "default-src 'none'; script-src {nonce} 'report-sample'; style-src 'self' 'report-sample'; img-src data:",
+    ),
+    ("img-src 'self'", "default-src 'none' 'report-sample'; img-src 'self'"),
+  )
+
+  expect header_of(policy_of(declaration, sampled)) == "{start}; report-uri /csp; report-to csp"
+}
+
+test "each 'report-sample' has an entry, after those of its directive" {
+  expect lines_of(policy_of("default-src 'self'; script-src 'nonce'", sampled))[..5] == [
+    "default-src 'self' - declared by part",
+    "default-src 'report-sample' - set by the application",
+    "script-src 'nonce' - declared by part",
+    "script-src 'self' - kept from default-src 'self' (part)",
+    "script-src 'report-sample' - set by the application",
+  ]
+}
+
+test "samples count toward the size limit" {
+  expect policy_of("img-src 'self'", sampled, Limits(max_bytes: 82)).header().size == 82
+  expect policy_of("img-src 'self'", sampled, Limits(max_bytes: 81)) fails Rejected {
+    problems: [:too_long(Oversize { bytes: 82, max_bytes: 81 })],
+  }
+}
+
+test "samples add just their keyword to any page, and allow nothing" (drawn: List<Pick>) {
+  picks = compatible(drawn)
+  plain = try_merge(picks, reporting: Reporting("/csp"))
+  policy = try_merge(picks, reporting: sampled)
+  (before, after) = (parse_header(header_of(plain)), parse_header(header_of(policy)))
+  for_code = [
+    "script-src-elem", "script-src-attr", "script-src", "style-src-elem", "style-src-attr",
+  ].filter_map(directive => fallback_list(directive).filter(name => before.has(name)).first())
+
+  var clauses = List<Text>(), lines = List<Text>()
+  for name, words in before {
+    clauses.push(
+      "{name} {words.join(" ")}{if for_code.has(name) { " 'report-sample'" } else { "" }}"
+    )
+    lines.append(lines_of(plain).filter(line => line.starts_with("{name} ")))
+    if for_code.has(name) {
+      lines.push("{name} 'report-sample' - set by the application")
+    }
+  }
+
+  expect header_of(policy) == clauses.join("; ")
+  expect lines_of(policy) == lines
   expect checks.filter(check => allows(before, check) != allows(after, check)) == []
 }
