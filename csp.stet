@@ -22,6 +22,7 @@ import ./src/problem { find_conflicts, find_excesses, find_oversize }
 import ./src/reason
 import ./src/repeats { without_repeats }
 import ./src/reporting as reports { allow_the_same, is_extended, with_reporting }
+import ./src/response { endpoints }
 import ./src/rules {
   allows_as_much, allows_every_need, allows_only_needs, bans_hold, ceiling_holds, extends,
   gives_workers_their_places, grants_are_needs, has_no_false_wildcard, holds_only_declared,
@@ -59,6 +60,11 @@ pub type Problem = problem.Problem
 pub type Cancellation = problem.Cancellation
 pub type Excess = problem.Excess
 pub type Oversize = problem.Oversize
+
+pub type Header = response.Header
+pub type Role = response.Role
+pub type ResponseError = response.ResponseError
+pub type GroupClash = response.GroupClash
 
 pub const header_name = "Content-Security-Policy"
 
@@ -185,9 +191,41 @@ pub fn Policy.header(self, take nonce: Nonce? = none) -> Text fails HeaderError 
   claim fails
     == ((old nonce is none and @needs_nonce()) or (@max_bytes is some(limit) and size > limit))
 
-  if nonce is none and @needs_nonce() { fail :missing_nonce }
-  value = header.write(@written, nonce?.token else "")
+  @value(nonce?.token)
+}
+
+fn Policy.value(self, token: Str?) -> Text fails HeaderError {
+  if token is none and @needs_nonce() { fail :missing_nonce }
+  value = header.write(@written, token else "")
   if find_oversize(value, @max_bytes) is some(oversize) { fail :too_long(oversize) }
-  proof header.header_reads_back(@written, token)
+  proof header.header_reads_back(@written, token else "")
   value
+}
+
+// Returns the headers for one response that has an enforced policy, one on trial or both. A browser
+// only reports what the trial would block. Both get the same token, since a script has just one.
+pub fn headers(
+  enforced: read Policy? = none,
+  trial: read Policy? = none,
+  take nonce: Nonce? = none,
+) -> List<Header> fails ResponseError {
+  if trial is some(policy) and policy.reporting is none { fail :trial_without_address }
+  groups = endpoints(enforced?.reporting, trial?.reporting)
+
+  var found = List<Header>()
+  if enforced is some(policy) { found.push(policy.header_as(:enforced, nonce?.token)) }
+  if trial is some(policy) { found.push(policy.header_as(:trial, nonce?.token)) }
+  if groups is some(value) { found.push(Header { name: "Reporting-Endpoints", value }) }
+  found
+}
+
+fn Policy.header_as(self, role: Role, token: Str?) -> Header fails ResponseError {
+  value = @value(token) catch error {
+    match error {
+      :missing_nonce => fail ResponseError.missing_nonce(role)
+      :too_long(oversize) => fail ResponseError.too_long(role, oversize)
+    }
+  }
+
+  Header { name: role.header_name, value }
 }

@@ -39,6 +39,8 @@ renew='nonce = csp.Nonce.from_bytes(Random.bytes(16))'
 check "$renew; Console.print(policy.header(nonce))"
 
 expect_refused use-after-move 'Console.print(policy.header(nonce))'
+expect_refused use-after-move "$renew; _ = csp.headers(policy, nonce: nonce); _ = policy.header(nonce)"
+expect_refused private-field '_ = csp.Reporting { address: "/; script-src *", group: "a", samples: false }'
 expect_refused private-field '_ = csp.Nonce { token: "x" }'
 expect_refused private-field "$renew; nonce.token = \"x\""
 expect_refused private-field 'part.needs[0].source = :scheme("; script-src *")'
