@@ -17,6 +17,7 @@ import ./src/directive
 import ./src/header
 import ./src/limits as limiting
 import ./src/lists { Lists, spell_out }
+import ./src/loss { find_losses }
 import ./src/nonce as nonces
 import ./src/problem { find_conflicts, find_excesses, find_oversize }
 import ./src/reason
@@ -65,6 +66,8 @@ pub type Header = response.Header
 pub type Role = response.Role
 pub type ResponseError = response.ResponseError
 pub type GroupClash = response.GroupClash
+
+pub type Loss = loss.Loss
 
 pub const header_name = "Content-Security-Policy"
 
@@ -228,4 +231,10 @@ fn Policy.header_as(self, role: Role, token: Str?) -> Header fails ResponseError
   }
 
   Header { name: role.header_name, value }
+}
+
+// Returns what `trial` would take away if it replaced `enforced`. A need that it may or may not
+// cover is listed, so if nothing is, the trial allows all that the enforced policy does.
+pub fn compare(enforced: Policy, trial: Policy) -> List<Loss> {
+  find_losses(enforced.lists, enforced.scopes, trial.lists)
 }

@@ -123,7 +123,7 @@ fn usable(sources: [Source], resource: Resource) -> List<Source> {
   sources.filter(source => is_usable(source, resource, sources))
 }
 
-fn is_usable(source: Source, resource: Resource, sources: [Source]) -> Bool {
+pub fn is_usable(source: Source, resource: Resource, sources: [Source]) -> Bool {
   applies(source, resource)
     and (not needs_partner(source, resource) or sources.any(other => are_partners(source, other)))
 }

@@ -48,3 +48,9 @@ fn sources_of(declarations: [Text]) -> List<Text> {
   policy = csp.merge(declarations.map(declaration => Component("part", declaration)))
   policy.entries().map(entry => "{entry.directive.word} {entry.source}")
 }
+
+test "any number of names each get their loss" {
+  named =
+    List.filled_by(30_000, number => "card {number}").map(name => Component(name, "img-src data:"))
+  expect csp.compare(csp.merge(named + named), csp.merge([])).size == 30_000
+}
