@@ -1,5 +1,5 @@
 # csp
-Combines what each component of a page needs to load into one compact `Content-Security-Policy` header. It removes sources that others cover, leaves out directives that can rely on their fallback, says why each entry is there, and reports needs that cancel each other or break your limits.
+Combines what each component of a page needs to load into one compact `Content-Security-Policy` header. It removes sources that others cover, leaves out directives that can rely on their fallback, says why each entry is there, and reports needs that cancel each other or break your limits. It also helps you [roll out a tighter policy](#rolling-out-a-policy), with reports and a trial.
 
 Add it to a Stet program with `stet add PATH_TO_THIS_FOLDER web/csp`.
 
@@ -42,10 +42,13 @@ demo/main.stet is a longer example, with a component that is refused.
 | `Component(name, declaration)` | Declares needs in the header's syntax, with `'nonce'` for the token. An unknown directive or keyword fails with `Invalid`, and so does `self` without quotes, `data` without its colon or a directive without a semicolon before it. A misspelled host can't be caught. |
 | `component.add(:img_src, source)` | Adds exactly one source. Use it for text from a setting, which could otherwise hold a `;`. |
 | `Limits(ceiling, max_bytes)` | Sets the widest sources that a need may ask for, and the size of the header's value. Both are optional. |
-| `merge(components, limits)` | Returns a `Policy`, or fails with `Rejected`, which lists every problem. |
+| `Reporting(address, group, samples)` | Says where browsers report what's blocked. The group is `csp` by default, and samples are off. A bad address or group fails with `Invalid`. |
+| `merge(components, limits, reporting)` | Returns a `Policy`, or fails with `Rejected`, which lists every problem. The last two are optional. |
 | `Nonce.from_bytes(random)`, `Nonce.from_text(token)` | Makes a token of at least 16 bytes, or 22 characters. Keeping it random is up to you. |
 | `policy.header(nonce)` | Returns the header's value. Leave the nonce out unless `policy.needs_nonce()`. |
 | `policy.entries()` | Returns each source of the header with its reasons. They hold no token. |
+| `headers(enforced, trial, nonce)` | Returns one response's headers, as names and values, for an enforced policy, a trial or both. |
+| `compare(enforced, trial)` | Returns each `Loss` that the trial would bring. It needs no address and no nonce. |
 
 A false wildcard fails with `Invalid` in a declaration, in `add` and in a ceiling. In place of `https://cdn.example/js/*`, write the folder `https://cdn.example/js/`, and in place of `data:*`, write `data:`. Declare a real `*` in a path as `%2A`, which is how the header has it too.
 
@@ -70,14 +73,81 @@ Declared: default-src 'self'; script-src 'none'; script-src-elem 'nonce' 'strict
 Header:   default-src 'self'; script-src-elem 'nonce-…' 'strict-dynamic'
 ```
 
-The header is for browsers that follow CSP Level 3, on http and https pages. Directives that list no sources, such as `report-to` and `upgrade-insecure-requests`, aren't taken, so append them to the value.
+The header is for browsers that follow CSP Level 3, on http and https pages. Directives that list no sources, such as `upgrade-insecure-requests`, aren't taken, so append them to the value. For `report-uri`, `report-to` and `'report-sample'`, give `merge` a `Reporting`.
 
 Merging takes about 0.2 ms for 20 needs, and 55 ms for 30,000 that repeat a few sources, or 15 ms if they're copies of one component. The time grows with the square of the sources that nothing covers: 300 different hosts in `default-src` take 30 ms, and 10,000 take 25 s, even with `max_bytes` set. A report grows with the square of the different names in a conflict: 1,500 against 1,500 make 75 MB. Writing a header of 1 KB takes 2 µs.
+
+## Rolling out a policy
+Merge the policy that you have and the one that you want, each with a report address.
+```stet
+live = csp.merge(
+  [Component("layout", "default-src 'self'"), Component("chart", "script-src 'unsafe-inline'")],
+  reporting: csp.Reporting("/csp/live"),
+)
+next = csp.merge(
+  [Component("layout", "default-src 'self'; base-uri 'none'"), Component("chart", "script-src 'nonce'")],
+  reporting: csp.Reporting("/csp/try", group: "next"),
+)
+```
+
+**1. Compare.** Reports only come from pages that get visited, so first see what the new policy would take away.
+```stet
+for loss in csp.compare(live, next) { Console.print("{loss}") }
+```
+```text
+script-src 'unsafe-inline' (chart) isn't covered for scripts
+base URLs are no longer unrestricted
+```
+Each need that the trial doesn't cover is listed with the first kind of resource that it fails for. Covering is as for compacting, so a doubtful need is listed too, such as `'self'` against `*`, or a hash against `'nonce'`. Then come base URLs, form targets and embedding pages, if only the trial restricts them.
+
+**2. Try.** Send both. A browser enforces the first, and reports what the second would have blocked. They share the response's one nonce, which is required if either needs it.
+```stet
+nonce = Nonce.from_bytes(Random.bytes(16))
+script = "<script nonce=\"{nonce.token}\">drawChart()</script>"
+for header in csp.headers(live, next, nonce) { Console.print("{header.name}: {header.value}") }
+```
+```text
+Content-Security-Policy: default-src 'self'; script-src 'self' 'unsafe-inline'; report-uri /csp/live; report-to csp
+Content-Security-Policy-Report-Only: default-src 'self'; script-src 'nonce-…' 'self'; base-uri 'none'; report-uri /csp/try; report-to next
+Reporting-Endpoints: csp="/csp/live", next="/csp/try"
+```
+If nothing is enforced yet, write `csp.headers(trial: next, nonce: nonce)`. The call fails with a `ResponseError`, which names the policy, if the trial has no address, one group has two addresses, the nonce is missing or a value is over its own policy's `max_bytes`.
+
+**3. Enforce.** Once the trial's reports show nothing that you want to keep, send `csp.headers(next, nonce: nonce)`.
+
+**`report-to` is silent without `Reporting-Endpoints`,** and a browser that knows `report-to` ignores `report-uri` beside it. `policy.header` returns just the one value, so for a policy with an address, send all that `csp.headers` returns.
+
+- An address is `https://` with a host and an optional port, path and query, or a path that starts with just one `/`, with an optional query. It has to be printable ASCII with no space, `"`, `\` or `#`, and can't have a wildcard host or a user name. It's written as given, but `;` becomes `%3B` and `,` becomes `%2C`.
+- A group is a lower-case letter followed by any lower-case letters, digits, `-` and `_`.
+- With `samples: true`, a report quotes the start of the blocked code. `'report-sample'` goes last in each directive that scripts, event handler attributes, eval, style sheets or style attributes rely on, even after `'none'`.
+- These additions grant nothing, and the ceiling doesn't apply to them. They count toward `max_bytes`, and each has an entry with the reason `set by the application`.
 
 ## Sending it from Stet's HTTP server
 Write `page.html(200, body).script_policy(http.any_script_policy(value))`. If you set it as a plain header, the server blocks all scripts and workers but the site's own files, even those with the nonce.
 
 The server adds `object-src 'none'`, `base-uri 'none'` and `frame-ancestors 'self'` where the header lacks that directive, and `max_bytes` doesn't count those. So a component that needs objects has to say `object-src`, and not just `default-src`.
+
+To send what `csp.headers` returns, write `with_policies(page.html(200, body), headers)`, with this function:
+```stet
+fn with_policies(take response: http.Response, headers: [csp.Header]) -> http.Response {
+  var sent = response
+  for header in headers {
+    if header.name == csp.header_name {
+      sent.set_script_policy(http.any_script_policy(header.value))
+    } else {
+      sent.set_header(http.HeaderToSet.of(header.name), header.value)
+    }
+  }
+
+  sent
+}
+```
+
+**During a trial the server still blocks some things, unreported.** What it adds is a policy of its own with no address, and a trial doesn't replace any of it. So even if the trial allows them, these are blocked and you aren't told:
+- Objects, `<base>` and embedding by another site, unless the enforced policy has that directive.
+- With a trial alone, also all scripts and workers but the site's own files. That includes inline scripts with the nonce, event handler attributes and `eval`, though not WebAssembly.
+
+Neither a trial nor `compare` sees what the server will add once the new policy is enforced. If that policy drops an `object-src`, `base-uri` or `frame-ancestors` that the old one had, the server's takes its place.
 
 ## What's proved
 For any components and limits, of the policy's directives and sources (src/rules.stet):
