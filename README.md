@@ -150,7 +150,7 @@ fn with_policies(take response: http.Response, headers: [csp.Header]) -> http.Re
 Neither a trial nor `compare` sees what the server will add once the new policy is enforced. If that policy drops an `object-src`, `base-uri` or `frame-ancestors` that the old one had, the server's takes its place.
 
 ## What's proved
-For any components and limits, of the policy's directives and sources (src/rules.stet):
+For any components and limits, of the policy's directives and sources, before anything is added for reports (src/rules.stet):
 - Every declared need is allowed, and nothing else is, apart from the three directives above when nobody names them.
 - Whatever other directives and components there are, a resource keeps what a broader directive gave it, unless the component that gave it says `'none'` in a nearer directive for that resource. (A hash is given to attributes only along with `'unsafe-hashes'`, and `'strict-dynamic'` only to scripts.)
 - Workers load from just the places declared for them, and the directive that they rely on never has `'strict-dynamic'`.
@@ -161,6 +161,7 @@ For any components and limits, of the policy's directives and sources (src/rules
 - A report lists no problem twice, and a cancellation lists no canceler twice.
 - Every source was declared, and applies to a resource that relies on its directive. No host is left beside a wildcard for it that has the same scheme, port and path.
 - No source has a `*` in its path, or starts with a common scheme's name and `:*`.
+- No component or ceiling brings in `report-uri`, `report-to` or `'report-sample'`.
 
 Of the header's text (src/header.stet, src/syntax.stet):
 - No source or token can bring another source, directive or header with it. The value is printable ASCII with no comma, and splitting it at semicolons and spaces gives exactly the policy's directives, with one word for each source. The token is written only in place of `'nonce'`.
@@ -168,19 +169,27 @@ Of the header's text (src/header.stet, src/syntax.stet):
 - The size is checked against `max_bytes` on every call, and `header` fails only if it's over that or lacks a nonce that's needed.
 
 Of the reasons (src/reason.stet):
-- The entries are just the header's sources and its `'none'`s, and each has a reason. None lists a reason twice.
-- Each reason names a declared need for a resource that relies on the entry's directive, and rightly says whether the entry was declared by it, was kept from it, stands in for it or covers it. "Nothing is needed here" is only said where that's so.
+- The entries are just the header's sources, its `'none'`s and what was added for reports, and each has a reason. None lists a reason twice.
+- "Set by the application" is said of just those additions. Each other reason names a declared need for a resource that relies on the entry's directive, and rightly says whether the entry was declared by it, was kept from it, stands in for it or covers it. "Nothing is needed here" is only said where that's so.
+
+Of a rollout (src/reporting.stet, src/response.stet, src/loss.stet):
+- A header allows the same with any `Reporting` as with none.
+- No address or group can bring another source, directive or header with it. Each is one word of printable ASCII with no `;`, `,`, `"` or `\`, and what's proved of the header's text covers the additions too.
+- `headers` gives each policy just the value that `policy.header` would for the one token, so a trial never changes the enforced value. They come under their own names, in order, and then `Reporting-Endpoints` has each distinct pair once. It fails just in the four cases above.
+- If `compare` lists nothing, the trial allows all that the enforced policy does. It lists just the needs that no working source of the trial covers for a resource that they reach, and the resources that only the trial restricts. No loss comes twice.
 
 "Allowed" means by the model of a browser in src/meaning.stet. That model compares paths as the package respells them, and honors `'strict-dynamic'` for workers. It has no `javascript:` links, for which one component's `'unsafe-hashes'` also works on another's hashes. It shares with the code the tables in src/directive.stet that say what applies where, what a need can be for and what cancels what.
 
 ## What's only tested
 - Those tables, and the names of directives and keywords.
 - That a declaration or a ceiling is read as the sources that it names, which typos and unmatchable sources are refused, and that a browser gives each written word the meaning that the model does.
-- That one source is seen to cover another in any way but a wildcard, whether for compacting or for a ceiling.
+- That one source is seen to cover another in any way but a wildcard, whether for compacting, for a ceiling or for `compare`.
 - Which problems a report lists, when `merge` finds a header too long, and that an entry lists all of its reasons.
 - That reasons, problems and cancelers come in order of first appearance, and that repeating a component changes neither them nor the header's text.
 - That the order of needs doesn't change the header, and that no single source or directive could be left out, apart from those that NOTES.md says are kept.
-- That Stet's HTTP server takes nothing else from what the header allows.
+- Which addresses and groups are accepted, how an address is escaped, which directive each addition goes in, and that entries come in the header's order.
+- What a `ResponseError` says, the order of losses, and that a loss names the first resource that it fails for.
+- That Stet's HTTP server takes nothing else from what the header allows, and what it sends beside a trial.
 - That a `Nonce` that's used twice doesn't compile (test/misuse.sh). Nothing stops you from making two from the same text.
 
-The tables and generated pages, with their reports and reasons, are checked by a second model of a browser (tests/). It reads the header's text, follows `javascript:` links and shares no code or names with the package. No real browser has been run against it.
+The tables and generated pages, with their reports, reasons and losses, are checked by a second model of a browser (tests/). It reads the header's text, follows `javascript:` links and shares no code or names with the package. No real browser has been run against it.

@@ -26,13 +26,14 @@ import ./src/reporting as reports { allow_the_same, is_extended, with_reporting 
 import ./src/response { endpoints }
 import ./src/rules {
   allows_as_much, allows_every_need, allows_only_needs, bans_hold, ceiling_holds, extends,
-  gives_workers_their_places, grants_are_needs, has_no_false_wildcard, holds_only_declared,
-  honors_every_ban, is_acceptable, is_compact, keeps_the_default, needs_only_grow,
-  sources_are_declared, sources_match_needs, stays_uncovered, stays_under, workers_get_places,
+  gives_workers_their_places, grants_are_needs, has_no_false_wildcard, has_nothing_for_reports,
+  holds_only_declared, honors_every_ban, is_acceptable, is_compact, keeps_the_default,
+  leaves_the_unnamed_open, reports_are_undeclared, needs_only_grow, sources_are_declared,
+  sources_match_needs, stays_uncovered, stays_under, workers_get_places,
 }
 import ./src/scope { Scope, are_scopes_of, find_scopes }
 import ./src/source
-import ./src/syntax { joined }
+import ./src/syntax { is_unbroken, joined }
 
 pub type Component = component.Component
 pub type Need = component.Need
@@ -82,6 +83,7 @@ pub type Policy {
   claim header.is_writable(@written)
   claim is_extended(@written, @lists, @reporting) and allow_the_same(@written, @lists)
   claim reason.is_made_from(@lists, @scopes)
+  claim loss.is_comparable(@lists, @scopes)
 
 pub type HeaderError = missing_nonce | too_long(Oversize)
 
@@ -103,6 +105,7 @@ pub fn merge(
 ) -> Policy fails Rejected {
   claim if succeeds { allows_every_need(result.lists, components) }
   claim if succeeds { allows_only_needs(result.lists, components, limits) }
+  claim if succeeds { leaves_the_unnamed_open(result.lists, components, limits) }
   claim if succeeds { holds_only_declared(result.lists, components) }
   claim if succeeds { has_no_false_wildcard(result.lists) }
   claim if succeeds { is_compact(result.lists) }
@@ -110,6 +113,7 @@ pub fn merge(
   claim if succeeds { gives_workers_their_places(result.lists, components) }
   claim if succeeds { honors_every_ban(result.lists, components) }
   claim if succeeds { stays_under(result.lists, limits.ceiling) }
+  claim if succeeds { has_nothing_for_reports(result.lists) }
 
   // It refuses whatever conflicts or is over the ceiling, and otherwise only what's too long.
   claim if succeeds { is_acceptable(find_scopes(components), limits) }
@@ -136,6 +140,8 @@ pub fn merge(
 
   spec long_form = spell_out(scopes, limits.ceiling)
   proof sources_are_declared(lists, long_form, scopes, components)
+  proof reports_are_undeclared(lists, long_form, scopes, components, limits)
+  proof reports.stays_writable(written, lists, reporting)
   proof sources_match_needs(lists, long_form, scopes, components)
   proof stays_uncovered(lists, long_form)
   proof grants_are_needs(lists, scopes, components, limits)
@@ -165,6 +171,18 @@ pub proof fn adding_takes_nothing_away(fewer: [Component], more: [Component], li
   needs_only_grow(fewer, more)
 }
 
+// A browser allows the same whether or not the application asks for reports.
+pub proof fn reporting_allows_the_same(
+  components: [Component],
+  limits: Limits,
+  reporting: Reporting,
+) {
+  claim if merge(components, limits) returns plain
+      and merge(components, limits, reporting) returns reported {
+    allow_the_same(reported.written, plain.written)
+  }
+}
+
 // Returns each entry of the header, in order, with the needs that it's there for.
 pub fn Policy.entries(self) -> List<Entry> {
   claim every entry in result {
@@ -190,6 +208,7 @@ pub fn Policy.header(self, take nonce: Nonce? = none) -> Text fails HeaderError 
   spec size = joined(header.clauses_of(@written, token)).size
 
   claim if succeeds { header.reads_as(result, @written, token) }
+  claim if succeeds { result == @spelled(token) }
   claim if succeeds and @max_bytes is some(limit) { result.size <= limit }
   claim fails
     == ((old nonce is none and @needs_nonce()) or (@max_bytes is some(limit) and size > limit))
@@ -198,6 +217,10 @@ pub fn Policy.header(self, take nonce: Nonce? = none) -> Text fails HeaderError 
 }
 
 fn Policy.value(self, token: Str?) -> Text fails HeaderError {
+  proved require is_unbroken(token else "")
+  claim if succeeds { @is_sent_as(result, token else "") }
+  claim fails == @cannot_be_sent(token)
+
   if token is none and @needs_nonce() { fail :missing_nonce }
   value = header.write(@written, token else "")
   if find_oversize(value, @max_bytes) is some(oversize) { fail :too_long(oversize) }
@@ -212,6 +235,32 @@ pub fn headers(
   trial: read Policy? = none,
   take nonce: Nonce? = none,
 ) -> List<Header> fails ResponseError {
+  spec token = (old nonce)?.token
+  spec trial_at = if enforced is none { 0 } else { 1 }
+  spec endpoints_at = trial_at + if trial is none { 0 } else { 1 }
+  spec pairs = response.pairs_of(enforced?.reporting, trial?.reporting)
+
+  claim if succeeds { result.size == endpoints_at + min(pairs.size, 1) }
+  claim if succeeds and enforced is some(policy) {
+    result[0].name == "Content-Security-Policy"
+      and policy.is_sent_as(result[0].value, token else "")
+  }
+
+  claim if succeeds and trial is some(policy) {
+    result[trial_at].name == "Content-Security-Policy-Report-Only"
+      and policy.is_sent_as(result[trial_at].value, token else "")
+  }
+
+  claim if succeeds and pairs.size > 0 {
+    result[endpoints_at].name == "Reporting-Endpoints"
+      and result[endpoints_at].value == pairs.join(", ")
+  }
+
+  claim fails
+    == (response.is_clash(enforced?.reporting, trial?.reporting)
+      or (enforced is some(policy) and policy.cannot_be_sent(token))
+      or (trial is some(policy) and (policy.reporting is none or policy.cannot_be_sent(token))))
+
   if trial is some(policy) and policy.reporting is none { fail :trial_without_address }
   groups = endpoints(enforced?.reporting, trial?.reporting)
 
@@ -223,6 +272,8 @@ pub fn headers(
 }
 
 fn Policy.header_as(self, role: Role, token: Str?) -> Header fails ResponseError {
+  proved require is_unbroken(token else "")
+
   value = @value(token) catch error {
     match error {
       :missing_nonce => fail ResponseError.missing_nonce(role)
@@ -233,8 +284,30 @@ fn Policy.header_as(self, role: Role, token: Str?) -> Header fails ResponseError
   Header { name: role.header_name, value }
 }
 
+spec fn Policy.spelled(self, token: [u8]) -> [u8] { joined(header.clauses_of(@written, token)) }
+
+// Whether `value` is this policy's text for `token`, and a browser reads just this policy in it.
+spec fn Policy.is_sent_as(self, value: [u8], token: [u8]) -> Bool {
+  value == @spelled(token) and header.reads_as(value, @written, token)
+}
+
+spec fn Policy.cannot_be_sent(self, token: Str?) -> Bool {
+  (token is none and @needs_nonce())
+    or (@max_bytes is some(limit) and @spelled(token else "").size > limit)
+}
+
 // Returns what `trial` would take away if it replaced `enforced`. A need that it may or may not
 // cover is listed, so if nothing is, the trial allows all that the enforced policy does.
 pub fn compare(enforced: Policy, trial: Policy) -> List<Loss> {
-  find_losses(enforced.lists, enforced.scopes, trial.lists)
+  claim if result.is_empty() { loss.allows_all_of(trial.written, enforced.written) }
+  claim every found in result {
+    loss.is_real(found, enforced.lists, enforced.scopes, trial.lists)
+  }
+
+  claim loss.names_every_loss(result, enforced.lists, enforced.scopes, trial.lists)
+  claim result.all_distinct(it => it)
+
+  losses = find_losses(enforced.lists, enforced.scopes, trial.lists)
+  proof loss.nothing_is_lost(losses, enforced.lists, enforced.scopes, trial.lists, trial.scopes)
+  losses
 }

@@ -56,6 +56,7 @@ pub fn spell_out(scopes: [Scope], ceiling: Lists) -> Lists {
   }
 
   claim result.has(:default_src)
+  claim every directive, _ in result { not is_open(directive, scopes, ceiling) }
   claim every directive, sources in result { is_merged(sources, directive, scopes) }
   claim every _, sources in result { has_none_covered(sources) }
 

@@ -3,7 +3,8 @@ import ./compact { is_usable }
 import ./component { Need }
 import ./cover { covers }
 import ./directive { Resource }
-import ./lists { Lists, governor }
+import ./lists { Lists, allows, governor, is_coherent_for, is_granted, list_for, works }
+import ./meaning { Request }
 import ./repeats { without_repeats }
 import ./scope { Scope }
 import ./source { Source }
@@ -23,14 +24,43 @@ Loss is Shown {
 
 // `scopes` are those that `enforced` was made from.
 pub fn find_losses(enforced: Lists, scopes: [Scope], trial: Lists) -> List<Loss> {
+  claim every loss in result { is_real(loss, enforced, scopes, trial) }
+  claim names_every_loss(result, enforced, scopes, trial)
+  claim result.all_distinct(it => it)
+
   needs = scopes.filter_map(scope => loss_of(scope, trial))
   restricted =
     Resource.all.filter(it => governor(enforced, it) is none and governor(trial, it) is not none)
 
-  without_repeats(needs + restricted.map(resource => Loss.restricted(resource)))
+  losses = without_repeats(needs + restricted.map(resource => Loss.restricted(resource)))
+  prove every resource: Resource {
+    if governor(enforced, resource) is none and governor(trial, resource) is not none {
+      restricted.has(resource)
+    }
+  }
+
+  prove every resource in restricted { losses.has(:restricted(resource)) }
+  prove every scope in scopes {
+    if loss_of(scope, trial) is some(loss) { losses.has(loss) }
+  }
+
+  losses
 }
 
 fn loss_of(scope: Scope, trial: Lists) -> Loss? {
+  claim if result is some(loss) {
+    loss is :need(need, resource)
+      and need == scope.need
+      and scope.grants(resource)
+      and not is_covered(need.source, resource, trial)
+  }
+
+  claim if result is none {
+    every resource: Resource {
+      if scope.grants(resource) { is_covered(scope.need.source, resource, trial) }
+    }
+  }
+
   if scope.is_ban() { return none }
   resource = try scope.resources.first_where(it => not is_kept(scope.need.source, it, trial))
   :need(scope.need, resource)
@@ -38,6 +68,73 @@ fn loss_of(scope: Scope, trial: Lists) -> Loss? {
 
 // Being in the list isn't enough, since a hash does nothing for attributes without 'unsafe-hashes'.
 fn is_kept(source: Source, resource: Resource, trial: Lists) -> Bool {
+  claim result == is_covered(source, resource, trial)
+
   sources = trial[governor(trial, resource) else return true]
   sources.any(wide => covers(wide, source) and is_usable(wide, resource, sources))
+}
+
+pub spec fn allows_all_of(trial: Lists, enforced: Lists) -> Bool {
+  every resource: Resource {
+    every request: Request {
+      if allows(enforced, resource, request) { allows(trial, resource, request) }
+    }
+  }
+}
+
+// Whether `trial` has no limit for `resource`, or a source that works for it and covers `source`.
+spec fn is_covered(source: Source, resource: Resource, trial: Lists) -> Bool {
+  governor(trial, resource) is none or any wide in list_for(trial, resource) {
+    works(wide, trial, resource) and covers(wide, source)
+  }
+}
+
+pub spec fn is_real(loss: Loss, enforced: Lists, scopes: [Scope], trial: Lists) -> Bool {
+  match loss {
+    :need(need, resource) => not is_covered(need.source, resource, trial)
+      and any scope in scopes { scope.need == need and scope.grants(resource) }
+    :restricted(resource) =>
+      governor(enforced, resource) is none and governor(trial, resource) is not none
+  }
+}
+
+pub spec fn names_every_loss(
+  losses: [Loss],
+  enforced: Lists,
+  scopes: [Scope],
+  trial: Lists,
+) -> Bool {
+  every resource: Resource {
+    (if governor(enforced, resource) is none and governor(trial, resource) is not none {
+      losses.has(:restricted(resource))
+    })
+      and every scope in scopes {
+        if scope.grants(resource) and not is_covered(scope.need.source, resource, trial) {
+          any loss in losses { loss is :need(need, _) and need == scope.need }
+        }
+      }
+  }
+}
+
+// Whether a browser ignores none of the sources, and they allow only what `scopes` ask for.
+pub spec fn is_comparable(lists: Lists, scopes: [Scope]) -> Bool {
+  every resource: Resource {
+    is_coherent_for(lists, resource) and every request: Request {
+      if governor(lists, resource) is not none and allows(lists, resource, request) {
+        is_granted(scopes, resource, request)
+      }
+    }
+  }
+}
+
+pub proof fn nothing_is_lost(
+  losses: [Loss],
+  enforced: Lists,
+  scopes: [Scope],
+  trial: Lists,
+  trial_scopes: [Scope],
+) {
+  require is_comparable(enforced, scopes), is_comparable(trial, trial_scopes)
+  require names_every_loss(losses, enforced, scopes, trial)
+  claim if losses.size == 0 { allows_all_of(trial, enforced) }
 }

@@ -57,11 +57,7 @@ pub fn explain(lists: Lists, scopes: [Scope], reporting: Reporting?) -> List<Ent
 
   claim every entry in result { entry.reasons.all_distinct(it => it) }
   claim every directive: Directive { has_entries_for(result, directive, lists) }
-  claim every directive: Directive {
-    if addition_to(directive, lists, reporting) is some(source) {
-      any entry in result { entry.directive == directive and entry.source == source }
-    }
-  }
+  claim every directive: Directive { has_added_entry(result, directive, lists, reporting) }
 
   Directive.all.flat_map(
     directive => entries_of(directive, lists, scopes) + added_entries(directive, lists, reporting)
@@ -69,6 +65,9 @@ pub fn explain(lists: Lists, scopes: [Scope], reporting: Reporting?) -> List<Ent
 }
 
 fn added_entries(directive: Directive, lists: Lists, reporting: Reporting?) -> List<Entry> {
+  claim every entry in result { is_addition(entry, lists, reporting) }
+  claim has_added_entry(result, directive, lists, reporting)
+
   source = addition_to(directive, lists, reporting) else return []
   [Entry { directive, source, reasons: [:reporting] }]
 }
@@ -127,6 +126,16 @@ pub spec fn is_justified(entry: Entry, lists: Lists, scopes: [Scope]) -> Bool {
 // Whether `entry` is what `reporting` adds to its directive, and says just that.
 pub spec fn is_addition(entry: Entry, lists: Lists, reporting: Reporting?) -> Bool {
   addition_to(entry.directive, lists, reporting) == entry.source and entry.reasons is [:reporting]
+}
+
+spec fn has_added_entry(
+  entries: [Entry],
+  directive: Directive,
+  lists: Lists,
+  reporting: Reporting?,
+) -> Bool {
+  source = addition_to(directive, lists, reporting) else return true
+  any entry in entries { entry.directive == directive and entry.source == source }
 }
 
 pub spec fn has_entries_for(entries: [Entry], directive: Directive, lists: Lists) -> Bool {

@@ -2,16 +2,19 @@
 import addr
 import ./component { Invalid }
 import ./directive { Directive, Resource }
+import ./header { is_writable }
 import ./lists { Lists, allows, governor }
 import ./meaning { Request }
-import ./source { Source, ends_in_number }
+import ./source { Source, ends_in_number, spelling }
 import ./syntax { is_word }
+
+part proofs/reporting
 
 // A space would end the address, and " or \ would get it out of its quotes in Reporting-Endpoints.
 const address_chars = ascii_set_where(c => c is '!'..='~' and c is not '"' | '\\' | '#')
 
-// An address may have these, but in a header they would start another directive or policy.
-const unescaped_chars = ascii_set_where(c => c is '!'..='~' and c is not ';' | ',')
+// An address may have ; and , but in a header they would start another directive or policy.
+const unescaped_chars = ascii_set_where(c => address_chars.has(c) and c is not ';' | ',')
 
 const name_chars = ascii_set_where(c => c is 'a'..='z' | '0'..='9' | '-' | '_')
 
@@ -69,6 +72,12 @@ fn is_name(text: Str) -> Bool {
 
 // Returns the word that goes last in `directive` for the sake of reports, if there is one.
 pub fn addition_to(directive: Directive, lists: Lists, reporting: Reporting?) -> Source? {
+  claim if result is some(addition) {
+    addition.is_for_reports()
+      and is_word(spelling(addition))
+      and (directive.is_for_reports() or lists.has(directive))
+  }
+
   settings = try reporting
   match directive {
     :report_uri => :destination(settings.address)
@@ -85,7 +94,15 @@ pub fn with_reporting(lists: Lists, reporting: Reporting?) -> Lists {
   claim allow_the_same(result, lists)
 
   var written = lists
-  for directive in Directive.all {
+  for at, directive in Directive.all {
+    invariant every it: Directive {
+      if Int(it) < at {
+        is_extended_at(it, written, lists, reporting)
+      } else {
+        written.get(it) == lists.get(it)
+      }
+    }
+
     addition = addition_to(directive, lists, reporting) else continue
 
     // An empty list stands for 'none', which stays in front of the addition.
@@ -98,17 +115,25 @@ pub fn with_reporting(lists: Lists, reporting: Reporting?) -> Lists {
     }
   }
 
+  proof additions_allow_nothing(written, lists, reporting)
   written
 }
 
 // Whether `written` is `lists` with just the additions that `reporting` asks for.
 pub spec fn is_extended(written: Lists, lists: Lists, reporting: Reporting?) -> Bool {
-  every directive: Directive {
-    if addition_to(directive, lists, reporting) is some(addition) {
-      written.has(directive) and written[directive] == words_in(lists, directive) + [addition]
-    } else {
-      written.get(directive) == lists.get(directive)
-    }
+  every directive: Directive { is_extended_at(directive, written, lists, reporting) }
+}
+
+spec fn is_extended_at(
+  directive: Directive,
+  written: Lists,
+  lists: Lists,
+  reporting: Reporting?,
+) -> Bool {
+  if addition_to(directive, lists, reporting) is some(addition) {
+    written.has(directive) and written[directive] == words_in(lists, directive) + [addition]
+  } else {
+    written.get(directive) == lists.get(directive)
   }
 }
 

@@ -32,6 +32,10 @@ ResponseError is Shown {
 
 // Returns the value of Reporting-Endpoints, or none if neither policy has an address.
 pub fn endpoints(enforced: Reporting?, trial: Reporting?) -> Text? fails ResponseError {
+  claim fails == is_clash(enforced, trial)
+  claim if succeeds { (result is none) == (pairs_of(enforced, trial).size == 0) }
+  claim if succeeds and result is some(value) { value == pairs_of(enforced, trial).join(", ") }
+
   first = enforced else return trial.map(it => endpoint(it))
   second = trial else return endpoint(first)
   if first.group != second.group { return "{endpoint(first)}, {endpoint(second)}" }
@@ -49,3 +53,22 @@ pub fn endpoints(enforced: Reporting?, trial: Reporting?) -> Text? fails Respons
 }
 
 fn endpoint(reporting: Reporting) -> Text { "{reporting.group}=\"{reporting.address}\"" }
+
+pub spec fn is_clash(enforced: Reporting?, trial: Reporting?) -> Bool {
+  enforced is some(a) and trial is some(b) and a.group == b.group and a.address != b.address
+}
+
+// The distinct members of Reporting-Endpoints, in order.
+pub spec fn pairs_of(enforced: Reporting?, trial: Reporting?) -> [[u8]] {
+  match (enforced, trial) {
+    (none, none) => []
+    (some(only), none) | (none, some(only)) => [pair_of(only)]
+    (some(a), some(b)) => if a.group == b.group and a.address == b.address {
+      [pair_of(a)]
+    } else {
+      [pair_of(a), pair_of(b)]
+    }
+  }
+}
+
+spec fn pair_of(reporting: Reporting) -> [u8] { reporting.group + "=\"" + reporting.address + "\"" }

@@ -51,6 +51,14 @@ spec fn is_unnamed(resource: Resource, components: [Component], limits: Limits) 
     }
 }
 
+pub spec fn leaves_the_unnamed_open(lists: Lists, components: [Component], limits: Limits) -> Bool {
+  every resource: Resource {
+    every request: Request {
+      if is_unnamed(resource, components, limits) { allows(lists, resource, request) }
+    }
+  }
+}
+
 // Whatever else is declared, a resource keeps what a broader directive gave it, unless the giver
 // says 'none' for that resource. This doesn't use `asks_for`, so a mistake there can't hide a loss.
 pub spec fn keeps_the_default(lists: Lists, components: [Component]) -> Bool {
@@ -150,6 +158,13 @@ pub spec fn holds_only_declared(lists: Lists, components: [Component]) -> Bool {
 pub spec fn has_no_false_wildcard(lists: Lists) -> Bool {
   every _, sources in lists {
     every source in sources { not is_false_wildcard(source) }
+  }
+}
+
+// Neither a component nor a ceiling can bring in what's for the application to set.
+pub spec fn has_nothing_for_reports(lists: Lists) -> Bool {
+  every directive, sources in lists {
+    not directive.is_for_reports() and every source in sources { not source.is_for_reports() }
   }
 }
 

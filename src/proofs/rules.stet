@@ -150,3 +150,21 @@ pub proof fn sources_match_needs(
     }
   }
 }
+
+pub proof fn reports_are_undeclared(
+  lists: Lists,
+  long_form: Lists,
+  scopes: [Scope],
+  components: [Component],
+  limits: Limits,
+) {
+  require are_scopes_of(scopes, components),
+    is_part_of(lists, long_form),
+    holds_only_declared(lists, components)
+  require every directive, _ in long_form { not is_open(directive, scopes, limits.ceiling) }
+
+  claim has_nothing_for_reports(lists)
+
+  prove every scope in scopes { not scope.need.directive.is_for_reports() }
+  prove not long_form.has(:report_uri) and not long_form.has(:report_to)
+}

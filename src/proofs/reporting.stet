@@ -1,0 +1,38 @@
+// Why what's added for reports changes neither what a header allows nor how it's read.
+part of reporting
+
+// Each resource relies on the same directive as before, where no addition counts or cancels.
+proof fn additions_allow_nothing(written: Lists, lists: Lists, reporting: Reporting?) {
+  require is_extended(written, lists, reporting)
+  claim allow_the_same(written, lists)
+
+  prove every directive: Directive {
+    directive.is_for_reports() or written.has(directive) == lists.has(directive)
+  }
+
+  prove every resource: Resource { governor(written, resource) == governor(lists, resource) }
+  prove every resource: Resource {
+    every request: Request {
+      allows(written, resource, request) == allows(lists, resource, request)
+    }
+  } by {
+    if governor(lists, resource) is some(directive) {
+      prove is_extended_at(directive, written, lists, reporting)
+      prove every source in lists[directive] { written[directive].has(source) }
+      prove every source in written[directive] {
+        lists[directive].has(source) or source.is_for_reports() or source == :keyword(:nothing)
+      }
+    }
+  }
+}
+
+pub proof fn stays_writable(written: Lists, lists: Lists, reporting: Reporting?) {
+  require is_extended(written, lists, reporting), is_writable(lists)
+  claim is_writable(written)
+
+  prove every directive, sources in written {
+    every source in sources { is_word(spelling(source)) }
+  } by {
+    prove is_extended_at(directive, written, lists, reporting)
+  }
+}
