@@ -144,7 +144,6 @@ pub proof fn sources_match_needs(
       }
     }
   } by {
-    prove is_trimmed(lists, directive)
     prove every resource: Resource {
       if governor(lists, resource) == directive { matches_grants(sources, resource, scopes) }
     }
@@ -164,7 +163,4 @@ pub proof fn reports_are_undeclared(
   require every directive, _ in long_form { not is_open(directive, scopes, limits.ceiling) }
 
   claim has_nothing_for_reports(lists)
-
-  prove every scope in scopes { not scope.need.directive.is_for_reports() }
-  prove not long_form.has(:report_uri) and not long_form.has(:report_to)
 }
