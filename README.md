@@ -75,7 +75,7 @@ Header:   default-src 'self'; script-src-elem 'nonce-…' 'strict-dynamic'
 
 The header is for browsers that follow CSP Level 3, on http and https pages. Directives that list no sources, such as `upgrade-insecure-requests`, aren't taken, so append them to the value. For `report-uri`, `report-to` and `'report-sample'`, give `merge` a `Reporting`.
 
-Merging takes about 0.2 ms for 20 needs, and 55 ms for 30,000 that repeat a few sources, or 15 ms if they're copies of one component. The time grows with the square of the sources that nothing covers: 300 different hosts in `default-src` take 30 ms, and 10,000 take 25 s, even with `max_bytes` set. A report grows with the square of the different names in a conflict: 1,500 against 1,500 make 75 MB. Writing a header of 1 KB takes 2 µs.
+Merging takes about 0.2 ms for 20 needs, and 55 ms for 30,000 that repeat a few sources, or 15 ms if they're copies of one component. The time grows with the square of the sources that nothing covers: 300 different hosts in `default-src` take 30 ms, and 10,000 take 25 s, even with `max_bytes` set. A report grows with the square of the different names in a conflict: 1,500 against 1,500 make 75 MB. Writing a header of 1 KB takes 2 µs. Comparing grows as merging does, and takes less than half as long for those hosts.
 
 ## Rolling out a policy
 Merge the policy that you have and the one that you want, each with a report address.
