@@ -1,7 +1,7 @@
 # Notes
 
 ## Open questions
-None.
+- Should `default-src 'strict-dynamic'` get `https:` as a fallback for old browsers? The ticket says that a directive with `'strict-dynamic'` does. But that keyword only cancels `https:` for scripts, so in `default-src` a Level 3 browser would allow images, connections, objects and more from any https address, against rule 2. So `default-src` doesn't get it, and an older browser blocks the scripts that needed it. The other way would be to write a `script-src` that compacting had left out.
 
 ## What must always hold
 1. Whatever a component said that it needs, the browser lets it have.
@@ -16,6 +16,8 @@ None.
 10. Reporting never changes what a header allows, and no address or group can smuggle in a source, directive or header.
 11. A trial never changes the enforced value, and both get the same token.
 12. If the comparison lists nothing, the trial allows all that the enforced policy does.
+13. Fallbacks for old browsers never change what a Level 3 browser allows, nor what a comparison lists. With them off, nothing is added for old browsers.
+14. Every fallback in a header has its entry, and no value is sent that's over its size limit.
 
 ## Other rules
 - A component's `'none'` narrows only its own broader needs. If it would take anything from another component, that is reported.
@@ -33,7 +35,9 @@ None.
 - The common schemes are http, https, ws, wss, data, blob, filesystem and mediastream. `:*` after one is refused even if a path follows, but `http://data:*` is accepted.
 - A directive with no sources means `'none'`, and one that's declared twice gets both lists.
 - `default-src 'none'` conflicts only with another `default-src` that names a place.
-- Adding `'unsafe-inline'` or `https:` beside a nonce or `'strict-dynamic'` for the sake of old browsers is reported as a conflict.
+- Only the application can ask for fallbacks for old browsers, when it merges. Declaring `'unsafe-inline'` beside a nonce, or `https:` beside `'strict-dynamic'`, is a conflict whether they're on or off.
+- With fallbacks on, a directive with `'strict-dynamic'` gets `https:`, unless it's `default-src`, and then one with a nonce or a hash gets `'unsafe-inline'`. They count toward the size limit, and the ceiling doesn't apply to them.
+- If a rejected header is also too long, its size doesn't count a fallback that a component already declared there.
 - `default-src 'self'; script-src 'nonce' 'strict-dynamic'` is reported as a conflict, since scripts would lose `'self'`.
 - A hash works for attributes only if its own component says `'unsafe-hashes'`, and that keyword is reported as having no effect unless its own component has a hash for it to work on. It doesn't conflict with another component's hash, though a `javascript:` link with that hash is then allowed.
 - `'strict-dynamic'` is a need for scripts alone. It's never over a ceiling for workers, and never conflicts with a `'none'` that closes only workers or frames.
