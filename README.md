@@ -172,7 +172,7 @@ Of the reasons (src/reason.stet):
 - The entries are just the header's sources, its `'none'`s and what was added for reports, and each has a reason. None lists a reason twice.
 - "Set by the application" is said of just those additions. Each other reason names a declared need for a resource that relies on the entry's directive, and rightly says whether the entry was declared by it, was kept from it, stands in for it or covers it. "Nothing is needed here" is only said where that's so.
 
-Of a rollout (src/reporting.stet, src/response.stet, src/loss.stet):
+Of a rollout (src/reporting.stet, src/additions.stet, src/response.stet, src/loss.stet):
 - A header allows the same with any `Reporting` as with none.
 - No address or group can bring another source, directive or header with it. Each is one word of printable ASCII with no `;`, `,`, `"` or `\`, and what's proved of the header's text covers the additions too.
 - `headers` gives each policy just the value that `policy.header` would for the one token, so a trial never changes the enforced value. They come under their own names, in order, and then `Reporting-Endpoints` has each distinct pair once. It fails just in the four cases above.

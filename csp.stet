@@ -11,6 +11,7 @@
 
 pub module
 
+import ./src/additions { allow_the_same, is_extended, with_additions }
 import ./src/compact { compact }
 import ./src/component
 import ./src/directive
@@ -22,7 +23,7 @@ import ./src/nonce as nonces
 import ./src/problem { find_conflicts, find_excesses, find_oversize }
 import ./src/reason
 import ./src/repeats { without_repeats }
-import ./src/reporting as reports { allow_the_same, is_extended, with_reporting }
+import ./src/reporting as reports
 import ./src/response { endpoints }
 import ./src/rules {
   allows_as_much, allows_every_need, allows_only_needs, bans_hold, ceiling_holds, extends,
@@ -127,7 +128,7 @@ pub fn merge(
 
   scopes = find_scopes(components)
   lists = compact(spell_out(scopes, limits.ceiling), pinned_directives(scopes))
-  written = with_reporting(lists, reporting)
+  written = with_additions(lists, reporting)
   var problems = find_conflicts(scopes) + find_excesses(scopes, limits)
 
   // If even the shortest token won't fit, that's better found now than in each response.
@@ -141,7 +142,7 @@ pub fn merge(
   spec long_form = spell_out(scopes, limits.ceiling)
   proof sources_are_declared(lists, long_form, scopes, components)
   proof reports_are_undeclared(lists, long_form, scopes, components, limits)
-  proof reports.stays_writable(written, lists, reporting)
+  proof additions.stays_writable(written, lists, reporting)
   proof sources_match_needs(lists, long_form, scopes, components)
   proof stays_uncovered(lists, long_form)
   proof grants_are_needs(lists, scopes, components, limits)

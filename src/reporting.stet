@@ -2,13 +2,9 @@
 import addr
 import ./component { Invalid }
 import ./directive { Directive, Resource }
-import ./header { is_writable }
-import ./lists { Lists, allows, governor }
-import ./meaning { Request }
+import ./lists { Lists, governor }
 import ./source { Source, ends_in_number, spelling }
 import ./syntax { is_word }
-
-part proofs/reporting
 
 // A space would end the address, and " or \ would get it out of its quotes in Reporting-Endpoints.
 const address_chars = ascii_set_where(c => c is '!'..='~' and c is not '"' | '\\' | '#')
@@ -85,66 +81,6 @@ pub fn addition_to(directive: Directive, lists: Lists, reporting: Reporting?) ->
     _ if settings.samples and code_resources.any(it => governor(lists, it) == directive) =>
       :report_sample
     else => none
-  }
-}
-
-// Returns the policy as the header has it.
-pub fn with_reporting(lists: Lists, reporting: Reporting?) -> Lists {
-  claim is_extended(result, lists, reporting)
-  claim allow_the_same(result, lists)
-
-  var written = lists
-  for at, directive in Directive.all {
-    invariant every it: Directive {
-      if Int(it) < at {
-        is_extended_at(it, written, lists, reporting)
-      } else {
-        written.get(it) == lists.get(it)
-      }
-    }
-
-    addition = addition_to(directive, lists, reporting) else continue
-
-    // An empty list stands for 'none', which stays in front of the addition.
-    sources = lists.get(directive) else []
-    is_closed = lists.has(directive) and sources.is_empty()
-    written[directive] = if is_closed {
-      [:keyword(:nothing), addition]
-    } else {
-      sources + [addition]
-    }
-  }
-
-  proof additions_allow_nothing(written, lists, reporting)
-  written
-}
-
-// Whether `written` is `lists` with just the additions that `reporting` asks for.
-pub spec fn is_extended(written: Lists, lists: Lists, reporting: Reporting?) -> Bool {
-  every directive: Directive { is_extended_at(directive, written, lists, reporting) }
-}
-
-spec fn is_extended_at(
-  directive: Directive,
-  written: Lists,
-  lists: Lists,
-  reporting: Reporting?,
-) -> Bool {
-  if addition_to(directive, lists, reporting) is some(addition) {
-    written.has(directive) and written[directive] == words_in(lists, directive) + [addition]
-  } else {
-    written.get(directive) == lists.get(directive)
-  }
-}
-
-spec fn words_in(lists: Lists, directive: Directive) -> [Source] {
-  sources = lists.get(directive) else return []
-  if sources.size == 0 { [:keyword(:nothing)] } else { sources }
-}
-
-pub spec fn allow_the_same(a: Lists, b: Lists) -> Bool {
-  every resource: Resource {
-    every request: Request { allows(a, resource, request) == allows(b, resource, request) }
   }
 }
 

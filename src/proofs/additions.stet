@@ -1,5 +1,5 @@
 // Why what's added for reports changes neither what a header allows nor how it's read.
-part of reporting
+part of additions
 
 // Each resource relies on the same directive as before, where no addition counts or cancels.
 proof fn additions_allow_nothing(written: Lists, lists: Lists, reporting: Reporting?) {
