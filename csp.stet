@@ -76,13 +76,14 @@ pub const header_name = "Content-Security-Policy"
 // The merged needs of one page. It holds no token, so keep it and use it for every response.
 pub type Policy {
   lists: Lists,    // What the needs merged into.
-  written: Lists,  // The same, with what `reporting` adds.
+  written: Lists,  // The same, with what `reporting` and `fallbacks` add.
   scopes: List<Scope>,
   max_bytes: Size?,
   reporting: Reporting?,
+  fallbacks: Bool,
 }
   claim header.is_writable(@written)
-  claim is_extended(@written, @lists, @reporting) and allow_the_same(@written, @lists)
+  claim is_extended(@written, @lists, @reporting, @fallbacks) and allow_the_same(@written, @lists)
   claim reason.is_made_from(@lists, @scopes)
   claim loss.is_comparable(@lists, @scopes)
 
@@ -98,11 +99,13 @@ HeaderError is Shown {
 }
 
 // Returns a policy that allows all that the components need, and nothing else. If the needs
-// conflict or that policy breaks the limits, it fails with every reason why.
+// conflict or that policy breaks the limits, it fails with every reason why. With `fallbacks`, the
+// header also gets the sources that keep the page working in browsers older than CSP Level 3.
 pub fn merge(
   components: [Component],
   limits: Limits = limiting.unlimited,
   reporting: Reporting? = none,
+  fallbacks: Bool = false,
 ) -> Policy fails Rejected {
   claim if succeeds { allows_every_need(result.lists, components) }
   claim if succeeds { allows_only_needs(result.lists, components, limits) }
@@ -121,14 +124,16 @@ pub fn merge(
   claim if is_acceptable(find_scopes(components), limits) and limits.max_bytes is none { succeeds }
   claim if fails Rejected(rejected) { problem.says_nothing_twice(rejected.problems) }
   claim if succeeds {
-    result.max_bytes == limits.max_bytes and result.reporting == reporting
+    result.max_bytes == limits.max_bytes
+      and result.reporting == reporting
+      and result.fallbacks == fallbacks
   }
 
   claim if succeeds { are_scopes_of(result.scopes, components) }
 
   scopes = find_scopes(components)
   lists = compact(spell_out(scopes, limits.ceiling), pinned_directives(scopes))
-  written = with_additions(lists, reporting)
+  written = with_additions(lists, reporting, fallbacks)
   var problems = find_conflicts(scopes) + find_excesses(scopes, limits)
 
   // If even the shortest token won't fit, that's better found now than in each response.
@@ -142,14 +147,14 @@ pub fn merge(
   spec long_form = spell_out(scopes, limits.ceiling)
   proof sources_are_declared(lists, long_form, scopes, components)
   proof reports_are_undeclared(lists, long_form, scopes, components, limits)
-  proof additions.stays_writable(written, lists, reporting)
+  proof additions.stays_writable(written, lists, reporting, fallbacks)
   proof sources_match_needs(lists, long_form, scopes, components)
   proof stays_uncovered(lists, long_form)
   proof grants_are_needs(lists, scopes, components, limits)
   proof workers_get_places(lists, long_form, scopes, components, limits)
   proof bans_hold(lists, scopes, components, limits.ceiling)
   proof ceiling_holds(lists, scopes, limits)
-  Policy { lists, written, scopes, max_bytes: limits.max_bytes, reporting }
+  Policy { lists, written, scopes, max_bytes: limits.max_bytes, reporting, fallbacks }
 }
 
 // Stet's HTTP server blocks all objects unless the header has an object-src, so a need that names
@@ -187,13 +192,15 @@ pub proof fn reporting_allows_the_same(
 // Returns each entry of the header, in order, with the needs that it's there for.
 pub fn Policy.entries(self) -> List<Entry> {
   claim every entry in result {
-    reason.is_justified(entry, @lists, @scopes) or reason.is_addition(entry, @lists, @reporting)
+    reason.is_justified(entry, @lists, @scopes)
+      or reason.is_fallback(entry, @lists, @fallbacks)
+      or reason.is_addition(entry, @lists, @reporting)
   }
 
   claim every entry in result { entry.reasons.all_distinct(it => it) }
   claim every name: Directive { reason.has_entries_for(result, name, @written) }
 
-  reason.explain(@lists, @scopes, @reporting)
+  reason.explain(@lists, @scopes, @reporting, @fallbacks)
 }
 
 pub fn Policy.needs_nonce(self) -> Bool {

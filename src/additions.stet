@@ -1,5 +1,6 @@
 // Puts what the application asks for into a merged policy, without changing what it allows.
 import ./directive { Directive, Resource }
+import ./fallback { fallbacks_for }
 import ./header { is_writable }
 import ./lists { Lists, allows, governor }
 import ./meaning { Request }
@@ -10,39 +11,59 @@ import ./syntax { is_word }
 part proofs/additions
 
 // Returns the policy as the header has it.
-pub fn with_additions(lists: Lists, reporting: Reporting?) -> Lists {
-  claim is_extended(result, lists, reporting)
+pub fn with_additions(lists: Lists, reporting: Reporting?, fallbacks: Bool) -> Lists {
+  claim is_extended(result, lists, reporting, fallbacks)
   claim allow_the_same(result, lists)
 
   var written = lists
   for at, directive in Directive.all {
     invariant every it: Directive {
       if Int(it) < at {
-        is_extended_at(it, written, lists, reporting)
+        is_extended_at(it, written, lists, reporting, fallbacks)
       } else {
         written.get(it) == lists.get(it)
       }
     }
 
-    addition = addition_to(directive, lists, reporting) else continue
+    additions = additions_to(directive, lists, reporting, fallbacks)
+    if additions.is_empty() { continue }
 
-    // An empty list stands for 'none', which stays in front of the addition.
+    // An empty list stands for 'none', which stays in front of the additions.
     sources = lists.get(directive) else []
     is_closed = lists.has(directive) and sources.is_empty()
     written[directive] = if is_closed {
-      [:keyword(:nothing), addition]
+      [:keyword(:nothing)] + additions
     } else {
-      sources + [addition]
+      sources + additions
     }
   }
 
-  proof additions_allow_nothing(written, lists, reporting)
+  proof additions_allow_nothing(written, lists, reporting, fallbacks)
   written
 }
 
-// Whether `written` is `lists` with just the additions that `reporting` asks for.
-pub spec fn is_extended(written: Lists, lists: Lists, reporting: Reporting?) -> Bool {
-  every directive: Directive { is_extended_at(directive, written, lists, reporting) }
+// Returns the words that follow the directive's own sources, in the header's order.
+fn additions_to(
+  directive: Directive,
+  lists: Lists,
+  reporting: Reporting?,
+  fallbacks: Bool,
+) -> List<Source> {
+  var additions = fallbacks_for(directive, lists, fallbacks)
+  if addition_to(directive, lists, reporting) is some(last) { additions.push(last) }
+  additions
+}
+
+// Whether `written` is `lists` with just the additions that `reporting` and `fallbacks` ask for.
+pub spec fn is_extended(
+  written: Lists,
+  lists: Lists,
+  reporting: Reporting?,
+  fallbacks: Bool,
+) -> Bool {
+  every directive: Directive {
+    is_extended_at(directive, written, lists, reporting, fallbacks)
+  }
 }
 
 spec fn is_extended_at(
@@ -50,12 +71,11 @@ spec fn is_extended_at(
   written: Lists,
   lists: Lists,
   reporting: Reporting?,
+  fallbacks: Bool,
 ) -> Bool {
-  if addition_to(directive, lists, reporting) is some(addition) {
-    written.has(directive) and written[directive] == words_in(lists, directive) + [addition]
-  } else {
-    written.get(directive) == lists.get(directive)
-  }
+  additions = additions_to(directive, lists, reporting, fallbacks)
+  if additions.size == 0 { return written.get(directive) == lists.get(directive) }
+  written.has(directive) and written[directive] == words_in(lists, directive) + additions
 }
 
 spec fn words_in(lists: Lists, directive: Directive) -> [Source] {

@@ -2,6 +2,7 @@
 import ./component { Need }
 import ./cover { covers }
 import ./directive { Directive, Resource, falls_back_to }
+import ./fallback { fallbacks_for }
 import ./lists { Lists, governed_by, governor, list_for }
 import ./meaning { Request, admits, is_tried_before }
 import ./repeats { without_repeats }
@@ -17,6 +18,7 @@ part proofs/reason
 // - `covers`: it names a narrower source, which this one takes the place of.
 // - `unneeded`: the entry is 'none', because no component asked for anything here.
 // - `reporting`: the application asked for reports, and the entry allows nothing.
+// - `fallback`: the application asked for fallbacks, and only an old browser heeds the entry.
 pub type Reason =
   | declared(Need)
   | inherited(Need)
@@ -24,6 +26,7 @@ pub type Reason =
   | covers(Need)
   | unneeded
   | reporting
+  | fallback
 
 // One source of one directive, with at least one reason. It never holds a nonce's token, so it's
 // safe to log.
@@ -38,6 +41,7 @@ Reason is Shown {
       :covers(need) => "covers {need}"
       :unneeded => "nothing is needed here"
       :reporting => "set by the application"
+      :fallback => "fallback for old browsers"
     }
   }
 }
@@ -49,19 +53,37 @@ Entry is Shown {
 }
 
 // Returns the entries in the header's order. `scopes` are those that `lists` was made from.
-pub fn explain(lists: Lists, scopes: [Scope], reporting: Reporting?) -> List<Entry> {
+pub fn explain(
+  lists: Lists,
+  scopes: [Scope],
+  reporting: Reporting?,
+  fallbacks: Bool,
+) -> List<Entry> {
   proved require is_made_from(lists, scopes)
   claim every entry in result {
-    is_justified(entry, lists, scopes) or is_addition(entry, lists, reporting)
+    is_justified(entry, lists, scopes)
+      or is_fallback(entry, lists, fallbacks)
+      or is_addition(entry, lists, reporting)
   }
 
   claim every entry in result { entry.reasons.all_distinct(it => it) }
   claim every directive: Directive { has_entries_for(result, directive, lists) }
+  claim every directive: Directive { has_fallback_entries(result, directive, lists, fallbacks) }
   claim every directive: Directive { has_added_entry(result, directive, lists, reporting) }
 
   Directive.all.flat_map(
-    directive => entries_of(directive, lists, scopes) + added_entries(directive, lists, reporting)
+    directive => entries_of(directive, lists, scopes)
+      + fallback_entries(directive, lists, fallbacks)
+      + added_entries(directive, lists, reporting)
   )
+}
+
+fn fallback_entries(directive: Directive, lists: Lists, fallbacks: Bool) -> List<Entry> {
+  claim every entry in result { is_fallback(entry, lists, fallbacks) }
+  claim has_fallback_entries(result, directive, lists, fallbacks)
+
+  sources = fallbacks_for(directive, lists, fallbacks)
+  sources.map(source => Entry { directive, source, reasons: [:fallback] })
 }
 
 fn added_entries(directive: Directive, lists: Lists, reporting: Reporting?) -> List<Entry> {
@@ -121,6 +143,23 @@ pub spec fn is_justified(entry: Entry, lists: Lists, scopes: [Scope]) -> Bool {
   is_written(entry.directive, entry.source, lists)
     and entry.reasons.size > 0
     and every reason in entry.reasons { is_true_of(reason, entry, lists, scopes) }
+}
+
+// Whether `entry` is one of its directive's fallbacks for old browsers, and says just that.
+pub spec fn is_fallback(entry: Entry, lists: Lists, fallbacks: Bool) -> Bool {
+  fallbacks_for(entry.directive, lists, fallbacks).has(entry.source)
+    and entry.reasons is [:fallback]
+}
+
+spec fn has_fallback_entries(
+  entries: [Entry],
+  directive: Directive,
+  lists: Lists,
+  fallbacks: Bool,
+) -> Bool {
+  every source in fallbacks_for(directive, lists, fallbacks) {
+    any entry in entries { entry.directive == directive and entry.source == source }
+  }
 }
 
 // Whether `entry` is what `reporting` adds to its directive, and says just that.

@@ -124,6 +124,7 @@ test "the entries are the header's, and each has a need behind it" (drawn: List<
           explained.push("{need}")
         :unneeded => { expect "{entry.source}" == "'none'" }
         :reporting => panic("the page has no report address")
+        :fallback => panic("the page has fallbacks off")
       }
     }
   }

@@ -34,8 +34,9 @@ pub fn try_merge(
   order: [Part] = Part.all,
   limits: Limits = no_limits,
   reporting: Reporting? = none,
+  fallbacks: Bool = false,
 ) -> Policy {
-  csp.merge(order.map(part => component_of(part, part.name, picks)), limits, reporting)
+  csp.merge(order.map(part => component_of(part, part.name, picks)), limits, reporting, fallbacks)
 }
 
 // Most random needs conflict with something, so those are left out to get a large valid page.

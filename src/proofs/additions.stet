@@ -1,9 +1,14 @@
-// Why what's added for reports changes neither what a header allows nor how it's read.
+// Why what the application adds changes neither what a header allows nor how it's read.
 part of additions
 
 // Each resource relies on the same directive as before, where no addition counts or cancels.
-proof fn additions_allow_nothing(written: Lists, lists: Lists, reporting: Reporting?) {
-  require is_extended(written, lists, reporting)
+proof fn additions_allow_nothing(
+  written: Lists,
+  lists: Lists,
+  reporting: Reporting?,
+  fallbacks: Bool,
+) {
+  require is_extended(written, lists, reporting, fallbacks)
   claim allow_the_same(written, lists)
 
   prove every directive: Directive {
@@ -17,22 +22,25 @@ proof fn additions_allow_nothing(written: Lists, lists: Lists, reporting: Report
     }
   } by {
     if governor(lists, resource) is some(directive) {
-      prove is_extended_at(directive, written, lists, reporting)
+      prove is_extended_at(directive, written, lists, reporting, fallbacks)
       prove every source in lists[directive] { written[directive].has(source) }
       prove every source in written[directive] {
-        lists[directive].has(source) or source.is_for_reports() or source == :keyword(:nothing)
+        lists[directive].has(source)
+          or source.is_for_reports()
+          or source == :keyword(:nothing)
+          or fallbacks_for(directive, lists, fallbacks).has(source)
       }
     }
   }
 }
 
-pub proof fn stays_writable(written: Lists, lists: Lists, reporting: Reporting?) {
-  require is_extended(written, lists, reporting), is_writable(lists)
+pub proof fn stays_writable(written: Lists, lists: Lists, reporting: Reporting?, fallbacks: Bool) {
+  require is_extended(written, lists, reporting, fallbacks), is_writable(lists)
   claim is_writable(written)
 
   prove every directive, sources in written {
     every source in sources { is_word(spelling(source)) }
   } by {
-    prove is_extended_at(directive, written, lists, reporting)
+    prove is_extended_at(directive, written, lists, reporting, fallbacks)
   }
 }

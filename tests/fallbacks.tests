@@ -1,0 +1,90 @@
+// What fallbacks for old browsers add to a header, and that a browser of today ignores them.
+import csp { Component, Limits, Nonce, Oversize, Policy, Rejected, Reporting }
+import ./browser { allows, is_hash, parse_header, token }
+import ./picks as picking { Pick, compatible, header_of, try_merge }
+import ./samples { checks }
+
+const no_limits = Limits()
+const hash = "'sha256-47DEQpj8HBSa+/TImW+5JCeuQeRkm5NMpJWZG3hSuFU='"
+const nonce = "'nonce-{token}'"
+
+fn policy_of(declaration: Str, limits: Limits = no_limits, fallbacks: Bool = true) -> Policy {
+  csp.merge([Component("part", declaration)], limits, fallbacks: fallbacks)
+}
+
+fn lines_of(policy: Policy) -> List<Text> { policy.entries().map(entry => "{entry}") }
+
+test "a nonce gets 'unsafe-inline' after its directive's own sources, with an entry" {
+  policy = policy_of("default-src 'self'; script-src 'nonce'")
+  expect header_of(policy) == "default-src 'self'; script-src {nonce} 'self' 'unsafe-inline'"
+  expect lines_of(policy) == [
+    "default-src 'self' - declared by part",
+    "script-src 'nonce' - declared by part",
+    "script-src 'self' - kept from default-src 'self' (part)",
+    "script-src 'unsafe-inline' - fallback for old browsers",
+  ]
+}
+
+test "so does a hash, and only in its own directive" {
+  expect header_of(policy_of("script-src 'self'; style-src {hash}"))
+    == "default-src 'none'; script-src 'self'; style-src {hash} 'unsafe-inline'"
+}
+
+test "a nonce and a hash share one" {
+  expect header_of(policy_of("default-src 'nonce' {hash}"))
+    == "default-src {nonce} {hash} 'unsafe-inline'"
+}
+
+test "a page with nothing for an old browser to miss is left as it is" {
+  declaration = "script-src 'self' 'unsafe-inline'; img-src https:"
+  expect policy_of(declaration).header() == "default-src 'none'; {declaration}"
+  expect policy_of(declaration).entries() == policy_of(declaration, fallbacks: false).entries()
+}
+
+test "fallbacks count toward the size limit, at merging and in each response" {
+  declaration = "script-src 'nonce'"
+  expect header_of(policy_of(declaration))
+    == "default-src 'none'; script-src {nonce} 'unsafe-inline'"
+  expect policy_of(declaration, Limits(max_bytes: 76)) fails Rejected {
+    problems: [:too_long(Oversize { bytes: 77, max_bytes: 76 })],
+  }
+
+  policy = policy_of(declaration, Limits(max_bytes: 77))
+  expect policy.header(Nonce.from_text(token[..22])).size == 77
+  expect policy.header(Nonce.from_text(token[..23])) fails :too_long(Oversize {
+    bytes: 78,
+    max_bytes: 77,
+  })
+}
+
+// The words that the ticket's rule gives to a directive that has `words`.
+fn fallbacks_after(words: [Text]) -> List<Text> {
+  if words.any(word => word == nonce or is_hash(word)) { ["'unsafe-inline'"] } else { [] }
+}
+
+// Expects that the header and the entries gain just the fallbacks, and that nothing more is
+// allowed.
+fn check_fallbacks(picks: [Pick], reporting: Reporting?) {
+  plain = try_merge(picks, reporting: reporting)
+  policy = try_merge(picks, reporting: reporting, fallbacks: true)
+  (before, after) = (parse_header(header_of(plain)), parse_header(header_of(policy)))
+
+  var clauses = List<Text>(), lines = List<Text>()
+  for name, words in before {
+    added = fallbacks_after(words)
+    at = words.find("'report-sample'") else words.size
+    clauses.push("{name} {(words[..at] + added + words[at..]).join(" ")}")
+    own = lines_of(plain).filter(line => line.starts_with("{name} "))
+    lines.append(own[..at] + added.map(it => "{name} {it} - fallback for old browsers") + own[at..])
+  }
+
+  expect header_of(policy) == clauses.join("; ")
+  expect lines_of(policy) == lines
+  expect checks.filter(check => allows(before, check) != allows(after, check)) == []
+}
+
+test "any page gains just its fallbacks, which allow nothing" (drawn: List<Pick>) {
+  picks = compatible(drawn)
+  check_fallbacks(picks, none)
+  check_fallbacks(picks, Reporting("/csp", samples: true))
+}
