@@ -1,12 +1,13 @@
 // What fallbacks for old browsers add to a header, and that a browser of today ignores them.
 import csp { Component, Limits, Nonce, Oversize, Policy, Rejected, Reporting }
 import ./browser { allows, is_hash, parse_header, token }
-import ./picks as picking { Pick, compatible, header_of, try_merge }
+import ./picks as picking { Pick, Place, compatible, header_of, try_merge }
 import ./samples { checks }
 
 const no_limits = Limits()
 const hash = "'sha256-47DEQpj8HBSa+/TImW+5JCeuQeRkm5NMpJWZG3hSuFU='"
 const nonce = "'nonce-{token}'"
+const strict = "script-src 'nonce' 'strict-dynamic'"
 
 fn policy_of(declaration: Str, limits: Limits = no_limits, fallbacks: Bool = true) -> Policy {
   csp.merge([Component("part", declaration)], limits, fallbacks: fallbacks)
@@ -57,9 +58,58 @@ test "fallbacks count toward the size limit, at merging and in each response" {
   })
 }
 
-// The words that the ticket's rule gives to a directive that has `words`.
-fn fallbacks_after(words: [Text]) -> List<Text> {
-  if words.any(word => word == nonce or is_hash(word)) { ["'unsafe-inline'"] } else { [] }
+test "a strict policy gets https: and then 'unsafe-inline', whatever the ceiling" {
+  declaration = "{strict}; base-uri 'none'"
+  policy = policy_of(declaration, Limits(each("", strict)))
+  expect header_of(policy)
+    == "default-src 'none'; script-src {nonce} 'strict-dynamic' https: 'unsafe-inline'; child-src 'none'; base-uri 'none'"
+  expect lines_of(policy)[3..5] == [
+    "script-src https: - fallback for old browsers",
+    "script-src 'unsafe-inline' - fallback for old browsers",
+  ]
+}
+
+test "fallbacks are off unless they're asked for" {
+  declaration = "{strict}; base-uri 'none'"
+  expected =
+    "default-src 'none'; script-src {nonce} 'strict-dynamic'; child-src 'none'; base-uri 'none'"
+  expect header_of(policy_of(declaration, fallbacks: false)) == expected
+  expect header_of(csp.merge([Component("part", declaration)])) == expected
+}
+
+test "'strict-dynamic' alone gets just https:, in script-src-elem too" {
+  expect policy_of("script-src-elem 'strict-dynamic'").header()
+    == "default-src 'none'; script-src-elem 'strict-dynamic' https:"
+}
+
+test "default-src gets no https:, which would let in images and all else that relies on it" {
+  expect header_of(policy_of("default-src 'nonce' 'strict-dynamic'"))
+    == "default-src {nonce} 'strict-dynamic' 'unsafe-inline'; child-src 'none'"
+}
+
+test "https: in script-src doesn't reach workers" {
+  expect header_of(policy_of("{strict}; worker-src blob:"))
+    == "default-src 'none'; script-src {nonce} 'strict-dynamic' https: 'unsafe-inline'; worker-src blob:"
+}
+
+test "a component that declares the fallbacks is in conflict, whether they're on or off" {
+  // The refused header has 177 bytes, so a fallback that was counted twice would be a third
+  // problem.
+  limits = Limits(max_bytes: each<Size?>(none, 177))
+  declaration = "{strict} https: 'unsafe-inline'"
+  expect policy_of(declaration, limits, each(true, false)) fails Rejected(rejected)
+    and "{rejected}" == """
+      script-src https: (part) is canceled for scripts by script-src 'strict-dynamic' (part)
+      script-src 'unsafe-inline' (part) is canceled for scripts by script-src 'nonce' (part) and script-src 'strict-dynamic' (part)
+      """
+}
+
+// The fallbacks of the directive `name`, by the ticket's words and the exception in NOTES.md.
+fn fallbacks_after(name: Str, words: [Text]) -> List<Text> {
+  var added = List<Text>()
+  if words.has("'strict-dynamic'") and name != "default-src" { added.push("https:") }
+  if words.any(word => word == nonce or is_hash(word)) { added.push("'unsafe-inline'") }
+  added
 }
 
 // Expects that the header and the entries gain just the fallbacks, and that nothing more is
@@ -71,7 +121,7 @@ fn check_fallbacks(picks: [Pick], reporting: Reporting?) {
 
   var clauses = List<Text>(), lines = List<Text>()
   for name, words in before {
-    added = fallbacks_after(words)
+    added = fallbacks_after(name, words)
     at = words.find("'report-sample'") else words.size
     clauses.push("{name} {(words[..at] + added + words[at..]).join(" ")}")
     own = lines_of(plain).filter(line => line.starts_with("{name} "))
@@ -87,4 +137,10 @@ test "any page gains just its fallbacks, which allow nothing" (drawn: List<Pick>
   picks = compatible(drawn)
   check_fallbacks(picks, none)
   check_fallbacks(picks, Reporting("/csp", samples: true))
+}
+
+// Few random pages keep 'strict-dynamic', since it conflicts with any place for scripts.
+test "so does any page with 'strict-dynamic'" (drawn: List<Pick>, place: Place) {
+  word = samples.words.find("'strict-dynamic'") else panic("it's a word")
+  check_fallbacks(compatible([Pick { part: :site, place, word }] + drawn), none)
 }
