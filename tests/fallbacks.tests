@@ -144,3 +144,50 @@ test "so does any page with 'strict-dynamic'" (drawn: List<Pick>, place: Place) 
   word = samples.words.find("'strict-dynamic'") else panic("it's a word")
   check_fallbacks(compatible([Pick { part: :site, place, word }] + drawn), none)
 }
+
+fn chart(declaration: Str, fallbacks: Bool, reporting: Reporting? = none) -> Policy {
+  csp.merge([Component("chart", declaration)], no_limits, reporting, fallbacks)
+}
+
+const strict_trial = chart(strict, true, Reporting("/try", samples: true))
+
+test "an enforced policy and a trial each have their own setting" {
+  headers = csp.headers(chart("script-src 'nonce'", false), strict_trial, Nonce.from_text(token))
+  expect headers.map(header => "{header.name}: {header.value}").join("\n") == """
+    Content-Security-Policy: default-src 'none'; script-src {nonce}
+    Content-Security-Policy-Report-Only: default-src 'none' 'report-sample'; script-src {nonce} 'strict-dynamic' https: 'unsafe-inline' 'report-sample'; child-src 'none'; report-uri /try; report-to csp
+    Reporting-Endpoints: csp="/try"
+    """
+}
+
+test "a response's headers aren't made if a fallback puts a value over its limit" {
+  policy = policy_of("script-src 'nonce'", Limits(max_bytes: 77))
+  expect csp.headers(policy, nonce: Nonce.from_text(token[..23])) fails :too_long(
+    :enforced,
+    Oversize { bytes: 78, max_bytes: 77 },
+  )
+}
+
+test "a trial's fallbacks cover no need" {
+  enforced = chart("script-src 'unsafe-inline' https://cdn.example", each(true, false))
+  expect csp.compare(enforced, strict_trial).map(loss => "{loss}") == [
+    "script-src 'unsafe-inline' (chart) isn't covered for scripts",
+    "script-src https://cdn.example (chart) isn't covered for scripts",
+  ]
+}
+
+test "an enforced policy's fallbacks are no loss" {
+  expect csp.compare(strict_trial, chart(strict, false)) == []
+}
+
+test "any two pages compare the same with fallbacks as without" (
+  first: List<Pick>,
+  second: List<Pick>,
+) {
+  (before, after) = (compatible(first), compatible(second))
+  expected = csp.compare(try_merge(before), try_merge(after))
+  for (enforced, trial) in [(true, false), (false, true), (true, true)] {
+    expect csp.compare(try_merge(before, fallbacks: enforced), try_merge(after, fallbacks: trial))
+      == expected
+  }
+}

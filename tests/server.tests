@@ -78,3 +78,17 @@ test "serving takes nothing from a need that repeats the default" with scenarios
 test "serving takes nothing from any page's needs" (drawn: List<Pick>) with scenarios {
   scenarios.run(main, () => { expect lost_in_serving(compatible(drawn)) == [] })
 }
+
+test "serving keeps the fallbacks for old browsers, and takes nothing away" with scenarios {
+  components = [Component("app", "script-src 'nonce' 'strict-dynamic'")]
+  header = header_of(csp.merge(components, fallbacks: true))
+  wanted = samples.checks.filter(check => {
+    check.directive.starts_with("script") and allows(browser.parse_header(header), check)
+  })
+
+  scenarios.run(main, () => {
+    reply = anonymous().with_header("x-policy", header).get("/")
+    expect reply.header("content-security-policy").cut(',').0 == header
+    expect allowed_once_served(header, wanted) == wanted
+  })
+}
