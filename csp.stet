@@ -15,6 +15,7 @@ import ./src/additions { allow_the_same, is_extended, with_additions }
 import ./src/compact { compact }
 import ./src/component
 import ./src/directive
+import ./src/fallback { fallbacks_are_usual, gets_the_usual_fallbacks }
 import ./src/header
 import ./src/limits as limiting
 import ./src/lists { Lists, spell_out }
@@ -118,6 +119,7 @@ pub fn merge(
   claim if succeeds { honors_every_ban(result.lists, components) }
   claim if succeeds { stays_under(result.lists, limits.ceiling) }
   claim if succeeds { has_nothing_for_reports(result.lists) }
+  claim if succeeds { gets_the_usual_fallbacks(result.lists) }
 
   // It refuses whatever conflicts or is over the ceiling, and otherwise only what's too long.
   claim if succeeds { is_acceptable(find_scopes(components), limits) }
@@ -130,6 +132,15 @@ pub fn merge(
   }
 
   claim if succeeds { are_scopes_of(result.scopes, components) }
+
+  // What the application adds has no say in what the needs merge into.
+  claim if succeeds {
+    result.scopes == find_scopes(components)
+      and identical(
+        result.lists,
+        compact(spell_out(result.scopes, limits.ceiling), pinned_directives(result.scopes)),
+      )
+  }
 
   scopes = find_scopes(components)
   lists = compact(spell_out(scopes, limits.ceiling), pinned_directives(scopes))
@@ -152,6 +163,7 @@ pub fn merge(
   proof stays_uncovered(lists, long_form)
   proof grants_are_needs(lists, scopes, components, limits)
   proof workers_get_places(lists, long_form, scopes, components, limits)
+  proof fallbacks_are_usual(lists)
   proof bans_hold(lists, scopes, components, limits.ceiling)
   proof ceiling_holds(lists, scopes, limits)
   Policy { lists, written, scopes, max_bytes: limits.max_bytes, reporting, fallbacks }
@@ -182,10 +194,23 @@ pub proof fn reporting_allows_the_same(
   components: [Component],
   limits: Limits,
   reporting: Reporting,
+  fallbacks: Bool,
 ) {
-  claim if merge(components, limits) returns plain
-      and merge(components, limits, reporting) returns reported {
+  claim if merge(components, limits, none, fallbacks) returns plain
+      and merge(components, limits, reporting, fallbacks) returns reported {
     allow_the_same(reported.written, plain.written)
+  }
+}
+
+// A browser that follows CSP Level 3 allows the same with fallbacks as without.
+pub proof fn fallbacks_allow_the_same(
+  components: [Component],
+  limits: Limits,
+  reporting: Reporting?,
+) {
+  claim if merge(components, limits, reporting) returns plain
+      and merge(components, limits, reporting, fallbacks: true) returns lenient {
+    allow_the_same(lenient.written, plain.written)
   }
 }
 
@@ -314,8 +339,23 @@ pub fn compare(enforced: Policy, trial: Policy) -> List<Loss> {
 
   claim loss.names_every_loss(result, enforced.lists, enforced.scopes, trial.lists)
   claim result.all_distinct(it => it)
+  claim result == find_losses(enforced.lists, enforced.scopes, trial.lists)
 
   losses = find_losses(enforced.lists, enforced.scopes, trial.lists)
   proof loss.nothing_is_lost(losses, enforced.lists, enforced.scopes, trial.lists, trial.scopes)
   losses
+}
+
+// A comparison is the same with fallbacks as without, whichever side the policy is on.
+pub proof fn fallbacks_change_no_loss(
+  components: [Component],
+  limits: Limits,
+  reporting: Reporting?,
+  other: Policy,
+) {
+  claim if merge(components, limits, reporting) returns plain
+      and merge(components, limits, reporting, fallbacks: true) returns lenient {
+    compare(lenient, other) == compare(plain, other)
+      and compare(other, lenient) == compare(other, plain)
+  }
 }

@@ -49,6 +49,14 @@ fn additions_to(
   reporting: Reporting?,
   fallbacks: Bool,
 ) -> List<Source> {
+  spec first = fallbacks_for(directive, lists, fallbacks)
+
+  claim if addition_to(directive, lists, reporting) is some(last) {
+    result == first + [last]
+  } else {
+    result == first
+  }
+
   var additions = fallbacks_for(directive, lists, fallbacks)
   if addition_to(directive, lists, reporting) is some(last) { additions.push(last) }
   additions

@@ -71,11 +71,23 @@ pub fn explain(
   claim every directive: Directive { has_fallback_entries(result, directive, lists, fallbacks) }
   claim every directive: Directive { has_added_entry(result, directive, lists, reporting) }
 
-  Directive.all.flat_map(
-    directive => entries_of(directive, lists, scopes)
-      + fallback_entries(directive, lists, fallbacks)
-      + added_entries(directive, lists, reporting)
-  )
+  var entries = List<Entry>()
+  for at, directive in Directive.all {
+    invariant every it: Directive { Int(it) >= at or has_entries_for(entries, it, lists) }
+    invariant every it: Directive {
+      Int(it) >= at or has_fallback_entries(entries, it, lists, fallbacks)
+    }
+
+    invariant every it: Directive {
+      Int(it) >= at or has_added_entry(entries, it, lists, reporting)
+    }
+
+    entries.append(entries_of(directive, lists, scopes))
+    entries.append(fallback_entries(directive, lists, fallbacks))
+    entries.append(added_entries(directive, lists, reporting))
+  }
+
+  entries
 }
 
 fn fallback_entries(directive: Directive, lists: Lists, fallbacks: Bool) -> List<Entry> {
