@@ -1,5 +1,5 @@
 # csp
-Combines what each component of a page needs to load into one compact `Content-Security-Policy` header. It removes sources that others cover, leaves out directives that can rely on their fallback, says why each entry is there, and reports needs that cancel each other or break your limits. It also helps you [roll out a tighter policy](#rolling-out-a-policy), with reports and a trial.
+Combines what each component of a page needs to load into one compact `Content-Security-Policy` header. It removes sources that others cover, leaves out directives that can rely on their fallback, says why each entry is there, and reports needs that cancel each other or break your limits. It also helps you [roll out a tighter policy](#rolling-out-a-policy), with reports and a trial, and can add [fallbacks for old browsers](#fallbacks-for-old-browsers).
 
 Add it to a Stet program with `stet add PATH_TO_THIS_FOLDER web/csp`.
 
@@ -43,7 +43,7 @@ demo/main.stet is a longer example, with a component that is refused.
 | `component.add(:img_src, source)` | Adds exactly one source. Use it for text from a setting, which could otherwise hold a `;`. |
 | `Limits(ceiling, max_bytes)` | Sets the widest sources that a need may ask for, and the size of the header's value. Both are optional. |
 | `Reporting(address, group, samples)` | Says where browsers report what's blocked. The group is `csp` by default, and samples are off. A bad address or group fails with `Invalid`. |
-| `merge(components, limits, reporting)` | Returns a `Policy`, or fails with `Rejected`, which lists every problem. The last two are optional. |
+| `merge(components, limits, reporting, fallbacks)` | Returns a `Policy`, or fails with `Rejected`, which lists every problem. The last three are optional, and fallbacks are off by default. |
 | `Nonce.from_bytes(random)`, `Nonce.from_text(token)` | Makes a token of at least 16 bytes, or 22 characters. Keeping it random is up to you. |
 | `policy.header(nonce)` | Returns the header's value. Leave the nonce out unless `policy.needs_nonce()`. |
 | `policy.entries()` | Returns each source of the header with its reasons. They hold no token. |
@@ -76,6 +76,26 @@ Header:   default-src 'self'; script-src-elem 'nonce-…' 'strict-dynamic'
 The header is for browsers that follow CSP Level 3, on http and https pages. Directives that list no sources, such as `upgrade-insecure-requests`, aren't taken, so append them to the value. For `report-uri`, `report-to` and `'report-sample'`, give `merge` a `Reporting`.
 
 Merging takes about 0.2 ms for 20 needs, and 55 ms for 30,000 that repeat a few sources, or 15 ms if they're copies of one component. The time grows with the square of the sources that nothing covers: 300 different hosts in `default-src` take 30 ms, and 10,000 take 25 s, even with `max_bytes` set. A report grows with the square of the different names in a conflict: 1,500 against 1,500 make 75 MB. Writing a header of 1 KB takes 2 µs. Comparing grows as merging does, and takes less than half as long for those hosts.
+
+## Fallbacks for old browsers
+A strict policy usually ends in `https: 'unsafe-inline'`, which keeps the page working in a browser that's too old for `'strict-dynamic'` or for nonces. Ask for those words when you merge. A component that declares them there is still in conflict.
+```stet
+app = Component("app", "script-src 'nonce' 'strict-dynamic'; base-uri 'none'")
+policy = csp.merge([app], fallbacks: true)
+```
+```text
+default-src 'none'; script-src 'nonce-…' 'strict-dynamic' https: 'unsafe-inline'; child-src 'none'; base-uri 'none'
+```
+- A directive with `'strict-dynamic'` gets `https:`, and then one with a nonce or a hash gets `'unsafe-inline'`. They follow its own sources, before any `'report-sample'`.
+- **`default-src` never gets `https:`.** `'strict-dynamic'` only cancels it for scripts, so there it would let any browser load images, objects and more from every https address. To get it, declare `'strict-dynamic'` in `script-src`, and not in `default-src`.
+- They count toward `max_bytes`, the ceiling doesn't apply to them, and each has an entry with the reason `fallback for old browsers`.
+- An enforced policy and a trial each have their own setting, and `compare` gives the same answer either way.
+
+The package's promises are still about browsers that follow CSP Level 3. **An older browser allows more than the needs or the ceiling do:**
+- One that doesn't know `'strict-dynamic'` runs a script from any https address, with or without the nonce.
+- One that doesn't know nonces or hashes either also allows all inline code under a directive with `'unsafe-inline'`, even if it was injected. For scripts that includes event handler attributes and `javascript:` links, and for styles it includes style attributes.
+
+Such a browser never sees a fallback in a directive that it doesn't know, such as `script-src-elem`. It goes by `script-src` or `default-src` instead, so declare there what it has to run.
 
 ## Rolling out a policy
 Merge the policy that you have and the one that you want, each with a report address.
@@ -150,7 +170,7 @@ fn with_policies(take response: http.Response, headers: [csp.Header]) -> http.Re
 Neither a trial nor `compare` sees what the server will add once the new policy is enforced. If that policy drops an `object-src`, `base-uri` or `frame-ancestors` that the old one had, the server's takes its place.
 
 ## What's proved
-For any components and limits, of the policy's directives and sources, before anything is added for reports (src/rules.stet):
+For any components and limits, of the policy's directives and sources, before anything is added for reports or old browsers (src/rules.stet):
 - Every declared need is allowed, and nothing else is, apart from the three directives above when nobody names them.
 - Whatever other directives and components there are, a resource keeps what a broader directive gave it, unless the component that gave it says `'none'` in a nearer directive for that resource. (A hash is given to attributes only along with `'unsafe-hashes'`, and `'strict-dynamic'` only to scripts.)
 - Workers load from just the places declared for them, and the directive that they rely on never has `'strict-dynamic'`.
@@ -169,8 +189,8 @@ Of the header's text (src/header.stet, src/syntax.stet):
 - The size is checked against `max_bytes` on every call, and `header` fails only if it's over that or lacks a nonce that's needed.
 
 Of the reasons (src/reason.stet):
-- The entries are just the header's sources, its `'none'`s and what was added for reports, and each has a reason. None lists a reason twice.
-- "Set by the application" is said of just those additions. Each other reason names a declared need for a resource that relies on the entry's directive, and rightly says whether the entry was declared by it, was kept from it, stands in for it or covers it. "Nothing is needed here" is only said where that's so.
+- The entries are just the header's sources, its `'none'`s, its fallbacks for old browsers and what was added for reports, and each has a reason. None lists a reason twice.
+- "Set by the application" is said of just what was added for reports, and "fallback for old browsers" of just the fallbacks. Each other reason names a declared need for a resource that relies on the entry's directive, and rightly says whether the entry was declared by it, was kept from it, stands in for it or covers it. "Nothing is needed here" is only said where that's so.
 
 Of a rollout (src/reporting.stet, src/additions.stet, src/response.stet, src/loss.stet):
 - A header allows the same with any `Reporting` as with none.
@@ -178,7 +198,12 @@ Of a rollout (src/reporting.stet, src/additions.stet, src/response.stet, src/los
 - `headers` gives each policy just the value that `policy.header` would for the one token, so a trial never changes the enforced value. They come under their own names, in order, and then `Reporting-Endpoints` has each distinct pair once. It fails just in the four cases above.
 - If `compare` lists nothing, the trial allows all that the enforced policy does. It lists just the needs that no working source of the trial covers for a resource that they reach, and the resources that only the trial restricts. No loss comes twice.
 
-"Allowed" means by the model of a browser in src/meaning.stet. That model compares paths as the package respells them, and honors `'strict-dynamic'` for workers. It has no `javascript:` links, for which one component's `'unsafe-hashes'` also works on another's hashes. It shares with the code the tables in src/directive.stet that say what applies where, what a need can be for and what cancels what.
+Of fallbacks for old browsers (csp.stet, src/fallback.stet, src/additions.stet):
+- With them on, a directive gets just the ones that are described above, in that order and place. With them off, it gets none.
+- A header allows the same with them as without, and `compare` gives the same answer.
+- What's proved of the header's text and size covers them too.
+
+"Allowed" means by the model of a browser in src/meaning.stet. That model compares paths as the package respells them, and honors `'strict-dynamic'` for workers. It has no `javascript:` links, for which one component's `'unsafe-hashes'` also works on another's hashes. Nor does it have prefetching, which the standard allows from a place in nearly any directive, so a fallback's `https:` may allow that too. It shares with the code the tables in src/directive.stet that say what applies where, what a need can be for and what cancels what.
 
 ## What's only tested
 - Those tables, and the names of directives and keywords.
@@ -187,9 +212,10 @@ Of a rollout (src/reporting.stet, src/additions.stet, src/response.stet, src/los
 - Which problems a report lists, when `merge` finds a header too long, and that an entry lists all of its reasons.
 - That reasons, problems and cancelers come in order of first appearance, and that repeating a component changes neither them nor the header's text.
 - That the order of needs doesn't change the header, and that no single source or directive could be left out, apart from those that NOTES.md says are kept.
-- Which addresses and groups are accepted, how an address is escaped, which directive each addition goes in, and that entries come in the header's order.
+- Which addresses and groups are accepted, how an address is escaped, which directive each addition for reports goes in, and that entries come in the header's order.
+- That a rejected page has the same conflicts with fallbacks as without.
 - What a `ResponseError` says, the order of losses, and that a loss names the first resource that it fails for.
 - That Stet's HTTP server takes nothing else from what the header allows, and what it sends beside a trial.
 - That a `Nonce` that's used twice doesn't compile (test/misuse.sh). Nothing stops you from making two from the same text.
 
-The tables and generated pages, with their reports, reasons and losses, are checked by a second model of a browser (tests/). It reads the header's text, follows `javascript:` links and shares no code or names with the package. No real browser has been run against it.
+The tables and generated pages, with their reports, reasons and losses, are checked by a second model of a browser (tests/). It reads the header's text, follows `javascript:` links and shares no code or names with the package. No real browser has been run against it. What an older browser allows is taken from the standards, and is neither proved nor tested.
