@@ -1,7 +1,8 @@
 // Why what the application adds changes neither what a header allows nor how it's read.
 part of additions
 
-// Each resource relies on the same directive as before, where no addition counts or cancels.
+// Each resource relies on the same directive as before, where an addition cancels nothing, and
+// either does nothing for that resource or is canceled.
 proof fn additions_allow_nothing(
   written: Lists,
   lists: Lists,
@@ -22,7 +23,6 @@ proof fn additions_allow_nothing(
     }
   } by {
     if governor(lists, resource) is some(directive) {
-      prove is_extended_at(directive, written, lists, reporting, fallbacks)
       prove every source in lists[directive] { written[directive].has(source) }
       prove every source in written[directive] {
         lists[directive].has(source)

@@ -143,10 +143,6 @@ pub proof fn sources_match_needs(
           and any scope in scopes { scope.grants(resource) and scope.need.source == source }
       }
     }
-  } by {
-    prove every resource: Resource {
-      if governor(lists, resource) == directive { matches_grants(sources, resource, scopes) }
-    }
   }
 }
 
