@@ -170,13 +170,19 @@ fn with_policies(take response: http.Response, headers: [csp.Header]) -> http.Re
 Neither a trial nor `compare` sees what the server will add once the new policy is enforced. If that policy drops an `object-src`, `base-uri` or `frame-ancestors` that the old one had, the server's takes its place.
 
 ## What's proved
+These rules are about a browser that follows CSP Level 3. "Allowed" means by a model of one, which has [some gaps](#what-the-model-leaves-out).
+
 For any components and limits, of the policy's directives and sources, before anything is added for reports or old browsers (src/rules.stet):
-- Every declared need is allowed, and nothing else is, apart from the three directives above when nobody names them.
+- Every declared need is allowed, and nothing else is. But `base-uri`, `form-action` and `frame-ancestors` are each unrestricted until a need or the ceiling names them.
 - Whatever other directives and components there are, a resource keeps what a broader directive gave it, unless the component that gave it says `'none'` in a nearer directive for that resource. (A hash is given to attributes only along with `'unsafe-hashes'`, and `'strict-dynamic'` only to scripts.)
 - Workers load from just the places declared for them, and the directive that they rely on never has `'strict-dynamic'`.
 - If a page still merges after you add a component, or a need other than `'none'`, it allows all that it did, apart from those three directives.
 - What a component closes with `'none'` stays closed. That leaves out resources that it has a nearer directive for, and `default-src 'none'` closes only the kinds of resource that can't have a directive of their own.
-- Where there's a ceiling, all that the policy allows matches one of the ceiling's sources, apart from hashes under `'nonce'`. A need for `'unsafe-hashes'` is refused unless the ceiling has that or `'unsafe-inline'`. A host isn't over a ceiling that has a wildcard for it with the same scheme, port and path.
+- For each kind of resource that the ceiling limits, all that the policy allows matches one of the ceiling's sources for it, apart from hashes under `'nonce'`.
+  - A ceiling of `default-src 'self'` doesn't limit those three directives, so it permits `form-action *`.
+  - A ceiling's sources don't cancel each other as a header's do. Its `'unsafe-inline'` permits inline code even beside `'nonce'`, and its `https:` permits any https host even beside `'strict-dynamic'`.
+  - A need for `'unsafe-hashes'` is refused unless those sources have that or `'unsafe-inline'`.
+  - A host is permitted if they have a wildcard for it with the same scheme, port and path.
 - `merge` refuses if a need is canceled, has no effect or is over the ceiling. Otherwise, with no size limit, it doesn't refuse.
 - A report lists no problem twice, and a cancellation lists no canceler twice.
 - Every source was declared, and applies to a resource that relies on its directive. No host is left beside a wildcard for it that has the same scheme, port and path.
@@ -195,18 +201,24 @@ Of the reasons (src/reason.stet):
 Of a rollout (src/reporting.stet, src/additions.stet, src/response.stet, src/loss.stet):
 - A header allows the same with any `Reporting` as with none.
 - No address or group can bring another source, directive or header with it. Each is one word of printable ASCII with no `;`, `,`, `"` or `\`, and what's proved of the header's text covers the additions too.
-- `headers` gives each policy just the value that `policy.header` would for the one token, so a trial never changes the enforced value. They come under their own names, in order, and then `Reporting-Endpoints` has each distinct pair once. It fails just in the four cases above.
+- `headers` gives each policy just the value that `policy.header` would for the one token, so a trial never changes the enforced value. They come under their own names, in order, and then `Reporting-Endpoints` has each distinct pair once. It fails just if the trial has no address, one group has two addresses, a nonce that's needed is missing or a value is too long.
 - If `compare` lists nothing, the trial allows all that the enforced policy does. It lists just the needs that no working source of the trial covers for a resource that they reach, and the resources that only the trial restricts. No loss comes twice.
 
 Of fallbacks for old browsers (csp.stet, src/fallback.stet, src/additions.stet):
 - With them on, a directive gets just the ones that are described above, in that order and place. With them off, it gets none.
-- A header allows the same with them as without, and `compare` gives the same answer.
+- A Level 3 browser allows the same with them as without, and `compare` gives the same answer. Nothing is proved about older browsers, not even that the page works in them.
 - What's proved of the header's text and size covers them too.
 
-"Allowed" means by the model of a browser in src/meaning.stet. That model compares paths as the package respells them, and honors `'strict-dynamic'` for workers. It has no `javascript:` links, for which one component's `'unsafe-hashes'` also works on another's hashes. Nor does it have prefetching, which the standard allows from a place in nearly any directive, so a fallback's `https:` may allow that too. It shares with the code the tables in src/directive.stet that say what applies where, what a need can be for and what cancels what.
+### What the model leaves out
+The model is in src/meaning.stet. A real browser may allow more than it does in these ways:
+- **`javascript:` links.** For those, one component's `'unsafe-hashes'` also works on another's hashes.
+- **Prefetching.** The standard allows it from a place in nearly any directive, so a fallback's `https:` may allow it from any https address.
+- **Redirects.** After one, a browser ignores a source's path, so `https://cdn.example/js/` then matches all of that host.
+
+The model compares paths as the package respells them, and honors `'strict-dynamic'` for workers. It shares the code's tables in src/directive.stet, which say what applies where, what a need can be for and what cancels what. So the proofs may miss a mistake in those tables.
 
 ## What's only tested
-- Those tables, and the names of directives and keywords.
+- The tables in src/directive.stet, and the names of directives and keywords.
 - That a declaration or a ceiling is read as the sources that it names, which typos and unmatchable sources are refused, and that a browser gives each written word the meaning that the model does.
 - That one source is seen to cover another in any way but a wildcard, whether for compacting, for a ceiling or for `compare`.
 - Which problems a report lists, when `merge` finds a header too long, and that an entry lists all of its reasons.
