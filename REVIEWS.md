@@ -39,3 +39,39 @@ These look deliberate, but could hurt a user. Gaps that an earlier ticket settle
 4. **README.md's way to have `default-src 'self'` with `'strict-dynamic'` gains nothing from fallbacks.** It gives `default-src 'self'; script-src-elem 'nonce-T' 'strict-dynamic' https: 'unsafe-inline'`, so an older browser blocks inline scripts even with the nonce.
 5. **Fallbacks can open what a `'none'` closed, in a browser too old for nonces.** `script-src 'nonce'; script-src-attr 'none'` gives `default-src 'none'; script-src 'nonce-T' 'unsafe-inline'`, which lets it run event handlers.
 6. **On Stet's HTTP server, a rollout can break a page though `compare` lists nothing.** Going from `default-src 'self'` with `frame-ancestors https://partner.example` or `object-src 'self'` to `default-src 'self'` alone shows no loss. The server then adds `frame-ancestors 'self'` and `object-src 'none'`, which block the partner and the objects.
+
+## 2027-01-08, second review, at 31f51ae
+Two small bugs, neither of which lets a page load more than it should. The code hasn't changed since the review above, so its bug still stands. No real browser was run here either.
+
+### Tried
+All through programs that got the package by `stet add`, or a test that wasn't committed.
+- Every pair of 629 places as a need and a ceiling, 395,641 in all, against a new matcher of addresses. No ceiling permitted too much. Its needless refusals were bug 2, and numbered ports across schemes, as NOTES.md has it.
+- 200,000 sources with up to three random edits, given to `add`. Each of the 16,615 that were accepted read back the same, and each place among them fit the standard's grammar and matched the same addresses once respelled.
+- About 75 cases by hand, of `'none'` meeting other needs, their reasons, ceilings, needs that can't work, comparisons, report addresses and tokens.
+- README.md's `with_policies` in a built server, on a page, a 404, a script, a sandboxed page and values of 87 KB. 2,000 requests, 32 at a time, each got a new token, which was the same in both policies.
+- The speed of `entries`, `compare`, large ceilings and reports. With 4,000 components of different hosts, paths or hashes, or 30,000 that repeat or are covered, no call took over 3.2 s.
+
+### Bugs
+**1. A need for `javascript:` is accepted, and silently goes unmet.**
+
+Input: `Component("menu", "script-src 'self' javascript:")`, from a component that has `javascript:` links.
+
+Right answer: `Invalid`, or `:no_effect`. NOTES.md says that a source that a browser would never match is refused. A browser checks such a link as inline code, so no scheme can allow it.
+
+What it did: it merges to `default-src 'none'; script-src 'self' javascript:`, with the entry `script-src javascript: - declared by menu`. The model in tests/browser.tests blocks the links under that header.
+
+**2. A ceiling refuses a need that asks for no more than it permits.**
+
+Input: `Component("feed", "img-src *")` with `Limits("default-src 'self' http: https: data: blob:")`.
+
+Right answer: `default-src 'none'; img-src *`. README.md gives `:over_limit` for a need that "asks for more than the ceiling permits". On an http or https page, `*` allows images from just those two schemes, as both of the project's models say.
+
+What it did: it's rejected with `img-src * (feed) is over the limit for images`. `img-src https:` is likewise refused under `img-src https://*:*`. And `img-src https: *:*` keeps both sources, though README.md says that none could be left out, and `https:` could.
+
+### For the owner to decide
+These look deliberate, but could hurt a user.
+1. **`'strict-dynamic'` with no nonce or hash merges, and no script can start.** It gives `default-src 'none'; script-src 'strict-dynamic'; child-src 'none'`, though `'unsafe-hashes'` with no hash is reported as `:no_effect`. With fallbacks it gets `https:`, so only older browsers run scripts.
+2. **A ceiling that permits every form target blocks them all.** `default-src 'self'` under a ceiling of `form-action *` gives `default-src 'self'; form-action 'none'`. With no ceiling, adding a widget's `form-action https://pay.example` blocks the page's own forms. README.md implies both, and `merge` reports neither.
+3. **A policy can merge and then fail in every response.** `merge` allows for a token of 22 characters, but README.md's `Nonce.from_bytes(Random.bytes(16))` makes 24. `script-src 'nonce'` merges with `max_bytes: 61`, and `header` then fails at 63 bytes.
+4. **README.md's way to have `default-src 'self'` with `'strict-dynamic'` rules out WebAssembly and `eval`.** Its `script-src 'none'` cancels `script-src 'wasm-unsafe-eval'`, even from the same component. Such a page has to drop `default-src 'self'` and name each kind of resource.
+5. **`with_policies` silently replaces a response's own headers.** A page that had `Reporting-Endpoints: coop="/coop"` and a policy of `sandbox; upgrade-insecure-requests` was sent with neither. One from `page.sandboxed` keeps its sandbox.
