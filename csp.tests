@@ -1,4 +1,5 @@
 const token = "MDEyMzQ1Njc4OWFiY2RlZg=="
+const hash = "'sha256-47DEQpj8HBSa+/TImW+5JCeuQeRkm5NMpJWZG3hSuFU='"
 
 fn parts(declarations: [Str]) -> List<Component> { declarations.map(it => Component("part", it)) }
 
@@ -161,7 +162,6 @@ test "components that share a name keep their own 'none' and 'unsafe-hashes'" {
   expect report(["default-src 'self'; object-src 'none'", "default-src 'self'"], Limits())
     == "default-src 'self' (part) is canceled for objects by object-src 'none' (part)"
 
-  hash = "'sha256-47DEQpj8HBSa+/TImW+5JCeuQeRkm5NMpJWZG3hSuFU='"
   expect report(["style-src {hash} 'unsafe-hashes'", "style-src 'unsafe-hashes'"], Limits())
     == "style-src 'unsafe-hashes' (part) can't allow anything there"
 }
@@ -220,6 +220,34 @@ test "a page's own connections need a ceiling that has its WebSockets too" {
 test "a ceiling of every inline style permits one that's known by its hash" {
   need = "style-src 'sha256-47DEQpj8HBSa+/TImW+5JCeuQeRkm5NMpJWZG3hSuFU=' 'unsafe-hashes'"
   expect report([need], Limits("style-src 'unsafe-inline'")) == "accepted"
+}
+
+const strict_ceiling = Limits("script-src 'nonce' 'strict-dynamic' https: 'unsafe-inline'")
+
+test "a strict header, as a ceiling, refuses what it would block" {
+  ads = Component("ads", "script-src 'unsafe-inline' https://evil.example")
+  expect merge([ads], strict_ceiling) fails Rejected(rejected) and "{rejected}" == """
+    script-src 'unsafe-inline' (ads) is over the limit for scripts
+    script-src https://evil.example (ads) is over the limit for scripts
+    """
+  expect report(["script-src-attr 'unsafe-inline'"], strict_ceiling)
+    == "script-src-attr 'unsafe-inline' (part) is over the limit for event handler attributes"
+  expect report(["script-src 'unsafe-hashes' {hash}"], strict_ceiling)
+    == "script-src 'unsafe-hashes' (part) is over the limit for scripts"
+  expect report([dynamic_app], strict_ceiling) == "accepted"
+}
+
+test "a ceiling's nonce or hash cancels its 'unsafe-inline' for styles" {
+  limits = Limits("style-src {each("'nonce'", hash)} 'unsafe-inline'")
+  expect report(["style-src 'unsafe-inline'"], limits)
+    == "style-src 'unsafe-inline' (part) is over the limit for style sheets"
+}
+
+test "a ceiling's source that's canceled for scripts still counts for other resources" {
+  declaration = "img-src https://a.example; worker-src https://w.example"
+  limits = Limits("default-src 'nonce' 'strict-dynamic' https:")
+  expect merge(parts([declaration]), limits).header() == "default-src 'none'; {declaration}"
+  expect report(["worker-src https://w.example"], strict_ceiling) == "accepted"
 }
 
 test "a folder covers its files, however either is escaped" {
