@@ -3,7 +3,7 @@ import ./component { Component, Invalid }
 import ./cover { covers }
 import ./directive { Resource }
 import ./lists { Lists, governor, list_for }
-import ./meaning { Request, admits, is_possible }
+import ./meaning { Request, admits, is_heeded, is_possible }
 import ./source { Source }
 
 pub type Limits { pub readonly ceiling: Lists = Lists(), pub readonly max_bytes: Size? = none }
@@ -27,11 +27,14 @@ pub fn Limits.permits(self, source: Source, resource: Resource) -> Bool {
   spec has_limit = governor(@ceiling, resource) is not none
   spec limits = list_for(@ceiling, resource)
 
-  claim if not has_limit or any limit in limits { covers(limit, source) } { result }
+  claim if not has_limit { result }
+  claim every limit in limits {
+    if covers(limit, source) and is_heeded(limit, resource, limits) { result }
+  }
 
   // This keyword admits no request by itself, so the claims about requests would let it past.
   claim if has_limit and result and source == :keyword(:unsafe_hashes) {
-    limits.has(source) or limits.has(:keyword(:unsafe_inline))
+    is_heeded(source, resource, limits) or is_heeded(:keyword(:unsafe_inline), resource, limits)
   }
 
   directive = governor(@ceiling, resource) else return true

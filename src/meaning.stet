@@ -66,6 +66,11 @@ pub spec fn counts(source: Source, resource: Resource, sources: [Source]) -> Boo
     and (not needs_partner(source, resource) or sources.any(other => are_partners(source, other)))
 }
 
+// Whether `source` is one of `sources`, and none of them cancels it for `resource`.
+pub spec fn is_heeded(source: Source, resource: Resource, sources: [Source]) -> Bool {
+  sources.has(source) and every other in sources { not cancels(other, source, resource) }
+}
+
 // Whether none of the sources that count for `resource` is canceled.
 pub spec fn is_coherent(sources: [Source], resource: Resource) -> Bool {
   every source in sources {

@@ -8,7 +8,7 @@ import ./limits { Limits }
 import ./lists {
   Lists, allows, governor, is_granted, is_merged, is_open, list_for, matches_grants, works,
 }
-import ./meaning { Request, admits, is_possible, is_tried_before, turn_of }
+import ./meaning { Request, admits, is_heeded, is_possible, is_tried_before, turn_of }
 import ./problem { is_met, is_permitted }
 import ./reason { is_made_from }
 import ./scope { Scope, are_scopes_of, asks_for, bans }
@@ -173,8 +173,8 @@ pub spec fn is_compact(lists: Lists) -> Bool {
   every directive, sources in lists { is_trimmed(lists, directive) and has_none_covered(sources) }
 }
 
-// Whatever the policy allows, a source of the ceiling admits, or else it's known by its hash and
-// the ceiling has the nonce.
+// Whatever the policy allows is admitted by a source of the ceiling that a browser wouldn't ignore,
+// or else it's known by its hash and the ceiling has the nonce.
 pub spec fn stays_under(lists: Lists, ceiling: Lists) -> Bool {
   every resource: Resource {
     every request: Request {
@@ -182,7 +182,8 @@ pub spec fn stays_under(lists: Lists, ceiling: Lists) -> Bool {
           and allows(lists, resource, request)
           and governor(ceiling, resource) is some(directive) {
         any limit in ceiling[directive] {
-          admits(limit, request) or (limit == :keyword(:nonce) and request.hash is not none)
+          (admits(limit, request) or (limit == :keyword(:nonce) and request.hash is not none))
+            and is_heeded(limit, resource, ceiling[directive])
         }
       }
     }

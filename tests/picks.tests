@@ -11,6 +11,10 @@ pub type Part = site | widget | ads
 pub type Place = default | script | style | child | named(DirectiveIndex)
 pub data Pick { part: Part, place: Place, word: WordIndex }
 
+pub fn place_of(name: Str) -> Place {
+  :named(browser.directives.find(name) else panic("it's one of the directives"))
+}
+
 pub fn Pick.directive(self) -> Text {
   match @place {
     :default => "default-src"

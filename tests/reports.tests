@@ -1,8 +1,10 @@
 // Works out from the model browser which problems a page has, and expects a report of just those.
 import csp { Cancellation, Excess, Limits, Oversize, Problem, Resource }
 import ./browser { Check, is_hash, list_allows }
-import ./picks as picking { Pick, Place, closes, compatible, header_of, try_merge, wanted_by }
-import ./samples { as_sent, words }
+import ./picks as picking {
+  Pick, Place, closes, compatible, header_of, place_of, try_merge, wanted_by,
+}
+import ./samples { as_sent, index_of, words }
 
 fn reported(picks: [Pick], limits: Limits) -> List<Problem> {
   _ = try_merge(picks, limits: limits) catch csp.Rejected(rejected) { return rejected.problems }
@@ -54,7 +56,7 @@ fn defeats(other: Want, victim: Want, resource: Resource, picks: [Pick]) -> Bool
     .any(check => list_allows(alone, check) and not list_allows(together, check))
 }
 
-// Whether the need is for a request that no source of the ceiling would let through.
+// Whether the need is for a request that the ceiling would block, if it were a header.
 fn is_over(want: Want, resource: Resource, ceiling: Str) -> Bool {
   parsed = browser.parse_header(ceiling)
   names = browser.fallback_list(resource.directive.word)
@@ -69,7 +71,8 @@ fn is_over(want: Want, resource: Resource, ceiling: Str) -> Bool {
     ["'unsafe-hashes'"]
   }
 
-  lists = limits.flat_map(limit => [[as_sent(limit)], partners + [as_sent(limit)]])
+  sent = limits.map(limit => as_sent(limit))
+  lists = [sent, partners + sent]
   possible = want.under(resource).filter(check => resource == :connection or not is_socket(check))
   possible.any(check => not lists.any(list => list_allows(list, check)))
 }
@@ -95,14 +98,20 @@ test "a need by itself is refused only if it lets nothing through" {
 test "a need is over a ceiling only if it lets through what the ceiling doesn't" {
   place = Place.named(each(0..19))
   ceiling = as_ceiling([Pick { part: :site, place, word: each(0..17) }])
-  enabler = Pick {
-    part: :site,
-    place,
-    word: words.find("'unsafe-hashes'") else panic("it's a word"),
-  }
-
+  enabler = Pick { part: :site, place, word: index_of("'unsafe-hashes'") }
   for word in 0..17 {
     picks = [Pick { part: :site, place, word }, enabler]
+    expect reported(picks, Limits(ceiling)) == expected(picks, ceiling)
+  }
+}
+
+test "that goes for a ceiling of any two sources, which may cancel each other" {
+  first = each(0..17)
+  ceiling = "default-src {words[first]} {words[each(0..=first)]}"
+  enabler = Pick { part: :site, place: :default, word: index_of("'unsafe-hashes'") }
+  for word in 0..17 {
+    places = [Place.default, Place.style, Place.child, place_of("script-src-attr")]
+    picks = places.map(place => Pick { part: :site, place, word }) + [enabler]
     expect reported(picks, Limits(ceiling)) == expected(picks, ceiling)
   }
 }

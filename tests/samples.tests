@@ -29,6 +29,8 @@ pub type DirectiveIndex = Int where 0 <= it < 19
 
 expect words.size == 17 and browser.directives.size == 19
 
+pub fn index_of(word: Str) -> WordIndex { words.find(word) else panic("it's one of the words") }
+
 // Whether `wide` is `narrow`, or another of `words` that may take its place.
 pub table is_as_wide(wide: Str, narrow: Str) -> Bool {
   "'unsafe-eval'"              | "'wasm-unsafe-eval'"             => true
