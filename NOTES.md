@@ -18,6 +18,7 @@
 12. If the comparison lists nothing, the trial allows all that the enforced policy does.
 13. Fallbacks for old browsers never change what a Level 3 browser allows, nor what a comparison lists. With them off, nothing is added for old browsers.
 14. Every fallback in a header has its entry, and no value is sent that's over its size limit.
+15. Where a source is canceled in my ceiling, it never gets a need past it.
 
 ## Other rules
 - A component's `'none'` narrows only its own broader needs. If it would take anything from another component, that is reported.

@@ -59,6 +59,7 @@ A false wildcard fails with `Invalid` in a declaration, in `add` and in a ceilin
 - `'none'` narrows its own component's broader needs, as in `default-src 'self'; object-src 'none'`. If another component needs objects, even through `default-src`, that's a conflict.
 - Needs with the same component name, directive and respelled source are one need to the reader. An entry lists each distinct reason once, a report each problem and a cancellation each canceler, in order of first appearance. Components that share a name still keep their own `'none'` and `'unsafe-hashes'` to themselves.
 - In a ceiling, a specific directive replaces its fallback, and a resource with neither has no limit. A ceiling that has `'nonce'` permits any hash too, and one with `'unsafe-inline'` permits hashes for styles and attributes. `*` permits `'self'`, but for connections only along with `ws:`. A ceiling never grants anything.
+- A ceiling's source permits nothing for a kind of resource if a nonce, a hash or `'strict-dynamic'` in the same directive cancels it there, as in a header. So `script-src 'nonce' 'strict-dynamic' https: 'unsafe-inline'` is a valid ceiling, which refuses `'unsafe-inline'` and every host for scripts. The source still counts for other kinds: that `https:` permits workers, and in `default-src` it would permit images too.
 
 | Problem | When |
 |-|-|
@@ -178,9 +179,8 @@ For any components and limits, of the policy's directives and sources, before an
 - Workers load from just the places declared for them, and the directive that they rely on never has `'strict-dynamic'`.
 - If a page still merges after you add a component, or a need other than `'none'`, it allows all that it did, apart from those three directives.
 - What a component closes with `'none'` stays closed. That leaves out resources that it has a nearer directive for, and `default-src 'none'` closes only the kinds of resource that can't have a directive of their own.
-- For each kind of resource that the ceiling limits, all that the policy allows matches one of the ceiling's sources for it, apart from hashes under `'nonce'`.
+- For each kind of resource that the ceiling limits, all that the policy allows matches one of the ceiling's sources that aren't canceled for it, apart from hashes under `'nonce'`.
   - A ceiling of `default-src 'self'` doesn't limit those three directives, so it permits `form-action *`.
-  - A ceiling's sources don't cancel each other as a header's do. Its `'unsafe-inline'` permits inline code even beside `'nonce'`, and its `https:` permits any https host even beside `'strict-dynamic'`.
   - A need for `'unsafe-hashes'` is refused unless those sources have that or `'unsafe-inline'`.
   - A host is permitted if they have a wildcard for it with the same scheme, port and path.
 - `merge` refuses if a need is canceled, has no effect or is over the ceiling. Otherwise, with no size limit, it doesn't refuse.

@@ -2,8 +2,9 @@
 //
 // The page's own address isn't known, so a source covers another only if it does on both http and
 // https pages. Where browsers match less than the standard says, the narrower reading is used.
-import ./meaning { Request, admits }
-import ./source { Host, Site, Source }
+import ./directive { Resource, cancels }
+import ./meaning { Request, admits, is_heeded }
+import ./source { Host, Site, Source, kind_of }
 
 // Whether `wide` lets through everything that `narrow` does.
 pub fn covers(wide: Source, narrow: Source) -> Bool {
@@ -78,6 +79,29 @@ pub fn widest(sources: [Source]) -> List<Source> {
   }
 
   kept
+}
+
+// Returns the sources that no other one cancels for `resource`.
+pub fn uncanceled(sources: [Source], resource: Resource) -> List<Source> {
+  claim every source: Source { result.has(source) == is_heeded(source, resource, sources) }
+
+  // Trying every pair would take quadratic time, and one source of each kind is enough.
+  distinct = one_of_each_kind(sources)
+  sources.filter(source => not distinct.any(other => cancels(other, source, resource)))
+}
+
+fn one_of_each_kind(sources: [Source]) -> List<Source> {
+  claim every kept in result { sources.has(kept) }
+  claim every source in sources {
+    any kept in result { kind_of(kept) == kind_of(source) }
+  }
+
+  var distinct = List<Source>()
+  for source in sources {
+    if not distinct.any(kept => kind_of(kept) == kind_of(source)) { distinct.push(source) }
+  }
+
+  distinct
 }
 
 // This is less for a source with a wider host, port or path.

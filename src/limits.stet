@@ -1,26 +1,50 @@
 // What an application lets its components ask for.
 import ./component { Component, Invalid }
-import ./cover { covers }
+import ./cover { covers, uncanceled }
 import ./directive { Resource }
 import ./lists { Lists, governor, list_for }
 import ./meaning { Request, admits, is_heeded, is_possible }
 import ./source { Source }
 
-pub type Limits { pub readonly ceiling: Lists = Lists(), pub readonly max_bytes: Size? = none }
+pub type Limits {
+  pub readonly ceiling: Lists = Lists(),
+  pub readonly max_bytes: Size? = none,
+
+  // For each resource that the ceiling limits, the sources that aren't canceled there.
+  heeded: Map<Resource, List<Source>> = Map(),
+}
   claim not @ceiling.has(:report_uri) and not @ceiling.has(:report_to)
+  claim every resource: Resource { is_heeded_part(@heeded, @ceiling, resource) }
 
 pub const unlimited = Limits {}
 
 // `ceiling` lists the widest sources that a need may ask for, in the header's syntax. As in a
-// browser, a specific directive replaces its fallback, and a resource with neither has no limit.
-// `max_bytes` limits the header's value, with its nonce.
+// browser, a specific directive replaces its fallback, a resource with neither has no limit, and a
+// source permits nothing where it's canceled. `max_bytes` limits the header's value, with its
+// nonce.
 pub fn Limits.new(ceiling: Str = "", max_bytes: Size? = none) -> Limits fails Invalid {
   var lists = Lists()
   for need in Component("limits", ceiling).needs {
     lists.get_or_insert(need.directive, []).push(need.source)
   }
 
-  Limits { ceiling: lists, max_bytes }
+  Limits { ceiling: lists, max_bytes, heeded: heeded_sources(lists) }
+}
+
+fn heeded_sources(ceiling: Lists) -> Map<Resource, List<Source>> {
+  claim every resource: Resource { is_heeded_part(result, ceiling, resource) }
+
+  var heeded = Map<Resource, List<Source>>()
+  for at, resource in Resource.all {
+    invariant every it: Resource {
+      if Int(it) < at { is_heeded_part(heeded, ceiling, it) } else { not heeded.has(it) }
+    }
+
+    directive = governor(ceiling, resource) else continue
+    heeded[resource] = uncanceled(ceiling[directive], resource)
+  }
+
+  heeded
 }
 
 pub fn Limits.permits(self, source: Source, resource: Resource) -> Bool {
@@ -32,13 +56,22 @@ pub fn Limits.permits(self, source: Source, resource: Resource) -> Bool {
     if covers(limit, source) and is_heeded(limit, resource, limits) { result }
   }
 
+  claim every request: Request {
+    if has_limit and result and is_possible(request, resource) and admits(source, request) {
+      any limit in limits {
+        (admits(limit, request) or (limit == :keyword(:nonce) and request.hash is not none))
+          and is_heeded(limit, resource, limits)
+      }
+    }
+  }
+
   // This keyword admits no request by itself, so the claims about requests would let it past.
   claim if has_limit and result and source == :keyword(:unsafe_hashes) {
     is_heeded(source, resource, limits) or is_heeded(:keyword(:unsafe_inline), resource, limits)
   }
 
-  directive = governor(@ceiling, resource) else return true
-  is_within(source, @ceiling[directive], resource)
+  sources = @heeded.get(resource) else return true
+  is_within(source, sources, resource)
 }
 
 // For one kind of resource, a source can be within limits that don't cover it for every kind.
@@ -67,4 +100,15 @@ fn is_within(source: Source, limits: [Source], resource: Resource) -> Bool {
 
 fn is_covered(source: Source, limits: [Source]) -> Bool {
   limits.any(limit => covers(limit, source))
+}
+
+spec fn is_heeded_part(
+  heeded: Map<Resource, List<Source>>,
+  ceiling: Lists,
+  resource: Resource,
+) -> Bool {
+  directive = governor(ceiling, resource) else return not heeded.has(resource)
+  heeded.has(resource) and every source: Source {
+    heeded[resource].has(source) == is_heeded(source, resource, ceiling[directive])
+  }
 }

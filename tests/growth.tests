@@ -54,3 +54,12 @@ test "any number of names each get their loss" {
     List.filled_by(30_000, number => "card {number}").map(name => Component(name, "img-src data:"))
   expect csp.compare(csp.merge(named + named), csp.merge([])).size == 30_000
 }
+
+test "a long ceiling isn't searched again for what cancels each need's limit" {
+  hosts = List.filled_by(30_000, number => "https://h{number}.example").join(" ")
+  limits = csp.Limits("script-src https: {hosts} 'strict-dynamic'")
+  named = List
+    .filled_by(30_000, number => "card {number}")
+    .map(name => Component(name, "worker-src https:"))
+  expect csp.merge(named, limits).header() == "default-src 'none'; worker-src https:"
+}

@@ -129,8 +129,24 @@ test "so is a valid page that gets one more need" (drawn: List<Pick>, last: Pick
 
 test "a ceiling that a page is within leaves its header as it was" (drawn: List<Pick>) {
   picks = compatible(drawn)
-  ceiling = "default-src {picks.map(pick => words[pick.word]).join(" ")}"
+  all_words = "default-src {picks.map(pick => words[pick.word]).join(" ")}"
+
+  // In one directive they may cancel each other, so scripts and styles get just their own.
+  wants = picks.map(pick => Want { pick, checks: wanted_by(pick, picks) })
+  resources: List<Resource> = [:script, :script_attribute, :style, :style_attribute]
+  for_code = resources.map(resource => {
+    own = wants.filter(want => want.under(resource).size > 0)
+    "{resource.directive.word} {own.map(want => words[want.pick.word]).join(" ")}"
+  })
+
+  ceiling = "{all_words}; {for_code.join("; ")}"
   expect header_of(try_merge(picks, limits: Limits(ceiling))) == header_of(try_merge(picks))
+}
+
+test "a page is within its own header, even with fallbacks" (drawn: List<Pick>, fallbacks: Bool) {
+  picks = compatible(drawn)
+  header = header_of(try_merge(picks, fallbacks: fallbacks))
+  expect reported(picks, Limits(header.replace("-{browser.token}", ""))) == []
 }
 
 test "a header may be exactly as long as max_bytes" (drawn: List<Pick>) {
