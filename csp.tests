@@ -217,6 +217,33 @@ test "a page's own connections need a ceiling that has its WebSockets too" {
     == "default-src 'self' (part) is over the limit for connections"
 }
 
+test "a ceiling's http: permits *" {
+  limits = Limits(each("default-src 'self' http: https: data: blob:", "img-src http:"))
+  expect merge(parts(["img-src *"]), limits).header() == "default-src 'none'; img-src *"
+  expect report(["img-src *"], Limits("img-src https:"))
+    == "img-src * (part) is over the limit for images"
+  expect report(["script-src *"], Limits("script-src 'nonce' 'strict-dynamic' http:"))
+    == "script-src * (part) is over the limit for scripts"
+}
+
+test "for connections it does so only along with ws:" {
+  expect report(["connect-src *"], Limits("default-src http: ws:")) == "accepted"
+  expect report(["connect-src *"], Limits(each("default-src http:", "default-src http: wss:")))
+    == "connect-src * (part) is over the limit for connections"
+}
+
+test "a wildcard host neither permits nor covers a whole scheme" {
+  expect report(["img-src https:"], Limits(each("img-src https://*:*", "img-src *:*")))
+    == "img-src https: (part) is over the limit for images"
+  expect header_of(["img-src https: *:*"]) == "default-src 'none'; img-src *:* https:"
+}
+
+test "http: doesn't stand in for * in compacting or comparing" {
+  expect header_of(["default-src http:; child-src *"]) == "default-src http:; child-src *"
+  losses = compare(merge(parts(["img-src *"])), merge(parts(["img-src http:"])))
+  expect losses.map(it => "{it}") == ["img-src * (part) isn't covered for images"]
+}
+
 test "a ceiling of every inline style permits one that's known by its hash" {
   need = "style-src 'sha256-47DEQpj8HBSa+/TImW+5JCeuQeRkm5NMpJWZG3hSuFU=' 'unsafe-hashes'"
   expect report([need], Limits("style-src 'unsafe-inline'")) == "accepted"
