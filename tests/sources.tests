@@ -1,9 +1,11 @@
 // Tries every pair from a small world of sources against the model browser.
-import csp { Component }
+import csp { Component, Limits }
 import ./browser { Address, url_matches }
 
+const hostless: List<Text> = ["*", "'self'", "http:", "https:", "ws:", "wss:", "data:"]
+
 fn all_sources() -> List<Text> {
-  var words: List<Text> = ["*", "'self'", "http:", "https:", "ws:", "wss:", "data:"]
+  var words = hostless
   for scheme in ["", "http://", "https://", "wss://"] {
     for host in ["*", "*.a.com", "a.com", "x.a.com"] {
       for ending in ["", "/", ":*", ":80", ":443", "/js/", "/js", "/%6As/a"] {
@@ -53,6 +55,35 @@ test "two sources allow the same addresses after merging as before" {
 
 fn union(rows: [List<Bool>]) -> List<Bool> {
   List.filled_by(rows[0].size, at => rows.any(row => row[at]))
+}
+
+// What `word` matches by the standard, and then in a browser where * opens WebSockets and their
+// schemes match nothing else. Only a connection gets those without naming their scheme.
+fn reach_of(word: Str, directive: Str, addresses: [Address]) -> List<Bool> {
+  names_sockets = word.starts_with("ws")
+  ["http", "https"].flat_map(page => addresses.flat_map(address => {
+    is_socket = address.scheme.starts_with("ws")
+    is_match = url_matches(word, address, page)
+    if not is_socket { return [is_match, is_match and not names_sockets] }
+    if directive != "connect-src" and not names_sockets { return [false, false] }
+    [is_match, is_match or word == "*"]
+  }))
+}
+
+test "a ceiling with no hosts permits a place just if it matches all that the place does" {
+  (directive, addresses) = (each("img-src", "connect-src"), all_addresses())
+  reaches = Map.of(all_sources(), word => (word, reach_of(word, directive, addresses)))
+  var ceilings: List<List<Text>> = [[]]
+  for word in hostless { ceilings += ceilings.map(others => others + [word]) }
+
+  for ceiling in ceilings[1..] {
+    limits = Limits("{directive} {ceiling.join(" ")}")
+    permitted = union(ceiling.map(word => reaches[word]))
+    for word, reach in reaches {
+      is_merged = csp.merge([Component("part", "{directive} {word}")], limits) succeeds
+      expect (ceiling, word, is_merged) == (ceiling, word, union([permitted, reach]) == permitted)
+    }
+  }
 }
 
 // Expects the source to be accepted just if it matches the address that it was meant for.
