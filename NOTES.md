@@ -29,6 +29,8 @@
 - The page's own address isn't known, so `'self'` neither covers a named host nor is covered by one, and `https:` doesn't cover a host with no scheme. The same goes for a ceiling.
 - Where browsers differ from the standard, a source is kept: `wss:` doesn't cover `https:`, and `http://host:8080` doesn't cover `https://host:8080`.
 - `*` doesn't cover WebSockets, and `'self'` includes the page's own. So `'self'` is kept beside `*`, and a ceiling of `default-src *` refuses `default-src 'self'` unless it has `ws:` too.
+- Some browsers let `*` open WebSockets, so `http:` doesn't cover it for compacting or comparing, though a ceiling's permits it. So both directives are kept in `default-src http:; child-src *`.
+- A wildcard host may not match a numeric address, so neither `https://*:*` nor `*:*` covers `https:`, even in a ceiling. So both sources are kept in `img-src https: *:*`.
 - `'unsafe-eval'` covers `'wasm-unsafe-eval'`.
 - Sources are respelled: schemes and hosts in lower case, no lone `/`, no `:443` after https or wss, hashes in padded base64, and paths with only the escapes that they need, in upper case. A real `*` in a path is written `%2A`.
 - A source that a browser would drop or never match is refused, such as one with a query, a dot segment, a `%` that starts no escape, an IPv6 address, a host that isn't ASCII, a host that ends in a number and isn't a plain IPv4 address, or a host after `data:` or `blob:`. So are a fixed `'nonce-…'` and `'report-sample'`.

@@ -58,7 +58,7 @@ A false wildcard fails with `Invalid` in a declaration, in `add` and in a ceilin
 - `'strict-dynamic'` is a need for scripts alone, since a browser may ignore it for workers. **A component that starts workers has to name their places**, in `worker-src` or a directive that it falls back to, as in `worker-src blob:`. Workers never fall back to that keyword, so with no places for them the header may get `child-src 'none'`.
 - `'none'` narrows its own component's broader needs, as in `default-src 'self'; object-src 'none'`. If another component needs objects, even through `default-src`, that's a conflict.
 - Needs with the same component name, directive and respelled source are one need to the reader. An entry lists each distinct reason once, a report each problem and a cancellation each canceler, in order of first appearance. Components that share a name still keep their own `'none'` and `'unsafe-hashes'` to themselves.
-- In a ceiling, a specific directive replaces its fallback, and a resource with neither has no limit. A ceiling that has `'nonce'` permits any hash too, and one with `'unsafe-inline'` permits hashes for styles and attributes. `*` permits `'self'`, but for connections only along with `ws:`. A ceiling never grants anything.
+- In a ceiling, a specific directive replaces its fallback, and a resource with neither has no limit. A ceiling that has `'nonce'` permits any hash too, and one with `'unsafe-inline'` permits hashes for styles and attributes. `*` or `http:` permits `'self'`, and `http:` permits `*`, but for connections only along with `ws:`. A ceiling never grants anything.
 - A ceiling's source permits nothing for a kind of resource if a nonce, a hash or `'strict-dynamic'` in the same directive cancels it there, as in a header. So `script-src 'nonce' 'strict-dynamic' https: 'unsafe-inline'` is a valid ceiling, which refuses `'unsafe-inline'` and every host for scripts. The source still counts for other kinds: that `https:` permits workers, and in `default-src` it would permit images too.
 
 | Problem | When |

@@ -85,8 +85,8 @@ fn is_within(source: Source, limits: [Source], resource: Resource) -> Bool {
   }
 
   is_covered(source, limits) or match source {
-    // The page is on http or https, and its connections may be WebSockets.
-    :keyword(:same_origin) => is_covered(:scheme("http"), limits)
+    // Both are for http and https, but may also let a connection be a WebSocket.
+    :keyword(:same_origin) | :star => is_covered(:scheme("http"), limits)
       and (resource != :connection or is_covered(:scheme("ws"), limits))
     :keyword(:unsafe_hashes) => limits.has(:keyword(:unsafe_inline))
 
