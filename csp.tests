@@ -50,6 +50,34 @@ test "a false wildcard is refused in a declaration, in a ceiling and by add" {
   expect part.needs == Component("part", "font-src 'self'").needs
 }
 
+test "javascript: is refused in a declaration, in a ceiling and by add" {
+  (name, word) = each(
+    (Directive.script_src, "javascript:"),
+    (Directive.frame_src, "JavaScript:"),
+    (Directive.script_src, "javascript://a.example"),
+    (Directive.script_src, "javascript:void(0)"),
+  )
+
+  message = "\"{word}\" allows nothing, since a javascript: link is inline code, which needs 'unsafe-inline', or its hash with 'unsafe-hashes'"
+  expect Component("part", "{name.word} 'self' {word}") fails Invalid(error)
+    and "{error}" == message
+  expect Limits("{name.word} 'self' {word}") fails Invalid(error) and "{error}" == message
+  var part = Component("part", "font-src 'self'")
+  expect part.add(name, word) fails Invalid(error) and "{error}" == message
+  expect part.needs == Component("part", "font-src 'self'").needs
+}
+
+test "a host may be named javascript, and any other scheme is accepted" {
+  declaration = each(
+    "script-src https://javascript.example",
+    "script-src javascript:8080",
+    "form-action com.example.app:",
+    "img-src example.com:",
+  )
+
+  expect header_of([declaration]) == "default-src 'none'; {declaration}"
+}
+
 test "a wildcard for a port or a host is accepted" {
   expect header_of(["connect-src localhost:* http://data:* https://*.a.example:*"])
     == "default-src 'none'; connect-src http://data:* https://*.a.example:* localhost:*"
