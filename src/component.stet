@@ -1,6 +1,6 @@
 // What one part of a page says that it needs.
 import ./directive { Directive }
-import ./source { Mistake, Source, is_false_wildcard, spelling }
+import ./source { Mistake, Source, has_javascript_scheme, is_false_wildcard, spelling }
 import ./syntax { is_word }
 
 pub data Need { component: Text, directive: Directive, source: Source }
@@ -43,6 +43,7 @@ const other_directives: List<Text> = [
 pub type Component { pub readonly name: Text, pub readonly needs: List<Need> }
   claim every need in @needs { need.component == @name and is_word(spelling(need.source)) }
   claim every need in @needs { not is_false_wildcard(need.source) }
+  claim every need in @needs { not has_javascript_scheme(need.source) }
   claim every need in @needs {
     not need.directive.is_for_reports() and not need.source.is_for_reports()
   }

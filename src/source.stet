@@ -121,6 +121,7 @@ fn site_text(site: Site) -> Text {
 pub fn parse(word: Str) -> Source fails Mistake {
   claim if succeeds { is_word(spelling(result)) }
   claim if succeeds { not is_false_wildcard(result) }
+  claim if succeeds { not has_javascript_scheme(result) }
   claim if succeeds { not result.is_for_reports() }
 
   if word.strip_prefix("'") is some(rest) {
@@ -281,6 +282,15 @@ pub spec fn is_false_wildcard(source: Source) -> Bool {
     and site.host is :exactly(name)
     and name is "http" | "https" | "ws" | "wss" | "data" | "blob" | "filesystem" | "mediastream"
   site.path.has('*') or (is_like_scheme and site.port_rule == :any_port)
+}
+
+// A browser checks a javascript: link as inline code, so such a source matches nothing.
+pub spec fn has_javascript_scheme(source: Source) -> Bool {
+  match source {
+    :scheme(scheme) => scheme == "javascript"
+    :site(site) => site.scheme == "javascript"
+    else => false
+  }
 }
 
 // How the standard's grammar writes `source`.

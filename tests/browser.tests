@@ -36,6 +36,7 @@ pub data Address { scheme: Text, host: Text, number: Int? = none, path: Text = "
 // Whether a browser could ask for this address as it's spelled, by the URL Standard. A web host
 // that ends in a number is read as IPv4, and then written as four plain decimals.
 pub fn Address.is_real(self) -> Bool {
+  if @scheme == "javascript" { return false }  // It's run as a `link`, and never fetched.
   if @scheme is "data" | "blob" | "filesystem" | "mediastream" { return @host == "" }
   if @scheme is not "http" | "https" | "ws" | "wss" { return true }
   last = @host.trim_suffix(".").split('.').last() else ""

@@ -103,8 +103,8 @@ fn check_source(scheme: Str, host: Str, path: Str) {
 }
 
 test "a host is accepted just if a request can match it" {
-  scheme =
-    each("", "http", "https", "ws", "wss", "data", "blob", "filesystem", "mediastream", "app")
+  common = ["http", "https", "ws", "wss", "data", "blob", "filesystem", "mediastream"]
+  scheme = each("", each(common), "app", "javascript")
   for start in [
     "", "a.", "10.", "10.0.", "10.0.0.", "010.0.0.", "1.2.3.4.", "*.", "*.0.0.", "*.10.0.0.",
   ] {
@@ -137,6 +137,13 @@ test "a path with a * is accepted just if it matches other names" {
 }
 
 fn is_accepted(word: Str) -> Bool { Component("part", "img-src {word}") succeeds }
+
+test "a scheme is accepted just if a request can have it" {
+  scheme =
+    each("https", "wss", "data", "blob", "app", "javascript", "javascripts", "web+javascript")
+  is_real = ["", "a.com"].any(host => Address { scheme, host }.is_real())
+  for word in ["{scheme}:", "{scheme.upper_ascii()}:"] { expect is_accepted(word) == is_real }
+}
 
 test "a name may have :* after it just if it's taken for a host without that" {
   schemes = ["http", "https", "ws", "wss", "data", "blob", "filesystem", "mediastream", "Data"]
