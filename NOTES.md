@@ -36,6 +36,7 @@
 - A source that a browser would drop or never match is refused, such as one with a query, a dot segment, a `%` that starts no escape, an IPv6 address, a host that isn't ASCII, a host that ends in a number and isn't a plain IPv4 address, or a host after `data:` or `blob:`. So are a fixed `'nonce-…'` and `'report-sample'`.
 - A word that was surely meant as something else is refused, though it's a valid host: a directive's name, a common scheme with no colon such as `data`, and a keyword, hash or `nonce-…` with no quotes. A host that really has such a name can be written with its scheme.
 - The common schemes are http, https, ws, wss, data, blob, filesystem and mediastream. `:*` after one is refused even if a path follows, but `http://data:*` is accepted.
+- A browser reads `javascript:8080` and `javascript:*` as a host and its port, so they're accepted, though the scheme `javascript:` isn't.
 - A directive with no sources means `'none'`, and one that's declared twice gets both lists.
 - `default-src 'none'` conflicts only with another `default-src` that names a place.
 - Only the application can ask for fallbacks for old browsers, when it merges. Declaring `'unsafe-inline'` beside a nonce, or `https:` beside `'strict-dynamic'`, is a conflict whether they're on or off.

@@ -52,6 +52,8 @@ demo/main.stet is a longer example, with a component that is refused.
 
 A false wildcard fails with `Invalid` in a declaration, in `add` and in a ceiling. In place of `https://cdn.example/js/*`, write the folder `https://cdn.example/js/`, and in place of `data:*`, write `data:`. Declare a real `*` in a path as `%2A`, which is how the header has it too.
 
+A source with the scheme `javascript:` fails in the same way. Such a link is inline code, which needs `'unsafe-inline'`, or its hash with `'unsafe-hashes'`. Any other scheme is accepted, and since `com.example.app:` is a real one, **a host with a stray colon, such as `example.com:`, is read as a scheme.**
+
 ## How needs combine
 - What nobody needs is blocked, starting from `default-src 'none'`. But `base-uri`, `form-action` and `frame-ancestors` have no fallback, so each is **unrestricted until a need or the ceiling names it**.
 - A need reaches all that falls back to its directive, even once a more specific one is added. `script-src` also reaches workers, so write `script-src-elem` for scripts alone.

@@ -61,6 +61,7 @@ pub table Mistake   | advice: Str {
   bad_path          | "has a query, a fragment, a dot segment or a character that needs percent-encoding"
   star_in_path      | "has a * in its path, which isn't a wildcard, so write the folder ending in /, or %2A for a real *"
   star_after_scheme | "is a host on any port to a browser, so write the scheme with just its colon"
+  javascript_scheme | "allows nothing, since a javascript: link is inline code, which needs 'unsafe-inline', or its hash with 'unsafe-hashes'"
 }
 
 table Algorithm | digest_size: Int {
@@ -134,7 +135,12 @@ pub fn parse(word: Str) -> Source fails Mistake {
     return :scheme(parse_scheme(scheme))
   }
 
-  site = parse_site(word)
+  site = parse_site(word) catch mistake {
+    // A whole link, such as javascript:void(0), wasn't meant as a host and its port.
+    if word.lower_ascii().starts_with("javascript:") { fail Mistake.javascript_scheme }
+    fail mistake
+  }
+
   refuse_lookalike(site_text(site))  // "self/" becomes one, once it's tidied.
   if not has_possible_host(site) { fail :bad_host }
   :site(site)
@@ -204,6 +210,7 @@ fn parse_scheme(text: Str) -> Text fails Mistake {
   scheme = text.lower_ascii()
   starts_with_letter = scheme.get(0) is some(first) and first.is_letter()
   if not starts_with_letter or not scheme.bytes.all(c => scheme_chars.has(c)) { fail :bad_scheme }
+  if scheme == "javascript" { fail :javascript_scheme }
   scheme
 }
 
