@@ -138,6 +138,36 @@ test "'strict-dynamic' has no effect if it's only for workers" {
   expect merge(parts([declaration])) fails Rejected { problems: [:no_effect(_)] }
 }
 
+const loader = Component("loader", "script-src 'strict-dynamic'")
+
+test "'strict-dynamic' has no effect unless scripts get a nonce or a hash" {
+  other =
+    Component("other", each("", "style-src 'nonce'", "script-src-attr 'unsafe-hashes' {hash}"))
+  expect merge([loader, other], fallbacks: each(false, true)) fails Rejected(rejected)
+    and "{rejected}" == "script-src 'strict-dynamic' (loader) can't allow anything there"
+}
+
+test "any component may give scripts that nonce or hash" {
+  expect merge([loader, Component("app", "script-src 'nonce'")]).header(Nonce.from_text(token))
+    == "default-src 'none'; script-src 'nonce-{token}' 'strict-dynamic'; child-src 'none'"
+  expect merge([loader, Component("app", "script-src-elem {hash}")]).header()
+    == "default-src 'none'; script-src-elem {hash} 'strict-dynamic'"
+}
+
+test "a 'strict-dynamic' that has no effect is still told of its conflicts" {
+  no_effect = "script-src 'strict-dynamic' (part) can't allow anything there"
+  expect report(["script-src 'strict-dynamic' 'self'"], Limits())
+    == "{no_effect}\nscript-src 'self' (part) is canceled for scripts by script-src 'strict-dynamic' (part)"
+  expect report(["script-src 'strict-dynamic'", "script-src 'none'"], Limits())
+    == "{no_effect}\nscript-src 'strict-dynamic' (part) is canceled for scripts by script-src 'none' (part)"
+}
+
+test "a ceiling may have 'strict-dynamic' alone" {
+  limits = Limits("script-src 'strict-dynamic'")
+  expect report(["img-src 'self'"], limits) == "accepted"
+  expect report([dynamic_app], limits) == "script-src 'nonce' (part) is over the limit for scripts"
+}
+
 test "a conflict gives every problem and no policy" {
   expect merge(parts([
     "script-src 'nonce'; img-src 'nonce'",
