@@ -30,7 +30,7 @@ import ./src/rules {
   allows_as_much, allows_every_need, allows_only_needs, bans_hold, ceiling_holds, extends,
   gives_workers_their_places, grants_are_needs, has_no_false_wildcard, has_nothing_for_reports,
   holds_only_declared, honors_every_ban, is_acceptable, is_compact, keeps_the_default,
-  leaves_the_unnamed_open, reports_are_undeclared, needs_only_grow, sources_are_declared,
+  leaves_the_unnamed_open, lets_scripts_start, reports_are_undeclared, needs_only_grow, sources_are_declared,
   sources_match_needs, stays_uncovered, stays_under, workers_get_places,
 }
 import ./src/scope { Scope, are_scopes_of, find_scopes }
@@ -116,6 +116,7 @@ pub fn merge(
   claim if succeeds { is_compact(result.lists) }
   claim if succeeds { keeps_the_default(result.lists, components) }
   claim if succeeds { gives_workers_their_places(result.lists, components) }
+  claim if succeeds { lets_scripts_start(result.lists) }
   claim if succeeds { honors_every_ban(result.lists, components) }
   claim if succeeds { stays_under(result.lists, limits.ceiling) }
   claim if succeeds { has_nothing_for_reports(result.lists) }

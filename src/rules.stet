@@ -112,6 +112,15 @@ spec fn is_place_for_workers(need: Need, own: [Need]) -> Bool {
     and is_handed_down(need, :worker, own)
 }
 
+// If the policy allows any script, it allows one that doesn't have to be loaded by another.
+pub spec fn lets_scripts_start(lists: Lists) -> Bool {
+  every request: Request {
+    if allows(lists, :script, request) {
+      any first: Request { not first.is_from_script and allows(lists, :script, first) }
+    }
+  }
+}
+
 // Whether `grown` has all of `part`'s needs, and no 'none' besides.
 pub spec fn extends(grown: Component, part: Component) -> Bool {
   (every need in part.needs { grown.needs.has(need) })

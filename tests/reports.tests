@@ -22,11 +22,13 @@ fn expected(picks: [Pick], ceiling: Str) -> List<Problem> {
   wants = picks
     .sorted_by(pick => Int(pick.part))
     .map(pick => Want { pick, checks: wanted_by(pick, picks) })
+  can_start = wants.any(want => starts_a_script(want))
   var conflicts = List<Problem>(), excesses = List<Problem>()
   for want in wants {
     (word, need) = (words[want.pick.word], want.pick.need())
     resources = Resource.all.filter(resource => want.under(resource).size > 0)
-    if resources.is_empty() and word != "'none'" { conflicts.push_unique(:no_effect(need)) }
+    has_effect = want.checks.any(check => can_start or not is_loaded_by_script(check))
+    if not has_effect and word != "'none'" { conflicts.push_unique(:no_effect(need)) }
     for resource in resources {
       var by = List<csp.Need>()
       for other in wants {
@@ -45,6 +47,16 @@ fn expected(picks: [Pick], ceiling: Str) -> List<Problem> {
   }
 
   conflicts + excesses
+}
+
+fn is_loaded_by_script(check: Check) -> Bool {
+  check.request is :fetch(fetch) and fetch.is_from_script
+}
+
+// Whether the need lets a script in the page's own markup run, even beside 'strict-dynamic'.
+fn starts_a_script(want: Want) -> Bool {
+  list: List<Text> = [as_sent(words[want.pick.word]), "'strict-dynamic'"]
+  want.under(:script).any(check => not is_loaded_by_script(check) and list_allows(list, check))
 }
 
 fn defeats(other: Want, victim: Want, resource: Resource, picks: [Pick]) -> Bool {
