@@ -45,6 +45,7 @@
 - `default-src 'self'; script-src 'nonce' 'strict-dynamic'` is reported as a conflict, since scripts would lose `'self'`.
 - A hash works for attributes only if its own component says `'unsafe-hashes'`, and that keyword is reported as having no effect unless its own component has a hash for it to work on. It doesn't conflict with another component's hash, though a `javascript:` link with that hash is then allowed.
 - `'strict-dynamic'` is a need for scripts alone. It's never over a ceiling for workers, and never conflicts with a `'none'` that closes only workers or frames.
+- A `'strict-dynamic'` that has no effect for lack of a nonce or a hash is still reported for its conflicts and for being over the ceiling. A ceiling may have the keyword alone.
 - Compacting never moves sources into `default-src`, or any broader directive than they were declared in, so a header that's too long may have a shorter form.
 - `default-src` alone doesn't open objects on Stet's HTTP server. An `object-src` that a component gave a source is always written, even if `default-src` says the same.
 - Frames and workers may rely on one `child-src`, even a `child-src 'none'` that nobody declared.

@@ -66,7 +66,7 @@ A source with the scheme `javascript:` fails in the same way. Such a link is inl
 | Problem | When |
 |-|-|
 | `:canceled` | A nonce or a hash meets `'unsafe-inline'`, `'strict-dynamic'` meets that or a place that scripts come from (such as `'self'` in `default-src`), or `'none'` meets a need. |
-| `:no_effect` | The need can't allow anything, as with `img-src 'nonce'`, `'strict-dynamic'` in `worker-src` or `child-src`, or `'unsafe-hashes'` from a component that has no hash for it. |
+| `:no_effect` | The need can't allow anything, as with `img-src 'nonce'`, `'strict-dynamic'` in `worker-src` or `child-src`, or `'unsafe-hashes'` from a component that has no hash for it. That includes `'strict-dynamic'` if no component gives scripts a nonce or a hash, since no script could start. One that's only for styles or attributes doesn't count. |
 | `:over_limit` | The need asks for more than the ceiling permits. |
 | `:too_long` | The header is over `max_bytes` even with the shortest nonce. `header` checks again with the real one. |
 
@@ -179,6 +179,7 @@ For any components and limits, of the policy's directives and sources, before an
 - Every declared need is allowed, and nothing else is. But `base-uri`, `form-action` and `frame-ancestors` are each unrestricted until a need or the ceiling names them.
 - Whatever other directives and components there are, a resource keeps what a broader directive gave it, unless the component that gave it says `'none'` in a nearer directive for that resource. (A hash is given to attributes only along with `'unsafe-hashes'`, and `'strict-dynamic'` only to scripts.)
 - Workers load from just the places declared for them, and the directive that they rely on never has `'strict-dynamic'`.
+- If any script is allowed, so is one that no other script has to load.
 - If a page still merges after you add a component, or a need other than `'none'`, it allows all that it did, apart from those three directives.
 - What a component closes with `'none'` stays closed. That leaves out resources that it has a nearer directive for, and `default-src 'none'` closes only the kinds of resource that can't have a directive of their own.
 - For each kind of resource that the ceiling limits, all that the policy allows matches one of the ceiling's sources that aren't canceled for it, apart from hashes under `'nonce'`.

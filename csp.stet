@@ -30,8 +30,9 @@ import ./src/rules {
   allows_as_much, allows_every_need, allows_only_needs, bans_hold, ceiling_holds, extends,
   gives_workers_their_places, grants_are_needs, has_no_false_wildcard, has_nothing_for_reports,
   holds_only_declared, honors_every_ban, is_acceptable, is_compact, keeps_the_default,
-  leaves_the_unnamed_open, lets_scripts_start, reports_are_undeclared, needs_only_grow, sources_are_declared,
-  sources_match_needs, stays_uncovered, stays_under, workers_get_places,
+  leaves_the_unnamed_open, lets_scripts_start, reports_are_undeclared, needs_only_grow,
+  sources_are_declared, scripts_can_start, sources_match_needs, stays_uncovered, stays_under,
+  workers_get_places,
 }
 import ./src/scope { Scope, are_scopes_of, find_scopes }
 import ./src/source
@@ -164,6 +165,7 @@ pub fn merge(
   proof stays_uncovered(lists, long_form)
   proof grants_are_needs(lists, scopes, components, limits)
   proof workers_get_places(lists, long_form, scopes, components, limits)
+  proof scripts_can_start(lists, scopes)
   proof fallbacks_are_usual(lists)
   proof bans_hold(lists, scopes, components, limits.ceiling)
   proof ceiling_holds(lists, scopes, limits)

@@ -55,7 +55,7 @@ pub fn find_conflicts(scopes: [Scope]) -> List<Problem> {
   // Only keywords and hashes cancel anything, so a long list of hosts needn't be searched.
   suspects = scopes.filter(scope => scope.need.source is :keyword(_) | :hash(_))
   distinct = distinct_scopes(suspects)
-  scopes.filter_map(scope => conflict_of(scope, suspects, distinct))
+  scopes.flat_map(scope => conflicts_of(scope, suspects, distinct))
 }
 
 // Returns one scope for each kind of source and list of resources.
@@ -78,14 +78,30 @@ fn are_alike(a: Scope, b: Scope) -> Bool {
 }
 
 // The few `distinct` suspects show whether there's a conflict. The rest are only for the report.
-fn conflict_of(scope: Scope, suspects: [Scope], distinct: [Scope]) -> Problem? {
-  claim (result is none) == is_met(scope, distinct)
+fn conflicts_of(scope: Scope, suspects: [Scope], distinct: [Scope]) -> List<Problem> {
+  claim result.is_empty() == is_met(scope, distinct)
+  claim every problem in result { names_cancelers_once(problem) }
 
-  if scope.is_ban() { return none }
-  if scope.resources.is_empty() { return :no_effect(scope.need) }
-  resource = try scope.resources.first_where(it => distinct.any(other => blocks(other, scope, it)))
-  by = suspects.filter(other => blocks(other, scope, resource)).map(other => other.need)
-  :canceled(Cancellation { need: scope.need, resource, by: without_repeats(by) })
+  if scope.is_ban() { return [] }
+  var problems = List<Problem>()
+  if not has_effect(scope, distinct) { problems.push(:no_effect(scope.need)) }
+  blocked = scope.resources.first_where(it => distinct.any(other => blocks(other, scope, it)))
+  if blocked is some(resource) {
+    by = suspects.filter(other => blocks(other, scope, resource)).map(other => other.need)
+    problems.push(:canceled(Cancellation { need: scope.need, resource, by: without_repeats(by) }))
+  }
+
+  problems
+}
+
+// 'strict-dynamic' only allows what a script loads, and beside it, only a nonce or a hash lets the
+// first script run.
+fn has_effect(scope: Scope, others: [Scope]) -> Bool {
+  if scope.resources.is_empty() { return false }
+  scope.need.source != :keyword(:strict_dynamic)
+    or others.any(
+      other => other.grants(:script) and other.need.source is :keyword(:nonce) | :hash(_)
+    )
 }
 
 fn blocks(canceler: Scope, victim: Scope, resource: Resource) -> Bool {
@@ -113,10 +129,15 @@ pub fn find_oversize(header: Str, max_bytes: Size?) -> Oversize? {
   if header.size > limit { Oversize { bytes: header.size, max_bytes: limit } } else { none }
 }
 
-// Whether a need asks for something, and nothing in `scopes` closes or cancels any of it.
+// Whether a need asks for something, and nothing in `scopes` closes or cancels any of it. For
+// 'strict-dynamic', scripts also have to get a nonce or a hash.
 pub spec fn is_met(scope: Scope, scopes: [Scope]) -> Bool {
+  can_start = scope.need.source != :keyword(:strict_dynamic) or any other in scopes {
+    other.grants(:script) and other.need.source is :keyword(:nonce) | :hash(_)
+  }
+
   scope.is_ban()
-    or (scope.resources.size > 0 and every resource in scope.resources {
+    or (scope.resources.size > 0 and can_start and every resource in scope.resources {
       every other in scopes {
         if other.resources.has(resource) {
           not other.is_ban() and not cancels(other.need.source, scope.need.source, resource)

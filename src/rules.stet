@@ -12,7 +12,7 @@ import ./meaning { Request, admits, is_heeded, is_possible, is_tried_before, tur
 import ./problem { is_met, is_permitted }
 import ./reason { is_made_from }
 import ./scope { Scope, are_scopes_of, asks_for, bans }
-import ./source { is_false_wildcard }
+import ./source { Source, is_false_wildcard }
 
 part proofs/rules
 

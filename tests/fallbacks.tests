@@ -77,9 +77,9 @@ test "fallbacks are off unless they're asked for" {
   expect header_of(csp.merge([Component("part", declaration)])) == expected
 }
 
-test "'strict-dynamic' alone gets just https:, in script-src-elem too" {
-  expect policy_of("script-src-elem 'strict-dynamic'").header()
-    == "default-src 'none'; script-src-elem 'strict-dynamic' https:"
+test "'strict-dynamic' gets https: in script-src-elem too" {
+  expect policy_of("script-src-elem {hash} 'strict-dynamic'").header()
+    == "default-src 'none'; script-src-elem {hash} 'strict-dynamic' https: 'unsafe-inline'"
 }
 
 test "default-src gets no https:, which would let in images and all else that relies on it" {

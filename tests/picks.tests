@@ -1,7 +1,7 @@
 // Generated needs, and what each of them asks for by the model browser.
 import csp { Component, Limits, Nonce, Policy, Reporting }
 import ./browser { Check, list_allows }
-import ./samples { DirectiveIndex, WordIndex, as_sent, checks, words }
+import ./samples { DirectiveIndex, WordIndex, as_sent, checks, index_of, words }
 
 const no_limits = Limits()
 
@@ -48,10 +48,12 @@ pub fn try_merge(
 pub fn compatible(picks: [Pick]) -> List<Pick> {
   var kept = List<Pick>()
   for pick in picks {
-    kept.push(pick)
-    _ = try_merge(kept) catch csp.Rejected(_) {
-      _ = kept.pop()
-      continue
+    if try_merge(kept + [pick]) succeeds {
+      kept.push(pick)
+    } else if words[pick.word] == "'strict-dynamic'" {
+      // Few pages would have this keyword, if it couldn't bring a nonce with it.
+      pair = [Pick { ..pick, word: index_of("'nonce'") }, pick]
+      if try_merge(kept + pair) succeeds { kept.extend(pair) }
     }
   }
 

@@ -1,12 +1,11 @@
 // Derives the rules from what each stage of `merge` claims.
 part of rules
 
-spec fn allows_only_grants(lists: Lists, scopes: [Scope], ceiling: Lists) -> Bool {
+spec fn allows_just_grants(lists: Lists, scopes: [Scope], ceiling: Lists) -> Bool {
   every resource: Resource {
     every request: Request {
-      if allows(lists, resource, request) {
-        is_open(resource.directive, scopes, ceiling) or is_granted(scopes, resource, request)
-      }
+      allows(lists, resource, request)
+        == (is_open(resource.directive, scopes, ceiling) or is_granted(scopes, resource, request))
     }
   }
 }
@@ -14,7 +13,7 @@ spec fn allows_only_grants(lists: Lists, scopes: [Scope], ceiling: Lists) -> Boo
 // Something is allowed only if a need admits it, and each need is within the ceiling.
 pub proof fn ceiling_holds(lists: Lists, scopes: [Scope], limits: Limits) {
   require every scope in scopes { is_permitted(scope, limits) }
-  require allows_only_grants(lists, scopes, limits.ceiling)
+  require allows_just_grants(lists, scopes, limits.ceiling)
 
   claim stays_under(lists, limits.ceiling)
 
@@ -39,7 +38,7 @@ pub proof fn needs_only_grow(fewer: [Component], more: [Component]) {
 
 // A need for a resource that's closed would be a conflict.
 pub proof fn bans_hold(lists: Lists, scopes: [Scope], components: [Component], ceiling: Lists) {
-  require are_scopes_of(scopes, components), allows_only_grants(lists, scopes, ceiling)
+  require are_scopes_of(scopes, components), allows_just_grants(lists, scopes, ceiling)
   require every scope in scopes { is_met(scope, scopes) }
 
   claim honors_every_ban(lists, components)
@@ -76,8 +75,12 @@ pub proof fn grants_are_needs(
   components: [Component],
   limits: Limits,
 ) {
-  require are_scopes_of(scopes, components), allows_only_grants(lists, scopes, limits.ceiling)
+  require are_scopes_of(scopes, components), allows_just_grants(lists, scopes, limits.ceiling)
+
+  claim allows_every_need(lists, components)
   claim allows_only_needs(lists, components, limits)
+  claim leaves_the_unnamed_open(lists, components, limits)
+  claim keeps_the_default(lists, components)
 }
 
 // A source that a browser may look at for workers was granted to them, and only places are.
@@ -99,6 +102,33 @@ pub proof fn workers_get_places(
   prove every request: Request {
     allows(lists, :worker, request) == is_needed(components, :worker, request)
   }
+}
+
+// Only 'strict-dynamic' cares what loads a script, and then a nonce or a hash admits another.
+pub proof fn scripts_can_start(lists: Lists, scopes: [Scope]) {
+  require every scope in scopes { is_met(scope, scopes) }
+  require every request: Request {
+    allows(lists, :script, request) == is_granted(scopes, :script, request)
+  }
+
+  claim lets_scripts_start(lists)
+
+  prove every request: Request {
+    every scope in scopes {
+      if scope.grants(:script)
+          and scope.need.source != :keyword(:strict_dynamic)
+          and (admits(scope.need.source, request)
+            or scope.need.source is :keyword(:nonce) | :hash(_)) {
+        allows(lists, :script, in_markup(request, scope.need.source))
+      }
+    }
+  }
+}
+
+// The same script in the page's own markup, with the nonce and any hash that `source` is.
+spec fn in_markup(request: Request, source: Source) -> Request {
+  hash: Text? = if source is :hash(digest) { digest } else { request.hash }
+  Request { ..request, is_from_script: false, has_nonce: true, hash }
 }
 
 pub proof fn stays_uncovered(lists: Lists, long_form: Lists) {
