@@ -3,7 +3,7 @@
 // The page's own address isn't known, so a source covers another only if it does on both http and
 // https pages. Where browsers match less than the standard says, the narrower reading is used.
 import ./directive { Resource, cancels }
-import ./meaning { Request, admits, is_heeded }
+import ./meaning { Request, admits, is_heeded, is_possible }
 import ./source { Host, Site, Source, kind_of }
 
 // Whether `wide` lets through everything that `narrow` does.
@@ -79,6 +79,31 @@ pub fn widest(sources: [Source]) -> List<Source> {
   }
 
   kept
+}
+
+// Whether `others` let through all that `source` does for `resource`, if none of them is canceled.
+// That can be so though they don't cover it for every kind of resource.
+pub fn is_within(source: Source, others: [Source], resource: Resource) -> Bool {
+  claim every request: Request {
+    if result and is_possible(request, resource) and admits(source, request) {
+      any other in others { admits(other, request) }
+    }
+  }
+
+  is_covered(source, others) or match source {
+    // Both are for http and https, but may also let a connection be a WebSocket.
+    :keyword(:same_origin) | :star => is_covered(:scheme("http"), others)
+      and (resource != :connection or is_covered(:scheme("ws"), others))
+    :keyword(:unsafe_hashes) => others.has(:keyword(:unsafe_inline))
+
+    // Only a script's hash can be for a file as well as for inline code.
+    :hash(_) => resource != :script and others.has(:keyword(:unsafe_inline))
+    else => false
+  }
+}
+
+fn is_covered(source: Source, others: [Source]) -> Bool {
+  others.any(other => covers(other, source))
 }
 
 // Returns the sources that no other one cancels for `resource`.

@@ -1,6 +1,6 @@
 // What an application lets its components ask for.
 import ./component { Component, Invalid }
-import ./cover { covers, uncanceled }
+import ./cover { covers, is_within, uncanceled }
 import ./directive { Resource }
 import ./lists { Lists, governor, list_for }
 import ./meaning { Request, admits, is_heeded, is_possible }
@@ -71,35 +71,9 @@ pub fn Limits.permits(self, source: Source, resource: Resource) -> Bool {
   }
 
   sources = @heeded.get(resource) else return true
-  is_within(source, sources, resource)
-}
 
-// For one kind of resource, a source can be within limits that don't cover it for every kind.
-fn is_within(source: Source, limits: [Source], resource: Resource) -> Bool {
-  claim every request: Request {
-    if result and is_possible(request, resource) and admits(source, request) {
-      any limit in limits {
-        admits(limit, request) or (limit == :keyword(:nonce) and request.hash is not none)
-      }
-    }
-  }
-
-  is_covered(source, limits) or match source {
-    // Both are for http and https, but may also let a connection be a WebSocket.
-    :keyword(:same_origin) | :star => is_covered(:scheme("http"), limits)
-      and (resource != :connection or is_covered(:scheme("ws"), limits))
-    :keyword(:unsafe_hashes) => limits.has(:keyword(:unsafe_inline))
-
-    // A component that has the nonce can run any code that it likes, so a hash gives it nothing
-    // more. Only a script's hash can be for a file as well as for inline code.
-    :hash(_) =>
-      limits.has(:keyword(:nonce)) or (resource != :script and limits.has(:keyword(:unsafe_inline)))
-    else => false
-  }
-}
-
-fn is_covered(source: Source, limits: [Source]) -> Bool {
-  limits.any(limit => covers(limit, source))
+  // A component that has the nonce can run any code that it likes, so a hash gives it nothing more.
+  is_within(source, sources, resource) or (source is :hash(_) and sources.has(:keyword(:nonce)))
 }
 
 spec fn is_heeded_part(
