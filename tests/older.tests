@@ -1,0 +1,92 @@
+// What fallbacks keep for a browser that doesn't know the -elem and -attr directives.
+import csp { Component, Limits, Nonce, Oversize, Policy, Rejected }
+import ./browser { token }
+import ./picks as picking { header_of }
+
+const hash = "'sha256-47DEQpj8HBSa+/TImW+5JCeuQeRkm5NMpJWZG3hSuFU='"
+const nonce = "'nonce-{token}'"
+
+const app = Component("app", "script-src 'nonce' 'strict-dynamic'")
+const theme = Component("theme", "script-src-elem {hash}")
+const cdn = Component("cdn", "script-src-elem https://cdn.example")
+const fonts = Component("fonts", "style-src-elem https://fonts.example")
+
+const themed_header = "default-src 'none'; script-src {nonce} 'strict-dynamic' https: 'unsafe-inline'; script-src-elem {nonce} {hash} 'strict-dynamic' https: 'unsafe-inline'; child-src 'none'"
+
+fn page(declaration: Str, others: [Component]) -> Policy {
+  csp.merge([Component("app", declaration)] + others, fallbacks: true)
+}
+
+fn lines_of(policy: Policy) -> List<Text> { policy.entries().map(entry => "{entry}") }
+
+test "script-src keeps its needs beside another component's script-src-elem" {
+  policy = csp.merge([app, theme], fallbacks: true)
+  expect header_of(policy) == themed_header
+  expect lines_of(policy)[1..5] == [
+    "script-src 'nonce' - declared by app",
+    "script-src 'strict-dynamic' - declared by app",
+    "script-src https: - fallback for old browsers",
+    "script-src 'unsafe-inline' - fallback for old browsers",
+  ]
+}
+
+test "so does a script-src that eval relies on" {
+  expect header_of(page("script-src 'unsafe-eval'", [app, theme]))
+    == themed_header.replace("{nonce} 'strict-dynamic'", "{nonce} 'strict-dynamic' 'unsafe-eval'")
+}
+
+test "nothing is kept with fallbacks off" {
+  expect header_of(csp.merge([app, theme]))
+    == "default-src 'none'; script-src-elem {nonce} {hash} 'strict-dynamic'"
+}
+
+test "style-src keeps its needs beside another component's style-src-elem" {
+  expect header_of(page("style-src 'nonce'", [fonts]))
+    == "default-src 'none'; style-src {nonce} 'unsafe-inline'; style-src-elem {nonce} https://fonts.example 'unsafe-inline'"
+  expect header_of(page("style-src 'self'", [fonts]))
+    == "default-src 'none'; style-src 'self'; style-src-elem 'self' https://fonts.example"
+}
+
+test "default-src keeps what only scripts and style sheets need of it" {
+  expect header_of(page("default-src 'self' 'nonce'", [cdn, fonts]))
+    == "default-src {nonce} 'self' 'unsafe-inline'; script-src-elem {nonce} 'self' https://cdn.example 'unsafe-inline'; style-src-elem {nonce} 'self' https://fonts.example 'unsafe-inline'"
+}
+
+test "a 'strict-dynamic' that's kept in default-src gets no https:, and doesn't reach workers" {
+  expect header_of(page("default-src 'nonce' 'strict-dynamic'", [theme]))
+    == "default-src {nonce} 'strict-dynamic' 'unsafe-inline'; script-src-elem {nonce} {hash} 'strict-dynamic' https: 'unsafe-inline'; child-src 'none'"
+}
+
+test "a header that already serves an older browser stays as it is" {
+  expect header_of(page("default-src 'self'", [cdn]))
+    == "default-src 'self'; script-src-elem 'self' https://cdn.example"
+  expect header_of(page("default-src *; style-src 'self'; style-src-elem data:", []))
+    == "default-src *; style-src-elem 'self' * data:"
+}
+
+test "a need of an -elem directive is neither copied nor given as a reason" {
+  expect header_of(page("", [cdn])) == "default-src 'none'; script-src-elem https://cdn.example"
+  wider = Component("theme", "style-src-elem *.a.com x.a.com")
+  expect lines_of(page("style-src x.a.com", [wider]))[1..] == [
+    "style-src x.a.com - declared by app",
+    "style-src-elem *.a.com - covers style-src x.a.com (app); declared by theme; covers style-src-elem x.a.com (theme)",
+  ]
+}
+
+test "what's kept opens nothing that 'none' closed" {
+  expect header_of(
+    page("script-src 'self' 'unsafe-inline'; script-src-attr 'none'; worker-src 'none'", [cdn])
+  )
+    == "default-src 'none'; script-src 'self' 'unsafe-inline'; script-src-elem 'self' 'unsafe-inline' https://cdn.example; script-src-attr 'none'; child-src 'none'"
+}
+
+test "what's kept counts toward the size limit, at merging and in each response" {
+  bytes = themed_header.replace(token, token[..22]).size
+  expect csp.merge([app, theme], Limits(max_bytes: bytes - 1), fallbacks: true) fails Rejected(
+    rejected
+  ) and rejected.problems == [:too_long(Oversize { bytes, max_bytes: bytes - 1 })]
+
+  policy = csp.merge([app, theme], Limits(max_bytes: bytes), fallbacks: true)
+  expect policy.header(Nonce.from_text(token[..22])).size == bytes
+  expect policy.header(Nonce.from_text(token[..23])) fails :too_long(_)
+}
