@@ -31,8 +31,8 @@ import ./src/rules {
   gives_workers_their_places, grants_are_needs, has_no_false_wildcard, has_nothing_for_reports,
   holds_only_declared, honors_every_ban, is_acceptable, is_compact, keeps_the_default,
   leaves_the_unnamed_open, lets_scripts_start, reports_are_undeclared, needs_only_grow,
-  sources_are_declared, scripts_can_start, sources_match_needs, stays_uncovered, stays_under,
-  workers_get_places,
+  sources_are_declared, scripts_can_start, serves_older_browsers, sources_match_needs,
+  stays_uncovered, stays_under, workers_get_places,
 }
 import ./src/scope { Scope, are_scopes_of, find_scopes }
 import ./src/source
@@ -122,6 +122,7 @@ pub fn merge(
   claim if succeeds { stays_under(result.lists, limits.ceiling) }
   claim if succeeds { has_nothing_for_reports(result.lists) }
   claim if succeeds { gets_the_usual_fallbacks(result.lists) }
+  claim if succeeds and fallbacks { serves_older_browsers(result.written, components) }
 
   // It refuses whatever conflicts or is over the ceiling, and otherwise only what's too long.
   claim if succeeds { is_acceptable(find_scopes(components), limits) }

@@ -8,7 +8,7 @@ import ./limits { Limits }
 import ./lists {
   Lists, allows, governor, is_granted, is_merged, is_open, list_for, matches_grants, works,
 }
-import ./meaning { Request, admits, is_heeded, is_possible, is_tried_before, turn_of }
+import ./meaning { Request, admits, is_heeded, is_possible, is_tried_before, list_allows, turn_of }
 import ./problem { is_met, is_permitted }
 import ./reason { is_made_from }
 import ./scope { Scope, are_scopes_of, asks_for, bans }
@@ -117,6 +117,34 @@ pub spec fn lets_scripts_start(lists: Lists) -> Bool {
   every request: Request {
     if allows(lists, :script, request) {
       any first: Request { not first.is_from_script and allows(lists, :script, first) }
+    }
+  }
+}
+
+// A browser that doesn't know the -elem and -attr directives gets the scripts and style sheets that
+// were declared in those that it does know.
+pub spec fn serves_older_browsers(written: Lists, components: [Component]) -> Bool {
+  serves_older_by(:script_src, :script, written, components)
+    and serves_older_by(:style_src, :style, written, components)
+}
+
+spec fn serves_older_by(
+  first: Directive,
+  resource: Resource,
+  written: Lists,
+  components: [Component],
+) -> Bool {
+  sources = written.get(if written.has(first) { first } else { :default_src }) else return true
+  every component in components {
+    every need in component.needs {
+      if (need.directive == first or need.directive == :default_src)
+          and asks_for(need, resource, component.needs) {
+        every request: Request {
+          if is_possible(request, resource) and admits(need.source, request) {
+            list_allows(sources, resource, request)
+          }
+        }
+      }
     }
   }
 }

@@ -62,6 +62,11 @@ pub type Request = fetch(Fetch) | inline_code(Inline) | link(Text) | eval | wasm
 // A page with this scheme makes a request that comes under this directive.
 pub data Check { page_scheme: Text, directive: Text, request: Request }
 
+// Only a connection can be a WebSocket.
+pub fn Check.is_possible(self) -> Bool {
+  @directive == "connect-src" or not (@request is :fetch(fetch) and fetch.address.scheme == "wss")
+}
+
 pub type Parsed = Map<Text, List<Text>>
 
 pub fn parse_header(header: Str) -> Parsed {
@@ -71,6 +76,17 @@ pub fn parse_header(header: Str) -> Parsed {
     if words.size > 0 and not parsed.has(words[0]) { parsed[words[0]] = words[1..] }
   }
 
+  parsed
+}
+
+pub fn is_known_to_older(name: Str) -> Bool {
+  not name.ends_with("-elem") and not name.ends_with("-attr")
+}
+
+// What's left of a header for a browser that doesn't know the -elem and -attr directives.
+pub fn parse_as_older(header: Str) -> Parsed {
+  var parsed = parse_header(header)
+  parsed.retain((name, _) => is_known_to_older(name))
   parsed
 }
 

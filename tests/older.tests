@@ -1,7 +1,7 @@
 // What fallbacks keep for a browser that doesn't know the -elem and -attr directives.
 import csp { Component, Limits, Nonce, Oversize, Policy, Rejected }
 import ./browser { token }
-import ./picks as picking { header_of }
+import ./picks as picking { CodePick, code_page, header_of, missed_by_older, try_merge }
 
 const hash = "'sha256-47DEQpj8HBSa+/TImW+5JCeuQeRkm5NMpJWZG3hSuFU='"
 const nonce = "'nonce-{token}'"
@@ -89,4 +89,9 @@ test "what's kept counts toward the size limit, at merging and in each response"
   policy = csp.merge([app, theme], Limits(max_bytes: bytes), fallbacks: true)
   expect policy.header(Nonce.from_text(token[..22])).size == bytes
   expect policy.header(Nonce.from_text(token[..23])) fails :too_long(_)
+}
+
+test "an older browser gets all that any page declared for it" (drawn: List<CodePick>) {
+  picks = code_page(drawn)
+  expect missed_by_older(try_merge(picks, fallbacks: true), picks) == []
 }

@@ -29,6 +29,27 @@ pub fn Pick.clause(self) -> Text { "{@directive()} {words[@word]}" }
 
 pub fn Pick.need(self) -> csp.Need { Component(@part.name, @clause()).needs[0] }
 
+// Few picks are for an -elem or -attr directive, so these are just for what bears on code.
+pub type CodePlace =
+  | default_src
+  | script_src
+  | script_src_elem
+  | script_src_attr
+  | style_src
+  | style_src_elem
+  | style_src_attr
+  | worker_src
+
+pub data CodePick { part: Part, place: CodePlace, word: WordIndex }
+
+pub fn code_page(drawn: [CodePick]) -> List<Pick> {
+  compatible(drawn.map(it => Pick {
+    part: it.part,
+    place: place_of(it.place.name.replace("_", "-")),
+    word: it.word,
+  }))
+}
+
 pub fn component_of(part: Part, name: Str, picks: [Pick]) -> Component {
   Component(name, picks.filter(pick => pick.part == part).map(pick => pick.clause()).join(";"))
 }
@@ -114,4 +135,22 @@ pub fn wanted_by(pick: Pick, picks: [Pick]) -> List<Check> {
       own.any(other => list_allows([other, word], check) and not list_allows([other], check))
     })
   })
+}
+
+// The requests under `directive` that are needed by the directives which an older browser knows.
+pub fn owed_to_older(directive: Str, picks: [Pick]) -> List<Check> {
+  list = picks
+    .filter(pick => browser.is_known_to_older(pick.directive()) and reaches(pick, directive, picks))
+    .filter(pick => wanted_by(pick, picks).any(check => check.directive == directive))
+    .map(pick => as_sent(words[pick.word]))
+  checks.filter(
+    check => check.directive == directive and check.is_possible() and list_allows(list, check)
+  )
+}
+
+// The scripts and style sheets that an older browser is owed, and doesn't get from `policy`.
+pub fn missed_by_older(policy: Policy, picks: [Pick]) -> List<Check> {
+  seen = browser.parse_as_older(header_of(policy))
+  owed = owed_to_older("script-src-elem", picks) + owed_to_older("style-src-elem", picks)
+  owed.filter(check => not browser.allows(seen, check))
 }

@@ -85,12 +85,8 @@ fn is_over(want: Want, resource: Resource, ceiling: Str) -> Bool {
 
   sent = limits.map(limit => as_sent(limit))
   lists = [sent, partners + sent]
-  possible = want.under(resource).filter(check => resource == :connection or not is_socket(check))
+  possible = want.under(resource).filter(check => check.is_possible())
   possible.any(check => not lists.any(list => list_allows(list, check)))
-}
-
-fn is_socket(check: Check) -> Bool {
-  check.request is :fetch(fetch) and fetch.address.scheme == "wss"
 }
 
 // A browser reads only the first of two directives with one name, so each is written once.
