@@ -1,7 +1,7 @@
 # Notes
 
 ## Open questions
-- Should `default-src 'strict-dynamic'` get `https:` as a fallback for old browsers? The ticket says that a directive with `'strict-dynamic'` does. But that keyword only cancels `https:` for scripts, so in `default-src` a Level 3 browser would allow images, connections, objects and more from any https address, against rule 2. So `default-src` doesn't get it, and an older browser blocks the scripts that needed it. The other way would be to write a `script-src` that compacting had left out.
+None.
 
 ## What must always hold
 1. Whatever a component said that it needs, the browser lets it have.
@@ -19,6 +19,7 @@
 13. Fallbacks for old browsers never change what a Level 3 browser allows, nor what a comparison lists. With them off, nothing is added for old browsers.
 14. Every fallback in a header has its entry, and no value is sent that's over its size limit.
 15. Where a source is canceled in my ceiling, it never gets a need past it.
+16. With fallbacks on, a browser that doesn't know the `-elem` and `-attr` directives still gets the scripts and style sheets declared in the directives that it does know.
 
 ## Other rules
 - A component's `'none'` narrows only its own broader needs. If it would take anything from another component, that is reported.
@@ -41,7 +42,9 @@
 - `default-src 'none'` conflicts only with another `default-src` that names a place.
 - Only the application can ask for fallbacks for old browsers, when it merges. Declaring `'unsafe-inline'` beside a nonce, or `https:` beside `'strict-dynamic'`, is a conflict whether they're on or off.
 - With fallbacks on, a directive with `'strict-dynamic'` gets `https:`, unless it's `default-src`, and then one with a nonce or a hash gets `'unsafe-inline'`. They count toward the size limit, and the ceiling doesn't apply to them.
-- If a rejected header is also too long, its size doesn't count a fallback that a component already declared there.
+- If a rejected header is also too long, its size doesn't count a fallback that a component already declared there, nor what would be kept for an older browser of needs that cancel each other.
+- If a header leaves an older browser without some script or style sheet, it's compacted again for both kinds, and its entries then give that browser's reasons for both. Otherwise its entries stay as they are.
+- An older browser has one directive for elements and attributes, so what's kept for it may allow attributes there too, even ones that an `-attr` directive closes. A need that only attributes get isn't a reason to keep anything.
 - `default-src 'self'; script-src 'nonce' 'strict-dynamic'` is reported as a conflict, since scripts would lose `'self'`.
 - A hash works for attributes only if its own component says `'unsafe-hashes'`, and that keyword is reported as having no effect unless its own component has a hash for it to work on. It doesn't conflict with another component's hash, though a `javascript:` link with that hash is then allowed.
 - `'strict-dynamic'` is a need for scripts alone. It's never over a ceiling for workers, and never conflicts with a `'none'` that closes only workers or frames.

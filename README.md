@@ -98,7 +98,13 @@ The package's promises are still about browsers that follow CSP Level 3. **An ol
 - One that doesn't know `'strict-dynamic'` runs a script from any https address, with or without the nonce.
 - One that doesn't know nonces or hashes either also allows all inline code under a directive with `'unsafe-inline'`, even if it was injected. For scripts that includes event handler attributes and `javascript:` links, and for styles it includes style attributes.
 
-Such a browser never sees a fallback in a directive that it doesn't know, such as `script-src-elem`. It goes by `script-src` or `default-src` instead, so declare there what it has to run.
+A browser that doesn't know the `-elem` and `-attr` directives never sees a fallback in one. It goes by `script-src`, `style-src` or `default-src` instead, so **declare there what it has to load.** With fallbacks on, the header keeps what scripts and style sheets get from those needs, even once another component adds an `-elem` directive:
+```text
+Declared: style-src 'self'; style-src-elem https://fonts.example
+Off:      default-src 'none'; style-src-elem 'self' https://fonts.example
+On:       default-src 'none'; style-src 'self'; style-src-elem 'self' https://fonts.example
+```
+What's kept has its needs as its reasons, gets the usual fallbacks and counts toward `max_bytes`. A need that's declared only in an `-elem` or `-attr` directive isn't copied, and a header that already serves that browser gains nothing but the fallbacks.
 
 ## Rolling out a policy
 Merge the policy that you have and the one that you want, each with a report address.

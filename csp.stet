@@ -12,15 +12,16 @@
 pub module
 
 import ./src/additions { allow_the_same, is_extended, with_additions }
-import ./src/compact { compact }
+import ./src/compact { compact, is_faithful }
 import ./src/component
-import ./src/directive
+import ./src/directive { Element }
 import ./src/fallback { fallbacks_are_usual, gets_the_usual_fallbacks }
 import ./src/header
 import ./src/limits as limiting
 import ./src/lists { Lists, spell_out }
 import ./src/loss { find_losses }
 import ./src/nonce as nonces
+import ./src/older { elements_to_keep }
 import ./src/problem { find_conflicts, find_excesses, find_oversize }
 import ./src/reason
 import ./src/repeats { without_repeats }
@@ -80,13 +81,14 @@ pub type Policy {
   lists: Lists,    // What the needs merged into.
   written: Lists,  // The same, with what `reporting` and `fallbacks` add.
   scopes: List<Scope>,
+  kept: List<Element>,  // What compacting had to keep for an older browser.
   max_bytes: Size?,
   reporting: Reporting?,
   fallbacks: Bool,
 }
   claim header.is_writable(@written)
   claim is_extended(@written, @lists, @reporting, @fallbacks) and allow_the_same(@written, @lists)
-  claim reason.is_made_from(@lists, @scopes)
+  claim reason.is_made_from(@lists, @scopes, @kept)
   claim loss.is_comparable(@lists, @scopes)
 
 pub type HeaderError = missing_nonce | too_long(Oversize)
@@ -114,7 +116,7 @@ pub fn merge(
   claim if succeeds { leaves_the_unnamed_open(result.lists, components, limits) }
   claim if succeeds { holds_only_declared(result.lists, components) }
   claim if succeeds { has_no_false_wildcard(result.lists) }
-  claim if succeeds { is_compact(result.lists) }
+  claim if succeeds { is_compact(result.lists, result.kept) }
   claim if succeeds { keeps_the_default(result.lists, components) }
   claim if succeeds { gives_workers_their_places(result.lists, components) }
   claim if succeeds { lets_scripts_start(result.lists) }
@@ -136,17 +138,19 @@ pub fn merge(
 
   claim if succeeds { are_scopes_of(result.scopes, components) }
 
-  // What the application adds has no say in what the needs merge into.
+  // What the application adds has no say in what the needs merge into, apart from what fallbacks
+  // keep for an older browser, which leaves each resource with the same working sources.
+  spec long_form = spell_out(find_scopes(components), limits.ceiling)
+  claim if succeeds { result.scopes == find_scopes(components) }
   claim if succeeds {
-    result.scopes == find_scopes(components)
-      and identical(
-        result.lists,
-        compact(spell_out(result.scopes, limits.ceiling), pinned_directives(result.scopes)),
-      )
+    identical(result.lists, compact(long_form, pinned_directives(result.scopes), result.kept))
   }
 
+  claim if succeeds { is_faithful(result.lists, long_form) }
+  claim if succeeds and not fallbacks { result.kept.is_empty() }
+
   scopes = find_scopes(components)
-  lists = compact(spell_out(scopes, limits.ceiling), pinned_directives(scopes))
+  (lists, kept) = shorten(spell_out(scopes, limits.ceiling), scopes, fallbacks)
   written = with_additions(lists, reporting, fallbacks)
   var problems = find_conflicts(scopes) + find_excesses(scopes, limits)
 
@@ -158,19 +162,27 @@ pub fn merge(
 
   if not problems.is_empty() { fail Rejected { problems: without_repeats(problems) } }
 
-  spec long_form = spell_out(scopes, limits.ceiling)
   proof sources_are_declared(lists, long_form, scopes, components)
   proof reports_are_undeclared(lists, long_form, scopes, components, limits)
   proof additions.stays_writable(written, lists, reporting, fallbacks)
-  proof sources_match_needs(lists, long_form, scopes, components)
+  proof sources_match_needs(lists, long_form, scopes, components, kept)
   proof stays_uncovered(lists, long_form)
   proof grants_are_needs(lists, scopes, components, limits)
   proof workers_get_places(lists, long_form, scopes, components, limits)
   proof scripts_can_start(lists, scopes)
-  proof fallbacks_are_usual(lists)
+  proof fallbacks_are_usual(lists, kept)
   proof bans_hold(lists, scopes, components, limits.ceiling)
   proof ceiling_holds(lists, scopes, limits)
-  Policy { lists, written, scopes, max_bytes: limits.max_bytes, reporting, fallbacks }
+  Policy { lists, written, scopes, kept, max_bytes: limits.max_bytes, reporting, fallbacks }
+}
+
+// Returns the compacted policy, and the elements that it had to keep for an older browser.
+fn shorten(take long_form: Lists, scopes: [Scope], fallbacks: Bool) -> (Lists, List<Element>) {
+  pinned = pinned_directives(scopes)
+  if not fallbacks { return (compact(long_form, pinned), []) }
+  lists = compact(long_form, pinned)
+  kept = elements_to_keep(lists, scopes)
+  if kept.is_empty() { (lists, []) } else { (compact(long_form, pinned, kept), kept) }
 }
 
 // Stet's HTTP server blocks all objects unless the header has an object-src, so a need that names
@@ -221,7 +233,7 @@ pub proof fn fallbacks_allow_the_same(
 // Returns each entry of the header, in order, with the needs that it's there for.
 pub fn Policy.entries(self) -> List<Entry> {
   claim every entry in result {
-    reason.is_justified(entry, @lists, @scopes)
+    reason.is_justified(entry, @lists, @scopes, @kept)
       or reason.is_fallback(entry, @lists, @fallbacks)
       or reason.is_addition(entry, @lists, @reporting)
   }
@@ -229,7 +241,7 @@ pub fn Policy.entries(self) -> List<Entry> {
   claim every entry in result { entry.reasons.all_distinct(it => it) }
   claim every name: Directive { reason.has_entries_for(result, name, @written) }
 
-  reason.explain(@lists, @scopes, @reporting, @fallbacks)
+  reason.explain(@lists, @scopes, @kept, @reporting, @fallbacks)
 }
 
 pub fn Policy.needs_nonce(self) -> Bool {

@@ -2,38 +2,44 @@
 //
 // A source or a directive goes only if every resource is left with the same working sources.
 import ./directive {
-  Directive, Resource, applies, are_partners, cancels, falls_back_to, needs_partner,
+  Directive, Element, Resource, applies, are_partners, cancels, falls_back_to, needs_partner,
 }
-import ./lists { Lists, allows, governed_by, governor, is_coherent_for, works }
+import ./lists {
+  Lists, allows, governed_by, governor, is_coherent_for, older_governor, older_list_for, works,
+}
 import ./meaning { Request, counts, is_coherent, list_allows }
 import ./source { Source }
 
 part proofs/compact
 
-// The directives in `pinned` stay, even where their fallbacks would do.
-pub fn compact(take long_form: Lists, pinned: [Directive] = []) -> Lists {
+// The directives in `pinned` stay, even where their fallbacks would do. The elements in `kept`
+// are left with the same working sources in an older browser too.
+pub fn compact(take long_form: Lists, pinned: [Directive] = [], kept: [Element] = []) -> Lists {
   claim is_faithful(result, old long_form)
+  claim is_faithful_to_older(result, old long_form, kept)
   claim is_part_of(result, old long_form)
-  claim every directive: Directive { is_trimmed(result, directive) }
+  claim every directive: Directive { is_trimmed(result, directive, kept) }
 
   var lists = long_form
 
   // Directives go first, since trimming a fallback would take what they could have relied on.
-  drop_directives(edit lists, pinned)
+  drop_directives(edit lists, pinned, kept)
   loop {
     invariant is_faithful(lists, old long_form) and is_part_of(lists, old long_form)
+    invariant is_faithful_to_older(lists, old long_form, kept)
     decreases lists.size
 
-    trim_all(edit lists)
+    trim_all(edit lists, kept)
     size = lists.size
-    drop_directives(edit lists, pinned)
+    drop_directives(edit lists, pinned, kept)
     if lists.size >= size { return lists }
   }
 }
 
 // One removal can make room for another: without child-src, workers may rely on script-src.
-fn drop_directives(edit lists: Lists, pinned: [Directive]) {
+fn drop_directives(edit lists: Lists, pinned: [Directive], kept: [Element]) {
   claim is_faithful(lists, old lists)
+  claim is_faithful_to_older(lists, old lists, kept)
   claim is_part_of(lists, old lists)
   claim lists.size < (old lists).size or identical(lists, old lists)
 
@@ -42,38 +48,50 @@ fn drop_directives(edit lists: Lists, pinned: [Directive]) {
 
     size = lists.size
     for directive in reverse Directive.all {
-      if not pinned.has(directive) { try_drop(edit lists, directive) }
+      if not pinned.has(directive) { try_drop(edit lists, directive, kept) }
     }
 
     if lists.size >= size { return }
   }
 }
 
-fn trim_all(edit lists: Lists) {
+fn trim_all(edit lists: Lists, kept: [Element]) {
   claim is_faithful(lists, old lists)
+  claim is_faithful_to_older(lists, old lists, kept)
   claim is_part_of(lists, old lists)
-  claim every directive: Directive { is_trimmed(lists, directive) }
+  claim every directive: Directive { is_trimmed(lists, directive, kept) }
   claim lists.size == (old lists).size
 
   for at, directive in Directive.all {
-    invariant every done: Directive { Int(done) >= at or is_trimmed(lists, done) }
+    invariant every done: Directive { Int(done) >= at or is_trimmed(lists, done, kept) }
 
-    trim(edit lists, directive)
+    trim(edit lists, directive, kept)
   }
 }
 
 // Drops the sources that mean nothing to the resources which still rely on `directive`.
-fn trim(edit lists: Lists, directive: Directive) {
+fn trim(edit lists: Lists, directive: Directive, kept: [Element]) {
   claim is_faithful(lists, old lists)
+  claim is_faithful_to_older(lists, old lists, kept)
   claim is_part_of(lists, old lists)
-  claim is_trimmed(lists, directive)
+  claim is_trimmed(lists, directive, kept)
   claim every other: Directive {
-    if is_trimmed(old lists, other) { is_trimmed(lists, other) }
+    if is_trimmed(old lists, other, kept) { is_trimmed(lists, other, kept) }
   }
 
   sources = lists.get(directive) else return
-  lists[directive] = useful(sources, governed_by(lists, directive))
-  proof trimming_is_faithful(lists, old lists, directive)
+  resources = served_by(lists, directive, kept)
+  lists[directive] = useful(sources, resources)
+  proof trimming_is_faithful(lists, old lists, directive, resources)
+}
+
+fn served_by(lists: Lists, directive: Directive, kept: [Element]) -> List<Resource> {
+  claim every resource: Resource {
+    result.has(resource) == serves(directive, resource, lists, kept)
+  }
+
+  older = kept.filter(element => older_governor(lists, element) == directive)
+  governed_by(lists, directive) + older.map(element => element.resource)
 }
 
 fn useful(sources: [Source], resources: [Resource]) -> List<Source> {
@@ -83,8 +101,9 @@ fn useful(sources: [Source], resources: [Resource]) -> List<Source> {
 }
 
 // Removes `directive`, unless a browser could tell.
-fn try_drop(edit lists: Lists, directive: Directive) {
+fn try_drop(edit lists: Lists, directive: Directive, kept: [Element]) {
   claim is_faithful(lists, old lists)
+  claim is_faithful_to_older(lists, old lists, kept)
   claim is_part_of(lists, old lists)
   claim lists.size < (old lists).size or identical(lists, old lists)
 
@@ -93,6 +112,12 @@ fn try_drop(edit lists: Lists, directive: Directive) {
   _ = changed.swap_remove(directive)
   affected = Resource.all.filter(resource => falls_back_to(resource.directive, directive))
   if not affected.all(resource => can_replace(changed, lists, resource)) { return }
+  if kept.any(
+    it => it.broad == directive
+      and not can_stand_in(lists[:default_src], lists[directive], it.resource)
+  ) {
+    return
+  }
 
   prove every resource: Resource { is_faithful_for(changed, lists, resource) } by {
     if falls_back_to(resource.directive, directive) {
@@ -111,11 +136,17 @@ fn can_replace(new_lists: Lists, old_lists: Lists, resource: Resource) -> Bool {
 
   before = old_lists[governor(old_lists, resource) else return false]
   after = new_lists[governor(new_lists, resource) else return false]
+  can_stand_in(after, before, resource)
+}
+
+fn can_stand_in(after: [Source], before: [Source], resource: Resource) -> Bool {
+  claim if result { works_alike(after, before, resource) }
+
   working = usable(after, resource)
   working == usable(before, resource) and not cancels_any(after, working, resource)
 }
 
-fn usable(sources: [Source], resource: Resource) -> List<Source> {
+pub fn usable(sources: [Source], resource: Resource) -> List<Source> {
   claim every source: Source {
     result.has(source) == (sources.has(source) and counts(source, resource, sources))
   }
@@ -147,12 +178,19 @@ pub spec fn is_part_of(short: Lists, long: Lists) -> Bool {
 }
 
 // Whether each source of `directive` does something for a resource that relies on it.
-pub spec fn is_trimmed(lists: Lists, directive: Directive) -> Bool {
+pub spec fn is_trimmed(lists: Lists, directive: Directive, kept: [Element]) -> Bool {
   sources = lists.get(directive) else return true
   every source in sources {
     any resource: Resource {
-      governor(lists, resource) == directive and counts(source, resource, sources)
+      serves(directive, resource, lists, kept) and counts(source, resource, sources)
     }
+  }
+}
+
+// Whether `resource` relies on `directive`, or is in `kept` and does so in an older browser.
+spec fn serves(directive: Directive, resource: Resource, lists: Lists, kept: [Element]) -> Bool {
+  governor(lists, resource) == directive or any element in kept {
+    element.resource == resource and older_governor(lists, element) == directive
   }
 }
 
@@ -171,6 +209,20 @@ spec fn is_faithful_for(short: Lists, long: Lists, resource: Resource) -> Bool {
         allows(short, resource, request) == allows(long, resource, request)
       }
     }
+}
+
+pub spec fn is_faithful_to_older(short: Lists, long: Lists, kept: [Element]) -> Bool {
+  every element in kept {
+    works_alike(older_list_for(short, element), older_list_for(long, element), element.resource)
+  }
+}
+
+// Whether the same sources count for `resource`, and `short` cancels none unless `long` does.
+spec fn works_alike(short: [Source], long: [Source], resource: Resource) -> Bool {
+  (every source: Source {
+    (short.has(source) and counts(source, resource, short))
+      == (long.has(source) and counts(source, resource, long))
+  }) and if is_coherent(long, resource) { is_coherent(short, resource) }
 }
 
 spec fn is_useful_part(short: [Source], long: [Source], resources: [Resource]) -> Bool {

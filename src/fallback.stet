@@ -1,7 +1,7 @@
 // The sources that keep a page working in a browser that's too old for its policy. A browser that
 // follows CSP Level 3 ignores them.
 import ./compact { is_trimmed }
-import ./directive { Directive, Resource, applies, cancels }
+import ./directive { Directive, Element, Resource, applies, cancels }
 import ./lists { Lists, governed_by, governor, is_coherent_for, list_for }
 import ./source { Source }
 
@@ -68,8 +68,8 @@ spec fn usual_fallbacks(directive: Directive, sources: [Source]) -> [Source] {
 
 // Only scripts can use a directive's 'strict-dynamic', and with no conflict, nobody has declared
 // what it or a nonce would cancel.
-pub proof fn fallbacks_are_usual(lists: Lists) {
-  require every directive: Directive { is_trimmed(lists, directive) }
+pub proof fn fallbacks_are_usual(lists: Lists, kept: [Element]) {
+  require every directive: Directive { is_trimmed(lists, directive, kept) }
   require every resource: Resource { is_coherent_for(lists, resource) }
   require not list_for(lists, :worker).has(:keyword(:strict_dynamic))
 
@@ -78,7 +78,7 @@ pub proof fn fallbacks_are_usual(lists: Lists) {
   prove every directive, sources in lists {
     fallbacks_for(directive, lists, true) == usual_fallbacks(directive, sources)
   } by {
-    prove is_trimmed(lists, directive)
+    prove is_trimmed(lists, directive, kept)
     if sources.has(:keyword(:strict_dynamic)) {
       prove governor(lists, :script) == directive
       prove governor(lists, :worker) != directive

@@ -1,6 +1,6 @@
 // A policy as a list of sources for each directive, and the long form that the needs merge into.
 import ./cover { covers, has_none_covered, narrowness, widest }
-import ./directive { Directive, Resource, applies, falls_back_to }
+import ./directive { Directive, Element, Resource, applies, falls_back_to }
 import ./meaning { Request, admits, counts, is_coherent, is_tried_before, list_allows, turn_of }
 import ./scope { Scope, are_compatible, is_sound }
 import ./source { Source }
@@ -37,6 +37,11 @@ pub fn governed_by(lists: Lists, directive: Directive) -> List<Resource> {
   }
 
   Resource.all.filter(resource => governor(lists, resource) == directive)
+}
+
+// The directive that an older browser consults for `element`.
+pub fn older_governor(lists: Lists, element: Element) -> Directive {
+  if lists.has(element.broad) { element.broad } else { :default_src }
 }
 
 // Writes out every directive, so that no resource relies on a fallback. One that the default
@@ -98,7 +103,7 @@ fn sources_for(directive: Directive, scopes: [Scope]) -> List<Source> {
 }
 
 // A directive holds its own needs and those of its fallbacks, if they're for a resource under it.
-fn belongs_in(directive: Directive, scope: Scope) -> Bool {
+pub fn belongs_in(directive: Directive, scope: Scope) -> Bool {
   not scope.is_ban()
     and falls_back_to(directive, scope.need.directive)
     and scope.resources.any(resource => falls_back_to(resource.directive, directive))
@@ -114,6 +119,10 @@ pub spec fn allows(lists: Lists, resource: Resource, request: Request) -> Bool {
 pub spec fn list_for(lists: Lists, resource: Resource) -> [Source] {
   directive = governor(lists, resource) else return []
   lists[directive]
+}
+
+pub spec fn older_list_for(lists: Lists, element: Element) -> [Source] {
+  lists.get(older_governor(lists, element)) else []
 }
 
 // Whether a browser looks at `source` for `resource`.

@@ -1,9 +1,9 @@
 // Says why each entry of a policy is there.
 import ./component { Need }
 import ./cover { covers }
-import ./directive { Directive, Resource, falls_back_to }
+import ./directive { Directive, Element, Resource, applies, falls_back_to }
 import ./fallback { fallbacks_for }
-import ./lists { Lists, governed_by, governor, list_for }
+import ./lists { Lists, belongs_in, governed_by, governor, list_for, older_governor }
 import ./meaning { Request, admits, is_tried_before }
 import ./repeats { without_repeats }
 import ./reporting { Reporting, addition_to }
@@ -52,16 +52,18 @@ Entry is Shown {
   }
 }
 
-// Returns the entries in the header's order. `scopes` are those that `lists` was made from.
+// Returns the entries in the header's order. `lists` was made from `scopes`, and has the elements
+// in `kept` for an older browser too.
 pub fn explain(
   lists: Lists,
   scopes: [Scope],
+  kept: [Element],
   reporting: Reporting?,
   fallbacks: Bool,
 ) -> List<Entry> {
-  proved require is_made_from(lists, scopes)
+  proved require is_made_from(lists, scopes, kept)
   claim every entry in result {
-    is_justified(entry, lists, scopes)
+    is_justified(entry, lists, scopes, kept)
       or is_fallback(entry, lists, fallbacks)
       or is_addition(entry, lists, reporting)
   }
@@ -82,7 +84,7 @@ pub fn explain(
       Int(it) >= at or has_added_entry(entries, it, lists, reporting)
     }
 
-    entries.append(entries_of(directive, lists, scopes))
+    entries.append(entries_of(directive, lists, scopes, kept))
     entries.append(fallback_entries(directive, lists, fallbacks))
     entries.append(added_entries(directive, lists, reporting))
   }
@@ -106,31 +108,43 @@ fn added_entries(directive: Directive, lists: Lists, reporting: Reporting?) -> L
   [Entry { directive, source, reasons: [:reporting] }]
 }
 
-fn entries_of(directive: Directive, lists: Lists, scopes: [Scope]) -> List<Entry> {
-  proved require is_made_from(lists, scopes)
-  claim every entry in result { is_justified(entry, lists, scopes) }
+fn entries_of(directive: Directive, lists: Lists, scopes: [Scope], kept: [Element]) -> List<Entry> {
+  proved require is_made_from(lists, scopes, kept)
+  claim every entry in result { is_justified(entry, lists, scopes, kept) }
   claim every entry in result { entry.reasons.all_distinct(it => it) }
   claim has_entries_for(result, directive, lists)
 
   sources = lists.get(directive) else return []
-  needs = needs_for(directive, lists, scopes)
+  needs = needs_for(directive, lists, scopes, kept)
   var entries = sources.map(source => entry_for(directive, source, needs))
   if sources.is_empty() {
     entries.push(entry_for(directive, :keyword(:nothing), needs))
   }
 
-  prove every entry in entries { is_justified(entry, lists, scopes) } by {
-    reasons_are_true(entry, needs, lists, scopes)
+  prove every entry in entries { is_justified(entry, lists, scopes, kept) } by {
+    reasons_are_true(entry, needs, lists, scopes, kept)
   }
 
   entries
 }
 
-fn needs_for(directive: Directive, lists: Lists, scopes: [Scope]) -> List<Need> {
-  claim are_needs_for(result, directive, lists, scopes)
+fn needs_for(directive: Directive, lists: Lists, scopes: [Scope], kept: [Element]) -> List<Need> {
+  claim are_needs_for(result, directive, lists, scopes, kept)
 
   resources = governed_by(lists, directive)
-  scopes.filter(scope => scope.resources.any(it => resources.has(it))).map(scope => scope.need)
+  scopes
+    .filter(
+      scope => scope.resources.any(it => resources.has(it))
+        or kept.any(it => is_kept_in(directive, scope, it, lists))
+    )
+    .map(scope => scope.need)
+}
+
+// Whether an older browser looks for this need in `directive`, when it asks about `element`.
+fn is_kept_in(directive: Directive, scope: Scope, element: Element, lists: Lists) -> Bool {
+  older_governor(lists, element) == directive
+    and belongs_in(element.broad, scope)
+    and applies(scope.need.source, element.resource)
 }
 
 fn entry_for(directive: Directive, source: Source, needs: [Need]) -> Entry {
@@ -151,10 +165,10 @@ fn reason_for(directive: Directive, source: Source, need: Need) -> Reason {
 }
 
 // Whether `entry` is in the header and has a reason, and all of its reasons are true.
-pub spec fn is_justified(entry: Entry, lists: Lists, scopes: [Scope]) -> Bool {
+pub spec fn is_justified(entry: Entry, lists: Lists, scopes: [Scope], kept: [Element]) -> Bool {
   is_written(entry.directive, entry.source, lists)
     and entry.reasons.size > 0
-    and every reason in entry.reasons { is_true_of(reason, entry, lists, scopes) }
+    and every reason in entry.reasons { is_true_of(reason, entry, lists, scopes, kept) }
 }
 
 // Whether `entry` is one of its directive's fallbacks for old browsers, and says just that.
@@ -202,17 +216,27 @@ spec fn is_written(directive: Directive, source: Source, lists: Lists) -> Bool {
   if sources.size == 0 { source == :keyword(:nothing) } else { sources.has(source) }
 }
 
-spec fn is_true_of(reason: Reason, entry: Entry, lists: Lists, scopes: [Scope]) -> Bool {
+spec fn is_true_of(
+  reason: Reason,
+  entry: Entry,
+  lists: Lists,
+  scopes: [Scope],
+  kept: [Element],
+) -> Bool {
   if reason == :unneeded {
     return entry.source == :keyword(:nothing)
       and every scope in scopes { not relies_on(scope, entry.directive, lists) }
   }
 
   any scope in scopes {
-    any resource in scope.resources {
+    (any resource in scope.resources {
       governor(lists, resource) == entry.directive
         and describes(reason, entry, scope.need, resource, lists)
-    }
+    })
+      or any element in kept {
+        is_kept_in(entry.directive, scope, element, lists)
+          and describes(reason, entry, scope.need, element.resource, lists)
+      }
   }
 }
 
@@ -242,13 +266,18 @@ spec fn relies_on(scope: Scope, directive: Directive, lists: Lists) -> Bool {
   any resource in scope.resources { governor(lists, resource) == directive }
 }
 
+spec fn is_served_by(scope: Scope, directive: Directive, lists: Lists, kept: [Element]) -> Bool {
+  relies_on(scope, directive, lists)
+    or any element in kept { is_kept_in(directive, scope, element, lists) }
+}
+
 // Whether each source of `lists` was declared by a need that relies on its directive, and each
 // need has a source for each of its resources.
-pub spec fn is_made_from(lists: Lists, scopes: [Scope]) -> Bool {
+pub spec fn is_made_from(lists: Lists, scopes: [Scope], kept: [Element]) -> Bool {
   (every directive, sources in lists {
     every source in sources {
       any scope in scopes {
-        scope.need.source == source and relies_on(scope, directive, lists)
+        scope.need.source == source and is_served_by(scope, directive, lists, kept)
       }
     }
   })

@@ -2,7 +2,9 @@
 import ./compact { is_faithful, is_part_of, is_trimmed }
 import ./component { Component, Need }
 import ./cover { has_none_covered }
-import ./directive { Directive, Resource, are_partners, falls_back_to, is_meant_for, needs_partner }
+import ./directive {
+  Directive, Element, Resource, are_partners, falls_back_to, is_meant_for, needs_partner,
+}
 import ./header { is_writable }
 import ./limits { Limits }
 import ./lists {
@@ -206,8 +208,10 @@ pub spec fn has_nothing_for_reports(lists: Lists) -> Bool {
 }
 
 // No directive has a source that does nothing there, or one that another of its sources covers.
-pub spec fn is_compact(lists: Lists) -> Bool {
-  every directive, sources in lists { is_trimmed(lists, directive) and has_none_covered(sources) }
+pub spec fn is_compact(lists: Lists, kept: [Element]) -> Bool {
+  every directive, sources in lists {
+    is_trimmed(lists, directive, kept) and has_none_covered(sources)
+  }
 }
 
 // Whatever the policy allows is admitted by a source of the ceiling that a browser wouldn't ignore,

@@ -1,7 +1,9 @@
 // What fallbacks for old browsers add to a header, and that a browser of today ignores them.
 import csp { Component, Limits, Nonce, Oversize, Policy, Rejected, Reporting }
 import ./browser { allows, is_hash, parse_header, token }
-import ./picks as picking { Pick, Place, compatible, header_of, try_merge }
+import ./picks as picking {
+  CodePick, Pick, Place, code_page, compatible, header_of, missed_by_older, try_merge,
+}
 import ./samples { checks }
 
 const no_limits = Limits()
@@ -104,7 +106,7 @@ test "a component that declares the fallbacks is in conflict, whether they're on
       """
 }
 
-// The fallbacks of the directive `name`, by the ticket's words and the exception in NOTES.md.
+// The fallbacks of the directive `name`, by the words of NOTES.md.
 fn fallbacks_after(name: Str, words: [Text]) -> List<Text> {
   var added = List<Text>()
   if words.has("'strict-dynamic'") and name != "default-src" { added.push("https:") }
@@ -113,18 +115,29 @@ fn fallbacks_after(name: Str, words: [Text]) -> List<Text> {
 }
 
 // Expects that the header and the entries gain just the fallbacks, and that nothing more is
-// allowed.
+// allowed. Only if an older browser misses something may the other entries change, and then
+// older.tests and reasons.tests check them.
 fn check_fallbacks(picks: [Pick], reporting: Reporting?) {
   plain = try_merge(picks, reporting: reporting)
   policy = try_merge(picks, reporting: reporting, fallbacks: true)
   (before, after) = (parse_header(header_of(plain)), parse_header(header_of(policy)))
 
+  var base = copy before, base_lines = lines_of(plain)
+  if missed_by_older(plain, picks).size > 0 {
+    entries = policy.entries().filter(entry => entry.reasons != [csp.Reason.fallback])
+    base_lines = entries.map(entry => "{entry}")
+    base = browser.Parsed()
+    for entry in entries {
+      base.get_or_insert(entry.directive.word, []).push(samples.as_sent("{entry.source}"))
+    }
+  }
+
   var clauses = List<Text>(), lines = List<Text>()
-  for name, words in before {
+  for name, words in base {
     added = fallbacks_after(name, words)
     at = words.find("'report-sample'") else words.size
     clauses.push("{name} {(words[..at] + added + words[at..]).join(" ")}")
-    own = lines_of(plain).filter(line => line.starts_with("{name} "))
+    own = base_lines.filter(line => line.starts_with("{name} "))
     lines.append(own[..at] + added.map(it => "{name} {it} - fallback for old browsers") + own[at..])
   }
 
@@ -143,6 +156,10 @@ test "any page gains just its fallbacks, which allow nothing" (drawn: List<Pick>
 test "so does any page with 'strict-dynamic'" (drawn: List<Pick>, place: Place) {
   word = samples.words.find("'strict-dynamic'") else panic("it's a word")
   check_fallbacks(compatible([Pick { part: :site, place, word }] + drawn), none)
+}
+
+test "so does any page of scripts and styles" (drawn: List<CodePick>, has_samples: Bool) {
+  check_fallbacks(code_page(drawn), Reporting("/csp", samples: has_samples))
 }
 
 fn chart(declaration: Str, fallbacks: Bool, reporting: Reporting? = none) -> Policy {
@@ -180,14 +197,21 @@ test "an enforced policy's fallbacks are no loss" {
   expect csp.compare(strict_trial, chart(strict, false)) == []
 }
 
-test "any two pages compare the same with fallbacks as without" (
-  first: List<Pick>,
-  second: List<Pick>,
-) {
-  (before, after) = (compatible(first), compatible(second))
+fn check_comparison(before: [Pick], after: [Pick]) {
   expected = csp.compare(try_merge(before), try_merge(after))
   for (enforced, trial) in [(true, false), (false, true), (true, true)] {
     expect csp.compare(try_merge(before, fallbacks: enforced), try_merge(after, fallbacks: trial))
       == expected
   }
+}
+
+test "any two pages compare the same with fallbacks as without" (
+  first: List<Pick>,
+  second: List<Pick>,
+) {
+  check_comparison(compatible(first), compatible(second))
+}
+
+test "so do any two of scripts and styles" (first: List<CodePick>, second: List<CodePick>) {
+  check_comparison(code_page(first), code_page(second))
 }

@@ -1,7 +1,10 @@
 // What fallbacks keep for a browser that doesn't know the -elem and -attr directives.
 import csp { Component, Limits, Nonce, Oversize, Policy, Rejected }
-import ./browser { token }
-import ./picks as picking { CodePick, code_page, header_of, missed_by_older, try_merge }
+import ./browser { allows, parse_as_older, token }
+import ./picks as picking {
+  CodePick, code_page, header_of, missed_by_older, owed_to_older, try_merge,
+}
+import ./samples { checks }
 
 const hash = "'sha256-47DEQpj8HBSa+/TImW+5JCeuQeRkm5NMpJWZG3hSuFU='"
 const nonce = "'nonce-{token}'"
@@ -94,4 +97,17 @@ test "what's kept counts toward the size limit, at merging and in each response"
 test "an older browser gets all that any page declared for it" (drawn: List<CodePick>) {
   picks = code_page(drawn)
   expect missed_by_older(try_merge(picks, fallbacks: true), picks) == []
+}
+
+// Links are left out, since that browser can't tell an 'unsafe-hashes' for them from one for
+// attributes.
+test "what's kept lets it load no other script or style sheet" (drawn: List<CodePick>) {
+  picks = code_page(drawn)
+  seen = parse_as_older(header_of(try_merge(picks, fallbacks: true)))
+  for directive in Set.of(missed_by_older(try_merge(picks), picks).map(it => it.directive)) {
+    owed = owed_to_older(directive, picks)
+    others =
+      checks.filter(it => it.directive == directive and it.is_possible() and not owed.has(it))
+    expect others.filter(check => check.request is not :link(_) and allows(seen, check)) == []
+  }
 }

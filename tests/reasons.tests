@@ -1,7 +1,10 @@
 // Works out from the model browser why each entry is in a header, and expects just those reasons.
 import csp { Reason }
-import ./browser { Parsed, fallback_list }
-import ./picks as picking { Pick, closes, compatible, header_of, try_merge, wanted_by }
+import ./browser { Parsed, fallback_list, is_known_to_older }
+import ./picks as picking {
+  CodePick, Pick, closes, code_page, compatible, header_of, missed_by_older, owed_to_older,
+  try_merge, wanted_by,
+}
 import ./samples { checks, is_as_wide, words }
 
 const requested_under = Set.of(checks.map(check => check.directive)).keys()
@@ -14,10 +17,24 @@ fn concerns_of(pick: Pick, picks: [Pick]) -> List<Text> {
   )
 }
 
+// The directives that a browser tries for each of those requests. For the -elem directives in
+// `kept`, those that an older browser tries count too.
+fn chains_of(pick: Pick, picks: [Pick], kept: [Text]) -> List<List<Text>> {
+  concerns = concerns_of(pick, picks)
+  older = kept.filter(directive => {
+    // That browser has one directive for attributes and links, so the keyword works for both.
+    is_shared = words[pick.word] == "'unsafe-hashes'"
+      and directive == "script-src-elem"
+      and concerns.has("script-src-attr")
+    is_known_to_older(pick.directive()) and (concerns.has(directive) or is_shared)
+  })
+
+  concerns.map(it => fallback_list(it)) + older.map(it => fallback_list(it.trim_suffix("-elem")))
+}
+
 // What `word`, in the directive `name`, does for `pick`.
-fn reason_from(pick: Pick, concerns: [Text], name: Str, word: Str, parsed: Parsed) -> Reason? {
+fn reason_from(pick: Pick, chains: [List<Text>], name: Str, word: Str, parsed: Parsed) -> Reason? {
   if not is_as_wide(word, words[pick.word]) { return none }
-  chains = concerns.map(directive => fallback_list(directive))
   chain = try chains.first_where(names => names.first_where(it => parsed.has(it)) == name)
   if word != words[pick.word] { return :covers(pick.need()) }
   if name == pick.directive() { return :declared(pick.need()) }
@@ -25,15 +42,18 @@ fn reason_from(pick: Pick, concerns: [Text], name: Str, word: Str, parsed: Parse
   if tried_first == name { :inherited(pick.need()) } else { :relied_on(pick.need()) }
 }
 
-test "an entry has every reason that's true of it, and no other" (drawn: List<Pick>) {
-  picks = compatible(drawn).sorted_by(pick => Int(pick.part))
-  concerns = picks.map(pick => (pick, concerns_of(pick, picks)))
-  policy = try_merge(picks)
+fn check_reasons(page: [Pick], fallbacks: Bool) {
+  picks = page.sorted_by(pick => Int(pick.part))
+  is_remade = fallbacks and missed_by_older(try_merge(picks), picks).size > 0
+  elements: List<Text> = ["script-src-elem", "style-src-elem"]
+  kept = elements.filter(it => is_remade and owed_to_older(it, picks).size > 0)
+  chains = picks.map(pick => (pick, chains_of(pick, picks, kept)))
+  policy = try_merge(picks, fallbacks: fallbacks)
   parsed = browser.parse_header(header_of(policy))
-  for entry in policy.entries() {
+  for entry in policy.entries().filter(it => not fallbacks or it.reasons != [Reason.fallback]) {
     word = "{entry.source}"
     var reasons = List<Reason>()
-    for (pick, own) in concerns {
+    for (pick, own) in chains {
       reasons.push_unique(reason_from(pick, own, entry.directive.word, word, parsed) else continue)
     }
 
@@ -43,4 +63,12 @@ test "an entry has every reason that's true of it, and no other" (drawn: List<Pi
       expect entry.reasons == reasons
     }
   }
+}
+
+test "an entry has every reason that's true of it, and no other" (drawn: List<Pick>) {
+  check_reasons(compatible(drawn), false)
+}
+
+test "so does one that's kept for an older browser" (drawn: List<CodePick>) {
+  check_reasons(code_page(drawn), true)
 }

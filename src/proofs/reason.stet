@@ -1,12 +1,20 @@
 // Why the reasons that an entry is given are true.
 part of reason
 
-spec fn are_needs_for(needs: [Need], directive: Directive, lists: Lists, scopes: [Scope]) -> Bool {
+spec fn are_needs_for(
+  needs: [Need],
+  directive: Directive,
+  lists: Lists,
+  scopes: [Scope],
+  kept: [Element],
+) -> Bool {
   (every need in needs {
-    any scope in scopes { scope.need == need and relies_on(scope, directive, lists) }
+    any scope in scopes {
+      scope.need == need and is_served_by(scope, directive, lists, kept)
+    }
   })
     and every scope in scopes {
-      if relies_on(scope, directive, lists) { needs.has(scope.need) }
+      if is_served_by(scope, directive, lists, kept) { needs.has(scope.need) }
     }
 }
 
@@ -31,10 +39,17 @@ spec fn accounts_for(entry: Entry, needs: [Need]) -> Bool {
     }
 }
 
-proof fn reasons_are_true(entry: Entry, needs: [Need], lists: Lists, scopes: [Scope]) {
-  require is_made_from(lists, scopes), are_needs_for(needs, entry.directive, lists, scopes)
+proof fn reasons_are_true(
+  entry: Entry,
+  needs: [Need],
+  lists: Lists,
+  scopes: [Scope],
+  kept: [Element],
+) {
+  require is_made_from(lists, scopes, kept),
+    are_needs_for(needs, entry.directive, lists, scopes, kept)
   require accounts_for(entry, needs), is_written(entry.directive, entry.source, lists)
-  claim is_justified(entry, lists, scopes)
+  claim is_justified(entry, lists, scopes, kept)
 
   prove every scope in scopes {
     every resource in scope.resources {

@@ -141,14 +141,15 @@ pub proof fn sources_match_needs(
   long_form: Lists,
   scopes: [Scope],
   components: [Component],
+  kept: [Element],
 ) {
   require are_scopes_of(scopes, components), is_faithful(lists, long_form)
-  require every directive: Directive { is_trimmed(lists, directive) }
+  require every directive: Directive { is_trimmed(lists, directive, kept) }
   require every resource: Resource {
     matches_grants(list_for(long_form, resource), resource, scopes)
   }
 
-  claim is_made_from(lists, scopes)
+  claim is_made_from(lists, scopes, kept)
 
   prove every scope in scopes {
     every resource in scope.resources { falls_back_to(resource.directive, scope.need.directive) }
