@@ -12,7 +12,7 @@
 pub module
 
 import ./src/additions { allow_the_same, is_extended, with_additions }
-import ./src/compact { compact, is_faithful }
+import ./src/compact { compact, is_faithful, is_faithful_to_older, is_part_of, is_trimmed }
 import ./src/component
 import ./src/directive { Element }
 import ./src/fallback { fallbacks_are_usual, gets_the_usual_fallbacks }
@@ -21,7 +21,9 @@ import ./src/limits as limiting
 import ./src/lists { Lists, spell_out }
 import ./src/loss { find_losses }
 import ./src/nonce as nonces
-import ./src/older { elements_to_keep }
+import ./src/older {
+  elements_to_keep, is_owed, kept_is_coherent, older_gets_what_is_owed, serves_the_rest,
+}
 import ./src/problem { find_conflicts, find_excesses, find_oversize }
 import ./src/reason
 import ./src/repeats { without_repeats }
@@ -32,10 +34,10 @@ import ./src/rules {
   gives_workers_their_places, grants_are_needs, has_no_false_wildcard, has_nothing_for_reports,
   holds_only_declared, honors_every_ban, is_acceptable, is_compact, keeps_the_default,
   leaves_the_unnamed_open, lets_scripts_start, reports_are_undeclared, needs_only_grow,
-  sources_are_declared, scripts_can_start, serves_older_browsers, sources_match_needs,
-  stays_uncovered, stays_under, workers_get_places,
+  sources_are_declared, owed_is_declared, scripts_can_start, serves_older_browsers,
+  sources_match_needs, stays_uncovered, stays_under, workers_get_places,
 }
-import ./src/scope { Scope, are_scopes_of, find_scopes }
+import ./src/scope { Scope, are_compatible, are_scopes_of, find_scopes, is_sound }
 import ./src/source
 import ./src/syntax { is_unbroken, joined }
 
@@ -143,10 +145,10 @@ pub fn merge(
   spec long_form = spell_out(find_scopes(components), limits.ceiling)
   claim if succeeds { result.scopes == find_scopes(components) }
   claim if succeeds {
-    identical(result.lists, compact(long_form, pinned_directives(result.scopes), result.kept))
+    identical(result.lists, shorten(long_form, result.scopes, fallbacks).0)
   }
 
-  claim if succeeds { is_faithful(result.lists, long_form) }
+  claim if succeeds { loss.work_alike(result.lists, long_form) }
   claim if succeeds and not fallbacks { result.kept.is_empty() }
 
   scopes = find_scopes(components)
@@ -166,10 +168,18 @@ pub fn merge(
   proof reports_are_undeclared(lists, long_form, scopes, components, limits)
   proof additions.stays_writable(written, lists, reporting, fallbacks)
   proof sources_match_needs(lists, long_form, scopes, components, kept)
+  proof loss.faithful_works_alike(lists, long_form)
   proof stays_uncovered(lists, long_form)
   proof grants_are_needs(lists, scopes, components, limits)
   proof workers_get_places(lists, long_form, scopes, components, limits)
   proof scripts_can_start(lists, scopes)
+  proof kept_is_coherent(lists, long_form, scopes, components, kept)
+  prove if fallbacks { serves_older_browsers(written, components) } by {
+    older_gets_what_is_owed(lists, long_form, scopes, kept)
+    additions.older_loses_nothing(written, lists, reporting, fallbacks)
+    owed_is_declared(written, scopes, components)
+  }
+
   proof fallbacks_are_usual(lists, kept)
   proof bans_hold(lists, scopes, components, limits.ceiling)
   proof ceiling_holds(lists, scopes, limits)
@@ -178,6 +188,18 @@ pub fn merge(
 
 // Returns the compacted policy, and the elements that it had to keep for an older browser.
 fn shorten(take long_form: Lists, scopes: [Scope], fallbacks: Bool) -> (Lists, List<Element>) {
+  claim is_faithful(result.0, old long_form) and is_part_of(result.0, old long_form)
+  claim is_faithful_to_older(result.0, old long_form, result.1)
+  claim fallbacks or result.1.is_empty()
+  claim every name: Directive { is_trimmed(result.0, name, result.1) }
+  claim every element in result.1 {
+    any scope in scopes { is_owed(scope, element) }
+  }
+
+  claim if fallbacks and is_sound(scopes) and are_compatible(scopes) {
+    serves_the_rest(result.0, scopes, result.1)
+  }
+
   pinned = pinned_directives(scopes)
   if not fallbacks { return (compact(long_form, pinned), []) }
   lists = compact(long_form, pinned)
@@ -373,5 +395,10 @@ pub proof fn fallbacks_change_no_loss(
       and merge(components, limits, reporting, fallbacks: true) returns lenient {
     compare(lenient, other) == compare(plain, other)
       and compare(other, lenient) == compare(other, plain)
+  }
+
+  if merge(components, limits, reporting) returns plain
+      and merge(components, limits, reporting, fallbacks: true) returns lenient {
+    loss.alike_lose_the_same(lenient.lists, plain.lists, plain.scopes, other.lists, other.scopes)
   }
 }

@@ -1,9 +1,9 @@
 // Puts what the application asks for into a merged policy, without changing what it allows.
-import ./directive { Directive, Resource }
+import ./directive { Directive, Element, Resource }
 import ./fallback { fallbacks_for }
 import ./header { is_writable }
-import ./lists { Lists, allows, governor }
-import ./meaning { Request }
+import ./lists { Lists, allows, governor, older_governor, older_list_for }
+import ./meaning { Request, list_allows }
 import ./reporting { Reporting, addition_to }
 import ./source { Source, spelling }
 import ./syntax { is_word }

@@ -83,6 +83,11 @@ fn trim(edit lists: Lists, directive: Directive, kept: [Element]) {
   resources = served_by(lists, directive, kept)
   lists[directive] = useful(sources, resources)
   proof trimming_is_faithful(lists, old lists, directive, resources)
+  prove every other: Directive {
+    every resource: Resource {
+      serves(other, resource, lists, kept) == serves(other, resource, old lists, kept)
+    }
+  }
 }
 
 fn served_by(lists: Lists, directive: Directive, kept: [Element]) -> List<Resource> {
@@ -218,7 +223,7 @@ pub spec fn is_faithful_to_older(short: Lists, long: Lists, kept: [Element]) -> 
 }
 
 // Whether the same sources count for `resource`, and `short` cancels none unless `long` does.
-spec fn works_alike(short: [Source], long: [Source], resource: Resource) -> Bool {
+pub spec fn works_alike(short: [Source], long: [Source], resource: Resource) -> Bool {
   (every source: Source {
     (short.has(source) and counts(source, resource, short))
       == (long.has(source) and counts(source, resource, long))

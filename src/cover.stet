@@ -2,7 +2,7 @@
 //
 // The page's own address isn't known, so a source covers another only if it does on both http and
 // https pages. Where browsers match less than the standard says, the narrower reading is used.
-import ./directive { Resource, cancels }
+import ./directive { Resource, applies, cancels }
 import ./meaning { Request, admits, is_heeded, is_possible }
 import ./source { Host, Site, Source, kind_of }
 
@@ -86,7 +86,12 @@ pub fn widest(sources: [Source]) -> List<Source> {
 pub fn is_within(source: Source, others: [Source], resource: Resource) -> Bool {
   claim every request: Request {
     if result and is_possible(request, resource) and admits(source, request) {
-      any other in others { admits(other, request) }
+      any other in others {
+        admits(other, request)
+          and if resource is :script | :style and applies(source, resource) {
+            applies(other, resource)
+          }
+      }
     }
   }
 
@@ -109,6 +114,7 @@ fn is_covered(source: Source, others: [Source]) -> Bool {
 // Returns the sources that no other one cancels for `resource`.
 pub fn uncanceled(sources: [Source], resource: Resource) -> List<Source> {
   claim every source: Source { result.has(source) == is_heeded(source, resource, sources) }
+  claim if every source in sources { is_heeded(source, resource, sources) } { result == sources }
 
   // Trying every pair would take quadratic time, and one source of each kind is enough.
   distinct = one_of_each_kind(sources)

@@ -2,7 +2,10 @@
 // follows CSP Level 3 ignores them.
 import ./compact { is_trimmed }
 import ./directive { Directive, Element, Resource, applies, cancels }
-import ./lists { Lists, governed_by, governor, is_coherent_for, list_for }
+import ./lists {
+  Lists, governed_by, governor, is_coherent_for, list_for, older_governor, older_list_for,
+}
+import ./meaning { is_coherent }
 import ./source { Source }
 
 // Returns what follows the directive's own sources for the sake of old browsers, if `is_on`.
@@ -71,6 +74,10 @@ spec fn usual_fallbacks(directive: Directive, sources: [Source]) -> [Source] {
 pub proof fn fallbacks_are_usual(lists: Lists, kept: [Element]) {
   require every directive: Directive { is_trimmed(lists, directive, kept) }
   require every resource: Resource { is_coherent_for(lists, resource) }
+  require every element in kept {
+    is_coherent(older_list_for(lists, element), element.resource)
+  }
+
   require not list_for(lists, :worker).has(:keyword(:strict_dynamic))
 
   claim gets_the_usual_fallbacks(lists)
@@ -81,6 +88,7 @@ pub proof fn fallbacks_are_usual(lists: Lists, kept: [Element]) {
     prove is_trimmed(lists, directive, kept)
     if sources.has(:keyword(:strict_dynamic)) {
       prove governor(lists, :script) == directive
+        or (kept.has(:script) and older_governor(lists, :script) == directive)
       prove governor(lists, :worker) != directive
       prove is_coherent_for(lists, :script)
       prove not sources.has(:scheme("https"))

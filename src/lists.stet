@@ -60,7 +60,7 @@ pub fn spell_out(scopes: [Scope], ceiling: Lists) -> Lists {
     every resource: Resource { matches_grants(list_for(result, resource), resource, scopes) }
   }
 
-  claim result.has(:default_src)
+  claim result.has(:default_src) and result.has(:script_src) and result.has(:style_src)
   claim every directive, _ in result { not is_open(directive, scopes, ceiling) }
   claim every directive, sources in result { is_merged(sources, directive, scopes) }
   claim every _, sources in result { has_none_covered(sources) }

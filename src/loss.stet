@@ -1,5 +1,5 @@
 // Finds what a policy on trial would take away from the one that's enforced.
-import ./compact { is_usable }
+import ./compact { is_faithful, is_usable }
 import ./component { Need }
 import ./cover { covers }
 import ./directive { Resource }
@@ -8,6 +8,8 @@ import ./meaning { Request }
 import ./repeats { without_repeats }
 import ./scope { Scope }
 import ./source { Source }
+
+part proofs/loss
 
 // - `need`: the trial doesn't cover this need, and the resource is the first that it fails for.
 // - `restricted`: the enforced policy leaves this resource unrestricted, and the trial doesn't.
@@ -27,11 +29,13 @@ pub fn find_losses(enforced: Lists, scopes: [Scope], trial: Lists) -> List<Loss>
   claim every loss in result { is_real(loss, enforced, scopes, trial) }
   claim names_every_loss(result, enforced, scopes, trial)
   claim result.all_distinct(it => it)
+  claim result == without_repeats(
+    lost_needs(scopes, trial)
+      + newly_restricted(enforced, trial).map(resource => Loss.restricted(resource))
+  )
 
-  needs = scopes.filter_map(scope => loss_of(scope, trial))
-  restricted =
-    Resource.all.filter(it => governor(enforced, it) is none and governor(trial, it) is not none)
-
+  needs = lost_needs(scopes, trial)
+  restricted = newly_restricted(enforced, trial)
   losses = without_repeats(needs + restricted.map(resource => Loss.restricted(resource)))
   prove every resource: Resource {
     if governor(enforced, resource) is none and governor(trial, resource) is not none {
@@ -45,6 +49,14 @@ pub fn find_losses(enforced: Lists, scopes: [Scope], trial: Lists) -> List<Loss>
   }
 
   losses
+}
+
+fn lost_needs(scopes: [Scope], trial: Lists) -> List<Loss> {
+  scopes.filter_map(scope => loss_of(scope, trial))
+}
+
+fn newly_restricted(enforced: Lists, trial: Lists) -> List<Resource> {
+  Resource.all.filter(it => governor(enforced, it) is none and governor(trial, it) is not none)
 }
 
 fn loss_of(scope: Scope, trial: Lists) -> Loss? {
@@ -137,4 +149,12 @@ pub proof fn nothing_is_lost(
   require is_comparable(enforced, scopes), is_comparable(trial, trial_scopes)
   require names_every_loss(losses, enforced, scopes, trial)
   claim if losses.size == 0 { allows_all_of(trial, enforced) }
+}
+
+// Whether both restrict the same resources, and each has the same working sources in both.
+pub spec fn work_alike(a: Lists, b: Lists) -> Bool {
+  every resource: Resource {
+    (governor(a, resource) is none) == (governor(b, resource) is none)
+      and every source: Source { works(source, a, resource) == works(source, b, resource) }
+  }
 }

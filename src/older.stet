@@ -1,16 +1,39 @@
 // Decides what a header keeps for an older browser, which doesn't know the -elem and -attr
 // directives.
-import ./compact { usable }
-import ./cover { is_within, uncanceled }
-import ./directive { Element }
-import ./lists { Lists, older_governor }
+import ./compact { is_faithful_to_older, usable, works_alike }
+import ./component { Component }
+import ./cover { covers, is_within, uncanceled }
+import ./directive { Element, Resource, applies }
+import ./lists {
+  Lists, allows, belongs_in, governor, is_granted, is_merged, older_governor, older_list_for,
+}
+import ./meaning { Request, admits, counts, is_coherent, is_heeded, is_possible, list_allows }
+import ./problem { is_met }
 import ./repeats { without_repeats }
-import ./scope { Scope }
+import ./scope { Scope, are_compatible, are_scopes_of, is_sound }
 import ./source { Source }
+
+part proofs/older
 
 // Returns the elements whose needs compacting has to keep for an older browser. There are none if
 // `lists`, which was compacted without regard to it, already serves it.
 pub fn elements_to_keep(lists: Lists, scopes: [Scope]) -> List<Element> {
+  claim every element in result {
+    any scope in scopes { is_owed(scope, element) }
+  }
+
+  claim if is_sound(scopes) and are_compatible(scopes) {
+    if result.is_empty() {
+      serves_the_rest(lists, scopes, [])
+    } else {
+      every element: Element {
+        result.has(element) or every scope in scopes {
+          not is_owed(scope, element) or scope.need.source == :keyword(:unsafe_hashes)
+        }
+      }
+    }
+  }
+
   if Element.all.all(element => is_served(element, lists, scopes)) { return [] }
 
   // Keeping just one could change the default-src that served the other.
@@ -18,6 +41,13 @@ pub fn elements_to_keep(lists: Lists, scopes: [Scope]) -> List<Element> {
 }
 
 fn is_served(element: Element, lists: Lists, scopes: [Scope]) -> Bool {
+  claim if result
+      and lists.has(element.resource.directive)
+      and is_sound(scopes)
+      and are_compatible(scopes) {
+    allows_what_is_owed(lists, element, scopes)
+  }
+
   resource = element.resource
 
   // With no -elem directive, it goes by the same one as any other browser.
@@ -28,13 +58,61 @@ fn is_served(element: Element, lists: Lists, scopes: [Scope]) -> Bool {
 
 // Returns what `element` gets from needs in the directives that an older browser knows.
 fn sources_owed(element: Element, scopes: [Scope]) -> List<Source> {
+  claim result.is_empty() or any scope in scopes { is_owed(scope, element) }
+  claim if is_sound(scopes) and are_compatible(scopes) {
+    every scope in scopes {
+      if is_owed(scope, element) and scope.need.source != :keyword(:unsafe_hashes) {
+        result.has(scope.need.source)
+      }
+    }
+  }
+
   declared = scopes.filter(scope => is_owed(scope, element)).map(scope => scope.need.source)
   owed = usable(without_repeats(declared), element.resource)
+  prove every source in owed {
+    any scope in scopes {
+      scope.grants(element.resource) and scope.need.source == source
+    }
+  }
+
+  prove if are_compatible(scopes) {
+    every source in owed { is_heeded(source, element.resource, owed) }
+  }
 
   // No directive could serve needs that cancel each other, so they add nothing to a refused size.
   if uncanceled(owed, element.resource) == owed { owed } else { [] }
 }
 
-fn is_owed(scope: Scope, element: Element) -> Bool {
+pub fn is_owed(scope: Scope, element: Element) -> Bool {
   scope.grants(element.resource) and scope.need.directive != element.resource.directive
+}
+
+pub spec fn allows_what_is_owed(lists: Lists, element: Element, scopes: [Scope]) -> Bool {
+  every scope in scopes {
+    every request: Request {
+      if is_owed(scope, element)
+          and is_possible(request, element.resource)
+          and admits(scope.need.source, request) {
+        list_allows(older_list_for(lists, element), element.resource, request)
+      }
+    }
+  }
+}
+
+// Whether each element that has its -elem directive and isn't in `kept` is served all the same.
+pub spec fn serves_the_rest(lists: Lists, scopes: [Scope], kept: [Element]) -> Bool {
+  every element: Element {
+    if lists.has(element.resource.directive) and not kept.has(element) {
+      allows_what_is_owed(lists, element, scopes)
+    }
+  }
+}
+
+// Whether each element in `kept` is owed something, and has what the long form merged for it.
+pub spec fn is_kept_from(lists: Lists, long_form: Lists, scopes: [Scope], kept: [Element]) -> Bool {
+  is_faithful_to_older(lists, long_form, kept) and every element in kept {
+    long_form.has(element.broad)
+      and is_merged(long_form[element.broad], element.broad, scopes)
+      and any scope in scopes { is_owed(scope, element) }
+  }
 }

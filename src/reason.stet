@@ -141,7 +141,7 @@ fn needs_for(directive: Directive, lists: Lists, scopes: [Scope], kept: [Element
 }
 
 // Whether an older browser looks for this need in `directive`, when it asks about `element`.
-fn is_kept_in(directive: Directive, scope: Scope, element: Element, lists: Lists) -> Bool {
+pub fn is_kept_in(directive: Directive, scope: Scope, element: Element, lists: Lists) -> Bool {
   older_governor(lists, element) == directive
     and belongs_in(element.broad, scope)
     and applies(scope.need.source, element.resource)

@@ -8,11 +8,15 @@ import ./directive {
 import ./header { is_writable }
 import ./limits { Limits }
 import ./lists {
-  Lists, allows, governor, is_granted, is_merged, is_open, list_for, matches_grants, works,
+  Lists, allows, governor, is_granted, is_merged, is_open, list_for, matches_grants, older_governor,
+  older_list_for, works,
 }
-import ./meaning { Request, admits, is_heeded, is_possible, is_tried_before, list_allows, turn_of }
+import ./meaning {
+  Request, admits, counts, is_heeded, is_possible, is_tried_before, list_allows, turn_of,
+}
+import ./older { allows_what_is_owed, is_kept_from }
 import ./problem { is_met, is_permitted }
-import ./reason { is_made_from }
+import ./reason { is_kept_in, is_made_from }
 import ./scope { Scope, are_scopes_of, asks_for, bans }
 import ./source { Source, is_false_wildcard }
 

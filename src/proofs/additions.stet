@@ -44,3 +44,30 @@ pub proof fn stays_writable(written: Lists, lists: Lists, reporting: Reporting?,
     prove is_extended_at(directive, written, lists, reporting, fallbacks)
   }
 }
+
+pub proof fn older_loses_nothing(
+  written: Lists,
+  lists: Lists,
+  reporting: Reporting?,
+  fallbacks: Bool,
+) {
+  require is_extended(written, lists, reporting, fallbacks)
+  claim every element: Element {
+    every request: Request {
+      if list_allows(older_list_for(lists, element), element.resource, request) {
+        list_allows(older_list_for(written, element), element.resource, request)
+      }
+    }
+  } by {
+    directive = older_governor(lists, element)
+    prove is_extended_at(element.broad, written, lists, reporting, fallbacks)
+    prove is_extended_at(directive, written, lists, reporting, fallbacks)
+    prove older_governor(written, element) == directive
+    if lists.has(directive) {
+      prove every source in lists[directive] { written[directive].has(source) }
+      prove every source in written[directive] {
+        lists[directive].has(source) or source is not :keyword(:nonce | :strict_dynamic) | :hash(_)
+      }
+    }
+  }
+}

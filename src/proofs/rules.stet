@@ -131,6 +131,14 @@ spec fn in_markup(request: Request, source: Source) -> Request {
   Request { ..request, is_from_script: false, has_nonce: true, hash }
 }
 
+pub proof fn owed_is_declared(written: Lists, scopes: [Scope], components: [Component]) {
+  require are_scopes_of(scopes, components)
+  require allows_what_is_owed(written, :script, scopes),
+    allows_what_is_owed(written, :style, scopes)
+
+  claim serves_older_browsers(written, components)
+}
+
 pub proof fn stays_uncovered(lists: Lists, long_form: Lists) {
   require is_part_of(lists, long_form), every _, sources in long_form { has_none_covered(sources) }
   claim every _, sources in lists { has_none_covered(sources) }
@@ -145,6 +153,7 @@ pub proof fn sources_match_needs(
 ) {
   require are_scopes_of(scopes, components), is_faithful(lists, long_form)
   require every directive: Directive { is_trimmed(lists, directive, kept) }
+  require is_kept_from(lists, long_form, scopes, kept)
   require every resource: Resource {
     matches_grants(list_for(long_form, resource), resource, scopes)
   }
@@ -167,12 +176,28 @@ pub proof fn sources_match_needs(
     }
   }
 
+  prove every element in kept {
+    every source in older_list_for(lists, element) {
+      if counts(source, element.resource, older_list_for(lists, element)) {
+        long_form[element.broad].has(source) and any scope in scopes {
+          scope.need.source == source
+            and is_kept_in(older_governor(lists, element), scope, element, lists)
+        }
+      }
+    }
+  }
+
   prove every directive, sources in lists {
     every source in sources {
-      any resource: Resource {
+      (any resource: Resource {
         governor(lists, resource) == directive
           and any scope in scopes { scope.grants(resource) and scope.need.source == source }
-      }
+      })
+        or any element in kept {
+          any scope in scopes {
+            scope.need.source == source and is_kept_in(directive, scope, element, lists)
+          }
+        }
     }
   }
 }

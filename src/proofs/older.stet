@@ -1,0 +1,113 @@
+// Why what's kept for an older browser serves it.
+part of older
+
+// Only a 'none' for `element` could stop a need in its broad directive from being for it, and that
+// would conflict with what it's owed. So those needs can't cancel each other.
+pub proof fn kept_is_coherent(
+  lists: Lists,
+  long_form: Lists,
+  scopes: [Scope],
+  components: [Component],
+  kept: [Element],
+) {
+  require are_scopes_of(scopes, components), every scope in scopes { is_met(scope, scopes) }
+  require is_kept_from(lists, long_form, scopes, kept)
+
+  claim every element in kept {
+    is_coherent(older_list_for(lists, element), element.resource)
+  }
+
+  prove every element in kept { is_coherent(long_form[element.broad], element.resource) } by {
+    prove every scope in scopes {
+      not (scope.is_ban() and scope.resources.has(element.resource))
+    }
+
+    broad_needs_are_granted(element, scopes, components)
+    prove every source in long_form[element.broad] {
+      if applies(source, element.resource) and source != :keyword(:unsafe_hashes) {
+        any scope in scopes {
+          scope.need.source == source and scope.grants(element.resource)
+        }
+      }
+    }
+  }
+}
+
+proof fn broad_needs_are_granted(element: Element, scopes: [Scope], components: [Component]) {
+  require are_scopes_of(scopes, components)
+  require every scope in scopes {
+    not (scope.is_ban() and scope.resources.has(element.resource))
+  }
+
+  claim every scope in scopes {
+    if belongs_in(element.broad, scope)
+        and applies(scope.need.source, element.resource)
+        and scope.need.source != :keyword(:unsafe_hashes) {
+      scope.grants(element.resource)
+    }
+  }
+
+  prove every component in components {
+    every need in component.needs {
+      need.directive != element.resource.directive or need.source != :keyword(:nothing)
+    }
+  }
+}
+
+pub proof fn older_gets_what_is_owed(
+  lists: Lists,
+  long_form: Lists,
+  scopes: [Scope],
+  kept: [Element],
+) {
+  require is_sound(scopes), is_kept_from(lists, long_form, scopes, kept), lists.has(:default_src)
+  require every element in kept {
+    is_coherent(older_list_for(lists, element), element.resource)
+  }
+
+  require serves_the_rest(lists, scopes, kept)
+  require every resource: Resource {
+    every request: Request {
+      if is_granted(scopes, resource, request) { allows(lists, resource, request) }
+    }
+  }
+
+  claim every element: Element { allows_what_is_owed(lists, element, scopes) }
+
+  prove every element in kept { allows_what_is_owed(lists, element, scopes) } by {
+    prove older_list_for(long_form, element) == long_form[element.broad]
+    kept_is_served(lists, long_form[element.broad], element, scopes)
+  }
+
+  prove every element: Element {
+    lists.has(element.resource.directive)
+      or governor(lists, element.resource) == older_governor(lists, element)
+  }
+}
+
+proof fn kept_is_served(lists: Lists, long: [Source], element: Element, scopes: [Scope]) {
+  require is_sound(scopes), is_merged(long, element.broad, scopes)
+  require works_alike(older_list_for(lists, element), long, element.resource)
+  require is_coherent(older_list_for(lists, element), element.resource)
+
+  claim allows_what_is_owed(lists, element, scopes)
+
+  short = older_list_for(lists, element)
+  prove every source in long {
+    if counts(source, element.resource, long) {
+      short.has(source) and counts(source, element.resource, short)
+    }
+  }
+
+  prove every scope in scopes {
+    if is_owed(scope, element) { belongs_in(element.broad, scope) }
+  }
+
+  prove every scope in scopes {
+    if is_owed(scope, element) and scope.need.source != :keyword(:unsafe_hashes) {
+      any source in short {
+        covers(source, scope.need.source) and counts(source, element.resource, short)
+      }
+    }
+  }
+}
