@@ -148,7 +148,7 @@ pub fn merge(
     identical(result.lists, shorten(long_form, result.scopes, fallbacks).0)
   }
 
-  claim if succeeds { loss.work_alike(result.lists, long_form) }
+  claim if succeeds { loss.are_equivalent(result.lists, long_form) }
   claim if succeeds and not fallbacks { result.kept.is_empty() }
 
   scopes = find_scopes(components)
@@ -168,7 +168,7 @@ pub fn merge(
   proof reports_are_undeclared(lists, long_form, scopes, components, limits)
   proof additions.stays_writable(written, lists, reporting, fallbacks)
   proof sources_match_needs(lists, long_form, scopes, components, kept)
-  proof loss.faithful_works_alike(lists, long_form)
+  proof loss.faithful_is_equivalent(lists, long_form)
   proof stays_uncovered(lists, long_form)
   proof grants_are_needs(lists, scopes, components, limits)
   proof workers_get_places(lists, long_form, scopes, components, limits)
@@ -399,6 +399,8 @@ pub proof fn fallbacks_change_no_loss(
 
   if merge(components, limits, reporting) returns plain
       and merge(components, limits, reporting, fallbacks: true) returns lenient {
-    loss.alike_lose_the_same(lenient.lists, plain.lists, plain.scopes, other.lists, other.scopes)
+    loss.equivalents_lose_the_same(
+      lenient.lists, plain.lists, plain.scopes, other.lists, other.scopes,
+    )
   }
 }

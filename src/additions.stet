@@ -2,7 +2,7 @@
 import ./directive { Directive, Element, Resource }
 import ./fallback { fallbacks_for }
 import ./header { is_writable }
-import ./lists { Lists, allows, governor, older_governor, older_list_for }
+import ./lists { Lists, allows, governor, older_list_for }
 import ./meaning { Request, list_allows }
 import ./reporting { Reporting, addition_to }
 import ./source { Source, spelling }

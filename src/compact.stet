@@ -26,7 +26,6 @@ pub fn compact(take long_form: Lists, pinned: [Directive] = [], kept: [Element] 
   drop_directives(edit lists, pinned, kept)
   loop {
     invariant is_faithful(lists, old long_form) and is_part_of(lists, old long_form)
-    invariant is_faithful_to_older(lists, old long_form, kept)
     decreases lists.size
 
     trim_all(edit lists, kept)

@@ -151,8 +151,8 @@ pub proof fn nothing_is_lost(
   claim if losses.size == 0 { allows_all_of(trial, enforced) }
 }
 
-// Whether both restrict the same resources, and each has the same working sources in both.
-pub spec fn work_alike(a: Lists, b: Lists) -> Bool {
+// Whether the two restrict the same resources, with the same working sources for each.
+pub spec fn are_equivalent(a: Lists, b: Lists) -> Bool {
   every resource: Resource {
     (governor(a, resource) is none) == (governor(b, resource) is none)
       and every source: Source { works(source, a, resource) == works(source, b, resource) }

@@ -2,12 +2,12 @@
 // directives.
 import ./compact { is_faithful_to_older, usable, works_alike }
 import ./component { Component }
-import ./cover { covers, is_within, uncanceled }
+import ./cover { is_within, uncanceled }
 import ./directive { Element, Resource, applies }
 import ./lists {
   Lists, allows, belongs_in, governor, is_granted, is_merged, older_governor, older_list_for,
 }
-import ./meaning { Request, admits, counts, is_coherent, is_heeded, is_possible, list_allows }
+import ./meaning { Request, admits, counts, is_coherent, is_possible, list_allows }
 import ./problem { is_met }
 import ./repeats { without_repeats }
 import ./scope { Scope, are_compatible, are_scopes_of, is_sound }
@@ -73,10 +73,6 @@ fn sources_owed(element: Element, scopes: [Scope]) -> List<Source> {
     any scope in scopes {
       scope.grants(element.resource) and scope.need.source == source
     }
-  }
-
-  prove if are_compatible(scopes) {
-    every source in owed { is_heeded(source, element.resource, owed) }
   }
 
   // No directive could serve needs that cancel each other, so they add nothing to a refused size.

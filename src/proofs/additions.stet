@@ -45,6 +45,7 @@ pub proof fn stays_writable(written: Lists, lists: Lists, reporting: Reporting?,
   }
 }
 
+// An older browser consults the same directives as before, and no addition cancels anything.
 pub proof fn older_loses_nothing(
   written: Lists,
   lists: Lists,
@@ -56,17 +57,6 @@ pub proof fn older_loses_nothing(
     every request: Request {
       if list_allows(older_list_for(lists, element), element.resource, request) {
         list_allows(older_list_for(written, element), element.resource, request)
-      }
-    }
-  } by {
-    directive = older_governor(lists, element)
-    prove is_extended_at(element.broad, written, lists, reporting, fallbacks)
-    prove is_extended_at(directive, written, lists, reporting, fallbacks)
-    prove older_governor(written, element) == directive
-    if lists.has(directive) {
-      prove every source in lists[directive] { written[directive].has(source) }
-      prove every source in written[directive] {
-        lists[directive].has(source) or source is not :keyword(:nonce | :strict_dynamic) | :hash(_)
       }
     }
   }

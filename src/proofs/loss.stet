@@ -2,9 +2,9 @@
 part of loss
 
 // A request that no source could admit is allowed just if its resource is unrestricted.
-pub proof fn faithful_works_alike(short: Lists, long: Lists) {
+pub proof fn faithful_is_equivalent(short: Lists, long: Lists) {
   require is_faithful(short, long), every resource: Resource { is_coherent_for(long, resource) }
-  claim work_alike(short, long)
+  claim are_equivalent(short, long)
 
   prove every resource: Resource {
     (governor(short, resource) is none) == (governor(long, resource) is none)
@@ -19,18 +19,17 @@ pub proof fn faithful_works_alike(short: Lists, long: Lists) {
     }
 
     prove allows(short, resource, request) == (governor(short, resource) is none)
-    prove allows(long, resource, request) == (governor(long, resource) is none)
   }
 }
 
-pub proof fn alike_lose_the_same(
+pub proof fn equivalents_lose_the_same(
   a: Lists,
   b: Lists,
   scopes: [Scope],
   other: Lists,
   other_scopes: [Scope],
 ) {
-  require work_alike(a, b)
+  require are_equivalent(a, b)
   claim find_losses(a, scopes, other) == find_losses(b, scopes, other)
   claim find_losses(other, other_scopes, a) == find_losses(other, other_scopes, b)
 
@@ -39,8 +38,6 @@ pub proof fn alike_lose_the_same(
       is_covered(source, resource, a) == is_covered(source, resource, b)
     }
   }
-
-  prove every scope in other_scopes { loss_of(scope, a) == loss_of(scope, b) }
 
   same_needs_are_lost(other_scopes, a, b)
   same_are_restricted(a, other, b, other)
@@ -61,7 +58,7 @@ proof fn same_are_restricted(
   other_enforced: Lists,
   other_trial: Lists,
 ) {
-  require work_alike(enforced, other_enforced), work_alike(trial, other_trial)
+  require are_equivalent(enforced, other_enforced), are_equivalent(trial, other_trial)
   claim newly_restricted(enforced, trial) == newly_restricted(other_enforced, other_trial)
 
   filter_same(

@@ -18,18 +18,7 @@ pub proof fn kept_is_coherent(
   }
 
   prove every element in kept { is_coherent(long_form[element.broad], element.resource) } by {
-    prove every scope in scopes {
-      not (scope.is_ban() and scope.resources.has(element.resource))
-    }
-
     broad_needs_are_granted(element, scopes, components)
-    prove every source in long_form[element.broad] {
-      if applies(source, element.resource) and source != :keyword(:unsafe_hashes) {
-        any scope in scopes {
-          scope.need.source == source and scope.grants(element.resource)
-        }
-      }
-    }
   }
 }
 
@@ -101,13 +90,5 @@ proof fn kept_is_served(lists: Lists, long: [Source], element: Element, scopes: 
 
   prove every scope in scopes {
     if is_owed(scope, element) { belongs_in(element.broad, scope) }
-  }
-
-  prove every scope in scopes {
-    if is_owed(scope, element) and scope.need.source != :keyword(:unsafe_hashes) {
-      any source in short {
-        covers(source, scope.need.source) and counts(source, element.resource, short)
-      }
-    }
   }
 }
