@@ -16,6 +16,8 @@ pub type Limits {
   claim not @ceiling.has(:report_uri) and not @ceiling.has(:report_to)
   claim every resource: Resource { is_heeded_part(@heeded, @ceiling, resource) }
 
+pub Limits is Equal
+
 pub const unlimited = Limits {}
 
 // `ceiling` lists the widest sources that a need may ask for, in the header's syntax. As in a
