@@ -63,3 +63,11 @@ test "a long ceiling isn't searched again for what cancels each need's limit" {
     .map(name => Component(name, "worker-src https:"))
   expect csp.merge(named, limits).header() == "default-src 'none'; worker-src https:"
 }
+
+test "any number of names each get their reason in what's kept for an older browser" {
+  named = List
+    .filled_by(30_000, number => "card {number}")
+    .map(name => Component(name, "style-src 'self'; style-src-elem data:"))
+  entry = csp.merge(named, fallbacks: true).entries()[1]
+  expect entry.directive == :style_src and entry.reasons.size == 30_000
+}
