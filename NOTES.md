@@ -44,7 +44,7 @@ None.
 - With fallbacks on, a directive with `'strict-dynamic'` gets `https:`, unless it's `default-src`, and then one with a nonce or a hash gets `'unsafe-inline'`. They count toward the size limit, and the ceiling doesn't apply to them.
 - If a rejected header is also too long, its size doesn't count a fallback that a component already declared there, nor what would be kept for an older browser of needs that cancel each other.
 - If a header leaves an older browser without some script or style sheet, it's compacted again for both kinds, and its entries then give that browser's reasons for both. Otherwise its entries stay as they are.
-- An older browser has one directive for elements and attributes, so what's kept for it may allow attributes there too, even ones that an `-attr` directive closes. A need that only attributes get isn't a reason to keep anything.
+- An older browser isn't promised its event handler or style attributes, so a header that only lacks those stays as it is.
 - `default-src 'self'; script-src 'nonce' 'strict-dynamic'` is reported as a conflict, since scripts would lose `'self'`.
 - A hash works for attributes only if its own component says `'unsafe-hashes'`, and that keyword is reported as having no effect unless its own component has a hash for it to work on. It doesn't conflict with another component's hash, though a `javascript:` link with that hash is then allowed.
 - `'strict-dynamic'` is a need for scripts alone. It's never over a ceiling for workers, and never conflicts with a `'none'` that closes only workers or frames.

@@ -97,6 +97,7 @@ default-src 'none'; script-src 'nonce-…' 'strict-dynamic' https: 'unsafe-inlin
 The package's promises are still about browsers that follow CSP Level 3. **An older browser allows more than the needs or the ceiling do:**
 - One that doesn't know `'strict-dynamic'` runs a script from any https address, with or without the nonce.
 - One that doesn't know nonces or hashes either also allows all inline code under a directive with `'unsafe-inline'`, even if it was injected. For scripts that includes event handler attributes and `javascript:` links, and for styles it includes style attributes.
+- One that doesn't know the `-attr` directives applies `script-src` and `style-src` to attributes too, even those that you closed with `'none'`.
 
 A browser that doesn't know the `-elem` and `-attr` directives never sees a fallback in one. It goes by `script-src`, `style-src` or `default-src` instead, so **declare there what it has to load.** With fallbacks on, the header keeps what scripts and style sheets get from those needs, even once another component adds an `-elem` directive:
 ```text
@@ -179,13 +180,13 @@ fn with_policies(take response: http.Response, headers: [csp.Header]) -> http.Re
 Neither a trial nor `compare` sees what the server will add once the new policy is enforced. If that policy drops an `object-src`, `base-uri` or `frame-ancestors` that the old one had, the server's takes its place.
 
 ## What's proved
-These rules are about a browser that follows CSP Level 3. "Allowed" means by a model of one, which has [some gaps](#what-the-model-leaves-out).
+These rules are about a browser that follows CSP Level 3, unless they name an older one. "Allowed" means by a model of one, which has [some gaps](#what-the-model-leaves-out).
 
-For any components and limits, of the policy's directives and sources, before anything is added for reports or old browsers (src/rules.stet):
+For any components and limits, of the policy's directives and sources, with what's kept for older browsers but before any word is added for reports or as a fallback (src/rules.stet):
 - Every declared need is allowed, and nothing else is. But `base-uri`, `form-action` and `frame-ancestors` are each unrestricted until a need or the ceiling names them.
 - Whatever other directives and components there are, a resource keeps what a broader directive gave it, unless the component that gave it says `'none'` in a nearer directive for that resource. (A hash is given to attributes only along with `'unsafe-hashes'`, and `'strict-dynamic'` only to scripts.)
 - Workers load from just the places declared for them, and the directive that they rely on never has `'strict-dynamic'`.
-- If any script is allowed, so is one that no other script has to load.
+- If any script is allowed, so is one that isn't loaded by another script, so `'strict-dynamic'` is never all that scripts get.
 - If a page still merges after you add a component, or a need other than `'none'`, it allows all that it did, apart from those three directives.
 - What a component closes with `'none'` stays closed. That leaves out resources that it has a nearer directive for, and `default-src 'none'` closes only the kinds of resource that can't have a directive of their own.
 - For each kind of resource that the ceiling limits, all that the policy allows matches one of the ceiling's sources that aren't canceled for it, apart from hashes under `'nonce'`.
@@ -194,8 +195,8 @@ For any components and limits, of the policy's directives and sources, before an
   - A host is permitted if they have a wildcard for it with the same scheme, port and path.
 - `merge` refuses if a need is canceled, has no effect or is over the ceiling. Otherwise, with no size limit, it doesn't refuse.
 - A report lists no problem twice, and a cancellation lists no canceler twice.
-- Every source was declared, and applies to a resource that relies on its directive. No host is left beside a wildcard for it that has the same scheme, port and path.
-- No source has a `*` in its path, or starts with a common scheme's name and `:*`.
+- Every source was declared, in its directive or a broader one, and applies to a resource that relies on its directive. With fallbacks on, that may be in an older browser. No host is left beside a wildcard for it that has the same scheme, port and path.
+- No source has a `*` in its path, or starts with a common scheme's name and `:*`. None has the scheme `javascript:`.
 - No component or ceiling brings in `report-uri`, `report-to` or `'report-sample'`.
 
 Of the header's text (src/header.stet, src/syntax.stet):
@@ -205,7 +206,7 @@ Of the header's text (src/header.stet, src/syntax.stet):
 
 Of the reasons (src/reason.stet):
 - The entries are just the header's sources, its `'none'`s, its fallbacks for old browsers and what was added for reports, and each has a reason. None lists a reason twice.
-- "Set by the application" is said of just what was added for reports, and "fallback for old browsers" of just the fallbacks. Each other reason names a declared need for a resource that relies on the entry's directive, and rightly says whether the entry was declared by it, was kept from it, stands in for it or covers it. "Nothing is needed here" is only said where that's so.
+- "Set by the application" is said of just what was added for reports, and "fallback for old browsers" of just the fallbacks. Each other reason names a declared need for a resource that relies on the entry's directive, or one that's kept there for an older browser, and rightly says whether the entry was declared by it, was kept from it, stands in for it or covers it. "Nothing is needed here" is only said where that's so.
 
 Of a rollout (src/reporting.stet, src/additions.stet, src/response.stet, src/loss.stet):
 - A header allows the same with any `Reporting` as with none.
@@ -213,9 +214,10 @@ Of a rollout (src/reporting.stet, src/additions.stet, src/response.stet, src/los
 - `headers` gives each policy just the value that `policy.header` would for the one token, so a trial never changes the enforced value. They come under their own names, in order, and then `Reporting-Endpoints` has each distinct pair once. It fails just if the trial has no address, one group has two addresses, a nonce that's needed is missing or a value is too long.
 - If `compare` lists nothing, the trial allows all that the enforced policy does. It lists just the needs that no working source of the trial covers for a resource that they reach, and the resources that only the trial restricts. No loss comes twice.
 
-Of fallbacks for old browsers (csp.stet, src/fallback.stet, src/additions.stet):
+Of fallbacks for old browsers (csp.stet, src/fallback.stet, src/older.stet, src/additions.stet):
 - With them on, a directive gets just the ones that are described above, in that order and place. With them off, it gets none.
-- A Level 3 browser allows the same with them as without, and `compare` gives the same answer. Nothing is proved about older browsers, not even that the page works in them.
+- A Level 3 browser allows the same with them as without, and `compare` gives the same answer.
+- With them on, a browser that doesn't know the `-elem` and `-attr` directives, but is otherwise like the model, allows whatever scripts and style sheets get from a need in `script-src`, `style-src` or `default-src`. Nothing is proved about one that's too old for `'strict-dynamic'` or nonces, not even that the page works in it.
 - What's proved of the header's text and size covers them too.
 
 ### What the model leaves out
@@ -234,9 +236,10 @@ The model compares paths as the package respells them, and honors `'strict-dynam
 - That reasons, problems and cancelers come in order of first appearance, and that repeating a component changes neither them nor the header's text.
 - That the order of needs doesn't change the header, and that no single source or directive could be left out, apart from those that NOTES.md says are kept.
 - Which addresses and groups are accepted, how an address is escaped, which directive each addition for reports goes in, and that entries come in the header's order.
+- That a header which already serves an older browser stays as it is, and which needs a kept source gives as its reasons.
 - That a rejected page has the same conflicts with fallbacks as without.
 - What a `ResponseError` says, the order of losses, and that a loss names the first resource that it fails for.
 - That Stet's HTTP server takes nothing else from what the header allows, and what it sends beside a trial.
 - That a `Nonce` that's used twice doesn't compile (test/misuse.sh). Nothing stops you from making two from the same text.
 
-The tables and generated pages, with their reports, reasons and losses, are checked by a second model of a browser (tests/). It reads the header's text, follows `javascript:` links and shares no code or names with the package. No real browser has been run against it. What an older browser allows is taken from the standards, and is neither proved nor tested.
+The tables and generated pages, with their reports, reasons and losses, are checked by a second model of a browser (tests/). It reads the header's text, follows `javascript:` links and shares no code or names with the package. No real browser has been run against it. It can also read a header without its `-elem` and `-attr` directives. What a still older browser allows is taken from the standards, and is neither proved nor tested.
