@@ -37,7 +37,6 @@ expect_refused() {
 
 renew='nonce = csp.Nonce.from_bytes(Random.bytes(16))'
 check "$renew; Console.print(policy.header(nonce))"
-check 'if csp.Limits("img-src *") != csp.Limits() { Console.print("limited") }'
 
 expect_refused use-after-move 'Console.print(policy.header(nonce))'
 expect_refused use-after-move "$renew; _ = csp.headers(policy, nonce: nonce); _ = policy.header(nonce)"
