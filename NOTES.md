@@ -4,22 +4,18 @@
 None.
 
 ## What must always hold
-1. Whatever a component said that it needs, the browser lets it have.
-2. The short header allows nothing that the needs didn't ask for.
-3. Adding a directive, or a component, never takes away what a kind of resource already got from the default.
-4. If needs cancel each other or break my limits, I'm told which, and I get no header.
-5. Nothing that a component declares, and no token, can smuggle another source, directive or header into the result.
-6. Every entry in the header has a reason, and the reason is true.
-7. A source that only looks like a wildcard, by a `*` in its path or `:*` after a common scheme's name, never reaches a header.
-8. Workers load from just the places declared for them, whether or not a browser honors `'strict-dynamic'` for workers.
-9. Repeating a component changes neither the header, the reasons nor the report.
-10. Reporting never changes what a header allows, and no address or group can smuggle in a source, directive or header.
-11. A trial never changes the enforced value, and both get the same token.
-12. If the comparison lists nothing, the trial allows all that the enforced policy does.
-13. Fallbacks for old browsers never change what a Level 3 browser allows, nor what a comparison lists. With them off, nothing is added for old browsers.
-14. Every fallback in a header has its entry, and no value is sent that's over its size limit.
-15. Where a source is canceled in my ceiling, it never gets a need past it.
-16. With fallbacks on, a browser that doesn't know the `-elem` and `-attr` directives still gets the scripts and style sheets declared in the directives that it does know.
+1. **Needs are met.** Whatever a component said that it needs, the browser lets it have.
+2. **Nothing more is allowed.** A Level 3 browser allows nothing that the needs didn't ask for, and neither reporting nor fallbacks change what it allows. Prefetching is the limit of this rule: the standard allows it from a place in nearly any directive, so a fallback's `https:` may allow it from any https address.
+3. **The default is kept.** Adding a directive, or a component, never takes away what a kind of resource already got from the default.
+4. **Problems are reported.** If needs cancel each other or break my limits, I'm told which, and I get no header. A source that's canceled in my ceiling never gets a need past it there, and no value is sent that's over its size limit.
+5. **Nothing is smuggled in.** No declaration, token, report address or group can bring another source, directive or header into the result.
+6. **Entries are explained.** Every source in the header, including each fallback, has an entry with a reason, and the reason is true.
+7. **No wildcard is false.** A source that only looks like a wildcard, by a `*` in its path or `:*` after a common scheme's name, never reaches a header.
+8. **Workers get their places.** They load from just the places declared for them, whether or not a browser honors `'strict-dynamic'` for workers.
+9. **Repeats change nothing.** Repeating a component changes neither the header, the reasons nor the report.
+10. **A trial is harmless.** It never changes the enforced value, and both get the same token.
+11. **A comparison hides no loss.** If it lists nothing, the trial allows all that the enforced policy does. Fallbacks never change what it lists.
+12. **Old browsers are opt-in.** With fallbacks on, a browser that doesn't know the `-elem` and `-attr` directives still gets the scripts and style sheets declared in the directives that it does know. With them off, nothing is added for any old browser.
 
 ## Other rules
 - A component's `'none'` narrows only its own broader needs. If it would take anything from another component, that is reported.
