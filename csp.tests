@@ -1,20 +1,15 @@
-const token = "MDEyMzQ1Njc4OWFiY2RlZg=="
-const hash = "'sha256-47DEQpj8HBSa+/TImW+5JCeuQeRkm5NMpJWZG3hSuFU='"
+import ./tests/browser { token }
+import ./tests/helpers { header_of, lines_of, page_of, parts, report_of }
+import ./tests/samples { hash }
 
-fn parts(declarations: [Str]) -> List<Component> { declarations.map(it => Component("part", it)) }
-
-fn header_of(declarations: [Str]) -> Text {
-  merge(parts(declarations)).header(Nonce.from_text(token))
-}
-
-expect header_of([]) == "default-src 'none'"
+expect header_of(page_of([])) == "default-src 'none'"
 
 test "a page's needs become one header" {
-  expect header_of([
+  expect header_of(page_of([
     "default-src 'self'; script-src 'nonce'; object-src 'none'; base-uri 'none'",
     "script-src https://maps.example; img-src https://*.tiles.example data:",
     "img-src https://a.tiles.example; font-src 'self'",
-  ])
+  ]))
     == [
       "default-src 'self'",
       "script-src 'nonce-{token}' 'self' https://maps.example",
@@ -25,12 +20,12 @@ test "a page's needs become one header" {
 }
 
 test "a page may name who embeds it" {
-  expect header_of(["frame-ancestors https://partner.example"])
+  expect header_of(page_of(["frame-ancestors https://partner.example"]))
     == "default-src 'none'; frame-ancestors https://partner.example"
 }
 
 test "paths that differ only in case are both kept, in a fixed order" {
-  expect header_of([each("img-src a.com/x a.com/X", "img-src a.com/X a.com/x")])
+  expect header_of(page_of([each("img-src a.com/x a.com/X", "img-src a.com/X a.com/x")]))
     == "default-src 'none'; img-src a.com/X a.com/x"
 }
 
@@ -75,16 +70,16 @@ test "a host may be named javascript, and any other scheme is accepted" {
     "img-src example.com:",
   )
 
-  expect header_of([declaration]) == "default-src 'none'; {declaration}"
+  expect header_of(page_of([declaration])) == "default-src 'none'; {declaration}"
 }
 
 test "a wildcard for a port or a host is accepted" {
-  expect header_of(["connect-src localhost:* http://data:* https://*.a.example:*"])
+  expect header_of(page_of(["connect-src localhost:* http://data:* https://*.a.example:*"]))
     == "default-src 'none'; connect-src http://data:* https://*.a.example:* localhost:*"
 }
 
 test "a real * in a path stays escaped" {
-  expect header_of(["img-src https://a.example/%2a.png"])
+  expect header_of(page_of(["img-src https://a.example/%2a.png"]))
     == "default-src 'none'; img-src https://a.example/%2A.png"
 }
 
@@ -107,11 +102,11 @@ test "a token that nobody needs is left out, so it can't cancel 'unsafe-inline'"
 }
 
 test "a page with 'strict-dynamic' has to keep its default from scripts" {
-  expect report(["default-src 'self'; script-src 'nonce' 'strict-dynamic'"], Limits())
+  expect report_of(["default-src 'self'; script-src 'nonce' 'strict-dynamic'"])
     == "default-src 'self' (part) is canceled for scripts by script-src 'strict-dynamic' (part)"
-  expect header_of([
+  expect header_of(page_of([
     "default-src 'self'; script-src 'none'; script-src-elem 'nonce' 'strict-dynamic'; worker-src 'self'",
-  ]) == "default-src 'self'; script-src-elem 'nonce-{token}' 'strict-dynamic'"
+  ])) == "default-src 'self'; script-src-elem 'nonce-{token}' 'strict-dynamic'"
 }
 
 const dynamic_app = "script-src 'nonce' 'strict-dynamic'"
@@ -124,8 +119,9 @@ test "a map's workers get its places, and not the app's 'strict-dynamic'" {
 
 test "workers can't fall back to 'strict-dynamic', so closing them is no conflict" {
   expected = "default-src 'none'; script-src 'nonce-{token}' 'strict-dynamic'; child-src 'none'"
-  expect header_of([dynamic_app]) == expected
-  expect header_of([dynamic_app, each("worker-src 'none'", "child-src 'none'")]) == expected
+  expect header_of(page_of([dynamic_app])) == expected
+  expect header_of(page_of([dynamic_app, each("worker-src 'none'", "child-src 'none'")]))
+    == expected
 }
 
 test "'strict-dynamic' has no effect if it's only for workers" {
@@ -156,16 +152,17 @@ test "any component may give scripts that nonce or hash" {
 
 test "a 'strict-dynamic' that has no effect is still told of its conflicts" {
   no_effect = "script-src 'strict-dynamic' (part) can't allow anything there"
-  expect report(["script-src 'strict-dynamic' 'self'"], Limits())
+  expect report_of(["script-src 'strict-dynamic' 'self'"])
     == "{no_effect}\nscript-src 'self' (part) is canceled for scripts by script-src 'strict-dynamic' (part)"
-  expect report(["script-src 'strict-dynamic'", "script-src 'none'"], Limits())
+  expect report_of(["script-src 'strict-dynamic'", "script-src 'none'"])
     == "{no_effect}\nscript-src 'strict-dynamic' (part) is canceled for scripts by script-src 'none' (part)"
 }
 
 test "a ceiling may have 'strict-dynamic' alone" {
   limits = Limits("script-src 'strict-dynamic'")
-  expect report(["img-src 'self'"], limits) == "accepted"
-  expect report([dynamic_app], limits) == "script-src 'nonce' (part) is over the limit for scripts"
+  expect report_of(["img-src 'self'"], limits) == "accepted"
+  expect report_of([dynamic_app], limits)
+    == "script-src 'nonce' (part) is over the limit for scripts"
 }
 
 test "a conflict gives every problem and no policy" {
@@ -182,7 +179,7 @@ test "each entry says why it's there" {
     Component("preview", "img-src a.tiles.example *.tiles.example; font-src 'self'"),
   ])
 
-  expect policy.entries().map(entry => "{entry}") == [
+  expect lines_of(policy) == [
     "default-src 'self' - declared by site; stands in for font-src 'self' (preview)",
     "script-src 'nonce' - declared by site",
     "script-src 'self' - kept from default-src 'self' (site)",
@@ -207,20 +204,14 @@ test "a conflict between many copies of two components is reported once" {
 }
 
 test "a default that nobody declared has a reason too" {
-  expect merge([]).entries().map(entry => "{entry}")
-    == ["default-src 'none' - nothing is needed here"]
-}
-
-fn report(declarations: [Str], limits: Limits) -> Text {
-  _ = merge(parts(declarations), limits) catch Rejected(rejected) { return "{rejected}" }
-  "accepted"
+  expect lines_of(merge([])) == ["default-src 'none' - nothing is needed here"]
 }
 
 test "components that share a name keep their own 'none' and 'unsafe-hashes'" {
-  expect report(["default-src 'self'; object-src 'none'", "default-src 'self'"], Limits())
+  expect report_of(["default-src 'self'; object-src 'none'", "default-src 'self'"])
     == "default-src 'self' (part) is canceled for objects by object-src 'none' (part)"
 
-  expect report(["style-src {hash} 'unsafe-hashes'", "style-src 'unsafe-hashes'"], Limits())
+  expect report_of(["style-src {hash} 'unsafe-hashes'", "style-src 'unsafe-hashes'"])
     == "style-src 'unsafe-hashes' (part) can't allow anything there"
 }
 
@@ -233,7 +224,7 @@ test "a need is listed once, even if its namesakes narrow it differently" {
     "default-src 'nonce'; {own_styles}",
   ]
 
-  expect report(declarations, Limits("script-src 'unsafe-inline'")) == """
+  expect report_of(declarations, Limits("script-src 'unsafe-inline'")) == """
     default-src 'unsafe-inline' (part) is canceled for scripts by default-src 'nonce' (part)
     default-src 'nonce' (part) is over the limit for scripts
     """
@@ -241,9 +232,11 @@ test "a need is listed once, even if its namesakes narrow it differently" {
 
 test "a need has to be within the ceiling for every resource that it reaches" {
   limits = Limits("default-src 'self' https:; script-src 'self' https://*.a.com; object-src 'none'")
-  expect report(["script-src https://x.a.com; img-src https://b.com", "object-src 'none'"], limits)
-    == "accepted"
-  expect report(
+  expect report_of(
+    ["script-src https://x.a.com; img-src https://b.com", "object-src 'none'"],
+    limits,
+  ) == "accepted"
+  expect report_of(
     ["script-src https://b.com 'unsafe-eval'", "default-src 'self'; img-src b.com"],
     limits,
   ) == """
@@ -260,51 +253,51 @@ test "a ceiling limits only what it names, and grants nothing" {
 }
 
 test "a ceiling that permits the nonce permits hashes" {
-  need = "script-src 'sha256-47DEQpj8HBSa+/TImW+5JCeuQeRkm5NMpJWZG3hSuFU='"
-  expect report([need], Limits("script-src 'nonce'")) == "accepted"
-  expect report([need], Limits("script-src *")) == "{need} (part) is over the limit for scripts"
+  need = "script-src {hash}"
+  expect report_of([need], Limits("script-src 'nonce'")) == "accepted"
+  expect report_of([need], Limits("script-src *")) == "{need} (part) is over the limit for scripts"
 }
 
 test "a ceiling of every host permits the page's own" {
-  expect report(["img-src 'self'"], Limits(each("img-src *", "default-src http:"))) == "accepted"
+  expect report_of(["img-src 'self'"], Limits(each("img-src *", "default-src http:"))) == "accepted"
 }
 
 test "a page's own connections need a ceiling that has its WebSockets too" {
-  expect report(["default-src 'self'"], Limits("default-src * ws:")) == "accepted"
-  expect report(["default-src 'self'"], Limits(each("default-src *", "default-src * wss:")))
+  expect report_of(["default-src 'self'"], Limits("default-src * ws:")) == "accepted"
+  expect report_of(["default-src 'self'"], Limits(each("default-src *", "default-src * wss:")))
     == "default-src 'self' (part) is over the limit for connections"
 }
 
 test "a ceiling's http: permits *" {
   limits = Limits(each("default-src 'self' http: https: data: blob:", "img-src http:"))
   expect merge(parts(["img-src *"]), limits).header() == "default-src 'none'; img-src *"
-  expect report(["img-src *"], Limits("img-src https:"))
+  expect report_of(["img-src *"], Limits("img-src https:"))
     == "img-src * (part) is over the limit for images"
-  expect report(["script-src *"], Limits("script-src 'nonce' 'strict-dynamic' http:"))
+  expect report_of(["script-src *"], Limits("script-src 'nonce' 'strict-dynamic' http:"))
     == "script-src * (part) is over the limit for scripts"
 }
 
 test "for connections it does so only along with ws:" {
-  expect report(["connect-src *"], Limits("default-src http: ws:")) == "accepted"
-  expect report(["connect-src *"], Limits(each("default-src http:", "default-src http: wss:")))
+  expect report_of(["connect-src *"], Limits("default-src http: ws:")) == "accepted"
+  expect report_of(["connect-src *"], Limits(each("default-src http:", "default-src http: wss:")))
     == "connect-src * (part) is over the limit for connections"
 }
 
 test "a wildcard host neither permits nor covers a whole scheme" {
-  expect report(["img-src https:"], Limits(each("img-src https://*:*", "img-src *:*")))
+  expect report_of(["img-src https:"], Limits(each("img-src https://*:*", "img-src *:*")))
     == "img-src https: (part) is over the limit for images"
-  expect header_of(["img-src https: *:*"]) == "default-src 'none'; img-src *:* https:"
+  expect header_of(page_of(["img-src https: *:*"])) == "default-src 'none'; img-src *:* https:"
 }
 
 test "http: doesn't stand in for * in compacting or comparing" {
-  expect header_of(["default-src http:; child-src *"]) == "default-src http:; child-src *"
+  expect header_of(page_of(["default-src http:; child-src *"])) == "default-src http:; child-src *"
   losses = compare(merge(parts(["img-src *"])), merge(parts(["img-src http:"])))
   expect losses.map(it => "{it}") == ["img-src * (part) isn't covered for images"]
 }
 
 test "a ceiling of every inline style permits one that's known by its hash" {
-  need = "style-src 'sha256-47DEQpj8HBSa+/TImW+5JCeuQeRkm5NMpJWZG3hSuFU=' 'unsafe-hashes'"
-  expect report([need], Limits("style-src 'unsafe-inline'")) == "accepted"
+  need = "style-src {hash} 'unsafe-hashes'"
+  expect report_of([need], Limits("style-src 'unsafe-inline'")) == "accepted"
 }
 
 const strict_ceiling = Limits("script-src 'nonce' 'strict-dynamic' https: 'unsafe-inline'")
@@ -315,16 +308,16 @@ test "a strict header, as a ceiling, refuses what it would block" {
     script-src 'unsafe-inline' (ads) is over the limit for scripts
     script-src https://evil.example (ads) is over the limit for scripts
     """
-  expect report(["script-src-attr 'unsafe-inline'"], strict_ceiling)
+  expect report_of(["script-src-attr 'unsafe-inline'"], strict_ceiling)
     == "script-src-attr 'unsafe-inline' (part) is over the limit for event handler attributes"
-  expect report(["script-src 'unsafe-hashes' {hash}"], strict_ceiling)
+  expect report_of(["script-src 'unsafe-hashes' {hash}"], strict_ceiling)
     == "script-src 'unsafe-hashes' (part) is over the limit for scripts"
-  expect report([dynamic_app], strict_ceiling) == "accepted"
+  expect report_of([dynamic_app], strict_ceiling) == "accepted"
 }
 
 test "a ceiling's nonce or hash cancels its 'unsafe-inline' for styles" {
   limits = Limits("style-src {each("'nonce'", hash)} 'unsafe-inline'")
-  expect report(["style-src 'unsafe-inline'"], limits)
+  expect report_of(["style-src 'unsafe-inline'"], limits)
     == "style-src 'unsafe-inline' (part) is over the limit for style sheets"
 }
 
@@ -332,18 +325,18 @@ test "a ceiling's source that's canceled for scripts still counts for other reso
   declaration = "img-src https://a.example; worker-src https://w.example"
   limits = Limits("default-src 'nonce' 'strict-dynamic' https:")
   expect merge(parts([declaration]), limits).header() == "default-src 'none'; {declaration}"
-  expect report(["worker-src https://w.example"], strict_ceiling) == "accepted"
+  expect report_of(["worker-src https://w.example"], strict_ceiling) == "accepted"
 }
 
 test "a folder covers its files, however either is escaped" {
   (folder, file) = ("script-src cdn.example/@shop/", "script-src cdn.example/%40shop/cart.js")
-  expect report([file], Limits(folder)) == "accepted"
-  expect header_of([folder, file]) == "default-src 'none'; {folder}"
+  expect report_of([file], Limits(folder)) == "accepted"
+  expect header_of(page_of([folder, file])) == "default-src 'none'; {folder}"
 }
 
 test "the size limit is on the compacted header, and is reported with the other problems" {
-  expect report(["default-src *; img-src a.com"], Limits(max_bytes: 13)) == "accepted"
-  expect report(["default-src *"], Limits("img-src 'self'", max_bytes: 12)) == """
+  expect report_of(["default-src *; img-src a.com"], Limits(max_bytes: 13)) == "accepted"
+  expect report_of(["default-src *"], Limits("img-src 'self'", max_bytes: 12)) == """
     default-src * (part) is over the limit for images
     the header needs 13 bytes, and max_bytes is 12
     """

@@ -1,6 +1,7 @@
 import ./component { Component }
 import ./lists { spell_out }
 import ./scope { find_scopes }
+import /tests/samples { hash }
 
 fn short_form(declaration: Str, other: Str = "") -> Text {
   scopes = find_scopes([Component("part", declaration), Component("other", other)])
@@ -68,7 +69,6 @@ test "a directive goes once its fallback has been trimmed to match it" {
 }
 
 test "'unsafe-hashes' is written only beside a hash" {
-  hash = "'sha256-47DEQpj8HBSa+/TImW+5JCeuQeRkm5NMpJWZG3hSuFU='"
   expect short_form("default-src 'unsafe-hashes'; style-src {hash}")
     == "default-src; style-src {hash} 'unsafe-hashes'"
 }

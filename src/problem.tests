@@ -1,7 +1,6 @@
 import ./component { Component }
 import ./scope { find_scopes }
-
-const hash = "'sha256-47DEQpj8HBSa+/TImW+5JCeuQeRkm5NMpJWZG3hSuFU='"
+import /tests/samples { hash }
 
 fn report(a: Str, b: Str) -> Text {
   "{Rejected { problems: find_conflicts(find_scopes([Component("a", a), Component("b", b)])) }}"

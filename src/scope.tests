@@ -1,4 +1,4 @@
-const hash = "'sha256-47DEQpj8HBSa+/TImW+5JCeuQeRkm5NMpJWZG3hSuFU='"
+import /tests/samples { hash }
 
 // The resources of the first need of the first component.
 fn first_scope(declarations: [Str]) -> List<Resource> {

@@ -1,4 +1,4 @@
-const empty_digest = "47DEQpj8HBSa+/TImW+5JCeuQeRkm5NMpJWZG3hSuFU="
+import /tests/samples { empty_digest }
 
 fn respelled(word: Str) -> Text { "{parse(word)}" }
 

@@ -1,25 +1,17 @@
 // What fallbacks for old browsers add to a header, and that a browser of today ignores them.
 import csp { Component, Limits, Nonce, Oversize, Policy, Rejected, Reporting }
 import ./browser { allows, is_hash, parse_header, token }
+import ./helpers { header_of, lines_of, no_limits, policy_of }
 import ./picks as picking {
-  CodePick, Pick, Place, code_page, compatible, header_of, missed_by_older, try_merge,
+  CodePick, Pick, Place, code_page, compatible, missed_by_older, try_merge,
 }
-import ./samples { checks }
+import ./samples { checks, hash, sent_nonce }
 
-const no_limits = Limits()
-const hash = "'sha256-47DEQpj8HBSa+/TImW+5JCeuQeRkm5NMpJWZG3hSuFU='"
-const nonce = "'nonce-{token}'"
 const strict = "script-src 'nonce' 'strict-dynamic'"
 
-fn policy_of(declaration: Str, limits: Limits = no_limits, fallbacks: Bool = true) -> Policy {
-  csp.merge([Component("part", declaration)], limits, fallbacks: fallbacks)
-}
-
-fn lines_of(policy: Policy) -> List<Text> { policy.entries().map(entry => "{entry}") }
-
 test "a nonce gets 'unsafe-inline' after its directive's own sources, with an entry" {
-  policy = policy_of("default-src 'self'; script-src 'nonce'")
-  expect header_of(policy) == "default-src 'self'; script-src {nonce} 'self' 'unsafe-inline'"
+  policy = policy_of("default-src 'self'; script-src 'nonce'", fallbacks: true)
+  expect header_of(policy) == "default-src 'self'; script-src {sent_nonce} 'self' 'unsafe-inline'"
   expect lines_of(policy) == [
     "default-src 'self' - declared by part",
     "script-src 'nonce' - declared by part",
@@ -29,30 +21,31 @@ test "a nonce gets 'unsafe-inline' after its directive's own sources, with an en
 }
 
 test "so does a hash, and only in its own directive" {
-  expect header_of(policy_of("script-src 'self'; style-src {hash}"))
+  expect header_of(policy_of("script-src 'self'; style-src {hash}", fallbacks: true))
     == "default-src 'none'; script-src 'self'; style-src {hash} 'unsafe-inline'"
 }
 
 test "a nonce and a hash share one" {
-  expect header_of(policy_of("default-src 'nonce' {hash}"))
-    == "default-src {nonce} {hash} 'unsafe-inline'"
+  expect header_of(policy_of("default-src 'nonce' {hash}", fallbacks: true))
+    == "default-src {sent_nonce} {hash} 'unsafe-inline'"
 }
 
 test "a page with nothing for an old browser to miss is left as it is" {
   declaration = "script-src 'self' 'unsafe-inline'; img-src https:"
-  expect policy_of(declaration).header() == "default-src 'none'; {declaration}"
-  expect policy_of(declaration).entries() == policy_of(declaration, fallbacks: false).entries()
+  expect policy_of(declaration, fallbacks: true).header() == "default-src 'none'; {declaration}"
+  expect policy_of(declaration, fallbacks: true).entries()
+    == policy_of(declaration, fallbacks: false).entries()
 }
 
 test "fallbacks count toward the size limit, at merging and in each response" {
   declaration = "script-src 'nonce'"
-  expect header_of(policy_of(declaration))
-    == "default-src 'none'; script-src {nonce} 'unsafe-inline'"
-  expect policy_of(declaration, Limits(max_bytes: 76)) fails Rejected {
+  expect header_of(policy_of(declaration, fallbacks: true))
+    == "default-src 'none'; script-src {sent_nonce} 'unsafe-inline'"
+  expect policy_of(declaration, Limits(max_bytes: 76), fallbacks: true) fails Rejected {
     problems: [:too_long(Oversize { bytes: 77, max_bytes: 76 })],
   }
 
-  policy = policy_of(declaration, Limits(max_bytes: 77))
+  policy = policy_of(declaration, Limits(max_bytes: 77), fallbacks: true)
   expect policy.header(Nonce.from_text(token[..22])).size == 77
   expect policy.header(Nonce.from_text(token[..23])) fails :too_long(Oversize {
     bytes: 78,
@@ -62,9 +55,9 @@ test "fallbacks count toward the size limit, at merging and in each response" {
 
 test "a strict policy gets https: and then 'unsafe-inline', whatever the ceiling" {
   declaration = "{strict}; base-uri 'none'"
-  policy = policy_of(declaration, Limits(each("", strict)))
+  policy = policy_of(declaration, Limits(each("", strict)), fallbacks: true)
   expect header_of(policy)
-    == "default-src 'none'; script-src {nonce} 'strict-dynamic' https: 'unsafe-inline'; child-src 'none'; base-uri 'none'"
+    == "default-src 'none'; script-src {sent_nonce} 'strict-dynamic' https: 'unsafe-inline'; child-src 'none'; base-uri 'none'"
   expect lines_of(policy)[3..5] == [
     "script-src https: - fallback for old browsers",
     "script-src 'unsafe-inline' - fallback for old browsers",
@@ -73,25 +66,24 @@ test "a strict policy gets https: and then 'unsafe-inline', whatever the ceiling
 
 test "fallbacks are off unless they're asked for" {
   declaration = "{strict}; base-uri 'none'"
-  expected =
-    "default-src 'none'; script-src {nonce} 'strict-dynamic'; child-src 'none'; base-uri 'none'"
+  expected = "default-src 'none'; script-src {sent_nonce} 'strict-dynamic'; child-src 'none'; base-uri 'none'"
   expect header_of(policy_of(declaration, fallbacks: false)) == expected
   expect header_of(csp.merge([Component("part", declaration)])) == expected
 }
 
 test "'strict-dynamic' gets https: in script-src-elem too" {
-  expect policy_of("script-src-elem {hash} 'strict-dynamic'").header()
+  expect policy_of("script-src-elem {hash} 'strict-dynamic'", fallbacks: true).header()
     == "default-src 'none'; script-src-elem {hash} 'strict-dynamic' https: 'unsafe-inline'"
 }
 
 test "default-src gets no https:, which would let in images and all else that relies on it" {
-  expect header_of(policy_of("default-src 'nonce' 'strict-dynamic'"))
-    == "default-src {nonce} 'strict-dynamic' 'unsafe-inline'; child-src 'none'"
+  expect header_of(policy_of("default-src 'nonce' 'strict-dynamic'", fallbacks: true))
+    == "default-src {sent_nonce} 'strict-dynamic' 'unsafe-inline'; child-src 'none'"
 }
 
 test "https: in script-src doesn't reach workers" {
-  expect header_of(policy_of("{strict}; worker-src blob:"))
-    == "default-src 'none'; script-src {nonce} 'strict-dynamic' https: 'unsafe-inline'; worker-src blob:"
+  expect header_of(policy_of("{strict}; worker-src blob:", fallbacks: true))
+    == "default-src 'none'; script-src {sent_nonce} 'strict-dynamic' https: 'unsafe-inline'; worker-src blob:"
 }
 
 test "a component that declares the fallbacks is in conflict, whether they're on or off" {
@@ -99,7 +91,7 @@ test "a component that declares the fallbacks is in conflict, whether they're on
   // problem.
   limits = Limits(max_bytes: each<Size?>(none, 177))
   declaration = "{strict} https: 'unsafe-inline'"
-  expect policy_of(declaration, limits, each(true, false)) fails Rejected(rejected)
+  expect policy_of(declaration, limits, fallbacks: each(true, false)) fails Rejected(rejected)
     and "{rejected}" == """
       script-src https: (part) is canceled for scripts by script-src 'strict-dynamic' (part)
       script-src 'unsafe-inline' (part) is canceled for scripts by script-src 'nonce' (part) and script-src 'strict-dynamic' (part)
@@ -110,7 +102,7 @@ test "a component that declares the fallbacks is in conflict, whether they're on
 fn fallbacks_after(name: Str, words: [Text]) -> List<Text> {
   var added = List<Text>()
   if words.has("'strict-dynamic'") and name != "default-src" { added.push("https:") }
-  if words.any(word => word == nonce or is_hash(word)) { added.push("'unsafe-inline'") }
+  if words.any(word => word == sent_nonce or is_hash(word)) { added.push("'unsafe-inline'") }
   added
 }
 
@@ -171,14 +163,14 @@ const strict_trial = chart(strict, true, Reporting("/try", samples: true))
 test "an enforced policy and a trial each have their own setting" {
   headers = csp.headers(chart("script-src 'nonce'", false), strict_trial, Nonce.from_text(token))
   expect headers.map(header => "{header.name}: {header.value}").join("\n") == """
-    Content-Security-Policy: default-src 'none'; script-src {nonce}
-    Content-Security-Policy-Report-Only: default-src 'none' 'report-sample'; script-src {nonce} 'strict-dynamic' https: 'unsafe-inline' 'report-sample'; child-src 'none'; report-uri /try; report-to csp
+    Content-Security-Policy: default-src 'none'; script-src {sent_nonce}
+    Content-Security-Policy-Report-Only: default-src 'none' 'report-sample'; script-src {sent_nonce} 'strict-dynamic' https: 'unsafe-inline' 'report-sample'; child-src 'none'; report-uri /try; report-to csp
     Reporting-Endpoints: csp="/try"
     """
 }
 
 test "a response's headers aren't made if a fallback puts a value over its limit" {
-  policy = policy_of("script-src 'nonce'", Limits(max_bytes: 77))
+  policy = policy_of("script-src 'nonce'", Limits(max_bytes: 77), fallbacks: true)
   expect csp.headers(policy, nonce: Nonce.from_text(token[..23])) fails :too_long(
     :enforced,
     Oversize { bytes: 78, max_bytes: 77 },

@@ -1,5 +1,6 @@
 // A test may only take so many steps, so these fail if the work grows with the square of the needs.
 import csp { Component }
+import ./samples { hash }
 
 test "a page of ten thousand cards gets the header of one" {
   card = Component("card", "default-src 'self'; script-src 'nonce'; object-src 'none'")
@@ -24,7 +25,6 @@ test "any number of names each get their reason or their problem" {
 
 // Every kind of source is here, and `layout` covers each that has a # for the card's number.
 const layout = "img-src *.hosts.example paths.example ports.example:*; connect-src wss:"
-const hash = "'sha256-47DEQpj8HBSa+/TImW+5JCeuQeRkm5NMpJWZG3hSuFU='"
 
 const cards: List<Text> = [
   "default-src 'none'; style-src 'unsafe-inline'",

@@ -1,16 +1,13 @@
 // What a trial would take away, in examples and by the model browser.
 import csp { Component, Limits, Loss, Policy, Reporting, Resource }
 import ./browser { Parsed, allows, fallback_list, is_hash, parse_header }
-import ./picks as picking { Pick, Place, compatible, header_of, try_merge, wanted_by }
-import ./samples { checks, is_as_wide, words }
-
-const hash = "'sha256-47DEQpj8HBSa+/TImW+5JCeuQeRkm5NMpJWZG3hSuFU='"
+import ./helpers { header_of, page_of }
+import ./picks as picking { Pick, Place, compatible, try_merge, wanted_by }
+import ./samples { checks, hash, is_as_wide, words }
 
 fn lost(enforced: Policy, trial: Policy) -> List<Text> {
   csp.compare(enforced, trial).map(loss => "{loss}")
 }
-
-fn page(declarations: [Str]) -> Policy { csp.merge(declarations.map(it => Component("part", it))) }
 
 test "the losses are the needs that the trial doesn't cover, and then what it newly restricts" {
   a = csp.merge([
@@ -37,44 +34,47 @@ test "the losses are the needs that the trial doesn't cover, and then what it ne
 
 test "a need has to be covered for every resource that it reaches" {
   expect lost(
-    page(["script-src https://cdn.example"]),
-    page(["script-src-elem https://cdn.example"]),
+    page_of(["script-src https://cdn.example"]),
+    page_of(["script-src-elem https://cdn.example"]),
   ) == ["script-src https://cdn.example (part) isn't covered for workers"]
 }
 
 test "what only a ceiling would permit is lost" {
-  expect lost(page(["script-src-elem {hash}"]), page(["script-src-elem 'nonce'"]))
+  expect lost(page_of(["script-src-elem {hash}"]), page_of(["script-src-elem 'nonce'"]))
     == ["script-src-elem {hash} (part) isn't covered for scripts"]
-  expect lost(page(["img-src 'self'"]), page(["img-src *"]))
+  expect lost(page_of(["img-src 'self'"]), page_of(["img-src *"]))
     == ["img-src 'self' (part) isn't covered for images"]
 }
 
 test "a hash is lost for attributes along with its 'unsafe-hashes'" {
-  expect lost(page(["style-src {hash} 'unsafe-hashes'"]), page(["style-src {hash}"])) == [
+  expect lost(page_of(["style-src {hash} 'unsafe-hashes'"]), page_of(["style-src {hash}"])) == [
     "style-src {hash} (part) isn't covered for style attributes",
     "style-src 'unsafe-hashes' (part) isn't covered for style attributes",
   ]
 }
 
 test "a 'none' isn't lost, and nor is anything where the trial is unrestricted" {
-  expect lost(page(["img-src 'none'; form-action 'self'; base-uri 'none'"]), page(["img-src *"]))
-    == []
+  expect lost(
+    page_of(["img-src 'none'; form-action 'self'; base-uri 'none'"]),
+    page_of(["img-src *"]),
+  ) == []
 }
 
 test "a ceiling restricts a resource as a need does" {
   limited = csp.merge([], Limits("frame-ancestors *; form-action *; base-uri *"))
-  expect lost(page([]), limited) == [
+  expect lost(page_of([]), limited) == [
     "base URLs are no longer unrestricted",
     "form targets are no longer unrestricted",
     "embedding pages are no longer unrestricted",
   ]
-  expect lost(limited, page(["base-uri 'none'"])) == []
+  expect lost(limited, page_of(["base-uri 'none'"])) == []
 }
 
 test "each distinct loss comes once, even if namesakes narrow a need differently" {
   attributes = "default-src 'unsafe-inline'; style-src 'none'; style-src-elem data:; style-src-attr 'unsafe-inline'"
-  enforced = page(["img-src b.com B.com; default-src 'unsafe-inline'", attributes, "img-src b.com"])
-  expect lost(enforced, page(["style-src data: 'unsafe-inline'"])) == [
+  enforced =
+    page_of(["img-src b.com B.com; default-src 'unsafe-inline'", attributes, "img-src b.com"])
+  expect lost(enforced, page_of(["style-src data: 'unsafe-inline'"])) == [
     "img-src b.com (part) isn't covered for images",
     "default-src 'unsafe-inline' (part) isn't covered for scripts",
   ]

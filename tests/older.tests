@@ -1,26 +1,20 @@
 // What fallbacks keep for a browser that doesn't know the -elem and -attr directives.
 import csp { Component, Limits, Nonce, Oversize, Policy, Rejected }
 import ./browser { allows, parse_as_older, token }
-import ./picks as picking {
-  CodePick, code_page, header_of, missed_by_older, owed_to_older, try_merge,
-}
-import ./samples { checks }
-
-const hash = "'sha256-47DEQpj8HBSa+/TImW+5JCeuQeRkm5NMpJWZG3hSuFU='"
-const nonce = "'nonce-{token}'"
+import ./helpers { header_of, lines_of }
+import ./picks as picking { CodePick, code_page, missed_by_older, owed_to_older, try_merge }
+import ./samples { checks, hash, sent_nonce }
 
 const app = Component("app", "script-src 'nonce' 'strict-dynamic'")
 const theme = Component("theme", "script-src-elem {hash}")
 const cdn = Component("cdn", "script-src-elem https://cdn.example")
 const fonts = Component("fonts", "style-src-elem https://fonts.example")
 
-const themed_header = "default-src 'none'; script-src {nonce} 'strict-dynamic' https: 'unsafe-inline'; script-src-elem {nonce} {hash} 'strict-dynamic' https: 'unsafe-inline'; child-src 'none'"
+const themed_header = "default-src 'none'; script-src {sent_nonce} 'strict-dynamic' https: 'unsafe-inline'; script-src-elem {sent_nonce} {hash} 'strict-dynamic' https: 'unsafe-inline'; child-src 'none'"
 
 fn page(declaration: Str, others: [Component]) -> Policy {
   csp.merge([Component("app", declaration)] + others, fallbacks: true)
 }
-
-fn lines_of(policy: Policy) -> List<Text> { policy.entries().map(entry => "{entry}") }
 
 test "script-src keeps its needs beside another component's script-src-elem" {
   policy = csp.merge([app, theme], fallbacks: true)
@@ -34,30 +28,32 @@ test "script-src keeps its needs beside another component's script-src-elem" {
 }
 
 test "so does a script-src that eval relies on" {
-  expect header_of(page("script-src 'unsafe-eval'", [app, theme]))
-    == themed_header.replace("{nonce} 'strict-dynamic'", "{nonce} 'strict-dynamic' 'unsafe-eval'")
+  expect header_of(page("script-src 'unsafe-eval'", [app, theme])) == themed_header.replace(
+    "{sent_nonce} 'strict-dynamic'",
+    "{sent_nonce} 'strict-dynamic' 'unsafe-eval'",
+  )
 }
 
 test "nothing is kept with fallbacks off" {
   expect header_of(csp.merge([app, theme]))
-    == "default-src 'none'; script-src-elem {nonce} {hash} 'strict-dynamic'"
+    == "default-src 'none'; script-src-elem {sent_nonce} {hash} 'strict-dynamic'"
 }
 
 test "style-src keeps its needs beside another component's style-src-elem" {
   expect header_of(page("style-src 'nonce'", [fonts]))
-    == "default-src 'none'; style-src {nonce} 'unsafe-inline'; style-src-elem {nonce} https://fonts.example 'unsafe-inline'"
+    == "default-src 'none'; style-src {sent_nonce} 'unsafe-inline'; style-src-elem {sent_nonce} https://fonts.example 'unsafe-inline'"
   expect header_of(page("style-src 'self'", [fonts]))
     == "default-src 'none'; style-src 'self'; style-src-elem 'self' https://fonts.example"
 }
 
 test "default-src keeps what only scripts and style sheets need of it" {
   expect header_of(page("default-src 'self' 'nonce'", [cdn, fonts]))
-    == "default-src {nonce} 'self' 'unsafe-inline'; script-src-elem {nonce} 'self' https://cdn.example 'unsafe-inline'; style-src-elem {nonce} 'self' https://fonts.example 'unsafe-inline'"
+    == "default-src {sent_nonce} 'self' 'unsafe-inline'; script-src-elem {sent_nonce} 'self' https://cdn.example 'unsafe-inline'; style-src-elem {sent_nonce} 'self' https://fonts.example 'unsafe-inline'"
 }
 
 test "a 'strict-dynamic' that's kept in default-src gets no https:, and doesn't reach workers" {
   expect header_of(page("default-src 'nonce' 'strict-dynamic'", [theme]))
-    == "default-src {nonce} 'strict-dynamic' 'unsafe-inline'; script-src-elem {nonce} {hash} 'strict-dynamic' https: 'unsafe-inline'; child-src 'none'"
+    == "default-src {sent_nonce} 'strict-dynamic' 'unsafe-inline'; script-src-elem {sent_nonce} {hash} 'strict-dynamic' https: 'unsafe-inline'; child-src 'none'"
 }
 
 test "a header that already serves an older browser stays as it is" {

@@ -1,7 +1,8 @@
 // Builds pages out of generated needs, and asks the model browser what their headers allow.
 import csp
 import ./browser { Check, Parsed, allows, is_hash, list_allows }
-import ./picks as picking { Part, Pick, Place, asked_by, compatible, header_of, try_merge }
+import ./helpers { header_of }
+import ./picks as picking { Part, Pick, Place, asked_by, compatible, try_merge }
 import ./samples { checks, words }
 
 // The words that would each let `check` through, if nothing that cancels them were there.

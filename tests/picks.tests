@@ -1,9 +1,8 @@
 // Generated needs, and what each of them asks for by the model browser.
 import csp { Component, Limits, Nonce, Policy, Reporting }
 import ./browser { Check, list_allows }
+import ./helpers { header_of, no_limits }
 import ./samples { DirectiveIndex, WordIndex, as_sent, checks, index_of, words }
-
-const no_limits = Limits()
 
 pub type Part = site | widget | ads
 
@@ -80,8 +79,6 @@ pub fn compatible(picks: [Pick]) -> List<Pick> {
 
   kept
 }
-
-pub fn header_of(policy: Policy) -> Text { policy.header(Nonce.from_text(browser.token)) }
 
 fn declared_by(part: Part, directive: Str, picks: [Pick]) -> List<Text> {
   own = picks.filter(pick => pick.part == part and pick.directive() == directive)

@@ -1,9 +1,10 @@
 // Works out from the model browser why each entry is in a header, and expects just those reasons.
 import csp { Reason }
 import ./browser { Parsed, fallback_list, is_known_to_older }
+import ./helpers { header_of }
 import ./picks as picking {
-  CodePick, Pick, closes, code_page, compatible, header_of, missed_by_older, owed_to_older,
-  try_merge, wanted_by,
+  CodePick, Pick, closes, code_page, compatible, missed_by_older, owed_to_older, try_merge,
+  wanted_by,
 }
 import ./samples { checks, is_as_wide, words }
 

@@ -1,6 +1,7 @@
 // Needs with the same component name, directive and source are one need to the reader.
 import csp { Component, Limits }
-import ./picks as picking { Part, Pick, compatible, component_of, header_of }
+import ./helpers { header_of }
+import ./picks as picking { Part, Pick, compatible, component_of }
 
 // All that a caller can read of a merge. Each entry or problem has its reasons or cancelers.
 data Outcome { header: Text?, items: List<Item> }

@@ -1,19 +1,12 @@
 // What a report address adds to a header, and that a browser allows the same with it.
 import csp { Component, Limits, Nonce, Oversize, Policy, Rejected, Reporting }
 import ./browser { allows, fallback_list, parse_header }
-import ./picks as picking { Pick, compatible, header_of, try_merge }
-import ./samples { checks }
-
-const no_limits = Limits()
-
-fn policy_of(declaration: Str, reporting: Reporting, limits: Limits = no_limits) -> Policy {
-  csp.merge([Component("part", declaration)], limits, reporting)
-}
-
-fn lines_of(policy: Policy) -> List<Text> { policy.entries().map(entry => "{entry}") }
+import ./helpers { header_of, lines_of, policy_of }
+import ./picks as picking { Pick, compatible, try_merge }
+import ./samples { checks, sent_nonce }
 
 test "an address and its group end the header, and each has an entry" {
-  policy = policy_of("img-src 'self'", Reporting("/csp"))
+  policy = policy_of("img-src 'self'", reporting: Reporting("/csp"))
   expect policy.header() == "default-src 'none'; img-src 'self'; report-uri /csp; report-to csp"
   expect lines_of(policy) == [
     "default-src 'none' - nothing is needed here",
@@ -24,14 +17,14 @@ test "an address and its group end the header, and each has an entry" {
 }
 
 test "they count toward the size limit" {
-  expect policy_of("img-src 'self'", Reporting("/csp"), Limits(max_bytes: 66)).header().size == 66
-  expect policy_of("img-src 'self'", Reporting("/csp"), Limits(max_bytes: 65)) fails Rejected {
+  expect policy_of("img-src 'self'", Limits(max_bytes: 66), Reporting("/csp")).header().size == 66
+  expect policy_of("img-src 'self'", Limits(max_bytes: 65), Reporting("/csp")) fails Rejected {
     problems: [:too_long(Oversize { bytes: 66, max_bytes: 65 })],
   }
 }
 
 test "they count in each response too" {
-  policy = policy_of("default-src 'nonce'", Reporting("/csp"), Limits(max_bytes: 74))
+  policy = policy_of("default-src 'nonce'", Limits(max_bytes: 74), Reporting("/csp"))
   expect policy.header(Nonce.from_text(browser.token[..22])).size == 74
   expect policy.header(Nonce.from_text(browser.token[..23])) fails :too_long(Oversize {
     bytes: 75,
@@ -41,7 +34,7 @@ test "they count in each response too" {
 
 test "the ceiling doesn't apply to the address" {
   reporting = Reporting("https://logs.example/v2?key=Ab1&tags=env:prod,app:web;x", "main")
-  expect policy_of("img-src 'self'", reporting, Limits("default-src 'self'")).header()
+  expect policy_of("img-src 'self'", Limits("default-src 'self'"), reporting).header()
     == "default-src 'none'; img-src 'self'; report-uri https://logs.example/v2?key=Ab1&tags=env:prod%2Capp:web%3Bx; report-to main"
 }
 
@@ -66,24 +59,24 @@ test "an address adds its two directives to any page, and allows nothing" (drawn
 const sampled = Reporting("/csp", samples: true)
 
 test "samples are asked for in the directives that code relies on, even after 'none'" {
-  nonce = "'nonce-{browser.token}'"
   (declaration, start) = each(
     (
       "default-src 'self'; script-src 'nonce'",
-      "default-src 'self' 'report-sample'; script-src {nonce} 'self' 'report-sample'",
+      "default-src 'self' 'report-sample'; script-src {sent_nonce} 'self' 'report-sample'",
     ),
     (
       "script-src 'nonce'; style-src 'self'; img-src data:",
-      "default-src 'none'; script-src {nonce} 'report-sample'; style-src 'self' 'report-sample'; img-src data:",
+      "default-src 'none'; script-src {sent_nonce} 'report-sample'; style-src 'self' 'report-sample'; img-src data:",
     ),
     ("img-src 'self'", "default-src 'none' 'report-sample'; img-src 'self'"),
   )
 
-  expect header_of(policy_of(declaration, sampled)) == "{start}; report-uri /csp; report-to csp"
+  expect header_of(policy_of(declaration, reporting: sampled))
+    == "{start}; report-uri /csp; report-to csp"
 }
 
 test "each 'report-sample' has an entry, after those of its directive" {
-  expect lines_of(policy_of("default-src 'self'; script-src 'nonce'", sampled))[..5] == [
+  expect lines_of(policy_of("default-src 'self'; script-src 'nonce'", reporting: sampled))[..5] == [
     "default-src 'self' - declared by part",
     "default-src 'report-sample' - set by the application",
     "script-src 'nonce' - declared by part",
@@ -93,8 +86,8 @@ test "each 'report-sample' has an entry, after those of its directive" {
 }
 
 test "samples count toward the size limit" {
-  expect policy_of("img-src 'self'", sampled, Limits(max_bytes: 82)).header().size == 82
-  expect policy_of("img-src 'self'", sampled, Limits(max_bytes: 81)) fails Rejected {
+  expect policy_of("img-src 'self'", Limits(max_bytes: 82), sampled).header().size == 82
+  expect policy_of("img-src 'self'", Limits(max_bytes: 81), sampled) fails Rejected {
     problems: [:too_long(Oversize { bytes: 82, max_bytes: 81 })],
   }
 }

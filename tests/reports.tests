@@ -1,10 +1,9 @@
 // Works out from the model browser which problems a page has, and expects a report of just those.
 import csp { Cancellation, Excess, Limits, Oversize, Problem, Resource }
 import ./browser { Check, is_hash, list_allows }
-import ./picks as picking {
-  Pick, Place, closes, compatible, header_of, place_of, try_merge, wanted_by,
-}
-import ./samples { as_sent, index_of, words }
+import ./helpers { header_of }
+import ./picks as picking { Pick, Place, closes, compatible, place_of, try_merge, wanted_by }
+import ./samples { as_sent, directive_count, index_of, word_count, words }
 
 fn reported(picks: [Pick], limits: Limits) -> List<Problem> {
   _ = try_merge(picks, limits: limits) catch csp.Rejected(rejected) { return rejected.problems }
@@ -96,28 +95,28 @@ fn as_ceiling(picks: [Pick]) -> Text {
 }
 
 test "a need by itself is refused only if it lets nothing through" {
-  directive = each(0..19)
-  for word in 0..17 {
+  directive = each(0..directive_count)
+  for word in 0..word_count {
     picks = [Pick { part: :site, place: :named(directive), word }]
     expect reported(picks, Limits()) == expected(picks, "")
   }
 }
 
 test "a need is over a ceiling only if it lets through what the ceiling doesn't" {
-  place = Place.named(each(0..19))
-  ceiling = as_ceiling([Pick { part: :site, place, word: each(0..17) }])
+  place = Place.named(each(0..directive_count))
+  ceiling = as_ceiling([Pick { part: :site, place, word: each(0..word_count) }])
   enabler = Pick { part: :site, place, word: index_of("'unsafe-hashes'") }
-  for word in 0..17 {
+  for word in 0..word_count {
     picks = [Pick { part: :site, place, word }, enabler]
     expect reported(picks, Limits(ceiling)) == expected(picks, ceiling)
   }
 }
 
 test "that goes for a ceiling of any two sources, which may cancel each other" {
-  first = each(0..17)
+  first = each(0..word_count)
   ceiling = "default-src {words[first]} {words[each(0..=first)]}"
   enabler = Pick { part: :site, place: :default, word: index_of("'unsafe-hashes'") }
-  for word in 0..17 {
+  for word in 0..word_count {
     places = [Place.default, Place.style, Place.child, place_of("script-src-attr")]
     picks = places.map(place => Pick { part: :site, place, word }) + [enabler]
     expect reported(picks, Limits(ceiling)) == expected(picks, ceiling)

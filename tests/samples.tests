@@ -1,7 +1,8 @@
 // A few sources of each kind, and the requests that tell them apart.
 import ./browser { Address, Check, Fetch, Inline, Request }
 
-const hash = "'sha256-47DEQpj8HBSa+/TImW+5JCeuQeRkm5NMpJWZG3hSuFU='"
+pub const empty_digest = "47DEQpj8HBSa+/TImW+5JCeuQeRkm5NMpJWZG3hSuFU="
+pub const hash = "'sha256-{empty_digest}'"
 const handler_hash = "'sha256-ypeBEsobvcr6wjGzmiPcTaeG7/gUfE5yuYB3ha/uSLs='"
 
 pub const words: List<Text> = [
@@ -24,10 +25,11 @@ pub const words: List<Text> = [
   "b.com",
 ]
 
-pub type WordIndex = Int where 0 <= it < 17
-pub type DirectiveIndex = Int where 0 <= it < 19
+pub const word_count = words.size
+pub const directive_count = browser.directives.size
 
-expect words.size == 17 and browser.directives.size == 19
+pub type WordIndex = Int where 0 <= it < word_count
+pub type DirectiveIndex = Int where 0 <= it < directive_count
 
 pub fn index_of(word: Str) -> WordIndex { words.find(word) else panic("it's one of the words") }
 
@@ -40,8 +42,10 @@ pub table is_as_wide(wide: Str, narrow: Str) -> Bool {
   _                            | _                                => wide == narrow
 }
 
+pub const sent_nonce = "'nonce-{browser.token}'"
+
 // What a browser is sent for a declared word.
-pub fn as_sent(word: Str) -> Text { word.replace("'nonce'", "'nonce-{browser.token}'") }
+pub fn as_sent(word: Str) -> Text { word.replace("'nonce'", sent_nonce) }
 
 // Enough requests to tell any two of `words` apart, under each directive that a request can have.
 fn all_checks() -> List<Check> {

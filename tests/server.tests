@@ -8,8 +8,9 @@ import server/page
 import server/scenarios { anonymous }
 import server/verbs { Verbs }
 import ./browser { Address, Check, Fetch, allows }
-import ./picks as picking { Pick, compatible, header_of, try_merge }
-import ./samples
+import ./helpers { header_of }
+import ./picks as picking { Pick, compatible, try_merge }
+import ./samples { directive_count, word_count }
 
 // Serves a page with whichever policy the request holds.
 fn main() {
@@ -62,8 +63,8 @@ fn lost_in_serving(picks: [Pick]) -> List<Check> {
 
 test "serving takes nothing from a need that repeats the default" with scenarios {
   scenarios.run(main, () => {
-    for directive in 0..19 {
-      for word in 0..17 {
+    for directive in 0..directive_count {
+      for word in 0..word_count {
         picks = [
           Pick { part: :site, place: :default, word },
           Pick { part: :widget, place: :named(directive), word },

@@ -7,6 +7,7 @@ import server/page
 import server/scenarios { Reply, anonymous }
 import server/verbs { Verbs }
 import ./browser { token }
+import ./helpers { policy_of }
 
 fn with_policies(take response: http.Response, headers: [Header]) -> http.Response {
   var sent = response
@@ -23,14 +24,10 @@ fn with_policies(take response: http.Response, headers: [Header]) -> http.Respon
 
 // Its groups are named like directives that the server looks for.
 fn headers_for(enforced: Str?, trial: Str) -> List<Header> {
-  on_trial = policy_of(trial, Reporting("/try;base-uri", "base-uri", samples: true))
+  on_trial = policy_of(trial, reporting: Reporting("/try;base-uri", "base-uri", samples: true))
   nonce = Nonce.from_text(token)
   declaration = enforced else return csp.headers(trial: on_trial, nonce: nonce)
-  csp.headers(policy_of(declaration, Reporting("/live", "object-src")), on_trial, nonce)
-}
-
-fn policy_of(declaration: Str, reporting: Reporting) -> Policy {
-  csp.merge([Component("part", declaration)], reporting: reporting)
+  csp.headers(policy_of(declaration, reporting: Reporting("/live", "object-src")), on_trial, nonce)
 }
 
 // Serves a page with whichever declarations the request holds.

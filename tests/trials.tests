@@ -1,18 +1,15 @@
 // The headers of a response that has an enforced policy, one on trial or both.
 import csp { Component, Header, Limits, Nonce, Policy, Reporting, ResponseError }
 import ./browser { token }
-import ./picks as picking { Pick, compatible, header_of, try_merge }
-
-fn policy_of(declaration: Str, reporting: Reporting?, max_bytes: Size? = none) -> Policy {
-  csp.merge([Component("part", declaration)], Limits(max_bytes: max_bytes), reporting)
-}
+import ./helpers { header_of, policy_of }
+import ./picks as picking { Pick, compatible, try_merge }
 
 fn live(reporting: Reporting?, max_bytes: Size? = none) -> Policy {
-  policy_of("default-src 'self'; script-src 'nonce'", reporting, max_bytes)
+  policy_of("default-src 'self'; script-src 'nonce'", Limits(max_bytes: max_bytes), reporting)
 }
 
 fn next(reporting: Reporting?, max_bytes: Size? = none) -> Policy {
-  policy_of("script-src 'nonce'", reporting, max_bytes)
+  policy_of("script-src 'nonce'", Limits(max_bytes: max_bytes), reporting)
 }
 
 const to_live = Reporting("/live")
@@ -79,7 +76,7 @@ test "a group can't have two addresses" {
 }
 
 test "a nonce is required just if either policy needs it" {
-  images = policy_of("img-src 'self'", to_live)
+  images = policy_of("img-src 'self'", reporting: to_live)
   expect sent(live(to_live), next(to_next), none)
     == "the enforced policy needs a nonce, and none was given"
   expect sent(live(to_live), images, none)
