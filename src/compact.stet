@@ -7,7 +7,7 @@ import ./directive {
 import ./lists {
   Lists, allows, governed_by, governor, is_coherent_for, older_governor, older_list_for, works,
 }
-import ./meaning { Request, counts, is_coherent, list_allows }
+import ./meaning { Request, counts, is_coherent }
 import ./source { Source }
 
 part proofs/compact

@@ -5,9 +5,7 @@ import ./helpers { header_of, lines_of, no_limits, policy_of }
 import ./picks as picking {
   CodePick, Pick, Place, code_page, compatible, missed_by_older, try_merge,
 }
-import ./samples { checks, hash, sent_nonce }
-
-const strict = "script-src 'nonce' 'strict-dynamic'"
+import ./samples { checks, hash, sent_nonce, strict_scripts }
 
 test "a nonce gets 'unsafe-inline' after its directive's own sources, with an entry" {
   policy = policy_of("default-src 'self'; script-src 'nonce'", fallbacks: true)
@@ -54,8 +52,8 @@ test "fallbacks count toward the size limit, at merging and in each response" {
 }
 
 test "a strict policy gets https: and then 'unsafe-inline', whatever the ceiling" {
-  declaration = "{strict}; base-uri 'none'"
-  policy = policy_of(declaration, Limits(each("", strict)), fallbacks: true)
+  declaration = "{strict_scripts}; base-uri 'none'"
+  policy = policy_of(declaration, Limits(each("", strict_scripts)), fallbacks: true)
   expect header_of(policy)
     == "default-src 'none'; script-src {sent_nonce} 'strict-dynamic' https: 'unsafe-inline'; child-src 'none'; base-uri 'none'"
   expect lines_of(policy)[3..5] == [
@@ -65,7 +63,7 @@ test "a strict policy gets https: and then 'unsafe-inline', whatever the ceiling
 }
 
 test "fallbacks are off unless they're asked for" {
-  declaration = "{strict}; base-uri 'none'"
+  declaration = "{strict_scripts}; base-uri 'none'"
   expected = "default-src 'none'; script-src {sent_nonce} 'strict-dynamic'; child-src 'none'; base-uri 'none'"
   expect header_of(policy_of(declaration, fallbacks: false)) == expected
   expect header_of(csp.merge([Component("part", declaration)])) == expected
@@ -82,7 +80,7 @@ test "default-src gets no https:, which would let in images and all else that re
 }
 
 test "https: in script-src doesn't reach workers" {
-  expect header_of(policy_of("{strict}; worker-src blob:", fallbacks: true))
+  expect header_of(policy_of("{strict_scripts}; worker-src blob:", fallbacks: true))
     == "default-src 'none'; script-src {sent_nonce} 'strict-dynamic' https: 'unsafe-inline'; worker-src blob:"
 }
 
@@ -90,7 +88,7 @@ test "a component that declares the fallbacks is in conflict, whether they're on
   // The refused header has 177 bytes, so a fallback that was counted twice would be a third
   // problem.
   limits = Limits(max_bytes: each<Size?>(none, 177))
-  declaration = "{strict} https: 'unsafe-inline'"
+  declaration = "{strict_scripts} https: 'unsafe-inline'"
   expect policy_of(declaration, limits, fallbacks: each(true, false)) fails Rejected(rejected)
     and "{rejected}" == """
       script-src https: (part) is canceled for scripts by script-src 'strict-dynamic' (part)
@@ -158,7 +156,7 @@ fn chart(declaration: Str, fallbacks: Bool, reporting: Reporting? = none) -> Pol
   csp.merge([Component("chart", declaration)], no_limits, reporting, fallbacks)
 }
 
-const strict_trial = chart(strict, true, Reporting("/try", samples: true))
+const strict_trial = chart(strict_scripts, true, Reporting("/try", samples: true))
 
 test "an enforced policy and a trial each have their own setting" {
   headers = csp.headers(chart("script-src 'nonce'", false), strict_trial, Nonce.from_text(token))
@@ -186,7 +184,7 @@ test "a trial's fallbacks cover no need" {
 }
 
 test "an enforced policy's fallbacks are no loss" {
-  expect csp.compare(strict_trial, chart(strict, false)) == []
+  expect csp.compare(strict_trial, chart(strict_scripts, false)) == []
 }
 
 fn check_comparison(before: [Pick], after: [Pick]) {

@@ -71,3 +71,16 @@ test "any number of names each get their reason in what's kept for an older brow
   entry = csp.merge(named, fallbacks: true).entries()[1]
   expect entry.directive == :style_src and entry.reasons.size == 30_000
 }
+
+test "thousands of needs compact to the few that cover them" {
+  var components = List
+    .filled_by(5000, n => "img-src https://host{n % 200}.example/{n}/")
+    .map(it => Component("part", it))
+  for n in 0..200 {
+    components.push(Component("host", "default-src host{n}.example"))
+  }
+
+  entries = csp.merge(components).entries()
+  expect entries.size == 200
+  expect entries.all(entry => entry.directive == :default_src and entry.reasons.size == 26)
+}

@@ -1,5 +1,5 @@
 // Generated needs, and what each of them asks for by the model browser.
-import csp { Component, Limits, Nonce, Policy, Reporting }
+import csp { Component, Limits, Policy, Reporting }
 import ./browser { Check, list_allows }
 import ./helpers { header_of, no_limits }
 import ./samples { DirectiveIndex, WordIndex, as_sent, checks, index_of, words }

@@ -1,12 +1,33 @@
-// Works out from the model browser why each entry is in a header, and expects just those reasons.
-import csp { Reason }
+// Why each entry is in a header, in examples and by the model browser.
+import csp { Component, Reason }
 import ./browser { Parsed, fallback_list, is_known_to_older }
-import ./helpers { header_of }
+import ./helpers { header_of, lines_of }
 import ./picks as picking {
   CodePick, Pick, closes, code_page, compatible, missed_by_older, owed_to_older, try_merge,
   wanted_by,
 }
 import ./samples { checks, is_as_wide, words }
+
+test "each entry says why it's there" {
+  policy = csp.merge([
+    Component("site", "default-src 'self'; script-src 'nonce'; object-src 'none'"),
+    Component("map", "img-src *.tiles.example"),
+    Component("preview", "img-src a.tiles.example *.tiles.example; font-src 'self'"),
+  ])
+
+  expect lines_of(policy) == [
+    "default-src 'self' - declared by site; stands in for font-src 'self' (preview)",
+    "script-src 'nonce' - declared by site",
+    "script-src 'self' - kept from default-src 'self' (site)",
+    "img-src 'self' - kept from default-src 'self' (site)",
+    "img-src *.tiles.example - declared by map; covers img-src a.tiles.example (preview); declared by preview",
+    "object-src 'none' - declared by site",
+  ]
+}
+
+test "a default that nobody declared has a reason too" {
+  expect lines_of(csp.merge([])) == ["default-src 'none' - nothing is needed here"]
+}
 
 const requested_under = Set.of(checks.map(check => check.directive)).keys()
 

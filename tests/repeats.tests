@@ -1,7 +1,45 @@
 // Needs with the same component name, directive and source are one need to the reader.
-import csp { Component, Limits }
-import ./helpers { header_of }
+import csp { Component, Limits, Rejected }
+import ./helpers { header_of, report_of }
 import ./picks as picking { Part, Pick, compatible, component_of }
+import ./samples { hash }
+
+test "a need that's repeated, in any spelling, gives one reason" {
+  card = Component("card", "img-src https://A.example https://a.example:443")
+  policy = csp.merge([card, Component("logo", "img-src https://a.example"), card])
+  expect "{policy.entries()[1]}" == "img-src https://a.example - declared by card; declared by logo"
+}
+
+test "a conflict between many copies of two components is reported once" {
+  cards = List.filled(1500, Component("card", "style-src 'unsafe-inline'"))
+  charts = List.filled(1500, Component("chart", "style-src 'nonce'"))
+  expect csp.merge(cards + charts) fails Rejected(rejected)
+    and "{rejected}"
+      == "style-src 'unsafe-inline' (card) is canceled for style sheets by style-src 'nonce' (chart)"
+}
+
+test "components that share a name keep their own 'none' and 'unsafe-hashes'" {
+  expect report_of(["default-src 'self'; object-src 'none'", "default-src 'self'"])
+    == "default-src 'self' (part) is canceled for objects by object-src 'none' (part)"
+
+  expect report_of(["style-src {hash} 'unsafe-hashes'", "style-src 'unsafe-hashes'"])
+    == "style-src 'unsafe-hashes' (part) can't allow anything there"
+}
+
+test "a need is listed once, even if its namesakes narrow it differently" {
+  own_styles = "style-src 'none'; style-src-elem data:; style-src-attr 'unsafe-inline'"
+  declarations: List<Str> = [
+    "default-src 'unsafe-inline'",
+    "default-src 'unsafe-inline'; {own_styles}",
+    "default-src 'nonce'",
+    "default-src 'nonce'; {own_styles}",
+  ]
+
+  expect report_of(declarations, Limits("script-src 'unsafe-inline'")) == """
+    default-src 'unsafe-inline' (part) is canceled for scripts by default-src 'nonce' (part)
+    default-src 'nonce' (part) is over the limit for scripts
+    """
+}
 
 // All that a caller can read of a merge. Each entry or problem has its reasons or cancelers.
 data Outcome { header: Text?, items: List<Item> }

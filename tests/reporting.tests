@@ -1,5 +1,5 @@
 // What a report address adds to a header, and that a browser allows the same with it.
-import csp { Component, Limits, Nonce, Oversize, Policy, Rejected, Reporting }
+import csp { Limits, Nonce, Oversize, Rejected, Reporting }
 import ./browser { allows, fallback_list, parse_header }
 import ./helpers { header_of, lines_of, policy_of }
 import ./picks as picking { Pick, compatible, try_merge }

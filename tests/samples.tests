@@ -5,6 +5,9 @@ pub const empty_digest = "47DEQpj8HBSa+/TImW+5JCeuQeRkm5NMpJWZG3hSuFU="
 pub const hash = "'sha256-{empty_digest}'"
 const handler_hash = "'sha256-ypeBEsobvcr6wjGzmiPcTaeG7/gUfE5yuYB3ha/uSLs='"
 
+// The usual strict declaration.
+pub const strict_scripts = "script-src 'nonce' 'strict-dynamic'"
+
 pub const words: List<Text> = [
   "'none'",
   "'self'",

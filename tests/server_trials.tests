@@ -1,5 +1,5 @@
 // Sends a trial through Stet's own HTTP server, in the way that README.md shows.
-import csp { Component, Header, Nonce, Policy, Reporting }
+import csp { Header, Nonce, Reporting }
 import markup
 import server/auth
 import server/http
