@@ -1,6 +1,6 @@
 import ./source { parse }
 
-test "these sources cover those, and not the other way around" {
+test "a wider source covers a narrower one, and not the other way around" {
   (wide, narrow) = each(
     ("*.example.com", "cdn.example.com"),
     ("*.example.com", "a.b.example.com"),
@@ -25,7 +25,7 @@ test "these sources cover those, and not the other way around" {
   expect covers(parse(wide), parse(narrow)) and not covers(parse(narrow), parse(wide))
 }
 
-test "neither of these covers the other" {
+test "if each of two sources may allow what the other doesn't, neither covers the other" {
   (a, b) = each(
     ("*.example.com", "example.com"),
     ("*.example.com", "badexample.com"),

@@ -62,7 +62,7 @@ test "a ceiling's http: permits *" {
     == "script-src * (part) is over the limit for scripts"
 }
 
-test "for connections it does so only along with ws:" {
+test "a ceiling's http: permits * for connections only along with ws:" {
   expect report_of(["connect-src *"], Limits("default-src http: ws:")) == "accepted"
   expect report_of(["connect-src *"], Limits(each("default-src http:", "default-src http: wss:")))
     == "connect-src * (part) is over the limit for connections"

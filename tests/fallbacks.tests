@@ -18,12 +18,12 @@ test "a nonce gets 'unsafe-inline' after its directive's own sources, with an en
   ]
 }
 
-test "so does a hash, and only in its own directive" {
+test "a hash gets 'unsafe-inline', and only in its own directive" {
   expect header_of(policy_of("script-src 'self'; style-src {hash}", fallbacks: true))
     == "default-src 'none'; script-src 'self'; style-src {hash} 'unsafe-inline'"
 }
 
-test "a nonce and a hash share one" {
+test "a nonce and a hash share one 'unsafe-inline'" {
   expect header_of(policy_of("default-src 'nonce' {hash}", fallbacks: true))
     == "default-src {sent_nonce} {hash} 'unsafe-inline'"
 }
@@ -143,12 +143,18 @@ test "any page gains just its fallbacks, which allow nothing" (drawn: List<Pick>
 }
 
 // Few random pages keep 'strict-dynamic', since it conflicts with any place for scripts.
-test "so does any page with 'strict-dynamic'" (drawn: List<Pick>, place: Place) {
+test "any page with 'strict-dynamic' gains just its fallbacks, which allow nothing" (
+  drawn: List<Pick>,
+  place: Place,
+) {
   word = samples.words.find("'strict-dynamic'") else panic("it's a word")
   check_fallbacks(compatible([Pick { part: :site, place, word }] + drawn), none)
 }
 
-test "so does any page of scripts and styles" (drawn: List<CodePick>, has_samples: Bool) {
+test "any page of scripts and styles gains just its fallbacks, which allow nothing" (
+  drawn: List<CodePick>,
+  has_samples: Bool,
+) {
   check_fallbacks(code_page(drawn), Reporting("/csp", samples: has_samples))
 }
 
@@ -158,7 +164,7 @@ fn chart(declaration: Str, fallbacks: Bool, reporting: Reporting? = none) -> Pol
 
 const strict_trial = chart(strict_scripts, true, Reporting("/try", samples: true))
 
-test "an enforced policy and a trial each have their own setting" {
+test "an enforced policy and a trial each have their own setting for fallbacks" {
   headers = csp.headers(chart("script-src 'nonce'", false), strict_trial, Nonce.from_text(token))
   expect headers.map(header => "{header.name}: {header.value}").join("\n") == """
     Content-Security-Policy: default-src 'none'; script-src {sent_nonce}
@@ -202,6 +208,9 @@ test "any two pages compare the same with fallbacks as without" (
   check_comparison(compatible(first), compatible(second))
 }
 
-test "so do any two of scripts and styles" (first: List<CodePick>, second: List<CodePick>) {
+test "any two pages of scripts and styles compare the same with fallbacks as without" (
+  first: List<CodePick>,
+  second: List<CodePick>,
+) {
   check_comparison(code_page(first), code_page(second))
 }

@@ -129,7 +129,10 @@ test "any two pages have just the model's losses" (first: Picks, second: Picks) 
   check_losses(compatible(first), compatible(second))
 }
 
-test "so does a page with one need left out or moved" (drawn: Picks, place: Place) {
+test "a page with one need left out or moved has just the model's losses" (
+  drawn: Picks,
+  place: Place,
+) {
   picks = compatible(drawn)
   for at, pick in picks.first_items(4) {
     others = picks[..at] + picks[at + 1..]

@@ -27,7 +27,7 @@ test "script-src keeps its needs beside another component's script-src-elem" {
   ]
 }
 
-test "so does a script-src that eval relies on" {
+test "a script-src that eval relies on keeps its needs for scripts too" {
   expect header_of(page("script-src 'unsafe-eval'", [app, theme])) == themed_header.replace(
     "{sent_nonce} 'strict-dynamic'",
     "{sent_nonce} 'strict-dynamic' 'unsafe-eval'",
@@ -97,7 +97,9 @@ test "an older browser gets all that any page declared for it" (drawn: List<Code
 
 // Links are left out, since that browser can't tell an 'unsafe-hashes' for them from one for
 // attributes.
-test "what's kept lets it load no other script or style sheet" (drawn: List<CodePick>) {
+test "what's kept lets an older browser load no other script or style sheet" (
+  drawn: List<CodePick>,
+) {
   picks = code_page(drawn)
   seen = parse_as_older(header_of(try_merge(picks, fallbacks: true)))
   for directive in Set.of(missed_by_older(try_merge(picks), picks).map(it => it.directive)) {

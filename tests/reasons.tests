@@ -91,6 +91,8 @@ test "an entry has every reason that's true of it, and no other" (drawn: List<Pi
   check_reasons(compatible(drawn), false)
 }
 
-test "so does one that's kept for an older browser" (drawn: List<CodePick>) {
+test "an entry that's kept for an older browser has every true reason, and no other" (
+  drawn: List<CodePick>,
+) {
   check_reasons(code_page(drawn), true)
 }

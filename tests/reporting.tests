@@ -16,14 +16,14 @@ test "an address and its group end the header, and each has an entry" {
   ]
 }
 
-test "they count toward the size limit" {
+test "an address and its group count toward the size limit at merging" {
   expect policy_of("img-src 'self'", Limits(max_bytes: 66), Reporting("/csp")).header().size == 66
   expect policy_of("img-src 'self'", Limits(max_bytes: 65), Reporting("/csp")) fails Rejected {
     problems: [:too_long(Oversize { bytes: 66, max_bytes: 65 })],
   }
 }
 
-test "they count in each response too" {
+test "an address and its group count toward the size limit in each response" {
   policy = policy_of("default-src 'nonce'", Limits(max_bytes: 74), Reporting("/csp"))
   expect policy.header(Nonce.from_text(browser.token[..22])).size == 74
   expect policy.header(Nonce.from_text(browser.token[..23])) fails :too_long(Oversize {

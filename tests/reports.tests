@@ -112,7 +112,7 @@ test "a need is over a ceiling only if it lets through what the ceiling doesn't"
   }
 }
 
-test "that goes for a ceiling of any two sources, which may cancel each other" {
+test "a ceiling of any two sources, which may cancel each other, refuses just what it would block" {
   first = each(0..word_count)
   ceiling = "default-src {words[first]} {words[each(0..=first)]}"
   enabler = Pick { part: :site, place: :default, word: index_of("'unsafe-hashes'") }
@@ -129,7 +129,10 @@ test "a page is told all of its problems, and no others" (picks: List<Pick>, lim
   expect reported(picks, Limits(ceiling)) == expected(picks, ceiling)
 }
 
-test "so is a valid page that gets one more need" (drawn: List<Pick>, last: Pick) {
+test "a valid page that gets one more need is told all of its problems, and no others" (
+  drawn: List<Pick>,
+  last: Pick,
+) {
   picks = compatible(drawn) + [last]
   expect reported(picks, Limits()) == expected(picks, "")
 }

@@ -44,7 +44,7 @@ test "'strict-dynamic' has no effect unless scripts get a nonce or a hash" {
     and "{rejected}" == "script-src 'strict-dynamic' (loader) can't allow anything there"
 }
 
-test "any component may give scripts that nonce or hash" {
+test "any component may give scripts the nonce or hash that 'strict-dynamic' needs" {
   expect csp.merge([loader, Component("app", "script-src 'nonce'")]).header(Nonce.from_text(token))
     == "default-src 'none'; script-src 'nonce-{token}' 'strict-dynamic'; child-src 'none'"
   expect csp.merge([loader, Component("app", "script-src-elem {hash}")]).header()
