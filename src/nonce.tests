@@ -25,3 +25,10 @@ test "a token may use all of either base64 alphabet" (random: [u8; 18]) {
   token = codec.base64(random)
   for text in [token, "+/{token}", "-_{token}"] { expect Nonce.from_text(text).token == text }
 }
+
+test "a refused token is told what a nonce needs" {
+  expect Nonce.from_text("short") fails BadNonce(error)
+    and "{error}" == "a nonce needs at least 16 bytes, or 22 characters of base64"
+  expect Nonce.from_text("short!short!short!short!short!") fails BadNonce(error)
+    and "{error}" == "a nonce has to be base64"
+}

@@ -1,6 +1,6 @@
 // What a ceiling permits, in examples. reports.tests and sources.tests try it against the model.
 import csp { Component, Limits, Rejected }
-import ./helpers { header_of, page_of, parts, report_of }
+import ./helpers { header_of, lines_of, page_of, parts, policy_of, report_of }
 import ./samples { hash, strict_scripts }
 
 test "a need has to be within the ceiling for every resource that it reaches" {
@@ -23,6 +23,16 @@ test "a need has to be within the ceiling for every resource that it reaches" {
 test "a ceiling limits only what it names, and grants nothing" {
   policy = csp.merge(parts(["img-src *"]), Limits("script-src 'self'; form-action 'self'"))
   expect policy.header() == "default-src 'none'; img-src *; form-action 'none'"
+}
+
+test "a ceiling that names form-action, even with *, closes it unless a component names a target" {
+  limits = Limits("form-action *")
+  closed = policy_of("default-src 'self'", limits)
+  expect closed.header() == "default-src 'self'; form-action 'none'"
+  expect lines_of(closed).last() == "form-action 'none' - nothing is needed here"
+
+  named = "default-src 'self'; form-action 'self'"
+  expect policy_of(named, limits).header() == named
 }
 
 test "a ceiling that permits the nonce permits hashes" {

@@ -79,6 +79,15 @@ test "default-src gets no https:, which would let in images and all else that re
     == "default-src {sent_nonce} 'strict-dynamic' 'unsafe-inline'; child-src 'none'"
 }
 
+test "a script-src that default-src stands in for goes without its https:" {
+  site = Component("site", "default-src 'nonce' 'strict-dynamic'")
+  policy = csp.merge([Component("app", strict_scripts), site], fallbacks: true)
+  expect header_of(policy)
+    == "default-src {sent_nonce} 'strict-dynamic' 'unsafe-inline'; child-src 'none'"
+  expect lines_of(policy)[0]
+    == "default-src 'nonce' - stands in for script-src 'nonce' (app); declared by site"
+}
+
 test "https: in script-src doesn't reach workers" {
   expect header_of(policy_of("{strict_scripts}; worker-src blob:", fallbacks: true))
     == "default-src 'none'; script-src {sent_nonce} 'strict-dynamic' https: 'unsafe-inline'; worker-src blob:"

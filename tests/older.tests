@@ -1,7 +1,7 @@
 // What fallbacks keep for a browser that doesn't know the -elem and -attr directives.
-import csp { Component, Limits, Nonce, Oversize, Policy, Rejected }
+import csp { Component, Limits, Nonce, Oversize, Policy, Rejected, Reporting }
 import ./browser { allows, parse_as_older, token }
-import ./helpers { header_of, lines_of }
+import ./helpers { header_of, lines_of, policy_of }
 import ./picks as picking { CodePick, code_page, missed_by_older, owed_to_older, try_merge }
 import ./samples { checks, hash, sent_nonce }
 
@@ -77,6 +77,17 @@ test "what's kept opens nothing that 'none' closed" {
     page("script-src 'self' 'unsafe-inline'; script-src-attr 'none'; worker-src 'none'", [cdn])
   )
     == "default-src 'none'; script-src 'self' 'unsafe-inline'; script-src-elem 'self' 'unsafe-inline' https://cdn.example; script-src-attr 'none'; child-src 'none'"
+}
+
+test "a directive that only an older browser relies on gets no 'report-sample'" {
+  policy = policy_of(
+    "style-src 'self'; style-src-elem https://fonts.example; style-src-attr 'unsafe-inline'",
+    reporting: Reporting("/csp", samples: true),
+    fallbacks: true,
+  )
+
+  expect policy.header()
+    == "default-src 'none' 'report-sample'; style-src 'self'; style-src-elem 'self' https://fonts.example 'report-sample'; style-src-attr 'unsafe-inline' 'report-sample'; report-uri /csp; report-to csp"
 }
 
 test "what's kept counts toward the size limit, at merging and in each response" {

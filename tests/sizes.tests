@@ -1,7 +1,7 @@
 // What counts toward max_bytes, and when it's checked.
-import csp { Limits, Nonce, Oversize, Rejected }
+import csp { Component, HeaderError, Limits, Nonce, Oversize, Rejected }
 import ./browser { token }
-import ./helpers { parts, report_of }
+import ./helpers { parts, policy_of, report_of }
 
 test "the size limit is on the compacted header, and is reported with the other problems" {
   expect report_of(["default-src *; img-src a.com"], Limits(max_bytes: 13)) == "accepted"
@@ -20,4 +20,22 @@ test "the nonce counts toward the size" {
     bytes: 43,
     max_bytes: 42,
   })
+}
+
+test "a policy that only just fits fails with a nonce of 16 bytes, and says why" {
+  policy = policy_of("script-src 'nonce'", Limits(max_bytes: 61))
+  expect policy.header(Nonce.from_bytes("0123456789abcdef")) fails HeaderError(error)
+    and "{error}" == "the header needs 63 bytes, and max_bytes is 61"
+  expect policy.header() fails HeaderError(error)
+    and "{error}" == "a component needs a nonce, and none was given"
+}
+
+test "needs that cancel each other give a rejected header the same size with fallbacks as without" {
+  a = Component("a", "style-src 'nonce' 'unsafe-inline'; style-src-elem https://fonts.example")
+  expect csp.merge([a], Limits(max_bytes: 20), fallbacks: each(false, true)) fails Rejected(
+    rejected
+  ) and "{rejected}" == """
+    style-src 'unsafe-inline' (a) is canceled for style sheets by style-src 'nonce' (a)
+    the header needs 153 bytes, and max_bytes is 20
+    """
 }

@@ -12,6 +12,23 @@ test "a page with 'strict-dynamic' has to keep its default from scripts" {
   ])) == "default-src 'self'; script-src-elem 'nonce-{token}' 'strict-dynamic'"
 }
 
+const strict_page = Component(
+  "app",
+  "default-src 'self'; script-src 'none'; script-src-elem 'nonce' 'strict-dynamic'; worker-src 'self'",
+)
+
+test "a page that keeps its default from scripts gets fallbacks only in script-src-elem" {
+  expect header_of(csp.merge([strict_page], fallbacks: true))
+    == "default-src 'self'; script-src-elem 'nonce-{token}' 'strict-dynamic' https: 'unsafe-inline'"
+}
+
+test "a page that keeps its default from scripts can't have WebAssembly" {
+  codec = Component("codec", "script-src 'wasm-unsafe-eval'")
+  expect csp.merge([strict_page, codec]) fails Rejected(rejected)
+    and "{rejected}"
+      == "script-src 'wasm-unsafe-eval' (codec) is canceled for eval by script-src 'none' (app)"
+}
+
 test "a map's workers get its places, and not the app's 'strict-dynamic'" {
   components = [Component("app", strict_scripts), Component("map", "worker-src blob:")]
   expect csp.merge(components, Limits(each("", "worker-src blob:"))).header(Nonce.from_text(token))

@@ -86,6 +86,14 @@ test "a nonce is required just if either policy needs it" {
   expect csp.headers(images, images).size == 3
 }
 
+test "a trial with no address, or a group with two, is named before a missing nonce" {
+  enforced = policy_of("script-src 'nonce'", reporting: Reporting("/a"))
+  expect sent(enforced, next(Reporting("/%61")), none)
+    == "the group csp has the address /a in the enforced policy, and /%61 in the trial"
+  expect sent(enforced, next(none), none)
+    == "the trial has no report address, so nobody would hear from it"
+}
+
 test "each value has its own policy's size limit" {
   (short, long) = (token[..22], token[..23])
   fitting = sent(live(to_live), next(to_next), short)
