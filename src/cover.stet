@@ -4,6 +4,7 @@
 // https pages. Where browsers match less than the standard says, the narrower reading is used.
 import ./directive { Resource, applies, cancels }
 import ./meaning { Request, admits, is_heeded, is_possible }
+import ./repeats { one_of_each }
 import ./source { Host, Site, Source, kind_of }
 
 // Whether `wide` lets through everything that `narrow` does.
@@ -117,22 +118,8 @@ pub fn uncanceled(sources: [Source], resource: Resource) -> List<Source> {
   claim if every source in sources { is_heeded(source, resource, sources) } { result == sources }
 
   // Trying every pair would take quadratic time, and one source of each kind is enough.
-  distinct = one_of_each_kind(sources)
+  distinct = one_of_each(sources, (a, b) => kind_of(a) == kind_of(b))
   sources.filter(source => not distinct.any(other => cancels(other, source, resource)))
-}
-
-fn one_of_each_kind(sources: [Source]) -> List<Source> {
-  claim every kept in result { sources.has(kept) }
-  claim every source in sources {
-    any kept in result { kind_of(kept) == kind_of(source) }
-  }
-
-  var distinct = List<Source>()
-  for source in sources {
-    if not distinct.any(kept => kind_of(kept) == kind_of(source)) { distinct.push(source) }
-  }
-
-  distinct
 }
 
 // This is less for a source with a wider host, port or path.

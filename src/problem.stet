@@ -2,7 +2,7 @@
 import ./component { Need }
 import ./directive { Resource, cancels }
 import ./limits { Limits }
-import ./repeats { without_repeats }
+import ./repeats { one_of_each, without_repeats }
 import ./scope { Scope, are_compatible }
 import ./source { kind_of }
 
@@ -54,23 +54,8 @@ pub fn find_conflicts(scopes: [Scope]) -> List<Problem> {
 
   // Only keywords and hashes cancel anything, so a long list of hosts needn't be searched.
   suspects = scopes.filter(scope => scope.need.source is :keyword(_) | :hash(_))
-  distinct = distinct_scopes(suspects)
+  distinct = one_of_each(suspects, are_alike)
   scopes.flat_map(scope => conflicts_of(scope, suspects, distinct))
-}
-
-// Returns one scope for each kind of source and list of resources.
-fn distinct_scopes(scopes: [Scope]) -> List<Scope> {
-  claim every kept in result { scopes.has(kept) }
-  claim every scope in scopes {
-    any kept in result { are_alike(kept, scope) }
-  }
-
-  var distinct = List<Scope>()
-  for scope in scopes {
-    if not distinct.any(kept => are_alike(kept, scope)) { distinct.push(scope) }
-  }
-
-  distinct
 }
 
 fn are_alike(a: Scope, b: Scope) -> Bool {

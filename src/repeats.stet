@@ -13,3 +13,18 @@ pub fn without_repeats<T: Key + Copy>(take items: List<T>) -> List<T> {
 
   seen.into_list()
 }
+
+// Returns the first of each group of items that are alike. It's quick only if the groups are few.
+pub fn one_of_each<T: Equal + Copy>(items: [T], are_alike: fn(T, T) -> Bool) -> List<T> {
+  claim every first in result { items.has(first) }
+  claim every item in items {
+    any first in result { are_alike(first, item) }
+  }
+
+  var firsts = List<T>()
+  for item in items {
+    if not firsts.any(first => are_alike(first, item)) { firsts.push(item) }
+  }
+
+  firsts
+}

@@ -4,7 +4,7 @@ import ./directive {
   Resource, applies, are_partners, cancels, falls_back_to, is_meant_for, needs_partner,
 }
 import ./meaning { is_tried_before, turn_of }
-import ./repeats { without_repeats }
+import ./repeats { one_of_each, without_repeats }
 import ./source { kind_of }
 
 // A need with the resources that it asks for, or for a 'none', those that it closes.
@@ -30,7 +30,7 @@ fn scopes_of(needs: [Need]) -> List<Scope> {
   claim every at, scope in result { is_scope_of(scope, needs[at], needs) }
 
   // Looking through all the needs for each of them would take quadratic time.
-  own = distinct_needs(needs)
+  own = one_of_each(needs, are_alike)
 
   prove every need: Need {
     every resource: Resource {
@@ -46,21 +46,6 @@ fn scopes_of(needs: [Need]) -> List<Scope> {
       else => serves(need, resource, own)
     }),
   })
-}
-
-// Returns one need for each directive and kind of source.
-fn distinct_needs(needs: [Need]) -> List<Need> {
-  claim every kept in result { needs.has(kept) }
-  claim every need in needs {
-    any kept in result { are_alike(kept, need) }
-  }
-
-  var distinct = List<Need>()
-  for need in needs {
-    if not distinct.any(kept => are_alike(kept, need)) { distinct.push(need) }
-  }
-
-  distinct
 }
 
 fn are_alike(a: Need, b: Need) -> Bool {
