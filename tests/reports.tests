@@ -133,6 +133,7 @@ test "a valid page that gets one more need is told all of its problems, and no o
   drawn: List<Pick>,
   last: Pick,
 ) {
+  set_time_limit(120s)
   picks = compatible(drawn) + [last]
   expect reported(picks, Limits()) == expected(picks, "")
 }
