@@ -2,10 +2,8 @@
 //
 // The page's own address isn't known, so a source covers another only if it does on both http and
 // https pages. Where browsers match less than the standard says, the narrower reading is used.
-import ./directive { Resource, applies, cancels }
-import ./meaning { Request, admits, is_heeded, is_possible }
-import ./repeats { one_of_each }
-import ./source { Host, Site, Source, kind_of }
+import ./meaning { Request, admits }
+import ./source { Host, Site, Source }
 
 // Whether `wide` lets through everything that `narrow` does.
 pub fn covers(wide: Source, narrow: Source) -> Bool {
@@ -80,46 +78,6 @@ pub fn widest(sources: [Source]) -> List<Source> {
   }
 
   kept
-}
-
-// Whether `others` let through all that `source` does for `resource`, if none of them is canceled.
-// That can be so though they don't cover it for every kind of resource.
-pub fn is_within(source: Source, others: [Source], resource: Resource) -> Bool {
-  claim every request: Request {
-    if result and is_possible(request, resource) and admits(source, request) {
-      any other in others {
-        admits(other, request)
-          and if resource is :script | :style and applies(source, resource) {
-            applies(other, resource)
-          }
-      }
-    }
-  }
-
-  is_covered(source, others) or match source {
-    // Both are for http and https, but may also let a connection be a WebSocket.
-    :keyword(:same_origin) | :star => is_covered(:scheme("http"), others)
-      and (resource != :connection or is_covered(:scheme("ws"), others))
-    :keyword(:unsafe_hashes) => others.has(:keyword(:unsafe_inline))
-
-    // Only a script's hash can be for a file as well as for inline code.
-    :hash(_) => resource != :script and others.has(:keyword(:unsafe_inline))
-    else => false
-  }
-}
-
-fn is_covered(source: Source, others: [Source]) -> Bool {
-  others.any(other => covers(other, source))
-}
-
-// Returns the sources that no other one cancels for `resource`.
-pub fn uncanceled(sources: [Source], resource: Resource) -> List<Source> {
-  claim every source: Source { result.has(source) == is_heeded(source, resource, sources) }
-  claim if every source in sources { is_heeded(source, resource, sources) } { result == sources }
-
-  // Trying every pair would take quadratic time, and one source of each kind is enough.
-  distinct = one_of_each(sources, (a, b) => kind_of(a) == kind_of(b))
-  sources.filter(source => not distinct.any(other => cancels(other, source, resource)))
 }
 
 // This is less for a source with a wider host, port or path.

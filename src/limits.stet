@@ -1,21 +1,27 @@
 // What an application lets its components ask for.
 import ./component { Component, Invalid }
-import ./cover { covers, is_within, uncanceled }
+import ./cover { covers }
 import ./directive { Resource }
 import ./lists { Lists, governor, list_for }
 import ./meaning { Request, admits, is_heeded, is_possible }
 import ./source { Source }
+import ./within { is_within_ceiling, uncanceled }
 
 pub type Limits {
+  // As it was declared. Naming a directive such as form-action here also makes a header restrict
+  // it.
   pub readonly ceiling: Lists = Lists(),
   pub readonly max_bytes: Size? = none,
 
-  // For each resource that the ceiling limits, the sources that aren't canceled there.
+  // The same ceiling by resource, without the sources that are canceled for each. It's worked out
+  // once, since `permits` would otherwise search a long ceiling again for every need.
   heeded: Map<Resource, List<Source>> = Map(),
 }
   claim not @ceiling.has(:report_uri) and not @ceiling.has(:report_to)
   claim every resource: Resource { is_heeded_part(@heeded, @ceiling, resource) }
 
+// `heeded` is private, so without this line an importer couldn't compare two Limits. Only a program
+// outside the package would notice, which is why test/importer.sh checks it.
 pub Limits is Equal
 
 pub const unlimited = Limits {}
@@ -49,6 +55,7 @@ fn heeded_sources(ceiling: Lists) -> Map<Resource, List<Source>> {
   heeded
 }
 
+// Whether a need may ask for `source` for `resource`. The rules are in within.stet.
 pub fn Limits.permits(self, source: Source, resource: Resource) -> Bool {
   spec has_limit = governor(@ceiling, resource) is not none
   spec limits = list_for(@ceiling, resource)
@@ -72,10 +79,8 @@ pub fn Limits.permits(self, source: Source, resource: Resource) -> Bool {
     is_heeded(source, resource, limits) or is_heeded(:keyword(:unsafe_inline), resource, limits)
   }
 
-  sources = @heeded.get(resource) else return true
-
-  // A component that has the nonce can run any code that it likes, so a hash gives it nothing more.
-  is_within(source, sources, resource) or (source is :hash(_) and sources.has(:keyword(:nonce)))
+  heeded = @heeded.get(resource) else return true
+  is_within_ceiling(source, heeded, resource)
 }
 
 spec fn is_heeded_part(

@@ -2,7 +2,6 @@
 // directives.
 import ./compact { is_faithful_to_older, usable, works_alike }
 import ./component { Component }
-import ./cover { is_within, uncanceled }
 import ./directive { Element, Resource, applies }
 import ./lists {
   Lists, allows, belongs_in, governor, is_granted, is_merged, older_governor, older_list_for,
@@ -12,6 +11,7 @@ import ./problem { is_met }
 import ./repeats { without_repeats }
 import ./scope { Scope, are_compatible, are_scopes_of, is_sound }
 import ./source { Source }
+import ./within { is_within, uncanceled }
 
 part proofs/older
 
