@@ -2,7 +2,7 @@
 //
 // A source or a directive goes only if every resource is left with the same working sources.
 import ./directive {
-  Directive, Element, Resource, applies, are_partners, cancels, falls_back_to, needs_partner,
+  Directive, Element, Resource, applies, are_partners, cancels, defers_to, needs_partner,
 }
 import ./lists {
   Lists, allows, governed_by, governor, is_coherent_for, older_governor, older_list_for, works,
@@ -12,7 +12,7 @@ import ./source { Source }
 
 part proofs/compact
 
-// The directives in `pinned` stay, even where their fallbacks would do. The elements in `kept`
+// The directives in `pinned` stay, even where broader ones would do. The elements in `kept`
 // are left with the same working sources in an older browser too.
 pub fn compact(take long_form: Lists, pinned: [Directive] = [], kept: [Element] = []) -> Lists {
   claim is_faithful(result, old long_form)
@@ -22,7 +22,7 @@ pub fn compact(take long_form: Lists, pinned: [Directive] = [], kept: [Element] 
 
   var lists = long_form
 
-  // Directives go first, since trimming a fallback would take what they could have relied on.
+  // Directives go first, since trimming a broader one would take what they could have relied on.
   drop_directives(edit lists, pinned, kept)
   loop {
     invariant is_faithful(lists, old long_form) and is_part_of(lists, old long_form)
@@ -114,7 +114,7 @@ fn try_drop(edit lists: Lists, directive: Directive, kept: [Element]) {
   if not lists.has(directive) { return }
   var changed = lists
   _ = changed.swap_remove(directive)
-  affected = Resource.all.filter(resource => falls_back_to(resource.directive, directive))
+  affected = Resource.all.filter(resource => defers_to(resource.directive, directive))
   if not affected.all(resource => can_replace(changed, lists, resource)) { return }
   if kept.any(
     it => it.broad == directive
@@ -124,7 +124,7 @@ fn try_drop(edit lists: Lists, directive: Directive, kept: [Element]) {
   }
 
   prove every resource: Resource { is_faithful_for(changed, lists, resource) } by {
-    if falls_back_to(resource.directive, directive) {
+    if defers_to(resource.directive, directive) {
       prove affected.has(resource)
     } else {
       prove governor(changed, resource) == governor(lists, resource)

@@ -13,7 +13,7 @@ fn short_form(declaration: Str, other: Str = "") -> Text {
   clauses.map(clause => clause.trim()).join("; ")
 }
 
-test "a directive that adds nothing relies on its fallback" {
+test "a directive that adds nothing relies on a broader one" {
   expect short_form("") == "default-src"
   expect short_form("default-src *.a.com; img-src x.a.com; font-src *.a.com")
     == "default-src *.a.com"
@@ -21,7 +21,7 @@ test "a directive that adds nothing relies on its fallback" {
   expect short_form("default-src 'self' 'nonce'") == "default-src 'nonce' 'self'"
 }
 
-test "a directive stays if its fallback would allow more" {
+test "a directive stays if a broader one would allow more" {
   expect short_form("default-src 'self'; object-src 'none'") == "default-src 'self'; object-src"
   expect short_form("script-src a.com; worker-src 'none'")
     // Frames get nothing either, so this does for both.
@@ -42,7 +42,7 @@ test "what no resource looks at any more is dropped" {
     == "default-src 'self'; script-src 'self' 'unsafe-eval' a.com"
 }
 
-test "attributes keep their own directive if the fallback would cancel them" {
+test "attributes keep their own directive if the broader one would cancel them" {
   expect short_form("style-src 'nonce'; style-src-attr 'unsafe-inline'")
     == "default-src; style-src 'nonce'; style-src-attr 'unsafe-inline'"
 
@@ -53,7 +53,7 @@ test "attributes keep their own directive if the fallback would cancel them" {
   ) == "default-src; script-src-elem 'strict-dynamic'; script-src-attr 'unsafe-inline'"
 }
 
-test "workers keep a directive just if their fallback has 'strict-dynamic'" {
+test "workers keep a directive just if the broader one has 'strict-dynamic'" {
   expect short_form("default-src 'strict-dynamic'") == "default-src 'strict-dynamic'; child-src"
   expect short_form("script-src 'strict-dynamic'; frame-src a.com")
     == "default-src; script-src 'strict-dynamic'; child-src; frame-src a.com"
@@ -63,7 +63,7 @@ test "workers keep a directive just if their fallback has 'strict-dynamic'" {
     == "default-src; script-src-elem 'strict-dynamic'"
 }
 
-test "a directive goes once its fallback has been trimmed to match it" {
+test "a directive goes once the broader one has been trimmed to match it" {
   expect short_form("default-src 'nonce'; script-src a.com; style-src 'none'")
     == "default-src; script-src 'nonce' a.com"
 }

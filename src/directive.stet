@@ -1,7 +1,7 @@
 // The directives, the kinds of resource that they govern, and what a source means for each kind.
 import ./source { Source }
 
-// A directive comes after those that it falls back to. The header lists them in this order.
+// A directive comes after those that it defers to. The header lists them in this order.
 pub table Directive | word: Str {
   default_src       | "default-src"
   script_src        | "script-src"
@@ -59,7 +59,7 @@ pub table Element | resource: Resource | broad: Directive {
 }
 
 // Whether `broad` is `specific` itself, or one that a browser tries when `specific` is missing.
-pub table falls_back_to(specific: Directive, broad: Directive) -> Bool {
+pub table defers_to(specific: Directive, broad: Directive) -> Bool {
   :base_uri or :form_action or :frame_ancestors | _                 => specific == broad
   :report_uri or :report_to          | _                            => specific == broad
   _                                  | :default_src                 => true
@@ -90,7 +90,7 @@ pub fn applies(source: Source, resource: Resource) -> Bool {
 
 // Whether a need for `source` can be about `resource`. A browser may ignore 'strict-dynamic' for
 // workers, so they're never given it. Another may honor it, so it still `applies` to them, which
-// stops compacting from leaving them to a fallback that has it.
+// stops compacting from leaving them to a broader directive that has it.
 pub fn is_meant_for(source: Source, resource: Resource) -> Bool {
   applies(source, resource) and (source != :keyword(:strict_dynamic) or resource == :script)
 }

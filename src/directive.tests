@@ -8,22 +8,18 @@ test "the directives are those that a browser knows, and each case has its own n
   for directive in Directive.all { expect directive.word == directive.name.replace("_", "-") }
 }
 
-// A directive's fallbacks, in the order that a browser tries them.
-fn fallbacks(directive: Directive) -> Text {
-  Directive.all
-    .filter(broad => falls_back_to(directive, broad))
-    .reversed()
-    .map(it => it.word)
-    .join(" ")
+// A directive and those that it defers to, in the order that a browser tries them.
+fn chain_text(directive: Directive) -> Text {
+  Directive.all.filter(broad => defers_to(directive, broad)).reversed().map(it => it.word).join(" ")
 }
 
-test "the fallbacks are the standard's" {
-  expect fallbacks(:worker_src) == "worker-src child-src script-src default-src"
-  expect fallbacks(:frame_src) == "frame-src child-src default-src"
-  expect fallbacks(:script_src_attr) == "script-src-attr script-src default-src"
-  expect fallbacks(:style_src_elem) == "style-src-elem style-src default-src"
-  expect fallbacks(:img_src) == "img-src default-src"
-  expect fallbacks(:form_action) == "form-action"
+test "a directive defers to those that the standard gives it" {
+  expect chain_text(:worker_src) == "worker-src child-src script-src default-src"
+  expect chain_text(:frame_src) == "frame-src child-src default-src"
+  expect chain_text(:script_src_attr) == "script-src-attr script-src default-src"
+  expect chain_text(:style_src_elem) == "style-src-elem style-src default-src"
+  expect chain_text(:img_src) == "img-src default-src"
+  expect chain_text(:form_action) == "form-action"
 }
 
 test "'strict-dynamic' cancels hosts for scripts alone" {
@@ -31,9 +27,9 @@ test "'strict-dynamic' cancels hosts for scripts alone" {
   expect cancels(:keyword(:strict_dynamic), :star, resource) == (resource == :script)
 }
 
-test "every directive falls back as it does in the model browser" {
+test "every directive defers as it does in the model browser" {
   directive = each(Directive.all)
-  expect fallbacks(directive) == browser.fallback_list(directive.word).join(" ")
+  expect chain_text(directive) == browser.chain_for(directive.word).join(" ")
 }
 
 test "there's one resource for each directive that a request can come under" {

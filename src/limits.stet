@@ -27,7 +27,7 @@ pub Limits is Equal
 pub const unlimited = Limits {}
 
 // `ceiling` lists the widest sources that a need may ask for, in the header's syntax. As in a
-// browser, a specific directive replaces its fallback, a resource with neither has no limit, and a
+// browser, a specific directive replaces a broader one, a resource with neither has no limit, and a
 // source permits nothing where it's canceled. `max_bytes` limits the header's value, with its
 // nonce.
 pub fn Limits.new(ceiling: Str = "", max_bytes: Size? = none) -> Limits fails Invalid {

@@ -1,21 +1,19 @@
 // A policy as a list of sources for each directive, and the long form that the needs merge into.
 import ./cover { covers, has_none_covered, narrowness, widest }
-import ./directive { Directive, Element, Resource, applies, falls_back_to }
+import ./directive { Directive, Element, Resource, applies, defers_to }
 import ./meaning { Request, admits, counts, is_coherent, is_tried_before, list_allows, turn_of }
 import ./scope { Scope, are_compatible, is_sound }
 import ./source { Source }
 
-// An empty list allows nothing. A missing one falls back, and if nothing is there, all is allowed.
+// An empty list allows nothing. A missing one defers to a broader one, or with none, allows all.
 pub type Lists = Map<Directive, List<Source>>
 
 // The directive that a browser consults for `resource`.
 pub fn governor(lists: Lists, resource: Resource) -> Directive? {
-  claim if result is some(found) {
-    falls_back_to(resource.directive, found) and lists.has(found)
-  }
+  claim if result is some(found) { defers_to(resource.directive, found) and lists.has(found) }
 
   claim every other: Directive {
-    if falls_back_to(resource.directive, other) and lists.has(other) {
+    if defers_to(resource.directive, other) and lists.has(other) {
       result is some(found) and Int(found) >= Int(other)
     }
   }
@@ -28,7 +26,7 @@ pub fn governor(lists: Lists, resource: Resource) -> Directive? {
     }
   }
 
-  Directive.all.last_where(it => falls_back_to(resource.directive, it) and lists.has(it))
+  Directive.all.last_where(it => defers_to(resource.directive, it) and lists.has(it))
 }
 
 pub fn governed_by(lists: Lists, directive: Directive) -> List<Resource> {
@@ -44,7 +42,7 @@ pub fn older_governor(lists: Lists, element: Element) -> Directive {
   if lists.has(element.broad) { element.broad } else { :default_src }
 }
 
-// Writes out every directive, so that no resource relies on a fallback. One that the default
+// Writes out every directive, so that no resource relies on a broader one. One that the default
 // doesn't stand behind, such as form-action, is left out unless a need or the ceiling names it.
 pub fn spell_out(scopes: [Scope], ceiling: Lists) -> Lists {
   claim if is_sound(scopes) and are_compatible(scopes) {
@@ -72,7 +70,7 @@ pub fn spell_out(scopes: [Scope], ceiling: Lists) -> Lists {
     }
 
     is_named = ceiling.has(directive) or scopes.any(scope => scope.need.directive == directive)
-    if is_named or falls_back_to(directive, :default_src) {
+    if is_named or defers_to(directive, :default_src) {
       lists[directive] = sources_for(directive, scopes)
     }
   }
@@ -102,11 +100,11 @@ fn sources_for(directive: Directive, scopes: [Scope]) -> List<Source> {
   widest(asked.sorted_by(source => narrowness(source))).sorted_by(source => "{source}")
 }
 
-// A directive holds its own needs and those of its fallbacks, if they're for a resource under it.
+// A directive holds its own needs and those of broader ones, if they're for a resource under it.
 pub fn belongs_in(directive: Directive, scope: Scope) -> Bool {
   not scope.is_ban()
-    and falls_back_to(directive, scope.need.directive)
-    and scope.resources.any(resource => falls_back_to(resource.directive, directive))
+    and defers_to(directive, scope.need.directive)
+    and scope.resources.any(resource => defers_to(resource.directive, directive))
 }
 
 // Whether a browser that was given `lists` lets `request` through for `resource`.
@@ -153,9 +151,10 @@ pub spec fn is_coherent_for(lists: Lists, resource: Resource) -> Bool {
   is_coherent(lists[directive], resource)
 }
 
-// Whether `directive` has no fallback and nobody named it, so that the header doesn't restrict it.
+// Whether `directive` defers to no other and nobody named it, so that the header doesn't restrict
+// it.
 pub spec fn is_open(directive: Directive, scopes: [Scope], ceiling: Lists) -> Bool {
-  not falls_back_to(directive, :default_src)
+  not defers_to(directive, :default_src)
     and not ceiling.has(directive)
     and every scope in scopes { scope.need.directive != directive }
 }

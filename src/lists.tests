@@ -9,7 +9,7 @@ fn shown(lists: Lists, directive: Directive) -> Text? {
   (try lists.get(directive)).map(source => "{source}").join(" ")
 }
 
-test "each directive keeps what its fallbacks give" {
+test "each directive keeps what broader ones give" {
   lists =
     long_form(["default-src 'self'", "script-src s.com", "child-src c.com", "worker-src blob:"])
   expect shown(lists, :default_src) == "'self'"
@@ -24,7 +24,7 @@ test "a wildcard takes the place of the hosts that it covers" {
     == "*.a.com a.com"
 }
 
-test "a directive with no fallback is written only if it's named" {
+test "a directive that defers to no other is written only if it's named" {
   lists = long_form(["default-src 'self'; base-uri 'none'"])
   expect shown(lists, :base_uri) == "" and governor(lists, :base) == :base_uri
   expect shown(lists, :form_action) is none and governor(lists, :form) is none

@@ -28,7 +28,7 @@ pub spec fn is_possible(request: Request, resource: Resource) -> Bool {
 }
 
 // How many directives a browser tries for `resource` before this one, or none if it never does.
-// This repeats `falls_back_to` and the order of the directives, so that a slip in either is
+// This repeats `defers_to` and the order of the directives, so that a slip in either is
 // refused.
 pub spec fn turn_of(directive: Directive, resource: Resource) -> Int? {
   if directive == resource.directive { return 0 }

@@ -1,7 +1,7 @@
 // Says why each entry of a policy is there.
 import ./component { Need }
 import ./cover { covers }
-import ./directive { Directive, Element, Resource, applies, falls_back_to }
+import ./directive { Directive, Element, Resource, applies, defers_to }
 import ./fallback { fallbacks_for }
 import ./lists { Lists, belongs_in, governed_by, governor, list_for, older_governor }
 import ./meaning { Request, admits, is_tried_before }
@@ -283,7 +283,7 @@ pub spec fn is_made_from(lists: Lists, scopes: [Scope], kept: [Element]) -> Bool
   })
     and every scope in scopes {
       every resource in scope.resources {
-        falls_back_to(resource.directive, scope.need.directive)
+        defers_to(resource.directive, scope.need.directive)
           and (scope.is_ban()
             or any source in list_for(lists, resource) { covers(source, scope.need.source) })
       }

@@ -3,7 +3,7 @@ import ./compact { is_faithful, is_part_of, is_trimmed }
 import ./component { Component, Need }
 import ./cover { has_none_covered }
 import ./directive {
-  Directive, Element, Resource, are_partners, falls_back_to, is_meant_for, needs_partner,
+  Directive, Element, Resource, are_partners, defers_to, is_meant_for, needs_partner,
 }
 import ./header { is_writable }
 import ./limits { Limits }
@@ -48,7 +48,7 @@ spec fn is_needed(components: [Component], resource: Resource, request: Request)
   }
 }
 
-// Three directives have no fallback, and the header leaves one unrestricted if nobody names it.
+// Three directives defer to no other, and the header leaves one unrestricted if nobody names it.
 spec fn is_unnamed(resource: Resource, components: [Component], limits: Limits) -> Bool {
   resource is :base | :form | :ancestor
     and not limits.ceiling.has(resource.directive)
@@ -191,7 +191,7 @@ pub spec fn holds_only_declared(lists: Lists, components: [Component]) -> Bool {
     every source in sources {
       any component in components {
         any need in component.needs {
-          need.source == source and falls_back_to(directive, need.directive)
+          need.source == source and defers_to(directive, need.directive)
         }
       }
     }

@@ -1,7 +1,7 @@
 // Works out which kinds of resource each need is about.
 import ./component { Component, Need }
 import ./directive {
-  Resource, applies, are_partners, cancels, falls_back_to, is_meant_for, needs_partner,
+  Resource, applies, are_partners, cancels, defers_to, is_meant_for, needs_partner,
 }
 import ./meaning { is_tried_before, turn_of }
 import ./repeats { one_of_each, without_repeats }
@@ -64,12 +64,12 @@ fn serves(need: Need, resource: Resource, own: [Need]) -> Bool {
       ))
 }
 
-// A need reaches all that falls back to its directive, whatever other directives are declared. Only
+// A need reaches all that defers to its directive, whatever other directives are declared. Only
 // a more specific 'none' of its own component stops it.
 fn reaches(need: Need, resource: Resource, own: [Need]) -> Bool {
   claim result == extends_to(need, resource, own)
 
-  falls_back_to(resource.directive, need.directive)
+  defers_to(resource.directive, need.directive)
     and not own.any(
       other => other.source == :keyword(:nothing) and is_nearer(other, need, resource)
     )
@@ -79,14 +79,14 @@ fn reaches(need: Need, resource: Resource, own: [Need]) -> Bool {
 fn closes(ban: Need, resource: Resource, own: [Need]) -> Bool {
   claim if ban.source == :keyword(:nothing) { result == bans(ban, resource, own) }
 
-  falls_back_to(resource.directive, ban.directive)
+  defers_to(resource.directive, ban.directive)
     and (ban.directive != :default_src or resource == :other)
     and not own.any(other => is_nearer(other, ban, resource))
 }
 
 // Whether a browser would try the directive of `near` before that of `far`.
 fn is_nearer(near: Need, far: Need, resource: Resource) -> Bool {
-  falls_back_to(resource.directive, near.directive) and Int(near.directive) > Int(far.directive)
+  defers_to(resource.directive, near.directive) and Int(near.directive) > Int(far.directive)
 }
 
 // Whether `need` asks for `resource`, where `own` is all that its component declared.
@@ -101,9 +101,9 @@ pub spec fn asks_for(need: Need, resource: Resource, own: [Need]) -> Bool {
 }
 
 spec fn extends_to(need: Need, resource: Resource, own: [Need]) -> Bool {
-  falls_back_to(resource.directive, need.directive) and every ban in own {
-    if ban.source == :keyword(:nothing) and falls_back_to(resource.directive, ban.directive) {
-      falls_back_to(need.directive, ban.directive)
+  defers_to(resource.directive, need.directive) and every ban in own {
+    if ban.source == :keyword(:nothing) and defers_to(resource.directive, ban.directive) {
+      defers_to(need.directive, ban.directive)
         or (need.directive == :child_src and ban.directive == :script_src)
     }
   }
@@ -148,7 +148,7 @@ pub spec fn is_sound(scopes: [Scope]) -> Bool {
       and every resource: Resource {
         if scope.grants(resource) {
           applies(scope.need.source, resource)
-            and falls_back_to(resource.directive, scope.need.directive)
+            and defers_to(resource.directive, scope.need.directive)
             and if needs_partner(scope.need.source, resource) {
               any other in scopes {
                 other.grants(resource) and are_partners(scope.need.source, other.need.source)

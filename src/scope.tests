@@ -5,7 +5,7 @@ fn first_scope(declarations: [Str]) -> List<Resource> {
   find_scopes(declarations.map(text => Component("part", text)))[0].resources
 }
 
-test "a need reaches what falls back to its directive, if its source means anything there" {
+test "a need reaches what defers to its directive, if its source means anything there" {
   expect first_scope(["script-src a.com"]) == [:script, :worker]
   expect first_scope(["script-src a.com; worker-src b.com"]) == [:script, :worker]
   expect first_scope(["default-src 'nonce'"]) == [:script, :style]

@@ -90,7 +90,8 @@ pub fn parse_as_older(header: Str) -> Parsed {
   parsed
 }
 
-pub fn fallback_list(directive: Str) -> List<Text> {
+// The directives that a browser tries for a request under `directive`, in order.
+pub fn chain_for(directive: Str) -> List<Text> {
   match directive {
     "script-src-elem" | "script-src-attr" => [directive, "script-src", "default-src"]
     "style-src-elem" | "style-src-attr" => [directive, "style-src", "default-src"]
@@ -103,7 +104,7 @@ pub fn fallback_list(directive: Str) -> List<Text> {
 }
 
 pub fn allows(parsed: Parsed, check: Check) -> Bool {
-  for name in fallback_list(check.directive) {
+  for name in chain_for(check.directive) {
     if parsed.get(name) is some(words) { return list_allows(words, check) }
   }
 

@@ -1,6 +1,6 @@
 // What a trial would take away, in examples and by the model browser.
 import csp { Component, Limits, Loss, Policy, Reporting, Resource }
-import ./browser { Parsed, allows, fallback_list, is_hash, parse_header }
+import ./browser { Parsed, allows, chain_for, is_hash, parse_header }
 import ./helpers { header_of, page_of }
 import ./picks as picking { Pick, Place, compatible, try_merge, wanted_by }
 import ./samples { checks, hash, is_as_wide, words }
@@ -81,7 +81,7 @@ test "each distinct loss comes once, even if namesakes narrow a need differently
 }
 
 fn consulted(parsed: Parsed, resource: Resource) -> List<Text>? {
-  names = fallback_list(resource.directive.word)
+  names = chain_for(resource.directive.word)
   parsed[try names.first_where(name => parsed.has(name))]
 }
 

@@ -26,7 +26,7 @@ fn askers(check: Check, picks: [Pick]) -> List<Text> {
 }
 
 fn is_unrestricted(check: Check, picks: [Pick]) -> Bool {
-  not browser.fallback_list(check.directive).has("default-src")
+  not browser.chain_for(check.directive).has("default-src")
     and not picks.any(pick => pick.directive() == check.directive)
 }
 
@@ -42,7 +42,7 @@ test "a header allows exactly what was asked for" (drawn: List<Pick>) {
   expect wrong == []
 }
 
-test "a new component takes nothing away from what falls back to the default" (drawn: List<Pick>) {
+test "a new component takes nothing away from what defers to the default" (drawn: List<Pick>) {
   picks = compatible(drawn.sorted_by(pick => pick.part == :ads))
   before = browser.parse_header(header_of(try_merge(picks.filter(pick => pick.part != :ads))))
   after = browser.parse_header(header_of(try_merge(picks)))
@@ -80,7 +80,7 @@ fn is_impossible(directive: Str, picks: [Pick]) -> Bool {
   wanted = checks.filter(check => check.directive == directive and askers(check, picks).size > 0)
   together = wanted.flat_map(check => askers(check, picks)) + ["'unsafe-hashes'"]
   is_closed = Part.all.any(part => {
-    nearest = browser.fallback_list(directive).filter_map(name => {
+    nearest = browser.chain_for(directive).filter_map(name => {
       own = picks.filter(pick => pick.part == part and pick.directive() == name)
       if own.is_empty() { none } else { own }
     })

@@ -6,7 +6,7 @@ import ./samples { DirectiveIndex, WordIndex, as_sent, checks, index_of, words }
 
 pub type Part = site | widget | ads
 
-// Directives that others fall back to are the interesting ones, so they get cases of their own.
+// Directives that others defer to are the interesting ones, so they get cases of their own.
 pub type Place = default | script | style | child | named(DirectiveIndex)
 pub data Pick { part: Part, place: Place, word: WordIndex }
 
@@ -85,10 +85,10 @@ fn declared_by(part: Part, directive: Str, picks: [Pick]) -> List<Text> {
   own.map(pick => as_sent(words[pick.word]))
 }
 
-// What `part` asked for under `directive`: all along its fallbacks, as far as its own 'none'.
+// What `part` asked for under `directive`: all along its chain, as far as its own 'none'.
 pub fn asked_by(part: Part, directive: Str, picks: [Pick]) -> List<Text> {
   var asked = List<Text>()
-  for name in browser.fallback_list(directive) {
+  for name in browser.chain_for(directive) {
     asked.append(declared_by(part, name, picks))
     if asked.has("'none'") { break }
   }
@@ -101,9 +101,9 @@ fn is_need_under(word: Str, directive: Str) -> Bool {
   word != "'strict-dynamic'" or directive == "script-src-elem"
 }
 
-// Whether `pick` is along the fallbacks of `directive`, with no 'none' of its own part before it.
+// Whether `pick` is along the chain for `directive`, with no 'none' of its own part before it.
 fn reaches(pick: Pick, directive: Str, picks: [Pick]) -> Bool {
-  for name in browser.fallback_list(directive) {
+  for name in browser.chain_for(directive) {
     if name == pick.directive() { return true }
     if declared_by(pick.part, name, picks).has("'none'") { return false }
   }
@@ -111,12 +111,12 @@ fn reaches(pick: Pick, directive: Str, picks: [Pick]) -> Bool {
   false
 }
 
-// Whether `pick` is a 'none' in the nearest of its part's directives that `directive` falls back
+// Whether `pick` is a 'none' in the nearest of its part's directives that `directive` defers
 // to.
 pub fn closes(pick: Pick, directive: Str, picks: [Pick]) -> Bool {
   if words[pick.word] != "'none'" { return false }
   if pick.directive() == "default-src" { return directive == "default-src" }
-  names = browser.fallback_list(directive)
+  names = browser.chain_for(directive)
   names.first_where(name => declared_by(pick.part, name, picks).size > 0) == pick.directive()
 }
 

@@ -1,6 +1,6 @@
 // Why each entry is in a header, in examples and by the model browser.
 import csp { Component, Reason }
-import ./browser { Parsed, fallback_list, is_known_to_older }
+import ./browser { Parsed, chain_for, is_known_to_older }
 import ./helpers { header_of, lines_of }
 import ./picks as picking {
   CodePick, Pick, closes, code_page, compatible, missed_by_older, owed_to_older, try_merge,
@@ -51,7 +51,7 @@ fn chains_of(pick: Pick, picks: [Pick], kept: [Text]) -> List<List<Text>> {
     is_known_to_older(pick.directive()) and (concerns.has(directive) or is_shared)
   })
 
-  concerns.map(it => fallback_list(it)) + older.map(it => fallback_list(it.trim_suffix("-elem")))
+  concerns.map(it => chain_for(it)) + older.map(it => chain_for(it.trim_suffix("-elem")))
 }
 
 // What `word`, in the directive `name`, does for `pick`.

@@ -1,6 +1,6 @@
 // What a report address adds to a header, and that a browser allows the same with it.
 import csp { Limits, Nonce, Oversize, Rejected, Reporting }
-import ./browser { allows, fallback_list, parse_header }
+import ./browser { allows, chain_for, parse_header }
 import ./helpers { header_of, lines_of, policy_of }
 import ./picks as picking { Pick, compatible, try_merge }
 import ./samples { checks, sent_nonce }
@@ -99,7 +99,7 @@ test "samples add just their keyword to any page, and allow nothing" (drawn: Lis
   (before, after) = (parse_header(header_of(plain)), parse_header(header_of(policy)))
   for_code = [
     "script-src-elem", "script-src-attr", "script-src", "style-src-elem", "style-src-attr",
-  ].filter_map(directive => fallback_list(directive).filter(name => before.has(name)).first())
+  ].filter_map(directive => chain_for(directive).filter(name => before.has(name)).first())
 
   var clauses = List<Text>(), lines = List<Text>()
   for name, words in before {

@@ -70,7 +70,7 @@ fn defeats(other: Want, victim: Want, resource: Resource, picks: [Pick]) -> Bool
 // Whether the need is for a request that the ceiling would block, if it were a header.
 fn is_over(want: Want, resource: Resource, ceiling: Str) -> Bool {
   parsed = browser.parse_header(ceiling)
-  names = browser.fallback_list(resource.directive.word)
+  names = browser.chain_for(resource.directive.word)
   limits = parsed[names.first_where(name => parsed.has(name)) else return false]
   word = words[want.pick.word]
   if is_hash(word) and limits.has("'nonce'") { return false }

@@ -45,7 +45,7 @@ fn main() {
 const wide_trial =
   "script-src 'nonce' https: 'unsafe-eval'; object-src *; base-uri *; frame-ancestors *"
 
-const fallbacks = "object-src 'none'; base-uri 'none'; frame-ancestors 'self'"
+const server_defaults = "object-src 'none'; base-uri 'none'; frame-ancestors 'self'"
 
 fn is_sent_as_given(reply: Reply, headers: [Header]) -> Bool {
   headers.all(header => reply.header(header.name.lower_ascii()) == header.value)
@@ -56,7 +56,7 @@ test "with a trial alone, the server enforces its own policy, which has no addre
     reply = anonymous().with_header("x-trial", wide_trial).get("/")
     expect is_sent_as_given(reply, headers_for(none, wide_trial))
     expect reply.header("content-security-policy")
-      == "script-src 'self' 'wasm-unsafe-eval'; {fallbacks}"
+      == "script-src 'self' 'wasm-unsafe-eval'; {server_defaults}"
   })
 }
 
@@ -69,6 +69,6 @@ test "what the server adds to an enforced policy has no address either" with sce
     expect is_sent_as_given(reply, headers[1..])
 
     // The comma starts a second policy.
-    expect reply.header("content-security-policy") == "{headers[0].value}, {fallbacks}"
+    expect reply.header("content-security-policy") == "{headers[0].value}, {server_defaults}"
   })
 }

@@ -35,7 +35,7 @@ test "a map's workers get its places, and not the app's 'strict-dynamic'" {
     == "default-src 'none'; script-src 'nonce-{token}' 'strict-dynamic'; worker-src blob:"
 }
 
-test "workers can't fall back to 'strict-dynamic', so closing them is no conflict" {
+test "workers can't defer to 'strict-dynamic', so closing them is no conflict" {
   expected = "default-src 'none'; script-src 'nonce-{token}' 'strict-dynamic'; child-src 'none'"
   expect header_of(page_of([strict_scripts])) == expected
   expect header_of(page_of([strict_scripts, each("worker-src 'none'", "child-src 'none'")]))

@@ -161,7 +161,7 @@ pub proof fn sources_match_needs(
   claim is_made_from(lists, scopes, kept)
 
   prove every scope in scopes {
-    every resource in scope.resources { falls_back_to(resource.directive, scope.need.directive) }
+    every resource in scope.resources { defers_to(resource.directive, scope.need.directive) }
   }
 
   prove every resource: Resource {
