@@ -22,7 +22,7 @@ import ./src/lists { Lists, spell_out }
 import ./src/loss { find_losses }
 import ./src/nonce as nonces
 import ./src/older {
-  elements_to_keep, is_owed, kept_is_coherent, older_gets_what_is_owed, serves_the_rest,
+  elements_to_preserve, is_owed, preserved_is_coherent, older_gets_what_is_owed, serves_the_rest,
 }
 import ./src/problem { find_conflicts, find_excesses, find_oversize }
 import ./src/reason
@@ -83,14 +83,14 @@ pub type Policy {
   lists: Lists,    // What the needs merged into.
   written: Lists,  // The same, with what `reporting` and `fallbacks` add.
   scopes: List<Scope>,
-  kept: List<Element>,  // What compacting had to keep for an older browser.
+  preserved: List<Element>,  // What compacting had to preserve for an older browser.
   max_bytes: Size?,
   reporting: Reporting?,
   fallbacks: Bool,
 }
   claim header.is_writable(@written)
   claim is_extended(@written, @lists, @reporting, @fallbacks) and allow_the_same(@written, @lists)
-  claim reason.is_made_from(@lists, @scopes, @kept)
+  claim reason.is_made_from(@lists, @scopes, @preserved)
   claim loss.is_comparable(@lists, @scopes)
 
 pub type HeaderError = missing_nonce | too_long(Oversize)
@@ -118,7 +118,7 @@ pub fn merge(
   claim if succeeds { leaves_the_unnamed_open(result.lists, components, limits) }
   claim if succeeds { holds_only_declared(result.lists, components) }
   claim if succeeds { has_no_false_wildcard(result.lists) }
-  claim if succeeds { is_compact(result.lists, result.kept) }
+  claim if succeeds { is_compact(result.lists, result.preserved) }
   claim if succeeds { keeps_the_default(result.lists, components) }
   claim if succeeds { gives_workers_their_places(result.lists, components) }
   claim if succeeds { lets_scripts_start(result.lists) }
@@ -141,7 +141,7 @@ pub fn merge(
   claim if succeeds { are_scopes_of(result.scopes, components) }
 
   // What the application adds has no say in what the needs merge into, apart from what fallbacks
-  // keep for an older browser, which leaves each resource with the same working sources.
+  // preserve for an older browser, which leaves each resource with the same working sources.
   spec long_form = spell_out(find_scopes(components), limits.ceiling)
   claim if succeeds { result.scopes == find_scopes(components) }
   claim if succeeds {
@@ -149,10 +149,10 @@ pub fn merge(
   }
 
   claim if succeeds { loss.are_equivalent(result.lists, long_form) }
-  claim if succeeds and not fallbacks { result.kept.is_empty() }
+  claim if succeeds and not fallbacks { result.preserved.is_empty() }
 
   scopes = find_scopes(components)
-  (lists, kept) = shorten(spell_out(scopes, limits.ceiling), scopes, fallbacks)
+  (lists, preserved) = shorten(spell_out(scopes, limits.ceiling), scopes, fallbacks)
   written = with_additions(lists, reporting, fallbacks)
   var problems = find_conflicts(scopes) + find_excesses(scopes, limits)
 
@@ -167,26 +167,26 @@ pub fn merge(
   proof sources_are_declared(lists, long_form, scopes, components)
   proof reports_are_undeclared(lists, long_form, scopes, components, limits)
   proof additions.stays_writable(written, lists, reporting, fallbacks)
-  proof sources_match_needs(lists, long_form, scopes, components, kept)
+  proof sources_match_needs(lists, long_form, scopes, components, preserved)
   proof loss.faithful_is_equivalent(lists, long_form)
   proof stays_uncovered(lists, long_form)
   proof grants_are_needs(lists, scopes, components, limits)
   proof workers_get_places(lists, long_form, scopes, components, limits)
   proof scripts_can_start(lists, scopes)
-  proof kept_is_coherent(lists, long_form, scopes, components, kept)
+  proof preserved_is_coherent(lists, long_form, scopes, components, preserved)
   prove if fallbacks { serves_older_browsers(written, components) } by {
-    older_gets_what_is_owed(lists, long_form, scopes, kept)
+    older_gets_what_is_owed(lists, long_form, scopes, preserved)
     additions.older_loses_nothing(written, lists, reporting, fallbacks)
     owed_is_declared(written, scopes, components)
   }
 
-  proof fallbacks_are_usual(lists, kept)
+  proof fallbacks_are_usual(lists, preserved)
   proof bans_hold(lists, scopes, components, limits.ceiling)
   proof ceiling_holds(lists, scopes, limits)
-  Policy { lists, written, scopes, kept, max_bytes: limits.max_bytes, reporting, fallbacks }
+  Policy { lists, written, scopes, preserved, max_bytes: limits.max_bytes, reporting, fallbacks }
 }
 
-// Returns the compacted policy, and the elements that it had to keep for an older browser.
+// Returns the compacted policy, and the elements that it had to preserve for an older browser.
 fn shorten(take long_form: Lists, scopes: [Scope], fallbacks: Bool) -> (Lists, List<Element>) {
   claim is_faithful(result.0, old long_form) and is_part_of(result.0, old long_form)
   claim is_faithful_to_older(result.0, old long_form, result.1)
@@ -203,8 +203,12 @@ fn shorten(take long_form: Lists, scopes: [Scope], fallbacks: Bool) -> (Lists, L
   pinned = pinned_directives(scopes)
   if not fallbacks { return (compact(long_form, pinned), []) }
   lists = compact(long_form, pinned)
-  kept = elements_to_keep(lists, scopes)
-  if kept.is_empty() { (lists, []) } else { (compact(long_form, pinned, kept), kept) }
+  preserved = elements_to_preserve(lists, scopes)
+  if preserved.is_empty() {
+    (lists, [])
+  } else {
+    (compact(long_form, pinned, preserved), preserved)
+  }
 }
 
 // Stet's HTTP server blocks all objects unless the header has an object-src, so a need that names
@@ -255,7 +259,7 @@ pub proof fn fallbacks_allow_the_same(
 // Returns each entry of the header, in order, with the needs that it's there for.
 pub fn Policy.entries(self) -> List<Entry> {
   claim every entry in result {
-    reason.is_justified(entry, @lists, @scopes, @kept)
+    reason.is_justified(entry, @lists, @scopes, @preserved)
       or reason.is_fallback(entry, @lists, @fallbacks)
       or reason.is_addition(entry, @lists, @reporting)
   }
@@ -263,7 +267,7 @@ pub fn Policy.entries(self) -> List<Entry> {
   claim every entry in result { entry.reasons.all_distinct(it => it) }
   claim every name: Directive { reason.has_entries_for(result, name, @written) }
 
-  reason.explain(@lists, @scopes, @kept, @reporting, @fallbacks)
+  reason.explain(@lists, @scopes, @preserved, @reporting, @fallbacks)
 }
 
 pub fn Policy.needs_nonce(self) -> Bool {

@@ -12,33 +12,37 @@ import ./source { Source }
 
 part proofs/compact
 
-// The directives in `pinned` stay, even where broader ones would do. The elements in `kept`
+// The directives in `pinned` stay, even where broader ones would do. The elements in `preserved`
 // are left with the same working sources in an older browser too.
-pub fn compact(take long_form: Lists, pinned: [Directive] = [], kept: [Element] = []) -> Lists {
+pub fn compact(
+  take long_form: Lists,
+  pinned: [Directive] = [],
+  preserved: [Element] = [],
+) -> Lists {
   claim is_faithful(result, old long_form)
-  claim is_faithful_to_older(result, old long_form, kept)
+  claim is_faithful_to_older(result, old long_form, preserved)
   claim is_part_of(result, old long_form)
-  claim every directive: Directive { is_trimmed(result, directive, kept) }
+  claim every directive: Directive { is_trimmed(result, directive, preserved) }
 
   var lists = long_form
 
   // Directives go first, since trimming a broader one would take what they could have relied on.
-  drop_directives(edit lists, pinned, kept)
+  drop_directives(edit lists, pinned, preserved)
   loop {
     invariant is_faithful(lists, old long_form) and is_part_of(lists, old long_form)
     decreases lists.size
 
-    trim_all(edit lists, kept)
+    trim_all(edit lists, preserved)
     size = lists.size
-    drop_directives(edit lists, pinned, kept)
+    drop_directives(edit lists, pinned, preserved)
     if lists.size >= size { return lists }
   }
 }
 
 // One removal can make room for another: without child-src, workers may rely on script-src.
-fn drop_directives(edit lists: Lists, pinned: [Directive], kept: [Element]) {
+fn drop_directives(edit lists: Lists, pinned: [Directive], preserved: [Element]) {
   claim is_faithful(lists, old lists)
-  claim is_faithful_to_older(lists, old lists, kept)
+  claim is_faithful_to_older(lists, old lists, preserved)
   claim is_part_of(lists, old lists)
   claim lists.size < (old lists).size or identical(lists, old lists)
 
@@ -47,54 +51,59 @@ fn drop_directives(edit lists: Lists, pinned: [Directive], kept: [Element]) {
 
     size = lists.size
     for directive in reverse Directive.all {
-      if not pinned.has(directive) { try_drop(edit lists, directive, kept) }
+      if not pinned.has(directive) { try_drop(edit lists, directive, preserved) }
     }
 
     if lists.size >= size { return }
   }
 }
 
-fn trim_all(edit lists: Lists, kept: [Element]) {
+fn trim_all(edit lists: Lists, preserved: [Element]) {
   claim is_faithful(lists, old lists)
-  claim is_faithful_to_older(lists, old lists, kept)
+  claim is_faithful_to_older(lists, old lists, preserved)
   claim is_part_of(lists, old lists)
-  claim every directive: Directive { is_trimmed(lists, directive, kept) }
+  claim every directive: Directive { is_trimmed(lists, directive, preserved) }
   claim lists.size == (old lists).size
 
   for at, directive in Directive.all {
-    invariant every done: Directive { Int(done) >= at or is_trimmed(lists, done, kept) }
+    invariant every done: Directive { Int(done) >= at or is_trimmed(lists, done, preserved) }
 
-    trim(edit lists, directive, kept)
+    trim(edit lists, directive, preserved)
   }
 }
 
 // Drops the sources that mean nothing to the resources which still rely on `directive`.
-fn trim(edit lists: Lists, directive: Directive, kept: [Element]) {
+fn trim(edit lists: Lists, directive: Directive, preserved: [Element]) {
   claim is_faithful(lists, old lists)
-  claim is_faithful_to_older(lists, old lists, kept)
+  claim is_faithful_to_older(lists, old lists, preserved)
   claim is_part_of(lists, old lists)
-  claim is_trimmed(lists, directive, kept)
+  claim is_trimmed(lists, directive, preserved)
   claim every other: Directive {
-    if is_trimmed(old lists, other, kept) { is_trimmed(lists, other, kept) }
+    if is_trimmed(old lists, other, preserved) { is_trimmed(lists, other, preserved) }
   }
 
   sources = lists.get(directive) else return
-  resources = served_by(lists, directive, kept)
+  resources = resources_consulting(lists, directive, preserved)
   lists[directive] = useful(sources, resources)
   proof trimming_is_faithful(lists, old lists, directive, resources)
   prove every other: Directive {
     every resource: Resource {
-      serves(other, resource, lists, kept) == serves(other, resource, old lists, kept)
+      is_consulted_for(other, resource, lists, preserved)
+        == is_consulted_for(other, resource, old lists, preserved)
     }
   }
 }
 
-fn served_by(lists: Lists, directive: Directive, kept: [Element]) -> List<Resource> {
+fn resources_consulting(
+  lists: Lists,
+  directive: Directive,
+  preserved: [Element],
+) -> List<Resource> {
   claim every resource: Resource {
-    result.has(resource) == serves(directive, resource, lists, kept)
+    result.has(resource) == is_consulted_for(directive, resource, lists, preserved)
   }
 
-  older = kept.filter(element => older_governor(lists, element) == directive)
+  older = preserved.filter(element => older_governor(lists, element) == directive)
   governed_by(lists, directive) + older.map(element => element.resource)
 }
 
@@ -105,9 +114,9 @@ fn useful(sources: [Source], resources: [Resource]) -> List<Source> {
 }
 
 // Removes `directive`, unless a browser could tell.
-fn try_drop(edit lists: Lists, directive: Directive, kept: [Element]) {
+fn try_drop(edit lists: Lists, directive: Directive, preserved: [Element]) {
   claim is_faithful(lists, old lists)
-  claim is_faithful_to_older(lists, old lists, kept)
+  claim is_faithful_to_older(lists, old lists, preserved)
   claim is_part_of(lists, old lists)
   claim lists.size < (old lists).size or identical(lists, old lists)
 
@@ -116,7 +125,7 @@ fn try_drop(edit lists: Lists, directive: Directive, kept: [Element]) {
   _ = changed.swap_remove(directive)
   affected = Resource.all.filter(resource => defers_to(resource.directive, directive))
   if not affected.all(resource => can_replace(changed, lists, resource)) { return }
-  if kept.any(
+  if preserved.any(
     it => it.broad == directive
       and not can_stand_in(lists[:default_src], lists[directive], it.resource)
   ) {
@@ -182,18 +191,23 @@ pub spec fn is_part_of(short: Lists, long: Lists) -> Bool {
 }
 
 // Whether each source of `directive` does something for a resource that relies on it.
-pub spec fn is_trimmed(lists: Lists, directive: Directive, kept: [Element]) -> Bool {
+pub spec fn is_trimmed(lists: Lists, directive: Directive, preserved: [Element]) -> Bool {
   sources = lists.get(directive) else return true
   every source in sources {
     any resource: Resource {
-      serves(directive, resource, lists, kept) and counts(source, resource, sources)
+      is_consulted_for(directive, resource, lists, preserved) and counts(source, resource, sources)
     }
   }
 }
 
-// Whether `resource` relies on `directive`, or is in `kept` and does so in an older browser.
-spec fn serves(directive: Directive, resource: Resource, lists: Lists, kept: [Element]) -> Bool {
-  governor(lists, resource) == directive or any element in kept {
+// Whether `resource` relies on `directive`, or is in `preserved` and does so in an older browser.
+spec fn is_consulted_for(
+  directive: Directive,
+  resource: Resource,
+  lists: Lists,
+  preserved: [Element],
+) -> Bool {
+  governor(lists, resource) == directive or any element in preserved {
     element.resource == resource and older_governor(lists, element) == directive
   }
 }
@@ -215,8 +229,8 @@ spec fn is_faithful_for(short: Lists, long: Lists, resource: Resource) -> Bool {
     }
 }
 
-pub spec fn is_faithful_to_older(short: Lists, long: Lists, kept: [Element]) -> Bool {
-  every element in kept {
+pub spec fn is_faithful_to_older(short: Lists, long: Lists, preserved: [Element]) -> Bool {
+  every element in preserved {
     works_alike(older_list_for(short, element), older_list_for(long, element), element.resource)
   }
 }

@@ -65,19 +65,19 @@ fn path_covers(wide: Str, narrow: Str) -> Bool {
 pub fn widest(sources: [Source]) -> List<Source> {
   claim every source in result { sources.has(source) }
   claim every source in sources {
-    any kept in result { covers(kept, source) }
+    any wide in result { covers(wide, source) }
   }
 
   claim has_none_covered(result)
 
-  var kept = List<Source>()
+  var found = List<Source>()
   for source in sources {
-    if kept.any(other => covers(other, source)) { continue }
-    kept.retain(other => not covers(source, other))
-    kept.push(source)
+    if found.any(other => covers(other, source)) { continue }
+    found.retain(other => not covers(source, other))
+    found.push(source)
   }
 
-  kept
+  found
 }
 
 // This is less for a source with a wider host, port or path.

@@ -50,6 +50,6 @@ test "if each of two sources may allow what the other doesn't, neither covers th
 
 test "only the widest sources are kept, whichever came first" {
   words = "a.example.com data: *.example.com b.example.com data: example.com".words()
-  expect widest(words.map(word => parse(word))).map(kept => "{kept}")
+  expect widest(words.map(word => parse(word))).map(source => "{source}")
     == ["data:", "*.example.com", "example.com"]
 }

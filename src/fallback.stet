@@ -71,10 +71,10 @@ spec fn usual_fallbacks(directive: Directive, sources: [Source]) -> [Source] {
 
 // Only scripts can use a directive's 'strict-dynamic', and with no conflict, nobody has declared
 // what it or a nonce would cancel.
-pub proof fn fallbacks_are_usual(lists: Lists, kept: [Element]) {
-  require every directive: Directive { is_trimmed(lists, directive, kept) }
+pub proof fn fallbacks_are_usual(lists: Lists, preserved: [Element]) {
+  require every directive: Directive { is_trimmed(lists, directive, preserved) }
   require every resource: Resource { is_coherent_for(lists, resource) }
-  require every element in kept {
+  require every element in preserved {
     is_coherent(older_list_for(lists, element), element.resource)
   }
 
@@ -85,10 +85,10 @@ pub proof fn fallbacks_are_usual(lists: Lists, kept: [Element]) {
   prove every directive, sources in lists {
     fallbacks_for(directive, lists, true) == usual_fallbacks(directive, sources)
   } by {
-    prove is_trimmed(lists, directive, kept)
+    prove is_trimmed(lists, directive, preserved)
     if sources.has(:keyword(:strict_dynamic)) {
       prove governor(lists, :script) == directive
-        or (kept.has(:script) and older_governor(lists, :script) == directive)
+        or (preserved.has(:script) and older_governor(lists, :script) == directive)
       prove governor(lists, :worker) != directive
       prove is_coherent_for(lists, :script)
       prove not sources.has(:scheme("https"))

@@ -64,23 +64,23 @@ fn loss_of(scope: Scope, trial: Lists) -> Loss? {
     loss is :need(need, resource)
       and need == scope.need
       and scope.grants(resource)
-      and not is_covered(need.source, resource, trial)
+      and not is_covered_on_trial(need.source, resource, trial)
   }
 
   claim if result is none {
     every resource: Resource {
-      if scope.grants(resource) { is_covered(scope.need.source, resource, trial) }
+      if scope.grants(resource) { is_covered_on_trial(scope.need.source, resource, trial) }
     }
   }
 
   if scope.is_ban() { return none }
-  resource = try scope.resources.first_where(it => not is_kept(scope.need.source, it, trial))
+  resource = try scope.resources.first_where(it => not trial_covers(scope.need.source, it, trial))
   :need(scope.need, resource)
 }
 
 // Being in the list isn't enough, since a hash does nothing for attributes without 'unsafe-hashes'.
-fn is_kept(source: Source, resource: Resource, trial: Lists) -> Bool {
-  claim result == is_covered(source, resource, trial)
+fn trial_covers(source: Source, resource: Resource, trial: Lists) -> Bool {
+  claim result == is_covered_on_trial(source, resource, trial)
 
   sources = trial[governor(trial, resource) else return true]
   sources.any(wide => covers(wide, source) and is_usable(wide, resource, sources))
@@ -95,7 +95,7 @@ pub spec fn allows_all_of(trial: Lists, enforced: Lists) -> Bool {
 }
 
 // Whether `trial` has no limit for `resource`, or a source that works for it and covers `source`.
-spec fn is_covered(source: Source, resource: Resource, trial: Lists) -> Bool {
+spec fn is_covered_on_trial(source: Source, resource: Resource, trial: Lists) -> Bool {
   governor(trial, resource) is none or any wide in list_for(trial, resource) {
     works(wide, trial, resource) and covers(wide, source)
   }
@@ -103,7 +103,7 @@ spec fn is_covered(source: Source, resource: Resource, trial: Lists) -> Bool {
 
 pub spec fn is_real(loss: Loss, enforced: Lists, scopes: [Scope], trial: Lists) -> Bool {
   match loss {
-    :need(need, resource) => not is_covered(need.source, resource, trial)
+    :need(need, resource) => not is_covered_on_trial(need.source, resource, trial)
       and any scope in scopes { scope.need == need and scope.grants(resource) }
     :restricted(resource) =>
       governor(enforced, resource) is none and governor(trial, resource) is not none
@@ -121,7 +121,7 @@ pub spec fn names_every_loss(
       losses.has(:restricted(resource))
     })
       and every scope in scopes {
-        if scope.grants(resource) and not is_covered(scope.need.source, resource, trial) {
+        if scope.grants(resource) and not is_covered_on_trial(scope.need.source, resource, trial) {
           any loss in losses { loss is :need(need, _) and need == scope.need }
         }
       }

@@ -1,4 +1,4 @@
-// Decides what a header keeps for an older browser, which doesn't know the -elem and -attr
+// Decides what a header preserves for an older browser, which doesn't know the -elem and -attr
 // directives.
 import ./compact { is_faithful_to_older, usable, works_alike }
 import ./component { Component }
@@ -15,9 +15,9 @@ import ./within { is_within, uncanceled }
 
 part proofs/older
 
-// Returns the elements whose needs compacting has to keep for an older browser. There are none if
-// `lists`, which was compacted without regard to it, already serves it.
-pub fn elements_to_keep(lists: Lists, scopes: [Scope]) -> List<Element> {
+// Returns the elements whose needs compacting has to preserve for an older browser. There are none
+// if `lists`, which was compacted without regard to it, already serves it.
+pub fn elements_to_preserve(lists: Lists, scopes: [Scope]) -> List<Element> {
   claim every element in result {
     any scope in scopes { is_owed(scope, element) }
   }
@@ -34,13 +34,13 @@ pub fn elements_to_keep(lists: Lists, scopes: [Scope]) -> List<Element> {
     }
   }
 
-  if Element.all.all(element => is_served(element, lists, scopes)) { return [] }
+  if Element.all.all(element => gets_what_is_owed(element, lists, scopes)) { return [] }
 
-  // Keeping just one could change the default-src that served the other.
+  // Preserving just one could change the default-src that served the other.
   Element.all.filter(element => not sources_owed(element, scopes).is_empty())
 }
 
-fn is_served(element: Element, lists: Lists, scopes: [Scope]) -> Bool {
+fn gets_what_is_owed(element: Element, lists: Lists, scopes: [Scope]) -> Bool {
   claim if result
       and lists.has(element.resource.directive)
       and is_sound(scopes)
@@ -95,18 +95,24 @@ pub spec fn allows_what_is_owed(lists: Lists, element: Element, scopes: [Scope])
   }
 }
 
-// Whether each element that has its -elem directive and isn't in `kept` is served all the same.
-pub spec fn serves_the_rest(lists: Lists, scopes: [Scope], kept: [Element]) -> Bool {
+// Whether each element that has its -elem directive and isn't in `preserved` is served all the
+// same.
+pub spec fn serves_the_rest(lists: Lists, scopes: [Scope], preserved: [Element]) -> Bool {
   every element: Element {
-    if lists.has(element.resource.directive) and not kept.has(element) {
+    if lists.has(element.resource.directive) and not preserved.has(element) {
       allows_what_is_owed(lists, element, scopes)
     }
   }
 }
 
-// Whether each element in `kept` is owed something, and has what the long form merged for it.
-pub spec fn is_kept_from(lists: Lists, long_form: Lists, scopes: [Scope], kept: [Element]) -> Bool {
-  is_faithful_to_older(lists, long_form, kept) and every element in kept {
+// Whether each element in `preserved` is owed something, and has what the long form merged for it.
+pub spec fn is_preserved_from(
+  lists: Lists,
+  long_form: Lists,
+  scopes: [Scope],
+  preserved: [Element],
+) -> Bool {
+  is_faithful_to_older(lists, long_form, preserved) and every element in preserved {
     long_form.has(element.broad)
       and is_merged(long_form[element.broad], element.broad, scopes)
       and any scope in scopes { is_owed(scope, element) }

@@ -53,17 +53,17 @@ Entry is Shown {
 }
 
 // Returns the entries in the header's order. `lists` was made from `scopes`, and has the elements
-// in `kept` for an older browser too.
+// in `preserved` for an older browser too.
 pub fn explain(
   lists: Lists,
   scopes: [Scope],
-  kept: [Element],
+  preserved: [Element],
   reporting: Reporting?,
   fallbacks: Bool,
 ) -> List<Entry> {
-  proved require is_made_from(lists, scopes, kept)
+  proved require is_made_from(lists, scopes, preserved)
   claim every entry in result {
-    is_justified(entry, lists, scopes, kept)
+    is_justified(entry, lists, scopes, preserved)
       or is_fallback(entry, lists, fallbacks)
       or is_addition(entry, lists, reporting)
   }
@@ -84,7 +84,7 @@ pub fn explain(
       Int(it) >= at or has_added_entry(entries, it, lists, reporting)
     }
 
-    entries.append(entries_of(directive, lists, scopes, kept))
+    entries.append(entries_of(directive, lists, scopes, preserved))
     entries.append(fallback_entries(directive, lists, fallbacks))
     entries.append(added_entries(directive, lists, reporting))
   }
@@ -108,40 +108,55 @@ fn added_entries(directive: Directive, lists: Lists, reporting: Reporting?) -> L
   [Entry { directive, source, reasons: [:reporting] }]
 }
 
-fn entries_of(directive: Directive, lists: Lists, scopes: [Scope], kept: [Element]) -> List<Entry> {
-  proved require is_made_from(lists, scopes, kept)
-  claim every entry in result { is_justified(entry, lists, scopes, kept) }
+fn entries_of(
+  directive: Directive,
+  lists: Lists,
+  scopes: [Scope],
+  preserved: [Element],
+) -> List<Entry> {
+  proved require is_made_from(lists, scopes, preserved)
+  claim every entry in result { is_justified(entry, lists, scopes, preserved) }
   claim every entry in result { entry.reasons.all_distinct(it => it) }
   claim has_entries_for(result, directive, lists)
 
   sources = lists.get(directive) else return []
-  needs = needs_for(directive, lists, scopes, kept)
+  needs = needs_for(directive, lists, scopes, preserved)
   var entries = sources.map(source => entry_for(directive, source, needs))
   if sources.is_empty() {
     entries.push(entry_for(directive, :keyword(:nothing), needs))
   }
 
-  prove every entry in entries { is_justified(entry, lists, scopes, kept) } by {
-    reasons_are_true(entry, needs, lists, scopes, kept)
+  prove every entry in entries { is_justified(entry, lists, scopes, preserved) } by {
+    reasons_are_true(entry, needs, lists, scopes, preserved)
   }
 
   entries
 }
 
-fn needs_for(directive: Directive, lists: Lists, scopes: [Scope], kept: [Element]) -> List<Need> {
-  claim are_needs_for(result, directive, lists, scopes, kept)
+fn needs_for(
+  directive: Directive,
+  lists: Lists,
+  scopes: [Scope],
+  preserved: [Element],
+) -> List<Need> {
+  claim are_needs_for(result, directive, lists, scopes, preserved)
 
   resources = governed_by(lists, directive)
   scopes
     .filter(
       scope => scope.resources.any(it => resources.has(it))
-        or kept.any(it => is_kept_in(directive, scope, it, lists))
+        or preserved.any(it => is_sought_by_older(directive, scope, it, lists))
     )
     .map(scope => scope.need)
 }
 
 // Whether an older browser looks for this need in `directive`, when it asks about `element`.
-pub fn is_kept_in(directive: Directive, scope: Scope, element: Element, lists: Lists) -> Bool {
+pub fn is_sought_by_older(
+  directive: Directive,
+  scope: Scope,
+  element: Element,
+  lists: Lists,
+) -> Bool {
   older_governor(lists, element) == directive
     and belongs_in(element.broad, scope)
     and applies(scope.need.source, element.resource)
@@ -152,8 +167,8 @@ fn entry_for(directive: Directive, source: Source, needs: [Need]) -> Entry {
   claim accounts_for(result, needs)
   claim result.reasons.all_distinct(it => it)
 
-  served = needs.filter(need => covers(source, need.source))
-  var reasons = without_repeats(served.map(need => reason_for(directive, source, need)))
+  covered = needs.filter(need => covers(source, need.source))
+  var reasons = without_repeats(covered.map(need => reason_for(directive, source, need)))
   if reasons.is_empty() and source == :keyword(:nothing) { reasons.push(:unneeded) }
   Entry { directive, source, reasons }
 }
@@ -165,10 +180,15 @@ fn reason_for(directive: Directive, source: Source, need: Need) -> Reason {
 }
 
 // Whether `entry` is in the header and has a reason, and all of its reasons are true.
-pub spec fn is_justified(entry: Entry, lists: Lists, scopes: [Scope], kept: [Element]) -> Bool {
+pub spec fn is_justified(
+  entry: Entry,
+  lists: Lists,
+  scopes: [Scope],
+  preserved: [Element],
+) -> Bool {
   is_written(entry.directive, entry.source, lists)
     and entry.reasons.size > 0
-    and every reason in entry.reasons { is_true_of(reason, entry, lists, scopes, kept) }
+    and every reason in entry.reasons { is_true_of(reason, entry, lists, scopes, preserved) }
 }
 
 // Whether `entry` is one of its directive's fallbacks for old browsers, and says just that.
@@ -221,7 +241,7 @@ spec fn is_true_of(
   entry: Entry,
   lists: Lists,
   scopes: [Scope],
-  kept: [Element],
+  preserved: [Element],
 ) -> Bool {
   if reason == :unneeded {
     return entry.source == :keyword(:nothing)
@@ -233,8 +253,8 @@ spec fn is_true_of(
       governor(lists, resource) == entry.directive
         and describes(reason, entry, scope.need, resource, lists)
     })
-      or any element in kept {
-        is_kept_in(entry.directive, scope, element, lists)
+      or any element in preserved {
+        is_sought_by_older(entry.directive, scope, element, lists)
           and describes(reason, entry, scope.need, element.resource, lists)
       }
   }
@@ -266,18 +286,23 @@ spec fn relies_on(scope: Scope, directive: Directive, lists: Lists) -> Bool {
   any resource in scope.resources { governor(lists, resource) == directive }
 }
 
-spec fn is_served_by(scope: Scope, directive: Directive, lists: Lists, kept: [Element]) -> Bool {
+spec fn is_sought_in(
+  scope: Scope,
+  directive: Directive,
+  lists: Lists,
+  preserved: [Element],
+) -> Bool {
   relies_on(scope, directive, lists)
-    or any element in kept { is_kept_in(directive, scope, element, lists) }
+    or any element in preserved { is_sought_by_older(directive, scope, element, lists) }
 }
 
 // Whether each source of `lists` was declared by a need that relies on its directive, and each
 // need has a source for each of its resources.
-pub spec fn is_made_from(lists: Lists, scopes: [Scope], kept: [Element]) -> Bool {
+pub spec fn is_made_from(lists: Lists, scopes: [Scope], preserved: [Element]) -> Bool {
   (every directive, sources in lists {
     every source in sources {
       any scope in scopes {
-        scope.need.source == source and is_served_by(scope, directive, lists, kept)
+        scope.need.source == source and is_sought_in(scope, directive, lists, preserved)
       }
     }
   })

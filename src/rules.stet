@@ -14,9 +14,9 @@ import ./lists {
 import ./meaning {
   Request, admits, counts, is_heeded, is_possible, is_tried_before, list_allows, turn_of,
 }
-import ./older { allows_what_is_owed, is_kept_from }
+import ./older { allows_what_is_owed, is_preserved_from }
 import ./problem { is_met, is_permitted }
-import ./reason { is_kept_in, is_made_from }
+import ./reason { is_sought_by_older, is_made_from }
 import ./scope { Scope, are_scopes_of, asks_for, bans }
 import ./source { Source, is_false_wildcard }
 
@@ -212,9 +212,9 @@ pub spec fn has_nothing_for_reports(lists: Lists) -> Bool {
 }
 
 // No directive has a source that does nothing there, or one that another of its sources covers.
-pub spec fn is_compact(lists: Lists, kept: [Element]) -> Bool {
+pub spec fn is_compact(lists: Lists, preserved: [Element]) -> Bool {
   every directive, sources in lists {
-    is_trimmed(lists, directive, kept) and has_none_covered(sources)
+    is_trimmed(lists, directive, preserved) and has_none_covered(sources)
   }
 }
 

@@ -43,7 +43,7 @@ fn scopes_of(needs: [Need]) -> List<Scope> {
     need,
     resources: Resource.all.filter(resource => match need.source {
       :keyword(:nothing) => closes(need, resource, own)
-      else => serves(need, resource, own)
+      else => wants(need, resource, own)
     }),
   })
 }
@@ -53,7 +53,7 @@ fn are_alike(a: Need, b: Need) -> Bool {
 }
 
 // Whether `need` asks for `resource`, given `own`, which its component also declared.
-fn serves(need: Need, resource: Resource, own: [Need]) -> Bool {
+fn wants(need: Need, resource: Resource, own: [Need]) -> Bool {
   claim result == asks_for(need, resource, own)
 
   reaches(need, resource, own)

@@ -40,10 +40,10 @@ test "other spellings are turned into the usual one" {
 test "each part of an address is kept, apart from a secure scheme's own port" {
   scheme = each("", "http://", "https://", "ws://", "wss://")
   number = each("", ":*", ":0", ":80", ":442", ":443", ":8443", ":65535")
-  kept = if number == ":443" and scheme is "https://" | "wss://" { "" } else { number }
+  written = if number == ":443" and scheme is "https://" | "wss://" { "" } else { number }
   for host in ["a.com", "*.a.com"] {
     for path in ["", "/Js", "/js/"] {
-      expect respelled("{scheme}{host}{number}{path}") == "{scheme}{host}{kept}{path}"
+      expect respelled("{scheme}{host}{number}{path}") == "{scheme}{host}{written}{path}"
     }
   }
 }

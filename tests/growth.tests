@@ -64,7 +64,7 @@ test "a long ceiling isn't searched again for what cancels each need's limit" {
   expect csp.merge(named, limits).header() == "default-src 'none'; worker-src https:"
 }
 
-test "any number of names each get their reason in what's kept for an older browser" {
+test "any number of names each get their reason in what's preserved for an older browser" {
   named = List
     .filled_by(30_000, number => "card {number}")
     .map(name => Component(name, "style-src 'self'; style-src-elem data:"))

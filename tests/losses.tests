@@ -85,7 +85,7 @@ fn consulted(parsed: Parsed, resource: Resource) -> List<Text>? {
   parsed[try names.first_where(name => parsed.has(name))]
 }
 
-fn is_covered(word: Str, resource: Resource, trial: Parsed) -> Bool {
+fn is_covered_on_trial(word: Str, resource: Resource, trial: Parsed) -> Bool {
   list = consulted(trial, resource) else return true
   is_attribute = resource.directive.word.ends_with("-attr")
   if is_hash(word) and is_attribute and not list.has("'unsafe-hashes'") { return false }
@@ -98,7 +98,8 @@ fn expected(picks: [Pick], enforced: Parsed, trial: Parsed) -> List<Loss> {
   for pick in picks.sorted_by(it => Int(it.part)) {
     wanted = wanted_by(pick, picks)
     reached = Resource.all.filter(it => wanted.any(check => check.directive == it.directive.word))
-    resource = reached.first_where(it => not is_covered(words[pick.word], it, trial)) else continue
+    resource =
+      reached.first_where(it => not is_covered_on_trial(words[pick.word], it, trial)) else continue
     losses.push_unique(:need(pick.need(), resource))
   }
 

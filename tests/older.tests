@@ -1,4 +1,4 @@
-// What fallbacks keep for a browser that doesn't know the -elem and -attr directives.
+// What fallbacks preserve for a browser that doesn't know the -elem and -attr directives.
 import csp { Component, Limits, Nonce, Oversize, Policy, Rejected, Reporting }
 import ./browser { allows, parse_as_older, token }
 import ./helpers { header_of, lines_of, policy_of }
@@ -16,7 +16,7 @@ fn page(declaration: Str, others: [Component]) -> Policy {
   csp.merge([Component("app", declaration)] + others, fallbacks: true)
 }
 
-test "script-src keeps its needs beside another component's script-src-elem" {
+test "script-src preserves its needs beside another component's script-src-elem" {
   policy = csp.merge([app, theme], fallbacks: true)
   expect header_of(policy) == themed_header
   expect lines_of(policy)[1..5] == [
@@ -27,31 +27,31 @@ test "script-src keeps its needs beside another component's script-src-elem" {
   ]
 }
 
-test "a script-src that eval relies on keeps its needs for scripts too" {
+test "a script-src that eval relies on preserves its needs for scripts too" {
   expect header_of(page("script-src 'unsafe-eval'", [app, theme])) == themed_header.replace(
     "{sent_nonce} 'strict-dynamic'",
     "{sent_nonce} 'strict-dynamic' 'unsafe-eval'",
   )
 }
 
-test "nothing is kept with fallbacks off" {
+test "nothing is preserved with fallbacks off" {
   expect header_of(csp.merge([app, theme]))
     == "default-src 'none'; script-src-elem {sent_nonce} {hash} 'strict-dynamic'"
 }
 
-test "style-src keeps its needs beside another component's style-src-elem" {
+test "style-src preserves its needs beside another component's style-src-elem" {
   expect header_of(page("style-src 'nonce'", [fonts]))
     == "default-src 'none'; style-src {sent_nonce} 'unsafe-inline'; style-src-elem {sent_nonce} https://fonts.example 'unsafe-inline'"
   expect header_of(page("style-src 'self'", [fonts]))
     == "default-src 'none'; style-src 'self'; style-src-elem 'self' https://fonts.example"
 }
 
-test "default-src keeps what only scripts and style sheets need of it" {
+test "default-src preserves what only scripts and style sheets need of it" {
   expect header_of(page("default-src 'self' 'nonce'", [cdn, fonts]))
     == "default-src {sent_nonce} 'self' 'unsafe-inline'; script-src-elem {sent_nonce} 'self' https://cdn.example 'unsafe-inline'; style-src-elem {sent_nonce} 'self' https://fonts.example 'unsafe-inline'"
 }
 
-test "a 'strict-dynamic' that's kept in default-src gets no https:, and doesn't reach workers" {
+test "a 'strict-dynamic' that's preserved in default-src gets no https:, and doesn't reach workers" {
   expect header_of(page("default-src 'nonce' 'strict-dynamic'", [theme]))
     == "default-src {sent_nonce} 'strict-dynamic' 'unsafe-inline'; script-src-elem {sent_nonce} {hash} 'strict-dynamic' https: 'unsafe-inline'; child-src 'none'"
 }
@@ -72,7 +72,7 @@ test "a need of an -elem directive is neither copied nor given as a reason" {
   ]
 }
 
-test "what's kept opens nothing that 'none' closed" {
+test "what's preserved opens nothing that 'none' closed" {
   expect header_of(
     page("script-src 'self' 'unsafe-inline'; script-src-attr 'none'; worker-src 'none'", [cdn])
   )
@@ -90,7 +90,7 @@ test "a directive that only an older browser relies on gets no 'report-sample'" 
     == "default-src 'none' 'report-sample'; style-src 'self'; style-src-elem 'self' https://fonts.example 'report-sample'; style-src-attr 'unsafe-inline' 'report-sample'; report-uri /csp; report-to csp"
 }
 
-test "what's kept counts toward the size limit, at merging and in each response" {
+test "what's preserved counts toward the size limit, at merging and in each response" {
   bytes = themed_header.replace(token, token[..22]).size
   expect csp.merge([app, theme], Limits(max_bytes: bytes - 1), fallbacks: true) fails Rejected(
     rejected
@@ -108,7 +108,7 @@ test "an older browser gets all that any page declared for it" (drawn: List<Code
 
 // Links are left out, since that browser can't tell an 'unsafe-hashes' for them from one for
 // attributes.
-test "what's kept lets an older browser load no other script or style sheet" (
+test "what's preserved lets an older browser load no other script or style sheet" (
   drawn: List<CodePick>,
 ) {
   picks = code_page(drawn)

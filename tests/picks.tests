@@ -66,18 +66,18 @@ pub fn try_merge(
 // Most random needs conflict with something, so those are left out to get a large valid page.
 // reports.tests checks that each is refused for a good reason.
 pub fn compatible(picks: [Pick]) -> List<Pick> {
-  var kept = List<Pick>()
+  var chosen = List<Pick>()
   for pick in picks {
-    if try_merge(kept + [pick]) succeeds {
-      kept.push(pick)
+    if try_merge(chosen + [pick]) succeeds {
+      chosen.push(pick)
     } else if words[pick.word] == "'strict-dynamic'" {
       // Few pages would have this keyword, if it couldn't bring a nonce with it.
       pair = [Pick { ..pick, word: index_of("'nonce'") }, pick]
-      if try_merge(kept + pair) succeeds { kept.extend(pair) }
+      if try_merge(chosen + pair) succeeds { chosen.extend(pair) }
     }
   }
 
-  kept
+  chosen
 }
 
 fn declared_by(part: Part, directive: Str, picks: [Pick]) -> List<Text> {

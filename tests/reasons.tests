@@ -40,10 +40,10 @@ fn concerns_of(pick: Pick, picks: [Pick]) -> List<Text> {
 }
 
 // The directives that a browser tries for each of those requests. For the -elem directives in
-// `kept`, those that an older browser tries count too.
-fn chains_of(pick: Pick, picks: [Pick], kept: [Text]) -> List<List<Text>> {
+// `preserved`, those that an older browser tries count too.
+fn chains_of(pick: Pick, picks: [Pick], preserved: [Text]) -> List<List<Text>> {
   concerns = concerns_of(pick, picks)
-  older = kept.filter(directive => {
+  older = preserved.filter(directive => {
     // That browser has one directive for attributes and links, so the keyword works for both.
     is_shared = words[pick.word] == "'unsafe-hashes'"
       and directive == "script-src-elem"
@@ -68,8 +68,8 @@ fn check_reasons(page: [Pick], fallbacks: Bool) {
   picks = page.sorted_by(pick => Int(pick.part))
   is_remade = fallbacks and missed_by_older(try_merge(picks), picks).size > 0
   elements: List<Text> = ["script-src-elem", "style-src-elem"]
-  kept = elements.filter(it => is_remade and owed_to_older(it, picks).size > 0)
-  chains = picks.map(pick => (pick, chains_of(pick, picks, kept)))
+  preserved = elements.filter(it => is_remade and owed_to_older(it, picks).size > 0)
+  chains = picks.map(pick => (pick, chains_of(pick, picks, preserved)))
   policy = try_merge(picks, fallbacks: fallbacks)
   parsed = browser.parse_header(header_of(policy))
   for entry in policy.entries().filter(it => not fallbacks or it.reasons != [Reason.fallback]) {
@@ -91,7 +91,7 @@ test "an entry has every reason that's true of it, and no other" (drawn: List<Pi
   check_reasons(compatible(drawn), false)
 }
 
-test "an entry that's kept for an older browser has every true reason, and no other" (
+test "an entry that's preserved for an older browser has every true reason, and no other" (
   drawn: List<CodePick>,
 ) {
   check_reasons(code_page(drawn), true)

@@ -43,12 +43,12 @@ test "two sources allow the same addresses after merging as before" {
   for at, a in sources {
     for b in sources[at..] {
       header = csp.merge([Component("pair", "img-src {a} {b}")]).header()
-      kept = browser.parse_header(header)["img-src"]
-      for word in kept {
+      written = browser.parse_header(header)["img-src"]
+      for word in written {
         _ = matches.get_or_insert_by(word, () => matches_of(word, addresses))
       }
 
-      expect union(kept.map(word => matches[word])) == union([matches[a], matches[b]])
+      expect union(written.map(word => matches[word])) == union([matches[a], matches[b]])
     }
   }
 }
@@ -168,10 +168,10 @@ test "two spellings of a path become one source just if a browser takes them for
     addresses = paths.map(path => Address { scheme: "https", host: "a.com", path })
     for path in paths {
       header = csp.merge([Component("pair", "img-src a.com{paths[0]} a.com{path}")]).header()
-      kept = browser.parse_header(header)["img-src"].map(word => matches_of(word, addresses))
+      written = browser.parse_header(header)["img-src"].map(word => matches_of(word, addresses))
       declared = [paths[0], path].map(it => matches_of("a.com{it}", addresses))
-      expect (path, kept.size) == (path, if declared[0] == declared[1] { 1 } else { 2 })
-      expect union(kept) == union(declared)
+      expect (path, written.size) == (path, if declared[0] == declared[1] { 1 } else { 2 })
+      expect union(written) == union(declared)
     }
   }
 }

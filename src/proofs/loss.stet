@@ -35,7 +35,7 @@ pub proof fn equivalents_lose_the_same(
 
   prove every source: Source {
     every resource: Resource {
-      is_covered(source, resource, a) == is_covered(source, resource, b)
+      is_covered_on_trial(source, resource, a) == is_covered_on_trial(source, resource, b)
     }
   }
 

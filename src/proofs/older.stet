@@ -1,23 +1,23 @@
-// Why what's kept for an older browser serves it.
+// Why what's preserved for an older browser serves it.
 part of older
 
 // Only a 'none' for `element` could stop a need in its broad directive from being for it, and that
 // would conflict with what it's owed. So those needs can't cancel each other.
-pub proof fn kept_is_coherent(
+pub proof fn preserved_is_coherent(
   lists: Lists,
   long_form: Lists,
   scopes: [Scope],
   components: [Component],
-  kept: [Element],
+  preserved: [Element],
 ) {
   require are_scopes_of(scopes, components), every scope in scopes { is_met(scope, scopes) }
-  require is_kept_from(lists, long_form, scopes, kept)
+  require is_preserved_from(lists, long_form, scopes, preserved)
 
-  claim every element in kept {
+  claim every element in preserved {
     is_coherent(older_list_for(lists, element), element.resource)
   }
 
-  prove every element in kept { is_coherent(long_form[element.broad], element.resource) } by {
+  prove every element in preserved { is_coherent(long_form[element.broad], element.resource) } by {
     broad_needs_are_granted(element, scopes, components)
   }
 }
@@ -47,14 +47,16 @@ pub proof fn older_gets_what_is_owed(
   lists: Lists,
   long_form: Lists,
   scopes: [Scope],
-  kept: [Element],
+  preserved: [Element],
 ) {
-  require is_sound(scopes), is_kept_from(lists, long_form, scopes, kept), lists.has(:default_src)
-  require every element in kept {
+  require is_sound(scopes),
+    is_preserved_from(lists, long_form, scopes, preserved),
+    lists.has(:default_src)
+  require every element in preserved {
     is_coherent(older_list_for(lists, element), element.resource)
   }
 
-  require serves_the_rest(lists, scopes, kept)
+  require serves_the_rest(lists, scopes, preserved)
   require every resource: Resource {
     every request: Request {
       if is_granted(scopes, resource, request) { allows(lists, resource, request) }
@@ -63,9 +65,9 @@ pub proof fn older_gets_what_is_owed(
 
   claim every element: Element { allows_what_is_owed(lists, element, scopes) }
 
-  prove every element in kept { allows_what_is_owed(lists, element, scopes) } by {
+  prove every element in preserved { allows_what_is_owed(lists, element, scopes) } by {
     prove older_list_for(long_form, element) == long_form[element.broad]
-    kept_is_served(lists, long_form[element.broad], element, scopes)
+    preserved_gets_its_due(lists, long_form[element.broad], element, scopes)
   }
 
   prove every element: Element {
@@ -74,7 +76,7 @@ pub proof fn older_gets_what_is_owed(
   }
 }
 
-proof fn kept_is_served(lists: Lists, long: [Source], element: Element, scopes: [Scope]) {
+proof fn preserved_gets_its_due(lists: Lists, long: [Source], element: Element, scopes: [Scope]) {
   require is_sound(scopes), is_merged(long, element.broad, scopes)
   require works_alike(older_list_for(lists, element), long, element.resource)
   require is_coherent(older_list_for(lists, element), element.resource)

@@ -6,19 +6,19 @@ spec fn are_needs_for(
   directive: Directive,
   lists: Lists,
   scopes: [Scope],
-  kept: [Element],
+  preserved: [Element],
 ) -> Bool {
   (every need in needs {
     any scope in scopes {
-      scope.need == need and is_served_by(scope, directive, lists, kept)
+      scope.need == need and is_sought_in(scope, directive, lists, preserved)
     }
   })
     and every scope in scopes {
-      if is_served_by(scope, directive, lists, kept) { needs.has(scope.need) }
+      if is_sought_in(scope, directive, lists, preserved) { needs.has(scope.need) }
     }
 }
 
-// Whether `entry` has a reason for each of `needs` that it serves, and for no other.
+// Whether `entry` has a reason for each of `needs` that it covers, and for no other.
 spec fn accounts_for(entry: Entry, needs: [Need]) -> Bool {
   (every need in needs {
     if covers(entry.source, need.source) {
@@ -44,12 +44,12 @@ proof fn reasons_are_true(
   needs: [Need],
   lists: Lists,
   scopes: [Scope],
-  kept: [Element],
+  preserved: [Element],
 ) {
-  require is_made_from(lists, scopes, kept),
-    are_needs_for(needs, entry.directive, lists, scopes, kept)
+  require is_made_from(lists, scopes, preserved),
+    are_needs_for(needs, entry.directive, lists, scopes, preserved)
   require accounts_for(entry, needs), is_written(entry.directive, entry.source, lists)
-  claim is_justified(entry, lists, scopes, kept)
+  claim is_justified(entry, lists, scopes, preserved)
 
   prove every scope in scopes {
     every resource in scope.resources {

@@ -149,16 +149,16 @@ pub proof fn sources_match_needs(
   long_form: Lists,
   scopes: [Scope],
   components: [Component],
-  kept: [Element],
+  preserved: [Element],
 ) {
   require are_scopes_of(scopes, components), is_faithful(lists, long_form)
-  require every directive: Directive { is_trimmed(lists, directive, kept) }
-  require is_kept_from(lists, long_form, scopes, kept)
+  require every directive: Directive { is_trimmed(lists, directive, preserved) }
+  require is_preserved_from(lists, long_form, scopes, preserved)
   require every resource: Resource {
     matches_grants(list_for(long_form, resource), resource, scopes)
   }
 
-  claim is_made_from(lists, scopes, kept)
+  claim is_made_from(lists, scopes, preserved)
 
   prove every scope in scopes {
     every resource in scope.resources { defers_to(resource.directive, scope.need.directive) }
@@ -176,12 +176,12 @@ pub proof fn sources_match_needs(
     }
   }
 
-  prove every element in kept {
+  prove every element in preserved {
     every source in older_list_for(lists, element) {
       if counts(source, element.resource, older_list_for(lists, element)) {
         long_form[element.broad].has(source) and any scope in scopes {
           scope.need.source == source
-            and is_kept_in(older_governor(lists, element), scope, element, lists)
+            and is_sought_by_older(older_governor(lists, element), scope, element, lists)
         }
       }
     }
@@ -193,9 +193,9 @@ pub proof fn sources_match_needs(
         governor(lists, resource) == directive
           and any scope in scopes { scope.grants(resource) and scope.need.source == source }
       })
-        or any element in kept {
+        or any element in preserved {
           any scope in scopes {
-            scope.need.source == source and is_kept_in(directive, scope, element, lists)
+            scope.need.source == source and is_sought_by_older(directive, scope, element, lists)
           }
         }
     }
