@@ -261,13 +261,13 @@ pub fn Policy.entries(self) -> List<Entry> {
   claim every entry in result {
     reason.is_justified(entry, @lists, @scopes, @preserved)
       or reason.is_fallback(entry, @lists, @fallbacks)
-      or reason.is_addition(entry, @lists, @reporting)
+      or reason.is_report_word(entry, @lists, @reporting)
   }
 
   claim every entry in result { entry.reasons.all_distinct(it => it) }
   claim every name: Directive { reason.has_entries_for(result, name, @written) }
 
-  reason.explain(@lists, @scopes, @preserved, @reporting, @fallbacks)
+  reason.explain(@written, @lists, @scopes, @preserved, @reporting, @fallbacks)
 }
 
 pub fn Policy.needs_nonce(self) -> Bool {

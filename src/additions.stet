@@ -4,13 +4,14 @@ import ./fallback { fallbacks_for }
 import ./header { is_writable }
 import ./lists { Lists, allows, governor, older_list_for }
 import ./meaning { Request, list_allows }
-import ./reporting { Reporting, addition_to }
+import ./reporting { Reporting, report_word_for }
 import ./source { Source, spelling }
 import ./syntax { is_word }
 
 part proofs/additions
 
-// Returns the policy as the header has it.
+// Returns the policy as the header has it. Both the header's text and its entries are read from
+// this, so it alone decides their order.
 pub fn with_additions(lists: Lists, reporting: Reporting?, fallbacks: Bool) -> Lists {
   claim is_extended(result, lists, reporting, fallbacks)
   claim allow_the_same(result, lists)
@@ -42,8 +43,9 @@ pub fn with_additions(lists: Lists, reporting: Reporting?, fallbacks: Bool) -> L
   written
 }
 
-// Returns the words that follow the directive's own sources, in the header's order.
-fn additions_to(
+// Returns the words that follow the directive's own sources: its fallbacks, and then its report
+// word.
+pub fn additions_to(
   directive: Directive,
   lists: Lists,
   reporting: Reporting?,
@@ -51,14 +53,14 @@ fn additions_to(
 ) -> List<Source> {
   spec first = fallbacks_for(directive, lists, fallbacks)
 
-  claim if addition_to(directive, lists, reporting) is some(last) {
+  claim if report_word_for(directive, lists, reporting) is some(last) {
     result == first + [last]
   } else {
     result == first
   }
 
   var additions = fallbacks_for(directive, lists, fallbacks)
-  if addition_to(directive, lists, reporting) is some(last) { additions.push(last) }
+  if report_word_for(directive, lists, reporting) is some(last) { additions.push(last) }
   additions
 }
 

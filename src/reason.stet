@@ -1,4 +1,5 @@
 // Says why each entry of a policy is there.
+import ./additions { additions_to, is_extended }
 import ./component { Need }
 import ./cover { covers }
 import ./directive { Directive, Element, Resource, applies, defers_to }
@@ -6,7 +7,7 @@ import ./fallback { fallbacks_for }
 import ./lists { Lists, belongs_in, governed_by, governor, list_for, older_governor }
 import ./meaning { Request, admits, is_tried_before }
 import ./repeats { without_repeats }
-import ./reporting { Reporting, addition_to }
+import ./reporting { Reporting, report_word_for }
 import ./scope { Scope }
 import ./source { Source }
 
@@ -52,9 +53,10 @@ Entry is Shown {
   }
 }
 
-// Returns the entries in the header's order. `lists` was made from `scopes`, and has the elements
-// in `preserved` for an older browser too.
+// Returns an entry for each word of `written`, in the header's order. `lists` was made from
+// `scopes`, and has the elements in `preserved` for an older browser too.
 pub fn explain(
+  written: Lists,
   lists: Lists,
   scopes: [Scope],
   preserved: [Element],
@@ -62,75 +64,45 @@ pub fn explain(
   fallbacks: Bool,
 ) -> List<Entry> {
   proved require is_made_from(lists, scopes, preserved)
+  proved require is_extended(written, lists, reporting, fallbacks)
   claim every entry in result {
     is_justified(entry, lists, scopes, preserved)
       or is_fallback(entry, lists, fallbacks)
-      or is_addition(entry, lists, reporting)
+      or is_report_word(entry, lists, reporting)
   }
 
   claim every entry in result { entry.reasons.all_distinct(it => it) }
-  claim every directive: Directive { has_entries_for(result, directive, lists) }
-  claim every directive: Directive { has_fallback_entries(result, directive, lists, fallbacks) }
-  claim every directive: Directive { has_added_entry(result, directive, lists, reporting) }
+  claim every directive: Directive { has_entries_for(result, directive, written) }
 
   var entries = List<Entry>()
   for at, directive in Directive.all {
-    invariant every it: Directive { Int(it) >= at or has_entries_for(entries, it, lists) }
-    invariant every it: Directive {
-      Int(it) >= at or has_fallback_entries(entries, it, lists, fallbacks)
-    }
+    invariant every it: Directive { Int(it) >= at or has_entries_for(entries, it, written) }
 
-    invariant every it: Directive {
-      Int(it) >= at or has_added_entry(entries, it, lists, reporting)
-    }
-
-    entries.append(entries_of(directive, lists, scopes, preserved))
-    entries.append(fallback_entries(directive, lists, fallbacks))
-    entries.append(added_entries(directive, lists, reporting))
+    words = written.get(directive) else continue
+    additions = additions_to(directive, lists, reporting, fallbacks)
+    needs = needs_for(directive, lists, scopes, preserved)
+    entries.append(entries_of(directive, words, additions, needs))
   }
 
   entries
 }
 
-fn fallback_entries(directive: Directive, lists: Lists, fallbacks: Bool) -> List<Entry> {
-  claim every entry in result { is_fallback(entry, lists, fallbacks) }
-  claim has_fallback_entries(result, directive, lists, fallbacks)
-
-  sources = fallbacks_for(directive, lists, fallbacks)
-  sources.map(source => Entry { directive, source, reasons: [:fallback] })
-}
-
-fn added_entries(directive: Directive, lists: Lists, reporting: Reporting?) -> List<Entry> {
-  claim every entry in result { is_addition(entry, lists, reporting) }
-  claim has_added_entry(result, directive, lists, reporting)
-
-  source = addition_to(directive, lists, reporting) else return []
-  [Entry { directive, source, reasons: [:reporting] }]
-}
-
+// `words` are all that the header has in `directive`, and an empty list is written as 'none'.
 fn entries_of(
   directive: Directive,
-  lists: Lists,
-  scopes: [Scope],
-  preserved: [Element],
+  words: [Source],
+  additions: [Source],
+  needs: [Need],
 ) -> List<Entry> {
-  proved require is_made_from(lists, scopes, preserved)
-  claim every entry in result { is_justified(entry, lists, scopes, preserved) }
-  claim every entry in result { entry.reasons.all_distinct(it => it) }
-  claim has_entries_for(result, directive, lists)
-
-  sources = lists.get(directive) else return []
-  needs = needs_for(directive, lists, scopes, preserved)
-  var entries = sources.map(source => entry_for(directive, source, needs))
-  if sources.is_empty() {
-    entries.push(entry_for(directive, :keyword(:nothing), needs))
-  }
-
-  prove every entry in entries { is_justified(entry, lists, scopes, preserved) } by {
-    reasons_are_true(entry, needs, lists, scopes, preserved)
-  }
-
-  entries
+  if words.is_empty() { return [entry_for(directive, :keyword(:nothing), needs)] }
+  words.map(source => {
+    if not additions.has(source) { return entry_for(directive, source, needs) }
+    Entry {
+      directive,
+      source,
+      reasons: [if source.is_for_reports() { :reporting } else { :fallback }],
+    }
+  })
 }
 
 fn needs_for(
@@ -197,30 +169,10 @@ pub spec fn is_fallback(entry: Entry, lists: Lists, fallbacks: Bool) -> Bool {
     and entry.reasons is [:fallback]
 }
 
-spec fn has_fallback_entries(
-  entries: [Entry],
-  directive: Directive,
-  lists: Lists,
-  fallbacks: Bool,
-) -> Bool {
-  every source in fallbacks_for(directive, lists, fallbacks) {
-    any entry in entries { entry.directive == directive and entry.source == source }
-  }
-}
-
 // Whether `entry` is what `reporting` adds to its directive, and says just that.
-pub spec fn is_addition(entry: Entry, lists: Lists, reporting: Reporting?) -> Bool {
-  addition_to(entry.directive, lists, reporting) == entry.source and entry.reasons is [:reporting]
-}
-
-spec fn has_added_entry(
-  entries: [Entry],
-  directive: Directive,
-  lists: Lists,
-  reporting: Reporting?,
-) -> Bool {
-  source = addition_to(directive, lists, reporting) else return true
-  any entry in entries { entry.directive == directive and entry.source == source }
+pub spec fn is_report_word(entry: Entry, lists: Lists, reporting: Reporting?) -> Bool {
+  report_word_for(entry.directive, lists, reporting) == entry.source
+    and entry.reasons is [:reporting]
 }
 
 pub spec fn has_entries_for(entries: [Entry], directive: Directive, lists: Lists) -> Bool {

@@ -67,10 +67,10 @@ fn is_name(text: Str) -> Bool {
 }
 
 // Returns the word that goes last in `directive` for the sake of reports, if there is one.
-pub fn addition_to(directive: Directive, lists: Lists, reporting: Reporting?) -> Source? {
-  claim if result is some(addition) {
-    addition.is_for_reports()
-      and is_word(spelling(addition))
+pub fn report_word_for(directive: Directive, lists: Lists, reporting: Reporting?) -> Source? {
+  claim if result is some(word) {
+    word.is_for_reports()
+      and is_word(spelling(word))
       and (directive.is_for_reports() or lists.has(directive))
   }
 
