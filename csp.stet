@@ -12,18 +12,16 @@
 pub module
 
 import ./src/additions { allow_the_same, is_extended, with_additions }
-import ./src/compact { compact, is_faithful, is_faithful_to_older, is_part_of, is_trimmed }
+import ./src/compact { shorten }
 import ./src/component
-import ./src/directive { Element }
+import ./src/directive
 import ./src/fallback { fallbacks_are_usual, gets_the_usual_fallbacks }
 import ./src/header
 import ./src/limits as limiting
 import ./src/lists { Lists, spell_out }
 import ./src/loss { find_losses }
 import ./src/nonce as nonces
-import ./src/older {
-  elements_to_preserve, is_owed, preserved_is_coherent, older_gets_what_is_owed, serves_the_rest,
-}
+import ./src/older { Element, older_gets_what_is_owed, preserved_is_coherent }
 import ./src/problem { find_conflicts, find_excesses, find_oversize }
 import ./src/reason
 import ./src/repeats { without_repeats }
@@ -37,7 +35,7 @@ import ./src/rules {
   sources_are_declared, owed_is_declared, scripts_can_start, serves_older_browsers,
   sources_match_needs, stays_uncovered, stays_under, workers_get_places,
 }
-import ./src/scope { Scope, are_compatible, are_scopes_of, find_scopes, is_sound }
+import ./src/scope { Scope, are_scopes_of, find_scopes }
 import ./src/source
 import ./src/syntax { is_unbroken, joined }
 
@@ -184,38 +182,6 @@ pub fn merge(
   proof bans_hold(lists, scopes, components, limits.ceiling)
   proof ceiling_holds(lists, scopes, limits)
   Policy { lists, written, scopes, preserved, max_bytes: limits.max_bytes, reporting, fallbacks }
-}
-
-// Returns the compacted policy, and the elements that it had to preserve for an older browser.
-fn shorten(take long_form: Lists, scopes: [Scope], fallbacks: Bool) -> (Lists, List<Element>) {
-  claim is_faithful(result.0, old long_form) and is_part_of(result.0, old long_form)
-  claim is_faithful_to_older(result.0, old long_form, result.1)
-  claim fallbacks or result.1.is_empty()
-  claim every name: Directive { is_trimmed(result.0, name, result.1) }
-  claim every element in result.1 {
-    any scope in scopes { is_owed(scope, element) }
-  }
-
-  claim if fallbacks and is_sound(scopes) and are_compatible(scopes) {
-    serves_the_rest(result.0, scopes, result.1)
-  }
-
-  pinned = pinned_directives(scopes)
-  if not fallbacks { return (compact(long_form, pinned), []) }
-  lists = compact(long_form, pinned)
-  preserved = elements_to_preserve(lists, scopes)
-  if preserved.is_empty() {
-    (lists, [])
-  } else {
-    (compact(long_form, pinned, preserved), preserved)
-  }
-}
-
-// Stet's HTTP server blocks all objects unless the header has an object-src, so a need that names
-// that directive can't rely on the default.
-fn pinned_directives(scopes: [Scope]) -> List<Directive> {
-  needs_objects = scopes.any(scope => scope.need.directive == :object_src and not scope.is_ban())
-  if needs_objects { [:object_src] } else { [] }
 }
 
 // Adding components or needs takes nothing away from a resource that has the default behind it.

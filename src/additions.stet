@@ -1,9 +1,10 @@
 // Puts what the application asks for into a merged policy, without changing what it allows.
-import ./directive { Directive, Element, Resource }
+import ./directive { Directive, Resource }
 import ./fallback { fallbacks_for }
 import ./header { is_writable }
-import ./lists { Lists, allows, governor, older_list_for }
+import ./lists { Lists, allows, governor }
 import ./meaning { Request, list_allows }
+import ./older { Element, older_list_for }
 import ./reporting { Reporting, report_word_for }
 import ./source { Source, spelling }
 import ./syntax { is_word }

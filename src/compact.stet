@@ -1,24 +1,56 @@
 // Shortens a policy without changing what it allows.
 //
 // A source or a directive goes only if every resource is left with the same working sources.
-import ./directive {
-  Directive, Element, Resource, applies, are_partners, cancels, defers_to, needs_partner,
-}
+import ./directive { Directive, Resource, cancels, defers_to }
 import ./lists {
-  Lists, allows, governed_by, governor, is_coherent_for, older_governor, older_list_for, works,
+  Lists, allows, governed_by, governor, is_coherent_for, is_usable, usable, works, works_alike,
 }
 import ./meaning { Request, counts, is_coherent }
+import ./older {
+  Element, elements_to_preserve, is_faithful_to_older, is_owed, older_governor, serves_the_rest,
+}
+import ./scope { Scope, are_compatible, is_sound }
 import ./source { Source }
 
 part proofs/compact
 
+// Returns the compacted policy, and the elements that it had to preserve for an older browser.
+pub fn shorten(take long_form: Lists, scopes: [Scope], fallbacks: Bool) -> (Lists, List<Element>) {
+  claim is_faithful(result.0, old long_form) and is_part_of(result.0, old long_form)
+  claim is_faithful_to_older(result.0, old long_form, result.1)
+  claim fallbacks or result.1.is_empty()
+  claim every name: Directive { is_trimmed(result.0, name, result.1) }
+  claim every element in result.1 {
+    any scope in scopes { is_owed(scope, element) }
+  }
+
+  claim if fallbacks and is_sound(scopes) and are_compatible(scopes) {
+    serves_the_rest(result.0, scopes, result.1)
+  }
+
+  pinned = pinned_directives(scopes)
+  if not fallbacks { return (compact(long_form, pinned), []) }
+  lists = compact(long_form, pinned)
+  preserved = elements_to_preserve(lists, scopes)
+
+  // Compacting only takes away, so what an older browser misses has to come from the long form.
+  if preserved.is_empty() {
+    (lists, [])
+  } else {
+    (compact(long_form, pinned, preserved), preserved)
+  }
+}
+
+// Stet's HTTP server blocks all objects unless the header has an object-src, so a need that names
+// that directive can't rely on the default.
+fn pinned_directives(scopes: [Scope]) -> List<Directive> {
+  needs_objects = scopes.any(scope => scope.need.directive == :object_src and not scope.is_ban())
+  if needs_objects { [:object_src] } else { [] }
+}
+
 // The directives in `pinned` stay, even where broader ones would do. The elements in `preserved`
 // are left with the same working sources in an older browser too.
-pub fn compact(
-  take long_form: Lists,
-  pinned: [Directive] = [],
-  preserved: [Element] = [],
-) -> Lists {
+fn compact(take long_form: Lists, pinned: [Directive] = [], preserved: [Element] = []) -> Lists {
   claim is_faithful(result, old long_form)
   claim is_faithful_to_older(result, old long_form, preserved)
   claim is_part_of(result, old long_form)
@@ -159,19 +191,6 @@ fn can_stand_in(after: [Source], before: [Source], resource: Resource) -> Bool {
   working == usable(before, resource) and not cancels_any(after, working, resource)
 }
 
-pub fn usable(sources: [Source], resource: Resource) -> List<Source> {
-  claim every source: Source {
-    result.has(source) == (sources.has(source) and counts(source, resource, sources))
-  }
-
-  sources.filter(source => is_usable(source, resource, sources))
-}
-
-pub fn is_usable(source: Source, resource: Resource, sources: [Source]) -> Bool {
-  applies(source, resource)
-    and (not needs_partner(source, resource) or sources.any(other => are_partners(source, other)))
-}
-
 // A source can cancel one for a resource that it does nothing for, as a nonce does for attributes.
 fn cancels_any(sources: [Source], victims: [Source], resource: Resource) -> Bool {
   claim result == any source in sources {
@@ -227,20 +246,6 @@ spec fn is_faithful_for(short: Lists, long: Lists, resource: Resource) -> Bool {
         allows(short, resource, request) == allows(long, resource, request)
       }
     }
-}
-
-pub spec fn is_faithful_to_older(short: Lists, long: Lists, preserved: [Element]) -> Bool {
-  every element in preserved {
-    works_alike(older_list_for(short, element), older_list_for(long, element), element.resource)
-  }
-}
-
-// Whether the same sources count for `resource`, and `short` cancels none unless `long` does.
-pub spec fn works_alike(short: [Source], long: [Source], resource: Resource) -> Bool {
-  (every source: Source {
-    (short.has(source) and counts(source, resource, short))
-      == (long.has(source) and counts(source, resource, long))
-  }) and if is_coherent(long, resource) { is_coherent(short, resource) }
 }
 
 spec fn is_useful_part(short: [Source], long: [Source], resources: [Resource]) -> Bool {

@@ -51,13 +51,6 @@ pub table Resource | directive: Directive | description: Str {
   other            | :default_src         | "other resources"
 }
 
-// The resources that have an -elem directive. An older browser doesn't know those, so it looks for
-// `broad` first, and then for default-src.
-pub table Element | resource: Resource | broad: Directive {
-  script          | :script            | :script_src
-  style           | :style             | :style_src
-}
-
 // Whether `broad` is `specific` itself, or one that a browser tries when `specific` is missing.
 pub table defers_to(specific: Directive, broad: Directive) -> Bool {
   :base_uri or :form_action or :frame_ancestors | _                 => specific == broad

@@ -1,11 +1,10 @@
 // The sources that keep a page working in a browser that's too old for its policy. A browser that
 // follows CSP Level 3 ignores them.
 import ./compact { is_trimmed }
-import ./directive { Directive, Element, Resource, applies, cancels }
-import ./lists {
-  Lists, governed_by, governor, is_coherent_for, list_for, older_governor, older_list_for,
-}
+import ./directive { Directive, Resource, applies, cancels }
+import ./lists { Lists, governed_by, governor, is_coherent_for, list_for }
 import ./meaning { is_coherent }
+import ./older { Element, older_governor, older_list_for }
 import ./source { Source }
 
 // Returns what follows the directive's own sources for the sake of old browsers, if `is_on`.

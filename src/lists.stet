@@ -1,6 +1,6 @@
 // A policy as a list of sources for each directive, and the long form that the needs merge into.
 import ./cover { covers, has_none_covered, narrowness, widest }
-import ./directive { Directive, Element, Resource, applies, defers_to }
+import ./directive { Directive, Resource, applies, are_partners, defers_to, needs_partner }
 import ./meaning { Request, admits, counts, is_coherent, is_tried_before, list_allows, turn_of }
 import ./scope { Scope, are_compatible, is_sound }
 import ./source { Source }
@@ -35,11 +35,6 @@ pub fn governed_by(lists: Lists, directive: Directive) -> List<Resource> {
   }
 
   Resource.all.filter(resource => governor(lists, resource) == directive)
-}
-
-// The directive that an older browser consults for `element`.
-pub fn older_governor(lists: Lists, element: Element) -> Directive {
-  if lists.has(element.broad) { element.broad } else { :default_src }
 }
 
 // Writes out every directive, so that no resource relies on a broader one. One that the default
@@ -107,6 +102,20 @@ pub fn belongs_in(directive: Directive, scope: Scope) -> Bool {
     and scope.resources.any(resource => defers_to(resource.directive, directive))
 }
 
+// Returns the sources that a browser looks at for `resource`, leaving aside what might cancel them.
+pub fn usable(sources: [Source], resource: Resource) -> List<Source> {
+  claim every source: Source {
+    result.has(source) == (sources.has(source) and counts(source, resource, sources))
+  }
+
+  sources.filter(source => is_usable(source, resource, sources))
+}
+
+pub fn is_usable(source: Source, resource: Resource, sources: [Source]) -> Bool {
+  applies(source, resource)
+    and (not needs_partner(source, resource) or sources.any(other => are_partners(source, other)))
+}
+
 // Whether a browser that was given `lists` lets `request` through for `resource`.
 pub spec fn allows(lists: Lists, resource: Resource, request: Request) -> Bool {
   directive = governor(lists, resource) else return true
@@ -119,14 +128,18 @@ pub spec fn list_for(lists: Lists, resource: Resource) -> [Source] {
   lists[directive]
 }
 
-pub spec fn older_list_for(lists: Lists, element: Element) -> [Source] {
-  lists.get(older_governor(lists, element)) else []
-}
-
 // Whether a browser looks at `source` for `resource`.
 pub spec fn works(source: Source, lists: Lists, resource: Resource) -> Bool {
   sources = list_for(lists, resource)
   sources.has(source) and counts(source, resource, sources)
+}
+
+// Whether the same sources count for `resource`, and `short` cancels none unless `long` does.
+pub spec fn works_alike(short: [Source], long: [Source], resource: Resource) -> Bool {
+  (every source: Source {
+    (short.has(source) and counts(source, resource, short))
+      == (long.has(source) and counts(source, resource, long))
+  }) and if is_coherent(long, resource) { is_coherent(short, resource) }
 }
 
 // Whether the sources that count for `resource` were all granted, and cover all that were.

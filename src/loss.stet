@@ -1,9 +1,9 @@
 // Finds what a policy on trial would take away from the one that's enforced.
-import ./compact { is_faithful, is_usable }
+import ./compact { is_faithful }
 import ./component { Need }
 import ./cover { covers }
 import ./directive { Resource }
-import ./lists { Lists, allows, governor, is_coherent_for, is_granted, list_for, works }
+import ./lists { Lists, allows, governor, is_coherent_for, is_granted, is_usable, list_for, works }
 import ./meaning { Request }
 import ./repeats { without_repeats }
 import ./scope { Scope }

@@ -1,11 +1,22 @@
-// Decides what a header preserves for an older browser, which doesn't know the -elem and -attr
-// directives.
-import ./compact { is_faithful_to_older, usable, works_alike }
+// What a header preserves for an older browser, which doesn't know the -elem and -attr directives.
+//
+// Such a browser looks up scripts in script-src and style sheets in style-src, or else in
+// default-src. Once a header has the -elem directive, a Level 3 browser no longer looks there for
+// them, so compacting would drop sources that the older one still needs:
+//
+//     Declared:   style-src 'self'; style-src-elem fonts.example
+//     Compacted:  default-src 'none'; style-src-elem 'self' fonts.example
+//     Preserved:  default-src 'none'; style-src 'self'; style-src-elem 'self' fonts.example
+//
+// With fallbacks on, that browser is *owed* what scripts and style sheets get from needs in the
+// directives that it knows, and a header that gives it those *serves* it. `shorten` first compacts
+// without regard to it, so that a header which serves it anyway gains no source and no reason. If
+// that header doesn't, `elements_to_preserve` says what's owed, and `shorten` compacts again.
+//
+// Browsers that are too old for nonces or 'strict-dynamic' are another matter, for fallback.stet.
 import ./component { Component }
-import ./directive { Element, Resource, applies }
-import ./lists {
-  Lists, allows, belongs_in, governor, is_granted, is_merged, older_governor, older_list_for,
-}
+import ./directive { Directive, Resource, applies }
+import ./lists { Lists, allows, belongs_in, governor, is_granted, is_merged, usable, works_alike }
 import ./meaning { Request, admits, counts, is_coherent, is_possible, list_allows }
 import ./problem { is_met }
 import ./repeats { without_repeats }
@@ -14,6 +25,18 @@ import ./source { Source }
 import ./within { is_within, uncanceled }
 
 part proofs/older
+
+// The resources that have an -elem directive. An older browser doesn't know those, so it looks for
+// `broad` first, and then for default-src.
+pub table Element | resource: Resource | broad: Directive {
+  script          | :script            | :script_src
+  style           | :style             | :style_src
+}
+
+// The directive that an older browser consults for `element`.
+pub fn older_governor(lists: Lists, element: Element) -> Directive {
+  if lists.has(element.broad) { element.broad } else { :default_src }
+}
 
 // Returns the elements whose needs compacting has to preserve for an older browser. There are none
 // if `lists`, which was compacted without regard to it, already serves it.
@@ -27,9 +50,7 @@ pub fn elements_to_preserve(lists: Lists, scopes: [Scope]) -> List<Element> {
       serves_the_rest(lists, scopes, [])
     } else {
       every element: Element {
-        result.has(element) or every scope in scopes {
-          not is_owed(scope, element) or scope.need.source == :keyword(:unsafe_hashes)
-        }
+        result.has(element) or every scope in scopes { not has_to_be_listed(scope, element) }
       }
     }
   }
@@ -61,9 +82,7 @@ fn sources_owed(element: Element, scopes: [Scope]) -> List<Source> {
   claim result.is_empty() or any scope in scopes { is_owed(scope, element) }
   claim if is_sound(scopes) and are_compatible(scopes) {
     every scope in scopes {
-      if is_owed(scope, element) and scope.need.source != :keyword(:unsafe_hashes) {
-        result.has(scope.need.source)
-      }
+      if has_to_be_listed(scope, element) { result.has(scope.need.source) }
     }
   }
 
@@ -79,8 +98,32 @@ fn sources_owed(element: Element, scopes: [Scope]) -> List<Source> {
   if uncanceled(owed, element.resource) == owed { owed } else { [] }
 }
 
+// Whether the need is for `element`, and was declared in a directive that an older browser knows.
 pub fn is_owed(scope: Scope, element: Element) -> Bool {
   scope.grants(element.resource) and scope.need.directive != element.resource.directive
+}
+
+// Whether an older browser looks for this need in `directive`, when it asks about `element`.
+pub fn is_sought_by_older(
+  directive: Directive,
+  scope: Scope,
+  element: Element,
+  lists: Lists,
+) -> Bool {
+  older_governor(lists, element) == directive
+    and belongs_in(element.broad, scope)
+    and applies(scope.need.source, element.resource)
+}
+
+pub spec fn older_list_for(lists: Lists, element: Element) -> [Source] {
+  lists.get(older_governor(lists, element)) else []
+}
+
+// 'unsafe-hashes' can be owed without its hash, which may be only in the -elem directive. Then it
+// does nothing for an older browser, and is left out. It admits no request by itself, so leaving it
+// out of these claims takes nothing from `allows_what_is_owed`.
+spec fn has_to_be_listed(scope: Scope, element: Element) -> Bool {
+  is_owed(scope, element) and scope.need.source != :keyword(:unsafe_hashes)
 }
 
 pub spec fn allows_what_is_owed(lists: Lists, element: Element, scopes: [Scope]) -> Bool {
@@ -102,6 +145,12 @@ pub spec fn serves_the_rest(lists: Lists, scopes: [Scope], preserved: [Element])
     if lists.has(element.resource.directive) and not preserved.has(element) {
       allows_what_is_owed(lists, element, scopes)
     }
+  }
+}
+
+pub spec fn is_faithful_to_older(short: Lists, long: Lists, preserved: [Element]) -> Bool {
+  every element in preserved {
+    works_alike(older_list_for(short, element), older_list_for(long, element), element.resource)
   }
 }
 

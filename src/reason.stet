@@ -2,10 +2,11 @@
 import ./additions { additions_to, is_extended }
 import ./component { Need }
 import ./cover { covers }
-import ./directive { Directive, Element, Resource, applies, defers_to }
+import ./directive { Directive, Resource, defers_to }
 import ./fallback { fallbacks_for }
-import ./lists { Lists, belongs_in, governed_by, governor, list_for, older_governor }
+import ./lists { Lists, governed_by, governor, list_for }
 import ./meaning { Request, admits, is_tried_before }
+import ./older { Element, is_sought_by_older }
 import ./repeats { without_repeats }
 import ./reporting { Reporting, report_word_for }
 import ./scope { Scope }
@@ -120,18 +121,6 @@ fn needs_for(
         or preserved.any(it => is_sought_by_older(directive, scope, it, lists))
     )
     .map(scope => scope.need)
-}
-
-// Whether an older browser looks for this need in `directive`, when it asks about `element`.
-pub fn is_sought_by_older(
-  directive: Directive,
-  scope: Scope,
-  element: Element,
-  lists: Lists,
-) -> Bool {
-  older_governor(lists, element) == directive
-    and belongs_in(element.broad, scope)
-    and applies(scope.need.source, element.resource)
 }
 
 fn entry_for(directive: Directive, source: Source, needs: [Need]) -> Entry {

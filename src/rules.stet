@@ -2,21 +2,21 @@
 import ./compact { is_faithful, is_part_of, is_trimmed }
 import ./component { Component, Need }
 import ./cover { has_none_covered }
-import ./directive {
-  Directive, Element, Resource, are_partners, defers_to, is_meant_for, needs_partner,
-}
+import ./directive { Directive, Resource, are_partners, defers_to, is_meant_for, needs_partner }
 import ./header { is_writable }
 import ./limits { Limits }
 import ./lists {
-  Lists, allows, governor, is_granted, is_merged, is_open, list_for, matches_grants, older_governor,
-  older_list_for, works,
+  Lists, allows, governor, is_granted, is_merged, is_open, list_for, matches_grants, works,
 }
 import ./meaning {
   Request, admits, counts, is_heeded, is_possible, is_tried_before, list_allows, turn_of,
 }
-import ./older { allows_what_is_owed, is_preserved_from }
+import ./older {
+  Element, allows_what_is_owed, is_preserved_from, is_sought_by_older, older_governor,
+  older_list_for,
+}
 import ./problem { is_met, is_permitted }
-import ./reason { is_sought_by_older, is_made_from }
+import ./reason { is_made_from }
 import ./scope { Scope, are_scopes_of, asks_for, bans }
 import ./source { Source, is_false_wildcard }
 

@@ -22,6 +22,7 @@ pub proof fn preserved_is_coherent(
   }
 }
 
+// 'unsafe-hashes' is left out, since its hash may be for attributes alone. It cancels nothing.
 proof fn broad_needs_are_granted(element: Element, scopes: [Scope], components: [Component]) {
   require are_scopes_of(scopes, components)
   require every scope in scopes {
