@@ -15,13 +15,14 @@ import ./src/additions { allow_the_same, is_extended, with_additions }
 import ./src/compact { shorten }
 import ./src/component
 import ./src/directive
+import ./src/draft { Draft }
 import ./src/fallback { fallbacks_are_usual, gets_the_usual_fallbacks }
 import ./src/header
 import ./src/limits as limiting
 import ./src/lists { Lists, spell_out }
 import ./src/loss { find_losses }
 import ./src/nonce as nonces
-import ./src/older { Element, older_gets_what_is_owed, preserved_is_coherent }
+import ./src/older { older_gets_what_is_owed, preserved_is_coherent }
 import ./src/problem { find_conflicts, find_excesses, find_oversize }
 import ./src/reason
 import ./src/repeats { without_repeats }
@@ -78,18 +79,18 @@ pub const header_name = "Content-Security-Policy"
 
 // The merged needs of one page. It holds no token, so keep it and use it for every response.
 pub type Policy {
-  lists: Lists,    // What the needs merged into.
+  draft: Draft,    // What the needs merged into.
   written: Lists,  // The same, with what `reporting` and `fallbacks` add.
   scopes: List<Scope>,
-  preserved: List<Element>,  // What compacting had to preserve for an older browser.
   max_bytes: Size?,
   reporting: Reporting?,
   fallbacks: Bool,
 }
   claim header.is_writable(@written)
-  claim is_extended(@written, @lists, @reporting, @fallbacks) and allow_the_same(@written, @lists)
-  claim reason.is_made_from(@lists, @scopes, @preserved)
-  claim loss.is_comparable(@lists, @scopes)
+  claim is_extended(@written, @draft.lists, @reporting, @fallbacks)
+    and allow_the_same(@written, @draft.lists)
+  claim reason.is_made_from(@draft, @scopes)
+  claim loss.is_comparable(@draft.lists, @scopes)
 
 pub type HeaderError = missing_nonce | too_long(Oversize)
 
@@ -111,19 +112,22 @@ pub fn merge(
   reporting: Reporting? = none,
   fallbacks: Bool = false,
 ) -> Policy fails Rejected {
-  claim if succeeds { allows_every_need(result.lists, components) }
-  claim if succeeds { allows_only_needs(result.lists, components, limits) }
-  claim if succeeds { leaves_the_unnamed_open(result.lists, components, limits) }
-  claim if succeeds { holds_only_declared(result.lists, components) }
-  claim if succeeds { has_no_false_wildcard(result.lists) }
-  claim if succeeds { is_compact(result.lists, result.preserved) }
-  claim if succeeds { keeps_the_default(result.lists, components) }
-  claim if succeeds { gives_workers_their_places(result.lists, components) }
-  claim if succeeds { lets_scripts_start(result.lists) }
-  claim if succeeds { honors_every_ban(result.lists, components) }
-  claim if succeeds { stays_under(result.lists, limits.ceiling) }
-  claim if succeeds { has_nothing_for_reports(result.lists) }
-  claim if succeeds { gets_the_usual_fallbacks(result.lists) }
+  claim if succeeds { allows_every_need(result.draft.lists, components) }
+  claim if succeeds { allows_only_needs(result.draft.lists, components, limits) }
+  claim if succeeds {
+    leaves_the_unnamed_open(result.draft.lists, components, limits)
+  }
+
+  claim if succeeds { holds_only_declared(result.draft.lists, components) }
+  claim if succeeds { has_no_false_wildcard(result.draft.lists) }
+  claim if succeeds { is_compact(result.draft) }
+  claim if succeeds { keeps_the_default(result.draft.lists, components) }
+  claim if succeeds { gives_workers_their_places(result.draft.lists, components) }
+  claim if succeeds { lets_scripts_start(result.draft.lists) }
+  claim if succeeds { honors_every_ban(result.draft.lists, components) }
+  claim if succeeds { stays_under(result.draft.lists, limits.ceiling) }
+  claim if succeeds { has_nothing_for_reports(result.draft.lists) }
+  claim if succeeds { gets_the_usual_fallbacks(result.draft.lists) }
   claim if succeeds and fallbacks { serves_older_browsers(result.written, components) }
 
   // It refuses whatever conflicts or is over the ceiling, and otherwise only what's too long.
@@ -143,15 +147,16 @@ pub fn merge(
   spec long_form = spell_out(find_scopes(components), limits.ceiling)
   claim if succeeds { result.scopes == find_scopes(components) }
   claim if succeeds {
-    identical(result.lists, shorten(long_form, result.scopes, fallbacks).0)
+    identical(result.draft, shorten(long_form, result.scopes, fallbacks))
   }
 
-  claim if succeeds { loss.are_equivalent(result.lists, long_form) }
-  claim if succeeds and not fallbacks { result.preserved.is_empty() }
+  claim if succeeds { loss.are_equivalent(result.draft.lists, long_form) }
+  claim if succeeds and not fallbacks { result.draft.preserved.is_empty() }
 
   scopes = find_scopes(components)
-  (lists, preserved) = shorten(spell_out(scopes, limits.ceiling), scopes, fallbacks)
-  written = with_additions(lists, reporting, fallbacks)
+  draft = shorten(spell_out(scopes, limits.ceiling), scopes, fallbacks)
+  spec lists = draft.lists
+  written = with_additions(draft.lists, reporting, fallbacks)
   var problems = find_conflicts(scopes) + find_excesses(scopes, limits)
 
   // If even the shortest token won't fit, that's better found now than in each response.
@@ -165,23 +170,23 @@ pub fn merge(
   proof sources_are_declared(lists, long_form, scopes, components)
   proof reports_are_undeclared(lists, long_form, scopes, components, limits)
   proof additions.stays_writable(written, lists, reporting, fallbacks)
-  proof sources_match_needs(lists, long_form, scopes, components, preserved)
+  proof sources_match_needs(draft, long_form, scopes, components)
   proof loss.faithful_is_equivalent(lists, long_form)
   proof stays_uncovered(lists, long_form)
   proof grants_are_needs(lists, scopes, components, limits)
   proof workers_get_places(lists, long_form, scopes, components, limits)
   proof scripts_can_start(lists, scopes)
-  proof preserved_is_coherent(lists, long_form, scopes, components, preserved)
+  proof preserved_is_coherent(draft, long_form, scopes, components)
   prove if fallbacks { serves_older_browsers(written, components) } by {
-    older_gets_what_is_owed(lists, long_form, scopes, preserved)
+    older_gets_what_is_owed(draft, long_form, scopes)
     additions.older_loses_nothing(written, lists, reporting, fallbacks)
     owed_is_declared(written, scopes, components)
   }
 
-  proof fallbacks_are_usual(lists, preserved)
+  proof fallbacks_are_usual(draft)
   proof bans_hold(lists, scopes, components, limits.ceiling)
   proof ceiling_holds(lists, scopes, limits)
-  Policy { lists, written, scopes, preserved, max_bytes: limits.max_bytes, reporting, fallbacks }
+  Policy { draft, written, scopes, max_bytes: limits.max_bytes, reporting, fallbacks }
 }
 
 // Adding components or needs takes nothing away from a resource that has the default behind it.
@@ -191,7 +196,7 @@ pub proof fn adding_takes_nothing_away(fewer: [Component], more: [Component], li
   }
 
   claim if merge(fewer, limits) returns before and merge(more, limits) returns after {
-    allows_as_much(after.lists, before.lists)
+    allows_as_much(after.draft.lists, before.draft.lists)
   }
 
   needs_only_grow(fewer, more)
@@ -225,21 +230,21 @@ pub proof fn fallbacks_allow_the_same(
 // Returns each entry of the header, in order, with the needs that it's there for.
 pub fn Policy.entries(self) -> List<Entry> {
   claim every entry in result {
-    reason.is_justified(entry, @lists, @scopes, @preserved)
-      or reason.is_fallback(entry, @lists, @fallbacks)
-      or reason.is_report_word(entry, @lists, @reporting)
+    reason.is_justified(entry, @draft, @scopes)
+      or reason.is_fallback(entry, @draft.lists, @fallbacks)
+      or reason.is_report_word(entry, @draft.lists, @reporting)
   }
 
   claim every entry in result { entry.reasons.all_distinct(it => it) }
   claim every name: Directive { reason.has_entries_for(result, name, @written) }
 
-  reason.explain(@written, @lists, @scopes, @preserved, @reporting, @fallbacks)
+  reason.explain(@written, @draft, @scopes, @reporting, @fallbacks)
 }
 
 pub fn Policy.needs_nonce(self) -> Bool {
-  claim result == any _, sources in @lists { sources.has(:keyword(:nonce)) }
+  claim result == any _, sources in @draft.lists { sources.has(:keyword(:nonce)) }
 
-  header.uses_nonce(@lists)
+  header.uses_nonce(@draft.lists)
 }
 
 // Returns the header's value for one response. The nonce is written only where a need asked for it,
@@ -342,15 +347,17 @@ spec fn Policy.cannot_be_sent(self, token: Str?) -> Bool {
 pub fn compare(enforced: Policy, trial: Policy) -> List<Loss> {
   claim if result.is_empty() { loss.allows_all_of(trial.written, enforced.written) }
   claim every found in result {
-    loss.is_real(found, enforced.lists, enforced.scopes, trial.lists)
+    loss.is_real(found, enforced.draft.lists, enforced.scopes, trial.draft.lists)
   }
 
-  claim loss.names_every_loss(result, enforced.lists, enforced.scopes, trial.lists)
+  claim loss.names_every_loss(result, enforced.draft.lists, enforced.scopes, trial.draft.lists)
   claim result.all_distinct(it => it)
-  claim result == find_losses(enforced.lists, enforced.scopes, trial.lists)
+  claim result == find_losses(enforced.draft.lists, enforced.scopes, trial.draft.lists)
 
-  losses = find_losses(enforced.lists, enforced.scopes, trial.lists)
-  proof loss.nothing_is_lost(losses, enforced.lists, enforced.scopes, trial.lists, trial.scopes)
+  losses = find_losses(enforced.draft.lists, enforced.scopes, trial.draft.lists)
+  proof loss.nothing_is_lost(
+    losses, enforced.draft.lists, enforced.scopes, trial.draft.lists, trial.scopes,
+  )
   losses
 }
 
@@ -370,7 +377,7 @@ pub proof fn fallbacks_change_no_loss(
   if merge(components, limits, reporting) returns plain
       and merge(components, limits, reporting, fallbacks: true) returns lenient {
     loss.equivalents_lose_the_same(
-      lenient.lists, plain.lists, plain.scopes, other.lists, other.scopes,
+      lenient.draft.lists, plain.draft.lists, plain.scopes, other.draft.lists, other.scopes,
     )
   }
 }

@@ -2,43 +2,37 @@
 //
 // A source or a directive goes only if every resource is left with the same working sources.
 import ./directive { Directive, Resource, cancels, defers_to }
-import ./lists {
-  Lists, allows, governed_by, governor, is_coherent_for, is_usable, usable, works, works_alike,
-}
+import ./draft { Draft, Lookup }
+import ./lists { Lists, allows, governor, is_coherent_for, is_usable, usable, works, works_alike }
 import ./meaning { Request, counts, is_coherent }
 import ./older {
-  Element, elements_to_preserve, is_faithful_to_older, is_owed, older_governor, serves_the_rest,
+  elements_to_preserve, is_faithful_to_older, older_governor, preserves_only_what_is_owed,
+  serves_the_rest,
 }
 import ./scope { Scope, are_compatible, is_sound }
 import ./source { Source }
 
 part proofs/compact
 
-// Returns the compacted policy, and the elements that it had to preserve for an older browser.
-pub fn shorten(take long_form: Lists, scopes: [Scope], fallbacks: Bool) -> (Lists, List<Element>) {
-  claim is_faithful(result.0, old long_form) and is_part_of(result.0, old long_form)
-  claim is_faithful_to_older(result.0, old long_form, result.1)
-  claim fallbacks or result.1.is_empty()
-  claim every name: Directive { is_trimmed(result.0, name, result.1) }
-  claim every element in result.1 {
-    any scope in scopes { is_owed(scope, element) }
-  }
-
+// Returns the compacted policy. With `fallbacks` it serves an older browser too, which may take a
+// second pass, as older.stet explains.
+pub fn shorten(take long_form: Lists, scopes: [Scope], fallbacks: Bool) -> Draft {
+  claim is_short_form(result, old long_form)
+  claim every directive: Directive { is_trimmed(result, directive) }
+  claim fallbacks or result.preserved.is_empty()
+  claim preserves_only_what_is_owed(result, scopes)
   claim if fallbacks and is_sound(scopes) and are_compatible(scopes) {
-    serves_the_rest(result.0, scopes, result.1)
+    serves_the_rest(result, scopes)
   }
 
   pinned = pinned_directives(scopes)
-  if not fallbacks { return (compact(long_form, pinned), []) }
-  lists = compact(long_form, pinned)
-  preserved = elements_to_preserve(lists, scopes)
+  if not fallbacks { return compact(Draft { lists: long_form }, pinned) }
+  first = compact(Draft { lists: long_form }, pinned)
+  preserved = elements_to_preserve(first.lists, scopes)
+  if preserved.is_empty() { return first }
 
   // Compacting only takes away, so what an older browser misses has to come from the long form.
-  if preserved.is_empty() {
-    (lists, [])
-  } else {
-    (compact(long_form, pinned, preserved), preserved)
-  }
+  compact(Draft { lists: long_form, preserved }, pinned)
 }
 
 // Stet's HTTP server blocks all objects unless the header has an object-src, so a need that names
@@ -48,95 +42,81 @@ fn pinned_directives(scopes: [Scope]) -> List<Directive> {
   if needs_objects { [:object_src] } else { [] }
 }
 
-// The directives in `pinned` stay, even where broader ones would do. The elements in `preserved`
-// are left with the same working sources in an older browser too.
-fn compact(take long_form: Lists, pinned: [Directive] = [], preserved: [Element] = []) -> Lists {
-  claim is_faithful(result, old long_form)
-  claim is_faithful_to_older(result, old long_form, preserved)
-  claim is_part_of(result, old long_form)
-  claim every directive: Directive { is_trimmed(result, directive, preserved) }
+// The directives in `pinned` stay, even where broader ones would do.
+fn compact(take long_form: Draft, pinned: [Directive] = []) -> Draft {
+  claim is_short_form(result, old long_form.lists)
+  claim every directive: Directive { is_trimmed(result, directive) }
+  claim result.preserved == old long_form.preserved
 
-  var lists = long_form
+  var draft = long_form
 
   // Directives go first, since trimming a broader one would take what they could have relied on.
-  drop_directives(edit lists, pinned, preserved)
+  drop_directives(edit draft, pinned)
   loop {
-    invariant is_faithful(lists, old long_form) and is_part_of(lists, old long_form)
-    decreases lists.size
+    invariant is_short_form(draft, old long_form.lists)
+    decreases draft.lists.size
 
-    trim_all(edit lists, preserved)
-    size = lists.size
-    drop_directives(edit lists, pinned, preserved)
-    if lists.size >= size { return lists }
+    trim_all(edit draft)
+    size = draft.lists.size
+    drop_directives(edit draft, pinned)
+    if draft.lists.size >= size { return draft }
   }
 }
 
 // One removal can make room for another: without child-src, workers may rely on script-src.
-fn drop_directives(edit lists: Lists, pinned: [Directive], preserved: [Element]) {
-  claim is_faithful(lists, old lists)
-  claim is_faithful_to_older(lists, old lists, preserved)
-  claim is_part_of(lists, old lists)
-  claim lists.size < (old lists).size or identical(lists, old lists)
+fn drop_directives(edit draft: Draft, pinned: [Directive]) {
+  claim is_short_form(draft, old draft.lists)
+  claim draft.lists.size < (old draft.lists).size or identical(draft, old draft)
 
   loop {
-    decreases lists.size
+    decreases draft.lists.size
 
-    size = lists.size
+    size = draft.lists.size
     for directive in reverse Directive.all {
-      if not pinned.has(directive) { try_drop(edit lists, directive, preserved) }
+      if not pinned.has(directive) { try_drop(edit draft, directive) }
     }
 
-    if lists.size >= size { return }
+    if draft.lists.size >= size { return }
   }
 }
 
-fn trim_all(edit lists: Lists, preserved: [Element]) {
-  claim is_faithful(lists, old lists)
-  claim is_faithful_to_older(lists, old lists, preserved)
-  claim is_part_of(lists, old lists)
-  claim every directive: Directive { is_trimmed(lists, directive, preserved) }
-  claim lists.size == (old lists).size
+fn trim_all(edit draft: Draft) {
+  claim is_short_form(draft, old draft.lists)
+  claim every directive: Directive { is_trimmed(draft, directive) }
+  claim draft.lists.size == (old draft.lists).size
 
   for at, directive in Directive.all {
-    invariant every done: Directive { Int(done) >= at or is_trimmed(lists, done, preserved) }
+    invariant every done: Directive { Int(done) >= at or is_trimmed(draft, done) }
 
-    trim(edit lists, directive, preserved)
+    trim(edit draft, directive)
   }
 }
 
 // Drops the sources that mean nothing to the resources which still rely on `directive`.
-fn trim(edit lists: Lists, directive: Directive, preserved: [Element]) {
-  claim is_faithful(lists, old lists)
-  claim is_faithful_to_older(lists, old lists, preserved)
-  claim is_part_of(lists, old lists)
-  claim is_trimmed(lists, directive, preserved)
+fn trim(edit draft: Draft, directive: Directive) {
+  claim is_short_form(draft, old draft.lists)
+  claim is_trimmed(draft, directive)
   claim every other: Directive {
-    if is_trimmed(old lists, other, preserved) { is_trimmed(lists, other, preserved) }
+    if is_trimmed(old draft, other) { is_trimmed(draft, other) }
   }
 
-  sources = lists.get(directive) else return
-  resources = resources_consulting(lists, directive, preserved)
-  lists[directive] = useful(sources, resources)
-  proof trimming_is_faithful(lists, old lists, directive, resources)
+  sources = draft.lists.get(directive) else return
+  resources = resources_consulting(draft, directive)
+  draft.lists[directive] = useful(sources, resources)
+  proof trimming_is_faithful(draft.lists, old draft.lists, directive, resources)
   prove every other: Directive {
     every resource: Resource {
-      is_consulted_for(other, resource, lists, preserved)
-        == is_consulted_for(other, resource, old lists, preserved)
+      is_consulted_for(other, resource, draft) == is_consulted_for(other, resource, old draft)
     }
   }
 }
 
-fn resources_consulting(
-  lists: Lists,
-  directive: Directive,
-  preserved: [Element],
-) -> List<Resource> {
+fn resources_consulting(draft: Draft, directive: Directive) -> List<Resource> {
   claim every resource: Resource {
-    result.has(resource) == is_consulted_for(directive, resource, lists, preserved)
+    result.has(resource) == is_consulted_for(directive, resource, draft)
   }
 
-  older = preserved.filter(element => older_governor(lists, element) == directive)
-  governed_by(lists, directive) + older.map(element => element.resource)
+  draft.lookups_in(directive).map(lookup => lookup.resource())
 }
 
 fn useful(sources: [Source], resources: [Resource]) -> List<Source> {
@@ -146,42 +126,35 @@ fn useful(sources: [Source], resources: [Resource]) -> List<Source> {
 }
 
 // Removes `directive`, unless a browser could tell.
-fn try_drop(edit lists: Lists, directive: Directive, preserved: [Element]) {
-  claim is_faithful(lists, old lists)
-  claim is_faithful_to_older(lists, old lists, preserved)
-  claim is_part_of(lists, old lists)
-  claim lists.size < (old lists).size or identical(lists, old lists)
+fn try_drop(edit draft: Draft, directive: Directive) {
+  claim is_short_form(draft, old draft.lists)
+  claim draft.lists.size < (old draft.lists).size or identical(draft, old draft)
 
-  if not lists.has(directive) { return }
-  var changed = lists
+  if not draft.lists.has(directive) { return }
+  var changed = draft.lists
   _ = changed.swap_remove(directive)
-  affected = Resource.all.filter(resource => defers_to(resource.directive, directive))
-  if not affected.all(resource => can_replace(changed, lists, resource)) { return }
-  if preserved.any(
-    it => it.broad == directive
-      and not can_stand_in(lists[:default_src], lists[directive], it.resource)
-  ) {
-    return
-  }
+  lookups = draft.lookups()
+  if lookups.any(it => it.tries(directive) and not can_replace(changed, draft.lists, it)) { return }
 
-  prove every resource: Resource { is_faithful_for(changed, lists, resource) } by {
+  prove every resource: Resource { is_faithful_for(changed, draft.lists, resource) } by {
     if defers_to(resource.directive, directive) {
-      prove affected.has(resource)
+      prove lookups.has(:level_3(resource))
     } else {
-      prove governor(changed, resource) == governor(lists, resource)
+      prove governor(changed, resource) == governor(draft.lists, resource)
     }
   }
 
-  lists = changed
+  draft.lists = changed
 }
 
-fn can_replace(new_lists: Lists, old_lists: Lists, resource: Resource) -> Bool {
-  claim if result { is_faithful_for(new_lists, old_lists, resource) }
-  claim if result { governor(new_lists, resource) is not none }
+fn can_replace(new_lists: Lists, old_lists: Lists, lookup: Lookup) -> Bool {
+  claim if result and lookup is :level_3(resource) {
+    is_faithful_for(new_lists, old_lists, resource) and governor(new_lists, resource) is not none
+  }
 
-  before = old_lists[governor(old_lists, resource) else return false]
-  after = new_lists[governor(new_lists, resource) else return false]
-  can_stand_in(after, before, resource)
+  before = old_lists.get(lookup.end_in(old_lists) else return false) else return false
+  after = new_lists.get(lookup.end_in(new_lists) else return false) else return false
+  can_stand_in(after, before, lookup.resource())
 }
 
 fn can_stand_in(after: [Source], before: [Source], resource: Resource) -> Bool {
@@ -202,6 +175,14 @@ fn cancels_any(sources: [Source], victims: [Source], resource: Resource) -> Bool
   )
 }
 
+// Whether `short` has nothing that `long` lacks, and no browser that it's for could tell them
+// apart.
+pub spec fn is_short_form(short: Draft, long: Lists) -> Bool {
+  is_part_of(short.lists, long)
+    and is_faithful(short.lists, long)
+    and is_faithful_to_older(short, long)
+}
+
 // Whether `short` has nothing that `long` lacks, and still has its default.
 pub spec fn is_part_of(short: Lists, long: Lists) -> Bool {
   short.has(:default_src) == long.has(:default_src) and every directive, sources in short {
@@ -210,24 +191,19 @@ pub spec fn is_part_of(short: Lists, long: Lists) -> Bool {
 }
 
 // Whether each source of `directive` does something for a resource that relies on it.
-pub spec fn is_trimmed(lists: Lists, directive: Directive, preserved: [Element]) -> Bool {
-  sources = lists.get(directive) else return true
+pub spec fn is_trimmed(draft: Draft, directive: Directive) -> Bool {
+  sources = draft.lists.get(directive) else return true
   every source in sources {
     any resource: Resource {
-      is_consulted_for(directive, resource, lists, preserved) and counts(source, resource, sources)
+      is_consulted_for(directive, resource, draft) and counts(source, resource, sources)
     }
   }
 }
 
-// Whether `resource` relies on `directive`, or is in `preserved` and does so in an older browser.
-spec fn is_consulted_for(
-  directive: Directive,
-  resource: Resource,
-  lists: Lists,
-  preserved: [Element],
-) -> Bool {
-  governor(lists, resource) == directive or any element in preserved {
-    element.resource == resource and older_governor(lists, element) == directive
+// Whether `resource` relies on `directive`, or is preserved and does so in an older browser.
+spec fn is_consulted_for(directive: Directive, resource: Resource, draft: Draft) -> Bool {
+  governor(draft.lists, resource) == directive or any element in draft.preserved {
+    element.resource == resource and older_governor(draft.lists, element) == directive
   }
 }
 

@@ -5,7 +5,7 @@ import /tests/samples { hash }
 
 fn short_form(declaration: Str, other: Str = "") -> Text {
   scopes = find_scopes([Component("part", declaration), Component("other", other)])
-  lists = compact(spell_out(scopes, Lists()))
+  lists = compact(Draft { lists: spell_out(scopes, Lists()) }).lists
   clauses = Directive.all
     .filter(it => lists.has(it))
     .map(it => { "{it.word} {lists[it].map(source => "{source}").join(" ")}" })

@@ -2,9 +2,10 @@
 // follows CSP Level 3 ignores them.
 import ./compact { is_trimmed }
 import ./directive { Directive, Resource, applies, cancels }
+import ./draft { Draft }
 import ./lists { Lists, governed_by, governor, is_coherent_for, list_for }
 import ./meaning { is_coherent }
-import ./older { Element, older_governor, older_list_for }
+import ./older { older_governor, older_list_for }
 import ./source { Source }
 
 // Returns what follows the directive's own sources for the sake of old browsers, if `is_on`.
@@ -70,29 +71,29 @@ spec fn usual_fallbacks(directive: Directive, sources: [Source]) -> [Source] {
 
 // Only scripts can use a directive's 'strict-dynamic', and with no conflict, nobody has declared
 // what it or a nonce would cancel.
-pub proof fn fallbacks_are_usual(lists: Lists, preserved: [Element]) {
-  require every directive: Directive { is_trimmed(lists, directive, preserved) }
-  require every resource: Resource { is_coherent_for(lists, resource) }
-  require every element in preserved {
-    is_coherent(older_list_for(lists, element), element.resource)
+pub proof fn fallbacks_are_usual(draft: Draft) {
+  require every directive: Directive { is_trimmed(draft, directive) }
+  require every resource: Resource { is_coherent_for(draft.lists, resource) }
+  require every element in draft.preserved {
+    is_coherent(older_list_for(draft.lists, element), element.resource)
   }
 
-  require not list_for(lists, :worker).has(:keyword(:strict_dynamic))
+  require not list_for(draft.lists, :worker).has(:keyword(:strict_dynamic))
 
-  claim gets_the_usual_fallbacks(lists)
+  claim gets_the_usual_fallbacks(draft.lists)
 
-  prove every directive, sources in lists {
-    fallbacks_for(directive, lists, true) == usual_fallbacks(directive, sources)
+  prove every directive, sources in draft.lists {
+    fallbacks_for(directive, draft.lists, true) == usual_fallbacks(directive, sources)
   } by {
-    prove is_trimmed(lists, directive, preserved)
+    prove is_trimmed(draft, directive)
     if sources.has(:keyword(:strict_dynamic)) {
-      prove governor(lists, :script) == directive
-        or (preserved.has(:script) and older_governor(lists, :script) == directive)
-      prove governor(lists, :worker) != directive
-      prove is_coherent_for(lists, :script)
+      prove governor(draft.lists, :script) == directive
+        or (draft.preserved.has(:script) and older_governor(draft.lists, :script) == directive)
+      prove governor(draft.lists, :worker) != directive
+      prove is_coherent_for(draft.lists, :script)
       prove not sources.has(:scheme("https"))
-      prove if directive == :default_src { governed_by(lists, directive).has(:other) }
-      prove is_https_ignored(directive, lists) == (directive != :default_src)
+      prove if directive == :default_src { governed_by(draft.lists, directive).has(:other) }
+      prove is_https_ignored(directive, draft.lists) == (directive != :default_src)
     }
 
     prove if sources.has(:keyword(:unsafe_inline)) {

@@ -11,11 +11,14 @@
 // With fallbacks on, that browser is *owed* what scripts and style sheets get from needs in the
 // directives that it knows, and a header that gives it those *serves* it. `shorten` first compacts
 // without regard to it, so that a header which serves it anyway gains no source and no reason. If
-// that header doesn't, `elements_to_preserve` says what's owed, and `shorten` compacts again.
+// that header doesn't, `elements_to_preserve` says what's owed, and `shorten` compacts again. The
+// Draft then has a `Lookup.older` for each of those elements, which is all that compacting and the
+// reasons know of this browser.
 //
 // Browsers that are too old for nonces or 'strict-dynamic' are another matter, for fallback.stet.
 import ./component { Component }
 import ./directive { Directive, Resource, applies }
+import ./draft { Draft }
 import ./lists { Lists, allows, belongs_in, governor, is_granted, is_merged, usable, works_alike }
 import ./meaning { Request, admits, counts, is_coherent, is_possible, list_allows }
 import ./problem { is_met }
@@ -47,7 +50,7 @@ pub fn elements_to_preserve(lists: Lists, scopes: [Scope]) -> List<Element> {
 
   claim if is_sound(scopes) and are_compatible(scopes) {
     if result.is_empty() {
-      serves_the_rest(lists, scopes, [])
+      serves_the_rest(Draft { lists }, scopes)
     } else {
       every element: Element {
         result.has(element) or every scope in scopes { not has_to_be_listed(scope, element) }
@@ -104,7 +107,7 @@ pub fn is_owed(scope: Scope, element: Element) -> Bool {
 }
 
 // Whether an older browser looks for this need in `directive`, when it asks about `element`.
-pub fn is_sought_by_older(
+pub spec fn is_sought_by_older(
   directive: Directive,
   scope: Scope,
   element: Element,
@@ -138,30 +141,36 @@ pub spec fn allows_what_is_owed(lists: Lists, element: Element, scopes: [Scope])
   }
 }
 
-// Whether each element that has its -elem directive and isn't in `preserved` is served all the
+// Whether each element that has its -elem directive and isn't preserved is served all the
 // same.
-pub spec fn serves_the_rest(lists: Lists, scopes: [Scope], preserved: [Element]) -> Bool {
+pub spec fn serves_the_rest(draft: Draft, scopes: [Scope]) -> Bool {
   every element: Element {
-    if lists.has(element.resource.directive) and not preserved.has(element) {
-      allows_what_is_owed(lists, element, scopes)
+    if draft.lists.has(element.resource.directive) and not draft.preserved.has(element) {
+      allows_what_is_owed(draft.lists, element, scopes)
     }
   }
 }
 
-pub spec fn is_faithful_to_older(short: Lists, long: Lists, preserved: [Element]) -> Bool {
-  every element in preserved {
-    works_alike(older_list_for(short, element), older_list_for(long, element), element.resource)
+// Whether an older browser treats each preserved element alike under both.
+pub spec fn is_faithful_to_older(short: Draft, long: Lists) -> Bool {
+  every element in short.preserved {
+    works_alike(
+      older_list_for(short.lists, element),
+      older_list_for(long, element),
+      element.resource,
+    )
   }
 }
 
-// Whether each element in `preserved` is owed something, and has what the long form merged for it.
-pub spec fn is_preserved_from(
-  lists: Lists,
-  long_form: Lists,
-  scopes: [Scope],
-  preserved: [Element],
-) -> Bool {
-  is_faithful_to_older(lists, long_form, preserved) and every element in preserved {
+pub spec fn preserves_only_what_is_owed(draft: Draft, scopes: [Scope]) -> Bool {
+  every element in draft.preserved {
+    any scope in scopes { is_owed(scope, element) }
+  }
+}
+
+// Whether each preserved element is owed something, and has what the long form merged for it.
+pub spec fn is_preserved_from(draft: Draft, long_form: Lists, scopes: [Scope]) -> Bool {
+  is_faithful_to_older(draft, long_form) and every element in draft.preserved {
     long_form.has(element.broad)
       and is_merged(long_form[element.broad], element.broad, scopes)
       and any scope in scopes { is_owed(scope, element) }

@@ -3,10 +3,11 @@ import ./additions { additions_to, is_extended }
 import ./component { Need }
 import ./cover { covers }
 import ./directive { Directive, Resource, defers_to }
+import ./draft { Draft }
 import ./fallback { fallbacks_for }
-import ./lists { Lists, governed_by, governor, list_for }
+import ./lists { Lists, governor, list_for }
 import ./meaning { Request, admits, is_tried_before }
-import ./older { Element, is_sought_by_older }
+import ./older { is_sought_by_older }
 import ./repeats { without_repeats }
 import ./reporting { Reporting, report_word_for }
 import ./scope { Scope }
@@ -54,22 +55,21 @@ Entry is Shown {
   }
 }
 
-// Returns an entry for each word of `written`, in the header's order. `lists` was made from
-// `scopes`, and has the elements in `preserved` for an older browser too.
+// Returns an entry for each word of `written`, in the header's order. `draft` was made from
+// `scopes`.
 pub fn explain(
   written: Lists,
-  lists: Lists,
+  draft: Draft,
   scopes: [Scope],
-  preserved: [Element],
   reporting: Reporting?,
   fallbacks: Bool,
 ) -> List<Entry> {
-  proved require is_made_from(lists, scopes, preserved)
-  proved require is_extended(written, lists, reporting, fallbacks)
+  proved require is_made_from(draft, scopes)
+  proved require is_extended(written, draft.lists, reporting, fallbacks)
   claim every entry in result {
-    is_justified(entry, lists, scopes, preserved)
-      or is_fallback(entry, lists, fallbacks)
-      or is_report_word(entry, lists, reporting)
+    is_justified(entry, draft, scopes)
+      or is_fallback(entry, draft.lists, fallbacks)
+      or is_report_word(entry, draft.lists, reporting)
   }
 
   claim every entry in result { entry.reasons.all_distinct(it => it) }
@@ -80,8 +80,8 @@ pub fn explain(
     invariant every it: Directive { Int(it) >= at or has_entries_for(entries, it, written) }
 
     words = written.get(directive) else continue
-    additions = additions_to(directive, lists, reporting, fallbacks)
-    needs = needs_for(directive, lists, scopes, preserved)
+    additions = additions_to(directive, draft.lists, reporting, fallbacks)
+    needs = needs_for(directive, draft, scopes)
     entries.append(entries_of(directive, words, additions, needs))
   }
 
@@ -106,21 +106,12 @@ fn entries_of(
   })
 }
 
-fn needs_for(
-  directive: Directive,
-  lists: Lists,
-  scopes: [Scope],
-  preserved: [Element],
-) -> List<Need> {
-  claim are_needs_for(result, directive, lists, scopes, preserved)
+// Returns the needs that a browser looks for in `directive`.
+fn needs_for(directive: Directive, draft: Draft, scopes: [Scope]) -> List<Need> {
+  claim are_needs_for(result, directive, draft, scopes)
 
-  resources = governed_by(lists, directive)
-  scopes
-    .filter(
-      scope => scope.resources.any(it => resources.has(it))
-        or preserved.any(it => is_sought_by_older(directive, scope, it, lists))
-    )
-    .map(scope => scope.need)
+  lookups = draft.lookups_in(directive)
+  scopes.filter(scope => lookups.any(lookup => lookup.seeks(scope))).map(scope => scope.need)
 }
 
 fn entry_for(directive: Directive, source: Source, needs: [Need]) -> Entry {
@@ -141,15 +132,10 @@ fn reason_for(directive: Directive, source: Source, need: Need) -> Reason {
 }
 
 // Whether `entry` is in the header and has a reason, and all of its reasons are true.
-pub spec fn is_justified(
-  entry: Entry,
-  lists: Lists,
-  scopes: [Scope],
-  preserved: [Element],
-) -> Bool {
-  is_written(entry.directive, entry.source, lists)
+pub spec fn is_justified(entry: Entry, draft: Draft, scopes: [Scope]) -> Bool {
+  is_written(entry.directive, entry.source, draft.lists)
     and entry.reasons.size > 0
-    and every reason in entry.reasons { is_true_of(reason, entry, lists, scopes, preserved) }
+    and every reason in entry.reasons { is_true_of(reason, entry, draft, scopes) }
 }
 
 // Whether `entry` is one of its directive's fallbacks for old browsers, and says just that.
@@ -177,26 +163,20 @@ spec fn is_written(directive: Directive, source: Source, lists: Lists) -> Bool {
   if sources.size == 0 { source == :keyword(:nothing) } else { sources.has(source) }
 }
 
-spec fn is_true_of(
-  reason: Reason,
-  entry: Entry,
-  lists: Lists,
-  scopes: [Scope],
-  preserved: [Element],
-) -> Bool {
+spec fn is_true_of(reason: Reason, entry: Entry, draft: Draft, scopes: [Scope]) -> Bool {
   if reason == :unneeded {
     return entry.source == :keyword(:nothing)
-      and every scope in scopes { not relies_on(scope, entry.directive, lists) }
+      and every scope in scopes { not relies_on(scope, entry.directive, draft.lists) }
   }
 
   any scope in scopes {
     (any resource in scope.resources {
-      governor(lists, resource) == entry.directive
-        and describes(reason, entry, scope.need, resource, lists)
+      governor(draft.lists, resource) == entry.directive
+        and describes(reason, entry, scope.need, resource, draft.lists)
     })
-      or any element in preserved {
-        is_sought_by_older(entry.directive, scope, element, lists)
-          and describes(reason, entry, scope.need, element.resource, lists)
+      or any element in draft.preserved {
+        is_sought_by_older(entry.directive, scope, element, draft.lists)
+          and describes(reason, entry, scope.need, element.resource, draft.lists)
       }
   }
 }
@@ -227,23 +207,18 @@ spec fn relies_on(scope: Scope, directive: Directive, lists: Lists) -> Bool {
   any resource in scope.resources { governor(lists, resource) == directive }
 }
 
-spec fn is_sought_in(
-  scope: Scope,
-  directive: Directive,
-  lists: Lists,
-  preserved: [Element],
-) -> Bool {
-  relies_on(scope, directive, lists)
-    or any element in preserved { is_sought_by_older(directive, scope, element, lists) }
+spec fn is_sought_in(scope: Scope, directive: Directive, draft: Draft) -> Bool {
+  relies_on(scope, directive, draft.lists)
+    or any element in draft.preserved { is_sought_by_older(directive, scope, element, draft.lists) }
 }
 
-// Whether each source of `lists` was declared by a need that relies on its directive, and each
+// Whether each source of `draft` was declared by a need that relies on its directive, and each
 // need has a source for each of its resources.
-pub spec fn is_made_from(lists: Lists, scopes: [Scope], preserved: [Element]) -> Bool {
-  (every directive, sources in lists {
+pub spec fn is_made_from(draft: Draft, scopes: [Scope]) -> Bool {
+  (every directive, sources in draft.lists {
     every source in sources {
       any scope in scopes {
-        scope.need.source == source and is_sought_in(scope, directive, lists, preserved)
+        scope.need.source == source and is_sought_in(scope, directive, draft)
       }
     }
   })
@@ -251,7 +226,7 @@ pub spec fn is_made_from(lists: Lists, scopes: [Scope], preserved: [Element]) ->
       every resource in scope.resources {
         defers_to(resource.directive, scope.need.directive)
           and (scope.is_ban()
-            or any source in list_for(lists, resource) { covers(source, scope.need.source) })
+            or any source in list_for(draft.lists, resource) { covers(source, scope.need.source) })
       }
     }
 }

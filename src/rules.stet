@@ -3,6 +3,7 @@ import ./compact { is_faithful, is_part_of, is_trimmed }
 import ./component { Component, Need }
 import ./cover { has_none_covered }
 import ./directive { Directive, Resource, are_partners, defers_to, is_meant_for, needs_partner }
+import ./draft { Draft }
 import ./header { is_writable }
 import ./limits { Limits }
 import ./lists {
@@ -12,8 +13,7 @@ import ./meaning {
   Request, admits, counts, is_heeded, is_possible, is_tried_before, list_allows, turn_of,
 }
 import ./older {
-  Element, allows_what_is_owed, is_preserved_from, is_sought_by_older, older_governor,
-  older_list_for,
+  allows_what_is_owed, is_preserved_from, is_sought_by_older, older_governor, older_list_for,
 }
 import ./problem { is_met, is_permitted }
 import ./reason { is_made_from }
@@ -212,9 +212,9 @@ pub spec fn has_nothing_for_reports(lists: Lists) -> Bool {
 }
 
 // No directive has a source that does nothing there, or one that another of its sources covers.
-pub spec fn is_compact(lists: Lists, preserved: [Element]) -> Bool {
-  every directive, sources in lists {
-    is_trimmed(lists, directive, preserved) and has_none_covered(sources)
+pub spec fn is_compact(draft: Draft) -> Bool {
+  every directive, sources in draft.lists {
+    is_trimmed(draft, directive) and has_none_covered(sources)
   }
 }
 

@@ -4,20 +4,21 @@ part of older
 // Only a 'none' for `element` could stop a need in its broad directive from being for it, and that
 // would conflict with what it's owed. So those needs can't cancel each other.
 pub proof fn preserved_is_coherent(
-  lists: Lists,
+  draft: Draft,
   long_form: Lists,
   scopes: [Scope],
   components: [Component],
-  preserved: [Element],
 ) {
   require are_scopes_of(scopes, components), every scope in scopes { is_met(scope, scopes) }
-  require is_preserved_from(lists, long_form, scopes, preserved)
+  require is_preserved_from(draft, long_form, scopes)
 
-  claim every element in preserved {
-    is_coherent(older_list_for(lists, element), element.resource)
+  claim every element in draft.preserved {
+    is_coherent(older_list_for(draft.lists, element), element.resource)
   }
 
-  prove every element in preserved { is_coherent(long_form[element.broad], element.resource) } by {
+  prove every element in draft.preserved {
+    is_coherent(long_form[element.broad], element.resource)
+  } by {
     broad_needs_are_granted(element, scopes, components)
   }
 }
@@ -44,36 +45,31 @@ proof fn broad_needs_are_granted(element: Element, scopes: [Scope], components: 
   }
 }
 
-pub proof fn older_gets_what_is_owed(
-  lists: Lists,
-  long_form: Lists,
-  scopes: [Scope],
-  preserved: [Element],
-) {
+pub proof fn older_gets_what_is_owed(draft: Draft, long_form: Lists, scopes: [Scope]) {
   require is_sound(scopes),
-    is_preserved_from(lists, long_form, scopes, preserved),
-    lists.has(:default_src)
-  require every element in preserved {
-    is_coherent(older_list_for(lists, element), element.resource)
+    is_preserved_from(draft, long_form, scopes),
+    draft.lists.has(:default_src)
+  require every element in draft.preserved {
+    is_coherent(older_list_for(draft.lists, element), element.resource)
   }
 
-  require serves_the_rest(lists, scopes, preserved)
+  require serves_the_rest(draft, scopes)
   require every resource: Resource {
     every request: Request {
-      if is_granted(scopes, resource, request) { allows(lists, resource, request) }
+      if is_granted(scopes, resource, request) { allows(draft.lists, resource, request) }
     }
   }
 
-  claim every element: Element { allows_what_is_owed(lists, element, scopes) }
+  claim every element: Element { allows_what_is_owed(draft.lists, element, scopes) }
 
-  prove every element in preserved { allows_what_is_owed(lists, element, scopes) } by {
+  prove every element in draft.preserved { allows_what_is_owed(draft.lists, element, scopes) } by {
     prove older_list_for(long_form, element) == long_form[element.broad]
-    preserved_gets_its_due(lists, long_form[element.broad], element, scopes)
+    preserved_gets_its_due(draft.lists, long_form[element.broad], element, scopes)
   }
 
   prove every element: Element {
-    lists.has(element.resource.directive)
-      or governor(lists, element.resource) == older_governor(lists, element)
+    draft.lists.has(element.resource.directive)
+      or governor(draft.lists, element.resource) == older_governor(draft.lists, element)
   }
 }
 

@@ -1,20 +1,12 @@
 // Why the reasons that an entry is given are true.
 part of reason
 
-spec fn are_needs_for(
-  needs: [Need],
-  directive: Directive,
-  lists: Lists,
-  scopes: [Scope],
-  preserved: [Element],
-) -> Bool {
+spec fn are_needs_for(needs: [Need], directive: Directive, draft: Draft, scopes: [Scope]) -> Bool {
   (every need in needs {
-    any scope in scopes {
-      scope.need == need and is_sought_in(scope, directive, lists, preserved)
-    }
+    any scope in scopes { scope.need == need and is_sought_in(scope, directive, draft) }
   })
     and every scope in scopes {
-      if is_sought_in(scope, directive, lists, preserved) { needs.has(scope.need) }
+      if is_sought_in(scope, directive, draft) { needs.has(scope.need) }
     }
 }
 
@@ -39,27 +31,21 @@ spec fn accounts_for(entry: Entry, needs: [Need]) -> Bool {
     }
 }
 
-proof fn reasons_are_true(
-  entry: Entry,
-  needs: [Need],
-  lists: Lists,
-  scopes: [Scope],
-  preserved: [Element],
-) {
-  require is_made_from(lists, scopes, preserved),
-    are_needs_for(needs, entry.directive, lists, scopes, preserved)
-  require accounts_for(entry, needs), is_written(entry.directive, entry.source, lists)
-  claim is_justified(entry, lists, scopes, preserved)
+proof fn reasons_are_true(entry: Entry, needs: [Need], draft: Draft, scopes: [Scope]) {
+  require is_made_from(draft, scopes), are_needs_for(needs, entry.directive, draft, scopes)
+  require accounts_for(entry, needs), is_written(entry.directive, entry.source, draft.lists)
+  claim is_justified(entry, draft, scopes)
 
   prove every scope in scopes {
     every resource in scope.resources {
-      if governor(lists, resource) == entry.directive and covers(entry.source, scope.need.source) {
+      if governor(draft.lists, resource) == entry.directive
+          and covers(entry.source, scope.need.source) {
         describes(
           reason_for(entry.directive, entry.source, scope.need),
           entry,
           scope.need,
           resource,
-          lists,
+          draft.lists,
         )
       }
     }

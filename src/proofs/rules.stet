@@ -145,57 +145,62 @@ pub proof fn stays_uncovered(lists: Lists, long_form: Lists) {
 }
 
 pub proof fn sources_match_needs(
-  lists: Lists,
+  draft: Draft,
   long_form: Lists,
   scopes: [Scope],
   components: [Component],
-  preserved: [Element],
 ) {
-  require are_scopes_of(scopes, components), is_faithful(lists, long_form)
-  require every directive: Directive { is_trimmed(lists, directive, preserved) }
-  require is_preserved_from(lists, long_form, scopes, preserved)
+  require are_scopes_of(scopes, components), is_faithful(draft.lists, long_form)
+  require every directive: Directive { is_trimmed(draft, directive) }
+  require is_preserved_from(draft, long_form, scopes)
   require every resource: Resource {
     matches_grants(list_for(long_form, resource), resource, scopes)
   }
 
-  claim is_made_from(lists, scopes, preserved)
+  claim is_made_from(draft, scopes)
 
   prove every scope in scopes {
     every resource in scope.resources { defers_to(resource.directive, scope.need.directive) }
   }
 
   prove every resource: Resource {
-    matches_grants(list_for(lists, resource), resource, scopes)
+    matches_grants(list_for(draft.lists, resource), resource, scopes)
   } by {
-    prove every source in list_for(lists, resource) {
-      works(source, lists, resource) == works(source, long_form, resource)
+    prove every source in list_for(draft.lists, resource) {
+      works(source, draft.lists, resource) == works(source, long_form, resource)
     }
 
     prove every source in list_for(long_form, resource) {
-      works(source, lists, resource) == works(source, long_form, resource)
+      works(source, draft.lists, resource) == works(source, long_form, resource)
     }
   }
 
-  prove every element in preserved {
-    every source in older_list_for(lists, element) {
-      if counts(source, element.resource, older_list_for(lists, element)) {
+  prove every element in draft.preserved {
+    every source in older_list_for(draft.lists, element) {
+      if counts(source, element.resource, older_list_for(draft.lists, element)) {
         long_form[element.broad].has(source) and any scope in scopes {
           scope.need.source == source
-            and is_sought_by_older(older_governor(lists, element), scope, element, lists)
+            and is_sought_by_older(
+              older_governor(draft.lists, element),
+              scope,
+              element,
+              draft.lists,
+            )
         }
       }
     }
   }
 
-  prove every directive, sources in lists {
+  prove every directive, sources in draft.lists {
     every source in sources {
       (any resource: Resource {
-        governor(lists, resource) == directive
+        governor(draft.lists, resource) == directive
           and any scope in scopes { scope.grants(resource) and scope.need.source == source }
       })
-        or any element in preserved {
+        or any element in draft.preserved {
           any scope in scopes {
-            scope.need.source == source and is_sought_by_older(directive, scope, element, lists)
+            scope.need.source == source
+              and is_sought_by_older(directive, scope, element, draft.lists)
           }
         }
     }
