@@ -35,8 +35,9 @@ pub fn Draft.lookups_in(self, directive: Directive) -> List<Lookup> {
       == (@preserved.has(element) and older_governor(@lists, element) == directive)
   }
 
+  // Most never try it, which is quicker to see than where they end.
   var lookups = @lookups()
-  lookups.retain(lookup => lookup.end_in(@lists) == directive)
+  lookups.retain(lookup => lookup.tries(directive) and lookup.end_in(@lists) == directive)
   lookups
 }
 
