@@ -40,6 +40,8 @@ import ./src/scope { Scope, are_scopes_of, find_scopes }
 import ./src/source
 import ./src/syntax { is_unbroken, joined }
 
+part src/laws
+
 pub type Component = component.Component
 pub type Need = component.Need
 pub type Limits = limiting.Limits
@@ -189,44 +191,6 @@ pub fn merge(
   Policy { draft, written, scopes, max_bytes: limits.max_bytes, reporting, fallbacks }
 }
 
-// Adding components or needs takes nothing away from a resource that has the default behind it.
-pub proof fn adding_takes_nothing_away(fewer: [Component], more: [Component], limits: Limits) {
-  require every part in fewer {
-    any grown in more { extends(grown, part) }
-  }
-
-  claim if merge(fewer, limits) returns before and merge(more, limits) returns after {
-    allows_as_much(after.draft.lists, before.draft.lists)
-  }
-
-  needs_only_grow(fewer, more)
-}
-
-// A browser allows the same whether or not the application asks for reports.
-pub proof fn reporting_allows_the_same(
-  components: [Component],
-  limits: Limits,
-  reporting: Reporting,
-  fallbacks: Bool,
-) {
-  claim if merge(components, limits, none, fallbacks) returns plain
-      and merge(components, limits, reporting, fallbacks) returns reported {
-    allow_the_same(reported.written, plain.written)
-  }
-}
-
-// A browser that follows CSP Level 3 allows the same with fallbacks as without.
-pub proof fn fallbacks_allow_the_same(
-  components: [Component],
-  limits: Limits,
-  reporting: Reporting?,
-) {
-  claim if merge(components, limits, reporting) returns plain
-      and merge(components, limits, reporting, fallbacks: true) returns lenient {
-    allow_the_same(lenient.written, plain.written)
-  }
-}
-
 // Returns each entry of the header, in order, with the needs that it's there for.
 pub fn Policy.entries(self) -> List<Entry> {
   claim every entry in result {
@@ -330,18 +294,6 @@ fn Policy.header_as(self, role: Role, token: Str?) -> Header fails ResponseError
   Header { name: role.header_name, value }
 }
 
-spec fn Policy.spelled(self, token: [u8]) -> [u8] { joined(header.clauses_of(@written, token)) }
-
-// Whether `value` is this policy's text for `token`, and a browser reads just this policy in it.
-spec fn Policy.is_sent_as(self, value: [u8], token: [u8]) -> Bool {
-  value == @spelled(token) and header.reads_as(value, @written, token)
-}
-
-spec fn Policy.cannot_be_sent(self, token: Str?) -> Bool {
-  (token is none and @needs_nonce())
-    or (@max_bytes is some(limit) and @spelled(token else "").size > limit)
-}
-
 // Returns what `trial` would take away if it replaced `enforced`. A need that it may or may not
 // cover is listed, so if nothing is, the trial allows all that the enforced policy does.
 pub fn compare(enforced: Policy, trial: Policy) -> List<Loss> {
@@ -361,23 +313,14 @@ pub fn compare(enforced: Policy, trial: Policy) -> List<Loss> {
   losses
 }
 
-// A comparison is the same with fallbacks as without, whichever side the policy is on.
-pub proof fn fallbacks_change_no_loss(
-  components: [Component],
-  limits: Limits,
-  reporting: Reporting?,
-  other: Policy,
-) {
-  claim if merge(components, limits, reporting) returns plain
-      and merge(components, limits, reporting, fallbacks: true) returns lenient {
-    compare(lenient, other) == compare(plain, other)
-      and compare(other, lenient) == compare(other, plain)
-  }
+spec fn Policy.spelled(self, token: [u8]) -> [u8] { joined(header.clauses_of(@written, token)) }
 
-  if merge(components, limits, reporting) returns plain
-      and merge(components, limits, reporting, fallbacks: true) returns lenient {
-    loss.equivalents_lose_the_same(
-      lenient.draft.lists, plain.draft.lists, plain.scopes, other.draft.lists, other.scopes,
-    )
-  }
+// Whether `value` is this policy's text for `token`, and a browser reads just this policy in it.
+spec fn Policy.is_sent_as(self, value: [u8], token: [u8]) -> Bool {
+  value == @spelled(token) and header.reads_as(value, @written, token)
+}
+
+spec fn Policy.cannot_be_sent(self, token: Str?) -> Bool {
+  (token is none and @needs_nonce())
+    or (@max_bytes is some(limit) and @spelled(token else "").size > limit)
 }
