@@ -16,27 +16,19 @@ import ./src/compact { shorten }
 import ./src/component
 import ./src/directive
 import ./src/draft { Draft }
-import ./src/fallback { fallbacks_are_usual, gets_the_usual_fallbacks }
 import ./src/header
 import ./src/limits as limiting
 import ./src/lists { Lists, spell_out }
 import ./src/loss { find_losses }
 import ./src/nonce as nonces
-import ./src/older { older_gets_what_is_owed, preserved_is_coherent }
-import ./src/problem { find_conflicts, find_excesses, find_oversize }
+import ./src/problem { find_oversize, find_problems, is_acceptable, says_nothing_twice }
 import ./src/reason
-import ./src/repeats { without_repeats }
 import ./src/reporting as reports
 import ./src/response { endpoints }
 import ./src/rules {
-  allows_as_much, allows_every_need, allows_only_needs, bans_hold, ceiling_holds, extends,
-  gives_workers_their_places, grants_are_needs, has_no_false_wildcard, has_nothing_for_reports,
-  holds_only_declared, honors_every_ban, is_acceptable, is_compact, keeps_the_default,
-  leaves_the_unnamed_open, lets_scripts_start, reports_are_undeclared, needs_only_grow,
-  sources_are_declared, owed_is_declared, scripts_can_start, serves_older_browsers,
-  sources_match_needs, stays_uncovered, stays_under, workers_get_places,
+  Steps, allows_as_much, extends, needs_only_grow, obeys_the_rules, serves_older_browsers,
 }
-import ./src/scope { Scope, are_scopes_of, find_scopes }
+import ./src/scope { Scope, find_scopes }
 import ./src/source
 import ./src/syntax { is_unbroken, joined }
 
@@ -114,80 +106,39 @@ pub fn merge(
   reporting: Reporting? = none,
   fallbacks: Bool = false,
 ) -> Policy fails Rejected {
-  claim if succeeds { allows_every_need(result.draft.lists, components) }
-  claim if succeeds { allows_only_needs(result.draft.lists, components, limits) }
-  claim if succeeds {
-    leaves_the_unnamed_open(result.draft.lists, components, limits)
-  }
-
-  claim if succeeds { holds_only_declared(result.draft.lists, components) }
-  claim if succeeds { has_no_false_wildcard(result.draft.lists) }
-  claim if succeeds { is_compact(result.draft) }
-  claim if succeeds { keeps_the_default(result.draft.lists, components) }
-  claim if succeeds { gives_workers_their_places(result.draft.lists, components) }
-  claim if succeeds { lets_scripts_start(result.draft.lists) }
-  claim if succeeds { honors_every_ban(result.draft.lists, components) }
-  claim if succeeds { stays_under(result.draft.lists, limits.ceiling) }
-  claim if succeeds { has_nothing_for_reports(result.draft.lists) }
-  claim if succeeds { gets_the_usual_fallbacks(result.draft.lists) }
+  // What the policy allows. src/rules.stet lists each rule of NOTES.md with the claim that keeps
+  // it.
+  claim if succeeds { obeys_the_rules(result.draft, components, limits) }
   claim if succeeds and fallbacks { serves_older_browsers(result.written, components) }
 
   // It refuses whatever conflicts or is over the ceiling, and otherwise only what's too long.
   claim if succeeds { is_acceptable(find_scopes(components), limits) }
   claim if is_acceptable(find_scopes(components), limits) and limits.max_bytes is none { succeeds }
-  claim if fails Rejected(rejected) { problem.says_nothing_twice(rejected.problems) }
+  claim if fails Rejected(rejected) { says_nothing_twice(rejected.problems) }
+
   claim if succeeds {
-    result.max_bytes == limits.max_bytes
-      and result.reporting == reporting
-      and result.fallbacks == fallbacks
+    result.is_merged_from(components, limits, reporting, fallbacks)
   }
-
-  claim if succeeds { are_scopes_of(result.scopes, components) }
-
-  // What the application adds has no say in what the needs merge into, apart from what fallbacks
-  // preserve for an older browser, which leaves each resource with the same working sources.
-  spec long_form = spell_out(find_scopes(components), limits.ceiling)
-  claim if succeeds { result.scopes == find_scopes(components) }
-  claim if succeeds {
-    identical(result.draft, shorten(long_form, result.scopes, fallbacks))
-  }
-
-  claim if succeeds { loss.are_equivalent(result.draft.lists, long_form) }
-  claim if succeeds and not fallbacks { result.draft.preserved.is_empty() }
 
   scopes = find_scopes(components)
-  draft = shorten(spell_out(scopes, limits.ceiling), scopes, fallbacks)
-  spec lists = draft.lists
+  long_form = spell_out(scopes, limits.ceiling)
+  draft = shorten(long_form, scopes, fallbacks)
   written = with_additions(draft.lists, reporting, fallbacks)
-  var problems = find_conflicts(scopes) + find_excesses(scopes, limits)
+  problems = find_problems(scopes, written, limits)
+  if not problems.is_empty() { fail Rejected { problems } }
 
-  // If even the shortest token won't fit, that's better found now than in each response.
-  shortest = header.write(written, "x".repeat(nonces.min_size))
-  if find_oversize(shortest, limits.max_bytes) is some(oversize) {
-    problems.push(:too_long(oversize))
+  spec steps = Steps {
+    components,
+    limits,
+    reporting,
+    fallbacks,
+    scopes,
+    long_form: spell_out(scopes, limits.ceiling),
+    draft,
+    written,
   }
 
-  if not problems.is_empty() { fail Rejected { problems: without_repeats(problems) } }
-
-  proof sources_are_declared(lists, long_form, scopes, components)
-  proof reports_are_undeclared(lists, long_form, scopes, components, limits)
-  proof additions.stays_writable(written, lists, reporting, fallbacks)
-  proof sources_match_needs(draft, long_form, scopes, components)
-  proof loss.faithful_is_equivalent(lists, long_form)
-  proof stays_uncovered(lists, long_form)
-  proof grants_are_needs(lists, scopes, components, limits)
-  proof workers_get_places(lists, long_form, scopes, components, limits)
-  proof scripts_can_start(lists, scopes)
-  proof preserved_is_coherent(draft, long_form, scopes, components)
-  prove if fallbacks { serves_older_browsers(written, components) } by {
-    older_gets_what_is_owed(draft, long_form, scopes)
-    additions.older_loses_nothing(written, lists, reporting, fallbacks)
-    owed_is_declared(written, scopes, components)
-  }
-
-  proof fallbacks_are_usual(draft)
-  proof bans_hold(lists, scopes, components, limits.ceiling)
-  proof ceiling_holds(lists, scopes, limits)
+  proof steps.prove_the_rules()
   Policy { draft, written, scopes, max_bytes: limits.max_bytes, reporting, fallbacks }
 }
 
@@ -311,6 +262,23 @@ pub fn compare(enforced: Policy, trial: Policy) -> List<Loss> {
     losses, enforced.draft.lists, enforced.scopes, trial.draft.lists, trial.scopes,
   )
   losses
+}
+
+// Whether the policy has these settings, and they had no say in what the needs merged into. Only
+// what fallbacks preserve differs, which leaves each resource with the same working sources.
+spec fn Policy.is_merged_from(
+  self,
+  components: [Component],
+  limits: Limits,
+  reporting: Reporting?,
+  fallbacks: Bool,
+) -> Bool {
+  long_form = spell_out(@scopes, limits.ceiling)
+  (@max_bytes, @reporting, @fallbacks) == (limits.max_bytes, reporting, fallbacks)
+    and @scopes == find_scopes(components)
+    and identical(@draft, shorten(long_form, @scopes, fallbacks))
+    and loss.are_equivalent(@draft.lists, long_form)
+    and (fallbacks or @draft.preserved.is_empty())
 }
 
 spec fn Policy.spelled(self, token: [u8]) -> [u8] { joined(header.clauses_of(@written, token)) }

@@ -1,7 +1,10 @@
 // Finds the needs that no header could honor, and those that break the application's limits.
 import ./component { Need }
 import ./directive { Resource, cancels }
+import ./header
 import ./limits { Limits }
+import ./lists { Lists }
+import ./nonce
 import ./repeats { one_of_each, without_repeats }
 import ./scope { Scope, are_compatible }
 import ./source { kind_of }
@@ -47,7 +50,24 @@ Rejected is Shown {
   fn text(self) -> Text { @problems.map(problem => "{problem}").join("\n") }
 }
 
-pub fn find_conflicts(scopes: [Scope]) -> List<Problem> {
+// Returns each distinct reason why `written`, which was made from `scopes`, can't be a header.
+pub fn find_problems(scopes: [Scope], written: Lists, limits: Limits) -> List<Problem> {
+  claim if result.is_empty() { is_acceptable(scopes, limits) and are_compatible(scopes) }
+  claim if is_acceptable(scopes, limits) and limits.max_bytes is none { result.is_empty() }
+  claim says_nothing_twice(result)
+
+  var problems = find_conflicts(scopes) + find_excesses(scopes, limits)
+
+  // If even the shortest token won't fit, that's better found now than in each response.
+  shortest = header.write(written, "x".repeat(nonce.min_size))
+  if find_oversize(shortest, limits.max_bytes) is some(oversize) {
+    problems.push(:too_long(oversize))
+  }
+
+  without_repeats(problems)
+}
+
+fn find_conflicts(scopes: [Scope]) -> List<Problem> {
   claim result.is_empty() == every scope in scopes { is_met(scope, scopes) }
   claim if result.is_empty() { are_compatible(scopes) }
   claim every problem in result { names_cancelers_once(problem) }
@@ -94,7 +114,7 @@ fn blocks(canceler: Scope, victim: Scope, resource: Resource) -> Bool {
     and canceler.resources.has(resource)
 }
 
-pub fn find_excesses(scopes: [Scope], limits: Limits) -> List<Problem> {
+fn find_excesses(scopes: [Scope], limits: Limits) -> List<Problem> {
   claim result.is_empty() == every scope in scopes { is_permitted(scope, limits) }
   claim every problem in result { names_cancelers_once(problem) }
 
@@ -112,6 +132,10 @@ fn excess_of(scope: Scope, limits: Limits) -> Problem? {
 pub fn find_oversize(header: Str, max_bytes: Size?) -> Oversize? {
   limit = try max_bytes
   if header.size > limit { Oversize { bytes: header.size, max_bytes: limit } } else { none }
+}
+
+pub spec fn is_acceptable(scopes: [Scope], limits: Limits) -> Bool {
+  every scope in scopes { is_met(scope, scopes) and is_permitted(scope, limits) }
 }
 
 // Whether a need asks for something, and nothing in `scopes` closes or cancels any of it. For

@@ -1,28 +1,61 @@
 // The rules that `merge` is proved to keep, in terms of what a browser would allow.
-import ./compact { is_faithful, is_part_of, is_trimmed }
+import ./additions { is_extended, older_loses_nothing, stays_writable }
+import ./compact { is_faithful, is_part_of, is_trimmed, shorten }
 import ./component { Component, Need }
 import ./cover { has_none_covered }
 import ./directive { Directive, Resource, are_partners, defers_to, is_meant_for, needs_partner }
 import ./draft { Draft }
+import ./fallback { fallbacks_are_usual, gets_the_usual_fallbacks }
 import ./header { is_writable }
 import ./limits { Limits }
 import ./lists {
-  Lists, allows, governor, is_granted, is_merged, is_open, list_for, matches_grants, works,
+  Lists, allows, governor, is_granted, is_merged, is_open, list_for, matches_grants, spell_out,
+  works,
 }
+import ./loss { are_equivalent, faithful_is_equivalent, is_comparable }
 import ./meaning {
   Request, admits, counts, is_heeded, is_possible, is_tried_before, list_allows, turn_of,
 }
 import ./older {
-  allows_what_is_owed, is_preserved_from, is_sought_by_older, older_governor, older_list_for,
+  allows_what_is_owed, is_preserved_from, is_sought_by_older, older_gets_what_is_owed,
+  older_governor, older_list_for, preserved_is_coherent,
 }
-import ./problem { is_met, is_permitted }
+import ./problem { is_acceptable, is_met, is_permitted }
 import ./reason { is_made_from }
-import ./scope { Scope, are_scopes_of, asks_for, bans }
+import ./reporting { Reporting }
+import ./scope { Scope, are_compatible, are_scopes_of, asks_for, bans, find_scopes }
 import ./source { Source, is_false_wildcard }
 
 part proofs/rules
 
-pub spec fn allows_every_need(lists: Lists, components: [Component]) -> Bool {
+// Each comment starts with the name of a rule in NOTES.md, and the lines under it keep that rule.
+pub spec fn obeys_the_rules(draft: Draft, components: [Component], limits: Limits) -> Bool {
+  lists = draft.lists
+
+  // Needs are met.
+  allows_every_need(lists, components)
+    and leaves_the_unnamed_open(lists, components, limits)
+    and lets_scripts_start(lists)
+    // Nothing more is allowed.
+    and allows_only_needs(lists, components, limits)
+    and holds_only_declared(lists, components)
+    and honors_every_ban(lists, components)
+    // The default is kept.
+    and keeps_the_default(lists, components)
+    // Problems are reported, so nothing gets past the ceiling.
+    and stays_under(lists, limits.ceiling)
+    // Nothing is smuggled in. `Policy.header` claims the rest of this rule.
+    and has_nothing_for_reports(lists)
+    // No wildcard is false.
+    and has_no_false_wildcard(lists)
+    // Workers get their places.
+    and gives_workers_their_places(lists, components)
+    // README.md promises these two.
+    and is_compact(draft)
+    and gets_the_usual_fallbacks(lists)
+}
+
+spec fn allows_every_need(lists: Lists, components: [Component]) -> Bool {
   every resource: Resource {
     every request: Request {
       if is_needed(components, resource, request) { allows(lists, resource, request) }
@@ -30,7 +63,7 @@ pub spec fn allows_every_need(lists: Lists, components: [Component]) -> Bool {
   }
 }
 
-pub spec fn allows_only_needs(lists: Lists, components: [Component], limits: Limits) -> Bool {
+spec fn allows_only_needs(lists: Lists, components: [Component], limits: Limits) -> Bool {
   every resource: Resource {
     every request: Request {
       if allows(lists, resource, request) {
@@ -57,7 +90,7 @@ spec fn is_unnamed(resource: Resource, components: [Component], limits: Limits) 
     }
 }
 
-pub spec fn leaves_the_unnamed_open(lists: Lists, components: [Component], limits: Limits) -> Bool {
+spec fn leaves_the_unnamed_open(lists: Lists, components: [Component], limits: Limits) -> Bool {
   every resource: Resource {
     every request: Request {
       if is_unnamed(resource, components, limits) { allows(lists, resource, request) }
@@ -67,7 +100,7 @@ pub spec fn leaves_the_unnamed_open(lists: Lists, components: [Component], limit
 
 // Whatever else is declared, a resource keeps what a broader directive gave it, unless the giver
 // says 'none' for that resource. This doesn't use `asks_for`, so a mistake there can't hide a loss.
-pub spec fn keeps_the_default(lists: Lists, components: [Component]) -> Bool {
+spec fn keeps_the_default(lists: Lists, components: [Component]) -> Bool {
   every component in components {
     every need in component.needs {
       every resource: Resource {
@@ -101,7 +134,7 @@ spec fn is_handed_down(need: Need, resource: Resource, own: [Need]) -> Bool {
 
 // A worker loads just if it's from a place that was declared for workers. Browsers differ on what
 // 'strict-dynamic' does for them, so it mustn't be in the directive that they rely on.
-pub spec fn gives_workers_their_places(lists: Lists, components: [Component]) -> Bool {
+spec fn gives_workers_their_places(lists: Lists, components: [Component]) -> Bool {
   not list_for(lists, :worker).has(:keyword(:strict_dynamic)) and every request: Request {
     allows(lists, :worker, request) == any component in components {
       any need in component.needs {
@@ -119,7 +152,7 @@ spec fn is_place_for_workers(need: Need, own: [Need]) -> Bool {
 }
 
 // If the policy allows any script, it allows one that doesn't have to be loaded by another.
-pub spec fn lets_scripts_start(lists: Lists) -> Bool {
+spec fn lets_scripts_start(lists: Lists) -> Bool {
   every request: Request {
     if allows(lists, :script, request) {
       any first: Request { not first.is_from_script and allows(lists, :script, first) }
@@ -172,7 +205,7 @@ pub spec fn allows_as_much(after: Lists, before: Lists) -> Bool {
 }
 
 // No other need opens what a component has closed with 'none'.
-pub spec fn honors_every_ban(lists: Lists, components: [Component]) -> Bool {
+spec fn honors_every_ban(lists: Lists, components: [Component]) -> Bool {
   every component in components {
     every need in component.needs {
       every resource: Resource {
@@ -186,7 +219,7 @@ pub spec fn honors_every_ban(lists: Lists, components: [Component]) -> Bool {
 
 // Each source was declared, for its own directive or a broader one. Unlike `allows_only_needs`,
 // this covers a source that the model gives no meaning to by itself, as with 'unsafe-hashes'.
-pub spec fn holds_only_declared(lists: Lists, components: [Component]) -> Bool {
+spec fn holds_only_declared(lists: Lists, components: [Component]) -> Bool {
   every directive, sources in lists {
     every source in sources {
       any component in components {
@@ -198,21 +231,21 @@ pub spec fn holds_only_declared(lists: Lists, components: [Component]) -> Bool {
   }
 }
 
-pub spec fn has_no_false_wildcard(lists: Lists) -> Bool {
+spec fn has_no_false_wildcard(lists: Lists) -> Bool {
   every _, sources in lists {
     every source in sources { not is_false_wildcard(source) }
   }
 }
 
 // Neither a component nor a ceiling can bring in what's for the application to set.
-pub spec fn has_nothing_for_reports(lists: Lists) -> Bool {
+spec fn has_nothing_for_reports(lists: Lists) -> Bool {
   every directive, sources in lists {
     not directive.is_for_reports() and every source in sources { not source.is_for_reports() }
   }
 }
 
 // No directive has a source that does nothing there, or one that another of its sources covers.
-pub spec fn is_compact(draft: Draft) -> Bool {
+spec fn is_compact(draft: Draft) -> Bool {
   every directive, sources in draft.lists {
     is_trimmed(draft, directive) and has_none_covered(sources)
   }
@@ -220,7 +253,7 @@ pub spec fn is_compact(draft: Draft) -> Bool {
 
 // Whatever the policy allows is admitted by a source of the ceiling that a browser wouldn't ignore,
 // or else it's known by its hash and the ceiling has the nonce.
-pub spec fn stays_under(lists: Lists, ceiling: Lists) -> Bool {
+spec fn stays_under(lists: Lists, ceiling: Lists) -> Bool {
   every resource: Resource {
     every request: Request {
       if is_possible(request, resource)
@@ -233,8 +266,4 @@ pub spec fn stays_under(lists: Lists, ceiling: Lists) -> Bool {
       }
     }
   }
-}
-
-pub spec fn is_acceptable(scopes: [Scope], limits: Limits) -> Bool {
-  every scope in scopes { is_met(scope, scopes) and is_permitted(scope, limits) }
 }
