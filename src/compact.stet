@@ -6,8 +6,8 @@ import ./draft { Draft, Lookup }
 import ./lists { Lists, allows, governor, is_coherent_for, is_usable, usable, works, works_alike }
 import ./meaning { Request, counts, is_coherent }
 import ./older {
-  elements_to_preserve, is_faithful_to_older, older_governor, preserves_only_what_is_owed,
-  serves_the_rest,
+  elements_to_preserve, is_faithful_to_older, older_governor, older_list_for,
+  preserves_only_what_is_owed, serves_the_rest,
 }
 import ./scope { Scope, are_compatible, is_sound }
 import ./source { Source }
@@ -69,10 +69,13 @@ fn drop_directives(edit draft: Draft, pinned: [Directive]) {
   claim draft.lists.size < (old draft.lists).size or identical(draft, old draft)
 
   loop {
+    invariant is_short_form(draft, old draft.lists)
     decreases draft.lists.size
 
     size = draft.lists.size
     for directive in reverse Directive.all {
+      invariant is_short_form(draft, old draft.lists)
+
       if not pinned.has(directive) { try_drop(edit draft, directive) }
     }
 
@@ -144,12 +147,31 @@ fn try_drop(edit draft: Draft, directive: Directive) {
     }
   }
 
+  prove is_part_of(changed, draft.lists) by { prove lookups.has(:level_3(:other)) }
+  prove every element in draft.preserved {
+    works_alike(
+      older_list_for(changed, element),
+      older_list_for(draft.lists, element),
+      element.resource,
+    )
+  } by {
+    prove lookups.has(:older(element))
+  }
+
   draft.lists = changed
 }
 
 fn can_replace(new_lists: Lists, old_lists: Lists, lookup: Lookup) -> Bool {
   claim if result and lookup is :level_3(resource) {
     is_faithful_for(new_lists, old_lists, resource) and governor(new_lists, resource) is not none
+  }
+
+  claim if result and lookup is :older(element) {
+    works_alike(
+      older_list_for(new_lists, element),
+      older_list_for(old_lists, element),
+      element.resource,
+    )
   }
 
   before = old_lists.get(lookup.end_in(old_lists) else return false) else return false

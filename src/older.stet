@@ -61,7 +61,13 @@ pub fn elements_to_preserve(lists: Lists, scopes: [Scope]) -> List<Element> {
   if Element.all.all(element => gets_what_is_owed(element, lists, scopes)) { return [] }
 
   // Preserving just one could change the default-src that served the other.
-  Element.all.filter(element => not sources_owed(element, scopes).is_empty())
+  elements = Element.all.filter(element => not sources_owed(element, scopes).is_empty())
+  prove every element: Element {
+    elements.has(element) or sources_owed(element, scopes).is_empty()
+  }
+
+  prove not elements.is_empty()
+  elements
 }
 
 fn gets_what_is_owed(element: Element, lists: Lists, scopes: [Scope]) -> Bool {

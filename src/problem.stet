@@ -64,7 +64,11 @@ pub fn find_problems(scopes: [Scope], written: Lists, limits: Limits) -> List<Pr
     problems.push(:too_long(oversize))
   }
 
-  without_repeats(problems)
+  spec found = problems
+  distinct = without_repeats(problems)
+  prove if found.size > 0 { distinct.has(found[0]) }
+  prove if distinct.size > 0 { found.has(distinct[0]) }
+  distinct
 }
 
 fn find_conflicts(scopes: [Scope]) -> List<Problem> {

@@ -79,31 +79,61 @@ pub fn explain(
   for at, directive in Directive.all {
     invariant every it: Directive { Int(it) >= at or has_entries_for(entries, it, written) }
 
-    words = written.get(directive) else continue
-    additions = additions_to(directive, draft.lists, reporting, fallbacks)
-    needs = needs_for(directive, draft, scopes)
-    entries.append(entries_of(directive, words, additions, needs))
+    entries.append(entries_of(directive, written, draft, scopes, reporting, fallbacks))
   }
 
   entries
 }
 
-// `words` are all that the header has in `directive`, and an empty list is written as 'none'.
 fn entries_of(
   directive: Directive,
-  words: [Source],
-  additions: [Source],
-  needs: [Need],
+  written: Lists,
+  draft: Draft,
+  scopes: [Scope],
+  reporting: Reporting?,
+  fallbacks: Bool,
 ) -> List<Entry> {
-  if words.is_empty() { return [entry_for(directive, :keyword(:nothing), needs)] }
-  words.map(source => {
-    if not additions.has(source) { return entry_for(directive, source, needs) }
-    Entry {
-      directive,
-      source,
-      reasons: [if source.is_for_reports() { :reporting } else { :fallback }],
-    }
+  proved require is_made_from(draft, scopes)
+  proved require is_extended(written, draft.lists, reporting, fallbacks)
+  claim every entry in result {
+    is_justified(entry, draft, scopes)
+      or is_fallback(entry, draft.lists, fallbacks)
+      or is_report_word(entry, draft.lists, reporting)
+  }
+
+  claim every entry in result { entry.reasons.all_distinct(it => it) }
+  claim has_entries_for(result, directive, written)
+
+  words = written.get(directive) else return []
+  additions = additions_to(directive, draft.lists, reporting, fallbacks)
+  needs = needs_for(directive, draft, scopes)
+  var entries = words.map(source => if additions.has(source) {
+    entry_for_addition(directive, source)
+  } else {
+    entry_for(directive, source, needs)
   })
+
+  if words.is_empty() {
+    entries.push(entry_for(directive, :keyword(:nothing), needs))
+  }
+
+  prove every source in words {
+    additions.has(source) or is_written(directive, source, draft.lists)
+  }
+
+  prove words.size > 0 or is_written(directive, :keyword(:nothing), draft.lists)
+  prove every entry in entries {
+    if not additions.has(entry.source) { is_justified(entry, draft, scopes) }
+  } by {
+    if not additions.has(entry.source) { reasons_are_true(entry, needs, draft, scopes) }
+  }
+
+  entries
+}
+
+fn entry_for_addition(directive: Directive, source: Source) -> Entry {
+  reason: Reason = if source.is_for_reports() { :reporting } else { :fallback }
+  Entry { directive, source, reasons: [reason] }
 }
 
 // Returns the needs that a browser looks for in `directive`.
