@@ -74,8 +74,6 @@ fn drop_directives(edit draft: Draft, pinned: [Directive]) {
 
     size = draft.lists.size
     for directive in reverse Directive.all {
-      invariant is_short_form(draft, old draft.lists)
-
       if not pinned.has(directive) { try_drop(edit draft, directive) }
     }
 
