@@ -59,9 +59,9 @@ pub fn find_problems(scopes: [Scope], written: Lists, limits: Limits) -> List<Pr
   var problems = find_conflicts(scopes) + find_excesses(scopes, limits)
 
   // If even the shortest token won't fit, that's better found now than in each response.
-  shortest = header.write(written, "x".repeat(nonce.min_size))
-  if find_oversize(shortest, limits.max_bytes) is some(oversize) {
-    problems.push(:too_long(oversize))
+  if limits.max_bytes is some(limit) {
+    shortest = header.write(written, "x".repeat(nonce.min_size))
+    if find_oversize(shortest, limit) is some(oversize) { problems.push(:too_long(oversize)) }
   }
 
   spec found = problems

@@ -141,6 +141,7 @@ fn needs_for(directive: Directive, draft: Draft, scopes: [Scope]) -> List<Need> 
   claim are_needs_for(result, directive, draft, scopes)
 
   lookups = draft.lookups_in(directive)
+  if lookups.is_empty() { return [] }
   scopes.filter(scope => lookups.any(lookup => lookup.seeks(scope))).map(scope => scope.need)
 }
 
