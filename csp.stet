@@ -106,44 +106,35 @@ pub fn merge(
   reporting: Reporting? = none,
   fallbacks: Bool = false,
 ) -> Policy fails Rejected {
-  // What the policy allows. src/rules.stet lists each rule of NOTES.md with the claim that keeps
-  // it.
+  // The rules on what a policy allows. `obeys_the_rules` lists them by their names in NOTES.md.
   claim if succeeds { obeys_the_rules(result.draft, components, limits) }
+
+  // Old browsers are opt-in. With fallbacks off, the next claim says that nothing is preserved.
   claim if succeeds and fallbacks { serves_older_browsers(result.written, components) }
-
-  // It refuses whatever conflicts or is over the ceiling, and otherwise only what's too long.
-  claim if succeeds { is_acceptable(find_scopes(components), limits) }
-  claim if is_acceptable(find_scopes(components), limits) and limits.max_bytes is none { succeeds }
-  claim if fails Rejected(rejected) { says_nothing_twice(rejected.problems) }
-
   claim if succeeds {
     result.is_merged_from(components, limits, reporting, fallbacks)
   }
 
+  // Problems are reported: each conflict and excess, and otherwise only a header that's too long.
+  claim if succeeds { is_acceptable(find_scopes(components), limits) }
+  claim if is_acceptable(find_scopes(components), limits) and limits.max_bytes is none { succeeds }
+  claim if fails Rejected(rejected) { says_nothing_twice(rejected.problems) }
+
   scopes = find_scopes(components)
-  long_form = spell_out(scopes, limits.ceiling)
-  draft = shorten(long_form, scopes, fallbacks)
+  draft = shorten(spell_out(scopes, limits.ceiling), scopes, fallbacks)
   written = with_additions(draft.lists, reporting, fallbacks)
   problems = find_problems(scopes, written, limits)
   if not problems.is_empty() { fail Rejected { problems } }
 
-  spec steps = Steps {
-    components,
-    limits,
-    reporting,
-    fallbacks,
-    scopes,
-    long_form: spell_out(scopes, limits.ceiling),
-    draft,
-    written,
-  }
-
+  spec long_form = spell_out(scopes, limits.ceiling)
+  spec steps = Steps { components, limits, reporting, fallbacks, scopes, long_form, draft, written }
   proof steps.prove_the_rules()
   Policy { draft, written, scopes, max_bytes: limits.max_bytes, reporting, fallbacks }
 }
 
 // Returns each entry of the header, in order, with the needs that it's there for.
 pub fn Policy.entries(self) -> List<Entry> {
+  // Entries are explained.
   claim every entry in result {
     reason.is_justified(entry, @draft, @scopes)
       or reason.is_fallback(entry, @draft.lists, @fallbacks)
@@ -168,8 +159,11 @@ pub fn Policy.header(self, take nonce: Nonce? = none) -> Text fails HeaderError 
   spec token = (old nonce)?.token else ""
   spec size = joined(header.clauses_of(@written, token)).size
 
+  // Nothing is smuggled in.
   claim if succeeds { header.reads_as(result, @written, token) }
   claim if succeeds { result == @spelled(token) }
+
+  // Problems are reported, so no value is over its size limit.
   claim if succeeds and @max_bytes is some(limit) { result.size <= limit }
   claim fails
     == ((old nonce is none and @needs_nonce()) or (@max_bytes is some(limit) and size > limit))
@@ -201,6 +195,7 @@ pub fn headers(
   spec endpoints_at = trial_at + if trial is none { 0 } else { 1 }
   spec pairs = response.pairs_of(enforced?.reporting, trial?.reporting)
 
+  // A trial is harmless: each policy is sent as it would be alone, with the one token.
   claim if succeeds { result.size == endpoints_at + min(pairs.size, 1) }
   claim if succeeds and enforced is some(policy) {
     result[0].name == "Content-Security-Policy"
@@ -248,6 +243,7 @@ fn Policy.header_as(self, role: Role, token: Str?) -> Header fails ResponseError
 // Returns what `trial` would take away if it replaced `enforced`. A need that it may or may not
 // cover is listed, so if nothing is, the trial allows all that the enforced policy does.
 pub fn compare(enforced: Policy, trial: Policy) -> List<Loss> {
+  // A comparison hides no loss.
   claim if result.is_empty() { loss.allows_all_of(trial.written, enforced.written) }
   claim every found in result {
     loss.is_real(found, enforced.draft.lists, enforced.scopes, trial.draft.lists)

@@ -1,7 +1,8 @@
 // The rules that compare two calls of `merge`. Those about one call are its own claims.
 part of csp
 
-// Adding components or needs takes nothing away from a resource that has the default behind it.
+// The default is kept: adding components or needs takes nothing away from a resource that has the
+// default behind it.
 pub proof fn adding_takes_nothing_away(fewer: [Component], more: [Component], limits: Limits) {
   require every part in fewer {
     any grown in more { extends(grown, part) }
@@ -14,7 +15,8 @@ pub proof fn adding_takes_nothing_away(fewer: [Component], more: [Component], li
   needs_only_grow(fewer, more)
 }
 
-// A browser allows the same whether or not the application asks for reports.
+// Nothing more is allowed: a browser allows the same whether or not the application asks for
+// reports.
 pub proof fn reporting_allows_the_same(
   components: [Component],
   limits: Limits,
@@ -27,7 +29,7 @@ pub proof fn reporting_allows_the_same(
   }
 }
 
-// A browser that follows CSP Level 3 allows the same with fallbacks as without.
+// Nothing more is allowed: a Level 3 browser allows the same with fallbacks as without.
 pub proof fn fallbacks_allow_the_same(
   components: [Component],
   limits: Limits,
@@ -39,7 +41,8 @@ pub proof fn fallbacks_allow_the_same(
   }
 }
 
-// A comparison is the same with fallbacks as without, whichever side the policy is on.
+// A comparison hides no loss: it's the same with fallbacks as without, whichever side the policy is
+// on.
 pub proof fn fallbacks_change_no_loss(
   components: [Component],
   limits: Limits,

@@ -8,8 +8,7 @@ import ./source { Source }
 import ./within { is_within_ceiling, uncanceled }
 
 pub type Limits {
-  // As it was declared. Naming a directive such as form-action here also makes a header restrict
-  // it.
+  // As it was declared. Merging needs this shape to see whether form-action and its like are named.
   pub readonly ceiling: Lists = Lists(),
   pub readonly max_bytes: Size? = none,
 

@@ -147,8 +147,7 @@ pub spec fn allows_what_is_owed(lists: Lists, element: Element, scopes: [Scope])
   }
 }
 
-// Whether each element that has its -elem directive and isn't preserved is served all the
-// same.
+// Whether each element that has its -elem directive is served, apart from those that are preserved.
 pub spec fn serves_the_rest(draft: Draft, scopes: [Scope]) -> Bool {
   every element: Element {
     if draft.lists.has(element.resource.directive) and not draft.preserved.has(element) {

@@ -28,7 +28,7 @@ import ./source { Source, is_false_wildcard }
 
 part proofs/rules
 
-// Each comment starts with the name of a rule in NOTES.md, and the lines under it keep that rule.
+// Each comment names a rule in NOTES.md, and the lines under it keep that rule.
 pub spec fn obeys_the_rules(draft: Draft, components: [Component], limits: Limits) -> Bool {
   lists = draft.lists
 
@@ -50,7 +50,7 @@ pub spec fn obeys_the_rules(draft: Draft, components: [Component], limits: Limit
     and has_no_false_wildcard(lists)
     // Workers get their places.
     and gives_workers_their_places(lists, components)
-    // README.md promises these two.
+    // These two aren't among those rules, but README.md promises them.
     and is_compact(draft)
     and gets_the_usual_fallbacks(lists)
 }
