@@ -1,20 +1,24 @@
 # csp
-Combines what each component of a page needs to load into one compact `Content-Security-Policy` header. It removes sources that others cover, leaves out directives that can rely on their fallback, says why each entry is there, and reports needs that cancel each other or break your limits. It also helps you [roll out a tighter policy](#rolling-out-a-policy), with reports and a trial, and can add [fallbacks for old browsers](#fallbacks-for-old-browsers).
+This package builds a `Content-Security-Policy` header, which tells a browser where a page may load scripts, styles and pictures from. Each component of your page declares what it needs. You get one short header that allows those needs, and a reason for each of its entries. If needs cancel each other or break your limits, you get a report instead.
 
-Add it to a Stet program with `stet add PATH_TO_THIS_FOLDER web/csp`.
-
+## Getting a header
+Make a program, and add this package to it.
+```sh
+stet new hello tool empty
+cd hello
+stet add PATH_TO_THIS_FOLDER web/csp
+```
+Put this in src/main.stet, and then run `stet run`.
 ```stet
-import web/csp { Component, Limits, Nonce }
+import web/csp { Component, Nonce }
 
 fn main() {
-  components = [
+  // Merge once, and use the policy for every response.
+  policy = csp.merge([
     Component("layout", "default-src 'self'; script-src 'nonce'; object-src 'none'"),
     Component("map", "img-src https://*.tiles.example"),
     Component("preview", "img-src https://eu.tiles.example; font-src 'self'"),
-  ]
-
-  // Merge once, and keep the policy.
-  policy = csp.merge(components, Limits("script-src 'self' 'nonce'", max_bytes: 4096))
+  ])
 
   // Make a new nonce for each response. The header uses it up, so put it in the page first.
   nonce = Nonce.from_bytes(Random.bytes(16))
@@ -24,6 +28,7 @@ fn main() {
   for entry in policy.entries() { Console.print("{entry}") }
 }
 ```
+It prints this, with a new token in place of `…` each time.
 ```text
 <script nonce="…">start()</script>
 Content-Security-Policy: default-src 'self'; script-src 'nonce-…' 'self'; img-src 'self' https://*.tiles.example; object-src 'none'
@@ -34,130 +39,65 @@ img-src 'self' - kept from default-src 'self' (layout)
 img-src https://*.tiles.example - declared by map; covers img-src https://eu.tiles.example (preview)
 object-src 'none' - declared by layout
 ```
-demo/main.stet is a longer example, with a component that is refused.
+The header is for browsers that follow CSP Level 3, on http and https pages. Stet's HTTP server needs [a special call](#sending-it-from-stets-http-server) to send it. demo/main.stet is a longer example.
 
-## Calls
+## The calls
 | Call | What it does |
 |-|-|
-| `Component(name, declaration)` | Declares needs in the header's syntax, with `'nonce'` for the token. An unknown directive or keyword fails with `Invalid`, and so does `self` without quotes, `data` without its colon or a directive without a semicolon before it. A misspelled host can't be caught. |
+| `Component(name, declaration)` | Declares needs in the header's syntax, with `'nonce'` for the token. |
 | `component.add(:img_src, source)` | Adds exactly one source. Use it for text from a setting, which could otherwise hold a `;`. |
-| `Limits(ceiling, max_bytes)` | Sets the widest sources that a need may ask for, and the size of the header's value. Both are optional. |
-| `Reporting(address, group, samples)` | Says where browsers report what's blocked. The group is `csp` by default, and samples are off. A bad address or group fails with `Invalid`. |
-| `merge(components, limits, reporting, fallbacks)` | Returns a `Policy`, or fails with `Rejected`, which lists every problem. The last three are optional, and fallbacks are off by default. |
+| `merge(components, limits, reporting, fallbacks)` | Returns a `Policy`, or fails with `Rejected`, which lists every problem. The last three are optional. |
 | `Nonce.from_bytes(random)`, `Nonce.from_text(token)` | Makes a token of at least 16 bytes, or 22 characters. Keeping it random is up to you. |
-| `policy.header(nonce)` | Returns the header's value. Leave the nonce out unless `policy.needs_nonce()`. |
+| `policy.header(nonce)` | Returns the header's value. The nonce is optional unless `policy.needs_nonce()`. |
 | `policy.entries()` | Returns each source of the header with its reasons. They hold no token. |
-| `headers(enforced, trial, nonce)` | Returns one response's headers, as names and values, for an enforced policy, a trial or both. |
-| `compare(enforced, trial)` | Returns each `Loss` that the trial would bring. It needs no address and no nonce. |
+| `Limits(ceiling, max_bytes)` | Sets your [limits](#setting-limits). |
+| `Reporting(address, group, samples)` | Says where browsers [report](#rolling-out-a-policy) what they block. |
+| `compare(enforced, trial)` | Returns each `Loss` that a new policy would bring. |
+| `headers(enforced, trial, nonce)` | Returns one response's headers, for an enforced policy, a trial or both. |
 
-A false wildcard fails with `Invalid` in a declaration, in `add` and in a ceiling. In place of `https://cdn.example/js/*`, write the folder `https://cdn.example/js/`, and in place of `data:*`, write `data:`. Declare a real `*` in a path as `%2A`, which is how the header has it too.
+## Declaring needs
+A typo such as `self` without its quotes or `data` without its colon fails with `Invalid`, which says how to mend it. So does a `*` in a path, which isn't a wildcard, so write the folder `https://cdn.example/js/`. A misspelled host can't be caught, and `example.com:` is read as a scheme. Directives that list no sources, such as `upgrade-insecure-requests`, aren't taken, so append those to the header's value.
 
-A source with the scheme `javascript:` fails in the same way. Such a link is inline code, which needs `'unsafe-inline'`, or its hash with `'unsafe-hashes'`. Any other scheme is accepted, and since `com.example.app:` is a real one, **a host with a stray colon, such as `example.com:`, is read as a scheme.**
-
-## How needs combine
-- What nobody needs is blocked, starting from `default-src 'none'`. But `base-uri`, `form-action` and `frame-ancestors` have no fallback, so each is **unrestricted until a need or the ceiling names it**.
-- A need reaches all that falls back to its directive, even once a more specific one is added. `script-src` also reaches workers, so write `script-src-elem` for scripts alone.
-- `'strict-dynamic'` is a need for scripts alone, since a browser may ignore it for workers. **A component that starts workers has to name their places**, in `worker-src` or a directive that it falls back to, as in `worker-src blob:`. Workers never fall back to that keyword, so with no places for them the header may get `child-src 'none'`.
+- What nobody needs is blocked, starting from `default-src 'none'`. But `base-uri`, `form-action` and `frame-ancestors` don't use the default, so each is **unrestricted until a need or the ceiling names it**.
+- A need reaches every kind of resource under its directive, even once a more specific directive is added. `script-src` also reaches workers, so write `script-src-elem` for scripts alone.
 - `'none'` narrows its own component's broader needs, as in `default-src 'self'; object-src 'none'`. If another component needs objects, even through `default-src`, that's a conflict.
-- Needs with the same component name, directive and respelled source are one need to the reader. An entry lists each distinct reason once, a report each problem and a cancellation each canceler, in order of first appearance. Components that share a name still keep their own `'none'` and `'unsafe-hashes'` to themselves.
-- In a ceiling, a specific directive replaces its fallback, and a resource with neither has no limit. A ceiling that has `'nonce'` permits any hash too, and one with `'unsafe-inline'` permits hashes for styles and attributes. `*` or `http:` permits `'self'`, and `http:` permits `*`, but for connections only along with `ws:`. A ceiling never grants anything.
-- A ceiling's source permits nothing for a kind of resource if a nonce, a hash or `'strict-dynamic'` in the same directive cancels it there, as in a header. So `script-src 'nonce' 'strict-dynamic' https: 'unsafe-inline'` is a valid ceiling, which refuses `'unsafe-inline'` and every host for scripts. The source still counts for other kinds: that `https:` permits workers, and in `default-src` it would permit images too.
 
-| Problem | When |
+`merge` reports these problems.
+
+| Problem | When it's reported |
 |-|-|
-| `:canceled` | A nonce or a hash meets `'unsafe-inline'`, `'strict-dynamic'` meets that or a place that scripts come from (such as `'self'` in `default-src`), or `'none'` meets a need. |
-| `:no_effect` | The need can't allow anything, as with `img-src 'nonce'`, `'strict-dynamic'` in `worker-src` or `child-src`, or `'unsafe-hashes'` from a component that has no hash for it. That includes `'strict-dynamic'` if no component gives scripts a nonce or a hash, since no script could start. One that's only for styles or attributes doesn't count. |
+| `:canceled` | A nonce or a hash meets `'unsafe-inline'`, `'strict-dynamic'` meets that or a place that scripts come from, or `'none'` meets a need. |
+| `:no_effect` | The need can't allow anything, as with `img-src 'nonce'`. |
 | `:over_limit` | The need asks for more than the ceiling permits. |
-| `:too_long` | The header is over `max_bytes` even with the shortest nonce. `header` checks again with the real one. |
+| `:too_long` | The header is over `max_bytes`. |
 
-`default-src 'self'; script-src 'nonce' 'strict-dynamic'` is reported as `:canceled`, since scripts would lose `'self'`. To declare such a page, keep the default from scripts with `'none'`, and then say what scripts and workers need:
+### Using `'strict-dynamic'`
+This keyword has no effect unless some component gives scripts a nonce or a hash. It's a need for scripts alone, so **a component that starts workers has to name their places**, as in `worker-src blob:`. If workers have none, the header may get `child-src 'none'`.
+
+`default-src 'self'; script-src 'nonce' 'strict-dynamic'` is a conflict, since scripts would lose `'self'`. To declare such a page, close scripts off from the default, and then say what scripts and workers need.
 ```text
 Declared: default-src 'self'; script-src 'none'; script-src-elem 'nonce' 'strict-dynamic'; worker-src 'self'
 Header:   default-src 'self'; script-src-elem 'nonce-…' 'strict-dynamic'
 ```
+**This recipe rules out eval and WebAssembly,** because its `script-src 'none'` cancels any need for them. Its [fallbacks](#fallbacks-for-old-browsers) go in `script-src-elem`, so **they don't reach a browser without that directive**, which blocks inline scripts even with the nonce. If either matters, use `script-src`, and name each other kind of resource in place of `default-src 'self'`.
 
-The header is for browsers that follow CSP Level 3, on http and https pages. Directives that list no sources, such as `upgrade-insecure-requests`, aren't taken, so append them to the value. For `report-uri`, `report-to` and `'report-sample'`, give `merge` a `Reporting`.
-
-Merging takes about 0.2 ms for 20 needs, and 55 ms for 30,000 that repeat a few sources, or 15 ms if they're copies of one component. The time grows with the square of the sources that nothing covers: 300 different hosts in `default-src` take 30 ms, and 10,000 take 25 s, even with `max_bytes` set. A report grows with the square of the different names in a conflict: 1,500 against 1,500 make 75 MB. Writing a header of 1 KB takes 2 µs. Comparing grows as merging does, and takes less than half as long for those hosts.
-
-## Fallbacks for old browsers
-A strict policy usually ends in `https: 'unsafe-inline'`, which keeps the page working in a browser that's too old for `'strict-dynamic'` or for nonces. Ask for those words when you merge. A component that declares them there is still in conflict.
+## Setting limits
+There are no limits unless you give some to `merge`.
 ```stet
-app = Component("app", "script-src 'nonce' 'strict-dynamic'; base-uri 'none'")
-policy = csp.merge([app], fallbacks: true)
+policy = csp.merge(components, csp.Limits("script-src 'self' 'nonce'", max_bytes: 4096))
 ```
-```text
-default-src 'none'; script-src 'nonce-…' 'strict-dynamic' https: 'unsafe-inline'; child-src 'none'; base-uri 'none'
-```
-- A directive with `'strict-dynamic'` gets `https:`, and then one with a nonce or a hash gets `'unsafe-inline'`. They follow its own sources, before any `'report-sample'`.
-- **`default-src` never gets `https:`.** `'strict-dynamic'` only cancels it for scripts, so there it would let any browser load images, objects and more from every https address. To get it, declare `'strict-dynamic'` in `script-src`, and not in `default-src`.
-- They count toward `max_bytes`, the ceiling doesn't apply to them, and each has an entry with the reason `fallback for old browsers`.
-- An enforced policy and a trial each have their own setting, and `compare` gives the same answer either way.
+The ceiling lists the widest sources that a need may ask for, and never grants anything. It's read like a header: a specific directive replaces a broader one, a resource with neither has no limit, and a source permits nothing where a nonce, a hash or `'strict-dynamic'` cancels it.
 
-The package's promises are still about browsers that follow CSP Level 3. **An older browser allows more than the needs or the ceiling do:**
-- One that doesn't know `'strict-dynamic'` runs a script from any https address, with or without the nonce.
-- One that doesn't know nonces or hashes either also allows all inline code under a directive with `'unsafe-inline'`, even if it was injected. For scripts that includes event handler attributes and `javascript:` links, and for styles it includes style attributes.
-- One that doesn't know the `-attr` directives applies `script-src` and `style-src` to attributes too, even those that you closed with `'none'`.
+**A ceiling that names `form-action`, even with `*`, gives `form-action 'none'` unless a component names a target.** So declare `form-action 'self'` for your own forms. The same goes for `base-uri` and `frame-ancestors`.
 
-A browser that doesn't know the `-elem` and `-attr` directives never sees a fallback in one. It goes by `script-src`, `style-src` or `default-src` instead, so **declare there what it has to load.** With fallbacks on, the header keeps what scripts and style sheets get from those needs, even once another component adds an `-elem` directive:
-```text
-Declared: style-src 'self'; style-src-elem https://fonts.example
-Off:      default-src 'none'; style-src-elem 'self' https://fonts.example
-On:       default-src 'none'; style-src 'self'; style-src-elem 'self' https://fonts.example
-```
-What's kept has its needs as its reasons, gets the usual fallbacks and counts toward `max_bytes`. A need that's declared only in an `-elem` or `-attr` directive isn't copied, and a header that already serves that browser gains nothing but the fallbacks.
-
-## Rolling out a policy
-Merge the policy that you have and the one that you want, each with a report address.
-```stet
-live = csp.merge(
-  [Component("layout", "default-src 'self'"), Component("chart", "script-src 'unsafe-inline'")],
-  reporting: csp.Reporting("/csp/live"),
-)
-next = csp.merge(
-  [Component("layout", "default-src 'self'; base-uri 'none'"), Component("chart", "script-src 'nonce'")],
-  reporting: csp.Reporting("/csp/try", group: "next"),
-)
-```
-
-**1. Compare.** Reports only come from pages that get visited, so first see what the new policy would take away.
-```stet
-for loss in csp.compare(live, next) { Console.print("{loss}") }
-```
-```text
-script-src 'unsafe-inline' (chart) isn't covered for scripts
-base URLs are no longer unrestricted
-```
-Each need that the trial doesn't cover is listed with the first kind of resource that it fails for. Covering is as for compacting, so a doubtful need is listed too, such as `'self'` against `*`, or a hash against `'nonce'`. Then come base URLs, form targets and embedding pages, if only the trial restricts them.
-
-**2. Try.** Send both. A browser enforces the first, and reports what the second would have blocked. They share the response's one nonce, which is required if either needs it.
-```stet
-nonce = Nonce.from_bytes(Random.bytes(16))
-script = "<script nonce=\"{nonce.token}\">drawChart()</script>"
-for header in csp.headers(live, next, nonce) { Console.print("{header.name}: {header.value}") }
-```
-```text
-Content-Security-Policy: default-src 'self'; script-src 'self' 'unsafe-inline'; report-uri /csp/live; report-to csp
-Content-Security-Policy-Report-Only: default-src 'self'; script-src 'nonce-…' 'self'; base-uri 'none'; report-uri /csp/try; report-to next
-Reporting-Endpoints: csp="/csp/live", next="/csp/try"
-```
-If nothing is enforced yet, write `csp.headers(trial: next, nonce: nonce)`. The call fails with a `ResponseError`, which names the policy, if the trial has no address, one group has two addresses, the nonce is missing or a value is over its own policy's `max_bytes`.
-
-**3. Enforce.** Once the trial's reports show nothing that you want to keep, send `csp.headers(next, nonce: nonce)`.
-
-**`report-to` is silent without `Reporting-Endpoints`,** and a browser that knows `report-to` ignores `report-uri` beside it. `policy.header` returns just the one value, so for a policy with an address, send all that `csp.headers` returns.
-
-- An address is `https://` with a host and an optional port, path and query, or a path that starts with just one `/`, with an optional query. It has to be printable ASCII with no space, `"`, `\` or `#`, and can't have a wildcard host or a user name. It's written as given, but `;` becomes `%3B` and `,` becomes `%2C`.
-- A group is a lower-case letter followed by any lower-case letters, digits, `-` and `_`.
-- With `samples: true`, a report quotes the start of the blocked code. `'report-sample'` goes last in each directive that scripts, event handler attributes, eval, style sheets or style attributes rely on, even after `'none'`.
-- These additions grant nothing, and the ceiling doesn't apply to them. They count toward `max_bytes`, and each has an entry with the reason `set by the application`.
+`max_bytes` limits the header's value, and is checked again for each response. `merge` allows for a token of 22 characters, and 16 bytes make 24, so **a policy that only just fits can merge and then fail in every response.** With 16 bytes, leave 2 to spare for each `'nonce'` in the header.
 
 ## Sending it from Stet's HTTP server
 Write `page.html(200, body).script_policy(http.any_script_policy(value))`. If you set it as a plain header, the server blocks all scripts and workers but the site's own files, even those with the nonce.
 
 The server adds `object-src 'none'`, `base-uri 'none'` and `frame-ancestors 'self'` where the header lacks that directive, and `max_bytes` doesn't count those. So a component that needs objects has to say `object-src`, and not just `default-src`.
 
-To send what `csp.headers` returns, write `with_policies(page.html(200, body), headers)`, with this function:
+To send what `csp.headers` returns, copy this function, and write `with_policies(page.html(200, body), headers)`.
 ```stet
 fn with_policies(take response: http.Response, headers: [csp.Header]) -> http.Response {
   var sent = response
@@ -172,74 +112,118 @@ fn with_policies(take response: http.Response, headers: [csp.Header]) -> http.Re
   sent
 }
 ```
+**`with_policies` replaces a response's own policy and `Reporting-Endpoints`** with those in `headers`. It doesn't combine them.
 
-**During a trial the server still blocks some things, unreported.** What it adds is a policy of its own with no address, and a trial doesn't replace any of it. So even if the trial allows them, these are blocked and you aren't told:
-- Objects, `<base>` and embedding by another site, unless the enforced policy has that directive.
-- With a trial alone, also all scripts and workers but the site's own files. That includes inline scripts with the nonce, event handler attributes and `eval`, though not WebAssembly.
+## Rolling out a policy
+To tighten a policy safely, merge the one that you have and the one that you want, each with a report address.
+```stet
+live = csp.merge(
+  [Component("layout", "default-src 'self'"), Component("chart", "script-src 'unsafe-inline'")],
+  reporting: csp.Reporting("/csp/live"),
+)
+next = csp.merge(
+  [Component("layout", "default-src 'self'; base-uri 'none'"), Component("chart", "script-src 'nonce'")],
+  reporting: csp.Reporting("/csp/try", group: "next"),
+)
+```
+An address is an https URL or a path on your own site, and the group is `csp` by default. With `samples: true`, a report quotes the start of the blocked code. What reporting adds counts toward `max_bytes`, but the ceiling doesn't apply to it. **For a policy with an address, send all that `csp.headers` returns,** since `report-to` is silent without `Reporting-Endpoints`.
 
-Neither a trial nor `compare` sees what the server will add once the new policy is enforced. If that policy drops an `object-src`, `base-uri` or `frame-ancestors` that the old one had, the server's takes its place.
+**1. Compare.** Reports only come from pages that get visited, so first see what the new policy would take away. A doubtful need is listed too, such as `'self'` against `*`.
+```stet
+for loss in csp.compare(live, next) { Console.print("{loss}") }
+```
+```text
+script-src 'unsafe-inline' (chart) isn't covered for scripts
+base URLs are no longer unrestricted
+```
+
+**2. Try.** Send both, with one nonce. A browser enforces the first, and reports what the second would have blocked.
+```stet
+nonce = Nonce.from_bytes(Random.bytes(16))
+script = "<script nonce=\"{nonce.token}\">drawChart()</script>"
+for header in csp.headers(live, next, nonce) { Console.print("{header.name}: {header.value}") }
+```
+```text
+Content-Security-Policy: default-src 'self'; script-src 'self' 'unsafe-inline'; report-uri /csp/live; report-to csp
+Content-Security-Policy-Report-Only: default-src 'self'; script-src 'nonce-…' 'self'; base-uri 'none'; report-uri /csp/try; report-to next
+Reporting-Endpoints: csp="/csp/live", next="/csp/try"
+```
+If nothing is enforced yet, write `csp.headers(trial: next, nonce: nonce)`. The call fails with a `ResponseError` if the trial has no address, one group has two addresses, a needed nonce is missing or a value is over its own policy's `max_bytes`.
+
+**3. Enforce.** Once the reports show nothing that you want to keep, send `csp.headers(next, nonce: nonce)`.
+
+**During a trial, Stet's HTTP server still blocks some things, and doesn't report them.** It blocks objects, `<base>` and embedding by another site, unless the enforced policy has that directive. With a trial alone, it also blocks all scripts and workers but the site's own files, though not WebAssembly. Neither a trial nor `compare` sees what the server will add if the new policy drops one of those three directives.
+
+## Fallbacks for old browsers
+A strict policy usually ends in `https: 'unsafe-inline'`, which keeps the page working in a browser that's too old for `'strict-dynamic'` or for nonces. A component that declared those words there would be in conflict, so ask for them when you merge.
+```stet
+app = Component("app", "script-src 'nonce' 'strict-dynamic'; base-uri 'none'")
+policy = csp.merge([app], fallbacks: true)
+```
+```text
+default-src 'none'; script-src 'nonce-…' 'strict-dynamic' https: 'unsafe-inline'; child-src 'none'; base-uri 'none'
+```
+A directive with `'strict-dynamic'` gets `https:`, and then one with a nonce or a hash gets `'unsafe-inline'`. They follow its own sources and count toward `max_bytes`, but the ceiling doesn't apply to them. **`default-src` never gets `https:`,** since there it would let any browser load images and more from every https address.
+
+A browser that doesn't know the `-elem` and `-attr` directives goes by `script-src`, `style-src` or `default-src`, so **declare there what it has to load.** With fallbacks on, the header preserves those needs for scripts and style sheets, even once a component adds an `-elem` directive.
+```text
+Declared: style-src 'self'; style-src-elem https://fonts.example
+Off:      default-src 'none'; style-src-elem 'self' https://fonts.example
+On:       default-src 'none'; style-src 'self'; style-src-elem 'self' https://fonts.example
+```
+
+**An old browser allows more than the needs or the ceiling do.**
+- One that doesn't know `'strict-dynamic'` runs a script from any https address.
+- One that doesn't know nonces or hashes either allows all inline code under a directive with `'unsafe-inline'`, even if it was injected.
+- One that doesn't know the `-attr` directives applies `script-src` and `style-src` to attributes, even those that you closed with `'none'`.
+
+## Speed
+Merging takes about 0.2 ms for 20 needs, and 55 ms for 30,000 that repeat a few sources. Writing a header of 1 KB takes 2 µs. Merging and comparing grow with the square of the sources that nothing covers, even with `max_bytes` set, so 300 different hosts merge in 30 ms and 10,000 in 25 s. A report grows with the square of the different names in a conflict.
 
 ## What's proved
-These rules are about a browser that follows CSP Level 3, unless they name an older one. "Allowed" means by a model of one, which has [some gaps](#what-the-model-leaves-out).
+These hold for all inputs. "Allowed" means by a model of a Level 3 browser, which has [some gaps](#what-the-model-leaves-out).
 
-For any components and limits, of the policy's directives and sources, with what's kept for older browsers but before any word is added for reports or as a fallback (src/rules.stet):
-- Every declared need is allowed, and nothing else is. But `base-uri`, `form-action` and `frame-ancestors` are each unrestricted until a need or the ceiling names them.
-- Whatever other directives and components there are, a resource keeps what a broader directive gave it, unless the component that gave it says `'none'` in a nearer directive for that resource. (A hash is given to attributes only along with `'unsafe-hashes'`, and `'strict-dynamic'` only to scripts.)
-- Workers load from just the places declared for them, and the directive that they rely on never has `'strict-dynamic'`.
-- If any script is allowed, so is one that isn't loaded by another script, so `'strict-dynamic'` is never all that scripts get.
-- If a page still merges after you add a component, or a need other than `'none'`, it allows all that it did, apart from those three directives.
-- What a component closes with `'none'` stays closed. That leaves out resources that it has a nearer directive for, and `default-src 'none'` closes only the kinds of resource that can't have a directive of their own.
-- For each kind of resource that the ceiling limits, all that the policy allows matches one of the ceiling's sources that aren't canceled for it, apart from hashes under `'nonce'`.
-  - A ceiling of `default-src 'self'` doesn't limit those three directives, so it permits `form-action *`.
-  - A need for `'unsafe-hashes'` is refused unless those sources have that or `'unsafe-inline'`.
-  - A host is permitted if they have a wildcard for it with the same scheme, port and path.
-- `merge` refuses if a need is canceled, has no effect or is over the ceiling. Otherwise, with no size limit, it doesn't refuse.
-- A report lists no problem twice, and a cancellation lists no canceler twice.
-- Every source was declared, in its directive or a broader one, and applies to a resource that relies on its directive. With fallbacks on, that may be in an older browser. No host is left beside a wildcard for it that has the same scheme, port and path.
-- No source has a `*` in its path, or starts with a common scheme's name and `:*`. None has the scheme `javascript:`.
-- No component or ceiling brings in `report-uri`, `report-to` or `'report-sample'`.
+**What a policy allows** (src/rules.stet, src/laws.stet)
+- Every declared need is allowed, and nothing else is, apart from the three directives that are unrestricted until they're named.
+- A resource keeps what a broader directive gave it, unless the component that gave it says `'none'` in a nearer one. If a page still merges after you add a component, or a need other than `'none'`, it allows all that it did, apart from those three directives.
+- What a component closes with `'none'` stays closed, unless it has a nearer directive for that resource. `default-src 'none'` closes only what can't have a directive of its own.
+- Workers load from just the places declared for them, and their directive never has `'strict-dynamic'`. That keyword is never all that scripts get.
+- Where the ceiling limits a resource, all that's allowed matches one of its uncanceled sources, apart from hashes under its `'nonce'`.
+- `merge` refuses if a need is canceled, has no effect or is over the ceiling. Otherwise, with no size limit, it doesn't refuse. A report lists no problem or canceler twice.
+- Before fallbacks and reporting add their words, every source was declared and applies to a resource that relies on its directive, if only in an older browser. None has a `*` in its path, `:*` after a common scheme's name or the scheme `javascript:`, and none is for reports. No host is left beside a wildcard for it with the same scheme, port and path.
 
-Of the header's text (src/header.stet, src/syntax.stet):
-- No source or token can bring another source, directive or header with it. The value is printable ASCII with no comma, and splitting it at semicolons and spaces gives exactly the policy's directives, with one word for each source. The token is written only in place of `'nonce'`.
-- `add` adds one source, or fails and adds none. A token is the text that you gave, or your bytes in base64. It has at least 22 characters, all from base64's alphabets.
-- The size is checked against `max_bytes` on every call, and `header` fails only if it's over that or lacks a nonce that's needed.
+**The header's text and its reasons** (src/header.stet, src/reason.stet)
+- No source, token, address or group can bring another source, directive or header with it. The value is printable ASCII with no comma, and splits into exactly the policy's directives and sources.
+- `add` adds one source, or fails and adds none. A token is your text, or your bytes in base64. It has at least 22 characters from base64's alphabets, and is written only in place of `'nonce'`.
+- The size is checked on every call. `header` fails only if it's over `max_bytes` or lacks a needed nonce.
+- The entries are just the header's sources. Each has a reason, each reason is true, and none is given twice.
 
-Of the reasons (src/reason.stet):
-- The entries are just the header's sources, its `'none'`s, its fallbacks for old browsers and what was added for reports, and each has a reason. None lists a reason twice.
-- "Set by the application" is said of just what was added for reports, and "fallback for old browsers" of just the fallbacks. Each other reason names a declared need for a resource that relies on the entry's directive, or one that's kept there for an older browser, and rightly says whether the entry was declared by it, was kept from it, stands in for it or covers it. "Nothing is needed here" is only said where that's so.
-
-Of a rollout (src/reporting.stet, src/additions.stet, src/response.stet, src/loss.stet):
-- A header allows the same with any `Reporting` as with none.
-- No address or group can bring another source, directive or header with it. Each is one word of printable ASCII with no `;`, `,`, `"` or `\`, and what's proved of the header's text covers the additions too.
-- `headers` gives each policy just the value that `policy.header` would for the one token, so a trial never changes the enforced value. They come under their own names, in order, and then `Reporting-Endpoints` has each distinct pair once. It fails just if the trial has no address, one group has two addresses, a nonce that's needed is missing or a value is too long.
-- If `compare` lists nothing, the trial allows all that the enforced policy does. It lists just the needs that no working source of the trial covers for a resource that they reach, and the resources that only the trial restricts. No loss comes twice.
-
-Of fallbacks for old browsers (csp.stet, src/fallback.stet, src/older.stet, src/additions.stet):
-- With them on, a directive gets just the ones that are described above, in that order and place. With them off, it gets none.
-- A Level 3 browser allows the same with them as without, and `compare` gives the same answer.
-- With them on, a browser that doesn't know the `-elem` and `-attr` directives, but is otherwise like the model, allows whatever scripts and style sheets get from a need in `script-src`, `style-src` or `default-src`. Nothing is proved about one that's too old for `'strict-dynamic'` or nonces, not even that the page works in it.
-- What's proved of the header's text and size covers them too.
+**Rollouts and fallbacks** (csp.stet, src/laws.stet, src/fallback.stet)
+- A policy allows the same with reporting or fallbacks as without, and fallbacks don't change a comparison.
+- `headers` gives each policy the value that `policy.header` would for the one token, and lists each distinct endpoint once. It fails in just the four cases above.
+- If `compare` lists nothing, the trial allows all that the enforced policy does. It lists just the needs that the trial doesn't cover and the resources that only the trial restricts, each once.
+- A directive gets just the fallbacks described above, and none if they're off.
+- With them on, a browser that lacks only the `-elem` and `-attr` directives allows the scripts and style sheets declared in the directives that it knows.
 
 ### What the model leaves out
-The model is in src/meaning.stet. A real browser may allow more than it does in these ways:
-- **`javascript:` links.** For those, one component's `'unsafe-hashes'` also works on another's hashes.
-- **Prefetching.** The standard allows it from a place in nearly any directive, so a fallback's `https:` may allow it from any https address.
-- **Redirects.** After one, a browser ignores a source's path, so `https://cdn.example/js/` then matches all of that host.
+A real browser may allow more than the model in src/meaning.stet does.
+- It may **prefetch** from a place in nearly any directive, so a fallback's `https:` may allow prefetching from any https address.
+- After a **redirect** it ignores a source's path, so `https://cdn.example/js/` then matches all of that host.
+- For **`javascript:` links**, one component's `'unsafe-hashes'` also works on another's hashes.
 
-The model compares paths as the package respells them, and honors `'strict-dynamic'` for workers. It shares the code's tables in src/directive.stet, which say what applies where, what a need can be for and what cancels what. So the proofs may miss a mistake in those tables.
+The model compares paths as the package respells them. It shares the tables in src/directive.stet with the code, which say what applies where and what cancels what, so the proofs may miss a mistake in those.
 
 ## What's only tested
-- The tables in src/directive.stet, and the names of directives and keywords.
-- That a declaration or a ceiling is read as the sources that it names, which typos and unmatchable sources are refused, and that a browser gives each written word the meaning that the model does.
-- That one source is seen to cover another in any way but a wildcard, whether for compacting, for a ceiling or for `compare`.
-- Which problems a report lists, when `merge` finds a header too long, and that an entry lists all of its reasons.
-- That reasons, problems and cancelers come in order of first appearance, and that repeating a component changes neither them nor the header's text.
-- That the order of needs doesn't change the header, and that no single source or directive could be left out, apart from those that NOTES.md says are kept.
-- Which addresses and groups are accepted, how an address is escaped, which directive each addition for reports goes in, and that entries come in the header's order.
-- That a header which already serves an older browser stays as it is, and which needs a kept source gives as its reasons.
-- That a rejected page has the same conflicts with fallbacks as without.
-- What a `ResponseError` says, the order of losses, and that a loss names the first resource that it fails for.
-- That Stet's HTTP server takes nothing else from what the header allows, and what it sends beside a trial.
-- That a `Nonce` that's used twice doesn't compile (test/misuse.sh). Nothing stops you from making two from the same text.
+- Those tables are right, and each word in a header means to a browser what it does to the model.
+- A declaration or a ceiling is read as the sources that it names. Typos, unmatchable sources and bad report addresses or groups are refused.
+- One source is seen to cover another in ways other than a wildcard host, for compacting, ceilings and `compare`. No source or directive could be left out, apart from those that NOTES.md gives.
+- A report lists the right problems, with or without fallbacks, and `merge` finds a header too long when it should. An entry lists all of its reasons, and losses and errors name the right things.
+- Entries, reasons, problems and losses come in the right order, and each word for reports goes in the right directive.
+- The order of needs doesn't change the header, and repeating a component changes nothing.
+- A header that already works in a browser without the `-elem` directives gains only its fallbacks.
+- Stet's HTTP server adds what's described above, and takes nothing else from what the header allows.
+- A `Nonce` that's used twice doesn't compile, though nothing stops you from making two from the same text.
 
-The tables and generated pages, with their reports, reasons and losses, are checked by a second model of a browser (tests/). It reads the header's text, follows `javascript:` links and shares no code or names with the package. No real browser has been run against it. It can also read a header without its `-elem` and `-attr` directives. What a still older browser allows is taken from the standards, and is neither proved nor tested.
+The tests use a second model of a browser, which reads the header's text and shares no code with the package. No real browser has been run. What a browser too old for `'strict-dynamic'` or nonces does is taken from the standards, and is neither proved nor tested.
+
+NOTES.md has the rules for rarer cases, and AGENTS.md says how the code and the tests are laid out.

@@ -105,7 +105,7 @@ test "a component that declares the fallbacks is in conflict, whether they're on
       """
 }
 
-// The fallbacks of the directive `name`, by the words of NOTES.md.
+// The fallbacks of the directive `name`, by the words of README.md.
 fn fallbacks_after(name: Str, words: [Text]) -> List<Text> {
   var added = List<Text>()
   if words.has("'strict-dynamic'") and name != "default-src" { added.push("https:") }

@@ -30,13 +30,23 @@ fn headers_for(enforced: Str?, trial: Str) -> List<Header> {
   csp.headers(policy_of(declaration, reporting: Reporting("/live", "object-src")), on_trial, nonce)
 }
 
+fn headers_asked_by(request: http.Request) -> List<Header> {
+  trial = request.header("x-trial") else panic("each request has a trial")
+  headers_for(request.header("x-enforced"), trial) catch error { panic("{error}") }
+}
+
 // Serves a page with whichever declarations the request holds.
 fn main() {
   http.serve("127.0.0.1", 8090, http.Config {}, auth.no_sign_in, http.json_errors, router => {
     router.read("GET /", (_: http.Anyone, request: http.Request) => {
-      trial = request.header("x-trial") else panic("each request has a trial")
-      headers = headers_for(request.header("x-enforced"), trial) catch error { panic("{error}") }
-      with_policies(page.html(200, "<p>Hello</p>"), headers)
+      with_policies(page.html(200, "<p>Hello</p>"), headers_asked_by(request))
+    })
+
+    router.read("GET /own", (_: http.Anyone, request: http.Request) => {
+      var own = page.html(200, "<p>Hello</p>")
+      own.set_header("content-security-policy", "upgrade-insecure-requests")
+      own.set_header("reporting-endpoints", `coop="/coop"`)
+      with_policies(own, headers_asked_by(request))
     })
   })
 }
@@ -69,6 +79,18 @@ test "what the server adds to an enforced policy has no address either" with sce
     expect is_sent_as_given(reply, headers[1..])
 
     // The comma starts a second policy.
+    expect reply.header("content-security-policy") == "{headers[0].value}, {server_defaults}"
+  })
+}
+
+test "with_policies replaces a response's own policy and Reporting-Endpoints" with scenarios {
+  headers = headers_for("img-src 'self'", wide_trial)
+  scenarios.run(main, () => {
+    reply = anonymous()
+      .with_header("x-enforced", "img-src 'self'")
+      .with_header("x-trial", wide_trial)
+      .get("/own")
+    expect is_sent_as_given(reply, headers[1..])
     expect reply.header("content-security-policy") == "{headers[0].value}, {server_defaults}"
   })
 }
