@@ -44,8 +44,7 @@ pub fn with_additions(lists: Lists, reporting: Reporting?, fallbacks: Bool) -> L
   written
 }
 
-// Returns the words that follow the directive's own sources: its fallbacks, and then its report
-// word.
+// Returns the words that follow the directive's own sources: its fallbacks, then its report word.
 pub fn additions_to(
   directive: Directive,
   lists: Lists,

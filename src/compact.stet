@@ -195,8 +195,7 @@ fn cancels_any(sources: [Source], victims: [Source], resource: Resource) -> Bool
   )
 }
 
-// Whether `short` has nothing that `long` lacks, and no browser that it's for could tell them
-// apart.
+// Whether `short` has nothing that `long` lacks, and none of its browsers can tell them apart.
 pub spec fn is_short_form(short: Draft, long: Lists) -> Bool {
   is_part_of(short.lists, long)
     and is_faithful(short.lists, long)

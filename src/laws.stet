@@ -15,8 +15,7 @@ pub proof fn adding_takes_nothing_away(fewer: [Component], more: [Component], li
   needs_only_grow(fewer, more)
 }
 
-// Nothing more is allowed: a browser allows the same whether or not the application asks for
-// reports.
+// Nothing more is allowed: a browser allows the same with reporting as without.
 pub proof fn reporting_allows_the_same(
   components: [Component],
   limits: Limits,
@@ -41,8 +40,7 @@ pub proof fn fallbacks_allow_the_same(
   }
 }
 
-// A comparison hides no loss: it's the same with fallbacks as without, whichever side the policy is
-// on.
+// A comparison hides no loss: it's the same with fallbacks as without, on either side.
 pub proof fn fallbacks_change_no_loss(
   components: [Component],
   limits: Limits,

@@ -164,8 +164,7 @@ pub spec fn is_coherent_for(lists: Lists, resource: Resource) -> Bool {
   is_coherent(lists[directive], resource)
 }
 
-// Whether `directive` defers to no other and nobody named it, so that the header doesn't restrict
-// it.
+// Whether `directive` defers to no other and nobody named it, so the header doesn't restrict it.
 pub spec fn is_open(directive: Directive, scopes: [Scope], ceiling: Lists) -> Bool {
   not defers_to(directive, :default_src)
     and not ceiling.has(directive)

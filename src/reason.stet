@@ -55,8 +55,7 @@ Entry is Shown {
   }
 }
 
-// Returns an entry for each word of `written`, in the header's order. `draft` was made from
-// `scopes`.
+// Returns an entry for each word of `written`, in its order. `draft` was made from `scopes`.
 pub fn explain(
   written: Lists,
   draft: Draft,

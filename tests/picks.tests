@@ -111,8 +111,7 @@ fn reaches(pick: Pick, directive: Str, picks: [Pick]) -> Bool {
   false
 }
 
-// Whether `pick` is a 'none' in the nearest of its part's directives that `directive` defers
-// to.
+// Whether `pick` is a 'none' in the nearest of its part's directives that `directive` defers to.
 pub fn closes(pick: Pick, directive: Str, picks: [Pick]) -> Bool {
   if words[pick.word] != "'none'" { return false }
   if pick.directive() == "default-src" { return directive == "default-src" }
